@@ -1,0 +1,32 @@
+# Notes
+
+## Open questions
+The brief doesn't settle these. Each says what the app does today.
+
+- **Is a marshal briefed if their post has no facts?** No. Otherwise a post that the chief had
+  forgotten would show as ready.
+- **Does mending a typo reopen a question?** Yes. The app can't tell a typo from "left" becoming
+  "right", so any change to a fact's heading, text, question or answers makes a new version. So does
+  going back to earlier words.
+- **Does renaming a post, or changing its landmark, reopen anything?** No. Whatever marshals have
+  to learn belongs in a fact.
+- **Can a marshal hold two posts?** No, only one at a time. A post can have any number of marshals.
+- **How many walks are there?** One for each server.
+
+## Rules that always hold
+Who may see and do what:
+- A visitor can only join, sign in or reset a password.
+- A marshal sees their own post, its facts and their own results, and answers their own questions.
+  Until they're given a post, they see no facts.
+- A marshal never sees anyone else's results, and isn't told which answer is right before they give it.
+- A chief sees everything. Only a chief changes the posts, the facts, or who stands where.
+- Nobody, not even a chief, can answer for someone else.
+
+Being briefed:
+- A marshal is briefed only after correctly answering the current version of every fact for their post.
+- An answer sent from a screen that shows an older version doesn't count, whether it's right or wrong.
+- Only the right answer passes a question, and only for a fact at the marshal's own post.
+- A fact gets a new version when its words change, and at no other time.
+- A right answer is never taken away. So revising a fact or moving a marshal reopens only what is new
+  to that person.
+- A post is ready only while someone who stands there is briefed.
