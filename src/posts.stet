@@ -1,0 +1,36 @@
+// The posts along the route, which a chief looks after.
+import calls
+import unicode
+import server/backend { Staff, Tx }
+import ./access
+import ./plan { Landmark, PostName }
+import ./state { State }
+
+pub data PostDetails { name: PostName, landmark: Landmark = "" }
+pub data Post { key id: Text, details: PostDetails }
+
+fn shown(id: Str, saved: plan.Post) -> Post {
+  Post { id, details: PostDetails { name: saved.name, landmark: saved.landmark } }
+}
+
+export query list(chief: Staff, db: State) -> List<Post> {
+  access.route(db, chief).map(((id, saved)) => shown(id, saved))
+}
+
+// Adds a post at the end of the route, and returns its id.
+export mutation add(chief: Staff, edit db: State, edit tx: Tx, details: PostDetails) -> Text {
+  (id, route) = (tx.new_id(), access.route(db, chief))
+  check_name_is_free(route, id, details.name)
+  position = if route.last() is some((_, last)) { last.position + 1 } else { 0 }
+  db.posts.insert(id, plan.Post { name: details.name, landmark: details.landmark, position })
+  id
+}
+
+// People pick a post by its name, so two that read alike would send someone to the wrong place.
+fn check_name_is_free(route: [(Text, plan.Post)], id: Str, name: Str) {
+  for (other_id, other) in route {
+    if other_id != id and unicode.name_key(other.name) == unicode.name_key(name) {
+      fail calls.invalid("There's already a post with that name.", field: "name")
+    }
+  }
+}
