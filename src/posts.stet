@@ -1,5 +1,5 @@
 // The posts along the route, which a chief looks after.
-import calls
+import calls { Edit, Seen }
 import unicode
 import server/backend { Staff, Tx }
 import ./access
@@ -24,6 +24,39 @@ export mutation add(chief: Staff, edit db: State, edit tx: Tx, details: PostDeta
   position = if route.last() is some((_, last)) { last.position + 1 } else { 0 }
   db.posts.insert(id, plan.Post { name: details.name, landmark: details.landmark, position })
   id
+}
+
+export mutation update(
+  chief: Staff,
+  edit db: State,
+  id: Text,
+  change: Edit<PostDetails>,
+) -> PostDetails {
+  saved = access.post(db, chief, id)
+  details = change.over(shown(id, saved).details)
+  check_name_is_free(access.route(db, chief), id, details.name)
+  db.posts.put(id, plan.Post { ..saved, name: details.name, landmark: details.landmark })
+  details
+}
+
+// Puts a post just before another on the route, or last if `before_id` is none.
+export mutation reorder(chief: Staff, edit db: State, id: Text, before_id: Text?) {
+  moved = access.post(db, chief, id)
+  var route = access.route(db, chief).filter(((other_id, _)) => other_id != id)
+  place = match before_id {
+    some(next_id) => route.find_where(((other_id, _)) => other_id == next_id)
+      else fail calls.invalid("The route has just changed. Try that move again.")
+    none => route.size
+  }
+
+  route.insert(place, (id, moved))
+  for position, (post_id, post) in route { db.posts.put(post_id, plan.Post { ..post, position }) }
+}
+
+export mutation remove(chief: Staff, edit db: State, seen: Seen<Post>) {
+  id = seen.value.id
+  seen.check_unchanged(shown(id, access.post(db, chief, id)))
+  db.posts.remove(id)
 }
 
 // People pick a post by its name, so two that read alike would send someone to the wrong place.

@@ -1,5 +1,5 @@
 import test_tabs { css }
-import server/scenarios { TestClient, anonymous }
+import server/scenarios { TestClient, anonymous, wait }
 import ./account { joined, signed_in }
 import ./main { play }
 
@@ -23,11 +23,65 @@ test "a chief adds posts to the end of the route, each with its own name" with t
   })
 }
 
-test "only a chief lists or adds posts" {
+fn names(chief: TestClient) -> List<Text> {
+  chief.send(Server.posts.list()).map(post => post.details.name)
+}
+
+test "a chief renames a post, but not to another's name, and removes one" with test_tabs {
   play(() => {
-    ann = joined("ann")
+    chief = signed_in("chief")
+    _ = (add_post(chief, "Start"), add_post(chief, "Bridge"))
+    tab = chief.open_tab("/posts")
+    tab.click("Edit Bridge")
+    tab.type("Post's name", "START")
+    tab.click("Save")
+    expect tab.is_visible("There's already a post with that name.")
+    tab.type("Post's name", "Ford")
+    tab.click("Save")
+    tab.click("Remove Start")
+    tab.click("Remove")
+    expect tab.texts(css(".post-name")) == ["Ford"]
+  })
+}
+
+test "a post moves along the route, unless its new neighbor has gone" {
+  play(() => {
+    chief = signed_in("chief")
+    (a, b, c) = (add_post(chief, "A"), add_post(chief, "B"), add_post(chief, "C"))
+    chief.send(Server.posts.reorder(c, b))
+    expect names(chief) == ["A", "C", "B"]
+    chief.send(Server.posts.reorder(a, none))
+    expect chief.send(Server.posts.reorder(b, "gone")) fails e and e.message.contains("changed")
+    _ = add_post(chief, "D")
+    expect names(chief) == ["C", "B", "A", "D"]
+  })
+}
+
+test "a post that's moved by the keys stays put while that's saved" with test_tabs {
+  play(() => {
+    chief = signed_in("chief")
+    _ = (add_post(chief, "A"), add_post(chief, "B"), add_post(chief, "C"))
+    tab = chief.open_tab("/posts")
+    tab.set_network(:late_request(5s))
+    tab.press_in("Move A", "space")
+    for key in ["down", "space"] { tab.press(key) }
+    expect tab.texts(css(".post-name")) == ["B", "A", "C"]
+    wait(10s)
+    expect names(chief) == ["B", "A", "C"]
+  })
+}
+
+test "only a chief lists or changes the posts" {
+  play(() => {
+    (chief, ann) = (signed_in("chief"), joined("ann"))
+    id = add_post(chief, "Start")
+    post = copy chief.send(Server.posts.list())[0]
+    renaming = Edit.of(post.details, PostDetails { name: "Mine" })
     expect ann.send(Server.posts.list()) fails e and e.kind is :forbidden
     expect add_post(ann, "Bridge") fails e and e.kind is :forbidden
+    expect ann.send(Server.posts.update(id, renaming)) fails e and e.kind is :forbidden
+    expect ann.send(Server.posts.reorder(id, none)) fails e and e.kind is :forbidden
+    expect ann.send(Server.posts.remove(Seen.of(post))) fails e and e.kind is :forbidden
     expect add_post(anonymous(), "Bridge") fails e and e.kind is :signed_out
   })
 }

@@ -1,9 +1,16 @@
 // Where a chief lays out the posts along the route.
-import ../../src/posts
+import calls
+import editing { Draft }
+import icons { Icon }
+import extra/sortable { Sortable }
+import widgets/dialog
+import ../../src/posts { Post }
 import ./layout { Empty, Field, Shell }
 
 view PostsScreen() at "/posts" in Shell {
-  live route = await Server.posts.list()
+  live saved = await Server.posts.list()
+  live moves = Server.posts.reorder.pending.map(call => (call.args.id, call.args.before_id))
+  live route = after_moves(@saved, @moves)
 
   <title>"Posts"</title>
   <header>
@@ -17,18 +24,83 @@ view PostsScreen() at "/posts" in Shell {
         <p>"Add the start line first, and work along the route."</p>
       </Empty>
     } else {
-      <ol class="list">
-        for post in @route {
-          <li>
-            <div>
-              <b class="post-name">{post.details.name}</b><small>{post.details.landmark}</small>
-            </div>
-          </li>
-        }
-      </ol>
+      <Sortable
+        class="post-list"
+        items={@route}
+        id={post => post.id}
+        name={post => post.details.name}
+        label="Posts"
+        by_handle_only={true}
+        on.move={Server.posts.reorder(value.id, value.before)}
+      >
+        view row(post) { <PostRow post={post}/> }
+      </Sortable>
     }
     <aside><NewPostForm/></aside>
   </div>
+}
+
+// A dropped post stays where it was put while the server saves the move.
+fn after_moves(saved: [Post], moves: [(Text, Text?)]) -> List<Post> {
+  var route: List<Post> = saved
+  for (id, before_id) in moves {
+    moved = route.remove(route.find_where(post => post.id == id) else continue)
+    route.insert(route.find_where(post => post.id == before_id) else route.size, moved)
+  }
+
+  route
+}
+
+view PostRow(post: Post) {
+  live name = post.details.name
+  live decision = calls.deciding_on(post)
+  var is_editing = false
+
+  <div class="grow">
+    <b class="post-name">{@name}</b>
+    <small class="note">{post.details.landmark}</small>
+  </div>
+  <button class="ghost icon" aria-label="Edit {@name}" on.click={@is_editing = true}>
+    <Icon name={icons.pencil}/>
+  </button>
+  <button
+    class="ghost icon"
+    aria-label="Remove {@name}"
+    on.click={
+      if await dialog.confirm("Remove {@name}?", accept: "Remove", is_destructive: true) {
+        await Server.posts.remove(@decision.seen)
+      }
+    }
+  >
+    <Icon name={icons.trash}/>
+  </button>
+  if @is_editing { <PostEditor post={post} on.close={@is_editing = false}/> }
+}
+
+view PostEditor(post: Post, on.close) {
+  var draft = Draft.of(post.details)
+
+  <dialog.Dialog aria-label="Edit post" on.close={on.close()}>
+    <form
+      edits={edit @draft}
+      key={post.id}
+      on.submit={
+        await Server.posts.update(post.id, form)
+        on.close()
+      }
+    >
+      <h2>"Edit post"</h2>
+      <Field label="Post's name" value={edit @draft.name} required/>
+      <Field label="Landmark" value={edit @draft.landmark}/>
+      <p class="note">
+        "This reopens no questions. If marshals must learn of a change, put it in a fact."
+      </p>
+      <footer>
+        <button class="primary">"Save"</button>
+        <button type="button" on.click={on.close()}>"Cancel"</button>
+      </footer>
+    </form>
+  </dialog.Dialog>
 }
 
 view NewPostForm() {
