@@ -2,8 +2,10 @@ import server/access_test { Customer }
 import server/scenarios { anonymous }
 import server/two_worlds
 import ./account { joined, signed_in }
+import ./facts { add_fact, reword }
 import ./main { play }
 import ./people { invited }
+import ./posts { add_post }
 
 // This finds each export by itself. It fails if a marshal can see or change what's another's, or
 // use what's only for chiefs.
@@ -35,10 +37,13 @@ fn set_up_users(name: Str) -> Customer {
   (marshal, signed_out, chief) = (joined(name), joined("old-{name}"), signed_in("chief"))
   expect signed_out.post("/_calls/sign_out", "").status() == 204
   (leaver, leaver_id) = invited("left-{name}", :chief)
+  (start, bridge) = (add_post(chief, "Start {name}"), add_post(chief, "Bridge {name}"))
+  chief.send(Server.posts.reorder(bridge, start))
+  reword(chief, add_fact(chief, "Water", :chosen([bridge])), "It has moved.")
   Customer {
     people: [marshal],
     staff: [copy chief],
-    staff_only: ["/_calls/people/*", "/_calls/posts/*"],
+    staff_only: ["/_calls/facts/*", "/_calls/people/*", "/_calls/posts/*"],
     refused: [(signed_out, "/_calls/account/me")],
     leavers: [(leaver, chief.new_call(Server.people.set_disabled(leaver_id, true)))],
   }

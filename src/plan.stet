@@ -1,4 +1,5 @@
 // What a chief's plan for the walk is made of. A form shows the message that follows each `where`.
+import unicode
 
 pub type PostName = Text
   where not it.is_blank() and it.char_count() <= 60, "Enter a name of up to 60 characters."
@@ -7,3 +8,51 @@ pub type Landmark = Text where it.char_count() <= 160, "Keep the landmark to 160
 
 // Walkers reach the posts in the order of their positions.
 pub data Post { name: PostName, landmark: Landmark, position: Int }
+
+pub type Heading = Text
+  where not it.is_blank() and it.char_count() <= 60, "Enter a heading of up to 60 characters."
+
+pub type FactText = Text
+  where not it.is_blank() and it.char_count() <= 1_000, "Write the fact in up to 1,000 characters."
+
+pub type Question = Text
+  where not it.is_blank() and it.char_count() <= 200, "Ask a question of up to 200 characters."
+
+pub type Choice = Text
+  where not it.is_blank() and it.char_count() <= 120, "Enter an answer of up to 120 characters."
+
+pub type WrongAnswers = List<Choice> where 1 <= it.size <= 4, "Give from one to four wrong answers."
+
+// All the words of a fact and its question.
+pub data Wording {
+  heading: Heading,
+  text: FactText,
+  question: Question,
+  right_answer: Choice,
+  wrong_answers: WrongAnswers,
+}
+
+// What a marshal chooses from. It's sorted, so that its order doesn't give the answer away.
+pub fn Wording.choices(self) -> List<Text> {
+  var choices: List<Text> = [@right_answer]
+  for wrong in @wrong_answers { choices.push(wrong) }
+  choices.sorted_by(choice => unicode.name_key(choice))
+}
+
+// Whether the two are the same to a marshal. A stray space shouldn't make everyone answer again.
+pub fn Wording.reads_like(self, other: Wording) -> Bool {
+  @trimmed_parts() == other.trimmed_parts()
+}
+
+fn Wording.trimmed_parts(self) -> List<Text> {
+  parts: List<Text> = [@heading, @text, @question, @right_answer]
+  (parts + @choices()).map(part => Text(unicode.trim(part)))
+}
+
+// One version of a fact.
+pub data Edition { version: Int, wording: Wording, author_id: Text, written_at: Moment }
+
+// `:every_post` includes those that are added later.
+pub type Scope = every_post | chosen(List<Text>)
+
+pub data Fact { current: Edition, scope: Scope, is_withdrawn: Bool = false }

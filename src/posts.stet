@@ -57,6 +57,12 @@ export mutation remove(chief: Staff, edit db: State, seen: Seen<Post>) {
   id = seen.value.id
   seen.check_unchanged(shown(id, access.post(db, chief, id)))
   db.posts.remove(id)
+  for (fact_id, fact) in access.all_facts(db, chief) {
+    if fact.scope is :chosen(post_ids) and post_ids.has(id) {
+      others = post_ids.filter(post_id => post_id != id)
+      _ = db.facts.update(fact_id, saved => { saved.scope = :chosen(others) })
+    }
+  }
 }
 
 // People pick a post by its name, so two that read alike would send someone to the wrong place.

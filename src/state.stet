@@ -2,15 +2,17 @@
 import server/members
 import server/saved_state
 import server/store
-import ./plan { Post }
+import ./plan { Edition, Fact, Post }
 import ./roles { Role }
 
 pub type UserName = Text
   where not it.is_blank() and it.char_count() <= 100, "Enter a name of up to 100 characters."
 
 pub type State {
-  pub names: store.Table<Text, UserName> = store.Table(),  // by user id
-  pub posts: store.Table<Text, Post> = store.Table(),      // by id
+  pub names: store.Table<Text, UserName> = store.Table(),                // by user id
+  pub posts: store.Table<Text, Post> = store.Table(),                    // by id
+  pub facts: store.Table<Text, Fact> = store.Table(),                    // by id
+  pub past_editions: store.Table<(Text, Int), Edition> = store.Table(),  // by fact and version
 }
 
 pub State is store.Tables
@@ -33,14 +35,34 @@ pub State is saved_state.Stored {
 
   // These are tested after every change, and proved for every mutation.
   fn rules(before: State, after: State, edit tx: saved_state.Tx) {
-    State { names, posts } = after
+    State { names, posts, facts, past_editions } = after
     is_chief = tx.role >= Role.chief.rank()
 
     only_own_name = names.all_changes(before.names, (user_id, _, _) => user_id == tx.user_id)
     tx.guard_rule("only a chief sets someone else's name", is_chief or only_own_name)
 
     is_same_plan = posts.all_changes(before.posts, (_, _, _) => false)
+      and facts.all_changes(before.facts, (_, _, _) => false)
+      and past_editions.all_changes(before.past_editions, (_, _, _) => false)
     kept_plan = tx.keeps_rule("only a chief changes the plan", is_chief or is_same_plan)
     proved require kept_plan
+
+    // A fact is never removed, or its id and versions could come back with other words.
+    versions_follow_words = facts.all_changes(before.facts, (_, old_fact, new_fact) => {
+      earlier = old_fact else return true
+      new_fact is some(later) and may_follow(earlier.current, later.current)
+    })
+
+    kept_versions =
+      tx.keeps_rule("a fact gets a new version just when its words change", versions_follow_words)
+    proved require kept_versions
+  }
+}
+
+fn may_follow(earlier: Edition, later: Edition) -> Bool {
+  if later.wording == earlier.wording {
+    later.version == earlier.version
+  } else {
+    later.version > earlier.version
   }
 }

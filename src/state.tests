@@ -1,10 +1,18 @@
 // These tests break each rule on purpose. The mutations never do, so nothing else would notice if
 // one were weakened.
+import ./plan { wording_on }
 
 fn sample_state() -> State {
   var sample = State {}
   sample.posts.insert("bridge", Post { name: "Bridge", landmark: "", position: 0 })
+  sample.facts.insert("water", fact_on("Water", version: 2))
   sample
+}
+
+fn fact_on(heading: Str, version: Int = 1) -> Fact {
+  wording = wording_on(heading)
+  current = Edition { version, wording, author_id: "chief", written_at: Moment.epoch() }
+  Fact { current, scope: :chosen(["bridge"]) }
 }
 
 // Returns the name of the rule that stops this user from making this edit to the sample, if any.
@@ -27,4 +35,15 @@ test "only a chief changes the plan" {
   rule = "only a chief changes the plan"
   expect broken_rule("chief", db => db.posts.remove("bridge")) is none
   expect broken_rule("ann", db => db.posts.remove("bridge")) == rule
+  expect broken_rule("ann", db => db.facts.put("dogs", fact_on("Dogs"))) == rule
+  expect broken_rule("ann", db => db.past_editions.put(("water", 1), fact_on("Tea").current))
+    == rule
+}
+
+test "a fact gets a new version just when its words change" {
+  rule = "a fact gets a new version just when its words change"
+  expect broken_rule("chief", db => db.facts.put("water", fact_on("Tea", 3))) is none
+  expect broken_rule("chief", db => db.facts.put("water", fact_on("Tea", each(1, 2)))) == rule
+  expect broken_rule("chief", db => db.facts.put("water", fact_on("Water", 3))) == rule
+  expect broken_rule("chief", db => db.facts.remove("water")) == rule
 }

@@ -1,0 +1,78 @@
+// The facts that a chief writes, each with its check question and the posts that it applies to.
+import calls { Edit, Seen }
+import unicode
+import server/backend { Staff, Tx }
+import ./access
+import ./plan { Edition, Scope, Wording }
+import ./state { State }
+
+pub data FactDetails { wording: Wording, scope: Scope }
+pub data Fact { key id: Text, details: FactDetails, version: Int, is_withdrawn: Bool }
+
+pub fn shown(id: Str, saved: plan.Fact) -> Fact {
+  details = FactDetails { wording: saved.current.wording, scope: saved.scope }
+  Fact { id, details, version: saved.current.version, is_withdrawn: saved.is_withdrawn }
+}
+
+export query list(chief: Staff, db: State) -> List<Fact> {
+  access.all_facts(db, chief).map(((id, saved)) => shown(id, saved))
+}
+
+export query one(chief: Staff, db: State, id: Text) -> Fact {
+  shown(id, access.fact(db, chief, id))
+}
+
+// Returns the new fact's id.
+export mutation add(chief: Staff, edit db: State, edit tx: Tx, details: FactDetails) -> Text {
+  check_details(db, details)
+  id = tx.new_id()
+  first = Edition { version: 1, wording: details.wording, author_id: chief.id, written_at: tx.now }
+  db.facts.insert(id, plan.Fact { current: first, scope: details.scope })
+  id
+}
+
+// New words make a new version, which nobody has answered. A change of posts alone doesn't.
+export mutation revise(
+  chief: Staff,
+  edit db: State,
+  edit tx: Tx,
+  id: Text,
+  change: Edit<FactDetails>,
+) -> FactDetails {
+  var fact = access.fact(db, chief, id)
+  details = change.over(shown(id, fact).details)
+  check_details(db, details)
+  fact.scope = details.scope
+  if not details.wording.reads_like(fact.current.wording) {
+    db.past_editions.put((id, fact.current.version), fact.current)
+    version = fact.current.version + 1
+    fact.current = Edition {
+      version,
+      wording: details.wording,
+      author_id: chief.id,
+      written_at: tx.now,
+    }
+  }
+
+  db.facts.put(id, fact)
+  shown(id, fact).details
+}
+
+// A withdrawn fact keeps its answers, so restoring it reopens nothing for those who had passed it.
+export mutation set_withdrawn(chief: Staff, edit db: State, seen: Seen<Fact>, is_withdrawn: Bool) {
+  id = seen.value.id
+  saved = access.fact(db, chief, id)
+  seen.check_unchanged(shown(id, saved))
+  db.facts.put(id, plan.Fact { ..saved, is_withdrawn })
+}
+
+fn check_details(db: State, details: FactDetails) {
+  choices = details.wording.choices().map(choice => unicode.name_key(choice))
+  if Set.of(choices).size < choices.size {
+    fail calls.invalid("Two of the answers are the same. Make each one different.")
+  }
+
+  if details.scope is :chosen(post_ids) and not post_ids.all(id => db.posts.has(id)) {
+    fail calls.invalid("One of those posts has been removed. Choose the posts again.")
+  }
+}

@@ -1,0 +1,108 @@
+import server/scenarios { TestClient }
+import ./account { joined, signed_in }
+import ./main { play }
+import ./plan { FactText, wording_on }
+import ./posts { add_post }
+
+with scenarios
+
+// Adds a fact whose right answer is "Right", and whose wrong one is "Wrong".
+pub fn add_fact(chief: TestClient, heading: Str, scope: Scope = :every_post) -> Text {
+  chief.send(Server.facts.add(FactDetails { wording: wording_on(heading), scope }))
+}
+
+// Returns the fact's version afterward.
+pub fn change_fact(chief: TestClient, id: Str, make_edit: fn(edit FactDetails)) -> ignorable Int {
+  seen = chief.send(Server.facts.one(id)).details
+  var changed = copy seen
+  make_edit(edit changed)
+  _ = chief.send(Server.facts.revise(id, Edit.of(seen, changed)))
+  chief.send(Server.facts.one(id)).version
+}
+
+pub fn reword(chief: TestClient, id: Str, text: FactText) {
+  change_fact(chief, id, fact => { fact.wording.text = text })
+}
+
+pub fn withdraw(chief: TestClient, id: Str, is_withdrawn: Bool = true) {
+  chief.send(Server.facts.set_withdrawn(Seen.of(chief.send(Server.facts.one(id))), is_withdrawn))
+}
+
+test "a change to any of a fact's words makes a new version" {
+  play(() => {
+    chief = signed_in("chief")
+    id = add_fact(chief, "Water")
+    expect change_fact(chief, id, fact => { fact.wording.heading = "Drinks" }) == 2
+    expect change_fact(chief, id, fact => { fact.wording.text = "It has moved." }) == 3
+    expect change_fact(chief, id, fact => { fact.wording.question = "Where?" }) == 4
+    expect change_fact(chief, id, fact => fact.wording.wrong_answers.push("Worse")) == 5
+
+    // The marshal is offered the same three answers, but another is now the right one.
+    version = change_fact(chief, id, fact => {
+      fact.wording.right_answer = "Worse"
+      fact.wording.wrong_answers = ["Wrong", "Right"]
+    })
+
+    expect version == 6
+  })
+}
+
+test "a change that no marshal could see makes no new version" {
+  play(() => {
+    chief = signed_in("chief")
+    (id, bridge) = (add_fact(chief, "Water"), add_post(chief, "Bridge"))
+    expect change_fact(chief, id, _ => {}) == 1
+    expect change_fact(chief, id, fact => { fact.wording.heading = " Water " }) == 1
+    expect change_fact(chief, id, fact => { fact.scope = :chosen([bridge]) }) == 1
+    withdraw(chief, id)
+    fact = chief.send(Server.facts.one(id))
+    expect fact.is_withdrawn and fact.version == 1 and fact.details.scope == :chosen([bridge])
+  })
+}
+
+test "a fact is refused if two answers read alike, or if it names a post that has gone" {
+  play(() => {
+    chief = signed_in("chief")
+    id = add_fact(chief, "Water")
+    expect change_fact(chief, id, fact => fact.wording.wrong_answers.push("right ")) fails e
+      and e.message.starts_with("Two of the answers are the same.")
+    expect add_fact(chief, "Dogs", :chosen(["gone"])) fails e
+      and e.message.starts_with("One of those posts has been removed.")
+  })
+}
+
+test "a post that's removed is taken off its facts" {
+  play(() => {
+    chief = signed_in("chief")
+    (start, bridge) = (add_post(chief, "Start"), add_post(chief, "Bridge"))
+    id = add_fact(chief, "Water", :chosen([start, bridge]))
+    chief.send(Server.posts.remove(Seen.of(chief.send(Server.posts.list())[0])))
+    expect chief.send(Server.facts.one(id)).details.scope == :chosen([bridge])
+  })
+}
+
+test "a chief whose screen is behind can't overwrite or withdraw another's revision" {
+  play(() => {
+    chief = signed_in("chief")
+    seen = chief.send(Server.facts.one(add_fact(chief, "Water")))
+    reword(chief, seen.id, "It has moved.")
+    late = Edit.of(seen.details, FactDetails { ..seen.details, wording: wording_on("Tea") })
+    expect chief.send(Server.facts.revise(seen.id, late)) fails e and e.code == "changed_elsewhere"
+    expect chief.send(Server.facts.set_withdrawn(Seen.of(seen), true)) fails e
+      and e.code == "changed_elsewhere"
+  })
+}
+
+test "only a chief reads the facts with their answers, or changes them" {
+  play(() => {
+    (chief, ann) = (signed_in("chief"), joined("ann"))
+    fact = chief.send(Server.facts.one(add_fact(chief, "Water")))
+    change = Edit.of(fact.details, fact.details)
+    expect ann.send(Server.facts.list()) fails e and e.kind is :forbidden
+    expect ann.send(Server.facts.one(fact.id)) fails e and e.kind is :forbidden
+    expect add_fact(ann, "Dogs") fails e and e.kind is :forbidden
+    expect ann.send(Server.facts.revise(fact.id, change)) fails e and e.kind is :forbidden
+    expect ann.send(Server.facts.set_withdrawn(Seen.of(fact), true)) fails e
+      and e.kind is :forbidden
+  })
+}
