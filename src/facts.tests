@@ -1,3 +1,4 @@
+import test_tabs { css }
 import server/scenarios { TestClient }
 import ./account { joined, signed_in }
 import ./main { play }
@@ -104,5 +105,54 @@ test "only a chief reads the facts with their answers, or changes them" {
     expect ann.send(Server.facts.revise(fact.id, change)) fails e and e.kind is :forbidden
     expect ann.send(Server.facts.set_withdrawn(Seen.of(fact), true)) fails e
       and e.kind is :forbidden
+  })
+}
+
+// ## Through the page
+
+test "a chief writes a fact for two posts, and is told of a mistake on the way" with test_tabs {
+  play(() => {
+    chief = signed_in("chief")
+    for name in ["Start", "Bridge", "Finish"] { _ = add_post(chief, name) }
+    tab = chief.open_tab("/facts")
+    expect tab.is_visible("No facts yet")
+    tab.click("Write a fact")
+    tab.type("Heading", "Water")
+    tab.type("Fact", "It's at the hall.")
+    tab.type("Question", "Where's the water?")
+    tab.type("Right answer", "Hall")
+    tab.type("Wrong answer 1", "hall")
+    tab.click("Add a wrong answer")
+    tab.type("Wrong answer 2", "Pub")
+    tab.click("Only some posts")
+    for name in ["Finish", "Start"] {
+      tab.type("Choose posts", name)
+      tab.click(css("[role=option]", text: name))
+    }
+
+    tab.click("Add fact")
+    expect tab.is_visible("Two of the answers are the same. Make each one different.")
+    tab.click("Remove wrong answer 1")
+    tab.click("Add fact")
+    expect tab.texts(css("td"))[..3] == ["Water It's at the hall.", "Start, Finish", "1"]
+    expect chief.send(Server.facts.list())[0].details.wording.wrong_answers == ["Pub"]
+  })
+}
+
+test "of two chiefs who revise a fact at once, the second is asked what to keep" with test_tabs {
+  play(() => {
+    chief = signed_in("chief")
+    id = add_fact(chief, "Water")
+    editor = "/facts/{id}/edit"
+    (laptop, phone) = (chief.open_tab(editor), chief.open_tab(editor, browser: "phone"))
+    laptop.type("Fact", "At the hall.")
+    phone.type("Fact", "At the pub.")
+    laptop.click("Save")
+    phone.click("Save")
+    expect chief.send(Server.facts.one(id)).details.wording.text == "At the hall."
+    phone.click("Keep mine")
+    phone.click("Save")
+    fact = chief.send(Server.facts.one(id))
+    expect fact.details.wording.text == "At the pub." and fact.version == 3
   })
 }

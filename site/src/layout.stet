@@ -59,6 +59,9 @@ view ChiefNav() {
   live section = router.segments().first() else ""
 
   <nav>
+    <a href="/facts" aria-current={if @section == "facts" { "page" }}>
+      <Icon name={icons.book_open_text}/>"Facts"
+    </a>
     <a href="/posts" aria-current={if @section == "posts" { "page" }}>
       <Icon name={icons.map_pin}/>"Posts"
     </a>

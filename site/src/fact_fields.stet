@@ -1,0 +1,96 @@
+// The fields of a fact's form.
+import editing { Draft }
+import icons { Icon }
+import text_search
+import widgets/combobox { MultiSelect, Option }
+import ../../src/plan { Scope, Wording }
+import ../../src/posts { Post }
+import ./layout { Field }
+
+pub view WordingFields(edit wording: Draft<Wording>) {
+  <div class="stack">
+    <div class="card stack">
+      <h2>"What marshals need to know"</h2>
+      <Field label="Heading" value={edit @wording.heading} placeholder="Nearest water" required/>
+      <div>
+        <label>
+          "Fact"
+          <textarea
+            value={edit @wording.text}
+            placeholder="The nearest water stop is at the village hall, 400 m ahead."
+            required
+          ></textarea>
+        </label>
+      </div>
+    </div>
+    <div class="card stack">
+      <hgroup>
+        <h2>"The check question"</h2>
+        <p class="note">"Marshals see the answers in alphabetical order."</p>
+      </hgroup>
+      <Field
+        label="Question"
+        value={edit @wording.question}
+        placeholder="Where do you send a thirsty walker?"
+        required
+      />
+      <Field label="Right answer" value={edit @wording.right_answer} required/>
+      <WrongAnswerFields wording={edit @wording}/>
+    </div>
+  </div>
+}
+
+view WrongAnswerFields(edit wording: Draft<Wording>) {
+  live count = @wording.wrong_answers.size
+
+  for i, _ in @wording.wrong_answers key i {
+    <div class="wrong-answer">
+      <Field label="Wrong answer {i + 1}" value={edit @wording.wrong_answers[i]} required/>
+      if @count > 1 {
+        <button
+          type="button"
+          class="ghost icon"
+          aria-label="Remove wrong answer {i + 1}"
+          on.click={_ = @wording.wrong_answers.remove(i)}
+        >
+          <Icon name={icons.x}/>
+        </button>
+      }
+    </div>
+  }
+  if @count < 4 {
+    <div>
+      <button type="button" class="small" on.click={_ = @wording.wrong_answers.add()}>
+        <Icon name={icons.plus}/>"Add a wrong answer"
+      </button>
+    </div>
+  }
+}
+
+pub view ScopeFields(edit scope: Draft<Scope>, route: [Post]) {
+  var search = ""
+  live options = route.map(post => Option { value: post.id, label: post.details.name })
+  live chosen_ids = @scope.chosen.filter_map(id => id.value())
+
+  // A post that another chief has just removed still gets a chip, so that it can be taken off.
+  live chosen = @chosen_ids.map(id => {
+    @options.first_where(option => option.value == id)
+      else Option { value: id, label: "A removed post" }
+  })
+
+  <div class="card stack">
+    <h2>"Who needs it"</h2>
+    <label><input type="radio" value="every_post" checked={edit @scope}/>"Every post"</label>
+    <label><input type="radio" value="chosen" checked={edit @scope}/>"Only some posts"</label>
+    if @scope.chosen.is_on() {
+      <MultiSelect
+        aria-label="Choose posts"
+        placeholder="Choose posts"
+        chosen={@chosen}
+        options={@options.filter(option => text_search.contains(option.label, @search))}
+        on.search={@search = value}
+        on.change={@scope.set(:chosen(value.map(option => option.value)))}
+      />
+    }
+  </div>
+}

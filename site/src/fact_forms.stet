@@ -1,0 +1,62 @@
+// The screens where a chief writes a fact, and revises one.
+import editing { Draft }
+import router
+import widgets/toasts
+import ../../src/facts { FactDetails }
+import ./fact_fields { ScopeFields, WordingFields }
+import ./layout { Shell }
+import ../../src/posts
+
+view NewFactScreen() at "/facts/new" in Shell {
+  live route = await Server.posts.list()
+  var draft = Draft<FactDetails>.blank().preset((edit blank) => {
+    blank.scope.set(:every_post)
+    _ = blank.wording.wrong_answers.add()
+  })
+
+  <title>"Write a fact"</title>
+  <h1>"Write a fact"</h1>
+  <form
+    class="with-aside"
+    edits={edit @draft}
+    key={1}
+    on.submit={
+      _ = await Server.facts.add(form)
+      form.reset()
+      toasts.show("The fact has been added.", kind: :success)
+      router.push("/facts")
+    }
+  >
+    <WordingFields wording={edit @draft.wording}/>
+    <aside>
+      <ScopeFields scope={edit @draft.scope} route={@route}/>
+      <button class="primary">"Add fact"</button>
+      <button type="button" on.click={router.push("/facts")}>"Cancel"</button>
+    </aside>
+  </form>
+}
+
+view ReviseFactScreen(id: Text) at "/facts/{id}/edit" in Shell {
+  live fact = await Server.facts.one(id)
+  live route = await Server.posts.list()
+  var draft = Draft.of(@fact.details)
+
+  <title>"Revise a fact"</title>
+  <h1>"Revise a fact"</h1>
+  <form
+    class="with-aside"
+    edits={edit @draft}
+    key={id}
+    on.submit={
+      await Server.facts.revise(id, form)
+      router.push("/facts")
+    }
+  >
+    <WordingFields wording={edit @draft.wording}/>
+    <aside>
+      <ScopeFields scope={edit @draft.scope} route={@route}/>
+      <button class="primary">"Save"</button>
+      <button type="button" on.click={router.push("/facts")}>"Cancel"</button>
+    </aside>
+  </form>
+}

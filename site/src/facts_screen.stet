@@ -1,0 +1,78 @@
+// A chief's table of all the facts.
+import fields
+import icons { Icon }
+import extra/data_table { DataTable }
+import ../../src/facts { Fact }
+import ../../src/plan { Scope }
+import ../../src/posts { Post }
+import ./layout { Empty, Shell }
+
+data FactRow {
+  id: Text,
+  heading: Text,
+  text: Text,
+  applies_to: Text,
+  version: Int,
+  is_withdrawn: Bool,
+}
+
+FactRow is fields.Fields
+
+fn row_for(fact: Fact, route: [Post]) -> FactRow {
+  FactRow {
+    id: fact.id,
+    heading: fact.details.wording.heading,
+    text: fact.details.wording.text,
+    applies_to: if fact.is_withdrawn {
+      "Withdrawn"
+    } else {
+      describe_scope(fact.details.scope, route)
+    },
+    version: fact.version,
+    is_withdrawn: fact.is_withdrawn,
+  }
+}
+
+pub fn describe_scope(scope: Scope, route: [Post]) -> Text {
+  :chosen(post_ids) = scope else return "Every post"
+  names = route.filter(post => post_ids.has(post.id)).map(post => post.details.name)
+  if names.is_empty() { "No posts yet" } else { names.join(", ") }
+}
+
+view FactsScreen() at "/facts" in Shell {
+  live all_facts = await Server.facts.list()
+  live route = await Server.posts.list()
+  live rows = @all_facts.map(fact => row_for(fact, @route)).sorted_by(row => row.is_withdrawn)
+  live columns = [
+    data_table.column("heading", "Fact", cell_class: "wrap", also_shows: ["text"]),
+    data_table.column("applies_to", "Applies to", cell_class: "wrap"),
+    data_table.column("version", "Version"),
+  ]
+  live table = data_table.table(@rows, row => row.id, @columns)
+
+  <title>"Facts"</title>
+  <header>
+    <hgroup>
+      <h1>"Facts"</h1><p>"What marshals have to know, each with a question to check it."</p>
+    </hgroup>
+    <a class="button primary" href="/facts/new"><Icon name={icons.plus}/>"Write a fact"</a>
+  </header>
+  if @rows.is_empty() {
+    <Empty title="No facts yet">
+      <p>"Start with what every marshal needs, such as whom to call in an emergency."</p>
+    </Empty>
+  } else {
+    <DataTable table={@table} label="Facts">
+      view cell(row, field) {
+        match field {
+          "heading" => <div>
+            <a class="row-link" href="/facts/{row.id}/edit">{row.heading}</a>
+            <small class="note">{row.text}</small>
+          </div>
+          "applies_to" => <span class.badge={row.is_withdrawn}>{row.applies_to}</span>
+          else => "{@table.cell_text(row, field)}"
+        }
+      }
+    </DataTable>
+  }
+}
