@@ -30,3 +30,12 @@ Being briefed:
 - A right answer is never taken away. So revising a fact or moving a marshal reopens only what is new
   to that person.
 - A post is ready only while someone who stands there is briefed.
+
+## Other rules
+- No two posts have the same name, and no two answers to a question read alike.
+- Answers are offered in alphabetical order, so their order gives nothing away.
+- Spaces around a fact's words, the order of its wrong answers and its posts make no new version.
+- A fact for "every post" also applies to posts that are added later.
+- Facts are withdrawn, and never deleted. Restoring one keeps the answers that it had.
+- A post can't be removed while anyone stands there. Removing it takes it off its facts.
+- Someone who is disabled, or whose invitation is withdrawn, loses their post.

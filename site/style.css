@@ -22,6 +22,7 @@ main { overflow-wrap: anywhere }
 /* Layouts */
 .grow { flex: 1; min-width: 0 }
 .note { display: block; color: var(--muted-foreground); font-size: 0.875rem }
+.person { display: flex; align-items: center; gap: 0.75rem }
 .slim { max-width: 28rem }
 .with-aside { display: grid; gap: 2rem; align-items: start; grid-template-columns: minmax(0, 1fr) }
 .with-aside > aside { display: grid; gap: 1rem }

@@ -4,7 +4,8 @@ import server/two_worlds
 import ./account { joined, signed_in }
 import ./facts { add_fact, reword }
 import ./main { play }
-import ./people { invited }
+import ./people { id_of, invited }
+import ./postings { move_marshal }
 import ./posts { add_post }
 
 // This finds each export by itself. It fails if a marshal can see or change what's another's, or
@@ -40,10 +41,11 @@ fn set_up_users(name: Str) -> Customer {
   (start, bridge) = (add_post(chief, "Start {name}"), add_post(chief, "Bridge {name}"))
   chief.send(Server.posts.reorder(bridge, start))
   reword(chief, add_fact(chief, "Water", :chosen([bridge])), "It has moved.")
+  move_marshal(chief, id_of(chief, name), bridge)
   Customer {
     people: [marshal],
     staff: [copy chief],
-    staff_only: ["/_calls/facts/*", "/_calls/people/*", "/_calls/posts/*"],
+    staff_only: ["/_calls/facts/*", "/_calls/people/*", "/_calls/postings/*", "/_calls/posts/*"],
     refused: [(signed_out, "/_calls/account/me")],
     leavers: [(leaver, chief.new_call(Server.people.set_disabled(leaver_id, true)))],
   }

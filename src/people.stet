@@ -9,7 +9,7 @@ import server/password_reset
 import ./account
 import ./account { UserName }
 import ./account_mail
-import ./roles
+import ./postings { Posting }
 import ./roles { Role }
 import ./state { database, State }
 
@@ -30,17 +30,20 @@ pub data Person {
   name: Text,
   email: Text,
   role: Role,
+  posting: Posting,
   is_invited: Bool,
   is_disabled: Bool,
   may_change: Bool,
 }
 
 export query list(chief: Staff) -> List<Person> {
+  db = database.state()
   database.members().list().items.map(member => Person {
     id: member.id,
-    name: account.name_of(database.state(), member.id),
+    name: account.name_of(db, member.id),
     email: member.name,
     role: roles.with_rank(member.role),
+    posting: Posting { marshal_id: member.id, post_id: db.postings.get(member.id) },
     is_invited: member.invited,
     is_disabled: member.disabled,
     may_change: member.id != chief.id,
@@ -69,22 +72,25 @@ Invitation is backend.Change {
 export mutation withdraw(chief: Staff, edit db: State, edit tx: Tx, id: Text) {
   members.withdraw_invitation(edit tx, id, members.as_staff(chief), database)
   db.names.remove(id)
+  db.postings.remove(id)
 }
 
 export mutation set_role(chief: Staff, edit _db: State, edit tx: Tx, id: Text, role: Role) {
   members.set_role(edit tx, id, role.rank(), members.as_staff(chief), database)
 }
 
-// For someone who has left. They're signed out and can't sign in, and their rows stay.
+// For someone who has left. They're signed out and can't sign in. They lose their post, so that
+// it doesn't look covered, but their answers stay.
 export mutation set_disabled(
   chief: Staff,
-  edit _db: State,
+  edit db: State,
   edit tx: Tx,
   id: Text,
   is_disabled: Bool,
 ) {
   if is_disabled {
     members.disable(edit tx, id, members.as_staff(chief), database)
+    db.postings.remove(id)
   } else {
     members.enable(edit tx, id, members.as_staff(chief), database)
   }

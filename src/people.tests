@@ -14,7 +14,7 @@ pub fn invited(name: Str, role: Role = :marshal) -> (TestClient, Text) {
   (signed_in(name), id_of(chief, name))
 }
 
-fn id_of(chief: TestClient, name: Str) -> Text {
+pub fn id_of(chief: TestClient, name: Str) -> Text {
   everyone = chief.send(Server.people.list())
   copy (everyone.first_where(it => it.email == "{name}@example.com") else panic("not listed")).id
 }
@@ -23,6 +23,7 @@ test "a chief invites someone as a chief, demotes them, and disables them"
     with scenarios, test_tabs {
   play(() => {
     (office, since) = (signed_in("chief").open_tab("/people"), checkpoint())
+    office.click("Invite someone")
     office.type("Their name", "ann")
     office.type("Their email", "ann@example.com")
     office.type("Their role", "chief")
@@ -31,9 +32,12 @@ test "a chief invites someone as a chief, demotes them, and disables them"
 
     ann = signed_in("ann")
     expect ann.send(Server.people.list()).size == 2
-    office.click("Make ann@example.com marshal")
+    for label in ["Account of ann@example.com", "Make a marshal"] { office.click(label) }
     expect ann.send(Server.people.list()) fails e and e.kind is :forbidden
-    office.click("Disable ann@example.com")
+    for label in ["Account of ann@example.com", "Disable account", "Disable"] {
+      office.click(label)
+    }
+
     expect ann.send(Server.people.list()) fails e and e.kind is :signed_out
   })
 }

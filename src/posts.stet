@@ -56,6 +56,10 @@ export mutation reorder(chief: Staff, edit db: State, id: Text, before_id: Text?
 export mutation remove(chief: Staff, edit db: State, seen: Seen<Post>) {
   id = seen.value.id
   seen.check_unchanged(shown(id, access.post(db, chief, id)))
+  if db.has_marshals(id) {
+    fail calls.invalid("Move this post's marshals to another first.")
+  }
+
   db.posts.remove(id)
   for (fact_id, fact) in access.all_facts(db, chief) {
     if fact.scope is :chosen(post_ids) and post_ids.has(id) {

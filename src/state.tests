@@ -5,6 +5,8 @@ import ./plan { wording_on }
 fn sample_state() -> State {
   var sample = State {}
   sample.posts.insert("bridge", Post { name: "Bridge", landmark: "", position: 0 })
+  sample.posts.insert("finish", Post { name: "Finish", landmark: "", position: 1 })
+  for marshal_id in ["ann", "bo"] { sample.postings.insert(marshal_id, "bridge") }
   sample.facts.insert("water", fact_on("Water", version: 2))
   sample
 }
@@ -33,8 +35,9 @@ test "only a chief sets someone else's name" {
 
 test "only a chief changes the plan" {
   rule = "only a chief changes the plan"
-  expect broken_rule("chief", db => db.posts.remove("bridge")) is none
-  expect broken_rule("ann", db => db.posts.remove("bridge")) == rule
+  expect broken_rule("chief", db => db.posts.remove("finish")) is none
+  expect broken_rule("ann", db => db.posts.remove("finish")) == rule
+  expect broken_rule("ann", db => db.postings.put("ann", "finish")) == rule
   expect broken_rule("ann", db => db.facts.put("dogs", fact_on("Dogs"))) == rule
   expect broken_rule("ann", db => db.past_editions.put(("water", 1), fact_on("Tea").current))
     == rule
@@ -46,4 +49,10 @@ test "a fact gets a new version just when its words change" {
   expect broken_rule("chief", db => db.facts.put("water", fact_on("Tea", each(1, 2)))) == rule
   expect broken_rule("chief", db => db.facts.put("water", fact_on("Water", 3))) == rule
   expect broken_rule("chief", db => db.facts.remove("water")) == rule
+}
+
+test "nobody stands at a post that doesn't exist" {
+  rule = "nobody stands at a post that doesn't exist"
+  expect broken_rule("chief", db => db.postings.put("ann", "nowhere")) == rule
+  expect broken_rule("chief", db => db.posts.remove("bridge")) == rule
 }

@@ -1,71 +1,67 @@
-// The chiefs' list of accounts. For anyone else the query is refused, and they get the error page.
+// A chief's table of everyone who has an account, and where they stand.
+import avatar { Avatar }
+import fields
+import icons { Icon }
+import extra/data_table { DataTable }
 import ../../src/people { Person }
-import ../../src/roles { Role }
-import ./layout { Field, Shell }
+import ../../src/posts
+import ./layout { Shell }
+import ./person_controls { AccountActions, InviteDialog, PostPicker, post_name }
+
+data PersonRow { id: Text, name: Text, email: Text, post: Text }
+
+PersonRow is fields.Fields
 
 view PeopleScreen() at "/people" in Shell {
   live everyone = await Server.people.list()
+  live route = await Server.posts.list()
+  live rows = @everyone.map(person => PersonRow {
+    id: person.id,
+    name: person.name,
+    email: person.email,
+    post: post_name(person.posting, @route),
+  })
 
-  <title>"People"</title>
-  <h1>"People"</h1>
-  <ul class="list">
-    for person in @everyone { <PersonRow person={person}/> }
-  </ul>
-  <h2>"Invite someone"</h2>
-  <form
-    class="card"
-    on.submit={
-      await Server.people.invite(form)
-      form.reset()
+  live columns = [
+    data_table.column("name", "Name", also_shows: ["email"]),
+    data_table.column("post", "Post", filter: true),
+    data_table.actions_column("Account"),
+  ]
+  live table = data_table.table(@rows, row => row.id, @columns, default_sort: "name")
+  var is_inviting = false
+
+  <title>"Marshals"</title>
+  <header>
+    <hgroup>
+      <h1>"Marshals"</h1>
+      <p>"Move anyone at any time. They only answer what's new to them."</p>
+    </hgroup>
+    <button class="primary" on.click={@is_inviting = true}>
+      <Icon name={icons.user_plus}/>"Invite someone"
+    </button>
+  </header>
+  <DataTable table={@table} label="Marshals">
+    view cell(row, field) {
+      person = @everyone.first_where(it => it.id == row.id) else return
+      match field {
+        "name" => <Identity person={person}/>
+        "post" => <PostPicker name={person.name} posting={person.posting} route={@route}/>
+        else => if person.may_change { <AccountActions person={person}/> }
+      }
     }
-  >
-    <Field label="Their name" name="name" required autocomplete="off"/>
-    <Field label="Their email" name="email" type="email" required autocomplete="off"/>
-    <label>
-      "Their role"
-      <select name="role">
-        for role in Role.all key role {
-          <option value={role}>{role.name}</option>
-        }
-      </select>
-    </label>
-    <button class="primary">"Invite"</button>
-  </form>
+  </DataTable>
+  if @is_inviting { <InviteDialog on.close={@is_inviting = false}/> }
 }
 
-view PersonRow(person: Person) {
-  <li tabindex="-1">
+view Identity(person: Person) {
+  <div class="person">
+    <Avatar name={person.name}/>
     <div>
-      "{person.name} ({person.email})"
-      <small>
-        {person.role.name}
-        if person.is_invited { ", invited" }
-      </small>
+      <b>{person.name}</b>
+      if person.role is :chief { " " <span class="badge primary">"Chief"</span> }
+      if person.is_invited { " " <span class="badge">"Invited"</span> }
+      if person.is_disabled { " " <span class="badge danger">"Disabled"</span> }
+      <small class="note">{person.email}</small>
     </div>
-    if person.may_change {
-      for role in Role.all.filter(it => it != person.role) key role {
-        <button
-          aria-label="Make {person.email} {role.name}"
-          on.click={await Server.people.set_role(person.id, role)}
-        >
-          "Make {role.name}"
-        </button>
-      }
-      verb = if person.is_disabled { "Enable" } else { "Disable" }
-      <button
-        aria-label="{verb} {person.email}"
-        on.click={await Server.people.set_disabled(person.id, not person.is_disabled)}
-      >
-        {verb}
-      </button>
-      if person.is_invited {
-        <button
-          aria-label="Delete {person.email}"
-          on.click={await Server.people.withdraw(person.id)}
-        >
-          "Delete"
-        </button>
-      }
-    }
-  </li>
+  </div>
 }

@@ -1,0 +1,110 @@
+// What a chief can do to a person: invite them, move them, and change their account.
+import calls
+import icons { Icon }
+import widgets/dialog
+import widgets/menus { Menu, MenuItem, RadioItem }
+import widgets/toasts
+import ../../src/people { Person }
+import ../../src/postings { Posting }
+import ../../src/posts { Post }
+import ./layout { Field }
+
+pub fn post_name(posting: Posting, route: [Post]) -> Text {
+  route.first_where(post => post.id == posting.post_id)?.details.name else "No post"
+}
+
+pub view PostPicker(name: Str, posting: Posting, route: [Post]) {
+  live decision = calls.deciding_on(posting)
+
+  <Menu class="small" aria-label="Post for {name}">
+    view label() {
+      {post_name(posting, route)} <Icon name={icons.chevron_down}/>
+    }
+    for post in route {
+      <RadioItem
+        checked={posting.post_id == post.id}
+        on.click={await Server.postings.move(@decision.seen, post.id)}
+      >
+        {post.details.name}
+      </RadioItem>
+    }
+    <RadioItem
+      checked={posting.post_id is none}
+      on.click={await Server.postings.move(@decision.seen, none)}
+    >
+      "No post"
+    </RadioItem>
+  </Menu>
+}
+
+pub view AccountActions(person: Person) {
+  fn make_chief() {
+    detail = "A chief sees everyone's results, and can demote or disable any other, including you."
+    if await dialog.confirm("Make {person.name} a chief?", detail, accept: "Make chief") {
+      await Server.people.set_role(person.id, :chief)
+    }
+  }
+
+  fn disable() {
+    detail = "They'll be signed out and taken off their post. Their answers are kept."
+    if await dialog.confirm(
+      "Disable {person.name}?",
+      detail,
+      accept: "Disable",
+      is_destructive: true,
+    ) {
+      await Server.people.set_disabled(person.id, true)
+    }
+  }
+
+  <Menu class="ghost icon" aria-label="Account of {person.email}">
+    view label() { <Icon name={icons.ellipsis}/> }
+    if person.role is :chief {
+      <MenuItem on.click={await Server.people.set_role(person.id, :marshal)}>
+        "Make a marshal"
+      </MenuItem>
+    } else {
+      <MenuItem on.click={await make_chief()}>"Make a chief"</MenuItem>
+    }
+    if person.is_disabled {
+      <MenuItem on.click={await Server.people.set_disabled(person.id, false)}>
+        "Enable account"
+      </MenuItem>
+    } else {
+      <MenuItem on.click={await disable()}>"Disable account"</MenuItem>
+    }
+    if person.is_invited {
+      <MenuItem on.click={await Server.people.withdraw(person.id)}>"Withdraw invitation"</MenuItem>
+    }
+  </Menu>
+}
+
+pub view InviteDialog(on.close) {
+  <dialog.Dialog aria-label="Invitation" on.close={on.close()}>
+    <form
+      on.submit={
+        await Server.people.invite(form)
+        toasts.show("The invitation is on its way. You can give them a post now.", kind: :success)
+        on.close()
+      }
+    >
+      <h2>"Invite someone"</h2>
+      <p class="note">
+        "They'll get a link by email. Volunteers can also join at this site's address."
+      </p>
+      <Field label="Their name" name="name" required autocomplete="off"/>
+      <Field label="Their email" name="email" type="email" required autocomplete="off"/>
+      <label>
+        "Their role"
+        <select name="role">
+          <option value="marshal">"Marshal"</option>
+          <option value="chief">"Chief, who can see and change everything"</option>
+        </select>
+      </label>
+      <footer>
+        <button class="primary">"Invite"</button>
+        <button type="button" on.click={on.close()}>"Cancel"</button>
+      </footer>
+    </form>
+  </dialog.Dialog>
+}

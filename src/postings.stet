@@ -1,0 +1,26 @@
+// Who stands where.
+import calls { Seen }
+import server/backend { Staff, Tx }
+import ./access
+import ./state { State }
+
+// `post_id` is none for someone who has no post.
+pub data Posting { marshal_id: Text, post_id: Text? }
+
+// Gives a marshal a post, or takes theirs away. Their answers go with them.
+export mutation move(chief: Staff, edit db: State, edit tx: Tx, seen: Seen<Posting>, to: Text?) {
+  marshal_id = seen.value.marshal_id
+  member = tx.members.get(marshal_id) else fail calls.not_found("That person has been removed.")
+  seen.check_unchanged(
+    Posting { marshal_id, post_id: db.postings.get(marshal_id) },
+    "Someone has just moved this marshal. Check their post, and try again.",
+  )
+
+  post_id = to else return db.postings.remove(marshal_id)
+  _ = access.post(db, chief, post_id)
+  if member.disabled {
+    fail calls.invalid("That account is disabled, so it can't be given a post.")
+  }
+
+  db.postings.put(marshal_id, post_id)
+}
