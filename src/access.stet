@@ -1,9 +1,12 @@
 // Who may see what. Queries and mutations get their rows from these functions, and don't test the
 // user themselves. Only a chief's request has a `Staff` to pass.
 import calls
-import server/backend { Staff }
+import server/backend { Staff, User }
+import server/private_rows { Reader }
 import ./plan { Fact, Post }
-import ./state { State }
+import ./state { Answer, State }
+
+// ## The whole plan, for chiefs
 
 // Every post with its id, in the order that walkers reach them.
 pub fn route(db: State, _chief: Staff) -> List<(Text, Post)> {
@@ -19,4 +22,41 @@ pub fn all_facts(db: State, _chief: Staff) -> List<(Text, Fact)> { db.facts.all(
 
 pub fn fact(db: State, _chief: Staff, id: Str) -> Fact {
   db.facts.get(id) else fail calls.not_found("There's no such fact.")
+}
+
+// ## One marshal's briefing
+
+// The right to see one marshal's post, facts and answers. Only the next two functions give it out.
+pub check Marshal { reader: Reader }
+
+pub fn Marshal.id(self) -> Str { @reader.owner }
+
+pub fn oneself(user: User) -> Marshal {
+  claim result.id() == user.id
+
+  Marshal { reader: private_rows.read_as(user.id) }
+}
+
+pub fn overseen_by(_chief: Staff, marshal_id: Str) -> Marshal {
+  Marshal { reader: private_rows.read_as(marshal_id) }
+}
+
+pub fn post_of(db: State, marshal: Marshal) -> Post? {
+  db.posts.get(try db.postings.get(marshal.id()))
+}
+
+// The facts for a marshal's post with their ids, oldest first.
+pub fn facts_for(db: State, marshal: Marshal) -> List<(Text, Fact)> {
+  post_id = db.postings.get(marshal.id()) else return []
+  db.facts.all().to_list().filter(((_, saved)) => saved.applies_to(post_id))
+}
+
+pub fn fact_for(db: State, marshal: Marshal, id: Str) -> Fact {
+  db.fact_for(marshal.id(), id)
+    else fail calls.not_found("That fact isn't part of your briefing now.")
+}
+
+pub fn answer(db: State, marshal: Marshal, fact_id: Str, version: Int) -> Answer? {
+  stored = try db.answers.get((marshal.id(), fact_id, version))
+  stored.read(marshal.reader)
 }

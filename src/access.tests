@@ -2,11 +2,12 @@ import server/access_test { Customer }
 import server/scenarios { anonymous }
 import server/two_worlds
 import ./account { joined, signed_in }
-import ./facts { add_fact, reword }
+import ./facts { add_fact, change_fact }
 import ./main { play }
 import ./people { id_of, invited }
 import ./postings { move_marshal }
 import ./posts { add_post }
+import ./briefing
 
 // This finds each export by itself. It fails if a marshal can see or change what's another's, or
 // use what's only for chiefs.
@@ -40,8 +41,10 @@ fn set_up_users(name: Str) -> Customer {
   (leaver, leaver_id) = invited("left-{name}", :chief)
   (start, bridge) = (add_post(chief, "Start {name}"), add_post(chief, "Bridge {name}"))
   chief.send(Server.posts.reorder(bridge, start))
-  reword(chief, add_fact(chief, "Water", :chosen([bridge])), "It has moved.")
+  water = add_fact(chief, "Water", :chosen([bridge]))
+  change_fact(chief, water, fact => fact.wording.wrong_answers.push("Worse"))
   move_marshal(chief, id_of(chief, name), bridge)
+  expect not marshal.send(Server.briefing.answer(water, 2, "Wrong"))
   Customer {
     people: [marshal],
     staff: [copy chief],

@@ -10,10 +10,16 @@ import server/compression
 import server/config
 import server/earlier_pages
 import server/http
+import server/private_rows
 import server/saved_state
+import ./access
 import ./people
 import ./routes
 import ./state { database }
+
+// An answer can only be read for the marshal who gave it, for a chief, or by the rules. This
+// doesn't cover whether one exists, which access.tests does.
+claim never uses private_rows.read_as except [access.oneself, access.overseen_by, state.State.rules]
 
 fn main() {
   system.private_file_modes()  // so that this machine's other users can't read what it saves

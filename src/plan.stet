@@ -56,3 +56,11 @@ pub data Edition { version: Int, wording: Wording, author_id: Text, written_at: 
 pub type Scope = every_post | chosen(List<Text>)
 
 pub data Fact { current: Edition, scope: Scope, is_withdrawn: Bool = false }
+
+pub fn Fact.applies_to(self, post_id: Str) -> Bool {
+  if @is_withdrawn { return false }
+  match @scope {
+    :every_post => true
+    :chosen(post_ids) => post_ids.has(post_id)
+  }
+}

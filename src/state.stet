@@ -1,5 +1,6 @@
 // What the server saves, and the rules that every change has to follow.
 import server/members
+import server/private_rows { Private }
 import server/saved_state
 import server/store
 import ./plan { Edition, Fact, Post }
@@ -7,6 +8,9 @@ import ./roles { Role }
 
 pub type UserName = Text
   where not it.is_blank() and it.char_count() <= 100, "Enter a name of up to 100 characters."
+
+// A marshal's latest answer to one version of a fact.
+pub data Answer { choice: Text, is_right: Bool, wrong_tries: Int, at: Moment }
 
 pub data PostingIndexes { post: store.Index<Text> }
 
@@ -22,6 +26,9 @@ pub type State {
 
   // The id of each marshal's post, by their user id.
   pub postings: store.Table<Text, Text, store.InMemory, PostingIndexes> = store.Table(),
+
+  // By marshal, fact and version. An answer isn't tied to a post, so it survives a move.
+  pub answers: store.Table<(Text, Text, Int), Private<Answer>> = store.Table(),
 }
 
 pub State is store.Tables
@@ -44,7 +51,7 @@ pub State is saved_state.Stored {
 
   // These are tested after every change, and proved for every mutation.
   fn rules(before: State, after: State, edit tx: saved_state.Tx) {
-    State { names, posts, facts, past_editions, postings } = after
+    State { names, posts, facts, past_editions, postings, answers } = after
     is_chief = tx.role >= Role.chief.rank()
 
     only_own_name = names.all_changes(before.names, (user_id, _, _) => user_id == tx.user_id)
@@ -66,6 +73,38 @@ pub State is saved_state.Stored {
     kept_versions =
       tx.keeps_rule("a fact gets a new version just when its words change", versions_follow_words)
     proved require kept_versions
+
+    only_own = answers.all_changes(before.answers, ((marshal_id, _, _), _, row) => {
+      marshal_id == tx.user_id and (row is none or row?.owner == marshal_id)
+    })
+
+    kept_own = tx.keeps_rule("nobody answers for someone else", only_own)
+    proved require kept_own
+
+    only_current = answers.all_changes(before.answers, ((marshal_id, id, version), _, _) => {
+      after.fact_for(marshal_id, id)?.current.version == version
+    })
+
+    kept_current =
+      tx.keeps_rule("an answer is to the current version of a fact for one's post", only_current)
+    proved require kept_current
+
+    marked_fairly = answers.all_changes(before.answers, ((_, id, _), _, row) => {
+      stored = row else return true
+      given = stored.read(private_rows.read_as(stored.owner)) else return false
+      given.is_right == (facts.get(id)?.current.wording.right_answer == given.choice)
+    })
+
+    kept_marking = tx.keeps_rule("the right answer passes, and no other", marked_fairly)
+    proved require kept_marking
+
+    passes_stay = answers.all_changes(before.answers, ((marshal_id, _, _), old_row, _) => {
+      stored = old_row else return true
+      stored.read(private_rows.read_as(marshal_id))?.is_right != true
+    })
+
+    kept_passes = tx.keeps_rule("a right answer is never taken away", passes_stay)
+    proved require kept_passes
   }
 
   fn invariants(before: State, after: State, edit checks: saved_state.Checks) {
@@ -75,6 +114,12 @@ pub State is saved_state.Stored {
     kept_posts = checks.keeps_rule("nobody stands at a post that doesn't exist", posts_exist)
     proved require kept_posts
   }
+}
+
+// Returns none unless the fact applies to this marshal's post.
+pub fn State.fact_for(self, marshal_id: Str, fact_id: Str) -> Fact? {
+  fact = try @facts.get(fact_id)
+  if fact.applies_to(try @postings.get(marshal_id)) { fact } else { none }
 }
 
 pub fn State.has_marshals(self, post_id: Str) -> Bool {

@@ -8,7 +8,13 @@ fn sample_state() -> State {
   sample.posts.insert("finish", Post { name: "Finish", landmark: "", position: 1 })
   for marshal_id in ["ann", "bo"] { sample.postings.insert(marshal_id, "bridge") }
   sample.facts.insert("water", fact_on("Water", version: 2))
+  sample.facts.insert("medals", Fact { ..fact_on("Medals"), scope: :chosen(["finish"]) })
+  sample.answers.insert(("bo", "water", 2), answer_by("bo"))
   sample
+}
+
+fn answer_by(owner: Str, choice: Str = "Right", is_right: Bool = true) -> Private<Answer> {
+  Private(owner, Answer { choice, is_right, wrong_tries: 0, at: Moment.epoch() })
 }
 
 fn fact_on(heading: Str, version: Int = 1) -> Fact {
@@ -55,4 +61,31 @@ test "nobody stands at a post that doesn't exist" {
   rule = "nobody stands at a post that doesn't exist"
   expect broken_rule("chief", db => db.postings.put("ann", "nowhere")) == rule
   expect broken_rule("chief", db => db.posts.remove("bridge")) == rule
+}
+
+test "nobody answers for someone else" {
+  rule = "nobody answers for someone else"
+  expect broken_rule("ann", db => db.answers.put(("ann", "water", 2), answer_by("ann"))) is none
+  expect broken_rule("ann", db => db.answers.put(("ann", "water", 2), answer_by("bo"))) == rule
+  other = each("bo", "chief")
+  expect broken_rule(other, db => db.answers.put(("ann", "water", 2), answer_by("ann"))) == rule
+}
+
+test "an answer is to the current version of a fact for one's post" {
+  (who, id, version) =
+    each(("ann", "water", 1), ("ann", "water", 3), ("ann", "medals", 1), ("cy", "water", 2))
+  expect broken_rule(who, db => db.answers.put((who, id, version), answer_by(who)))
+    == "an answer is to the current version of a fact for one's post"
+}
+
+test "the right answer passes, and no other" {
+  mismarked = each(answer_by("ann", "Wrong", true), answer_by("ann", "Right", false))
+  expect broken_rule("ann", db => db.answers.put(("ann", "water", 2), mismarked))
+    == "the right answer passes, and no other"
+}
+
+test "a right answer is never taken away" {
+  (rule, slip) = ("a right answer is never taken away", answer_by("bo", "Wrong", false))
+  expect broken_rule("bo", db => db.answers.remove(("bo", "water", 2))) == rule
+  expect broken_rule("bo", db => db.answers.put(("bo", "water", 2), slip)) == rule
 }

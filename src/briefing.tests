@@ -1,0 +1,129 @@
+import server/scenarios { TestClient, anonymous }
+import ./account { signed_in }
+import ./facts { add_fact, change_fact, reword, withdraw }
+import ./main { play }
+import ./people { invited }
+import ./postings { move_marshal }
+import ./posts { add_post }
+
+with scenarios
+
+// Water applies to every post, Traffic to the bridge, and Medals to the finish. Ann is at the
+// bridge.
+pub data SmallWalk {
+  chief: TestClient,
+  ann: TestClient,
+  ann_id: Text,
+  bridge: Text,
+  finish: Text,
+  water: Text,
+  traffic: Text,
+  medals: Text,
+}
+
+pub fn small_walk() -> SmallWalk {
+  (chief, (ann, ann_id)) = (signed_in("chief"), invited("ann"))
+  (bridge, finish) = (add_post(chief, "Bridge", "North end"), add_post(chief, "Finish"))
+  move_marshal(chief, ann_id, bridge)
+  water = add_fact(chief, "Water")
+  traffic = add_fact(chief, "Traffic", :chosen([bridge]))
+  medals = add_fact(chief, "Medals", :chosen([finish]))
+  SmallWalk { chief, ann, ann_id, bridge, finish, water, traffic, medals }
+}
+
+pub fn pass_all(marshal: TestClient) {
+  for fact in marshal.send(Server.briefing.mine()).items {
+    expect marshal.send(Server.briefing.answer(fact.id, fact.version, "Right"))
+  }
+}
+
+pub fn is_briefed(marshal: TestClient) -> Bool {
+  marshal.send(Server.briefing.mine()).progress.is_briefed
+}
+
+pub fn still_open(marshal: TestClient) -> List<Text> {
+  items = marshal.send(Server.briefing.mine()).items
+  items.filter(fact => fact.status is not :passed(_)).map(fact => fact.heading)
+}
+
+test "a marshal is briefed once they've got every question for their post right" {
+  play(() => {
+    SmallWalk { ann, water, traffic, .. } = small_walk()
+    expect ann.send(Server.briefing.answer(water, 1, "Right"))
+    expect not ann.send(Server.briefing.answer(traffic, 1, "Wrong"))
+    expect ann.send(Server.briefing.answer(traffic, 1, "Maybe")) fails e and e.kind is :invalid
+    expect still_open(ann) == ["Traffic"] and not is_briefed(ann)
+    expect ann.send(Server.briefing.answer(traffic, 1, "Right")) and is_briefed(ann)
+
+    // A later slip is pointed out, but changes nothing.
+    expect not ann.send(Server.briefing.answer(water, 1, "Wrong")) and is_briefed(ann)
+    expect ann.send(Server.briefing.mine()).items.map(fact => fact.wrong_tries) == [0, 1]
+  })
+}
+
+test "a revision reopens only that fact, and is compared with the last version that was passed" {
+  play(() => {
+    SmallWalk { chief, ann, water, medals, .. } = small_walk()
+    pass_all(ann)
+    reword(chief, medals, "They're gold.")
+    expect is_briefed(ann)
+    reword(chief, water, "At the hall.")
+    expect not ann.send(Server.briefing.answer(water, 2, "Wrong"))
+    reword(chief, water, "At the pub.")
+    expect still_open(ann) == ["Water"] and not is_briefed(ann)
+    expect ann.send(Server.briefing.mine()).items[0].status == :changed("All about Water.")
+  })
+}
+
+test "an answer to any version but the current one doesn't count" {
+  play(() => {
+    SmallWalk { chief, ann, water, .. } = small_walk()
+    reword(chief, water, "At the hall.")
+    expect ann.send(Server.briefing.answer(water, each(0, 1, 3), each("Right", "Wrong"))) fails e
+      and e.message.contains("doesn't count")
+    reword(chief, water, "At the pub.")
+    fact = copy ann.send(Server.briefing.mine()).items[0]
+    expect fact.status == :new and fact.wrong_tries == 0
+  })
+}
+
+test "a move opens only what's new, and moving back opens only what has changed since" {
+  play(() => {
+    SmallWalk { chief, ann, ann_id, bridge, finish, traffic, .. } = small_walk()
+    pass_all(ann)
+    move_marshal(chief, ann_id, finish)
+    expect still_open(ann) == ["Medals"] and not is_briefed(ann)
+    move_marshal(chief, ann_id, bridge)
+    expect is_briefed(ann)
+    move_marshal(chief, ann_id, none)
+    expect not is_briefed(ann)
+    reword(chief, traffic, "The road is open.")
+    move_marshal(chief, ann_id, bridge)
+    expect still_open(ann) == ["Traffic"]
+  })
+}
+
+test "a fact opens when it's extended to a post, but not when it's restored" {
+  play(() => {
+    SmallWalk { chief, ann, water, medals, .. } = small_walk()
+    pass_all(ann)
+    change_fact(chief, medals, fact => { fact.scope = :every_post })
+    expect still_open(ann) == ["Medals"]
+    for id in [medals, water] { withdraw(chief, id) }
+    withdraw(chief, water, is_withdrawn: false)
+    expect is_briefed(ann)
+  })
+}
+
+test "nobody reads or answers a fact that isn't for their post" {
+  play(() => {
+    SmallWalk { chief, ann, water, traffic, medals, .. } = small_walk()
+    (no_post, _) = invited("bo")
+    withdraw(chief, traffic)
+    expect no_post.send(Server.briefing.mine()).items.is_empty()
+    expect no_post.send(Server.briefing.answer(water, 1, "Right")) fails e and e.kind is :not_found
+    expect ann.send(Server.briefing.answer(each(medals, traffic), 1, "Right")) fails e
+      and e.kind is :not_found
+    expect anonymous().send(Server.briefing.mine()) fails e and e.kind is :signed_out
+  })
+}
