@@ -6,6 +6,7 @@ import ./access { Marshal }
 import ./plan { Fact }
 import ./posts { PostDetails }
 import ./progress { Progress }
+import ./requirements
 import ./state { Answer, State }
 
 // A fact has `changed` if the marshal passed an earlier version, which had that text.
@@ -72,6 +73,15 @@ export mutation answer(
   version: Int,
   choice: Text,
 ) -> Bool {
+  // The rules would all hold if every answer were refused, so this says when one has to count.
+  claim if (old db).facts.row(id) is some(fact)
+      and (old db).postings.row(user.id) is some(post_id)
+      and requirements.applies(fact, post_id)
+      and version == fact.current.version
+      and choice == fact.current.wording.right_answer {
+    succeeds and requirements.answered_right(db, user.id, id, version)
+  }
+
   marshal = access.oneself(user)
   current = access.fact_for(db, marshal, id).current
   if version != current.version {

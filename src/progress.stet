@@ -2,21 +2,30 @@
 // change to the plan has nothing to reset, and can't forget to.
 import ./access { Marshal }
 import ./plan { Fact }
+import ./requirements
 import ./state { State }
 
 // How many of the facts for a marshal's post they've passed.
 pub data Progress { passed: Int, total: Int, is_briefed: Bool }
 
 pub fn of(db: State, marshal: Marshal) -> Progress {
+  claim result.is_briefed == requirements.is_briefed(db, marshal.id())
+
   facts = access.facts_for(db, marshal)
-  open = facts.filter(((id, fact)) => not has_passed(db, marshal, id, fact))
+  prove if facts.first() is some((id, _)) and db.postings.row(marshal.id()) is some(post_id) {
+    db.facts.row(id) is some(fact) and requirements.applies(fact, post_id)
+  }
+
   Progress {
-    passed: facts.size - open.size,
+    passed: facts.count(((id, fact)) => has_passed(db, marshal, id, fact)),
     total: facts.size,
-    is_briefed: open.is_empty() and not facts.is_empty(),
+    is_briefed: not facts.is_empty()
+      and facts.all(((id, fact)) => has_passed(db, marshal, id, fact)),
   }
 }
 
 pub fn has_passed(db: State, marshal: Marshal, fact_id: Str, fact: Fact) -> Bool {
+  claim result == requirements.answered_right(db, marshal.id(), fact_id, fact.current.version)
+
   access.answer(db, marshal, fact_id, fact.current.version)?.is_right == true
 }

@@ -1,0 +1,27 @@
+// What "briefed" means, in the brief's own terms, for claims to hold the code to. None of this
+// runs, and it calls none of the code that it judges.
+import server/private_rows
+import ./plan { Fact }
+import ./state { State }
+
+pub spec fn applies(fact: Fact, post_id: Text) -> Bool {
+  not fact.is_withdrawn
+    and (fact.scope is :every_post or (fact.scope is :chosen(post_ids) and post_ids.has(post_id)))
+}
+
+pub spec fn answered_right(db: State, marshal_id: Text, fact_id: Text, version: Int) -> Bool {
+  db.answers.row((marshal_id, fact_id, version)) is some(stored)
+    and stored.read(private_rows.read_as(marshal_id)) is some(answer)
+    and answer.is_right
+}
+
+// The marshal's post has facts, and they've correctly answered the current version of each.
+pub spec fn is_briefed(db: State, marshal_id: Text) -> Bool {
+  post_id = db.postings.row(marshal_id) else return false
+  has_facts = any id: Text { db.facts.row(id) is some(fact) and applies(fact, post_id) }
+  has_facts and every id: Text {
+    if db.facts.row(id) is some(fact) and applies(fact, post_id) {
+      answered_right(db, marshal_id, id, fact.current.version)
+    }
+  }
+}
