@@ -29,6 +29,22 @@ main { overflow-wrap: anywhere }
 @media (min-width: 60rem) {
   .with-aside { grid-template-columns: minmax(0, 1fr) 21rem }
 }
+.reading { --gap: 1.25rem; width: 100%; max-width: 38rem; margin-inline: auto; font-size: 1rem }
+
+/* Parts that several screens use */
+.back { display: flex; align-items: center; gap: 0.4rem; width: fit-content; text-decoration: none }
+.eyebrow { font-size: 0.78rem; font-weight: 700; letter-spacing: 0.07em; text-transform: uppercase }
+.fact-text { white-space: pre-line }
+.large { justify-content: center; width: 100%; min-height: 3.1rem; font-size: 1.05rem }
+.verdict {
+  display: flex;
+  align-items: center;
+  gap: 1rem;
+  padding: 1.25rem;
+  border-radius: 1rem;
+  background: color-mix(in srgb, var(--success) 14%, var(--background));
+}
+.verdict > svg { flex: none; width: 2.5rem; height: 2.5rem; color: var(--success) }
 
 /* Signing in */
 .frontage { display: grid; min-height: 100dvh; grid-template-rows: auto 1fr }

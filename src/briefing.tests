@@ -1,4 +1,5 @@
-import server/scenarios { TestClient, anonymous }
+import test_tabs { BrowserTab, css }
+import server/scenarios { TestClient, anonymous, becomes_true, wait }
 import ./account { signed_in }
 import ./facts { add_fact, change_fact, reword, withdraw }
 import ./main { play }
@@ -125,5 +126,100 @@ test "nobody reads or answers a fact that isn't for their post" {
     expect ann.send(Server.briefing.answer(each(medals, traffic), 1, "Right")) fails e
       and e.kind is :not_found
     expect anonymous().send(Server.briefing.mine()) fails e and e.kind is :signed_out
+  })
+}
+
+// ## Through the page
+
+fn choose(tab: BrowserTab, choice: Str) {
+  tab.click("I've read it, ask me")
+  tab.click(choice)
+}
+
+fn answer_with(tab: BrowserTab, choice: Str) {
+  choose(tab, choice)
+  tab.click("Check my answer")
+}
+
+test "a marshal reads each fact, and answers until they get it right" with test_tabs {
+  play(() => {
+    tab = small_walk().ann.open_tab("/")
+    expect tab.texts(css("h1")) == ["Bridge"] and tab.is_visible("North end")
+    expect tab.texts(css(".facts h3")) == ["Water", "Traffic"]
+      and tab.is_visible("2 questions to go")
+    tab.click("Start the check")
+    choose(tab, "Wrong")
+    expect tab.is_visible("What about Water?") and not tab.is_visible("All about Water.")
+    tab.click("Check my answer")
+    expect tab.has_text(css("main"), "Not quite.") and tab.is_visible("All about Water.")
+    answer_with(tab, "Right")
+    expect tab.is_visible("That's right") and tab.is_visible("1 of 2")
+    tab.click("Next fact")
+    answer_with(tab, "Right")
+    tab.click("Finish")
+    expect tab.is_visible("You're fully briefed")
+  })
+}
+
+test "a briefed marshal sees a revision arrive, with the words that changed" with test_tabs {
+  play(() => {
+    SmallWalk { chief, ann, traffic, .. } = small_walk()
+    pass_all(ann)
+    tab = ann.open_tab("/briefing")
+    reword(chief, traffic, "Nothing about Traffic.")
+    expect becomes_true(15s, () => tab.is_visible("1 question to go"))
+    expect tab.texts(css(".facts .badge")) == ["Passed", "Changed"]
+    tab.click("See what's changed")
+    expect tab.has_text(css("del"), "All") and tab.has_text(css("ins"), "Nothing")
+    answer_with(tab, "Right")
+    expect tab.is_visible("That's right, and you're fully briefed!")
+  })
+}
+
+test "a revision that arrives mid-question has to be read first" with test_tabs {
+  play(() => {
+    SmallWalk { chief, ann, water, .. } = small_walk()
+    tab = ann.open_tab("/briefing/{water}")
+    choose(tab, "Right")
+    reword(chief, water, "At the pub.")
+    expect becomes_true(15s, () => tab.is_visible("The chief marshal has just changed this fact."))
+    expect tab.is_visible("At the pub.") and not tab.is_visible("Check my answer")
+  })
+}
+
+test "an answer that a revision overtakes doesn't count, and the marshal is told" with test_tabs {
+  play(() => {
+    SmallWalk { chief, ann, water, .. } = small_walk()
+    tab = ann.open_tab("/briefing/{water}")
+    tab.set_network(:late_request(2s))
+    answer_with(tab, "Right")
+    reword(chief, water, "At the pub.")
+    expect becomes_true(15s, () => tab.has_text(css("body"), "that answer doesn't count"))
+    expect still_open(ann) == ["Water", "Traffic"]
+  })
+}
+
+test "a wrong answer is counted once, whatever the network does" with test_tabs {
+  play(() => {
+    SmallWalk { ann, water, .. } = small_walk()
+    tab = ann.open_tab("/briefing/{water}")
+    tab.set_network(each(:lost_request(1), :lost_reply(1), :repeat(5s)))
+    answer_with(tab, "Wrong")
+    wait(45s)
+    expect tab.has_text(css("main"), "Not quite.")
+    expect ann.send(Server.briefing.mine()).items[0].wrong_tries == 1
+  })
+}
+
+test "a marshal is told when there's nothing for them to answer, and why" with test_tabs {
+  play(() => {
+    SmallWalk { chief, ann, ann_id, water, traffic, .. } = small_walk()
+    for id in [water, traffic] { withdraw(chief, id) }
+    tab = ann.open_tab("/briefing/{water}")
+    expect tab.is_visible("This fact isn't part of your briefing now")
+    tab.click("Your briefing")
+    expect tab.is_visible("Nothing to read yet") and not tab.is_visible("You're fully briefed")
+    move_marshal(chief, ann_id, none)
+    expect becomes_true(15s, () => tab.is_visible("You don't have a post yet"))
   })
 }

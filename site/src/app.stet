@@ -2,6 +2,8 @@
 import calls { CallError }
 import site
 import ./account_screen
+import ./briefing_screen
+import ./check_screen
 import ./fact_forms
 import ./facts_screen
 import ./home_screen

@@ -91,3 +91,7 @@ pub view Field(label: Str, ...input) {<div><label>{label} <input .../></label></
 pub view Empty(title: Str, children: view()) {
   <div class="empty"><h2>{title}</h2>children()</div>
 }
+
+pub view BackLink(children: view(), ...a) {
+  <a class="back" ...><Icon name={icons.arrow_left}/>children()</a>
+}

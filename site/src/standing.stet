@@ -1,0 +1,21 @@
+// The small marks that say how far a marshal has got.
+import icons { Icon }
+import ../../src/briefing { Status }
+import ../../src/progress { Progress }
+
+pub view StatusBadge(status: Status) {
+  match status {
+    :passed(_) => <span class="badge success"><Icon name={icons.check}/>"Passed"</span>
+    :changed(_) => <span class="badge warning">"Changed"</span>
+    :new => <span class="badge">"To answer"</span>
+  }
+}
+
+pub view ProgressBar(progress: Progress) {
+  <div class="tally" class.is-done={progress.is_briefed}>
+    <progress aria-label="Questions passed" value={progress.passed} max={progress.total}></progress>
+    <span>
+      if progress.is_briefed { "Briefed" } else { "{progress.passed} of {progress.total}" }
+    </span>
+  </div>
+}
