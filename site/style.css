@@ -42,7 +42,7 @@ main { overflow-wrap: anywhere }
   gap: 1rem;
   padding: 1.25rem;
   border-radius: 1rem;
-  background: color-mix(in srgb, var(--success) 14%, var(--background));
+  background: var(--success-soft);
 }
 .verdict > svg { flex: none; width: 2.5rem; height: 2.5rem; color: var(--success) }
 

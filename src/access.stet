@@ -17,6 +17,11 @@ pub fn post(db: State, _chief: Staff, id: Str) -> Post {
   db.posts.get(id) else fail calls.not_found("That post has been removed.")
 }
 
+// The ids of those who stand at a post.
+pub fn marshals_at(db: State, _chief: Staff, post_id: Str) -> List<Text> {
+  db.postings.all_with_key(it => it.post, post_id).keys()
+}
+
 // Every fact with its id, oldest first.
 pub fn all_facts(db: State, _chief: Staff) -> List<(Text, Fact)> { db.facts.all().to_list() }
 

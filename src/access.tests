@@ -48,7 +48,10 @@ fn set_up_users(name: Str) -> Customer {
   Customer {
     people: [marshal],
     staff: [copy chief],
-    staff_only: ["/_calls/facts/*", "/_calls/people/*", "/_calls/postings/*", "/_calls/posts/*"],
+    staff_only: [
+      "/_calls/facts/*", "/_calls/people/*", "/_calls/postings/*", "/_calls/posts/*",
+      "/_calls/readiness/*",
+    ],
     refused: [(signed_out, "/_calls/account/me")],
     leavers: [(leaver, chief.new_call(Server.people.set_disabled(leaver_id, true)))],
   }

@@ -8,6 +8,7 @@ import ./facts
 import ./people
 import ./postings
 import ./posts
+import ./readiness
 import ./reset
 import ./state { database }
 
@@ -25,6 +26,7 @@ pub fn add(edit router: backend.Router) {
   people.add_routes(edit router)
   postings.add_routes(edit router)
   posts.add_routes(edit router)
+  readiness.add_routes(edit router)
   reset.add_routes(edit router)
   backend.add_sign_out(edit router, database)
   router.background(() => account_mail.send_codes(database))

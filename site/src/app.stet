@@ -10,6 +10,7 @@ import ./home_screen
 import ./layout { Frontage, Layout }
 import ./people_screen
 import ./posts_screen
+import ./readiness_screen
 import ./reset_screens
 import ./sign_in { SignInForm }
 

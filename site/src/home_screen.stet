@@ -7,7 +7,7 @@ view HomeScreen() at "/" in Shell {
   live me = await Server.account.me()
 
   task go_on {
-    router.replace(if @me.role is :chief { "/posts" } else { "/briefing" })
+    router.replace(if @me.role is :chief { "/readiness" } else { "/briefing" })
   }
 
   <title>"Briefing Check"</title>

@@ -46,7 +46,7 @@ pub view Shell(children: view()) in Layout {
   <div class="shell">
     <header>
       <a class="brand" href="/"><Icon name={icons.signpost}/>"Briefing Check"</a>
-      if @me.role is :chief { <ChiefNav/> }
+      if @me.role is :chief { <ChiefNav has_post={@me.has_post}/> }
       <AccountMenu name={@me.name}/>
     </header>
     <main class="flow">children()</main>
@@ -55,10 +55,13 @@ pub view Shell(children: view()) in Layout {
   <toasts.ToastList/>
 }
 
-view ChiefNav() {
+view ChiefNav(has_post: Bool) {
   live section = router.segments().first() else ""
 
   <nav>
+    <a href="/readiness" aria-current={if @section == "readiness" { "page" }}>
+      <Icon name={icons.route}/>"Readiness"
+    </a>
     <a href="/facts" aria-current={if @section == "facts" { "page" }}>
       <Icon name={icons.book_open_text}/>"Facts"
     </a>
@@ -68,6 +71,11 @@ view ChiefNav() {
     <a href="/people" aria-current={if @section == "people" { "page" }}>
       <Icon name={icons.users}/>"Marshals"
     </a>
+    if has_post {
+      <a href="/briefing" aria-current={if @section == "briefing" { "page" }}>
+        <Icon name={icons.badge_check}/>"My post"
+      </a>
+    }
   </nav>
 }
 

@@ -1,0 +1,43 @@
+// Which posts have someone fully briefed.
+import server/backend { Staff }
+import ./access
+import ./account
+import ./plan { Post }
+import ./progress { Progress }
+import ./state { State }
+
+// A post is ready, or else this is why it isn't.
+pub type Readiness = ready | not_briefed | no_facts | no_marshal
+
+pub data MarshalStatus { key id: Text, name: Text, progress: Progress }
+
+pub data PostStatus {
+  key id: Text,
+  name: Text,
+  landmark: Text,
+  marshals: List<MarshalStatus>,
+  readiness: Readiness,
+}
+
+export query board(chief: Staff, db: State) -> List<PostStatus> {
+  access.route(db, chief).map(((id, post)) => of_post(db, chief, id, post))
+}
+
+pub fn of_post(db: State, chief: Staff, id: Str, post: Post) -> PostStatus {
+  marshals = access.marshals_at(db, chief, id).map(marshal_id => of_marshal(db, chief, marshal_id))
+  PostStatus { id, name: post.name, landmark: post.landmark, readiness: judge(marshals), marshals }
+}
+
+fn of_marshal(db: State, chief: Staff, id: Str) -> MarshalStatus {
+  MarshalStatus {
+    id,
+    name: account.name_of(db, id),
+    progress: progress.of(db, access.overseen_by(chief, id)),
+  }
+}
+
+fn judge(marshals: [MarshalStatus]) -> Readiness {
+  if marshals.any(marshal => marshal.progress.is_briefed) { return :ready }
+  first = marshals.first() else return :no_marshal
+  if first.progress.total == 0 { :no_facts } else { :not_briefed }
+}

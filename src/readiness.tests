@@ -1,0 +1,84 @@
+import test_tabs { css }
+import server/scenarios { TestClient, becomes_true }
+import ./account { signed_in }
+import ./briefing { SmallWalk, pass_all, small_walk }
+import ./facts { add_fact, reword, withdraw }
+import ./main { play }
+import ./people
+import ./postings { move_marshal }
+import ./river_walk { river_walk }
+
+with scenarios
+
+fn readiness_of_posts(chief: TestClient) -> List<Readiness> {
+  chief.send(Server.readiness.board()).map(post => post.readiness)
+}
+
+test "a post stops being ready when its only briefed marshal stops being one" {
+  play(() => {
+    SmallWalk { chief, ann, ann_id, finish, traffic, .. } = small_walk()
+    expect readiness_of_posts(chief) == [:not_briefed, :no_marshal]
+    pass_all(ann)
+    expect readiness_of_posts(chief) == [:ready, :no_marshal]
+    reword(chief, traffic, "The road is open.")
+    expect readiness_of_posts(chief) == [:not_briefed, :no_marshal]
+    pass_all(ann)
+    move_marshal(chief, ann_id, finish)
+    expect readiness_of_posts(chief) == [:no_marshal, :not_briefed]
+    pass_all(ann)
+    _ = add_fact(chief, "Dogs")
+    expect readiness_of_posts(chief) == [:no_marshal, :not_briefed]
+    pass_all(ann)
+    chief.send(Server.people.set_disabled(ann_id, true))
+    expect readiness_of_posts(chief) == [:no_marshal, :no_marshal]
+  })
+}
+
+test "a post with no facts isn't ready" {
+  play(() => {
+    SmallWalk { chief, ann, water, traffic, .. } = small_walk()
+    pass_all(ann)
+    for id in [water, traffic] { withdraw(chief, id) }
+    expect readiness_of_posts(chief) == [:no_facts, :no_marshal]
+  })
+}
+
+test "the board shows each post's readiness, and follows the marshals' answers" with test_tabs {
+  play(() => {
+    walk = river_walk()
+    tab = walk.chief.open_tab("/")
+    expect tab.texts(css("h1")) == ["2 of 5 posts ready"]
+    expect tab.texts(css(".stats dd")) == ["2 of 5", "5", "1"]
+    expect tab.texts(css(".route h2"))
+      == ["Start line", "Mill Lane crossing", "Iffley Lock", "Cow field gate", "Finish"]
+    expect tab.texts(css(".route .badge"))
+      == ["Ready", "Nobody briefed", "Nobody briefed", "No marshal", "Ready"]
+    expect tab.texts(css(".route > .is-ready h2")) == ["Start line", "Finish"]
+    expect tab.count(css(".strip .is-ready")) == 2
+    expect tab.texts(css(".crew .grow")) == ["Dev", "Maggie", "Priya", "Tom", "Owen"]
+    expect tab.texts(css(".crew .tally")) == ["0 of 2", "Briefed", "3 of 4", "1 of 3", "Briefed"]
+    expect tab.texts(css(".waiting .grow")) == ["Hana"]
+
+    expect walk.priya.send(Server.briefing.answer(walk.water, 2, "The scout hut"))
+    expect becomes_true(15s, () => tab.is_visible("3 of 5 posts ready"))
+    tab.click("Post for Hana")
+    tab.click(css("[role=menuitemradio]", text: "Cow field gate"))
+    expect tab.texts(css(".stats dd")) == ["3 of 6", "6", "0"]
+  })
+}
+
+test "a new chief is shown where to begin" with test_tabs {
+  play(() => {
+    tab = signed_in("chief").open_tab("/")
+    tab.click("Add the posts")
+    expect tab.address() == "/posts"
+  })
+}
+
+test "a marshal can't see the board" with test_tabs {
+  play(() => {
+    ann = small_walk().ann
+    expect ann.send(Server.readiness.board()) fails e and e.kind is :forbidden
+    expect ann.open_tab("/readiness").is_visible("Only a chief marshal can see this.")
+  })
+}
