@@ -4,7 +4,7 @@
    to say how ready something is. */
 @palette { color: #1e3a6e }
 
-:root { --hi-vis: #e4f53d; --navy: #14233f; --radius: 0.65rem }
+:root { --hi-vis: #e4f53d; --navy: #14233f; --radius: 0.65rem; --font-size: 0.9375rem }
 
 h1 { font-weight: 750; letter-spacing: -0.02em }
 main { overflow-wrap: anywhere }
@@ -25,6 +25,7 @@ main { overflow-wrap: anywhere }
 .person { display: flex; align-items: center; gap: 0.75rem }
 .slim { max-width: 28rem }
 .with-aside { display: grid; gap: 2rem; align-items: start; grid-template-columns: minmax(0, 1fr) }
+form.with-aside, .reading form { max-width: none }
 .with-aside > aside { display: grid; gap: 1rem }
 @media (min-width: 60rem) {
   .with-aside { grid-template-columns: minmax(0, 1fr) 21rem }
@@ -44,7 +45,10 @@ main { overflow-wrap: anywhere }
   border-radius: 1rem;
   background: var(--success-soft);
 }
+.verdict :is(h2, p) { margin: 0 }
 .verdict > svg { flex: none; width: 2.5rem; height: 2.5rem; color: var(--success) }
+.row-link { font-weight: 600 }
+td > div, .post-list .grow { padding-block: 0.3rem }
 
 /* Signing in */
 .frontage { display: grid; min-height: 100dvh; grid-template-rows: auto 1fr }

@@ -1,4 +1,5 @@
 .tabard { display: grid; gap: 0.4rem; padding: 1.5rem 1.5rem 1rem; border-radius: 1rem }
+.tabard > * { margin: 0 }
 .tabard h1 { font-size: clamp(1.75rem, 7vw, 2.5rem); font-weight: 800; line-height: 1.1 }
 
 /* The vest's reflective band. */

@@ -1,5 +1,6 @@
-.statement { border-inline-start: 0.4rem solid var(--hi-vis); font-size: 1.25rem; line-height: 1.45 }
+.statement { border: 0; background: color-mix(in srgb, var(--hi-vis) 22%, var(--background)); font-size: 1.25rem; line-height: 1.45 }
 .changes { display: grid; gap: 0.4rem; padding: 1rem; border-radius: var(--radius); background: var(--muted) }
+.changes > * { margin: 0 }
 
 fieldset { display: grid; gap: 0.6rem; padding: 0; border: 0 }
 legend { margin-bottom: 1rem; padding: 0; font-size: 1.25rem; font-weight: 600 }

@@ -55,7 +55,7 @@ view Attempt(item: Item) {
         }
       </fieldset>
       <button class="primary large">"Check my answer"</button>
-      <button type="button" class="ghost" on.click={@step = :reading}>"Read it again"</button>
+      <button type="button" class="ghost large" on.click={@step = :reading}>"Read it again"</button>
     </form>
   } else {
     if @step is :rereading {

@@ -17,14 +17,14 @@ view ReadinessScreen() at "/readiness" in Shell {
   if @board.is_empty() {
     <GettingStarted/>
   } else {
-    <div class="stack">
+    <div class="summary stack dark">
       <hgroup>
         <h1>"{@ready} of {@board.size.with_noun("post", "posts")} ready"</h1>
         <p>"A post is ready when someone who stands there is fully briefed."</p>
       </hgroup>
       <RouteStrip board={@board}/>
+      <Totals board={@board}/>
     </div>
-    <Totals board={@board}/>
     <div class="with-aside">
       <RouteMap board={@board}/>
       <aside><Waiting everyone={@everyone} route={@route}/></aside>
