@@ -36,6 +36,12 @@ form.with-aside, .reading form { max-width: none }
 .back { display: flex; align-items: center; gap: 0.4rem; width: fit-content; text-decoration: none }
 .eyebrow { font-size: 0.78rem; font-weight: 700; letter-spacing: 0.07em; text-transform: uppercase }
 .fact-text { white-space: pre-line }
+.statement {
+  border: 0;
+  background: color-mix(in srgb, var(--hi-vis) 22%, var(--background));
+  font-size: 1.25rem;
+  line-height: 1.45;
+}
 .large { justify-content: center; width: 100%; min-height: 3.1rem; font-size: 1.05rem }
 .verdict {
   display: flex;

@@ -3,7 +3,7 @@
 import calls
 import server/backend { Staff, User }
 import server/private_rows { Reader }
-import ./plan { Fact, Post }
+import ./plan { Edition, Fact, Post }
 import ./state { Answer, State }
 
 // ## The whole plan, for chiefs
@@ -27,6 +27,11 @@ pub fn all_facts(db: State, _chief: Staff) -> List<(Text, Fact)> { db.facts.all(
 
 pub fn fact(db: State, _chief: Staff, id: Str) -> Fact {
   db.facts.get(id) else fail calls.not_found("There's no such fact.")
+}
+
+// The versions that a fact had before its current one, oldest first.
+pub fn past_editions(db: State, _chief: Staff, fact_id: Str) -> List<Edition> {
+  db.past_editions.all().under(fact_id).values()
 }
 
 // ## One marshal's briefing

@@ -37,7 +37,7 @@ pub fn of(db: State, marshal: Marshal) -> Briefing {
   }
 }
 
-pub fn item(db: State, marshal: Marshal, id: Str, fact: Fact) -> Item {
+fn item(db: State, marshal: Marshal, id: Str, fact: Fact) -> Item {
   plan.Edition { version, wording, .. } = fact.current
   Item {
     id,
@@ -52,7 +52,7 @@ pub fn item(db: State, marshal: Marshal, id: Str, fact: Fact) -> Item {
 }
 
 // This goes by the latest version that the marshal has passed.
-fn status(db: State, marshal: Marshal, id: Str, current_version: Int) -> Status {
+pub fn status(db: State, marshal: Marshal, id: Str, current_version: Int) -> Status {
   for version in reverse 1..=current_version {
     given = access.answer(db, marshal, id, version) else continue
     if not given.is_right { continue }

@@ -14,10 +14,6 @@ pub fn shown(id: Str, saved: plan.Fact) -> Fact {
   Fact { id, details, version: saved.current.version, is_withdrawn: saved.is_withdrawn }
 }
 
-export query list(chief: Staff, db: State) -> List<Fact> {
-  access.all_facts(db, chief).map(((id, saved)) => shown(id, saved))
-}
-
 export query one(chief: Staff, db: State, id: Text) -> Fact {
   shown(id, access.fact(db, chief, id))
 }

@@ -4,6 +4,7 @@ import ./account { joined, signed_in }
 import ./main { play }
 import ./plan { FactText, wording_on }
 import ./posts { add_post }
+import ./results
 
 with scenarios
 
@@ -99,7 +100,6 @@ test "only a chief reads the facts with their answers, or changes them" {
     (chief, ann) = (signed_in("chief"), joined("ann"))
     fact = chief.send(Server.facts.one(add_fact(chief, "Water")))
     change = Edit.of(fact.details, fact.details)
-    expect ann.send(Server.facts.list()) fails e and e.kind is :forbidden
     expect ann.send(Server.facts.one(fact.id)) fails e and e.kind is :forbidden
     expect add_fact(ann, "Dogs") fails e and e.kind is :forbidden
     expect ann.send(Server.facts.revise(fact.id, change)) fails e and e.kind is :forbidden
@@ -134,8 +134,8 @@ test "a chief writes a fact for two posts, and is told of a mistake on the way" 
     expect tab.is_visible("Two of the answers are the same. Make each one different.")
     tab.click("Remove wrong answer 1")
     tab.click("Add fact")
-    expect tab.texts(css("td"))[..3] == ["Water It's at the hall.", "Start, Finish", "1"]
-    expect chief.send(Server.facts.list())[0].details.wording.wrong_answers == ["Pub"]
+    expect tab.texts(css("td")) == ["Water It's at the hall.", "Start, Finish", "0 of 0", "0", "1"]
+    expect chief.send(Server.results.summaries())[0].fact.details.wording.wrong_answers == ["Pub"]
   })
 }
 

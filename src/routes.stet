@@ -10,6 +10,7 @@ import ./postings
 import ./posts
 import ./readiness
 import ./reset
+import ./results
 import ./state { database }
 
 pub fn config() -> http.Config {
@@ -28,6 +29,7 @@ pub fn add(edit router: backend.Router) {
   posts.add_routes(edit router)
   readiness.add_routes(edit router)
   reset.add_routes(edit router)
+  results.add_routes(edit router)
   backend.add_sign_out(edit router, database)
   router.background(() => account_mail.send_codes(database))
   router.background(() => account_mail.send_links(database))

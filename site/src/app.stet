@@ -5,6 +5,7 @@ import ./account_screen
 import ./briefing_screen
 import ./check_screen
 import ./fact_forms
+import ./fact_screen
 import ./facts_screen
 import ./home_screen
 import ./layout { Frontage, Layout }

@@ -1,4 +1,3 @@
-.statement { border: 0; background: color-mix(in srgb, var(--hi-vis) 22%, var(--background)); font-size: 1.25rem; line-height: 1.45 }
 .changes { display: grid; gap: 0.4rem; padding: 1rem; border-radius: var(--radius); background: var(--muted) }
 .changes > * { margin: 0 }
 

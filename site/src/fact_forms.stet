@@ -49,14 +49,14 @@ view ReviseFactScreen(id: Text) at "/facts/{id}/edit" in Shell {
     key={id}
     on.submit={
       await Server.facts.revise(id, form)
-      router.push("/facts")
+      router.push("/facts/{id}")
     }
   >
     <WordingFields wording={edit @draft.wording}/>
     <aside>
       <ScopeFields scope={edit @draft.scope} route={@route}/>
       <button class="primary">"Save"</button>
-      <button type="button" on.click={router.push("/facts")}>"Cancel"</button>
+      <button type="button" on.click={router.push("/facts/{id}")}>"Cancel"</button>
     </aside>
   </form>
 }

@@ -2,9 +2,9 @@
 import fields
 import icons { Icon }
 import extra/data_table { DataTable }
-import ../../src/facts { Fact }
 import ../../src/plan { Scope }
 import ../../src/posts { Post }
+import ../../src/results { FactSummary }
 import ./layout { Empty, Shell }
 
 data FactRow {
@@ -12,13 +12,16 @@ data FactRow {
   heading: Text,
   text: Text,
   applies_to: Text,
+  passed: Text,
+  wrong_tries: Int,
   version: Int,
   is_withdrawn: Bool,
 }
 
 FactRow is fields.Fields
 
-fn row_for(fact: Fact, route: [Post]) -> FactRow {
+fn row_for(summary: FactSummary, route: [Post]) -> FactRow {
+  fact = summary.fact
   FactRow {
     id: fact.id,
     heading: fact.details.wording.heading,
@@ -28,6 +31,8 @@ fn row_for(fact: Fact, route: [Post]) -> FactRow {
     } else {
       describe_scope(fact.details.scope, route)
     },
+    passed: "{summary.passed_by} of {summary.needed_by}",
+    wrong_tries: summary.wrong_tries,
     version: fact.version,
     is_withdrawn: fact.is_withdrawn,
   }
@@ -40,12 +45,14 @@ pub fn describe_scope(scope: Scope, route: [Post]) -> Text {
 }
 
 view FactsScreen() at "/facts" in Shell {
-  live all_facts = await Server.facts.list()
+  live summaries = await Server.results.summaries()
   live route = await Server.posts.list()
-  live rows = @all_facts.map(fact => row_for(fact, @route)).sorted_by(row => row.is_withdrawn)
+  live rows = @summaries.map(summary => row_for(summary, @route)).sorted_by(row => row.is_withdrawn)
   live columns = [
     data_table.column("heading", "Fact", cell_class: "wrap", also_shows: ["text"]),
     data_table.column("applies_to", "Applies to", cell_class: "wrap"),
+    data_table.column("passed", "Passed by", numeric: true),
+    data_table.column("wrong_tries", "Wrong tries"),
     data_table.column("version", "Version"),
   ]
   live table = data_table.table(@rows, row => row.id, @columns)
@@ -66,7 +73,7 @@ view FactsScreen() at "/facts" in Shell {
       view cell(row, field) {
         match field {
           "heading" => <div>
-            <a class="row-link" href="/facts/{row.id}/edit">{row.heading}</a>
+            <a class="row-link" href="/facts/{row.id}">{row.heading}</a>
             <small class="note">{row.text}</small>
           </div>
           "applies_to" => <span class.badge={row.is_withdrawn}>{row.applies_to}</span>

@@ -19,3 +19,9 @@ pub view ProgressBar(progress: Progress) {
     </span>
   </div>
 }
+
+pub view WrongTries(count: Int) {
+  if count > 0 {
+    <small class="note">{count.with_noun("wrong try", "wrong tries")}</small>
+  }
+}

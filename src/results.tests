@@ -1,0 +1,46 @@
+import test_tabs { css }
+import server/scenarios
+import ./briefing { SmallWalk, small_walk, still_open }
+import ./main { play }
+import ./river_walk { river_walk }
+
+with scenarios
+
+test "a chief sees who has passed each fact, and how it has changed" with test_tabs {
+  play(() => {
+    tab = river_walk().chief.open_tab("/facts")
+    expect tab.texts(css("td:nth-child(2)"))
+      == ["Every post", "Mill Lane crossing, Iffley Lock", "Mill Lane crossing", "Every post"]
+    expect tab.texts(css("td:nth-child(3)")) == ["4 of 5", "0 of 2", "1 of 1", "3 of 5"]
+    expect tab.texts(css("td:nth-child(4)")) == ["0", "1", "0", "0"]
+    expect tab.texts(css("td:nth-child(5)")) == ["1", "2", "1", "1"]
+
+    tab.click("Nearest water")
+    expect tab.is_visible("Passed by 0 of 2")
+    expect tab.texts(css(".answers b")) == ["The scout hut"]
+    expect tab.texts(css(".results b")) == ["Priya", "Tom"]
+    expect tab.texts(css(".results small")) == ["Mill Lane crossing", "Iffley Lock", "1 wrong try"]
+    expect tab.texts(css(".results .badge")) == ["Changed", "To answer"]
+    expect tab.texts(css(".version b")) == ["Version 2", "Version 1"]
+    expect tab.texts(css("del"))[0].contains("village hall")
+  })
+}
+
+test "a chief withdraws a fact, and restores it" with test_tabs {
+  play(() => {
+    SmallWalk { chief, ann, water, .. } = small_walk()
+    tab = chief.open_tab("/facts/{water}")
+    tab.click("Withdraw")
+    expect tab.is_visible("No marshal needs this now") and still_open(ann) == ["Traffic"]
+    tab.click("Restore")
+    expect tab.is_visible("Passed by 0 of 1") and still_open(ann) == ["Water", "Traffic"]
+  })
+}
+
+test "only a chief sees the results" {
+  play(() => {
+    SmallWalk { ann, water, .. } = small_walk()
+    expect ann.send(Server.results.summaries()) fails e and e.kind is :forbidden
+    expect ann.send(Server.results.of_fact(water)) fails e and e.kind is :forbidden
+  })
+}
