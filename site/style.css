@@ -53,6 +53,8 @@ form.with-aside, .reading form { max-width: none }
 }
 .verdict :is(h2, p) { margin: 0 }
 .verdict > svg { flex: none; width: 2.5rem; height: 2.5rem; color: var(--success) }
+.name { color: inherit; font-weight: 600 }
+.name:not(:hover) { text-decoration: none }
 .row-link { font-weight: 600 }
 td > div, .post-list .grow { padding-block: 0.3rem }
 

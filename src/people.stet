@@ -6,10 +6,11 @@
 import server/backend { After, Staff, Tx }
 import server/members
 import server/password_reset
-import ./account
+import ./access
 import ./account { UserName }
 import ./account_mail
 import ./postings { Posting }
+import ./progress { Progress }
 import ./roles { Role }
 import ./state { database, State }
 
@@ -31,6 +32,7 @@ pub data Person {
   email: Text,
   role: Role,
   posting: Posting,
+  progress: Progress,
   is_invited: Bool,
   is_disabled: Bool,
   may_change: Bool,
@@ -43,7 +45,8 @@ export query list(chief: Staff) -> List<Person> {
     name: account.name_of(db, member.id),
     email: member.name,
     role: roles.with_rank(member.role),
-    posting: Posting { marshal_id: member.id, post_id: db.postings.get(member.id) },
+    posting: postings.of(db, member.id),
+    progress: progress.of(db, access.overseen_by(chief, member.id)),
     is_invited: member.invited,
     is_disabled: member.disabled,
     may_change: member.id != chief.id,

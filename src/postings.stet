@@ -7,12 +7,16 @@ import ./state { State }
 // `post_id` is none for someone who has no post.
 pub data Posting { marshal_id: Text, post_id: Text? }
 
+pub fn of(db: State, marshal_id: Str) -> Posting {
+  Posting { marshal_id, post_id: db.postings.get(marshal_id) }
+}
+
 // Gives a marshal a post, or takes theirs away. Their answers go with them.
 export mutation move(chief: Staff, edit db: State, edit tx: Tx, seen: Seen<Posting>, to: Text?) {
   marshal_id = seen.value.marshal_id
   member = tx.members.get(marshal_id) else fail calls.not_found("That person has been removed.")
   seen.check_unchanged(
-    Posting { marshal_id, post_id: db.postings.get(marshal_id) },
+    of(db, marshal_id),
     "Someone has just moved this marshal. Check their post, and try again.",
   )
 

@@ -1,10 +1,12 @@
-// How the marshals are getting on with each fact, for a chief.
+// How the marshals are getting on with the facts, for a chief.
+import calls
 import server/backend { Staff }
 import ./access
 import ./account
-import ./briefing { Status }
+import ./briefing { Briefing, Status }
 import ./facts { Fact }
 import ./plan { Edition, Wording }
+import ./postings { Posting }
 import ./state { State }
 
 // Where one marshal stands with the current version of a fact.
@@ -17,6 +19,8 @@ pub data Version { key number: Int, wording: Wording, author: Text, written_at: 
 
 // `history` begins with the first version, and ends with the current one.
 pub data FactReport { fact: Fact, results: List<MarshalResult>, history: List<Version> }
+
+pub data MarshalReport { name: Text, posting: Posting, briefing: Briefing }
 
 export query summaries(chief: Staff, db: State) -> List<FactSummary> {
   access.all_facts(db, chief).map(((id, saved)) => {
@@ -37,6 +41,14 @@ export query of_fact(chief: Staff, db: State, id: Text) -> FactReport {
     fact: facts.shown(id, saved),
     results: results_for(db, chief, id, saved),
     history: editions.map(edition => shown_version(db, edition)),
+  }
+}
+
+export query of_marshal(chief: Staff, db: State, id: Text) -> MarshalReport {
+  MarshalReport {
+    name: db.names.get(id) else fail calls.not_found("There's no such marshal."),
+    posting: postings.of(db, id),
+    briefing: briefing.of(db, access.overseen_by(chief, id)),
   }
 }
 

@@ -18,11 +18,29 @@ test "a chief sees who has passed each fact, and how it has changed" with test_t
     tab.click("Nearest water")
     expect tab.is_visible("Passed by 0 of 2")
     expect tab.texts(css(".answers b")) == ["The scout hut"]
-    expect tab.texts(css(".results b")) == ["Priya", "Tom"]
+    expect tab.texts(css(".results .name")) == ["Priya", "Tom"]
     expect tab.texts(css(".results small")) == ["Mill Lane crossing", "Iffley Lock", "1 wrong try"]
     expect tab.texts(css(".results .badge")) == ["Changed", "To answer"]
     expect tab.texts(css(".version b")) == ["Version 2", "Version 1"]
     expect tab.texts(css("del"))[0].contains("village hall")
+  })
+}
+
+test "a chief sees each marshal's progress, and what a move leaves open" with test_tabs {
+  play(() => {
+    tab = river_walk().chief.open_tab("/people")
+    expect tab.texts(css("td .name"))
+      == ["Chief marshal", "Dev", "Hana", "Maggie", "Owen", "Priya", "Tom"]
+    expect tab.texts(css("td:nth-child(3)")) == [
+      "Nothing to answer", "0 of 2", "Nothing to answer", "Briefed", "Briefed", "3 of 4", "1 of 3",
+    ]
+
+    tab.click("Tom")
+    expect tab.is_visible("1 of 3") and tab.is_visible("1 wrong try")
+    tab.click("Post for Tom")
+    tab.click(css("[role=menuitemradio]", text: "Finish"))
+    expect tab.texts(css(".list a")) == ["In an emergency", "When you can leave"]
+    expect tab.texts(css(".list .badge")) == ["Passed", "To answer"]
   })
 }
 
@@ -39,7 +57,8 @@ test "a chief withdraws a fact, and restores it" with test_tabs {
 
 test "only a chief sees the results" {
   play(() => {
-    SmallWalk { ann, water, .. } = small_walk()
+    SmallWalk { ann, ann_id, water, .. } = small_walk()
+    expect ann.send(Server.results.of_marshal(ann_id)) fails e and e.kind is :forbidden
     expect ann.send(Server.results.summaries()) fails e and e.kind is :forbidden
     expect ann.send(Server.results.of_fact(water)) fails e and e.kind is :forbidden
   })

@@ -10,6 +10,7 @@ import ./facts_screen
 import ./home_screen
 import ./layout { Frontage, Layout }
 import ./people_screen
+import ./person_screen
 import ./posts_screen
 import ./readiness_screen
 import ./reset_screens

@@ -82,7 +82,7 @@ view Results(results: [MarshalResult]) {
       <div class="person">
         <Avatar name={row.name}/>
         <div class="grow">
-          <b>{row.name}</b>
+          <a class="name" href="/people/{row.id}">{row.name}</a>
           <small class="note">{row.post}</small>
           <WrongTries count={row.wrong_tries}/>
         </div>

@@ -7,10 +7,16 @@ import ../../src/people { Person }
 import ../../src/posts
 import ./layout { Shell }
 import ./person_controls { AccountActions, InviteDialog, PostPicker, post_name }
+import ./standing { ProgressBar }
 
-data PersonRow { id: Text, name: Text, email: Text, post: Text }
+data PersonRow { id: Text, name: Text, email: Text, post: Text, standing: Text }
 
 PersonRow is fields.Fields
+
+fn describe_standing(person: Person) -> Text {
+  if person.progress.is_briefed { return "Briefed" }
+  if person.progress.total == 0 { "Nothing to answer" } else { "Questions open" }
+}
 
 view PeopleScreen() at "/people" in Shell {
   live everyone = await Server.people.list()
@@ -20,11 +26,13 @@ view PeopleScreen() at "/people" in Shell {
     name: person.name,
     email: person.email,
     post: post_name(person.posting, @route),
+    standing: describe_standing(person),
   })
 
   live columns = [
     data_table.column("name", "Name", also_shows: ["email"]),
     data_table.column("post", "Post", filter: true),
+    data_table.column("standing", "Briefing", filter: true, width: 240),
     data_table.actions_column("Account"),
   ]
   live table = data_table.table(@rows, row => row.id, @columns, default_sort: "name")
@@ -46,6 +54,11 @@ view PeopleScreen() at "/people" in Shell {
       match field {
         "name" => <Identity person={person}/>
         "post" => <PostPicker name={person.name} posting={person.posting} route={@route}/>
+        "standing" => if person.progress.total > 0 {
+          <ProgressBar progress={person.progress}/>
+        } else {
+          <span class="note">{row.standing}</span>
+        }
         else => if person.may_change { <AccountActions person={person}/> }
       }
     }
@@ -57,7 +70,7 @@ view Identity(person: Person) {
   <div class="person">
     <Avatar name={person.name}/>
     <div>
-      <b>{person.name}</b>
+      <a class="name" href="/people/{person.id}">{person.name}</a>
       if person.role is :chief { " " <span class="badge primary">"Chief"</span> }
       if person.is_invited { " " <span class="badge">"Invited"</span> }
       if person.is_disabled { " " <span class="badge danger">"Disabled"</span> }

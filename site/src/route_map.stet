@@ -33,7 +33,7 @@ view Stop(number: Int, post: PostStatus) {
         for marshal in post.marshals.sorted_by(marshal => marshal.name) {
           <div class="person">
             <Avatar name={marshal.name}/>
-            <span class="grow">{marshal.name}</span>
+            <a class="name grow" href="/people/{marshal.id}">{marshal.name}</a>
             if post.readiness is not :no_facts { <ProgressBar progress={marshal.progress}/> }
           </div>
         }

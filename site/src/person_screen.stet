@@ -1,0 +1,46 @@
+// One marshal's briefing, as a chief sees it.
+import widgets/relative_time { RelativeTime }
+import ../../src/briefing { Item }
+import ../../src/posts
+import ../../src/results
+import ./layout { BackLink, Empty, Shell }
+import ./person_controls { PostPicker }
+import ./standing { ProgressBar, StatusBadge, WrongTries }
+
+view PersonScreen(id: Text) at "/people/{id}" in Shell {
+  live report = await Server.results.of_marshal(id)
+  live route = await Server.posts.list()
+
+  <title>{@report.name}</title>
+  <div class="reading stack">
+    <BackLink href="/people">"All marshals"</BackLink>
+    <div class="row">
+      <h1 class="grow">{@report.name}</h1>
+      <PostPicker name={@report.name} posting={@report.posting} route={@route}/>
+    </div>
+    if @report.briefing.post is none {
+      <Empty title="No post yet"><p>"Give them one, and they'll see its facts."</p></Empty>
+    } else if @report.briefing.items.is_empty() {
+      <Empty title="Their post has no facts"><a href="/facts/new">"Write a fact"</a></Empty>
+    } else {
+      <ProgressBar progress={@report.briefing.progress}/>
+      <ul class="list">
+        for item in @report.briefing.items { <ResultRow item={item}/> }
+      </ul>
+    }
+  </div>
+}
+
+view ResultRow(item: Item) {
+  <li>
+    <div>
+      <a href="/facts/{item.id}">{item.heading}</a>
+      <small>
+        "Version {item.version}"
+        if item.status is :passed(at) { ", passed " <RelativeTime at={at} is_past={true}/> }
+      </small>
+    </div>
+    <WrongTries count={item.wrong_tries}/>
+    <StatusBadge status={item.status}/>
+  </li>
+}
