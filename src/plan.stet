@@ -55,12 +55,13 @@ pub data Edition { version: Int, wording: Wording, author_id: Text, written_at: 
 // `:every_post` includes those that are added later.
 pub type Scope = every_post | chosen(List<Text>)
 
-pub data Fact { current: Edition, scope: Scope, is_withdrawn: Bool = false }
-
-pub fn Fact.applies_to(self, post_id: Str) -> Bool {
-  if @is_withdrawn { return false }
-  match @scope {
+pub fn Scope.covers(self, post_id: Str) -> Bool {
+  match self {
     :every_post => true
     :chosen(post_ids) => post_ids.has(post_id)
   }
 }
+
+pub data Fact { current: Edition, scope: Scope, is_withdrawn: Bool = false }
+
+pub fn Fact.applies_to(self, post_id: Str) -> Bool { not @is_withdrawn and @scope.covers(post_id) }

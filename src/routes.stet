@@ -5,6 +5,7 @@ import ./account
 import ./account_mail
 import ./briefing
 import ./facts
+import ./impact
 import ./people
 import ./postings
 import ./posts
@@ -24,6 +25,7 @@ pub fn add(edit router: backend.Router) {
   account.add_routes(edit router)
   briefing.add_routes(edit router)
   facts.add_routes(edit router)
+  impact.add_routes(edit router)
   people.add_routes(edit router)
   postings.add_routes(edit router)
   posts.add_routes(edit router)

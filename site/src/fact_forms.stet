@@ -4,6 +4,7 @@ import router
 import widgets/toasts
 import ../../src/facts { FactDetails }
 import ./fact_fields { ScopeFields, WordingFields }
+import ./impact_note { ImpactNote }
 import ./layout { Shell }
 import ../../src/posts
 
@@ -30,6 +31,7 @@ view NewFactScreen() at "/facts/new" in Shell {
     <WordingFields wording={edit @draft.wording}/>
     <aside>
       <ScopeFields scope={edit @draft.scope} route={@route}/>
+      if @draft.value() is some(details) { <ImpactNote id={none} details={details}/> }
       <button class="primary">"Add fact"</button>
       <button type="button" on.click={router.push("/facts")}>"Cancel"</button>
     </aside>
@@ -55,6 +57,7 @@ view ReviseFactScreen(id: Text) at "/facts/{id}/edit" in Shell {
     <WordingFields wording={edit @draft.wording}/>
     <aside>
       <ScopeFields scope={edit @draft.scope} route={@route}/>
+      if @draft.value() is some(details) { <ImpactNote id={id} details={details}/> }
       <button class="primary">"Save"</button>
       <button type="button" on.click={router.push("/facts/{id}")}>"Cancel"</button>
     </aside>

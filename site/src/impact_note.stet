@@ -1,0 +1,50 @@
+// Tells a chief, as they type, what saving a fact would reopen.
+import calls
+import ../../src/facts { FactDetails }
+import ../../src/impact { Impact }
+
+const most_names = 6
+
+pub view ImpactNote(id: Text?, details: FactDetails) {
+  var settled = details
+  live latest = Server.impact.of_saving(id, @settled)
+  live kept = calls.keep_previous(@latest)
+
+  // The server is asked at each pause in the typing, and not at each key.
+  task settle {
+    restart on details
+
+    await sleep(300ms)
+    @settled = details
+  }
+
+  <div class="impact" role="status">
+    if @kept.value is some(effect) { <Consequences effect={effect}/> }
+  </div>
+}
+
+view Consequences(effect: Impact) {
+  <h2 class="eyebrow">"If you save this"</h2>
+  if effect.asked.is_empty() {
+    <p>"Nobody gets an extra question."</p>
+  } else {
+    <p>
+      <b>{effect.asked.size.with_noun("marshal", "marshals")}</b>
+      " will have to answer it: {shorten(effect.asked)}."
+    </p>
+  }
+  if not effect.no_longer_ready.is_empty() {
+    <p class="warning">
+      <b>{effect.no_longer_ready.size.with_noun("post", "posts")}</b>
+      " won't be ready until then: {shorten(effect.no_longer_ready)}."
+    </p>
+  }
+}
+
+fn shorten(names: [Text]) -> Text {
+  if names.size <= most_names { return names.join(", ") }
+  "{names[..most_names].join(", ")} and {names.size - most_names} more"
+}
+
+expect shorten(["a", "b", "c", "d", "e", "f"]) == "a, b, c, d, e, f"
+expect shorten(["a", "b", "c", "d", "e", "f", "g", "h"]) == "a, b, c, d, e, f and 2 more"
