@@ -50,7 +50,7 @@ fn set_up_users(name: Str) -> Customer {
     staff: [copy chief],
     staff_only: [
       "/_calls/facts/*", "/_calls/impact/*", "/_calls/people/*", "/_calls/postings/*",
-      "/_calls/posts/*", "/_calls/readiness/*", "/_calls/results/*",
+      "/_calls/posts/*", "/_calls/readiness/*", "/_calls/reminders/*", "/_calls/results/*",
     ],
     refused: [(signed_out, "/_calls/account/me")],
     leavers: [(leaver, chief.new_call(Server.people.set_disabled(leaver_id, true)))],

@@ -10,6 +10,7 @@ import ./people
 import ./postings
 import ./posts
 import ./readiness
+import ./reminders
 import ./reset
 import ./results
 import ./state { database }
@@ -30,11 +31,13 @@ pub fn add(edit router: backend.Router) {
   postings.add_routes(edit router)
   posts.add_routes(edit router)
   readiness.add_routes(edit router)
+  reminders.add_routes(edit router)
   reset.add_routes(edit router)
   results.add_routes(edit router)
   backend.add_sign_out(edit router, database)
   router.background(() => account_mail.send_codes(database))
   router.background(() => account_mail.send_links(database))
+  router.background(() => reminders.deliver())
 }
 
 // Says who sent each request.

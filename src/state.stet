@@ -29,6 +29,7 @@ pub type State {
 
   // By marshal, fact and version. An answer isn't tied to a post, so it survives a move.
   pub answers: store.Table<(Text, Text, Int), Private<Answer>> = store.Table(),
+  pub reminded_at: store.Table<Text, Moment> = store.Table(),  // by marshal
 }
 
 pub State is store.Tables
@@ -51,7 +52,7 @@ pub State is saved_state.Stored {
 
   // These are tested after every change, and proved for every mutation.
   fn rules(before: State, after: State, edit tx: saved_state.Tx) {
-    State { names, posts, facts, past_editions, postings, answers } = after
+    State { names, posts, facts, past_editions, postings, answers, reminded_at: _ } = after
     is_chief = tx.role >= Role.chief.rank()
 
     only_own_name = names.all_changes(before.names, (user_id, _, _) => user_id == tx.user_id)

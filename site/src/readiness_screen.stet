@@ -1,8 +1,12 @@
 // A chief's first screen, which says which posts have someone fully briefed.
 import avatar { Avatar }
+import icons { Icon }
+import widgets/relative_time { RelativeTime }
+import widgets/toasts
 import ../../src/people { Person }
 import ../../src/posts { Post }
 import ../../src/readiness { PostStatus }
+import ../../src/reminders
 import ./layout { Shell }
 import ./person_controls { PostPicker }
 import ./route_map { RouteMap, RouteStrip }
@@ -11,6 +15,7 @@ view ReadinessScreen() at "/readiness" in Shell {
   live board = await Server.readiness.board()
   live everyone = await Server.people.list()
   live route = await Server.posts.list()
+  live last_sent = await Server.reminders.last_sent()
   live ready = @board.count(post => post.readiness is :ready)
 
   <title>"Readiness"</title>
@@ -27,7 +32,10 @@ view ReadinessScreen() at "/readiness" in Shell {
     </div>
     <div class="with-aside">
       <RouteMap board={@board}/>
-      <aside><Waiting everyone={@everyone} route={@route}/></aside>
+      <aside>
+        <Reminders everyone={@everyone} last_sent={@last_sent}/>
+        <Waiting everyone={@everyone} route={@route}/>
+      </aside>
     </div>
   }
 }
@@ -42,6 +50,33 @@ view Totals(board: [PostStatus]) {
     <div><dt>"Answers to come"</dt><dd>{@tallies.sum(it => it.total - it.passed)}</dd></div>
     <div><dt>"Empty posts"</dt><dd>{board.count(post => post.readiness is :no_marshal)}</dd></div>
   </dl>
+}
+
+view Reminders(everyone: [Person], last_sent: Moment?) {
+  live behind = everyone.count(person => person.progress.passed < person.progress.total)
+
+  fn remind() {
+    count = await Server.reminders.send()
+    toasts.show(
+      "A reminder is on its way to {count.with_noun("marshal", "marshals")}.",
+      kind: :success,
+    )
+  }
+
+  <div class="card stack">
+    <h2>"Still to answer"</h2>
+    if @behind == 0 {
+      <p class="note">"Nobody has any questions open."</p>
+    } else {
+      <p>"{@behind.with_noun("marshal has", "marshals have")} questions open."</p>
+      <button class="primary" on.click={await remind()}>
+        <Icon name={icons.mail}/>"Email a reminder"
+      </button>
+      if last_sent is some(at) {
+        <p class="note">"Last sent " <RelativeTime at={at} is_past={true}/></p>
+      }
+    }
+  </div>
 }
 
 view Waiting(everyone: [Person], route: [Post]) {

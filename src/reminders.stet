@@ -1,0 +1,83 @@
+// Emails the marshals who have questions open. A chief chooses when, so that an evening of
+// revisions makes one email and not ten.
+import calls
+import error
+import smtp
+import server/backend { After, Staff, Tx }
+import server/jobs
+import server/mail
+import ./access
+import ./account_mail
+import ./mail_settings { Mailer }
+import ./progress
+import ./state { database, State }
+
+// This keeps two chiefs, or an anxious one, from sending the same reminder twice.
+const quiet_time = 15m
+
+// Each job holds a marshal's id.
+data ReminderMails {}
+
+ReminderMails is jobs.Queue { name = "reminders" }
+
+// Returns how many marshals will get an email.
+export mutation send(_: Staff) -> After<Reminder, Int> {
+  account_mail.check_can_send()
+  After(Reminder {})
+}
+
+data Reminder {}
+
+Reminder is backend.Change {
+  fn save(self, chief: Staff, edit db: State, edit tx: Tx) -> Int {
+    behind = db.postings.all().keys().filter(id => has_questions_open(db, chief, id))
+    if behind.is_empty() { fail calls.invalid("Nobody has any questions to answer.") }
+    due = behind.filter(id => not (db.reminded_at.get(id) is some(at) and tx.now < at + quiet_time))
+    if due.is_empty() {
+      fail calls.invalid("They've all been reminded in the last 15 minutes.")
+    }
+
+    for id in due {
+      db.reminded_at.put(id, tx.now)
+      ReminderMails {}.add(edit tx, chief.id, id)
+    }
+
+    due.size
+  }
+}
+
+fn has_questions_open(db: State, chief: Staff, marshal_id: Str) -> Bool {
+  tally = progress.of(db, access.overseen_by(chief, marshal_id))
+  tally.passed < tally.total
+}
+
+export query last_sent(_: Staff, db: State) -> Moment? { db.reminded_at.all().values().max() }
+
+// Sends the reminders until the server stops. account_mail logs what's wrong with the settings.
+pub fn deliver() {
+  (mailer, site_url) = account_mail.read_settings() catch _ { return }
+  ReminderMails {}.run_calls(database, :one_peer, job => send_mail(mailer, site_url, job.value))
+}
+
+// If this fails, it's called again later.
+fn send_mail(mailer: Mailer, site_url: Href, marshal_id: Str) {
+  member = database.members().get(marshal_id) else return
+  if member.disabled { return }
+  address = smtp.Address.parse_international(member.name)
+    else fail jobs.give_up(error.other("a marshal's address isn't valid"))
+  link: Href = "{site_url}/briefing"
+  first_step = if member.invited {
+    "First choose a password, by the link in your invitation.\n"
+  } else {
+    ""
+  }
+
+  message = smtp.Mail {
+    sender: smtp.Mailbox { name: "", address: mailer.sender },
+    to: [smtp.Mailbox { name: "", address }],
+    subject: "Your marshal's briefing has questions waiting",
+    text: "Please read the facts for your post, and answer those that are new to you:\n\n{link}\n\n{first_step}",
+  }
+
+  with mail.Transport = mailer.relay { jobs.require_sent(mail.try_send("", message)) }
+}
