@@ -23,7 +23,6 @@ main { overflow-wrap: anywhere }
 .grow { flex: 1; min-width: 0 }
 .note { display: block; color: var(--muted-foreground); font-size: 0.875rem }
 .person { display: flex; align-items: center; gap: 0.75rem }
-.slim { max-width: 28rem }
 .with-aside { display: grid; gap: 2rem; align-items: start; grid-template-columns: minmax(0, 1fr) }
 form.with-aside, .reading form { max-width: none }
 .with-aside > aside { display: grid; gap: 1rem }

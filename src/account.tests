@@ -94,3 +94,12 @@ test "someone joins by the form, and signing out clears every tab" with scenario
     expect tab.is_visible("Sign in") and not tab.is_visible("Change password")
   })
 }
+
+test "the first chief gives their own name" with scenarios, test_tabs {
+  play(() => {
+    tab = signed_in("chief").open_tab("/account")
+    tab.type("Your name", "Ruth")
+    tab.click("Save name")
+    expect tab.has_text("Account menu", "Ruth")
+  })
+}
