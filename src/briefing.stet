@@ -26,7 +26,11 @@ pub data Item {
 
 pub data Briefing { post: PostDetails?, items: List<Item>, progress: Progress }
 
-export query mine(user: User, db: State) -> Briefing { of(db, access.oneself(user)) }
+export query mine(user: User, db: State) -> Briefing {
+  claim succeeds and result.progress.is_briefed == requirements.is_briefed(db, user.id)
+
+  of(db, access.oneself(user))
+}
 
 pub fn of(db: State, marshal: Marshal) -> Briefing {
   post = access.post_of(db, marshal)

@@ -35,6 +35,10 @@ export mutation revise(
   id: Text,
   change: Edit<FactDetails>,
 ) -> FactDetails {
+  // No revision, however it's made, can reopen another fact.
+  claim db.facts.differs_only_at(old db.facts, id)
+  claim identical(db.answers, old db.answers) and identical(db.postings, old db.postings)
+
   var fact = access.fact(db, chief, id)
   details = change.over(shown(id, fact).details)
   check_details(db, details)

@@ -13,6 +13,10 @@ pub fn of(db: State, marshal_id: Str) -> Posting {
 
 // Gives a marshal a post, or takes theirs away. Their answers go with them.
 export mutation move(chief: Staff, edit db: State, edit tx: Tx, seen: Seen<Posting>, to: Text?) {
+  // A move costs nobody an answer, and disturbs nobody else.
+  claim db.postings.differs_only_at(old db.postings, seen.value.marshal_id)
+  claim identical(db.answers, old db.answers) and identical(db.facts, old db.facts)
+
   marshal_id = seen.value.marshal_id
   member = tx.members.get(marshal_id) else fail calls.not_found("That person has been removed.")
   seen.check_unchanged(

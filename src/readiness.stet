@@ -4,6 +4,7 @@ import ./access
 import ./account
 import ./plan { Post }
 import ./progress { Progress }
+import ./requirements
 import ./state { State }
 
 // A post is ready, or else this is why it isn't.
@@ -20,10 +21,16 @@ pub data PostStatus {
 }
 
 export query board(chief: Staff, db: State) -> List<PostStatus> {
+  claim succeeds and every post in result {
+    (post.readiness is :ready) == requirements.is_ready(db, post.id)
+  }
+
   access.route(db, chief).map(((id, post)) => of_post(db, chief, id, post))
 }
 
 pub fn of_post(db: State, chief: Staff, id: Str, post: Post) -> PostStatus {
+  claim result.id == id and (result.readiness is :ready) == requirements.is_ready(db, id)
+
   marshals = access.marshals_at(db, chief, id).map(marshal_id => of_marshal(db, chief, marshal_id))
   PostStatus { id, name: post.name, landmark: post.landmark, readiness: judge(marshals), marshals }
 }

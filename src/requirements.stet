@@ -25,3 +25,9 @@ pub spec fn is_briefed(db: State, marshal_id: Text) -> Bool {
     }
   }
 }
+
+pub spec fn is_ready(db: State, post_id: Text) -> Bool {
+  any marshal_id: Text {
+    db.postings.row(marshal_id) == post_id and is_briefed(db, marshal_id)
+  }
+}
