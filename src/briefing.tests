@@ -1,3 +1,4 @@
+import tasks
 import test_tabs { BrowserTab, css }
 import server/scenarios { TestClient, anonymous, becomes_true, wait }
 import ./account { signed_in }
@@ -126,6 +127,36 @@ test "nobody reads or answers a fact that isn't for their post" {
     expect ann.send(Server.briefing.answer(each(medals, traffic), 1, "Right")) fails e
       and e.kind is :not_found
     expect anonymous().send(Server.briefing.mine()) fails e and e.kind is :signed_out
+  })
+}
+
+test "answers that race a revision leave everyone with that question open" {
+  play(() => {
+    SmallWalk { chief, ann, bridge, water, .. } = small_walk()
+    (bo, bo_id) = invited("bo")
+    move_marshal(chief, bo_id, bridge)
+    marshals = [ann, bo]
+    simulate(only: [], () => {
+      _ = tasks.map_index(3, i => {
+        if i == 2 { return reword(chief, water, "At the pub.") }
+        for _ in 0..3 {
+          _ = marshals[i].post_call(Server.briefing.answer(water, 1, "Right"))
+        }
+      })
+    })
+
+    for marshal in marshals { expect still_open(marshal) == ["Water", "Traffic"] }
+  })
+}
+
+test "an answer is saved once, even if the server crashes or its disk fails" {
+  set_time_limit(120s)
+  play(() => {
+    SmallWalk { ann, water, .. } = small_walk()
+    same_call = ann.with_header("idempotency-key", "first-try")
+    _ = simulate(() => same_call.post_call(Server.briefing.answer(water, 1, "Wrong")))
+    expect not same_call.send(Server.briefing.answer(water, 1, "Wrong"))
+    expect ann.send(Server.briefing.mine()).items[0].wrong_tries == 1
   })
 }
 

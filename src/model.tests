@@ -1,0 +1,138 @@
+// Plays generated changes of plan and answers against the server, and compares every briefing and
+// the board with a plain model. The model has no versions, but crosses out passes at a revision.
+import server/scenarios { TestClient, kill, start }
+import ./account { signed_in }
+import ./briefing { is_briefed, still_open }
+import ./facts { add_fact, change_fact, reword, withdraw }
+import ./main { play }
+import ./people { invited }
+import ./postings { move_marshal }
+import ./posts { add_post }
+import ./readiness
+
+// There are two marshals, two posts and two facts, and this picks one of any of them.
+type Which = Int where 0 <= it <= 1
+
+type Step =
+  | answer(marshal: Which, fact: Which, is_right: Bool)
+  | answer_all(marshal: Which)
+  | reword(fact: Which)
+  | rescope(fact: Which, only_post: Which?)
+  | withdraw(fact: Which, is_withdrawn: Bool)
+  | move(marshal: Which, post: Which?)
+  | restart
+
+data ModelFact { id: Text, heading: Text, only_post: Which? = none, is_withdrawn: Bool = false }
+
+// `shown` has the version of each fact on the marshal's screen, and `stale` those revised since.
+data ModelMarshal {
+  client: TestClient,
+  id: Text,
+  post: Which?,
+  knows: List<Bool> = [false, false],
+  shown: List<Int> = [1, 1],
+  stale: List<Bool> = [false, false],
+}
+
+data Model {
+  chief: TestClient,
+  posts: List<Text>,
+  facts: List<ModelFact>,
+  marshals: List<ModelMarshal>,
+}
+
+fn Model.new() -> Model {
+  chief = signed_in("chief")
+  post_ids = ["Start", "Finish"].map(name => add_post(chief, name))
+  marshals = ["ann", "bo"].map(name => {
+    (client, id) = invited(name)
+    move_marshal(chief, id, post_ids[0])
+    ModelMarshal { client, id, post: 0 }
+  })
+
+  written = ["Water", "Dogs"].map(heading => ModelFact { id: add_fact(chief, heading), heading })
+  Model { chief, posts: post_ids, facts: written, marshals }
+}
+
+fn needs(marshal: ModelMarshal, fact: ModelFact) -> Bool {
+  marshal.post is not none
+    and not fact.is_withdrawn
+    and (fact.only_post is none or fact.only_post == marshal.post)
+}
+
+fn Model.answer(edit self, who: Which, which: Which, is_right: Bool) {
+  edit marshal = @marshals[who]
+  choice = if is_right { "Right" } else { "Wrong" }
+  reply =
+    marshal.client.post_call(Server.briefing.answer(@facts[which].id, marshal.shown[which], choice))
+  counts = needs(marshal, @facts[which]) and not marshal.stale[which]
+  expect if counts { reply.status() == 200 } else { 400 <= reply.status() < 500 }
+  if counts and is_right { marshal.knows[which] = true }
+}
+
+// The marshal refreshes their screen, and gets everything right.
+fn Model.answer_all(edit self, who: Which) {
+  for which in 0..=1 {
+    @marshals[who].shown[which] = @chief.send(Server.facts.one(@facts[which].id)).version
+    @marshals[who].stale[which] = false
+    @answer(who, which, is_right: true)
+  }
+}
+
+fn Model.apply(edit self, step: Step, number: Int) {
+  match step {
+    :answer(who, which, is_right) => @answer(who, which, is_right)
+    :answer_all(who) => @answer_all(who)
+    :reword(which) => {
+      reword(@chief, @facts[which].id, "Plan {number}")
+      for edit marshal in @marshals {
+        marshal.knows[which] = false
+        marshal.stale[which] = true
+      }
+    }
+    :rescope(which, only_post) => {
+      change_fact(@chief, @facts[which].id, fact => {
+        fact.scope = if only_post is some(post) { :chosen([@posts[post]]) } else { :every_post }
+      })
+
+      @facts[which].only_post = only_post
+    }
+    :withdraw(which, is_withdrawn) => {
+      withdraw(@chief, @facts[which].id, is_withdrawn)
+      @facts[which].is_withdrawn = is_withdrawn
+    }
+    :move(who, post) => {
+      move_marshal(@chief, @marshals[who].id, post.map(which => @posts[which]))
+      @marshals[who].post = post
+    }
+    :restart => {
+      kill()
+      start([])
+    }
+  }
+}
+
+fn Model.compare(self) {
+  var ready = [false, false]
+  for marshal in @marshals {
+    needed = [0, 1].filter(which => needs(marshal, @facts[which]))
+    open = needed.filter(which => not marshal.knows[which])
+    expected = open.is_empty() and not needed.is_empty()
+    expect still_open(marshal.client) == open.map(which => @facts[which].heading)
+    expect is_briefed(marshal.client) == expected
+    if expected and marshal.post is some(post) { ready[post] = true }
+  }
+
+  expect @chief.send(Server.readiness.board()).map(post => post.readiness is :ready) == ready
+}
+
+test "every briefing and the board agree with a plain model" (steps: List<Step>) with scenarios {
+  set_time_limit(5m)
+  play(() => {
+    var model = Model()
+    for number, step in steps {
+      model.apply(step, number)
+      model.compare()
+    }
+  })
+}
