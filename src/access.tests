@@ -1,5 +1,5 @@
 import server/access_test { Customer }
-import server/scenarios { anonymous }
+import server/scenarios { TestClient, anonymous }
 import server/two_worlds
 import ./account { joined, signed_in }
 import ./facts { add_fact, change_fact }
@@ -7,7 +7,8 @@ import ./main { play }
 import ./people { id_of, invited }
 import ./postings { move_marshal }
 import ./posts { add_post }
-import ./briefing
+import ./reminders
+import ./briefing { pass_all, small_walk }
 
 // This finds each export by itself. It fails if a marshal can see or change what's another's, or
 // use what's only for chiefs.
@@ -19,8 +20,8 @@ test "each route keeps users apart" with scenarios {
   ])
 }
 
-// Each test below plays a scene twice, changing only a secret, and fails if any route then sends an
-// outsider something different.
+// The next two tests play a scene twice, changing only a secret, and fail if any route then sends
+// an outsider something different.
 test "only a chief can tell what a marshal's email address is" with scenarios {
   set_time_limit(5m)
   two_worlds.run(play, worlds => {
@@ -31,7 +32,45 @@ test "only a chief can tell what a marshal's email address is" with scenarios {
       () => chief.post_call(Server.people.invite("Ann", "ann@example.com", :marshal)),
       () => chief.post_call(Server.people.invite("Ann", "amy@example.com", :marshal)),
     )
+    try_reminding([bo, anonymous()])
   })
+}
+
+test "a marshal can't tell whether, or how, another at their post has answered" with scenarios {
+  set_time_limit(5m)
+  choice = each("Right", "Wrong")
+  two_worlds.run(play, worlds => {
+    (walk, (bo, bo_id)) = (small_walk(), invited("bo"))
+    move_marshal(walk.chief, bo_id, walk.bridge)
+    expect walk.ann.send(Server.briefing.answer(walk.traffic, 1, "Right"))
+    _ = worlds.secretly(
+      owner: walk.ann,
+      outsiders: [bo, anonymous()],
+      () => walk.ann.post_call(Server.briefing.answer(walk.water, 1, choice)),
+    )
+    pass_all(bo)
+    try_reminding([bo, anonymous()])
+  })
+}
+
+test "nothing that a marshal reads says which answer is right" with scenarios {
+  play(() => {
+    walk = small_walk()
+    before = copy walk.ann.send(Server.briefing.mine()).items[0]
+    change_fact(walk.chief, walk.water, fact => {
+      fact.wording.right_answer = "Wrong"
+      fact.wording.wrong_answers = ["Right"]
+    })
+
+    expect walk.ann.send(Server.briefing.mine()).items[0] == briefing.Item { ..before, version: 2 }
+  })
+}
+
+// Whether a reminder is due depends on everyone's results, so its refusal mustn't.
+fn try_reminding(outsiders: [TestClient]) {
+  for outsider in outsiders {
+    expect outsider.send(Server.reminders.send()) fails e and e.kind is :forbidden | :signed_out
+  }
 }
 
 // This is called for each of two users, on one server.
@@ -43,6 +82,8 @@ fn set_up_users(name: Str) -> Customer {
   chief.send(Server.posts.reorder(bridge, start))
   water = add_fact(chief, "Water", :chosen([bridge]))
   change_fact(chief, water, fact => fact.wording.wrong_answers.push("Worse"))
+  change_fact(chief, water, fact => { fact.scope = :every_post })
+  change_fact(chief, water, fact => { fact.scope = :chosen([bridge]) })
   move_marshal(chief, id_of(chief, name), bridge)
   expect not marshal.send(Server.briefing.answer(water, 2, "Wrong"))
   Customer {
