@@ -60,6 +60,7 @@ td > div, .post-list .grow { padding-block: 0.3rem }
 /* Signing in */
 .frontage { display: grid; min-height: 100dvh; grid-template-rows: auto 1fr }
 .frontage > aside { display: grid; gap: 1rem; align-content: center; padding: clamp(1.5rem, 6vw, 5rem) }
+.frontage > aside > p { margin: 0 }
 .frontage > main { width: 100%; max-width: 27rem; margin-inline: auto; padding: 1.5rem }
 .slogan { font-size: clamp(1.5rem, 4vw, 3.25rem); font-weight: 800; line-height: 1.08; letter-spacing: -0.03em }
 @media (min-width: 60rem) {
