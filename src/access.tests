@@ -82,8 +82,6 @@ fn set_up_users(name: Str) -> Customer {
   chief.send(Server.posts.reorder(bridge, start))
   water = add_fact(chief, "Water", :chosen([bridge]))
   change_fact(chief, water, fact => fact.wording.wrong_answers.push("Worse"))
-  change_fact(chief, water, fact => { fact.scope = :every_post })
-  change_fact(chief, water, fact => { fact.scope = :chosen([bridge]) })
   move_marshal(chief, id_of(chief, name), bridge)
   expect not marshal.send(Server.briefing.answer(water, 2, "Wrong"))
   Customer {

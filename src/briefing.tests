@@ -4,7 +4,7 @@ import server/scenarios { TestClient, anonymous, becomes_true, wait }
 import ./account { signed_in }
 import ./facts { add_fact, change_fact, reword, withdraw }
 import ./main { play }
-import ./people { invited }
+import ./people { id_of, invited }
 import ./postings { move_marshal }
 import ./posts { add_post }
 
@@ -252,5 +252,41 @@ test "a marshal is told when there's nothing for them to answer, and why" with t
     expect tab.is_visible("Nothing to read yet") and not tab.is_visible("You're fully briefed")
     move_marshal(chief, ann_id, none)
     expect becomes_true(15s, () => tab.is_visible("You don't have a post yet"))
+  })
+}
+
+test "answers that differ only a little, or have odd characters, are told apart" with test_tabs {
+  (right, wrong) = each(
+    ("1.5 km", "15 km"),
+    ("Gate 1", "Gate l"),
+    ("-5", "5"),
+    (` "A"  & <b> 💧 `, "B"),
+    ("⬅️", "➡️"),
+  )
+  play(() => {
+    SmallWalk { chief, ann, water, .. } = small_walk()
+    change_fact(chief, water, fact => {
+      fact.wording.right_answer = right
+      fact.wording.wrong_answers = [wrong]
+    })
+
+    place = ann.send(Server.briefing.mine()).items[0].choices.find(right) else panic("not offered")
+    tab = ann.open_tab("/briefing/{water}")
+    tab.click("I've read it, ask me")
+    tab.click(
+      css(if place == 0 { ".choice:first-of-type input" } else { ".choice:last-of-type input" })
+    )
+    tab.click("Check my answer")
+    expect tab.is_visible("That's right")
+  })
+}
+
+test "a chief who holds a post takes the check too" with test_tabs {
+  play(() => {
+    SmallWalk { chief, finish, .. } = small_walk()
+    move_marshal(chief, id_of(chief, "chief"), finish)
+    tab = chief.open_tab("/")
+    tab.click("My post")
+    expect tab.texts(css(".facts h3")) == ["Water", "Medals"]
   })
 }
