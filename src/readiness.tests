@@ -4,7 +4,7 @@ import ./account { signed_in }
 import ./briefing { SmallWalk, pass_all, small_walk }
 import ./facts { add_fact, reword, withdraw }
 import ./main { play }
-import ./people
+import ./people { invited }
 import ./postings { move_marshal }
 import ./river_walk { river_walk }
 
@@ -54,6 +54,7 @@ test "the board shows each post's readiness, and follows the marshals' answers" 
     expect tab.texts(css(".route .badge"))
       == ["Ready", "Nobody briefed", "Nobody briefed", "No marshal", "Ready"]
     expect tab.texts(css(".route > .is-ready h2")) == ["Start line", "Finish"]
+    expect tab.texts(css(".marker")) == ["", "2", "3", "4", ""]
     expect tab.count(css(".strip .is-ready")) == 2
     expect tab.texts(css(".crew .grow")) == ["Dev", "Maggie", "Priya", "Tom", "Owen"]
     expect tab.texts(css(".crew .tally")) == ["0 of 2", "Briefed", "3 of 4", "1 of 3", "Briefed"]
@@ -64,6 +65,14 @@ test "the board shows each post's readiness, and follows the marshals' answers" 
     tab.click("Post for Hana")
     tab.click(css("[role=menuitemradio]", text: "Cow field gate"))
     expect tab.texts(css(".stats dd")) == ["3 of 6", "6", "0"]
+  })
+}
+
+test "someone who is disabled isn't listed as waiting for a post" with test_tabs {
+  play(() => {
+    (chief, (_, bo_id), _) = (small_walk().chief, invited("bo"), invited("cy"))
+    chief.send(Server.people.set_disabled(bo_id, true))
+    expect chief.open_tab("/").texts(css(".waiting .grow")) == ["cy"]
   })
 }
 

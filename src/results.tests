@@ -1,5 +1,5 @@
 import test_tabs { css }
-import server/scenarios
+import server/scenarios { wait }
 import ./briefing { SmallWalk, small_walk, still_open }
 import ./main { play }
 import ./river_walk { river_walk }
@@ -35,7 +35,12 @@ test "a chief sees each marshal's progress, and what a move leaves open" with te
       "Nothing to answer", "0 of 2", "Nothing to answer", "Briefed", "Briefed", "3 of 4", "1 of 3",
     ]
 
+    tab.type(css("input[type=search]"), "questions open")
+    wait(1s)
+    expect tab.texts(css("td .name")) == ["Dev", "Priya", "Tom"]
     tab.click("Tom")
+    expect tab.attribute(css("progress"), "value") == "1"
+    expect tab.attribute(css("progress"), "max") == "3"
     expect tab.is_visible("1 of 3") and tab.is_visible("1 wrong try")
     tab.click("Post for Tom")
     tab.click(css("[role=menuitemradio]", text: "Finish"))
@@ -50,6 +55,9 @@ test "a chief withdraws a fact, and restores it" with test_tabs {
     tab = chief.open_tab("/facts/{water}")
     tab.click("Withdraw")
     expect tab.is_visible("No marshal needs this now") and still_open(ann) == ["Traffic"]
+    tab.click("All facts")
+    expect tab.texts(css("td:nth-child(2)")) == ["Bridge", "Finish", "Withdrawn"]
+    tab.click("Water")
     tab.click("Restore")
     expect tab.is_visible("Passed by 0 of 1") and still_open(ann) == ["Water", "Traffic"]
   })
