@@ -77,6 +77,15 @@ export mutation answer(
   version: Int,
   choice: Text,
 ) -> Bool {
+  // An answer from a screen that's out of date is never saved under the current version.
+  claim if (old db).facts.row(id)?.current.version != version { fails }
+
+  // Nobody comes to pass a question by sending a wrong answer.
+  claim if (old db).facts.row(id)?.current.wording.right_answer != choice {
+    requirements.answered_right(db, user.id, id, version)
+      == requirements.answered_right(old db, user.id, id, version)
+  }
+
   // The rules would all hold if every answer were refused, so this says when one has to count.
   claim if (old db).facts.row(id) is some(fact)
       and (old db).postings.row(user.id) is some(post_id)

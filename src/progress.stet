@@ -12,6 +12,8 @@ pub fn of(db: State, marshal: Marshal) -> Progress {
   claim result.is_briefed == requirements.is_briefed(db, marshal.id())
 
   facts = access.facts_for(db, marshal)
+
+  // The first of these shows the prover that the post has a fact.
   prove if facts.first() is some((id, _)) and db.postings.row(marshal.id()) is some(post_id) {
     db.facts.row(id) is some(fact) and requirements.applies(fact, post_id)
   }

@@ -50,7 +50,7 @@ pub State is saved_state.Stored {
   keeps_jobs = true
   staff_role = Role.chief.rank()
 
-  // These are tested after every change, and proved for every mutation.
+  // These are tested after every change. All but the first are proved for every mutation too.
   fn rules(before: State, after: State, edit tx: saved_state.Tx) {
     State { names, posts, facts, past_editions, postings, answers, reminded_at: _ } = after
     is_chief = tx.role >= Role.chief.rank()
