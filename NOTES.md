@@ -10,6 +10,8 @@ The brief doesn't settle these. Each says what the app does today.
   going back to earlier words.
 - **Does renaming a post, or changing its landmark, reopen anything?** No. Whatever marshals have
   to learn belongs in a fact.
+- **Is a marshal told when a fact is withdrawn?** No. It leaves their briefing, and they stay briefed.
+  To have them unlearn something, revise the fact instead.
 - **Can a marshal hold two posts?** No, only one at a time. A post can have any number of marshals.
 - **How many walks are there?** One for each server.
 
