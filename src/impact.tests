@@ -1,6 +1,6 @@
 import test_tabs { css }
 import server/scenarios { wait }
-import ./briefing { small_walk }
+import ./briefing { SmallWalk, pass_all, small_walk }
 import ./facts { withdraw }
 import ./main { play }
 import ./plan { Wording, wording_on }
@@ -52,5 +52,27 @@ test "the longest fact can be previewed, but only by a chief" {
     preview = Server.impact.of_saving(none, FactDetails { wording, scope: :every_post })
     expect walk.chief.send(preview).asked == ["ann"]
     expect walk.ann.send(preview) fails e and e.kind is :forbidden
+  })
+}
+
+test "the editor warns of a ready post that would be left with no facts" with test_tabs {
+  play(() => {
+    SmallWalk { chief, ann, water, traffic, .. } = small_walk()
+    withdraw(chief, water)
+    pass_all(ann)
+    tab = chief.open_tab("/readiness")
+    expect tab.texts(css(".route .badge")) == ["Ready", "No marshal"]
+    tab.visit("/facts/{traffic}/edit")
+    tab.press_in("Choose posts", "backspace")
+    tab.type("Choose posts", "Finish")
+    tab.click(css("[role=option]", text: "Finish"))
+    wait(1s)
+    expect tab.texts(css(".impact p")) == [
+      "Nobody gets an extra question.",
+      "1 post will have no facts, and so won't be ready: Bridge.",
+    ]
+    tab.click("Save")
+    tab.click("Readiness")
+    expect tab.texts(css(".route .badge")) == ["No facts", "No marshal"]
   })
 }

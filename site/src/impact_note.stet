@@ -24,6 +24,8 @@ pub view ImpactNote(id: Text?, details: FactDetails) {
 }
 
 view Consequences(effect: Impact) {
+  live waiting = effect.no_longer_ready.filter(name => not effect.left_without_facts.has(name))
+
   <h2 class="eyebrow">"If you save this"</h2>
   if effect.asked.is_empty() {
     <p>"Nobody gets an extra question."</p>
@@ -33,10 +35,16 @@ view Consequences(effect: Impact) {
       " will have to answer it: {shorten(effect.asked)}."
     </p>
   }
-  if not effect.no_longer_ready.is_empty() {
+  if not @waiting.is_empty() {
     <p class="warning">
-      <b>{effect.no_longer_ready.size.with_noun("post", "posts")}</b>
-      " won't be ready until then: {shorten(effect.no_longer_ready)}."
+      <b>{@waiting.size.with_noun("post", "posts")}</b>
+      " won't be ready until then: {shorten(@waiting)}."
+    </p>
+  }
+  if not effect.left_without_facts.is_empty() {
+    <p class="warning">
+      <b>{effect.left_without_facts.size.with_noun("post", "posts")}</b>
+      " will have no facts, and so won't be ready: {shorten(effect.left_without_facts)}."
     </p>
   }
 }
