@@ -1,9 +1,13 @@
 import test_tabs { css }
-import server/scenarios { wait }
-import ./briefing { SmallWalk, pass_all, small_walk }
-import ./facts { withdraw }
+import server/scenarios { TestClient, wait }
+import ./account { signed_in }
+import ./briefing { SmallWalk, pass_all, small_walk, still_open }
+import ./facts { add_fact, change_fact, withdraw }
 import ./main { play }
-import ./plan { Wording, wording_on }
+import ./people { invited }
+import ./plan { Scope, Wording, wording_on }
+import ./postings { move_marshal }
+import ./posts { add_post }
 import ./river_walk { RiverWalk, river_walk }
 
 with scenarios
@@ -74,5 +78,106 @@ test "the editor warns of a ready post that would be left with no facts" with te
     tab.click("Save")
     tab.click("Readiness")
     expect tab.texts(css(".route .badge")) == ["No facts", "No marshal"]
+  })
+}
+
+// ## The preview against what saving then does
+
+data MixedWalk {
+  chief: TestClient,
+  marshals: List<(Text, TestClient)>,  // in the order of their names
+  water: Text,
+  with_water: List<Text>,
+  without_water: List<Text>,
+}
+
+// Has a post with each mix of Water and Dogs, and marshals who've passed each mix of those.
+fn mixed_walk() -> MixedWalk {
+  chief = signed_in("chief")
+  with_water = ["Water only", "Unread", "Both", "Half read", "Empty"].map(it => add_post(chief, it))
+  without_water = ["Dogs only", "Moved to", "No facts"].map(it => add_post(chief, it))
+  [water_only, unread, both, half_read, _] = with_water else panic("five posts")
+  [dogs_only, moved_to, no_facts] = without_water else panic("three posts")
+  water = add_fact(chief, "Water", :chosen(with_water))
+  dogs = add_fact(chief, "Dogs", :chosen([both, half_read, dogs_only, moved_to]))
+  withdraw(chief, add_fact(chief, "Medals"))
+
+  // Each marshal answers at the post that has both facts, and then moves to their own.
+  crew: List<(Text, Text, List<Text>)> = [
+    ("ann", water_only, [water]),
+    ("bo", unread, []),
+    ("cy", both, [water, dogs]),
+    ("di", both, [dogs]),
+    ("ed", half_read, [water]),
+    ("flo", dogs_only, [dogs]),
+    ("gus", moved_to, [dogs]),
+    ("hal", moved_to, [water, dogs]),
+    ("ivy", no_facts, []),
+  ]
+  marshals = crew.map(((name, post_id, passed)) => {
+    (marshal, id) = invited(name)
+    move_marshal(chief, id, both)
+    for fact_id in passed {
+      expect marshal.send(Server.briefing.answer(fact_id, 1, "Right"))
+    }
+
+    move_marshal(chief, id, post_id)
+    (name, marshal)
+  })
+
+  MixedWalk { chief, marshals, water, with_water, without_water }
+}
+
+// Works out what a save did from the briefings and the board, before it and after.
+fn MixedWalk.impact_of(self, save: fn()) -> Impact {
+  open_before = @marshals.map(((_, marshal)) => still_open(marshal).size)
+  board_before = @chief.send(Server.readiness.board())
+  save()
+
+  var seen = Impact {}
+  for i, (name, marshal) in @marshals {
+    if still_open(marshal).size > open_before[i] { seen.asked.push(name) }
+  }
+
+  for i, post in @chief.send(Server.readiness.board()) {
+    if board_before[i].readiness is not :ready { continue }
+    if post.readiness is not :ready { seen.no_longer_ready.push(post.name) }
+    if post.readiness is :no_facts { seen.left_without_facts.push(post.name) }
+  }
+
+  seen
+}
+
+type Saving = new_fact | revision | revision_while_withdrawn
+
+test "the preview says just what saving then does" {
+  set_time_limit(5m)
+  saving = each(Saving.new_fact, Saving.revision, Saving.revision_while_withdrawn)
+  text = each("All about Water.", " All about Water. ", "At the pub.")
+  which_scope = each(0..4)
+  play(() => {
+    walk = mixed_walk()
+    scopes: List<Scope> = [
+      :chosen(walk.with_water),
+      :chosen(walk.without_water),
+      :chosen([]),
+      :every_post,
+    ]
+    details = FactDetails {
+      wording: Wording { ..wording_on("Water"), text },
+      scope: scopes[which_scope],
+    }
+
+    if saving is :revision_while_withdrawn { withdraw(walk.chief, walk.water) }
+
+    id = if saving is :new_fact { none } else { some(walk.water) }
+    preview = walk.chief.send(Server.impact.of_saving(id, details))
+    expect preview == walk.impact_of(() => {
+      if saving is :new_fact {
+        _ = walk.chief.send(Server.facts.add(details))
+      } else {
+        change_fact(walk.chief, walk.water, fact => { fact = details })
+      }
+    })
   })
 }
