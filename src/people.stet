@@ -73,6 +73,9 @@ Invitation is backend.Change {
 
 // Removes someone who hasn't accepted, which ends their link and frees their address.
 export mutation withdraw(chief: Staff, edit db: State, edit tx: Tx, id: Text) {
+  claim if succeeds { db.postings.row(id) is none }
+  claim db.postings.differs_only_at(old db.postings, id)
+
   members.withdraw_invitation(edit tx, id, members.as_staff(chief), database)
   db.names.remove(id)
   db.reminded_at.remove(id)
@@ -92,6 +95,9 @@ export mutation set_disabled(
   id: Text,
   is_disabled: Bool,
 ) {
+  claim if succeeds and is_disabled { db.postings.row(id) is none }
+  claim db.postings.differs_only_at(old db.postings, id)
+
   if is_disabled {
     members.disable(edit tx, id, members.as_staff(chief), database)
     db.postings.remove(id)

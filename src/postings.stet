@@ -17,6 +17,17 @@ export mutation move(chief: Staff, edit db: State, edit tx: Tx, seen: Seen<Posti
   claim db.postings.differs_only_at(old db.postings, seen.value.marshal_id)
   claim identical(db.answers, old db.answers) and identical(db.facts, old db.facts)
 
+  // The marshal ends up where the chief put them.
+  claim if succeeds { db.postings.row(seen.value.marshal_id) == to }
+
+  // A move is refused just when the chief's screen is behind, or the person or the post won't do.
+  claim succeeds
+    == ((old tx).members.get(seen.value.marshal_id) is some(person)
+      and seen.value.post_id == (old db).postings.row(seen.value.marshal_id)
+      and if to is some(chosen) {
+        (old db).posts.row(chosen) is not none and not person.disabled
+      })
+
   marshal_id = seen.value.marshal_id
   member = tx.members.get(marshal_id) else fail calls.not_found("That person has been removed.")
   seen.check_unchanged(
