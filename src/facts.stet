@@ -4,6 +4,7 @@ import unicode
 import server/backend { Staff, Tx }
 import ./access
 import ./plan { Edition, Scope, Wording }
+import ./requirements
 import ./state { State }
 
 pub data FactDetails { wording: Wording, scope: Scope }
@@ -20,6 +21,14 @@ export query one(chief: Staff, db: State, id: Text) -> Fact {
 
 // Returns the new fact's id.
 export mutation add(chief: Staff, edit db: State, edit tx: Tx, details: FactDetails) -> Text {
+  claim succeeds == is_acceptable(old db, details)
+  claim if succeeds {
+    db.facts.differs_only_at(old db.facts, result)
+      and db.facts.row(result) is some(added)
+      and details_of(added) == details
+      and not added.is_withdrawn
+  }
+
   check_details(db, details)
   id = tx.new_id()
   first = Edition { version: 1, wording: details.wording, author_id: chief.id, written_at: tx.now }
@@ -38,6 +47,26 @@ export mutation revise(
   // No revision, however it's made, can reopen another fact.
   claim db.facts.differs_only_at(old db.facts, id)
   claim identical(db.answers, old db.answers) and identical(db.postings, old db.postings)
+
+  // It's refused just when the chief's screen is behind, or the details won't do.
+  claim succeeds
+    == ((old db).facts.row(id) is some(was)
+      and change.over(details_of(was)) returns wanted
+      and is_acceptable(old db, wanted))
+
+  // What the chief asked for is saved, and they're sent what was saved.
+  claim if succeeds
+      and (old db).facts.row(id) is some(was)
+      and change.over(details_of(was)) returns wanted {
+    db.facts.row(id) is some(now) and is_revision(was, wanted, now) and result == details_of(now)
+  }
+
+  // The words that are replaced go into the history.
+  claim if (old db).facts.row(id) is some(was) {
+    db.past_editions.differs_only_at(old db.past_editions, (id, was.current.version))
+      and (db.facts.row(id)?.current == was.current
+        or db.past_editions.row((id, was.current.version)) == was.current)
+  }
 
   var fact = access.fact(db, chief, id)
   details = change.over(shown(id, fact).details)
@@ -60,6 +89,12 @@ export mutation revise(
 
 // A withdrawn fact keeps its answers, so restoring it reopens nothing for those who had passed it.
 export mutation set_withdrawn(chief: Staff, edit db: State, seen: Seen<Fact>, is_withdrawn: Bool) {
+  claim db.facts.differs_only_at(old db.facts, seen.value.id)
+  claim if succeeds {
+    (old db).facts.row(seen.value.id) is some(was)
+      and db.facts.row(seen.value.id) == plan.Fact { ..was, is_withdrawn }
+  }
+
   id = seen.value.id
   saved = access.fact(db, chief, id)
   seen.check_unchanged(shown(id, saved))
@@ -67,6 +102,8 @@ export mutation set_withdrawn(chief: Staff, edit db: State, seen: Seen<Fact>, is
 }
 
 fn check_details(db: State, details: FactDetails) {
+  claim succeeds == is_acceptable(db, details)
+
   choices = details.wording.choices().map(choice => unicode.name_key(choice))
   if Set.of(choices).size < choices.size {
     fail calls.invalid("Two of the answers are the same. Make each one different.")
@@ -75,4 +112,29 @@ fn check_details(db: State, details: FactDetails) {
   if details.scope is :chosen(post_ids) and not post_ids.all(id => db.posts.has(id)) {
     fail calls.invalid("One of those posts has been removed. Choose the posts again.")
   }
+}
+
+// ## What the claims above hold the code to
+
+spec fn details_of(fact: plan.Fact) -> FactDetails {
+  FactDetails { wording: fact.current.wording, scope: fact.scope }
+}
+
+// No two answers read alike, and every chosen post exists.
+spec fn is_acceptable(db: State, details: FactDetails) -> Bool {
+  details.wording.choices().all_distinct(choice => unicode.name_key(choice))
+    and if details.scope is :chosen(post_ids) {
+      every post_id in post_ids { db.posts.row(post_id) is not none }
+    }
+}
+
+// New words are saved as the next version. The same words keep their edition.
+spec fn is_revision(was: plan.Fact, wanted: FactDetails, now: plan.Fact) -> Bool {
+  now.scope == wanted.scope
+    and now.is_withdrawn == was.is_withdrawn
+    and if now.current == was.current {
+      not requirements.words_differ(wanted.wording, was.current.wording)
+    } else {
+      now.current.wording == wanted.wording and now.current.version == was.current.version + 1
+    }
 }

@@ -1,5 +1,6 @@
 // What a chief's plan for the walk is made of. A form shows the message that follows each `where`.
 import unicode
+import ./requirements
 
 pub type PostName = Text
   where not it.is_blank() and it.char_count() <= 60, "Enter a name of up to 60 characters."
@@ -34,6 +35,12 @@ pub data Wording {
 
 // What a marshal chooses from. It's sorted, so that its order doesn't give the answer away.
 pub fn Wording.choices(self) -> List<Text> {
+  claim result.size == 1 + @wrong_answers.size
+  claim every choice: Text {
+    result.has(choice)
+      == (choice == @right_answer or any wrong in @wrong_answers { choice == wrong })
+  }
+
   var choices: List<Text> = [@right_answer]
   for wrong in @wrong_answers { choices.push(wrong) }
   choices.sorted_by(choice => unicode.name_key(choice))
@@ -41,12 +48,23 @@ pub fn Wording.choices(self) -> List<Text> {
 
 // Whether the two are the same to a marshal. A stray space shouldn't make everyone answer again.
 pub fn Wording.reads_like(self, other: Wording) -> Bool {
-  @trimmed_parts() == other.trimmed_parts()
+  claim if requirements.words_differ(self, other) { not result }
+  claim if self == other { result }
+
+  unicode.trim(@heading) == unicode.trim(other.heading)
+    and unicode.trim(@text) == unicode.trim(other.text)
+    and unicode.trim(@question) == unicode.trim(other.question)
+    and unicode.trim(@right_answer) == unicode.trim(other.right_answer)
+    and @trimmed_choices() == other.trimmed_choices()
 }
 
-fn Wording.trimmed_parts(self) -> List<Text> {
-  parts: List<Text> = [@heading, @text, @question, @right_answer]
-  (parts + @choices()).map(part => Text(unicode.trim(part)))
+fn Wording.trimmed_choices(self) -> List<Text> {
+  claim every choice in result { requirements.offers(self, choice) }
+  claim every wrong in @wrong_answers { result.has(unicode.trim(wrong)) }
+
+  choices = @choices()
+  prove every wrong in @wrong_answers { choices.has(wrong) }
+  choices.map(choice => Text(unicode.trim(choice)))
 }
 
 // One version of a fact.

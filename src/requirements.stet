@@ -1,7 +1,8 @@
 // What "briefed" means, in the brief's own terms, for claims to hold the code to. None of this
 // runs, and it calls none of the code that it judges.
+import unicode
 import server/private_rows
-import ./plan { Fact }
+import ./plan { Fact, Wording }
 import ./state { State }
 
 pub spec fn applies(fact: Fact, post_id: Text) -> Bool {
@@ -30,4 +31,20 @@ pub spec fn is_ready(db: State, post_id: Text) -> Bool {
   any marshal_id: Text {
     db.postings.row(marshal_id) == post_id and is_briefed(db, marshal_id)
   }
+}
+
+// A marshal could tell the two apart. Spaces around a part, and the order of the answers, don't
+// count.
+pub spec fn words_differ(a: Wording, b: Wording) -> Bool {
+  unicode.trim(a.heading) != unicode.trim(b.heading)
+    or unicode.trim(a.text) != unicode.trim(b.text)
+    or unicode.trim(a.question) != unicode.trim(b.question)
+    or unicode.trim(a.right_answer) != unicode.trim(b.right_answer)
+    or any wrong in a.wrong_answers { not offers(b, unicode.trim(wrong)) }
+    or any wrong in b.wrong_answers { not offers(a, unicode.trim(wrong)) }
+}
+
+pub spec fn offers(wording: Wording, trimmed_choice: Str) -> Bool {
+  unicode.trim(wording.right_answer) == trimmed_choice
+    or any wrong in wording.wrong_answers { unicode.trim(wrong) == trimmed_choice }
 }
