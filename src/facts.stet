@@ -29,6 +29,8 @@ export mutation add(chief: Staff, edit db: State, edit tx: Tx, details: FactDeta
       and not added.is_withdrawn
   }
 
+  claim if succeeds and (old db).is_valid() { requirements.is_open_for_everyone(db, result) }
+
   check_details(db, details)
   id = tx.new_id()
   first = Edition { version: 1, wording: details.wording, author_id: chief.id, written_at: tx.now }
@@ -59,6 +61,15 @@ export mutation revise(
       and (old db).facts.row(id) is some(was)
       and change.over(details_of(was)) returns wanted {
     db.facts.row(id) is some(now) and is_revision(was, wanted, now) and result == details_of(now)
+  }
+
+  // Nobody has passed the new words, so nobody who needs them is still briefed.
+  claim if succeeds
+      and (old db).is_valid()
+      and (old db).facts.row(id) is some(was)
+      and change.over(details_of(was)) returns wanted
+      and requirements.words_differ(wanted.wording, was.current.wording) {
+    requirements.is_open_for_everyone(db, id)
   }
 
   // The words that are replaced go into the history.

@@ -33,6 +33,17 @@ pub spec fn is_ready(db: State, post_id: Text) -> Bool {
   }
 }
 
+// Nobody has passed the fact's current version, and nobody at a post that it applies to is briefed.
+pub spec fn is_open_for_everyone(db: State, fact_id: Text) -> Bool {
+  fact = db.facts.row(fact_id) else return false
+  every marshal_id: Text {
+    not answered_right(db, marshal_id, fact_id, fact.current.version)
+      and if db.postings.row(marshal_id) is some(post_id) and applies(fact, post_id) {
+        not is_briefed(db, marshal_id)
+      }
+  }
+}
+
 // A marshal could tell the two apart. Spaces around a part, and the order of the answers, don't
 // count.
 pub spec fn words_differ(a: Wording, b: Wording) -> Bool {
