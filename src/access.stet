@@ -4,6 +4,7 @@ import calls
 import server/backend { Staff, User }
 import server/private_rows { Reader }
 import ./plan { Edition, Fact, Post }
+import ./requirements
 import ./state { Answer, State }
 
 // ## The whole plan, for chiefs
@@ -57,6 +58,8 @@ pub fn post_of(db: State, marshal: Marshal) -> Post? {
 
 // The facts for a marshal's post with their ids, oldest first.
 pub fn facts_for(db: State, marshal: Marshal) -> List<(Text, Fact)> {
+  claim identical(result, requirements.needed_facts(db, marshal.id()))
+
   post_id = db.postings.get(marshal.id()) else return []
   db.facts.all().to_list().filter(((_, saved)) => saved.applies_to(post_id))
 }

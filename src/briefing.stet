@@ -28,11 +28,19 @@ pub data Briefing { post: PostDetails?, items: List<Item>, progress: Progress }
 
 export query mine(user: User, db: State) -> Briefing {
   claim succeeds and result.progress.is_briefed == requirements.is_briefed(db, user.id)
+  claim succeeds and is_briefing_for(db, user.id, result)
+
+  // Nobody is called briefed beside an open question, or kept waiting when they've passed them all.
+  claim succeeds
+    and result.progress.is_briefed
+      == (not result.items.is_empty() and result.items.all(it => it.status is :passed(_)))
 
   of(db, access.oneself(user))
 }
 
 pub fn of(db: State, marshal: Marshal) -> Briefing {
+  claim is_briefing_for(db, marshal.id(), result)
+
   post = access.post_of(db, marshal)
   Briefing {
     post: post.map(saved => PostDetails { name: saved.name, landmark: saved.landmark }),
@@ -42,6 +50,8 @@ pub fn of(db: State, marshal: Marshal) -> Briefing {
 }
 
 fn item(db: State, marshal: Marshal, id: Str, fact: Fact) -> Item {
+  claim result.id == id and is_item_for(db, marshal.id(), fact.current, result)
+
   plan.Edition { version, wording, .. } = fact.current
   Item {
     id,
@@ -57,10 +67,14 @@ fn item(db: State, marshal: Marshal, id: Str, fact: Fact) -> Item {
 
 // This goes by the latest version that the marshal has passed.
 pub fn status(db: State, marshal: Marshal, id: Str, current_version: Int) -> Status {
-  for version in reverse 1..=current_version {
-    given = access.answer(db, marshal, id, version) else continue
-    if not given.is_right { continue }
-    if version == current_version { return :passed(given.at) }
+  claim is_status_for(db, marshal.id(), id, current_version, result)
+
+  if access.answer(db, marshal, id, current_version) is some(given) and given.is_right {
+    return :passed(given.at)
+  }
+
+  for version in reverse 1..current_version {
+    if access.answer(db, marshal, id, version)?.is_right != true { continue }
     earlier = db.past_editions.get((id, version)) else panic("a revision keeps what it replaces")
     return :changed(earlier.wording.text)
   }
@@ -114,4 +128,52 @@ export mutation answer(
   given = Answer { choice, is_right, wrong_tries, at: tx.now }
   db.answers.put((user.id, id, version), Private(user.id, given))
   is_right
+}
+
+// ## What the claims above hold a briefing to
+
+// It has the marshal's own post, and each fact for that post once, oldest first.
+pub spec fn is_briefing_for(db: State, marshal_id: Text, shown: Briefing) -> Bool {
+  Briefing { post, items, progress: tally } = shown
+  post == own_post(db, marshal_id)
+    and items.size == requirements.needed_facts(db, marshal_id).size
+    and (every i, (id, fact) in requirements.needed_facts(db, marshal_id) {
+      items[i].id == id and is_item_for(db, marshal_id, fact.current, items[i])
+    })
+    and progress.is_tally_for(db, marshal_id, tally)
+}
+
+spec fn own_post(db: State, marshal_id: Text) -> PostDetails? {
+  post = try db.posts.row(try db.postings.row(marshal_id))
+  PostDetails { name: post.name, landmark: post.landmark }
+}
+
+// The version and all of the words are from one edition.
+spec fn is_item_for(db: State, marshal_id: Text, edition: plan.Edition, shown: Item) -> Bool {
+  plan.Edition { version, wording, .. } = edition
+  shown.version == version
+    and shown.heading == wording.heading
+    and shown.text == wording.text
+    and shown.question == wording.question
+    and shown.choices == wording.choices()
+    and is_status_for(db, marshal_id, shown.id, version, shown.status)
+    and shown.wrong_tries
+      == (requirements.saved_answer(db, marshal_id, shown.id, version)?.wrong_tries else 0)
+}
+
+spec fn is_status_for(db: State, marshal_id: Text, id: Text, current: Int, shown: Status) -> Bool {
+  is_passed = requirements.answered_right(db, marshal_id, id, current)
+  match shown {
+    :passed(at) => is_passed and requirements.saved_answer(db, marshal_id, id, current)?.at == at
+    :new => not is_passed and passed_none(db, marshal_id, id, 1, current)
+    :changed(text) => not is_passed and any version in 1..current {
+      requirements.answered_right(db, marshal_id, id, version)
+        and passed_none(db, marshal_id, id, version + 1, current)
+        and db.past_editions.row((id, version))?.wording.text == text
+    }
+  }
+}
+
+spec fn passed_none(db: State, marshal_id: Text, id: Text, from: Int, before: Int) -> Bool {
+  every version in from..before { not requirements.answered_right(db, marshal_id, id, version) }
 }

@@ -10,6 +10,7 @@ pub data Progress { passed: Int, total: Int, is_briefed: Bool }
 
 pub fn of(db: State, marshal: Marshal) -> Progress {
   claim result.is_briefed == requirements.is_briefed(db, marshal.id())
+  claim is_tally_for(db, marshal.id(), result)
 
   facts = access.facts_for(db, marshal)
 
@@ -30,4 +31,15 @@ pub fn has_passed(db: State, marshal: Marshal, fact_id: Str, fact: Fact) -> Bool
   claim result == requirements.answered_right(db, marshal.id(), fact_id, fact.current.version)
 
   access.answer(db, marshal, fact_id, fact.current.version)?.is_right == true
+}
+
+pub spec fn is_tally_for(db: State, marshal_id: Text, tally: Progress) -> Bool {
+  opaque
+
+  needed = requirements.needed_facts(db, marshal_id)
+  tally.is_briefed == requirements.is_briefed(db, marshal_id)
+    and tally.total == needed.size
+    and tally.passed == needed.count(
+      ((id, fact)) => requirements.answered_right(db, marshal_id, id, fact.current.version)
+    )
 }

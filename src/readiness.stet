@@ -32,10 +32,17 @@ pub fn of_post(db: State, chief: Staff, id: Str, post: Post) -> PostStatus {
   claim result.id == id and (result.readiness is :ready) == requirements.is_ready(db, id)
 
   marshals = access.marshals_at(db, chief, id).map(marshal_id => of_marshal(db, chief, marshal_id))
+  prove every marshal in marshals {
+    db.postings.row(marshal.id) == id
+      and marshal.progress.is_briefed == requirements.is_briefed(db, marshal.id)
+  }
+
   PostStatus { id, name: post.name, landmark: post.landmark, readiness: judge(marshals), marshals }
 }
 
 fn of_marshal(db: State, chief: Staff, id: Str) -> MarshalStatus {
+  claim result.id == id and result.progress.is_briefed == requirements.is_briefed(db, id)
+
   MarshalStatus {
     id,
     name: account.name_of(db, id),

@@ -3,17 +3,26 @@
 import unicode
 import server/private_rows
 import ./plan { Fact, Wording }
-import ./state { State }
+import ./state { Answer, State }
 
 pub spec fn applies(fact: Fact, post_id: Text) -> Bool {
   not fact.is_withdrawn
     and (fact.scope is :every_post or (fact.scope is :chosen(post_ids) and post_ids.has(post_id)))
 }
 
+// The facts for a marshal's post with their ids, oldest first.
+pub spec fn needed_facts(db: State, marshal_id: Text) -> [(Text, Fact)] {
+  post_id = db.postings.row(marshal_id) else return []
+  db.facts.entries().filter(((_, fact)) => applies(fact, post_id))
+}
+
+pub spec fn saved_answer(db: State, marshal_id: Text, fact_id: Text, version: Int) -> Answer? {
+  stored = try db.answers.row((marshal_id, fact_id, version))
+  stored.read(private_rows.read_as(marshal_id))
+}
+
 pub spec fn answered_right(db: State, marshal_id: Text, fact_id: Text, version: Int) -> Bool {
-  db.answers.row((marshal_id, fact_id, version)) is some(stored)
-    and stored.read(private_rows.read_as(marshal_id)) is some(answer)
-    and answer.is_right
+  saved_answer(db, marshal_id, fact_id, version) is some(answer) and answer.is_right
 }
 
 // The marshal's post has facts, and they've correctly answered the current version of each.
