@@ -149,7 +149,7 @@ spec fn own_post(db: State, marshal_id: Text) -> PostDetails? {
 }
 
 // The version and all of the words are from one edition.
-spec fn is_item_for(db: State, marshal_id: Text, edition: plan.Edition, shown: Item) -> Bool {
+pub spec fn is_item_for(db: State, marshal_id: Text, edition: plan.Edition, shown: Item) -> Bool {
   plan.Edition { version, wording, .. } = edition
   shown.version == version
     and shown.heading == wording.heading

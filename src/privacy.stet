@@ -1,0 +1,142 @@
+// Proves that marshals see only their own results. Nothing calls this code. Each function runs one
+// of the exports that a marshal can call on two states, which differ only in what's hidden from
+// them, and claims that they can't tell which it was. Add one for each new export that takes
+// `User`.
+import calls { CallError, Edit }
+import server/backend { Tx, User }
+import ./account
+import ./briefing { Briefing, Item }
+import ./plan { Edition }
+import ./progress { Progress }
+import ./requirements
+import ./state { State, UserName }
+
+// The two may differ in any number of other people's answers, including in which ones exist, and in
+// who has been reminded, since that says who was behind.
+spec fn look_alike(viewer_id: Text, a: State, b: State) -> Bool {
+  // A new table won't compile until it's listed here.
+  State { names, posts, facts, past_editions, postings, answers, reminded_at: _ } = a
+  identical(names, b.names)
+    and identical(posts, b.posts)
+    and identical(facts, b.facts)
+    and identical(past_editions, b.past_editions)
+    and identical(postings, b.postings)
+    and every id: Text {
+      every version: Int {
+        identical(answers.row((viewer_id, id, version)), b.answers.row((viewer_id, id, version)))
+      }
+    }
+}
+
+pub fn briefing_hides_others(user: User, a: State, b: State) -> ProofOnly<Bool> fails nothing {
+  proved require look_alike(user.id, a, b)
+  claim result
+
+  in_a = outcome(() => briefing.mine(user, a))
+  in_b = outcome(() => briefing.mine(user, b))
+  if in_a is :replied(from_a) and in_b is :replied(from_b) {
+    proof same_briefing(user.id, a, b, from_a, from_b)
+  }
+
+  proof_only(identical(in_a, in_b))
+}
+
+pub fn account_hides_others(user: User, a: State, b: State) -> ProofOnly<Bool> fails nothing {
+  proved require look_alike(user.id, a, b)
+  claim result
+
+  in_a = outcome(() => account.me(user, a))
+  in_b = outcome(() => account.me(user, b))
+  proof_only(identical(in_a, in_b))
+}
+
+// A mutation also leaves the two alike, so no series of calls can tell them apart either.
+pub fn answering_hides_others(
+  user: User,
+  edit a: State,
+  edit b: State,
+  edit tx: Tx,
+  id: Text,
+  version: Int,
+  choice: Text,
+) -> ProofOnly<Bool> fails nothing {
+  proved require look_alike(user.id, a, b)
+  claim result
+
+  in_a = outcome(() => briefing.answer(user, edit a, edit tx, id, version, choice))
+  in_b = outcome(() => briefing.answer(user, edit b, edit tx, id, version, choice))
+  proof_only(identical(in_a, in_b) and look_alike(user.id, a, b))
+}
+
+pub fn renaming_hides_others(
+  user: User,
+  edit a: State,
+  edit b: State,
+  change: Edit<UserName>,
+) -> ProofOnly<Bool> fails nothing {
+  proved require look_alike(user.id, a, b)
+  claim result
+
+  in_a = outcome(() => account.rename(user, edit a, change))
+  in_b = outcome(() => account.rename(user, edit b, change))
+  proof_only(identical(in_a, in_b) and look_alike(user.id, a, b))
+}
+
+// Answering copies nothing to a place that another marshal can see.
+pub fn answering_leaves_no_trace(
+  viewer_id: Text,
+  other: User,
+  edit db: State,
+  edit tx: Tx,
+  id: Text,
+  version: Int,
+  choice: Text,
+) -> ProofOnly<Bool> fails nothing {
+  claim result
+
+  _ = outcome(() => briefing.answer(other, edit db, edit tx, id, version, choice))
+  proof_only(other.id == viewer_id or look_alike(viewer_id, old db, db))
+}
+
+type Outcome<T, E> = replied(T) | refused(E)
+
+fn outcome<T, E>(call: fn() -> T fails E) -> Outcome<T, E> {
+  :replied(call() catch refusal { return :refused(refusal) })
+}
+
+// ## A briefing's claims leave it no room to differ
+
+proof fn same_briefing(viewer_id: Text, a: State, b: State, from_a: Briefing, from_b: Briefing) {
+  require look_alike(viewer_id, a, b)
+  require briefing.is_briefing_for(a, viewer_id, from_a)
+  require briefing.is_briefing_for(b, viewer_id, from_b)
+  claim from_a == from_b
+
+  same_tally(viewer_id, a, b, from_a.progress, from_b.progress)
+  needed = requirements.needed_facts(a, viewer_id)
+  prove identical(needed, requirements.needed_facts(b, viewer_id))
+  prove every i in 0..needed.size { from_a.items[i] == from_b.items[i] } by {
+    same_item(viewer_id, a, b, needed[i].1.current, from_a.items[i], from_b.items[i])
+  }
+}
+
+proof fn same_item(
+  viewer_id: Text,
+  a: State,
+  b: State,
+  edition: Edition,
+  from_a: Item,
+  from_b: Item,
+) {
+  require look_alike(viewer_id, a, b) and from_a.id == from_b.id
+  require briefing.is_item_for(a, viewer_id, edition, from_a)
+  require briefing.is_item_for(b, viewer_id, edition, from_b)
+  claim from_a == from_b
+}
+
+proof fn same_tally(viewer_id: Text, a: State, b: State, from_a: Progress, from_b: Progress) {
+  require look_alike(viewer_id, a, b)
+  require progress.is_tally_for(a, viewer_id, from_a)
+  require progress.is_tally_for(b, viewer_id, from_b)
+  claim from_a == from_b
+}
