@@ -70,6 +70,5 @@ pub fn fact_for(db: State, marshal: Marshal, id: Str) -> Fact {
 }
 
 pub fn answer(db: State, marshal: Marshal, fact_id: Str, version: Int) -> Answer? {
-  stored = try db.answers.get((marshal.id(), fact_id, version))
-  stored.read(marshal.reader)
+  db.answer(marshal.reader, fact_id, version)
 }

@@ -1,7 +1,6 @@
 // A marshal's own facts, and their answers to the questions.
 import calls
 import server/backend { Tx, User }
-import server/private_rows { Private }
 import ./access { Marshal }
 import ./plan { Fact }
 import ./posts { PostDetails }
@@ -126,7 +125,7 @@ export mutation answer(
 
   wrong_tries = (earlier?.wrong_tries else 0) + if is_right { 0 } else { 1 }
   given = Answer { choice, is_right, wrong_tries, at: tx.now }
-  db.answers.put((user.id, id, version), Private(user.id, given))
+  db.save_answer(user.id, id, version, given)
   is_right
 }
 

@@ -48,7 +48,8 @@ export mutation revise(
 ) -> FactDetails {
   // No revision, however it's made, can reopen another fact.
   claim db.facts.differs_only_at(old db.facts, id)
-  claim identical(db.answers, old db.answers) and identical(db.postings, old db.postings)
+  claim identical(db.all_answers(), old db.all_answers())
+    and identical(db.postings, old db.postings)
 
   // It's refused just when the chief's screen is behind, or the details won't do.
   claim succeeds

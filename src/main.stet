@@ -18,8 +18,8 @@ import ./privacy
 import ./routes
 import ./state { database }
 
-// An answer can only be read for the marshal who gave it, for a chief, or by the rules. This
-// doesn't cover whether one exists, which access.tests does.
+// An answer can only be read for the marshal who gave it, for a chief, or by the rules. Outside
+// state.stet, it also takes a Reader to learn whether one exists.
 claim never uses private_rows.read_as except [access.oneself, access.overseen_by, state.State.rules]
 
 fn main() {

@@ -15,7 +15,7 @@ pub fn of(db: State, marshal_id: Str) -> Posting {
 export mutation move(chief: Staff, edit db: State, edit tx: Tx, seen: Seen<Posting>, to: Text?) {
   // A move costs nobody an answer, and disturbs nobody else.
   claim db.postings.differs_only_at(old db.postings, seen.value.marshal_id)
-  claim identical(db.answers, old db.answers) and identical(db.facts, old db.facts)
+  claim identical(db.all_answers(), old db.all_answers()) and identical(db.facts, old db.facts)
 
   // The marshal ends up where the chief put them.
   claim if succeeds { db.postings.row(seen.value.marshal_id) == to }

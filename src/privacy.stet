@@ -9,24 +9,7 @@ import ./briefing { Briefing, Item }
 import ./plan { Edition }
 import ./progress { Progress }
 import ./requirements
-import ./state { State, UserName }
-
-// The two may differ in any number of other people's answers, including in which ones exist, and in
-// who has been reminded, since that says who was behind.
-spec fn look_alike(viewer_id: Text, a: State, b: State) -> Bool {
-  // A new table won't compile until it's listed here.
-  State { names, posts, facts, past_editions, postings, answers, reminded_at: _ } = a
-  identical(names, b.names)
-    and identical(posts, b.posts)
-    and identical(facts, b.facts)
-    and identical(past_editions, b.past_editions)
-    and identical(postings, b.postings)
-    and every id: Text {
-      every version: Int {
-        identical(answers.row((viewer_id, id, version)), b.answers.row((viewer_id, id, version)))
-      }
-    }
-}
+import ./state { State, UserName, look_alike }
 
 pub fn briefing_hides_others(user: User, a: State, b: State) -> ProofOnly<Bool> fails nothing {
   proved require look_alike(user.id, a, b)

@@ -17,7 +17,7 @@ pub spec fn needed_facts(db: State, marshal_id: Text) -> [(Text, Fact)] {
 }
 
 pub spec fn saved_answer(db: State, marshal_id: Text, fact_id: Text, version: Int) -> Answer? {
-  stored = try db.answers.row((marshal_id, fact_id, version))
+  stored = try db.all_answers().row((marshal_id, fact_id, version))
   stored.read(private_rows.read_as(marshal_id))
 }
 

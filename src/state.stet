@@ -1,6 +1,6 @@
 // What the server saves, and the rules that every change has to follow.
 import server/members
-import server/private_rows { Private }
+import server/private_rows { Private, Reader }
 import server/saved_state
 import server/store
 import ./plan { Edition, Fact, Post }
@@ -28,7 +28,8 @@ pub type State {
   pub postings: store.Table<Text, Text, store.InMemory, PostingIndexes> = store.Table(),
 
   // By marshal, fact and version. An answer isn't tied to a post, so it survives a move.
-  pub answers: store.Table<(Text, Text, Int), Private<Answer>> = store.Table(),
+  // This isn't pub, since even a key or a count would say who has answered.
+  answers: store.Table<(Text, Text, Int), Private<Answer>> = store.Table(),
   pub reminded_at: store.Table<Text, Moment> = store.Table(),  // by marshal
 }
 
@@ -149,6 +150,35 @@ fn State.has_version(self, fact_id: Str, version: Int) -> Bool {
 pub fn State.fact_for(self, marshal_id: Str, fact_id: Str) -> Fact? {
   fact = try @facts.get(fact_id)
   if fact.applies_to(try @postings.get(marshal_id)) { fact } else { none }
+}
+
+pub fn State.answer(self, reader: Reader, fact_id: Str, version: Int) -> Answer? {
+  stored = try @answers.get((reader.owner, fact_id, version))
+  stored.read(reader)
+}
+
+pub fn State.save_answer(edit self, marshal_id: Str, fact_id: Str, version: Int, given: Answer) {
+  @answers.put((marshal_id, fact_id, version), Private(marshal_id, given))
+}
+
+// Only a claim can call this.
+pub spec fn State.all_answers(self) -> store.Table<(Text, Text, Int), Private<Answer>> { @answers }
+
+// The two differ only in what's hidden from this marshal: other people's answers, including which
+// ones exist, and who has been reminded, since that says who was behind.
+pub spec fn look_alike(viewer_id: Text, a: State, b: State) -> Bool {
+  // A new table won't compile until it's listed here.
+  State { names, posts, facts, past_editions, postings, answers, reminded_at: _ } = a
+  identical(names, b.names)
+    and identical(posts, b.posts)
+    and identical(facts, b.facts)
+    and identical(past_editions, b.past_editions)
+    and identical(postings, b.postings)
+    and every id: Text {
+      every version: Int {
+        identical(answers.row((viewer_id, id, version)), b.answers.row((viewer_id, id, version)))
+      }
+    }
 }
 
 pub fn State.has_marshals(self, post_id: Str) -> Bool {
