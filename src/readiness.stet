@@ -25,11 +25,21 @@ export query board(chief: Staff, db: State) -> List<PostStatus> {
     (post.readiness is :ready) == requirements.is_ready(db, post.id)
   }
 
+  // No post is left off the board, where nobody would see that it isn't ready.
+  claim succeeds and result.size == db.posts.entries().size and every id: Text {
+    if db.posts.row(id) is some(saved) {
+      any post in result { post.id == id and post.name == saved.name }
+    }
+  }
+
+  claim succeeds and every post in result { is_crew_of(db, post.id, post.marshals) }
+
   access.route(db, chief).map(((id, post)) => of_post(db, chief, id, post))
 }
 
 pub fn of_post(db: State, chief: Staff, id: Str, post: Post) -> PostStatus {
   claim result.id == id and (result.readiness is :ready) == requirements.is_ready(db, id)
+  claim result.name == post.name and is_crew_of(db, id, result.marshals)
 
   marshals = access.marshals_at(db, chief, id).map(marshal_id => of_marshal(db, chief, marshal_id))
   prove every marshal in marshals {
@@ -42,6 +52,7 @@ pub fn of_post(db: State, chief: Staff, id: Str, post: Post) -> PostStatus {
 
 fn of_marshal(db: State, chief: Staff, id: Str) -> MarshalStatus {
   claim result.id == id and result.progress.is_briefed == requirements.is_briefed(db, id)
+  claim progress.is_tally_for(db, id, result.progress)
 
   MarshalStatus {
     id,
@@ -54,4 +65,17 @@ fn judge(marshals: [MarshalStatus]) -> Readiness {
   if marshals.any(marshal => marshal.progress.is_briefed) { return :ready }
   first = marshals.first() else return :no_marshal
   if first.progress.total == 0 { :no_facts } else { :not_briefed }
+}
+
+// Has just those who stand at the post, each with their own tally.
+spec fn is_crew_of(db: State, post_id: Text, crew: [MarshalStatus]) -> Bool {
+  (every marshal in crew {
+    db.postings.row(marshal.id) == post_id
+      and progress.is_tally_for(db, marshal.id, marshal.progress)
+  })
+    and every id: Text {
+      if db.postings.row(id) == post_id {
+        any marshal in crew { marshal.id == id }
+      }
+    }
 }

@@ -45,6 +45,8 @@ export query of_fact(chief: Staff, db: State, id: Text) -> FactReport {
 }
 
 export query of_marshal(chief: Staff, db: State, id: Text) -> MarshalReport {
+  claim if succeeds { briefing.is_briefing_for(db, id, result.briefing) }
+
   MarshalReport {
     name: db.names.get(id) else fail calls.not_found("There's no such marshal."),
     posting: postings.of(db, id),
