@@ -108,6 +108,13 @@ export mutation answer(
     succeeds and requirements.answered_right(db, user.id, id, version)
   }
 
+  // The marshal is told "right" just when it is, and no other question is touched.
+  claim if succeeds {
+    result == ((old db).facts.row(id)?.current.wording.right_answer == choice)
+  }
+
+  claim db.all_answers().differs_only_at(old db.all_answers(), (user.id, id, version))
+
   marshal = access.oneself(user)
   current = access.fact_for(db, marshal, id).current
   if version != current.version {

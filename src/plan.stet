@@ -41,6 +41,10 @@ pub fn Wording.choices(self) -> List<Text> {
       == (choice == @right_answer or any wrong in @wrong_answers { choice == wrong })
   }
 
+  claim every i in 1..result.size {
+    unicode.name_key(result[i - 1]) <= unicode.name_key(result[i])
+  }
+
   var choices: List<Text> = [@right_answer]
   for wrong in @wrong_answers { choices.push(wrong) }
   choices.sorted_by(choice => unicode.name_key(choice))
