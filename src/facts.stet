@@ -3,6 +3,7 @@ import calls { Edit, Seen }
 import unicode
 import server/backend { Staff, Tx }
 import ./access
+import ./forecast { ready_after_saving }
 import ./plan { Edition, Scope, Wording }
 import ./requirements
 import ./state { State }
@@ -30,6 +31,11 @@ export mutation add(chief: Staff, edit db: State, edit tx: Tx, details: FactDeta
   }
 
   claim if succeeds and (old db).is_valid() { requirements.is_open_for_everyone(db, result) }
+  claim if succeeds and (old db).is_valid() {
+    every post_id: Text {
+      requirements.is_ready(db, post_id) == ready_after_saving(old db, none, details, post_id)
+    }
+  }
 
   check_details(db, details)
   id = tx.new_id()
@@ -71,6 +77,16 @@ export mutation revise(
       and change.over(details_of(was)) returns wanted
       and requirements.words_differ(wanted.wording, was.current.wording) {
     requirements.is_open_for_everyone(db, id)
+  }
+
+  // The posts that are then ready are those that the editor's preview expects.
+  claim if succeeds
+      and (old db).is_valid()
+      and (old db).facts.row(id) is some(was)
+      and change.over(details_of(was)) returns wanted {
+    every post_id: Text {
+      requirements.is_ready(db, post_id) == ready_after_saving(old db, id, wanted, post_id)
+    }
   }
 
   // The words that are replaced go into the history.

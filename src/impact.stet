@@ -2,8 +2,11 @@
 import server/backend { Staff }
 import ./access
 import ./facts { FactDetails }
+import ./forecast { Proposal }
+import ./plan { Post }
 import ./progress
 import ./readiness
+import ./requirements
 import ./state { State }
 
 pub data Impact {
@@ -14,29 +17,40 @@ pub data Impact {
 
 // `id` is none for a fact that hasn't been added yet.
 export query of_saving(chief: Staff, db: State, id: Text?, details: FactDetails) -> Impact {
-  saved = id.map(fact_id => access.fact(db, chief, fact_id))
-  is_same = saved is some(fact) and details.wording.reads_like(fact.current.wording)
-  var impact = Impact {}
-  if saved?.is_withdrawn == true { return impact }
-
-  for (post_id, post) in access.route(db, chief) {
-    if details.scope.covers(post_id) {
-      status = readiness.of_post(db, chief, post_id, post)
-      var stays_ready = false
-      for marshal in status.marshals {
-        if would_open(db, access.overseen_by(chief, marshal.id), id, not is_same) {
-          impact.asked.push(marshal.name)
-        } else if marshal.progress.is_briefed {
-          stays_ready = true
-        }
+  // It names just the posts that are ready now, and won't be after the save.
+  claim if succeeds {
+    every name: Text {
+      result.no_longer_ready.has(name) == any post_id: Text {
+        db.posts.row(post_id)?.name == name
+          and requirements.is_ready(db, post_id)
+          and not forecast.ready_after_saving(db, id, details, post_id)
       }
+    }
+  }
 
-      if status.readiness is :ready and not stays_ready { impact.no_longer_ready.push(post.name) }
-    } else if saved is some(fact)
-        and fact.applies_to(post_id)
-        and not has_other_facts(db, post_id, id)
-        and readiness.of_post(db, chief, post_id, post).readiness is :ready {
-      impact.no_longer_ready.push(post.name)
+  saved = id.map(fact_id => access.fact(db, chief, fact_id))
+  keeps_version = saved is some(fact) and details.wording.reads_like(fact.current.wording)
+  on_route(db, chief, Proposal { id, scope: details.scope, keeps_version })
+}
+
+fn on_route(db: State, chief: Staff, proposal: Proposal) -> Impact {
+  claim every name: Text {
+    result.no_longer_ready.has(name) == names_a_lost_post(db, proposal, name)
+  }
+
+  route = access.route(db, chief)
+  var impact = Impact {}
+  for done, (post_id, post) in route {
+    invariant every name in impact.no_longer_ready { names_a_lost_post(db, proposal, name) }
+    invariant every (earlier_id, earlier) in route[..done] {
+      if is_lost(db, proposal, earlier_id) { impact.no_longer_ready.has(earlier.name) }
+    }
+
+    prove db.posts.row(post_id) == post
+    effect = on_post(db, chief, proposal, post_id, post)
+    impact.asked.extend(effect.asked)
+    if effect.loses_readiness { impact.no_longer_ready.push(post.name) }
+    if effect.loses_readiness and effect.loses_last_fact {
       impact.left_without_facts.push(post.name)
     }
   }
@@ -45,14 +59,71 @@ export query of_saving(chief: Staff, db: State, id: Text?, details: FactDetails)
   impact
 }
 
-fn has_other_facts(db: State, post_id: Str, id: Text?) -> Bool {
-  db.facts.all().to_list().any(((other_id, other)) => other_id != id and other.applies_to(post_id))
+data PostImpact {
+  asked: List<Text> = [],
+  loses_readiness: Bool = false,
+  loses_last_fact: Bool = false,
+}
+
+fn on_post(db: State, chief: Staff, proposal: Proposal, post_id: Str, post: Post) -> PostImpact {
+  claim result.loses_readiness == is_lost(db, proposal, post_id)
+
+  saved = if proposal.id is some(id) { db.facts.get(id) } else { none }
+  if saved?.is_withdrawn == true { return PostImpact {} }
+  if not proposal.scope.covers(post_id) {
+    loses_last_fact = saved is some(fact)
+      and fact.applies_to(post_id)
+      and not has_other_facts(db, proposal, post_id)
+    loses_readiness =
+      loses_last_fact and readiness.of_post(db, chief, post_id, post).readiness is :ready
+    return PostImpact { loses_readiness, loses_last_fact }
+  }
+
+  status = readiness.of_post(db, chief, post_id, post)
+  asked = status.marshals.filter(it => would_open(db, proposal, access.overseen_by(chief, it.id)))
+  still_briefed = status.marshals.first_where(it => {
+    it.progress.is_briefed and not would_open(db, proposal, access.overseen_by(chief, it.id))
+  })
+
+  // This marshal is the one who keeps the post ready.
+  prove if still_briefed is some(marshal) {
+    db.postings.row(marshal.id) == post_id
+      and forecast.would_be_briefed(db, proposal, post_id, marshal.id)
+  }
+
+  PostImpact {
+    asked: asked.map(it => it.name),
+    loses_readiness: status.readiness is :ready and still_briefed is none,
+  }
+}
+
+fn has_other_facts(db: State, proposal: Proposal, post_id: Str) -> Bool {
+  claim result == forecast.has_other_facts(db, proposal, post_id)
+
+  for (id, other) in db.facts.all().to_list() {
+    prove db.facts.row(id) == other
+    if id != proposal.id and other.applies_to(post_id) { return true }
+  }
+
+  false
 }
 
 // Whether a marshal who will need this fact would get a question that isn't open for them now.
-fn would_open(db: State, marshal: access.Marshal, id: Text?, is_new_version: Bool) -> Bool {
-  fact_id = id else return true
+fn would_open(db: State, proposal: Proposal, marshal: access.Marshal) -> Bool {
+  fact_id = proposal.id else return true
   fact = db.facts.get(fact_id) else return true
-  if progress.has_passed(db, marshal, fact_id, fact) { return is_new_version }
+  if progress.has_passed(db, marshal, fact_id, fact) { return not proposal.keeps_version }
   db.fact_for(marshal.id(), fact_id) is none
+}
+
+spec fn is_lost(db: State, proposal: Proposal, post_id: Text) -> Bool {
+  opaque
+
+  requirements.is_ready(db, post_id) and not forecast.would_be_ready(db, proposal, post_id)
+}
+
+spec fn names_a_lost_post(db: State, proposal: Proposal, name: Text) -> Bool {
+  any post_id: Text {
+    db.posts.row(post_id)?.name == name and is_lost(db, proposal, post_id)
+  }
 }

@@ -2,12 +2,15 @@
 // runs, and it calls none of the code that it judges.
 import unicode
 import server/private_rows
-import ./plan { Fact, Wording }
+import ./plan { Fact, Scope, Wording }
 import ./state { Answer, State }
 
 pub spec fn applies(fact: Fact, post_id: Text) -> Bool {
-  not fact.is_withdrawn
-    and (fact.scope is :every_post or (fact.scope is :chosen(post_ids) and post_ids.has(post_id)))
+  not fact.is_withdrawn and covers(fact.scope, post_id)
+}
+
+pub spec fn covers(scope: Scope, post_id: Text) -> Bool {
+  scope is :every_post or (scope is :chosen(post_ids) and post_ids.has(post_id))
 }
 
 // The facts for a marshal's post with their ids, oldest first.

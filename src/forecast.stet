@@ -1,0 +1,49 @@
+// Which posts would be ready if a fact were saved. facts.stet proves that this is what saving does,
+// and impact.stet that it's what the editor's preview says.
+import ./facts { FactDetails }
+import ./plan { Scope }
+import ./requirements { answered_right, applies }
+import ./state { State }
+
+// `id` is none for a new fact.
+pub data Proposal { id: Text?, scope: Scope, keeps_version: Bool }
+
+pub spec fn ready_after_saving(db: State, id: Text?, details: FactDetails, post_id: Text) -> Bool {
+  keeps_version = id is some(fact_id)
+    and db.facts.row(fact_id) is some(fact)
+    and details.wording.reads_like(fact.current.wording)
+  would_be_ready(db, Proposal { id, scope: details.scope, keeps_version }, post_id)
+}
+
+pub spec fn would_be_ready(db: State, proposal: Proposal, post_id: Text) -> Bool {
+  any marshal_id: Text {
+    db.postings.row(marshal_id) == post_id and would_be_briefed(db, proposal, post_id, marshal_id)
+  }
+}
+
+pub spec fn would_be_briefed(
+  db: State,
+  proposal: Proposal,
+  post_id: Text,
+  marshal_id: Text,
+) -> Bool {
+  is_withdrawn = proposal.id is some(id) and db.facts.row(id)?.is_withdrawn == true
+  needs_it = requirements.covers(proposal.scope, post_id) and not is_withdrawn
+  knows_it = proposal.keeps_version
+    and proposal.id is some(id)
+    and db.facts.row(id) is some(fact)
+    and answered_right(db, marshal_id, id, fact.current.version)
+  knows_others = every id: Text {
+    if id != proposal.id and db.facts.row(id) is some(other) and applies(other, post_id) {
+      answered_right(db, marshal_id, id, other.current.version)
+    }
+  }
+
+  knows_others and if needs_it { knows_it } else { has_other_facts(db, proposal, post_id) }
+}
+
+pub spec fn has_other_facts(db: State, proposal: Proposal, post_id: Text) -> Bool {
+  any id: Text {
+    id != proposal.id and db.facts.row(id) is some(other) and applies(other, post_id)
+  }
+}
