@@ -207,6 +207,46 @@ test "a briefed marshal sees a revision arrive, with the words that changed" wit
   })
 }
 
+test "each of a marshal's screens shows the current words of the fact that it's about"
+    with test_tabs {
+  play(() => {
+    SmallWalk { chief, ann, traffic, .. } = small_walk()
+    pass_all(ann)
+    reword(chief, traffic, "All about Tractor.")  // as long as the old text
+    tab = ann.open_tab("/briefing")
+    expect tab.texts(css(".fact-text")) == ["All about Water.", "All about Tractor."]
+    tab.click("Traffic")
+    expect tab.texts(css("h1, .statement")) == ["Traffic", "All about Tractor."]
+    expect tab.has_text(css("ins"), "Tractor")
+    tab.click("I've read it, ask me")
+    expect tab.texts(css("legend, .choice")) == ["What about Traffic?", "Right", "Wrong"]
+
+    // Nothing has changed on this screen, and she hasn't got anything wrong.
+    tab.click("Read it again")
+    expect tab.count(css("main .alert")) == 0
+    answer_with(tab, "Right")
+    expect tab.texts(css("h1, .statement")) == ["Traffic", "All about Tractor."]
+  })
+}
+
+test "a marshal isn't called briefed, or sent away, while a changed fact is open" with test_tabs {
+  play(() => {
+    SmallWalk { chief, ann, water, .. } = small_walk()
+    dogs = add_fact(chief, "Dogs")
+    for id in [water, dogs] { expect ann.send(Server.briefing.answer(id, 1, "Right")) }
+    change_fact(chief, dogs, fact => { fact.wording.question = "On a lead?" })
+    tab = ann.open_tab("/briefing")
+    tab.click("Continue")
+    answer_with(tab, "Right")
+    expect tab.texts(css(".verdict h2")) == ["That's right"]
+    tab.click("Next fact")
+    expect tab.texts(css("h1")) == ["Dogs"]
+      and tab.has_text(css(".changes"), "The fact is the same")
+    answer_with(tab, "Right")
+    expect tab.texts(css(".verdict h2")) == ["That's right, and you're fully briefed!"]
+  })
+}
+
 test "a revision that arrives mid-question has to be read first" with test_tabs {
   play(() => {
     SmallWalk { chief, ann, water, .. } = small_walk()
