@@ -139,6 +139,18 @@ test "a chief writes a fact for two posts, and is told of a mistake on the way" 
   })
 }
 
+test "a chief removes one wrong answer, and takes a fact off every post" with test_tabs {
+  play(() => {
+    chief = signed_in("chief")
+    id = add_fact(chief, "Water")
+    change_fact(chief, id, fact => { fact.wording.wrong_answers = ["Barn", "Hall", "Pub"] })
+    tab = chief.open_tab("/facts/{id}/edit")
+    for label in ["Remove wrong answer 2", "Only some posts", "Save"] { tab.click(label) }
+    expect tab.is_visible("Version 3 · No posts yet")
+    expect chief.send(Server.facts.one(id)).details.wording.wrong_answers == ["Barn", "Pub"]
+  })
+}
+
 test "of two chiefs who revise a fact at once, the second is asked what to keep" with test_tabs {
   play(() => {
     chief = signed_in("chief")

@@ -33,6 +33,23 @@ test "the editor says whom a revision would ask again, and which posts it would 
   })
 }
 
+test "a new fact is for every post at first, and its form says whom that would ask" with test_tabs {
+  play(() => {
+    walk = small_walk()
+    pass_all(walk.ann)
+    tab = walk.chief.open_tab("/facts/new")
+    for label in ["Heading", "Fact", "Question", "Right answer", "Wrong answer 1"] {
+      tab.type(label, "My {label}")
+    }
+
+    wait(1s)
+    expect tab.texts(css(".impact p"))
+      == ["1 marshal will have to answer it: ann.", "1 post won't be ready until then: Bridge."]
+    tab.click("Add fact")
+    expect still_open(walk.ann) == ["My Heading"]
+  })
+}
+
 test "a wider fact asks those who are new to it, a new one everybody, and a withdrawn one nobody" {
   play(() => {
     RiverWalk { chief, water, .. } = river_walk()

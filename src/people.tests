@@ -1,4 +1,4 @@
-import test_tabs { open_tab }
+import test_tabs { css, open_tab }
 import server/scenarios { TestClient, anonymous, checkpoint }
 import ./account { email_of, mailed_code, signed_in }
 import ./main { play }
@@ -39,6 +39,22 @@ test "a chief invites someone as a chief, demotes them, and disables them"
     }
 
     expect ann.send(Server.people.list()) fails e and e.kind is :signed_out
+  })
+}
+
+test "a chief enables a disabled marshal, and makes them a chief" with scenarios, test_tabs {
+  play(() => {
+    (chief, (_, ann_id)) = (signed_in("chief"), invited("ann"))
+    chief.send(Server.people.set_disabled(ann_id, true))
+    office = chief.open_tab("/people")
+    expect office.texts(css("td .badge")) == ["Disabled", "Chief"]
+    for label in ["Account of ann@example.com", "Enable account"] { office.click(label) }
+    for label in ["Account of ann@example.com", "Make a chief", "Make chief"] {
+      office.click(label)
+    }
+
+    expect office.texts(css("td .badge")) == ["Chief", "Chief"]
+    expect signed_in("ann").send(Server.people.list()).size == 2
   })
 }
 

@@ -26,6 +26,9 @@ test "a chief gives a marshal a post, moves them, and takes them off it" with te
       tab.click(css("[role=menuitemradio]", text: label))
       expect posting_of(chief, ann_id).post_id == expected
       expect tab.texts("Post for ann") == [label]
+      tab.click("Post for ann")
+      expect tab.texts(css("[role=menuitemradio][aria-checked=true]")) == [label]
+      tab.press("escape")
     }
   })
 }

@@ -68,6 +68,18 @@ test "the board shows each post's readiness, and follows the marshals' answers" 
   })
 }
 
+test "the board counts a post with no facts as neither ready nor empty" with test_tabs {
+  play(() => {
+    SmallWalk { chief, water, traffic, .. } = small_walk()
+    for id in [water, traffic] { withdraw(chief, id) }
+    tab = chief.open_tab("/")
+    expect tab.texts(css("h1")) == ["0 of 2 posts ready"]
+    expect tab.texts(css(".stats dd")) == ["0 of 1", "0", "1"]
+    tab.click("ann")
+    expect tab.texts(css("h1")) == ["ann"] and tab.is_visible("Their post has no facts")
+  })
+}
+
 test "someone who is disabled isn't listed as waiting for a post" with test_tabs {
   play(() => {
     (chief, (_, bo_id), _) = (small_walk().chief, invited("bo"), invited("cy"))

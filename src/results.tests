@@ -1,6 +1,7 @@
 import test_tabs { css }
 import server/scenarios { wait }
 import ./briefing { SmallWalk, small_walk, still_open }
+import ./facts { change_fact, reword }
 import ./main { play }
 import ./river_walk { river_walk }
 
@@ -26,6 +27,28 @@ test "a chief sees who has passed each fact, and how it has changed" with test_t
   })
 }
 
+test "a fact's screen has its current words, and compares each version with the one before"
+    with test_tabs {
+  play(() => {
+    SmallWalk { chief, ann, water, .. } = small_walk()
+    reword(chief, water, "All about tea.")
+    change_fact(chief, water, fact => {
+      fact.wording.right_answer = "Urn"
+      fact.wording.wrong_answers.push("Worse")
+    })
+
+    for choice in ["Worse", "Urn"] { _ = ann.send(Server.briefing.answer(water, 3, choice)) }
+    tab = chief.open_tab("/facts/{water}")
+    expect tab.is_visible("Version 3 · Every post") and tab.is_visible("Passed by 1 of 1")
+    expect tab.texts(css(".statement")) == ["All about tea."]
+    expect tab.texts(css(".answers .muted")) == ["Wrong", "Worse"]
+    expect tab.texts(css("ins")) == ["Urn", "/ Worse", "tea"]
+    tab.click("ann")
+    expect tab.texts(css(".list li > div small")).map(line => line.first_bytes(9))
+      == ["Version 3", "Version 1"]
+  })
+}
+
 test "a chief sees each marshal's progress, and what a move leaves open" with test_tabs {
   play(() => {
     tab = river_walk().chief.open_tab("/people")
@@ -35,6 +58,9 @@ test "a chief sees each marshal's progress, and what a move leaves open" with te
       "Nothing to answer", "0 of 2", "Nothing to answer", "Briefed", "Briefed", "3 of 4", "1 of 3",
     ]
 
+    tab.type(css("input[type=search]"), "briefed")
+    wait(1s)
+    expect tab.texts(css("td .name")) == ["Maggie", "Owen"]
     tab.type(css("input[type=search]"), "questions open")
     wait(1s)
     expect tab.texts(css("td .name")) == ["Dev", "Priya", "Tom"]
@@ -55,10 +81,12 @@ test "a chief withdraws a fact, and restores it" with test_tabs {
     tab = chief.open_tab("/facts/{water}")
     tab.click("Withdraw")
     expect tab.is_visible("No marshal needs this now") and still_open(ann) == ["Traffic"]
+    expect tab.has_text(css("main"), "This fact is withdrawn")
     tab.click("All facts")
     expect tab.texts(css("td:nth-child(2)")) == ["Bridge", "Finish", "Withdrawn"]
     tab.click("Water")
     tab.click("Restore")
+    expect not tab.has_text(css("main"), "This fact is withdrawn")
     expect tab.is_visible("Passed by 0 of 1") and still_open(ann) == ["Water", "Traffic"]
   })
 }
