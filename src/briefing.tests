@@ -117,6 +117,19 @@ test "a fact opens when it's extended to a post, but not when it's restored" {
   })
 }
 
+test "a marshal sees their post's new name and landmark, and stays briefed" {
+  play(() => {
+    SmallWalk { chief, ann, bridge, .. } = small_walk()
+    pass_all(ann)
+    (seen, ford) = (
+      chief.send(Server.posts.list())[0].details,
+      PostDetails { name: "Ford", landmark: "South bank" },
+    )
+    _ = chief.send(Server.posts.update(bridge, calls.Edit.of(seen, ford)))
+    expect ann.send(Server.briefing.mine()).post == ford and is_briefed(ann)
+  })
+}
+
 test "nobody reads or answers a fact that isn't for their post" {
   play(() => {
     SmallWalk { chief, ann, water, traffic, medals, .. } = small_walk()

@@ -83,6 +83,16 @@ test "a post that's removed is taken off its facts" {
   })
 }
 
+test "a fact whose only post is removed applies to none, even if it's withdrawn then" {
+  play(() => {
+    chief = signed_in("chief")
+    id = add_fact(chief, "Water", :chosen([add_post(chief, "Start")]))
+    withdraw(chief, id, is_withdrawn: each(false, true))
+    chief.send(Server.posts.remove(Seen.of(chief.send(Server.posts.list())[0])))
+    expect chief.send(Server.facts.one(id)).details.scope == :chosen([])
+  })
+}
+
 test "a chief whose screen is behind can't overwrite or withdraw another's revision" {
   play(() => {
     chief = signed_in("chief")

@@ -1,8 +1,10 @@
 import tasks
 import test_tabs
-import server/scenarios { checkpoint, last_as_reply, wait }
+import server/scenarios { checkpoint, last_as_reply, set_peer, wait }
 import ./briefing { SmallWalk, pass_all, small_walk }
 import ./main { play }
+import ./people { id_of }
+import ./postings { move_marshal }
 import ./river_walk { river_walk }
 
 with scenarios
@@ -35,6 +37,40 @@ test "several presses at once send one reminder, and another can follow after 15
     expect chief.send(Server.reminders.send()) fails e and e.kind is :invalid
     wait(2m)
     expect chief.send(Server.reminders.send()) == 1
+  })
+}
+
+test "a second reminder goes just to a newcomer, who is told to choose a password" {
+  play(() => {
+    SmallWalk { chief, bridge, .. } = small_walk()
+    chief.send(Server.people.invite("bo", "bo@example.com", :marshal))
+    expect chief.send(Server.reminders.send()) == 1
+    first_sent = chief.send(Server.reminders.last_sent()) else panic("not recorded")
+    wait(5m)
+
+    move_marshal(chief, id_of(chief, "bo"), bridge)
+    since = checkpoint()
+    expect chief.send(Server.reminders.send()) == 1
+    wait(20s)
+    expect since.outgoing_calls("MAIL ann@example.com").is_empty()
+    expect last_as_reply(since.outgoing_calls("MAIL bo@example.com"))
+      .contains("First choose a password")
+    expect chief.send(Server.reminders.last_sent()) is some(at) and at >= first_sent + 5m
+  })
+}
+
+test "a reminder waits for the mail relay, and is dropped if its marshal is disabled meanwhile" {
+  is_disabled = each(false, true)
+  play(() => {
+    SmallWalk { chief, ann_id, .. } = small_walk()
+    set_peer("smtp", :down)
+    expect chief.send(Server.reminders.send()) == 1
+    wait(5s)
+    chief.send(Server.people.set_disabled(ann_id, is_disabled))
+    since = checkpoint()
+    set_peer("smtp", :ok)
+    wait(10m)
+    expect since.outgoing_calls("MAIL ann@example.com").size == if is_disabled { 0 } else { 1 }
   })
 }
 

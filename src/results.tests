@@ -3,6 +3,7 @@ import server/scenarios { wait }
 import ./briefing { SmallWalk, small_walk, still_open }
 import ./facts { change_fact, reword }
 import ./main { play }
+import ./people { invited }
 import ./river_walk { river_walk }
 
 with scenarios
@@ -88,6 +89,21 @@ test "a chief withdraws a fact, and restores it" with test_tabs {
     tab.click("Restore")
     expect not tab.has_text(css("main"), "This fact is withdrawn")
     expect tab.is_visible("Passed by 0 of 1") and still_open(ann) == ["Water", "Traffic"]
+  })
+}
+
+test "wrong tries add up until a revision, which is put down to the chief who made it" {
+  play(() => {
+    SmallWalk { chief, ann, water, .. } = small_walk()
+    for choice in ["Wrong", "Wrong", "Wrong", "Right"] {
+      _ = ann.send(Server.briefing.answer(water, 1, choice))
+    }
+
+    expect chief.send(Server.results.summaries()).map(it => it.wrong_tries) == [3, 0, 0]
+    reword(invited("bo", :chief).0, water, "At the pub.")
+    expect chief.send(Server.results.summaries()).map(it => it.wrong_tries) == [0, 0, 0]
+    expect chief.send(Server.results.of_fact(water)).history.map(it => it.author)
+      == ["Chief marshal", "bo"]
   })
 }
 
