@@ -7,6 +7,7 @@ import ./main { play }
 import ./people { id_of, invited }
 import ./postings { move_marshal }
 import ./posts { add_post }
+import ./results
 
 with scenarios
 
@@ -159,6 +160,28 @@ test "answers that race a revision leave everyone with that question open" {
     })
 
     for marshal in marshals { expect still_open(marshal) == ["Water", "Traffic"] }
+  })
+}
+
+test "an answer that races a revision and a move is kept just if the marshal was told so" {
+  play(() => {
+    SmallWalk { chief, ann, ann_id, bridge, finish, traffic, .. } = small_walk()
+    seen = chief.send(Server.facts.one(traffic)).details
+    var revised = copy seen
+    revised.wording.text = "The road is open."
+    posting = calls.Seen.of(chief.send(Server.results.of_marshal(ann_id)).posting)
+    statuses = simulate(only: [], () => {
+      tasks.map_index(3, i => match i {
+        0 => ann.post_call(Server.briefing.answer(traffic, 1, "Right")).status()
+        1 => chief.post_call(Server.facts.revise(traffic, calls.Edit.of(seen, revised))).status()
+        else => chief.post_call(Server.postings.move(posting, finish)).status()
+      })
+    })
+
+    expect statuses[0] is 200 | 400 | 404 and statuses[1..] == [200, 200]
+    move_marshal(chief, ann_id, bridge)
+    expected: Status = if statuses[0] == 200 { :changed("All about Traffic.") } else { :new }
+    expect ann.send(Server.briefing.mine()).items[1].status == expected
   })
 }
 
