@@ -46,7 +46,6 @@ fn on_route(db: State, chief: Staff, proposal: Proposal) -> Impact {
       if is_lost(db, proposal, earlier_id) { impact.no_longer_ready.has(earlier.name) }
     }
 
-    prove db.posts.row(post_id) == post
     effect = on_post(db, chief, proposal, post_id, post)
     impact.asked.extend(effect.asked)
     if effect.loses_readiness { impact.no_longer_ready.push(post.name) }

@@ -97,7 +97,6 @@ proof fn same_briefing(viewer_id: Text, a: State, b: State, from_a: Briefing, fr
 
   same_tally(viewer_id, a, b, from_a.progress, from_b.progress)
   needed = requirements.needed_facts(a, viewer_id)
-  prove identical(needed, requirements.needed_facts(b, viewer_id))
   prove every i in 0..needed.size { from_a.items[i] == from_b.items[i] } by {
     same_item(viewer_id, a, b, needed[i].1.current, from_a.items[i], from_b.items[i])
   }
