@@ -48,6 +48,9 @@ test "a marshal can't tell whether, or how, another at their post has answered" 
       outsiders: [bo, anonymous()],
       () => walk.ann.post_call(Server.briefing.answer(walk.water, 1, choice)),
     )
+
+    // The proof takes the plan to be the same in both, but a later id could count hidden writes.
+    _ = add_fact(walk.chief, "Dogs")
     pass_all(bo)
     try_reminding([bo, anonymous()])
   })
