@@ -28,7 +28,8 @@ Being briefed:
 - A marshal is briefed only after correctly answering the current version of every fact for their post.
 - An answer sent from a screen that shows an older version doesn't count, whether it's right or wrong.
 - Only the right answer passes a question, and only for a fact at the marshal's own post.
-- A fact gets a new version when its words change, and at no other time.
+- A fact gets a new version when its words change, and at no other time. No version is answered
+  before it's written, so a new one is open for everyone.
 - A right answer is never taken away. So revising a fact or moving a marshal reopens only what is new
   to that person.
 - A post is ready only while someone who stands there is briefed.
@@ -38,6 +39,8 @@ Being briefed:
 - Answers are offered in alphabetical order, so their order gives nothing away.
 - Spaces around a fact's words, the order of its wrong answers and its posts make no new version.
 - A fact for "every post" also applies to posts that are added later.
+- The editor's preview names every ready post that a save would leave not ready. It lists apart
+  those that would have no facts, since no answer would mend that.
 - Facts are withdrawn, and never deleted. Restoring one keeps the answers that it had.
 - A post can't be removed while anyone stands there. Removing it takes it off its facts.
 - Someone who is disabled, or whose invitation is withdrawn, loses their post.
