@@ -2,7 +2,7 @@
 // of the exports that a marshal can call on two states, which differ only in what's hidden from
 // them, and claims that they can't tell which it was. Add one for each new export that takes
 // `User`.
-import calls { CallError, Edit }
+import calls { Edit }
 import server/backend { Tx, User }
 import ./account
 import ./briefing { Briefing, Item }
