@@ -73,6 +73,20 @@ test "a fact is refused if two answers read alike, or if it names a post that ha
   })
 }
 
+test "two answers that differ only by a doubled space are refused" {
+  play(() => {
+    chief = signed_in("chief")
+    wording = Wording {
+      ..wording_on("Water"),
+      right_answer: "The hall",
+      wrong_answers: ["The  hall"],
+    }
+
+    expect chief.send(Server.facts.add(FactDetails { wording, scope: :every_post })) fails e
+      and e.message.starts_with("Two of the answers are the same.")
+  })
+}
+
 test "a post that's removed is taken off its facts" {
   play(() => {
     chief = signed_in("chief")

@@ -23,6 +23,15 @@ test "a chief adds posts to the end of the route, each with its own name" with t
   })
 }
 
+test "a doubled space doesn't make a new name for a post" {
+  play(() => {
+    chief = signed_in("chief")
+    _ = add_post(chief, "Gate 1")
+    expect add_post(chief, "Gate  1") fails e
+      and e.message == "There's already a post with that name."
+  })
+}
+
 fn names(chief: TestClient) -> List<Text> {
   chief.send(Server.posts.list()).map(post => post.details.name)
 }
