@@ -35,7 +35,8 @@ Being briefed:
 - A post is ready only while someone who stands there is briefed.
 
 ## Other rules
-- No two posts have the same name, and no two answers to a question read alike.
+- No two posts' names read alike, and nor do two answers to a question. Case, the size of a gap and
+  invisible characters don't set them apart.
 - Answers are offered in alphabetical order, so their order gives nothing away.
 - Spaces around a fact's words, the order of its wrong answers and its posts make no new version.
 - A fact for "every post" also applies to posts that are added later.

@@ -1,9 +1,9 @@
 // The facts that a chief writes, each with its check question and the posts that it applies to.
 import calls { Edit, Seen }
-import unicode
 import server/backend { Staff, Tx }
 import ./access
 import ./forecast { ready_after_saving }
+import ./look_alikes
 import ./plan { Edition, Scope, Wording }
 import ./requirements
 import ./state { State }
@@ -132,7 +132,7 @@ export mutation set_withdrawn(chief: Staff, edit db: State, seen: Seen<Fact>, is
 fn check_details(db: State, details: FactDetails) {
   claim succeeds == is_acceptable(db, details)
 
-  choices = details.wording.choices().map(choice => unicode.name_key(choice))
+  choices = details.wording.choices().map(choice => look_alikes.key_of(choice))
   if Set.of(choices).size < choices.size {
     fail calls.invalid("Two of the answers are the same. Make each one different.")
   }
@@ -150,7 +150,7 @@ spec fn details_of(fact: plan.Fact) -> FactDetails {
 
 // No two answers read alike, and every chosen post exists.
 spec fn is_acceptable(db: State, details: FactDetails) -> Bool {
-  details.wording.choices().all_distinct(choice => unicode.name_key(choice))
+  details.wording.choices().all_distinct(choice => look_alikes.key_of(choice))
     and if details.scope is :chosen(post_ids) {
       every post_id in post_ids { db.posts.row(post_id) is not none }
     }

@@ -1,7 +1,6 @@
 // Types the same few phrases in drawn ways that a reader wouldn't notice. Answers, and the names of
 // posts, have to clash just when they're the same phrase.
 import calls { Edit }
-import unicode
 import server/scenarios
 import ./account { signed_in }
 import ./facts { FactDetails }

@@ -1,8 +1,8 @@
 // The posts along the route, which a chief looks after.
 import calls { Edit, Seen }
-import unicode
 import server/backend { Staff, Tx }
 import ./access
+import ./look_alikes
 import ./plan { Landmark, PostName }
 import ./state { State }
 
@@ -72,7 +72,7 @@ export mutation remove(chief: Staff, edit db: State, seen: Seen<Post>) {
 // People pick a post by its name, so two that read alike would send someone to the wrong place.
 fn check_name_is_free(route: [(Text, plan.Post)], id: Str, name: Str) {
   for (other_id, other) in route {
-    if other_id != id and unicode.name_key(other.name) == unicode.name_key(name) {
+    if other_id != id and look_alikes.key_of(other.name) == look_alikes.key_of(name) {
       fail calls.invalid("There's already a post with that name.", field: "name")
     }
   }
