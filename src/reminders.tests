@@ -74,6 +74,24 @@ test "a reminder waits for the mail relay, and is dropped if its marshal is disa
   })
 }
 
+test "reminders that wait out a long outage make one email, or none if the marshal has finished" {
+  has_finished = each(false, true)
+  play(() => {
+    SmallWalk { chief, ann, .. } = small_walk()
+    set_peer("smtp", :down)
+    for _ in 0..3 {
+      expect chief.send(Server.reminders.send()) == 1
+      wait(16m)
+    }
+
+    if has_finished { pass_all(ann) }
+    since = checkpoint()
+    set_peer("smtp", :ok)
+    wait(15m)
+    expect since.outgoing_calls("MAIL ann@example.com").size == if has_finished { 0 } else { 1 }
+  })
+}
+
 test "only a chief sends reminders, and only if someone is behind" {
   play(() => {
     SmallWalk { chief, ann, .. } = small_walk()
