@@ -1,7 +1,8 @@
 import tasks
 import test_tabs
-import server/scenarios { checkpoint, last_as_reply, set_peer, wait }
-import ./briefing { SmallWalk, pass_all, small_walk }
+import server/scenarios { Checkpoint, TestClient, checkpoint, last_as_reply, set_peer, wait }
+import ./briefing { SmallWalk, pass_all, small_walk, still_open }
+import ./facts { reword }
 import ./main { play }
 import ./people { id_of }
 import ./postings { move_marshal }
@@ -99,5 +100,66 @@ test "only a chief sends reminders, and only if someone is behind" {
     pass_all(ann)
     expect chief.send(Server.reminders.send()) fails e
       and e.message == "Nobody has any questions to answer."
+  })
+}
+
+// ## What reaches one marshal's inbox, whatever the relay does
+
+type Event = nothing | finish | revise | stand_down | stand_at_bridge
+type Minutes = Int where 1 <= it <= 30
+
+data Round { is_relay_up: Bool, event: Event, is_pressed: Bool, pause: Minutes }
+
+// `seen` counts the emails so far. One is owed from a press until it comes or is no longer needed.
+data Inbox {
+  marshal: TestClient,
+  since: Checkpoint,
+  seen: Int = 0,
+  is_behind: Bool = true,
+  is_owed: Bool = false,
+}
+
+fn Inbox.watch(edit self, time: Duration) {
+  was_behind = @is_behind
+  @is_behind = not still_open(@marshal).is_empty()
+  wait(time)
+  mails = @since.outgoing_calls("MAIL ann@example.com")
+  for i in @seen..mails.size {
+    expect was_behind or @is_behind
+    expect i == 0 or Duration.from_ms(mails[i].at - mails[i - 1].at) >= 15m
+  }
+
+  if mails.size > @seen or not @is_behind { @is_owed = false }
+  @seen = mails.size
+}
+
+test "a reminder comes while questions are open, and never twice in 15 minutes" (
+  rounds: List<Round>,
+) {
+  set_time_limit(5m)
+  play(() => {
+    SmallWalk { chief, ann, ann_id, bridge, water, .. } = small_walk()
+    var inbox = Inbox { marshal: ann, since: checkpoint() }
+    for number, round in rounds {
+      set_peer("smtp", if round.is_relay_up { :ok } else { :down }, optional: true)
+      match round.event {
+        :nothing => {}
+        :finish => pass_all(ann)
+        :revise => reword(chief, water, "Plan {number}")
+        :stand_down => move_marshal(chief, ann_id, none)
+        :stand_at_bridge => move_marshal(chief, ann_id, bridge)
+      }
+
+      inbox.watch(1s)  // An email that had already left may still arrive.
+      if round.is_pressed and chief.post_call(Server.reminders.send()).status() == 200 {
+        inbox.is_owed = true
+      }
+
+      inbox.watch(1m * round.pause)
+    }
+
+    set_peer("smtp", :ok, optional: true)
+    inbox.watch(15m)
+    expect not inbox.is_owed
   })
 }
