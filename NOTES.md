@@ -45,7 +45,7 @@ Being briefed:
 - Facts are withdrawn, and never deleted. Restoring one keeps the answers that it had.
 - A post can't be removed while anyone stands there. Removing it takes it off its facts.
 - Someone who is disabled, or whose invitation is withdrawn, loses their post.
-- A change sends no email by itself. A chief's reminder goes to those with questions open, and to
-  nobody twice within 15 minutes.
+- A change sends no email by itself. A chief's reminder goes to those who still have questions open
+  when it leaves, and to nobody twice within 15 minutes, unless a crash or a lost reply repeats it.
 - Wrong tries are unlimited. A chief sees how many each marshal has had at a fact's current version.
 - A chief may hold a post, and then takes the check like anyone else.

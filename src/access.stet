@@ -37,7 +37,7 @@ pub fn past_editions(db: State, _chief: Staff, fact_id: Str) -> List<Edition> {
 
 // ## One marshal's briefing
 
-// The right to see one marshal's post, facts and answers. Only the next two functions give it out.
+// The right to see one marshal's post, facts and answers. Only the next three functions give it out.
 pub check Marshal { reader: Reader }
 
 pub fn Marshal.id(self) -> Str { @reader.owner }
@@ -49,6 +49,11 @@ pub fn oneself(user: User) -> Marshal {
 }
 
 pub fn overseen_by(_chief: Staff, marshal_id: Str) -> Marshal {
+  Marshal { reader: private_rows.read_as(marshal_id) }
+}
+
+// For deciding whether to email this marshal. main.stet lets nothing else call it.
+pub fn recipient(marshal_id: Str) -> Marshal {
   Marshal { reader: private_rows.read_as(marshal_id) }
 }
 

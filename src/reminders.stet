@@ -15,7 +15,7 @@ import ./state { database, State }
 // This keeps two chiefs, or an anxious one, from sending the same reminder twice.
 const quiet_time = 15m
 
-// Each job holds a marshal's id.
+// Each job holds a marshal's id, and has that as its owner too.
 data ReminderMails {}
 
 ReminderMails is jobs.Queue { name = "reminders" }
@@ -30,7 +30,8 @@ data Reminder {}
 
 Reminder is backend.Change {
   fn save(self, chief: Staff, edit db: State, edit tx: Tx) -> Int {
-    behind = db.postings.all().keys().filter(id => has_questions_open(db, chief, id))
+    behind =
+      db.postings.all().keys().filter(id => has_questions_open(db, access.overseen_by(chief, id)))
     if behind.is_empty() { fail calls.invalid("Nobody has any questions to answer.") }
     due = behind.filter(id => not (db.reminded_at.get(id) is some(at) and tx.now < at + quiet_time))
     if due.is_empty() {
@@ -39,15 +40,17 @@ Reminder is backend.Change {
 
     for id in due {
       db.reminded_at.put(id, tx.now)
-      ReminderMails {}.add(edit tx, chief.id, id)
+
+      // One that's still waiting for the relay will do.
+      if ReminderMails {}.count_for(tx, id) == 0 { ReminderMails {}.add(edit tx, id, id) }
     }
 
     due.size
   }
 }
 
-fn has_questions_open(db: State, chief: Staff, marshal_id: Str) -> Bool {
-  tally = progress.of(db, access.overseen_by(chief, marshal_id))
+fn has_questions_open(db: State, marshal: access.Marshal) -> Bool {
+  tally = progress.of(db, marshal)
   tally.passed < tally.total
 }
 
@@ -56,13 +59,18 @@ export query last_sent(_: Staff, db: State) -> Moment? { db.reminded_at.all().va
 // Sends the reminders until the server stops. account_mail logs what's wrong with the settings.
 pub fn deliver() {
   (mailer, site_url) = account_mail.read_settings() catch _ { return }
-  ReminderMails {}.run_calls(database, :one_peer, job => send_mail(mailer, site_url, job.value))
+  ReminderMails {}.run(database, :one_peer, job => send_mail(mailer, site_url, job.value), record)
 }
 
-// If this fails, it's called again later.
-fn send_mail(mailer: Mailer, site_url: Href, marshal_id: Str) {
-  member = database.members().get(marshal_id) else return
-  if member.disabled { return }
+// An email can be held up, so the quiet time starts again when it goes.
+fn record(edit db: State, edit tx: Tx, marshal_id: Text, was_sent: Bool) {
+  if was_sent and db.reminded_at.has(marshal_id) { db.reminded_at.put(marshal_id, tx.now) }
+}
+
+// Returns false if the reminder is no longer needed. If this fails, it's called again later.
+fn send_mail(mailer: Mailer, site_url: Href, marshal_id: Str) -> Bool {
+  if not has_questions_open(database.state(), access.recipient(marshal_id)) { return false }
+  member = database.members().get(marshal_id) else return false
   address = smtp.Address.parse_international(member.name)
     else fail jobs.give_up(error.other("a marshal's address isn't valid"))
   link: Href = "{site_url}/briefing"
@@ -80,4 +88,5 @@ fn send_mail(mailer: Mailer, site_url: Href, marshal_id: Str) {
   }
 
   with mail.Transport = mailer.relay { jobs.require_sent(mail.try_send("", message)) }
+  true
 }

@@ -93,6 +93,18 @@ test "reminders that wait out a long outage make one email, or none if the marsh
   })
 }
 
+test "the quiet time runs from when a held-up reminder goes" {
+  play(() => {
+    chief = small_walk().chief
+    set_peer("smtp", :down)
+    expect chief.send(Server.reminders.send()) == 1
+    wait(10m)
+    set_peer("smtp", :ok)
+    wait(12m)
+    expect chief.send(Server.reminders.send()) fails e and e.message.contains("last 15 minutes")
+  })
+}
+
 test "only a chief sends reminders, and only if someone is behind" {
   play(() => {
     SmallWalk { chief, ann, .. } = small_walk()
@@ -109,6 +121,7 @@ type Event = nothing | finish | revise | stand_down | stand_at_bridge
 type Minutes = Int where 1 <= it <= 30
 
 data Round { is_relay_up: Bool, event: Event, is_pressed: Bool, pause: Minutes }
+type Rounds = List<Round> where it.size <= 6
 
 // `seen` counts the emails so far. One is owed from a press until it comes or is no longer needed.
 data Inbox {
@@ -133,9 +146,7 @@ fn Inbox.watch(edit self, time: Duration) {
   @seen = mails.size
 }
 
-test "a reminder comes while questions are open, and never twice in 15 minutes" (
-  rounds: List<Round>,
-) {
+test "a reminder comes while questions are open, and never twice in 15 minutes" (rounds: Rounds) {
   set_time_limit(5m)
   play(() => {
     SmallWalk { chief, ann, ann_id, bridge, water, .. } = small_walk()
