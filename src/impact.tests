@@ -98,6 +98,23 @@ test "the editor warns of a ready post that would be left with no facts" with te
   })
 }
 
+test "the editor doesn't call a revision harmless while it can't ask the server" with test_tabs {
+  play(() => {
+    walk = small_walk()
+    pass_all(walk.ann)
+    tab = walk.chief.open_tab("/facts/{walk.water}/edit")
+    wait(1s)
+    tab.set_network(:offline)
+    tab.type("Fact", "At the pub.")
+    wait(3s)
+    expect not tab.is_visible("Nobody gets an extra question.")
+    tab.set_network(:ok)
+    wait(30s)
+    expect tab.texts(css(".impact p"))
+      == ["1 marshal will have to answer it: ann.", "1 post won't be ready until then: Bridge."]
+  })
+}
+
 // ## The preview against what saving then does
 
 data MixedWalk {
