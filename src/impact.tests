@@ -115,6 +115,42 @@ test "the editor doesn't call a revision harmless while it can't ask the server"
   })
 }
 
+// What's in the editor of Water, and how long the chief then looks at it.
+data Glance { is_reworded: Bool, is_for_no_post: Bool, is_online: Bool, tenths: Tenths }
+
+type Tenths = Int where 0 <= it <= 10
+type Glances = List<Glance> where it.size <= 6
+
+test "whenever the preview shows, it's about what's in the form" (glances: Glances) with test_tabs {
+  set_time_limit(5m)
+  play(() => {
+    walk = small_walk()
+    pass_all(walk.ann)
+    tab = walk.chief.open_tab("/facts/{walk.water}/edit")
+    var is_costly = false
+    for glance in glances {
+      tab.set_network(if glance.is_online { :ok } else { :offline }, optional: true)
+      tab.type("Fact", if glance.is_reworded { "At the pub." } else { "All about Water." })
+      tab.click(if glance.is_for_no_post { "Only some posts" } else { "Every post" })
+      is_costly = glance.is_reworded and not glance.is_for_no_post
+      wait(100ms * glance.tenths)
+      expect not tab.is_visible(preview_line(not is_costly))
+    }
+
+    tab.set_network(:ok, optional: true)
+    wait(30s)
+    expect tab.is_visible(preview_line(is_costly))
+  })
+}
+
+fn preview_line(is_costly: Bool) -> Str {
+  if is_costly {
+    "1 marshal will have to answer it: ann."
+  } else {
+    "Nobody gets an extra question."
+  }
+}
+
 // ## The preview against what saving then does
 
 data MixedWalk {
