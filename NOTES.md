@@ -41,7 +41,8 @@ Being briefed:
 - Spaces around a fact's words, the order of its wrong answers and its posts make no new version.
 - A fact for "every post" also applies to posts that are added later.
 - The editor's preview names every ready post that a save would leave not ready. It lists apart
-  those that would have no facts, since no answer would mend that.
+  those that would have no facts, since no answer would mend that. It's hidden until the server has
+  answered for what's in the form, and saving doesn't wait for it.
 - Facts are withdrawn, and never deleted. Restoring one keeps the answers that it had.
 - A post can't be removed while anyone stands there. Removing it takes it off its facts.
 - Someone who is disabled, or whose invitation is withdrawn, loses their post.

@@ -1,5 +1,5 @@
 import test_tabs { css }
-import server/scenarios { TestClient, wait }
+import server/scenarios { TestClient, becomes_true, wait }
 import ./account { signed_in }
 import ./briefing { SmallWalk, pass_all, small_walk, still_open }
 import ./facts { add_fact, change_fact, withdraw }
@@ -138,8 +138,7 @@ test "whenever the preview shows, it's about what's in the form" (glances: Glanc
     }
 
     tab.set_network(:ok, optional: true)
-    wait(30s)
-    expect tab.is_visible(preview_line(is_costly))
+    expect becomes_true(30s, () => tab.is_visible(preview_line(is_costly)))
   })
 }
 

@@ -9,6 +9,7 @@ pub view ImpactNote(id: Text?, details: FactDetails) {
   var settled = details
   live latest = Server.impact.of_saving(id, @settled)
   live kept = calls.keep_previous(@latest)
+  live is_behind = @latest is none or @settled != details
 
   // The server is asked at each pause in the typing, and not at each key.
   task settle {
@@ -19,14 +20,19 @@ pub view ImpactNote(id: Text?, details: FactDetails) {
   }
 
   <div class="impact" role="status">
-    if @kept.value is some(effect) { <Consequences effect={effect}/> }
+    <h2 class="eyebrow">"If you save this"</h2>
+    if @is_behind { <p class="note">"Working out whom it affects…"</p> }
+
+    // An answer about earlier words is hidden, but keeps its room, so that Save stays put.
+    <div class.is-behind={@is_behind}>
+      if @kept.value is some(effect) { <Consequences effect={effect}/> }
+    </div>
   </div>
 }
 
 view Consequences(effect: Impact) {
   live waiting = effect.no_longer_ready.filter(name => not effect.left_without_facts.has(name))
 
-  <h2 class="eyebrow">"If you save this"</h2>
   if effect.asked.is_empty() {
     <p>"Nobody gets an extra question."</p>
   } else {
