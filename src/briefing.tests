@@ -306,6 +306,19 @@ test "an answer that a revision overtakes doesn't count, and the marshal is told
   })
 }
 
+test "a wrong answer isn't called right because the question was passed elsewhere" with test_tabs {
+  play(() => {
+    SmallWalk { ann, water, .. } = small_walk()
+    tab = ann.open_tab("/briefing/{water}")
+    tab.set_network(:late_request(2s))
+    answer_with(tab, "Wrong")
+    expect ann.send(Server.briefing.answer(water, 1, "Right"))
+    wait(10s)
+    expect not tab.is_visible("That's right") and tab.has_text(css("main"), "Not quite")
+    expect still_open(ann) == ["Traffic"]
+  })
+}
+
 test "a wrong answer is counted once, whatever the network does" with test_tabs {
   play(() => {
     SmallWalk { ann, water, .. } = small_walk()
