@@ -319,6 +319,31 @@ test "a wrong answer isn't called right because the question was passed elsewher
   })
 }
 
+test "the verdict is on the answer given here, whatever another screen does" with test_tabs {
+  set_time_limit(2m)
+  (here, elsewhere) = (each("Right", "Wrong"), each("Right", "Wrong"))
+  (is_second_try, is_last_question) = (each(false, true), each(false, true))
+  play(() => {
+    SmallWalk { ann, water, traffic, .. } = small_walk()
+    if is_last_question { expect ann.send(Server.briefing.answer(traffic, 1, "Right")) }
+    tab = ann.open_tab("/briefing/{water}")
+    if is_second_try {
+      answer_with(tab, "Wrong")
+      wait(1s)
+    }
+
+    tab.set_network(each(:offline, :late_request(2s), :late_reply(2s), :lost_reply(1)))
+    answer_with(tab, here)
+    _ = ann.send(Server.briefing.answer(water, 1, elsewhere))
+    tab.set_network(:ok)
+    wait(15s)
+    expect tab.has_text(css("main"), "That's right") == (here == "Right")
+    expect tab.has_text(css("main"), "Not quite") == (here == "Wrong")
+    expect tab.is_visible(if is_last_question { "Finish" } else { "Next fact" })
+      == (here == "Right" or elsewhere == "Right")
+  })
+}
+
 test "a wrong answer is counted once, whatever the network does" with test_tabs {
   play(() => {
     SmallWalk { ann, water, .. } = small_walk()
