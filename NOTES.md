@@ -49,4 +49,5 @@ Being briefed:
 - A change sends no email by itself. A chief's reminder goes to those who still have questions open
   when it leaves, and to nobody twice within 15 minutes, unless a crash or a lost reply repeats it.
 - Wrong tries are unlimited. A chief sees how many each marshal has had at a fact's current version.
+- A wrong answer to a question that's been passed on another screen is pointed out, and costs nothing.
 - A chief may hold a post, and then takes the check like anyone else.

@@ -10,6 +10,7 @@ view CheckScreen(id: Text) at "/briefing/{id}" in Shell {
   live mine = await Server.briefing.mine()
   live found = @mine.items.first_where(item => item.id == id)
   var first_version = @found?.version
+  var was_wrong = false  // the last answer given here, since another screen can pass the question too
 
   <title>"Check your briefing"</title>
   <div class="reading stack">
@@ -18,14 +19,14 @@ view CheckScreen(id: Text) at "/briefing/{id}" in Shell {
       <ProgressBar progress={@mine.progress}/>
       <h1>{item.heading}</h1>
       if item.status is :passed(_) {
-        <Passed item={item} mine={@mine}/>
+        <Passed item={item} mine={@mine} was_wrong={@was_wrong}/>
       } else {
         if @first_version != item.version {
           <p class="alert warning" role="alert">"The chief marshal has just changed this fact."</p>
         }
 
         // The key sends the marshal back to reading if a new version arrives mid-question.
-        <Attempt item={item} key={item.version}/>
+        <Attempt item={item} key={item.version} on.marked={@was_wrong = not value}/>
       }
     } else {
       <Empty title="This fact isn't part of your briefing now">
@@ -37,13 +38,15 @@ view CheckScreen(id: Text) at "/briefing/{id}" in Shell {
 
 type Step = reading | answering | rereading
 
-view Attempt(item: Item) {
+view Attempt(item: Item, on.marked: Bool) {
   var step = Step.reading
 
   if @step is :answering {
     <form
       on.submit={
-        if not await Server.briefing.answer(item.id, item.version, form) { @step = :rereading }
+        is_right = await Server.briefing.answer(item.id, item.version, form)
+        if not is_right { @step = :rereading }
+        await on.marked(is_right)
       }
     >
       <fieldset name="choice">
@@ -84,19 +87,25 @@ view WhatChanged(earlier: Str, current: Str) {
   </div>
 }
 
-view Passed(item: Item, mine: Briefing) {
+view Passed(item: Item, mine: Briefing, was_wrong: Bool) {
   live next = mine.items.first_where(other => other.status is not :passed(_))
 
-  <div class="verdict" role="status">
-    <Icon name={icons.badge_check}/>
-    <h2>
-      if mine.progress.is_briefed {
-        "That's right, and you're fully briefed!"
-      } else {
-        "That's right"
-      }
-    </h2>
-  </div>
+  if was_wrong {
+    <p class="alert danger" role="alert">
+      "Not quite, so read it once more. You've passed it on another screen, and that still counts."
+    </p>
+  } else {
+    <div class="verdict" role="status">
+      <Icon name={icons.badge_check}/>
+      <h2>
+        if mine.progress.is_briefed {
+          "That's right, and you're fully briefed!"
+        } else {
+          "That's right"
+        }
+      </h2>
+    </div>
+  }
   <p class="card fact-text statement">{item.text}</p>
   if @next is some(next) {
     <a class="button primary large" href="/briefing/{next.id}" autofocus>"Next fact"</a>
