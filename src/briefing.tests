@@ -283,6 +283,41 @@ test "a marshal isn't called briefed, or sent away, while a changed fact is open
   })
 }
 
+test "a new question isn't shown as no change because of a stray line break" with test_tabs {
+  play(() => {
+    SmallWalk { chief, ann, water, .. } = small_walk()
+    pass_all(ann)
+    change_fact(chief, water, fact => {
+      fact.wording.text = "All about Water.\n"
+      fact.wording.question = "Is it free?"
+    })
+
+    expect ann.open_tab("/briefing/{water}").has_text(css(".changes"), "The fact is the same")
+  })
+}
+
+test "a revision that's undone isn't said to have changed the question" with test_tabs {
+  play(() => {
+    SmallWalk { chief, ann, water, .. } = small_walk()
+    pass_all(ann)
+    reword(chief, water, "At the pub.")
+    reword(chief, water, "All about Water.")
+    expect ann.open_tab("/briefing/{water}").texts(css(".changes p"))
+      == ["The fact is the same, but its heading, question or answers may have changed."]
+  })
+}
+
+test "a fact that's restored isn't said to have changed" with test_tabs {
+  play(() => {
+    SmallWalk { chief, ann, water, .. } = small_walk()
+    withdraw(chief, water)
+    tab = ann.open_tab("/briefing/{water}")
+    withdraw(chief, water, is_withdrawn: false)
+    expect becomes_true(15s, () => tab.is_visible("All about Water."))
+    expect not tab.is_visible("The chief marshal has just changed this fact.")
+  })
+}
+
 test "a revision that arrives mid-question has to be read first" with test_tabs {
   play(() => {
     SmallWalk { chief, ann, water, .. } = small_walk()
