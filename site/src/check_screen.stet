@@ -1,5 +1,6 @@
 // A marshal reads one fact, and then answers its question with the fact out of sight.
 import icons { Icon }
+import unicode
 import extra/diff_view
 import extra/prose_diff
 import ../../src/briefing { Briefing, Item }
@@ -9,8 +10,6 @@ import ./standing { ProgressBar }
 view CheckScreen(id: Text) at "/briefing/{id}" in Shell {
   live mine = await Server.briefing.mine()
   live found = @mine.items.first_where(item => item.id == id)
-  var first_version = @found?.version
-  var was_wrong = false  // the last answer given here, since another screen can pass the question too
 
   <title>"Check your briefing"</title>
   <div class="reading stack">
@@ -18,22 +17,29 @@ view CheckScreen(id: Text) at "/briefing/{id}" in Shell {
     if @found is some(item) {
       <ProgressBar progress={@mine.progress}/>
       <h1>{item.heading}</h1>
-      if item.status is :passed(_) {
-        <Passed item={item} mine={@mine} was_wrong={@was_wrong}/>
-      } else {
-        if @first_version != item.version {
-          <p class="alert warning" role="alert">"The chief marshal has just changed this fact."</p>
-        }
-
-        // The key sends the marshal back to reading if a new version arrives mid-question.
-        <Attempt item={item} key={item.version} on.marked={@was_wrong = not value}/>
-      }
+      <Check item={item} mine={@mine} key={item.id}/>
     } else {
       <Empty title="This fact isn't part of your briefing now">
         <p>"It has been withdrawn, or you've been moved to another post."</p>
       </Empty>
     }
   </div>
+}
+
+view Check(item: Item, mine: Briefing) {
+  var first_version = item.version
+  var was_wrong = false  // the last answer given here, though another screen may have passed it
+
+  if item.status is :passed(_) {
+    <Passed item={item} mine={mine} was_wrong={@was_wrong}/>
+  } else {
+    if @first_version != item.version {
+      <p class="alert warning" role="alert">"The chief marshal has just changed this fact."</p>
+    }
+
+    // The key sends the marshal back to reading if a new version arrives mid-question.
+    <Attempt item={item} key={item.version} on.marked={@was_wrong = not value}/>
+  }
 }
 
 type Step = reading | answering | rereading
@@ -75,8 +81,9 @@ view Attempt(item: Item, on.marked: Bool) {
 view WhatChanged(earlier: Str, current: Str) {
   <div class="changes">
     <h2 class="eyebrow">"Since you last passed this"</h2>
-    if earlier == current {
-      <p>"The fact is the same, but its heading or its question has been revised."</p>
+    if unicode.words(earlier) == unicode.words(current) {
+      // If a revision was undone, nothing differs at all.
+      <p>"The fact is the same, but its heading, question or answers may have changed."</p>
     } else {
       <diff_view.Prose
         before={prose_diff.from_text(earlier)}
