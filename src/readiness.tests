@@ -1,6 +1,7 @@
+import calls
 import test_tabs { css }
 import server/scenarios { TestClient, becomes_true }
-import ./account { signed_in }
+import ./account { joined, signed_in }
 import ./briefing { SmallWalk, pass_all, small_walk }
 import ./facts { add_fact, reword, withdraw }
 import ./main { play }
@@ -85,6 +86,15 @@ test "someone who is disabled isn't listed as waiting for a post" with test_tabs
     (chief, (_, bo_id), _) = (small_walk().chief, invited("bo"), invited("cy"))
     chief.send(Server.people.set_disabled(bo_id, true))
     expect chief.open_tab("/").texts(css(".waiting .grow")) == ["cy"]
+  })
+}
+
+test "a stranger who takes a volunteer's name is told apart in the waiting list" with test_tabs {
+  play(() => {
+    (chief, _) = (small_walk().chief, invited("hana"))
+    _ = joined("eve").send(Server.account.rename(calls.Edit.of("eve", "hana")))
+    expect chief.open_tab("/").texts(css(".waiting small"))
+      == ["hana@example.com", "eve@example.com"]
   })
 }
 
