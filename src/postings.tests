@@ -1,6 +1,7 @@
 import test_tabs { css }
 import server/scenarios { TestClient }
 import ./account { signed_in }
+import ./briefing { SmallWalk, small_walk }
 import ./main { play }
 import ./people { id_of, invited }
 import ./posts { add_post }
@@ -30,6 +31,26 @@ test "a chief gives a marshal a post, moves them, and takes them off it" with te
       expect tab.texts(css("[role=menuitemradio][aria-checked=true]")) == [label]
       tab.press("escape")
     }
+  })
+}
+
+// People choose their own names, and only their address is confirmed.
+test "any screen that can give someone a post shows their address" with test_tabs {
+  set_time_limit(2m)
+  (which_screen, has_post) = (each(0..6), each(false, true))
+  play(() => {
+    SmallWalk { chief, ann_id, water, .. } = small_walk()
+    if not has_post { move_marshal(chief, ann_id, none) }
+    screens: List<Text> = [
+      "/people/{ann_id}",
+      "/people",
+      "/readiness",
+      "/posts",
+      "/facts",
+      "/facts/{water}",
+    ]
+    tab = chief.open_tab(screens[which_screen])
+    expect tab.is_visible("ann@example.com") or not tab.is_visible("Post for ann")
   })
 }
 
