@@ -44,6 +44,7 @@ Being briefed:
   those that would have no facts, since no answer would mend that. It's hidden until the server has
   answered for what's in the form, and saving doesn't wait for it.
 - Facts are withdrawn, and never deleted. Restoring one keeps the answers that it had.
+- Two people can have the same name, so a screen that gives someone a post shows their address too.
 - A post can't be removed while anyone stands there. Removing it takes it off its facts.
 - Someone who is disabled, or whose invitation is withdrawn, loses their post.
 - A change sends no email by itself. A chief's reminder goes to those who still have questions open

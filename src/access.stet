@@ -37,7 +37,8 @@ pub fn past_editions(db: State, _chief: Staff, fact_id: Str) -> List<Edition> {
 
 // ## One marshal's briefing
 
-// The right to see one marshal's post, facts and answers. Only the next three functions give it out.
+// The right to see one marshal's post, facts and answers. Only the next three functions give it
+// out.
 pub check Marshal { reader: Reader }
 
 pub fn Marshal.id(self) -> Str { @reader.owner }

@@ -3,6 +3,7 @@
 //
 // Nothing here sets a password or an address, since whoever can do that can sign in as anyone, and
 // read what's private to them. People choose their own passwords, by a link that's mailed to them.
+import calls
 import server/backend { After, Staff, Tx }
 import server/members
 import server/password_reset
@@ -51,6 +52,11 @@ export query list(chief: Staff) -> List<Person> {
     is_disabled: member.disabled,
     may_change: member.id != chief.id,
   })
+}
+
+// People choose their own names, so this is how a chief knows who someone is.
+export query address_of(_: Staff, id: Text) -> Text {
+  database.members().get(id)?.name else fail calls.not_found("There's no such marshal.")
 }
 
 // Adds a member, and mails them a link. Until they've used it, inviting them again sends a new one.

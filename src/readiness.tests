@@ -59,7 +59,7 @@ test "the board shows each post's readiness, and follows the marshals' answers" 
     expect tab.count(css(".strip .is-ready")) == 2
     expect tab.texts(css(".crew .grow")) == ["Dev", "Maggie", "Priya", "Tom", "Owen"]
     expect tab.texts(css(".crew .tally")) == ["0 of 2", "Briefed", "3 of 4", "1 of 3", "Briefed"]
-    expect tab.texts(css(".waiting .grow")) == ["Hana"]
+    expect tab.texts(css(".waiting .name")) == ["Hana"]
 
     expect walk.priya.send(Server.briefing.answer(walk.water, 2, "The scout hut"))
     expect becomes_true(15s, () => tab.is_visible("3 of 5 posts ready"))
@@ -85,7 +85,7 @@ test "someone who is disabled isn't listed as waiting for a post" with test_tabs
   play(() => {
     (chief, (_, bo_id), _) = (small_walk().chief, invited("bo"), invited("cy"))
     chief.send(Server.people.set_disabled(bo_id, true))
-    expect chief.open_tab("/").texts(css(".waiting .grow")) == ["cy"]
+    expect chief.open_tab("/").texts(css(".waiting .name")) == ["cy"]
   })
 }
 

@@ -1,6 +1,7 @@
 // One marshal's briefing, as a chief sees it.
 import widgets/relative_time { RelativeTime }
 import ../../src/briefing { Item }
+import ../../src/people
 import ../../src/posts
 import ../../src/results
 import ./layout { BackLink, Empty, Shell }
@@ -9,13 +10,14 @@ import ./standing { ProgressBar, StatusBadge, WrongTries }
 
 view PersonScreen(id: Text) at "/people/{id}" in Shell {
   live report = await Server.results.of_marshal(id)
+  live email = await Server.people.address_of(id)
   live route = await Server.posts.list()
 
   <title>{@report.name}</title>
   <div class="reading stack">
     <BackLink href="/people">"All marshals"</BackLink>
     <div class="row">
-      <h1 class="grow">{@report.name}</h1>
+      <hgroup class="grow"><h1>{@report.name}</h1><p>{@email}</p></hgroup>
       <PostPicker name={@report.name} posting={@report.posting} route={@route}/>
     </div>
     if @report.briefing.post is none {

@@ -89,7 +89,10 @@ view Waiting(everyone: [Person], route: [Post]) {
     for person in @waiting {
       <div class="person">
         <Avatar name={person.name}/>
-        <span class="grow">{person.name}</span>
+        <div class="grow">
+          <span class="name">{person.name}</span>
+          <small class="note">{person.email}</small>
+        </div>
         <PostPicker name={person.name} posting={person.posting} route={route}/>
       </div>
     }
