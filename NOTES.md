@@ -29,7 +29,7 @@ Being briefed:
 - An answer sent from a screen that shows an older version doesn't count, whether it's right or wrong.
 - Only the right answer passes a question, and only for a fact at the marshal's own post.
 - A fact gets a new version when its words change, and at no other time. No version is answered
-  before it's written, so a new one is open for everyone.
+  before it's written, so a new one is open for everyone. The words that it replaces are kept for good.
 - A right answer is never taken away. So revising a fact or moving a marshal reopens only what is new
   to that person.
 - A post is ready only while someone who stands there is briefed.

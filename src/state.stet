@@ -76,6 +76,20 @@ pub State is saved_state.Stored {
       tx.keeps_rule("a fact gets a new version just when its words change", versions_follow_words)
     proved require kept_versions
 
+    // A marshal's briefing can't be shown without the edition that they last passed.
+    is_archived = facts.all_changes(before.facts, (id, old_fact, new_fact) => {
+      earlier = old_fact?.current else return true
+      new_fact?.current == earlier or past_editions.get((id, earlier.version)) == earlier
+    })
+
+    only_archives = past_editions.all_changes(before.past_editions, ((id, version), _, row) => {
+      row?.version == version and row == before.facts.get(id)?.current
+    })
+
+    kept_history =
+      tx.keeps_rule("words that are replaced are kept for good", is_archived and only_archives)
+    proved require kept_history
+
     only_own = answers.all_changes(before.answers, ((marshal_id, _, _), _, row) => {
       marshal_id == tx.user_id and (row is none or row?.owner == marshal_id)
     })

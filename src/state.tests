@@ -8,6 +8,7 @@ fn sample_state() -> State {
   sample.posts.insert("finish", Post { name: "Finish", landmark: "", position: 1 })
   for marshal_id in ["ann", "bo"] { sample.postings.insert(marshal_id, "bridge") }
   sample.facts.insert("water", fact_on("Water", version: 2))
+  sample.past_editions.insert(("water", 1), fact_on("Juice").current)
   sample.facts.insert("medals", Fact { ..fact_on("Medals"), scope: :chosen(["finish"]) })
   sample.answers.insert(("bo", "water", 2), answer_by("bo"))
   sample
@@ -49,12 +50,26 @@ test "only a chief changes the plan" {
     == rule
 }
 
+fn revise_water(edit db: State, archived: Fact) {
+  db.past_editions.put(("water", 2), archived.current)
+  db.facts.put("water", fact_on("Tea", 3))
+}
+
 test "a fact gets a new version just when its words change" {
   rule = "a fact gets a new version just when its words change"
-  expect broken_rule("chief", db => db.facts.put("water", fact_on("Tea", 3))) is none
+  expect broken_rule("chief", db => revise_water(edit db, archived: fact_on("Water", 2))) is none
   expect broken_rule("chief", db => db.facts.put("water", fact_on("Tea", each(1, 2)))) == rule
   expect broken_rule("chief", db => db.facts.put("water", fact_on("Water", 3))) == rule
   expect broken_rule("chief", db => db.facts.remove("water")) == rule
+}
+
+test "words that are replaced are kept for good" {
+  rule = "words that are replaced are kept for good"
+  expect broken_rule("chief", db => db.facts.put("water", fact_on("Tea", 3))) == rule
+  expect broken_rule("chief", db => revise_water(edit db, archived: fact_on("Milk", 2))) == rule
+  expect broken_rule("chief", db => db.past_editions.remove(("water", 1))) == rule
+  expect broken_rule("chief", db => db.past_editions.put(("water", 1), fact_on("Milk").current))
+    == rule
 }
 
 test "nobody stands at a post that doesn't exist" {
