@@ -21,7 +21,13 @@ import ./state { database }
 
 // An answer can only be read for the marshal who gave it, for a chief, by the rules, or to decide
 // on a reminder. Outside state.stet, it also takes a Reader to learn whether one exists.
-claim never uses private_rows.read_as except [access.oneself, access.overseen_by, access.recipient, state.State.rules]
+claim never uses private_rows.read_as except [
+  access.oneself,
+  access.overseen_by,
+  access.recipient,
+  state.State.rules,
+]
+
 claim never uses access.recipient except [reminders.deliver]
 
 fn main() {

@@ -4,6 +4,7 @@ import server/backend { Staff, Tx }
 import ./access
 import ./look_alikes
 import ./plan { Landmark, PostName }
+import ./requirements
 import ./state { State }
 
 pub data PostDetails { name: PostName, landmark: Landmark = "" }
@@ -54,6 +55,11 @@ export mutation reorder(chief: Staff, edit db: State, id: Text, before_id: Text?
 }
 
 export mutation remove(chief: Staff, edit db: State, seen: Seen<Post>) {
+  // No other post gains or loses a fact, and no fact's words change.
+  claim every fact_id: Text {
+    is_same_elsewhere((old db).facts.row(fact_id), db.facts.row(fact_id), seen.value.id)
+  }
+
   id = seen.value.id
   seen.check_unchanged(shown(id, access.post(db, chief, id)))
   if db.has_marshals(id) {
@@ -75,5 +81,13 @@ fn check_name_is_free(route: [(Text, plan.Post)], id: Str, name: Str) {
     if other_id != id and look_alikes.key_of(other.name) == look_alikes.key_of(name) {
       fail calls.invalid("There's already a post with that name.", field: "name")
     }
+  }
+}
+
+spec fn is_same_elsewhere(was: plan.Fact?, now: plan.Fact?, removed_id: Text) -> Bool {
+  earlier = was else return now is none
+  now is some(later) and later.current == earlier.current and every post_id: Text {
+    post_id == removed_id
+      or requirements.applies(later, post_id) == requirements.applies(earlier, post_id)
   }
 }
