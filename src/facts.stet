@@ -118,6 +118,11 @@ export mutation revise(
 // A withdrawn fact keeps its answers, so restoring it reopens nothing for those who had passed it.
 export mutation set_withdrawn(chief: Staff, edit db: State, seen: Seen<Fact>, is_withdrawn: Bool) {
   claim db.facts.differs_only_at(old db.facts, seen.value.id)
+  claim succeeds
+    == ((old db).facts.row(seen.value.id) is some(was)
+      and seen.value.details == details_of(was)
+      and seen.value.version == was.current.version
+      and seen.value.is_withdrawn == was.is_withdrawn)
   claim if succeeds {
     (old db).facts.row(seen.value.id) is some(was)
       and db.facts.row(seen.value.id) == plan.Fact { ..was, is_withdrawn }

@@ -67,10 +67,11 @@ fn judge(marshals: [MarshalStatus]) -> Readiness {
   if first.progress.total == 0 { :no_facts } else { :not_briefed }
 }
 
-// Has just those who stand at the post, each with their own tally.
+// Has just those who stand at the post, each with their own name and tally.
 spec fn is_crew_of(db: State, post_id: Text, crew: [MarshalStatus]) -> Bool {
   (every marshal in crew {
     db.postings.row(marshal.id) == post_id
+      and marshal.name == (db.names.row(marshal.id) else "")
       and progress.is_tally_for(db, marshal.id, marshal.progress)
   })
     and every id: Text {
