@@ -124,21 +124,13 @@ pub State is saved_state.Stored {
   }
 
   fn invariants(before: State, after: State, edit checks: saved_state.Checks) {
-    State { posts, facts, postings, answers, .. } = after
+    State { posts, postings, .. } = after
     posts_exist = postings.all_new_values(before.postings, id => id, id => posts.has(id))
       and posts.all_changes(before.posts, (id, _, _) => posts.has(id) or not after.has_marshals(id))
     kept_posts = checks.keeps_rule("nobody stands at a post that doesn't exist", posts_exist)
     proved require kept_posts
 
-    versions_exist = answers.all_changes(
-      before.answers,
-      ((_, id, version), _, _) => after.has_version(id, version),
-    )
-      and facts.all_changes(before.facts, (id, old_fact, _) => {
-        earlier = old_fact else return true
-        after.has_version(id, earlier.current.version)
-      })
-
+    versions_exist = answered_versions_exist(before, after)
     kept_versions = checks.keeps_rule("no version is answered before it's written", versions_exist)
     proved require kept_versions
     proved require if before.is_valid() and checks.have_passed() { after.is_valid() }
@@ -155,6 +147,18 @@ pub spec fn State.is_valid(self) -> Bool {
 }
 
 pub proof fn new_state_is_valid() { claim State {}.is_valid() }
+
+// This is inline so that the proof of `is_valid` can follow it.
+inline fn answered_versions_exist(before: State, after: State) -> Bool {
+  after.answers.all_changes(
+    before.answers,
+    ((_, id, version), _, _) => after.has_version(id, version),
+  )
+    and after.facts.all_changes(before.facts, (id, old_fact, _) => {
+      earlier = old_fact else return true
+      after.has_version(id, earlier.current.version)
+    })
+}
 
 fn State.has_version(self, fact_id: Str, version: Int) -> Bool {
   @facts.get(fact_id) is some(fact) and version <= fact.current.version

@@ -104,3 +104,18 @@ test "a right answer is never taken away" {
   expect broken_rule("bo", db => db.answers.remove(("bo", "water", 2))) == rule
   expect broken_rule("bo", db => db.answers.put(("bo", "water", 2), slip)) == rule
 }
+
+// The rules above refuse any such change first, so this calls the invariant's own test. A start
+// calls it with an empty State, for rows that another release saved.
+test "no version is answered before it's written" {
+  before = each(State {}, sample_state())
+  expect answered_versions_exist(before, sample_state())
+
+  var too_early = sample_state(), wound_back = sample_state(), removed = sample_state()
+  too_early.answers.put(("ann", "water", 3), answer_by("ann"))
+  wound_back.facts.put("water", fact_on("Water", 1))
+  removed.facts.remove("water")
+  for after in [too_early, wound_back, removed] {
+    expect not answered_versions_exist(before, after)
+  }
+}
