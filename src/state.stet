@@ -51,13 +51,14 @@ pub State is saved_state.Stored {
   keeps_jobs = true
   staff_role = Role.chief.rank()
 
-  // These are tested after every change. All but the first are proved for every mutation too.
+  // These are tested after every change, and proved for every mutation too.
   fn rules(before: State, after: State, edit tx: saved_state.Tx) {
     State { names, posts, facts, past_editions, postings, answers, reminded_at: _ } = after
     is_chief = tx.role >= Role.chief.rank()
 
     only_own_name = names.all_changes(before.names, (user_id, _, _) => user_id == tx.user_id)
-    tx.guard_rule("only a chief sets someone else's name", is_chief or only_own_name)
+    kept_names = tx.keeps_rule("only a chief sets someone else's name", is_chief or only_own_name)
+    proved require kept_names
 
     is_same_plan = posts.all_changes(before.posts, (_, _, _) => false)
       and facts.all_changes(before.facts, (_, _, _) => false)
