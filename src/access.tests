@@ -2,7 +2,7 @@ import server/access_test { Customer }
 import server/scenarios { TestClient, anonymous }
 import server/two_worlds
 import ./account { joined, signed_in }
-import ./facts { add_fact, change_fact }
+import ./facts { add_fact, change_fact, withdraw }
 import ./main { play }
 import ./people { id_of, invited }
 import ./postings { move_marshal }
@@ -83,8 +83,16 @@ fn set_up_users(name: Str) -> Customer {
   (leaver, leaver_id) = invited("left-{name}", :chief)
   (start, bridge) = (add_post(chief, "Start {name}"), add_post(chief, "Bridge {name}"))
   chief.send(Server.posts.reorder(bridge, start))
+
+  // A save that changes nothing works again, so the test can copy it. Dogs is withdrawn, since a
+  // fact for every post would rightly show in the other user's briefing.
+  dogs = add_fact(chief, "Dogs", :every_post)
+  for _ in 0..2 { withdraw(chief, dogs) }
+  change_fact(chief, dogs, _ => {})
+
   water = add_fact(chief, "Water", :chosen([bridge]))
   change_fact(chief, water, fact => fact.wording.wrong_answers.push("Worse"))
+  withdraw(chief, water, is_withdrawn: false)
   move_marshal(chief, id_of(chief, name), bridge)
   expect not marshal.send(Server.briefing.answer(water, 2, "Wrong"))
   Customer {
