@@ -58,6 +58,30 @@ test "a chief enables a disabled marshal, and makes them a chief" with scenarios
   })
 }
 
+test "an invitation is for a marshal unless the chief says so, and can be withdrawn"
+    with scenarios, test_tabs {
+  play(() => {
+    office = signed_in("chief").open_tab("/people")
+    office.click("Invite someone")
+    office.type("Their name", "ann")
+    office.type("Their email", "ann@example.com")
+    office.click("Invite")
+    expect office.texts(css("td .badge")) == ["Invited", "Chief"]
+    for label in ["Account of ann@example.com", "Withdraw invitation"] { office.click(label) }
+    expect office.texts(css("td .name")) == ["Chief marshal"]
+  })
+}
+
+test "a chief who cancels promotes and disables nobody" with scenarios, test_tabs {
+  choice = each("Make a chief", "Disable account")
+  play(() => {
+    (ann, _) = invited("ann")
+    office = signed_in("chief").open_tab("/people")
+    for label in ["Account of ann@example.com", choice, "Cancel"] { office.click(label) }
+    expect ann.send(Server.account.me()).role is :marshal
+  })
+}
+
 test "a marshal can't invite, promote or disable anyone" with scenarios {
   play(() => {
     ((ann, ann_id), (_, bo_id)) = (invited("ann"), invited("bo"))

@@ -53,6 +53,16 @@ test "a chief renames a post, but not to another's name, and removes one" with t
   })
 }
 
+test "a post whose removal is canceled stays on the board, with its landmark" with test_tabs {
+  play(() => {
+    tab = signed_in("chief").open_tab("/posts")
+    tab.type("Name", "Bridge")
+    tab.type("Landmark (optional)", "North end")
+    for label in ["Add post", "Remove Bridge", "Cancel", "Readiness"] { tab.click(label) }
+    expect tab.texts(css(".route h2, .route .note")) == ["Bridge", "North end"]
+  })
+}
+
 test "a post moves along the route, unless its new neighbor has gone" {
   play(() => {
     chief = signed_in("chief")
