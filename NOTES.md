@@ -1,17 +1,26 @@
 # Notes
 
 ## Open questions
-The brief doesn't settle these. Each says what the app does today.
+The brief doesn't settle these. Each says what the app does today. The first four can do harm.
 
+- **Does renaming a post, or changing its landmark, reopen anything?** No, so a post that has moved
+  across the river stays ready, though its marshal may go to the old place. The alternative is to
+  have marshals confirm where their post is.
+- **Is a marshal told when a fact is withdrawn, or taken off their post?** No. It leaves their
+  briefing and they stay briefed, so they may still send walkers to a water stop that has closed.
+  Revising the fact does ask them again. The alternative is to have them confirm a withdrawal.
+- **Do a chief's invitations end when that chief is demoted or disabled?** No, so someone whom they
+  invited as a chief can still accept, and disable the others. Such people show as "Chief" and
+  "Invited" in the list of marshals. The alternative is to withdraw those invitations too.
+- **May anyone join?** Yes, and under any name, though they see no facts until they're given a post.
+  Strangers can fill a chief's lists, and can be disabled but not removed. The alternative is to set
+  `anyone_may_join` to false in share/joining.stet.
 - **Is a marshal briefed if their post has no facts?** No. Otherwise a post that the chief had
   forgotten would show as ready.
 - **Does mending a typo reopen a question?** Yes. The app can't tell a typo from "left" becoming
   "right", so any change to a fact's heading, text, question or answers makes a new version. So does
-  going back to earlier words.
-- **Does renaming a post, or changing its landmark, reopen anything?** No. Whatever marshals have
-  to learn belongs in a fact.
-- **Is a marshal told when a fact is withdrawn?** No. It leaves their briefing, and they stay briefed.
-  To have them unlearn something, revise the fact instead.
+  closing up a doubled space, or going back to earlier words. The alternative is to let a chief mark
+  a change as minor, and to let a pass of the same words count again.
 - **Can a marshal hold two posts?** No, only one at a time. A post can have any number of marshals.
 - **How many walks are there?** One for each server.
 
