@@ -9,6 +9,14 @@ pub fn add_post(chief: TestClient, name: Str, landmark: Str = "") -> Text {
   chief.send(Server.posts.add(PostDetails { name, landmark }))
 }
 
+pub fn change_post(chief: TestClient, id: Str, make_edit: fn(edit PostDetails)) {
+  route = chief.send(Server.posts.list())
+  seen = (route.first_where(post => post.id == id) else panic("not listed")).details
+  var changed = copy seen
+  make_edit(edit changed)
+  _ = chief.send(Server.posts.update(id, Edit.of(seen, changed)))
+}
+
 test "a chief adds posts to the end of the route, each with its own name" with test_tabs {
   play(() => {
     tab = signed_in("chief").open_tab("/posts")
