@@ -7,11 +7,19 @@ import ./facts { add_fact, change_fact, reword, withdraw }
 import ./main { play }
 import ./people { invited }
 import ./postings { move_marshal }
-import ./posts { add_post }
+import ./posts { add_post, change_post }
 import ./readiness
 
 // There are two marshals, two posts and two facts, and this picks one of any of them.
 type Which = Int where 0 <= it <= 1
+
+// `place` is what a marshal makes of what's typed.
+table Landmark | typed: Str     | place: Str {
+  north        | "North bank"   | "North bank"
+  padded       | " North bank " | "North bank"
+  south        | "South bank"   | "South bank"
+  east         | "East bank"    | "East bank"
+}
 
 type Step =
   | answer(marshal: Which, fact: Which, is_right: Bool)
@@ -19,10 +27,14 @@ type Step =
   | reword(fact: Which)
   | rescope(fact: Which, only_post: Which?)
   | withdraw(fact: Which, is_withdrawn: Bool)
+  | set_landmark(post: Which, landmark: Landmark)
   | move(marshal: Which, post: Which?)
   | restart
 
 data ModelFact { id: Text, heading: Text, only_post: Which? = none, is_withdrawn: Bool = false }
+
+// What a marshal has to confirm at a post.
+type Change = moved(from: Text) | gone(fact: Which)
 
 // `shown` has the version of each fact on the marshal's screen, and `stale` those revised since.
 data ModelMarshal {
@@ -32,18 +44,21 @@ data ModelMarshal {
   knows: List<Bool> = [false, false],
   shown: List<Int> = [1, 1],
   stale: List<Bool> = [false, false],
+  has_ever_passed: List<Bool> = [false, false],
+  to_confirm: List<List<Change>> = [[], []],  // by post
 }
 
 data Model {
   chief: TestClient,
   posts: List<Text>,
+  landmarks: List<Landmark> = [:north, :north],
   facts: List<ModelFact>,
   marshals: List<ModelMarshal>,
 }
 
 fn Model.new() -> Model {
   chief = signed_in("chief")
-  post_ids = ["Start", "Finish"].map(name => add_post(chief, name))
+  post_ids = ["Start", "Finish"].map(name => add_post(chief, name, Landmark.north.typed))
   marshals = ["ann", "bo"].map(name => {
     (client, id) = invited(name)
     move_marshal(chief, id, post_ids[0])
@@ -54,10 +69,12 @@ fn Model.new() -> Model {
   Model { chief, posts: post_ids, facts: written, marshals }
 }
 
+fn ModelFact.is_for(self, post: Which) -> Bool {
+  not @is_withdrawn and (@only_post is none or @only_post == post)
+}
+
 fn needs(marshal: ModelMarshal, fact: ModelFact) -> Bool {
-  marshal.post is not none
-    and not fact.is_withdrawn
-    and (fact.only_post is none or fact.only_post == marshal.post)
+  marshal.post is some(post) and fact.is_for(post)
 }
 
 fn Model.answer(edit self, who: Which, which: Which, is_right: Bool) {
@@ -67,7 +84,10 @@ fn Model.answer(edit self, who: Which, which: Which, is_right: Bool) {
     marshal.client.post_call(Server.briefing.answer(@facts[which].id, marshal.shown[which], choice))
   counts = needs(marshal, @facts[which]) and not marshal.stale[which]
   expect if counts { reply.status() == 200 } else { 400 <= reply.status() < 500 }
-  if counts and is_right { marshal.knows[which] = true }
+  if counts and is_right {
+    marshal.knows[which] = true
+    marshal.has_ever_passed[which] = true
+  }
 }
 
 // The marshal refreshes their screen, and gets everything right.
@@ -76,6 +96,35 @@ fn Model.answer_all(edit self, who: Which) {
     @marshals[who].shown[which] = @chief.send(Server.facts.one(@facts[which].id)).version
     @marshals[who].stale[which] = false
     @answer(who, which, is_right: true)
+  }
+}
+
+fn Model.replace_fact(edit self, which: Which, take fact: ModelFact) {
+  for post in 0..=1 {
+    if fact.is_for(post) == @facts[which].is_for(post) { continue }
+    for edit marshal in @marshals {
+      edit changes = marshal.to_confirm[post]
+      if fact.is_for(post) {
+        changes.retain(change => change != :gone(which))
+      } else if marshal.post == post and marshal.has_ever_passed[which] {
+        changes.push(:gone(which))
+      }
+    }
+  }
+
+  @facts[which] = fact
+}
+
+fn Model.set_landmark(edit self, post: Which, landmark: Landmark) {
+  change_post(@chief, @posts[post], details => { details.landmark = landmark.typed })
+  from = replace(edit @landmarks[post], landmark).place
+  for edit marshal in @marshals {
+    edit changes = marshal.to_confirm[post]
+    if marshal.post == post and not changes.any(change => change is :moved(_)) {
+      changes.insert(0, :moved(from))
+    }
+
+    changes.retain(change => change != :moved(landmark.place))
   }
 }
 
@@ -95,12 +144,13 @@ fn Model.apply(edit self, step: Step, number: Int) {
         fact.scope = if only_post is some(post) { :chosen([@posts[post]]) } else { :every_post }
       })
 
-      @facts[which].only_post = only_post
+      @replace_fact(which, ModelFact { ..@facts[which], only_post })
     }
     :withdraw(which, is_withdrawn) => {
       withdraw(@chief, @facts[which].id, is_withdrawn)
-      @facts[which].is_withdrawn = is_withdrawn
+      @replace_fact(which, ModelFact { ..@facts[which], is_withdrawn })
     }
+    :set_landmark(post, landmark) => @set_landmark(post, landmark)
     :move(who, post) => {
       move_marshal(@chief, @marshals[who].id, post.map(which => @posts[which]))
       @marshals[who].post = post
@@ -117,7 +167,8 @@ fn Model.compare(self) {
   for marshal in @marshals {
     needed = [0, 1].filter(which => needs(marshal, @facts[which]))
     open = needed.filter(which => not marshal.knows[which])
-    expected = open.is_empty() and not needed.is_empty()
+    changes: List<Change> = if marshal.post is some(post) { marshal.to_confirm[post] } else { [] }
+    expected = open.is_empty() and not needed.is_empty() and changes.is_empty()
     expect still_open(marshal.client) == open.map(which => @facts[which].heading)
     expect is_briefed(marshal.client) == expected
     if expected and marshal.post is some(post) { ready[post] = true }
@@ -132,6 +183,32 @@ test "every briefing and the board agree with a plain model" (steps: List<Step>)
     var model = Model()
     for number, step in steps {
       model.apply(step, number)
+      model.compare()
+    }
+  })
+}
+
+// Those steps seldom change one thing several times, as undoing and restoring need. These all bear
+// on Ann, who starts out briefed, and on her post and Water.
+type Twist = toggle_withdrawn | toggle_scope | toggle_post | set_landmark(Landmark)
+type Twists = List<Twist> where it.size <= 16
+
+fn Model.step_for(self, twist: Twist) -> Step {
+  match twist {
+    :toggle_withdrawn => :withdraw(0, not @facts[0].is_withdrawn)
+    :toggle_scope => :rescope(0, if @facts[0].only_post is none { 1 } else { none })
+    :toggle_post => :move(0, if @marshals[0].post == 0 { 1 } else { 0 })
+    :set_landmark(landmark) => :set_landmark(0, landmark)
+  }
+}
+
+test "they agree through many changes to one post and one fact" (twists: Twists) with scenarios {
+  set_time_limit(5m)
+  play(() => {
+    var model = Model()
+    model.answer_all(0)
+    for number, twist in twists {
+      model.apply(model.step_for(twist), number)
       model.compare()
     }
   })
