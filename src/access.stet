@@ -5,7 +5,7 @@ import server/backend { Staff, User }
 import server/private_rows { Reader }
 import ./plan { Edition, Fact, Post }
 import ./requirements
-import ./state { Answer, State }
+import ./state { Answer, Noticeboard, State }
 
 // ## The whole plan, for chiefs
 
@@ -23,6 +23,12 @@ pub fn marshals_at(db: State, _chief: Staff, post_id: Str) -> List<Text> {
   db.postings.all_with_key(it => it.post, post_id).keys()
 }
 
+// The ids of those who stand at a post, and of those who have left a noticeboard there.
+pub fn concerned_with(db: State, chief: Staff, post_id: Str) -> List<Text> {
+  away = db.noticeboard_owners(chief, post_id).filter(id => db.postings.get(id) != post_id)
+  marshals_at(db, chief, post_id) + away
+}
+
 // Every fact with its id, oldest first.
 pub fn all_facts(db: State, _chief: Staff) -> List<(Text, Fact)> { db.facts.all().to_list() }
 
@@ -37,8 +43,8 @@ pub fn past_editions(db: State, _chief: Staff, fact_id: Str) -> List<Edition> {
 
 // ## One marshal's briefing
 
-// The right to see one marshal's post, facts and answers. Only the next three functions give it
-// out.
+// The right to see one marshal's post, facts, answers and notices. Only the next three functions
+// give it out.
 pub check Marshal { reader: Reader }
 
 pub fn Marshal.id(self) -> Str { @reader.owner }
@@ -77,4 +83,8 @@ pub fn fact_for(db: State, marshal: Marshal, id: Str) -> Fact {
 
 pub fn answer(db: State, marshal: Marshal, fact_id: Str, version: Int) -> Answer? {
   db.answer(marshal.reader, fact_id, version)
+}
+
+pub fn noticeboard(db: State, marshal: Marshal, post_id: Str) -> Noticeboard {
+  db.noticeboard(marshal.reader, post_id)
 }

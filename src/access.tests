@@ -6,7 +6,7 @@ import ./facts { add_fact, change_fact, withdraw }
 import ./main { play }
 import ./people { id_of, invited }
 import ./postings { move_marshal }
-import ./posts { add_post }
+import ./posts { add_post, change_post }
 import ./reminders
 import ./briefing { pass_all, small_walk }
 
@@ -95,6 +95,7 @@ fn set_up_users(name: Str) -> Customer {
   withdraw(chief, water, is_withdrawn: false)
   move_marshal(chief, id_of(chief, name), bridge)
   expect not marshal.send(Server.briefing.answer(water, 2, "Wrong"))
+  change_post(chief, bridge, post => { post.landmark = "Bank {name}" })
   Customer {
     people: [marshal],
     staff: [copy chief],

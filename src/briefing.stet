@@ -2,6 +2,7 @@
 import calls
 import server/backend { Tx, User }
 import ./access { Marshal }
+import ./notices { Notice }
 import ./plan { Fact }
 import ./posts { PostDetails }
 import ./progress { Progress }
@@ -23,16 +24,23 @@ pub data Item {
   wrong_tries: Int,
 }
 
-pub data Briefing { post: PostDetails?, items: List<Item>, progress: Progress }
+pub data Briefing {
+  post: PostDetails?,
+  items: List<Item>,
+  notices: List<Notice>,
+  progress: Progress,
+}
 
 export query mine(user: User, db: State) -> Briefing {
   claim succeeds and result.progress.is_briefed == requirements.is_briefed(db, user.id)
   claim succeeds and is_briefing_for(db, user.id, result)
 
-  // Nobody is called briefed beside an open question, or kept waiting when they've passed them all.
+  // Nobody is called briefed beside an open question or a notice, or kept waiting with neither.
   claim succeeds
     and result.progress.is_briefed
-      == (not result.items.is_empty() and result.items.all(it => it.status is :passed(_)))
+      == (not result.items.is_empty()
+        and result.notices.is_empty()
+        and result.items.all(it => it.status is :passed(_)))
 
   of(db, access.oneself(user))
 }
@@ -44,6 +52,7 @@ pub fn of(db: State, marshal: Marshal) -> Briefing {
   Briefing {
     post: post.map(saved => PostDetails { name: saved.name, landmark: saved.landmark }),
     items: access.facts_for(db, marshal).map(((id, fact)) => item(db, marshal, id, fact)),
+    notices: notices.of(db, marshal),
     progress: progress.of(db, marshal),
   }
 }
@@ -140,7 +149,7 @@ export mutation answer(
 
 // It has the marshal's own post, and each fact for that post once, oldest first.
 pub spec fn is_briefing_for(db: State, marshal_id: Text, shown: Briefing) -> Bool {
-  Briefing { post, items, progress: tally } = shown
+  Briefing { post, items, notices: _, progress: tally } = shown
   post == own_post(db, marshal_id)
     and items.size == requirements.needed_facts(db, marshal_id).size
     and (every i, (id, fact) in requirements.needed_facts(db, marshal_id) {

@@ -4,6 +4,7 @@ import server/scenarios { TestClient, anonymous, becomes_true, wait }
 import ./account { signed_in }
 import ./facts { add_fact, change_fact, reword, withdraw }
 import ./main { play }
+import ./notices { confirm_all }
 import ./people { id_of, invited }
 import ./postings { move_marshal }
 import ./posts { add_post }
@@ -118,7 +119,7 @@ test "a fact opens when it's extended to a post, but not when it's restored" {
   })
 }
 
-test "a marshal sees their post's new name and landmark, and stays briefed" {
+test "a marshal sees their post's new name and landmark, and has no question to retake" {
   play(() => {
     SmallWalk { chief, ann, bridge, .. } = small_walk()
     pass_all(ann)
@@ -127,7 +128,10 @@ test "a marshal sees their post's new name and landmark, and stays briefed" {
       PostDetails { name: "Ford", landmark: "South bank" },
     )
     _ = chief.send(Server.posts.update(bridge, calls.Edit.of(seen, ford)))
-    expect ann.send(Server.briefing.mine()).post == ford and is_briefed(ann)
+    expect ann.send(Server.briefing.mine()).post == ford and still_open(ann).is_empty()
+    expect not is_briefed(ann)
+    confirm_all(ann)
+    expect is_briefed(ann)
   })
 }
 

@@ -1,4 +1,5 @@
-import server/scenarios { TestClient }
+import test_tabs { css }
+import server/scenarios { TestClient, becomes_true, wait }
 import ./account { signed_in }
 import ./briefing { is_briefed, pass_all }
 import ./facts { add_fact, change_fact, reword, withdraw }
@@ -42,6 +43,24 @@ fn BriefedWalk.is_bridge_ready(self) -> Bool {
   @chief.send(Server.readiness.board()).any(post => post.id == @bridge and post.readiness is :ready)
 }
 
+pub fn notices_of(marshal: TestClient) -> List<Notice> {
+  marshal.send(Server.briefing.mine()).notices
+}
+
+fn changes_for(marshal: TestClient) -> List<Change> { notices_of(marshal).map(it => it.change) }
+
+pub fn confirm_all(marshal: TestClient) {
+  for notice in notices_of(marshal) { marshal.send(Server.notices.confirm(Seen.of(notice))) }
+}
+
+// The number of facts that the marshal has passed, and how many there are.
+fn score(marshal: TestClient) -> (Int, Int) {
+  tally = marshal.send(Server.briefing.mine()).progress
+  (tally.passed, tally.total)
+}
+
+fn bridge_on(landmark: Str) -> Place { Place { name: "Bridge", landmark } }
+
 test "a post isn't ready while its marshal hasn't heard that it has moved" {
   play(() => {
     walk = briefed_walk()
@@ -63,5 +82,92 @@ test "a post isn't ready while its marshal hasn't heard that a fact has gone" {
 
     expect not is_briefed(walk.ann) and not walk.is_bridge_ready()
     expect walk.chief.send(Server.reminders.send()) == 1
+  })
+}
+
+test "two changes of landmark make one notice, which a screen that's behind can't confirm" {
+  play(() => {
+    walk = briefed_walk()
+    walk.set_landmark("South bank")
+    stale = Seen.of(notices_of(walk.ann)[0])
+    walk.set_landmark("East bank")
+    expect changes_for(walk.ann) == [:place(bridge_on("North bank"), bridge_on("East bank"))]
+    expect score(walk.ann) == (2, 2) and walk.chief.send(Server.reminders.send()) == 1
+    expect walk.ann.send(Server.notices.confirm(stale)) fails e and e.code == "changed_elsewhere"
+    expect not walk.is_bridge_ready()
+    confirm_all(walk.ann)
+    expect walk.is_bridge_ready()
+  })
+}
+
+test "a change that's undone, a new order and a stray space leave no notice" {
+  play(() => {
+    walk = briefed_walk()
+    for landmark in ["South bank", "North bank"] { walk.set_landmark(landmark) }
+    expect notices_of(walk.ann).is_empty() and walk.is_bridge_ready()
+    walk.chief.send(Server.posts.reorder(walk.bridge, none))
+    change_post(walk.chief, walk.bridge, post => { post.name = "Bridge " })
+    expect notices_of(walk.ann).is_empty() and walk.is_bridge_ready()
+  })
+}
+
+test "nobody else can confirm a marshal's notice" {
+  play(() => {
+    (walk, (bo, bo_id)) = (briefed_walk(), invited("bo"))
+    move_marshal(walk.chief, bo_id, walk.bridge)
+    walk.set_landmark("South bank")
+    confirming = Server.notices.confirm(Seen.of(notices_of(walk.ann)[0]))
+    expect walk.chief.send(confirming) fails e and e.kind is :not_found
+
+    // Bo has the same notice, so this confirms his own, and passes none of his questions.
+    bo.send(confirming)
+    expect notices_of(bo).is_empty() and score(bo) == (0, 2)
+    expect notices_of(walk.ann).size == 1 and not walk.is_bridge_ready()
+  })
+}
+
+// ## Through the page
+
+const confirm_place = "Confirm: The post's name or landmark has changed"
+
+test "a chief is warned, and the marshal confirms the old and the new with one press"
+    with test_tabs {
+  play(() => {
+    walk = briefed_walk()
+    (office, tab) =
+      (walk.chief.open_tab("/posts"), walk.ann.open_tab("/briefing", browser: "phone"))
+    walk.set_landmark("South bank")
+    expect becomes_true(
+      15s,
+      () => tab.is_visible("Bridge · South bank") and office.is_visible("South bank"),
+    )
+    office.click("Edit Bridge")
+    expect office.has_text(css("dialog"), "Marshals at this post will be asked to confirm")
+    office.type("Post's name", "Ford")
+    office.type("Landmark", "")
+    office.click("Save")
+    wait(15s)
+    expect tab.texts(css(".notice dd")) == ["Bridge · North bank", "Ford · no landmark"]
+    expect not tab.is_visible("You're fully briefed") and not tab.is_visible("Nothing to read yet")
+    tab.click(confirm_place)
+    expect tab.is_visible("You're fully briefed") and tab.count(css(".notice")) == 0
+  })
+}
+
+test "a confirmation that another change overtakes doesn't count, and the marshal is told"
+    with test_tabs {
+  play(() => {
+    walk = briefed_walk()
+    walk.set_landmark("South bank")
+    tab = walk.ann.open_tab("/briefing")
+    tab.set_network(:late_request(2s))
+    tab.click(confirm_place)
+    walk.set_landmark("East bank")
+    expect becomes_true(15s, () => tab.has_text(css("body"), "that doesn't count"))
+    tab.set_network(:ok)
+    expect becomes_true(15s, () => tab.is_visible("Bridge · East bank"))
+    expect not walk.is_bridge_ready()
+    tab.click(confirm_place)
+    expect walk.is_bridge_ready()
   })
 }

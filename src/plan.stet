@@ -10,6 +10,13 @@ pub type Landmark = Text where it.char_count() <= 160, "Keep the landmark to 160
 // Walkers reach the posts in the order of their positions.
 pub data Post { name: PostName, landmark: Landmark, position: Int }
 
+// Where a marshal is told to go. A stray space doesn't make it another place.
+pub data Place { name: Text, landmark: Text }
+
+pub fn Post.place(self) -> Place {
+  Place { name: unicode.trim(@name), landmark: unicode.trim(@landmark) }
+}
+
 pub type Heading = Text
   where not it.is_blank() and it.char_count() <= 60, "Enter a heading of up to 60 characters."
 

@@ -3,6 +3,7 @@ import calls { Edit, Seen }
 import server/backend { Staff, Tx }
 import ./access
 import ./look_alikes
+import ./notices
 import ./plan { Landmark, PostName }
 import ./requirements
 import ./state { State }
@@ -36,7 +37,9 @@ export mutation update(
   saved = access.post(db, chief, id)
   details = change.over(shown(id, saved).details)
   check_name_is_free(access.route(db, chief), id, details.name)
-  db.posts.put(id, plan.Post { ..saved, name: details.name, landmark: details.landmark })
+  updated = plan.Post { ..saved, name: details.name, landmark: details.landmark }
+  notices.announce_place(edit db, chief, id, saved.place(), updated.place())
+  db.posts.put(id, updated)
   details
 }
 

@@ -5,14 +5,17 @@ import ./plan { Fact }
 import ./requirements
 import ./state { State }
 
-// How many of the facts for a marshal's post they've passed.
-pub data Progress { passed: Int, total: Int, is_briefed: Bool }
+// How many of the facts for a marshal's post they've passed, and how many notices they have to
+// confirm there.
+pub data Progress { passed: Int, total: Int, notices: Int, is_briefed: Bool }
 
 pub fn of(db: State, marshal: Marshal) -> Progress {
   claim result.is_briefed == requirements.is_briefed(db, marshal.id())
   claim is_tally_for(db, marshal.id(), result)
 
   facts = access.facts_for(db, marshal)
+  notices =
+    db.postings.get(marshal.id()).map(id => access.noticeboard(db, marshal, id).count()) else 0
 
   // The first of these shows the prover that the post has a fact.
   prove if facts.first() is some((id, _)) and db.postings.row(marshal.id()) is some(post_id) {
@@ -22,7 +25,9 @@ pub fn of(db: State, marshal: Marshal) -> Progress {
   Progress {
     passed: facts.count(((id, fact)) => has_passed(db, marshal, id, fact)),
     total: facts.size,
+    notices,
     is_briefed: not facts.is_empty()
+      and notices == 0
       and facts.all(((id, fact)) => has_passed(db, marshal, id, fact)),
   }
 }
@@ -38,6 +43,7 @@ pub spec fn is_tally_for(db: State, marshal_id: Text, tally: Progress) -> Bool {
 
   needed = requirements.needed_facts(db, marshal_id)
   tally.is_briefed == requirements.is_briefed(db, marshal_id)
+    and tally.notices == requirements.notice_count(db, marshal_id)
     and tally.total == needed.size
     and tally.passed == needed.count(
       ((id, fact)) => requirements.answered_right(db, marshal_id, id, fact.current.version)

@@ -1,5 +1,5 @@
-// Emails the marshals who have questions open. A chief chooses when, so that an evening of
-// revisions makes one email and not ten.
+// Emails the marshals who have questions open or notices to confirm. A chief chooses when, so that
+// an evening of revisions makes one email and not ten.
 import calls
 import error
 import smtp
@@ -30,8 +30,7 @@ data Reminder {}
 
 Reminder is backend.Change {
   fn save(self, chief: Staff, edit db: State, edit tx: Tx) -> Int {
-    behind =
-      db.postings.all().keys().filter(id => has_questions_open(db, access.overseen_by(chief, id)))
+    behind = db.postings.all().keys().filter(id => is_behind(db, access.overseen_by(chief, id)))
     if behind.is_empty() { fail calls.invalid("Nobody has any questions to answer.") }
     due = behind.filter(id => not (db.reminded_at.get(id) is some(at) and tx.now < at + quiet_time))
     if due.is_empty() {
@@ -49,9 +48,9 @@ Reminder is backend.Change {
   }
 }
 
-fn has_questions_open(db: State, marshal: access.Marshal) -> Bool {
+fn is_behind(db: State, marshal: access.Marshal) -> Bool {
   tally = progress.of(db, marshal)
-  tally.passed < tally.total
+  tally.passed < tally.total or tally.notices > 0
 }
 
 export query last_sent(_: Staff, db: State) -> Moment? { db.reminded_at.all().values().max() }
@@ -69,7 +68,7 @@ fn record(edit db: State, edit tx: Tx, marshal_id: Text, was_sent: Bool) {
 
 // Returns false if the reminder is no longer needed. If this fails, it's called again later.
 fn send_mail(mailer: Mailer, site_url: Href, marshal_id: Str) -> Bool {
-  if not has_questions_open(database.state(), access.recipient(marshal_id)) { return false }
+  if not is_behind(database.state(), access.recipient(marshal_id)) { return false }
   member = database.members().get(marshal_id) else return false
   address = smtp.Address.parse_international(member.name)
     else fail jobs.give_up(error.other("a marshal's address isn't valid"))

@@ -3,7 +3,7 @@
 import unicode
 import server/private_rows
 import ./plan { Fact, Scope, Wording }
-import ./state { Answer, State }
+import ./state { Answer, Noticeboard, State }
 
 pub spec fn applies(fact: Fact, post_id: Text) -> Bool {
   not fact.is_withdrawn and covers(fact.scope, post_id)
@@ -28,11 +28,23 @@ pub spec fn answered_right(db: State, marshal_id: Text, fact_id: Text, version: 
   saved_answer(db, marshal_id, fact_id, version) is some(answer) and answer.is_right
 }
 
-// The marshal's post has facts, and they've correctly answered the current version of each.
+pub spec fn noticeboard(db: State, marshal_id: Text, post_id: Text) -> Noticeboard {
+  stored = db.all_noticeboards().row((post_id, marshal_id)) else return Noticeboard {}
+  stored.read(private_rows.read_as(marshal_id)) else Noticeboard {}
+}
+
+// How many notices a marshal has to confirm at the post where they stand.
+pub spec fn notice_count(db: State, marshal_id: Text) -> Int {
+  post_id = db.postings.row(marshal_id) else return 0
+  if noticeboard(db, marshal_id, post_id).earlier_place is none { 0 } else { 1 }
+}
+
+// The marshal's post has facts, they've correctly answered the current version of each, and they
+// have no notice to confirm there.
 pub spec fn is_briefed(db: State, marshal_id: Text) -> Bool {
   post_id = db.postings.row(marshal_id) else return false
   has_facts = any id: Text { db.facts.row(id) is some(fact) and applies(fact, post_id) }
-  has_facts and every id: Text {
+  has_facts and notice_count(db, marshal_id) == 0 and every id: Text {
     if db.facts.row(id) is some(fact) and applies(fact, post_id) {
       answered_right(db, marshal_id, id, fact.current.version)
     }

@@ -6,6 +6,7 @@ import ./account_mail
 import ./briefing
 import ./facts
 import ./impact
+import ./notices
 import ./people
 import ./postings
 import ./posts
@@ -27,6 +28,7 @@ pub fn add(edit router: backend.Router) {
   briefing.add_routes(edit router)
   facts.add_routes(edit router)
   impact.add_routes(edit router)
+  notices.add_routes(edit router)
   people.add_routes(edit router)
   postings.add_routes(edit router)
   posts.add_routes(edit router)

@@ -1,9 +1,10 @@
 // What the server saves, and the rules that every change has to follow.
+import server/backend { Staff }
 import server/members
 import server/private_rows { Private, Reader }
 import server/saved_state
 import server/store
-import ./plan { Edition, Fact, Post }
+import ./plan { Edition, Fact, Place, Post }
 import ./roles { Role }
 
 pub type UserName = Text
@@ -11,6 +12,15 @@ pub type UserName = Text
 
 // A marshal's latest answer to one version of a fact.
 pub data Answer { choice: Text, is_right: Bool, wrong_tries: Int, at: Moment }
+
+// What one marshal has yet to confirm at one post.
+pub data Noticeboard {
+  earlier_place: Place? = none,  // the post as they last knew it, if it has changed since
+}
+
+pub fn Noticeboard.count(self) -> Int {
+  if @earlier_place is none { 0 } else { 1 }
+}
 
 pub data PostingIndexes { post: store.Index<Text> }
 
@@ -31,6 +41,9 @@ pub type State {
   // This isn't pub, since even a key or a count would say who has answered.
   answers: store.Table<(Text, Text, Int), Private<Answer>> = store.Table(),
   pub reminded_at: store.Table<Text, Moment> = store.Table(),  // by marshal
+
+  // By post and marshal, and private as the answers are. An empty one has no row.
+  noticeboards: store.Table<(Text, Text), Private<Noticeboard>> = store.Table(),
 }
 
 pub State is store.Tables
@@ -53,7 +66,17 @@ pub State is saved_state.Stored {
 
   // These are tested after every change, and proved for every mutation too.
   fn rules(before: State, after: State, edit tx: saved_state.Tx) {
-    State { names, posts, facts, past_editions, postings, answers, reminded_at: _ } = after
+    State {
+      names,
+      posts,
+      facts,
+      past_editions,
+      postings,
+      answers,
+      reminded_at: _,
+      noticeboards: _,
+    } = after
+
     is_chief = tx.role >= Role.chief.rank()
 
     only_own_name = names.all_changes(before.names, (user_id, _, _) => user_id == tx.user_id)
@@ -180,19 +203,43 @@ pub fn State.save_answer(edit self, marshal_id: Str, fact_id: Str, version: Int,
   @answers.put((marshal_id, fact_id, version), Private(marshal_id, given))
 }
 
-// Only a claim can call this.
+pub fn State.noticeboard(self, reader: Reader, post_id: Str) -> Noticeboard {
+  stored = @noticeboards.get((post_id, reader.owner)) else return Noticeboard {}
+  stored.read(reader) else Noticeboard {}
+}
+
+pub fn State.save_noticeboard(edit self, marshal_id: Str, post_id: Str, board: Noticeboard) {
+  if board == Noticeboard {} {
+    @noticeboards.remove((post_id, marshal_id))
+  } else {
+    @noticeboards.put((post_id, marshal_id), Private(marshal_id, board))
+  }
+}
+
+pub fn State.noticeboard_owners(self, _chief: Staff, post_id: Str) -> List<Text> {
+  @noticeboards.all().under(post_id).keys().map(key => key.1)
+}
+
+// Only a claim can call these.
 pub spec fn State.all_answers(self) -> store.Table<(Text, Text, Int), Private<Answer>> { @answers }
 
-// The two differ only in what's hidden from this marshal: other people's answers, including which
-// ones exist, and who has been reminded, since that says who was behind.
+pub spec fn State.all_noticeboards(self) -> store.Table<(Text, Text), Private<Noticeboard>> {
+  @noticeboards
+}
+
+// The two differ only in what's hidden from this marshal: other people's answers and notices,
+// including which ones exist, and who has been reminded, since that says who was behind.
 pub spec fn look_alike(viewer_id: Text, a: State, b: State) -> Bool {
   // A new table won't compile until it's listed here.
-  State { names, posts, facts, past_editions, postings, answers, reminded_at: _ } = a
+  State { names, posts, facts, past_editions, postings, answers, reminded_at: _, noticeboards } = a
   identical(names, b.names)
     and identical(posts, b.posts)
     and identical(facts, b.facts)
     and identical(past_editions, b.past_editions)
     and identical(postings, b.postings)
+    and (every id: Text {
+      identical(noticeboards.row((id, viewer_id)), b.noticeboards.row((id, viewer_id)))
+    })
     and every id: Text {
       every version: Int {
         identical(answers.row((viewer_id, id, version)), b.answers.row((viewer_id, id, version)))

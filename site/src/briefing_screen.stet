@@ -3,6 +3,7 @@ import icons { Icon }
 import ../../src/briefing { Briefing, Item }
 import ../../src/posts { PostDetails }
 import ./layout { Empty, Shell }
+import ./notice_cards { NoticeToConfirm }
 import ./standing { ProgressBar, StatusBadge }
 
 view BriefingScreen() at "/briefing" in Shell {
@@ -12,6 +13,7 @@ view BriefingScreen() at "/briefing" in Shell {
   <div class="reading stack">
     if @mine.post is some(post) {
       <Tabard post={post}/>
+      for notice in @mine.notices { <NoticeToConfirm notice={notice}/> }
       <NextStep mine={@mine}/>
       if not @mine.items.is_empty() {
         <h2>"What you need to know"</h2>
@@ -64,7 +66,7 @@ view NextStep(mine: Briefing) {
         }
       </a>
     </div>
-  } else {
+  } else if mine.items.is_empty() {
     <Empty title="Nothing to read yet">
       <p>"The chief marshal hasn't written the facts for this post, so you aren't briefed yet."</p>
     </Empty>

@@ -93,7 +93,7 @@ view PostEditor(post: Post, on.close) {
       <Field label="Post's name" value={edit @draft.name} required/>
       <Field label="Landmark" value={edit @draft.landmark}/>
       <p class="note">
-        "This reopens no questions. If marshals must learn of a change, put it in a fact."
+        "Marshals at this post will be asked to confirm a new name or landmark, and aren't briefed until they do."
       </p>
       <footer>
         <button class="primary">"Save"</button>
