@@ -81,13 +81,9 @@ pub fn status(db: State, marshal: Marshal, id: Str, current_version: Int) -> Sta
     return :passed(given.at)
   }
 
-  for version in reverse 1..current_version {
-    if access.answer(db, marshal, id, version)?.is_right != true { continue }
-    earlier = db.past_editions.get((id, version)) else panic("a revision keeps what it replaces")
-    return :changed(earlier.wording.text)
-  }
-
-  :new
+  version = progress.last_passed(db, marshal, id, current_version) else return :new
+  earlier = db.past_editions.get((id, version)) else panic("a revision keeps what it replaces")
+  :changed(earlier.wording.text)
 }
 
 // Returns whether the choice is right. `version` is the one that the marshal's screen showed.

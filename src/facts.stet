@@ -4,6 +4,7 @@ import server/backend { Staff, Tx }
 import ./access
 import ./forecast { ready_after_saving }
 import ./look_alikes
+import ./notices
 import ./plan { Edition, Scope, Wording }
 import ./requirements
 import ./state { State }
@@ -96,7 +97,8 @@ export mutation revise(
         or db.past_editions.row((id, was.current.version)) == was.current)
   }
 
-  var fact = access.fact(db, chief, id)
+  saved = access.fact(db, chief, id)
+  var fact = saved
   details = change.over(shown(id, fact).details)
   check_details(db, details)
   fact.scope = details.scope
@@ -111,6 +113,7 @@ export mutation revise(
     }
   }
 
+  notices.announce_fact(edit db, chief, id, saved, fact)
   db.facts.put(id, fact)
   shown(id, fact).details
 }
@@ -131,7 +134,9 @@ export mutation set_withdrawn(chief: Staff, edit db: State, seen: Seen<Fact>, is
   id = seen.value.id
   saved = access.fact(db, chief, id)
   seen.check_unchanged(shown(id, saved))
-  db.facts.put(id, plan.Fact { ..saved, is_withdrawn })
+  fact = plan.Fact { ..saved, is_withdrawn }
+  notices.announce_fact(edit db, chief, id, saved, fact)
+  db.facts.put(id, fact)
 }
 
 fn check_details(db: State, details: FactDetails) {

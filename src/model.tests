@@ -1,10 +1,12 @@
 // Plays generated changes of plan and answers against the server, and compares every briefing and
 // the board with a plain model. The model has no versions, but crosses out passes at a revision.
+import calls { Seen }
 import server/scenarios { TestClient, kill, start }
 import ./account { signed_in }
 import ./briefing { is_briefed, still_open }
 import ./facts { add_fact, change_fact, reword, withdraw }
 import ./main { play }
+import ./notices { Notice, notices_of }
 import ./people { invited }
 import ./postings { move_marshal }
 import ./posts { add_post, change_post }
@@ -24,6 +26,7 @@ table Landmark | typed: Str     | place: Str {
 type Step =
   | answer(marshal: Which, fact: Which, is_right: Bool)
   | answer_all(marshal: Which)
+  | confirm(marshal: Which, is_last: Bool)
   | reword(fact: Which)
   | rescope(fact: Which, only_post: Which?)
   | withdraw(fact: Which, is_withdrawn: Bool)
@@ -31,10 +34,20 @@ type Step =
   | move(marshal: Which, post: Which?)
   | restart
 
-data ModelFact { id: Text, heading: Text, only_post: Which? = none, is_withdrawn: Bool = false }
+data ModelFact {
+  id: Text,
+  heading: Text,
+  text: Text,
+  only_post: Which? = none,
+  is_withdrawn: Bool = false,
+}
 
 // What a marshal has to confirm at a post.
-type Change = moved(from: Text) | gone(fact: Which)
+type Change = moved(from: Text) | gone(fact: Which, text: Text) | back(fact: Which)
+
+fn Change.is_about(self, which: Which) -> Bool {
+  self is :gone(fact, _) | :back(fact) and fact == which
+}
 
 // `shown` has the version of each fact on the marshal's screen, and `stale` those revised since.
 data ModelMarshal {
@@ -44,8 +57,9 @@ data ModelMarshal {
   knows: List<Bool> = [false, false],
   shown: List<Int> = [1, 1],
   stale: List<Bool> = [false, false],
-  has_ever_passed: List<Bool> = [false, false],
+  last_passed: List<Text?> = [none, none],
   to_confirm: List<List<Change>> = [[], []],  // by post
+  confirmed: List<List<Change>> = [[], []],
 }
 
 data Model {
@@ -65,7 +79,12 @@ fn Model.new() -> Model {
     ModelMarshal { client, id, post: 0 }
   })
 
-  written = ["Water", "Dogs"].map(heading => ModelFact { id: add_fact(chief, heading), heading })
+  written = ["Water", "Dogs"].map(heading => ModelFact {
+    id: add_fact(chief, heading),
+    heading,
+    text: "All about {heading}.",
+  })
+
   Model { chief, posts: post_ids, facts: written, marshals }
 }
 
@@ -86,7 +105,7 @@ fn Model.answer(edit self, who: Which, which: Which, is_right: Bool) {
   expect if counts { reply.status() == 200 } else { 400 <= reply.status() < 500 }
   if counts and is_right {
     marshal.knows[which] = true
-    marshal.has_ever_passed[which] = true
+    marshal.last_passed[which] = @facts[which].text
   }
 }
 
@@ -99,15 +118,29 @@ fn Model.answer_all(edit self, who: Which) {
   }
 }
 
+// The marshal confirms their first notice or their last, if they have any.
+fn Model.confirm(edit self, who: Which, is_last: Bool) {
+  edit marshal = @marshals[who]
+  post = marshal.post else return
+  if marshal.to_confirm[post].is_empty() { return }
+  at = if is_last { marshal.to_confirm[post].size - 1 } else { 0 }
+  marshal.client.send(Server.notices.confirm(Seen.of(notices_of(marshal.client)[at])))
+  marshal.confirmed[post].push(marshal.to_confirm[post].remove(at))
+}
+
 fn Model.replace_fact(edit self, which: Which, take fact: ModelFact) {
   for post in 0..=1 {
     if fact.is_for(post) == @facts[which].is_for(post) { continue }
     for edit marshal in @marshals {
       edit changes = marshal.to_confirm[post]
-      if fact.is_for(post) {
-        changes.retain(change => change != :gone(which))
-      } else if marshal.post == post and marshal.has_ever_passed[which] {
-        changes.push(:gone(which))
+      if changes.any(change => change.is_about(which)) {
+        changes.retain(change => not change.is_about(which))
+      } else if marshal.post != post {
+        continue
+      } else if not fact.is_for(post) {
+        if marshal.last_passed[which] is some(text) { changes.push(:gone(which, text)) }
+      } else if marshal.confirmed[post].last_where(it => it.is_about(which)) is some(:gone(..)) {
+        changes.push(:back(which))
       }
     }
   }
@@ -132,8 +165,10 @@ fn Model.apply(edit self, step: Step, number: Int) {
   match step {
     :answer(who, which, is_right) => @answer(who, which, is_right)
     :answer_all(who) => @answer_all(who)
+    :confirm(who, is_last) => @confirm(who, is_last)
     :reword(which) => {
-      reword(@chief, @facts[which].id, "Plan {number}")
+      @facts[which].text = "Plan {number}"
+      reword(@chief, @facts[which].id, @facts[which].text)
       for edit marshal in @marshals {
         marshal.knows[which] = false
         marshal.stale[which] = true
@@ -162,12 +197,30 @@ fn Model.apply(edit self, step: Step, number: Int) {
   }
 }
 
+fn Model.describe(self, post: Which, change: Change) -> Text {
+  match change {
+    :moved(from) => "{from} to {@landmarks[post].place}"
+    :gone(which, text) => "{@facts[which].heading} has gone: {text}"
+    :back(which) => "{@facts[which].heading} is back: {@facts[which].text}"
+  }
+}
+
+fn describe(notice: Notice) -> Text {
+  match notice.change {
+    :place(from, to) => "{from.landmark} to {to.landmark}"
+    :gone(quote) => "{quote.heading} has gone: {quote.text}"
+    :back(quote) => "{quote.heading} is back: {quote.text}"
+  }
+}
+
 fn Model.compare(self) {
   var ready = [false, false]
   for marshal in @marshals {
     needed = [0, 1].filter(which => needs(marshal, @facts[which]))
     open = needed.filter(which => not marshal.knows[which])
-    changes: List<Change> = if marshal.post is some(post) { marshal.to_confirm[post] } else { [] }
+    changes =
+      marshal.post.map(post => marshal.to_confirm[post].map(it => @describe(post, it))) else []
+    expect notices_of(marshal.client).map(describe) == changes
     expected = open.is_empty() and not needed.is_empty() and changes.is_empty()
     expect still_open(marshal.client) == open.map(which => @facts[which].heading)
     expect is_briefed(marshal.client) == expected
@@ -190,8 +243,16 @@ test "every briefing and the board agree with a plain model" (steps: List<Step>)
 
 // Those steps seldom change one thing several times, as undoing and restoring need. These all bear
 // on Ann, who starts out briefed, and on her post and Water.
-type Twist = toggle_withdrawn | toggle_scope | toggle_post | set_landmark(Landmark)
-type Twists = List<Twist> where it.size <= 16
+type Twist =
+  | toggle_withdrawn
+  | toggle_scope
+  | toggle_post
+  | set_landmark(Landmark)
+  | reword
+  | answer_all
+  | confirm(is_last: Bool)
+
+type Twists = List<Twist> where it.size <= 30
 
 fn Model.step_for(self, twist: Twist) -> Step {
   match twist {
@@ -199,6 +260,9 @@ fn Model.step_for(self, twist: Twist) -> Step {
     :toggle_scope => :rescope(0, if @facts[0].only_post is none { 1 } else { none })
     :toggle_post => :move(0, if @marshals[0].post == 0 { 1 } else { 0 })
     :set_landmark(landmark) => :set_landmark(0, landmark)
+    :reword => :reword(0)
+    :answer_all => :answer_all(0)
+    :confirm(is_last) => :confirm(0, is_last)
   }
 }
 

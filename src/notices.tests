@@ -1,5 +1,5 @@
 import test_tabs { css }
-import server/scenarios { TestClient, becomes_true, wait }
+import server/scenarios { TestClient, becomes_true, kill, start, wait }
 import ./account { signed_in }
 import ./briefing { is_briefed, pass_all }
 import ./facts { add_fact, change_fact, reword, withdraw }
@@ -61,6 +61,8 @@ fn score(marshal: TestClient) -> (Int, Int) {
 
 fn bridge_on(landmark: Str) -> Place { Place { name: "Bridge", landmark } }
 
+fn water_at_the_hall() -> Quote { Quote { version: 2, heading: "Water", text: "At the hall." } }
+
 test "a post isn't ready while its marshal hasn't heard that it has moved" {
   play(() => {
     walk = briefed_walk()
@@ -108,6 +110,83 @@ test "a change that's undone, a new order and a stray space leave no notice" {
     walk.chief.send(Server.posts.reorder(walk.bridge, none))
     change_post(walk.chief, walk.bridge, post => { post.name = "Bridge " })
     expect notices_of(walk.ann).is_empty() and walk.is_bridge_ready()
+  })
+}
+
+test "a marshal confirms that a fact has gone, and then that it's back" {
+  play(() => {
+    BriefedWalk { chief, ann, water, .. } = briefed_walk()
+    withdraw(chief, water)
+    expect changes_for(ann) == [:gone(water_at_the_hall())]
+    expect score(ann) == (1, 1) and not is_briefed(ann)
+    stale = Server.notices.confirm(Seen.of(notices_of(ann)[0]))
+    confirm_all(ann)
+    expect is_briefed(ann)
+
+    withdraw(chief, water, is_withdrawn: false)
+    expect changes_for(ann) == [:back(water_at_the_hall())]
+    expect ann.send(stale) fails e and e.code == "changed_elsewhere"
+    expect score(ann) == (2, 2) and not is_briefed(ann)
+    confirm_all(ann)
+    expect is_briefed(ann)
+  })
+}
+
+test "a fact that's rewritten as it goes is quoted as it was passed, to those who passed it" {
+  play(() => {
+    (walk, (bo, bo_id)) = (briefed_walk(), invited("bo"))
+    move_marshal(walk.chief, bo_id, walk.bridge)
+    expect not bo.send(Server.briefing.answer(walk.water, 2, "Wrong"))
+    change_fact(walk.chief, walk.water, fact => {
+      fact.wording.text = "At the hut."
+      fact.scope = :chosen([walk.finish])
+    })
+
+    expect changes_for(walk.ann) == [:gone(water_at_the_hall())] and notices_of(bo).is_empty()
+    expect not walk.ann.post_call(Server.briefing.mine()).contains("At the hut.")
+  })
+}
+
+test "a notice waits at its post while its marshal is elsewhere, and through a restart" {
+  play(() => {
+    walk = briefed_walk()
+    withdraw(walk.chief, walk.first_aid)
+    waiting = notices_of(walk.ann)
+    move_marshal(walk.chief, walk.ann_id, walk.finish)
+    expect notices_of(walk.ann).is_empty() and not is_briefed(walk.ann)
+    pass_all(walk.ann)
+    expect is_briefed(walk.ann)
+    move_marshal(walk.chief, walk.ann_id, walk.bridge)
+    expect waiting.size == 1 and notices_of(walk.ann) == waiting
+    kill()
+    start([])
+    expect notices_of(walk.ann) == waiting and not walk.is_bridge_ready()
+  })
+}
+
+test "a change that's made while a marshal is away makes no notice, but can undo one" {
+  play(() => {
+    walk = briefed_walk()
+    walk.set_landmark("South bank")
+    withdraw(walk.chief, walk.first_aid)
+    move_marshal(walk.chief, walk.ann_id, none)
+    for landmark in ["North bank", "East bank"] { walk.set_landmark(landmark) }
+    withdraw(walk.chief, walk.first_aid, is_withdrawn: false)
+    for id in [walk.first_aid, walk.water] { withdraw(walk.chief, id) }
+    move_marshal(walk.chief, walk.ann_id, walk.bridge)
+    expect notices_of(walk.ann).is_empty()
+  })
+}
+
+test "a confirmation from one post doesn't count for the same fact at another" {
+  play(() => {
+    BriefedWalk { chief, ann, ann_id, finish, water, .. } = briefed_walk()
+    change_fact(chief, water, fact => { fact.scope = :chosen([finish]) })
+    stale = Server.notices.confirm(Seen.of(notices_of(ann)[0]))
+    move_marshal(chief, ann_id, finish)
+    withdraw(chief, water)
+    expect ann.send(stale) fails e and e.code == "changed_elsewhere"
+    expect changes_for(ann) == [:gone(water_at_the_hall())]
   })
 }
 
@@ -169,5 +248,27 @@ test "a confirmation that another change overtakes doesn't count, and the marsha
     expect not walk.is_bridge_ready()
     tab.click(confirm_place)
     expect walk.is_bridge_ready()
+  })
+}
+
+test "a marshal reads that each fact has gone, even the last, and that one is back" with test_tabs {
+  play(() => {
+    BriefedWalk { chief, ann, water, first_aid, .. } = briefed_walk()
+    reword(chief, water, "At the hut.")
+    for id in [water, first_aid] { withdraw(chief, id) }
+    tab = ann.open_tab("/briefing")
+    expect tab.texts(css(".notice h2, .notice p")) == [
+      "No longer applies: Water",
+      "At the hall.",
+      "No longer applies: First aid",
+      "All about First aid.",
+    ]
+    tab.click("Confirm: No longer applies: Water")
+    withdraw(chief, first_aid, is_withdrawn: false)
+    withdraw(chief, water, is_withdrawn: false)
+    wait(15s)
+    expect tab.texts(css(".notice h2, .notice p")) == ["Applies again: Water", "At the hut."]
+    tab.click("Confirm: Applies again: Water")
+    expect tab.is_visible("1 question to go") and tab.count(css(".notice")) == 0
   })
 }

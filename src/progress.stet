@@ -38,6 +38,15 @@ pub fn has_passed(db: State, marshal: Marshal, fact_id: Str, fact: Fact) -> Bool
   access.answer(db, marshal, fact_id, fact.current.version)?.is_right == true
 }
 
+// The latest version of a fact that the marshal has passed.
+pub fn last_passed(db: State, marshal: Marshal, fact_id: Str, current_version: Int) -> Int? {
+  for version in reverse 1..=current_version {
+    if access.answer(db, marshal, fact_id, version)?.is_right == true { return version }
+  }
+
+  none
+}
+
 pub spec fn is_tally_for(db: State, marshal_id: Text, tally: Progress) -> Bool {
   opaque
 

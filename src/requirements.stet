@@ -36,7 +36,8 @@ pub spec fn noticeboard(db: State, marshal_id: Text, post_id: Text) -> Noticeboa
 // How many notices a marshal has to confirm at the post where they stand.
 pub spec fn notice_count(db: State, marshal_id: Text) -> Int {
   post_id = db.postings.row(marshal_id) else return 0
-  if noticeboard(db, marshal_id, post_id).earlier_place is none { 0 } else { 1 }
+  board = noticeboard(db, marshal_id, post_id)
+  board.fact_changes.size + if board.earlier_place is none { 0 } else { 1 }
 }
 
 // The marshal's post has facts, they've correctly answered the current version of each, and they

@@ -81,6 +81,10 @@ test "a chief withdraws a fact, and restores it" with test_tabs {
     SmallWalk { chief, ann, water, .. } = small_walk()
     tab = chief.open_tab("/facts/{water}")
     tab.click("Withdraw")
+    expect tab.has_text(css("dialog"), "will be asked to confirm that it no longer applies")
+    tab.click("Cancel")
+    expect still_open(ann) == ["Water", "Traffic"]
+    for label in ["Withdraw", "Withdraw fact"] { tab.click(label) }
     expect tab.is_visible("No marshal needs this now") and still_open(ann) == ["Traffic"]
     expect tab.has_text(css("main"), "This fact is withdrawn")
     tab.click("All facts")

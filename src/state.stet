@@ -13,13 +13,19 @@ pub type UserName = Text
 // A marshal's latest answer to one version of a fact.
 pub data Answer { choice: Text, is_right: Bool, wrong_tries: Int, at: Moment }
 
+// A fact has left a post, or has come back to it.
+pub type FactChange = gone(last_passed_version: Int) | back
+
 // What one marshal has yet to confirm at one post.
 pub data Noticeboard {
   earlier_place: Place? = none,  // the post as they last knew it, if it has changed since
+  fact_changes: Map<Text, FactChange> = Map(),  // by fact
+  // the facts of which the last thing they confirmed was their going
+  known_gone: Set<Text> = Set(),
 }
 
 pub fn Noticeboard.count(self) -> Int {
-  if @earlier_place is none { 0 } else { 1 }
+  @fact_changes.size + if @earlier_place is none { 0 } else { 1 }
 }
 
 pub data PostingIndexes { post: store.Index<Text> }
@@ -192,6 +198,12 @@ fn State.has_version(self, fact_id: Str, version: Int) -> Bool {
 pub fn State.fact_for(self, marshal_id: Str, fact_id: Str) -> Fact? {
   fact = try @facts.get(fact_id)
   if fact.applies_to(try @postings.get(marshal_id)) { fact } else { none }
+}
+
+// `version` has to be one that the fact has had.
+pub fn State.edition(self, fact_id: Str, version: Int) -> Edition {
+  if @facts.get(fact_id) is some(fact) and fact.current.version == version { return fact.current }
+  @past_editions.get((fact_id, version)) else panic("a revision keeps what it replaces")
 }
 
 pub fn State.answer(self, reader: Reader, fact_id: Str, version: Int) -> Answer? {

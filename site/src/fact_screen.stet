@@ -4,6 +4,7 @@ import calls
 import icons { Icon }
 import extra/diff_view
 import extra/prose_diff
+import widgets/dialog
 import widgets/relative_time { RelativeTime }
 import ../../src/facts { Fact }
 import ../../src/plan { Wording }
@@ -29,7 +30,7 @@ view FactScreen(id: Text) at "/facts/{id}" in Shell {
   </header>
   if @fact.is_withdrawn {
     <p class="alert warning">
-      "This fact is withdrawn, so no marshal sees it or has to answer it."
+      "This fact is withdrawn, so no marshal has to answer it. If you restore it, those who confirmed that it had gone will be asked to confirm that it's back."
     </p>
   }
   <div class="with-aside">
@@ -44,11 +45,22 @@ view FactScreen(id: Text) at "/facts/{id}" in Shell {
 view FactActions(fact: Fact) {
   live decision = calls.deciding_on(fact)
 
+  fn withdraw() {
+    detail = "Marshals who have passed it will be asked to confirm that it no longer applies at their post, and aren't briefed until they do."
+    if await dialog.confirm(
+      "Withdraw {fact.details.wording.heading}?",
+      detail,
+      accept: "Withdraw fact",
+    ) {
+      await Server.facts.set_withdrawn(@decision.seen, true)
+    }
+  }
+
   <div class="row">
     if fact.is_withdrawn {
       <button on.click={await Server.facts.set_withdrawn(@decision.seen, false)}>"Restore"</button>
     } else {
-      <button on.click={await Server.facts.set_withdrawn(@decision.seen, true)}>"Withdraw"</button>
+      <button on.click={await withdraw()}>"Withdraw"</button>
     }
     <a class="button primary" href="/facts/{fact.id}/edit"><Icon name={icons.pencil}/>"Revise"</a>
   </div>

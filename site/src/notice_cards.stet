@@ -5,13 +5,13 @@ import ../../src/notices { Notice }
 import ../../src/plan { Place }
 
 pub view NoticeToConfirm(notice: Notice) {
+  fn confirm() {
+    // allow(unchecked-edit): what's on the screen takes one press, even if it has just changed.
+    await Server.notices.confirm(Seen.of(notice))
+  }
+
   <NoticeCard notice={notice}>
-    <button
-      class="primary large"
-      aria-label="Confirm: {title(notice)}"
-      // allow(unchecked-edit): the latest change is confirmed with one press, even if it has just come.
-      on.click={await Server.notices.confirm(Seen.of(notice))}
-    >
+    <button class="primary large" aria-label="Confirm: {title(notice)}" on.click={await confirm()}>
       "Confirm"
     </button>
   </NoticeCard>
@@ -25,6 +25,7 @@ pub view NoticeCard(notice: Notice, children: view()) {
         <dt>"Was"</dt><dd class="muted">{describe(from)}</dd>
         <dt>"Now"</dt><dd><b>{describe(to)}</b></dd>
       </dl>
+      :gone(quote) | :back(quote) => <p class="fact-text">{quote.text}</p>
     }
     children()
   </div>
@@ -33,6 +34,8 @@ pub view NoticeCard(notice: Notice, children: view()) {
 fn title(notice: Notice) -> Text {
   match notice.change {
     :place(..) => "The post's name or landmark has changed"
+    :gone(quote) => "No longer applies: {quote.heading}"
+    :back(quote) => "Applies again: {quote.heading}"
   }
 }
 
