@@ -94,7 +94,7 @@ test "the editor warns of a ready post that would be left with no facts" with te
     ]
     tab.click("Save")
     tab.click("Readiness")
-    expect tab.texts(css(".route .badge")) == ["No facts", "No marshal"]
+    expect tab.texts(css(".route .badge")) == ["No facts", "1 notice to confirm", "No marshal"]
   })
 }
 

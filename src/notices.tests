@@ -272,3 +272,36 @@ test "a marshal reads that each fact has gone, even the last, and that one is ba
     expect tab.is_visible("1 question to go") and tab.count(css(".notice")) == 0
   })
 }
+
+test "each of a chief's screens says why a marshal who has passed everything isn't briefed"
+    with test_tabs {
+  play(() => {
+    walk = briefed_walk()
+    walk.set_landmark("South bank")
+    withdraw(walk.chief, walk.water)
+    tab = walk.chief.open_tab("/readiness")
+    expect tab.texts(css(".route .badge"))
+      == ["Nobody briefed", "2 notices to confirm", "No marshal"]
+    expect tab.texts(css(".crew .tally")) == ["1 of 1"]
+    expect tab.is_visible("1 marshal has a notice to confirm.")
+    expect not tab.has_text(css("main"), "questions open")
+    tab.click("Email a reminder")
+    expect tab.is_visible("A reminder is on its way to 1 marshal.")
+
+    // With its last fact gone, the post has two reasons not to be ready.
+    withdraw(walk.chief, walk.first_aid)
+    wait(15s)
+    expect tab.texts(css(".route .badge")) == ["No facts", "3 notices to confirm", "No marshal"]
+    tab.click("Marshals")
+    tab.type(css("input[type=search]"), "notices")
+    wait(1s)
+    expect tab.texts(css("td .name, td .badge")) == ["ann", "3 notices to confirm"]
+    tab.click("ann")
+    expect tab.texts(css(".notice h2")) == [
+      "The post's name or landmark has changed",
+      "No longer applies: Water",
+      "No longer applies: First aid",
+    ]
+    expect tab.count(css(".notice button")) == 0
+  })
+}

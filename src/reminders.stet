@@ -9,7 +9,7 @@ import server/mail
 import ./access
 import ./account_mail
 import ./mail_settings { Mailer }
-import ./progress
+import ./progress { Progress }
 import ./state { database, State }
 
 // This keeps two chiefs, or an anxious one, from sending the same reminder twice.
@@ -30,7 +30,9 @@ data Reminder {}
 
 Reminder is backend.Change {
   fn save(self, chief: Staff, edit db: State, edit tx: Tx) -> Int {
-    behind = db.postings.all().keys().filter(id => is_behind(db, access.overseen_by(chief, id)))
+    behind = db.postings.all()
+      .keys()
+      .filter(id => is_behind(progress.of(db, access.overseen_by(chief, id))))
     if behind.is_empty() { fail calls.invalid("Nobody has any questions to answer.") }
     due = behind.filter(id => not (db.reminded_at.get(id) is some(at) and tx.now < at + quiet_time))
     if due.is_empty() {
@@ -48,10 +50,7 @@ Reminder is backend.Change {
   }
 }
 
-fn is_behind(db: State, marshal: access.Marshal) -> Bool {
-  tally = progress.of(db, marshal)
-  tally.passed < tally.total or tally.notices > 0
-}
+fn is_behind(tally: Progress) -> Bool { tally.passed < tally.total or tally.notices > 0 }
 
 export query last_sent(_: Staff, db: State) -> Moment? { db.reminded_at.all().values().max() }
 
@@ -68,7 +67,8 @@ fn record(edit db: State, edit tx: Tx, marshal_id: Text, was_sent: Bool) {
 
 // Returns false if the reminder is no longer needed. If this fails, it's called again later.
 fn send_mail(mailer: Mailer, site_url: Href, marshal_id: Str) -> Bool {
-  if not is_behind(database.state(), access.recipient(marshal_id)) { return false }
+  tally = progress.of(database.state(), access.recipient(marshal_id))
+  if not is_behind(tally) { return false }
   member = database.members().get(marshal_id) else return false
   address = smtp.Address.parse_international(member.name)
     else fail jobs.give_up(error.other("a marshal's address isn't valid"))
@@ -79,11 +79,22 @@ fn send_mail(mailer: Mailer, site_url: Href, marshal_id: Str) -> Bool {
     ""
   }
 
+  (waiting, request) = if tally.notices == 0 {
+    ("questions", "read the facts for your post, and answer those that are new to you")
+  } else if tally.passed == tally.total {
+    ("a change", "read what has changed at your post, and confirm it")
+  } else {
+    (
+      "a change and questions",
+      "confirm what has changed at your post, and answer what's new to you",
+    )
+  }
+
   message = smtp.Mail {
     sender: smtp.Mailbox { name: "", address: mailer.sender },
     to: [smtp.Mailbox { name: "", address }],
-    subject: "Your marshal's briefing has questions waiting",
-    text: "Please read the facts for your post, and answer those that are new to you:\n\n{link}\n\n{first_step}",
+    subject: "Your marshal's briefing has {waiting} waiting",
+    text: "Please {request}:\n\n{link}\n\n{first_step}",
   }
 
   with mail.Transport = mailer.relay { jobs.require_sent(mail.try_send("", message)) }

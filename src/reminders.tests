@@ -4,8 +4,10 @@ import server/scenarios { Checkpoint, TestClient, checkpoint, last_as_reply, set
 import ./briefing { SmallWalk, pass_all, small_walk, still_open }
 import ./facts { reword }
 import ./main { play }
+import ./notices { briefed_walk, confirm_all, notices_of }
 import ./people { id_of }
 import ./postings { move_marshal }
+import ./posts { change_post }
 import ./river_walk { river_walk }
 
 with scenarios
@@ -26,6 +28,19 @@ test "a reminder goes to just those who have questions open" with test_tabs {
 
     tab.click("Email a reminder")
     expect tab.is_visible("They've all been reminded in the last 15 minutes.")
+  })
+}
+
+test "a reminder asks for a confirmation, answers or both, as the marshal owes" {
+  (is_moved, is_reworded) = each((true, false), (false, true), (true, true))
+  play(() => {
+    (walk, since) = (briefed_walk(), checkpoint())
+    if is_moved { walk.set_landmark("South bank") }
+    if is_reworded { reword(walk.chief, walk.water, "At the hut.") }
+    expect walk.chief.send(Server.reminders.send()) == 1
+    wait(20s)
+    email = last_as_reply(since.outgoing_calls("MAIL ann@example.com"))
+    expect email.contains("confirm") == is_moved and email.contains("answer") == is_reworded
   })
 }
 
@@ -117,7 +132,7 @@ test "only a chief sends reminders, and only if someone is behind" {
 
 // ## What reaches one marshal's inbox, whatever the relay does
 
-type Event = nothing | finish | revise | stand_down | stand_at_bridge
+type Event = nothing | finish | revise | move_bridge | confirm | stand_down | stand_at_bridge
 type Minutes = Int where 1 <= it <= 30
 
 data Round { is_relay_up: Bool, event: Event, is_pressed: Bool, pause: Minutes }
@@ -134,7 +149,7 @@ data Inbox {
 
 fn Inbox.watch(edit self, time: Duration) {
   was_behind = @is_behind
-  @is_behind = not still_open(@marshal).is_empty()
+  @is_behind = not still_open(@marshal).is_empty() or not notices_of(@marshal).is_empty()
   wait(time)
   mails = @since.outgoing_calls("MAIL ann@example.com")
   for i in @seen..mails.size {
@@ -146,7 +161,7 @@ fn Inbox.watch(edit self, time: Duration) {
   @seen = mails.size
 }
 
-test "a reminder comes while questions are open, and never twice in 15 minutes" (rounds: Rounds) {
+test "a reminder comes while a marshal is behind, and never twice in 15 minutes" (rounds: Rounds) {
   set_time_limit(5m)
   play(() => {
     SmallWalk { chief, ann, ann_id, bridge, water, .. } = small_walk()
@@ -157,6 +172,8 @@ test "a reminder comes while questions are open, and never twice in 15 minutes" 
         :nothing => {}
         :finish => pass_all(ann)
         :revise => reword(chief, water, "Plan {number}")
+        :move_bridge => change_post(chief, bridge, post => { post.landmark = "Bank {number}" })
+        :confirm => confirm_all(ann)
         :stand_down => move_marshal(chief, ann_id, none)
         :stand_at_bridge => move_marshal(chief, ann_id, bridge)
       }

@@ -7,7 +7,7 @@ import ../../src/people { Person }
 import ../../src/posts
 import ./layout { Shell }
 import ./person_controls { AccountActions, InviteDialog, PostPicker, post_name }
-import ./standing { ProgressBar }
+import ./standing { NoticesBadge, ProgressBar }
 
 data PersonRow { id: Text, name: Text, email: Text, post: Text, standing: Text }
 
@@ -15,7 +15,8 @@ PersonRow is fields.Fields
 
 fn describe_standing(person: Person) -> Text {
   if person.progress.is_briefed { return "Briefed" }
-  if person.progress.total == 0 { "Nothing to answer" } else { "Questions open" }
+  if person.progress.passed < person.progress.total { return "Questions open" }
+  if person.progress.notices > 0 { "Notices to confirm" } else { "Nothing to answer" }
 }
 
 view PeopleScreen() at "/people" in Shell {
@@ -54,11 +55,14 @@ view PeopleScreen() at "/people" in Shell {
       match field {
         "name" => <Identity person={person}/>
         "post" => <PostPicker name={person.name} posting={person.posting} route={@route}/>
-        "standing" => if person.progress.total > 0 {
-          <ProgressBar progress={person.progress}/>
-        } else {
-          <span class="note">{row.standing}</span>
-        }
+        "standing" => <div>
+          if person.progress.total > 0 {
+            <ProgressBar progress={person.progress}/>
+          } else {
+            <span class="note">"Nothing to answer"</span>
+          }
+          <NoticesBadge progress={person.progress}/>
+        </div>
         else => if person.may_change { <AccountActions person={person}/> }
       }
     }

@@ -5,6 +5,7 @@ import ../../src/people
 import ../../src/posts
 import ../../src/results
 import ./layout { BackLink, Empty, Shell }
+import ./notice_cards { NoticeCard }
 import ./person_controls { PostPicker }
 import ./standing { ProgressBar, StatusBadge, WrongTries }
 
@@ -20,6 +21,11 @@ view PersonScreen(id: Text) at "/people/{id}" in Shell {
       <hgroup class="grow"><h1>{@report.name}</h1><p>{@email}</p></hgroup>
       <PostPicker name={@report.name} posting={@report.posting} route={@route}/>
     </div>
+    for notice in @report.briefing.notices {
+      <NoticeCard notice={notice}>
+        <p class="note">"{@report.name} isn't briefed until they've confirmed this."</p>
+      </NoticeCard>
+    }
     if @report.briefing.post is none {
       <Empty title="No post yet"><p>"Give them one, and they'll see its facts."</p></Empty>
     } else if @report.briefing.items.is_empty() {

@@ -53,7 +53,8 @@ view Totals(board: [PostStatus]) {
 }
 
 view Reminders(everyone: [Person], last_sent: Moment?) {
-  live behind = everyone.count(person => person.progress.passed < person.progress.total)
+  live to_answer = everyone.count(person => person.progress.passed < person.progress.total)
+  live to_confirm = everyone.count(person => person.progress.notices > 0)
 
   fn remind() {
     count = await Server.reminders.send()
@@ -65,10 +66,15 @@ view Reminders(everyone: [Person], last_sent: Moment?) {
 
   <div class="card stack">
     <h2>"Still to answer"</h2>
-    if @behind == 0 {
+    if @to_answer == 0 and @to_confirm == 0 {
       <p class="note">"Nobody has any questions open."</p>
     } else {
-      <p>"{@behind.with_noun("marshal has", "marshals have")} questions open."</p>
+      if @to_answer > 0 {
+        <p>"{@to_answer.with_noun("marshal has", "marshals have")} questions open."</p>
+      }
+      if @to_confirm > 0 {
+        <p>"{@to_confirm.with_noun("marshal has", "marshals have")} a notice to confirm."</p>
+      }
       <button class="primary" on.click={await remind()}>
         <Icon name={icons.mail}/>"Email a reminder"
       </button>

@@ -2,7 +2,7 @@
 import avatar { Avatar }
 import icons { Icon }
 import ../../src/readiness { PostStatus, Readiness }
-import ./standing { ProgressBar }
+import ./standing { NoticesBadge, ProgressBar }
 
 // The whole route at a glance. The map says the same in words.
 pub view RouteStrip(board: [PostStatus]) {
@@ -33,7 +33,10 @@ view Stop(number: Int, post: PostStatus) {
         for marshal in post.marshals.sorted_by(marshal => marshal.name) {
           <div class="person">
             <Avatar name={marshal.name}/>
-            <a class="name grow" href="/people/{marshal.id}">{marshal.name}</a>
+            <div class="grow">
+              <a class="name" href="/people/{marshal.id}">{marshal.name}</a>
+              <NoticesBadge progress={marshal.progress}/>
+            </div>
             if post.readiness is not :no_facts { <ProgressBar progress={marshal.progress}/> }
           </div>
         }

@@ -20,6 +20,14 @@ pub view ProgressBar(progress: Progress) {
   </div>
 }
 
+pub view NoticesBadge(progress: Progress) {
+  if progress.notices > 0 {
+    <span class="badge warning">
+      "{progress.notices.with_noun("notice", "notices")} to confirm"
+    </span>
+  }
+}
+
 pub view WrongTries(count: Int) {
   if count > 0 {
     <small class="note">{count.with_noun("wrong try", "wrong tries")}</small>
