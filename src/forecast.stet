@@ -39,7 +39,28 @@ pub spec fn would_be_briefed(
     }
   }
 
-  knows_others and if needs_it { knows_it } else { has_other_facts(db, proposal, post_id) }
+  knows_others
+    and not would_have_notice(db, proposal, post_id, marshal_id)
+    and if needs_it { knows_it } else { has_other_facts(db, proposal, post_id) }
+}
+
+spec fn would_have_notice(db: State, proposal: Proposal, post_id: Text, marshal_id: Text) -> Bool {
+  board = requirements.noticeboard(db, marshal_id, post_id)
+  board.earlier_place is not none or any id: Text {
+    if id == proposal.id and comes_or_goes(db, proposal, post_id) {
+      requirements.is_owed_notice(db, marshal_id, post_id, id)
+    } else {
+      board.fact_changes.has(id)
+    }
+  }
+}
+
+// The save would take a fact off this post, or put one on it that was written earlier.
+pub spec fn comes_or_goes(db: State, proposal: Proposal, post_id: Text) -> Bool {
+  proposal.id is some(id)
+    and db.facts.row(id) is some(fact)
+    and not fact.is_withdrawn
+    and requirements.covers(fact.scope, post_id) != requirements.covers(proposal.scope, post_id)
 }
 
 pub spec fn has_other_facts(db: State, proposal: Proposal, post_id: Text) -> Bool {

@@ -3,7 +3,8 @@ import server/backend { Staff }
 import ./access
 import ./facts { FactDetails }
 import ./forecast { Proposal }
-import ./plan { Post }
+import ./notices
+import ./plan { Fact, Post }
 import ./progress
 import ./readiness
 import ./requirements
@@ -11,6 +12,7 @@ import ./state { State }
 
 pub data Impact {
   asked: List<Text> = [],               // the names of those who would get one more question
+  notified: List<Text> = [],            // and of those who would get a notice to confirm
   no_longer_ready: List<Text> = [],     // the names of posts
   left_without_facts: List<Text> = [],  // those of them that no answer would make ready again
 }
@@ -48,6 +50,7 @@ fn on_route(db: State, chief: Staff, proposal: Proposal) -> Impact {
 
     effect = on_post(db, chief, proposal, post_id, post)
     impact.asked.extend(effect.asked)
+    impact.notified.extend(effect.notified)
     if effect.loses_readiness { impact.no_longer_ready.push(post.name) }
     if effect.loses_readiness and effect.loses_last_fact {
       impact.left_without_facts.push(post.name)
@@ -55,11 +58,13 @@ fn on_route(db: State, chief: Staff, proposal: Proposal) -> Impact {
   }
 
   impact.asked.sort()
+  impact.notified.sort()
   impact
 }
 
 data PostImpact {
   asked: List<Text> = [],
+  notified: List<Text> = [],
   loses_readiness: Bool = false,
   loses_last_fact: Bool = false,
 }
@@ -69,19 +74,22 @@ fn on_post(db: State, chief: Staff, proposal: Proposal, post_id: Str, post: Post
 
   saved = if proposal.id is some(id) { db.facts.get(id) } else { none }
   if saved?.is_withdrawn == true { return PostImpact {} }
-  if not proposal.scope.covers(post_id) {
-    loses_last_fact = saved is some(fact)
-      and fact.applies_to(post_id)
-      and not has_other_facts(db, proposal, post_id)
-    loses_readiness =
-      loses_last_fact and readiness.of_post(db, chief, post_id, post).readiness is :ready
-    return PostImpact { loses_readiness, loses_last_fact }
-  }
+  will_apply = proposal.scope.covers(post_id)
+  if not will_apply and saved?.applies_to(post_id) != true { return PostImpact {} }
 
   status = readiness.of_post(db, chief, post_id, post)
-  asked = status.marshals.filter(it => would_open(db, proposal, access.overseen_by(chief, it.id)))
+  asked = status.marshals.filter(it => {
+    will_apply and would_open(db, proposal, access.overseen_by(chief, it.id))
+  })
+
+  notified = status.marshals.filter(it => {
+    would_notify(db, proposal, post_id, access.overseen_by(chief, it.id))
+  })
+
+  loses_last_fact = not will_apply and not has_other_facts(db, proposal, post_id)
   still_briefed = status.marshals.first_where(it => {
-    it.progress.is_briefed and not would_open(db, proposal, access.overseen_by(chief, it.id))
+    not loses_last_fact
+      and would_owe_nothing(db, proposal, post_id, access.overseen_by(chief, it.id))
   })
 
   // This marshal is the one who keeps the post ready.
@@ -92,7 +100,9 @@ fn on_post(db: State, chief: Staff, proposal: Proposal, post_id: Str, post: Post
 
   PostImpact {
     asked: asked.map(it => it.name),
+    notified: notified.map(it => it.name),
     loses_readiness: status.readiness is :ready and still_briefed is none,
+    loses_last_fact,
   }
 }
 
@@ -113,6 +123,44 @@ fn would_open(db: State, proposal: Proposal, marshal: access.Marshal) -> Bool {
   fact = db.facts.get(fact_id) else return true
   if progress.has_passed(db, marshal, fact_id, fact) { return not proposal.keeps_version }
   db.fact_for(marshal.id(), fact_id) is none
+}
+
+fn would_notify(db: State, proposal: Proposal, post_id: Str, marshal: access.Marshal) -> Bool {
+  (id, fact) = coming_or_going(db, proposal, post_id) else return false
+  notices.change_to_confirm(db, marshal, post_id, id, fact) is not none
+}
+
+// The saved fact with its id, if the save would take it off this post or put it on.
+fn coming_or_going(db: State, proposal: Proposal, post_id: Str) -> (Text, Fact)? {
+  id = try proposal.id
+  fact = try db.facts.get(id)
+  if fact.applies_to(post_id) == Fact { ..fact, scope: proposal.scope }.applies_to(post_id) {
+    return none
+  }
+
+  (id, fact)
+}
+
+// Whether a marshal would have no question open, and no notice. That needn't be one who is briefed
+// now, since the save may take away their last question, or undo their last notice.
+fn would_owe_nothing(db: State, proposal: Proposal, post_id: Str, marshal: access.Marshal) -> Bool {
+  board = access.noticeboard(db, marshal, post_id)
+  undone_id = coming_or_going(db, proposal, post_id).map(((id, _)) => id)
+  if board.earlier_place is not none
+      or board.fact_changes.any((id, _) => id != undone_id)
+      or would_notify(db, proposal, post_id, marshal) {
+    return false
+  }
+
+  if proposal.scope.covers(post_id) {
+    id = proposal.id else return false
+    fact = db.facts.get(id) else return false
+    if not proposal.keeps_version or not progress.has_passed(db, marshal, id, fact) { return false }
+  }
+
+  access.facts_for(db, marshal).all(((id, fact)) => {
+    id == proposal.id or progress.has_passed(db, marshal, id, fact)
+  })
 }
 
 spec fn is_lost(db: State, proposal: Proposal, post_id: Text) -> Bool {

@@ -4,10 +4,11 @@ import ./account { signed_in }
 import ./briefing { SmallWalk, pass_all, small_walk, still_open }
 import ./facts { add_fact, change_fact, withdraw }
 import ./main { play }
+import ./notices { briefed_walk, confirm_all, notices_of }
 import ./people { invited }
 import ./plan { Scope, Wording, wording_on }
 import ./postings { move_marshal }
-import ./posts { add_post }
+import ./posts { add_post, change_post }
 import ./river_walk { RiverWalk, river_walk }
 
 with scenarios
@@ -90,11 +91,30 @@ test "the editor warns of a ready post that would be left with no facts" with te
     wait(1s)
     expect tab.texts(css(".impact p")) == [
       "Nobody gets an extra question.",
+      "1 marshal will have to confirm the change: ann.",
       "1 post will have no facts, and so won't be ready: Bridge.",
     ]
     tab.click("Save")
     tab.click("Readiness")
     expect tab.texts(css(".route .badge")) == ["No facts", "1 notice to confirm", "No marshal"]
+  })
+}
+
+test "the editor names who would have to confirm that a fact has left their post" with test_tabs {
+  play(() => {
+    (walk, (_, bo_id)) = (briefed_walk(), invited("bo"))
+    move_marshal(walk.chief, bo_id, walk.bridge)
+    tab = walk.chief.open_tab("/facts/{walk.water}/edit")
+    tab.type("Fact", "At the hut.")
+    tab.press_in("Choose posts", "backspace")
+    tab.type("Choose posts", "Finish")
+    tab.click(css("[role=option]", text: "Finish"))
+    wait(1s)
+    expect tab.texts(css(".impact p")) == [
+      "Nobody gets an extra question.",
+      "1 marshal will have to confirm the change: ann.",
+      "1 post won't be ready until then: Bridge.",
+    ]
   })
 }
 
@@ -199,6 +219,7 @@ fn mixed_walk() -> MixedWalk {
 
 // Works out what a save did from the briefings and the board, before it and after.
 fn MixedWalk.impact_of(self, save: fn()) -> Impact {
+  notices_before = @marshals.map(((_, marshal)) => notices_of(marshal).size)
   open_before = @marshals.map(((_, marshal)) => still_open(marshal).size)
   board_before = @chief.send(Server.readiness.board())
   save()
@@ -206,6 +227,7 @@ fn MixedWalk.impact_of(self, save: fn()) -> Impact {
   var seen = Impact {}
   for i, (name, marshal) in @marshals {
     if still_open(marshal).size > open_before[i] { seen.asked.push(name) }
+    if notices_of(marshal).size > notices_before[i] { seen.notified.push(name) }
   }
 
   for i, post in @chief.send(Server.readiness.board()) {
@@ -248,5 +270,54 @@ test "the preview says just what saving then does" {
         change_fact(walk.chief, walk.water, fact => { fact = details })
       }
     })
+  })
+}
+
+// Two marshals share the bridge. Each may have passed Water, and may keep up with the notices.
+data Colleague { has_passed_water: Bool, confirms: Bool }
+data Revision { is_for_bridge: Bool, is_reworded: Bool, follows_new_landmark: Bool }
+type Revisions = List<Revision> where it.size <= 5
+
+test "the preview says just what saving does, as a fact leaves a post and comes back" (
+  first: Colleague,
+  second: Colleague,
+  revisions: Revisions,
+) {
+  set_time_limit(5m)
+  play(() => {
+    SmallWalk { chief, ann, bridge, finish, water, traffic, .. } = small_walk()
+    (bo, bo_id) = invited("bo")
+    move_marshal(chief, bo_id, bridge)
+    crew = [(ann, first), (bo, second)]
+    for (marshal, habits) in crew {
+      expect marshal.send(Server.briefing.answer(traffic, 1, "Right"))
+      if habits.has_passed_water { pass_all(marshal) }
+    }
+
+    walk = MixedWalk {
+      chief,
+      marshals: [("ann", ann), ("bo", bo)],
+      water,
+      with_water: [bridge],
+      without_water: [finish],
+    }
+
+    for number, revision in revisions {
+      if revision.follows_new_landmark {
+        change_post(chief, bridge, post => { post.landmark = "Bank {number}" })
+      }
+
+      for (marshal, habits) in crew {
+        if habits.confirms { confirm_all(marshal) }
+      }
+
+      var details = chief.send(Server.facts.one(water)).details
+      details.scope =
+        :chosen(if revision.is_for_bridge { walk.with_water } else { walk.without_water })
+      if revision.is_reworded { details.wording.text = "Plan {number}" }
+      preview = chief.send(Server.impact.of_saving(water, details))
+      expect preview
+        == walk.impact_of(() => change_fact(chief, water, fact => { fact = copy details }))
+    }
   })
 }

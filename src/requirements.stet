@@ -33,6 +33,25 @@ pub spec fn noticeboard(db: State, marshal_id: Text, post_id: Text) -> Noticeboa
   stored.read(private_rows.read_as(marshal_id)) else Noticeboard {}
 }
 
+pub spec fn has_notice(db: State, marshal_id: Text, post_id: Text) -> Bool {
+  board = noticeboard(db, marshal_id, post_id)
+  board.earlier_place is not none or any id: Text { board.fact_changes.has(id) }
+}
+
+// Whether a marshal has a notice about a fact after it next leaves this post, or comes to it. They
+// have to stand there, and a change that undoes one that they haven't confirmed leaves none.
+pub spec fn is_owed_notice(db: State, marshal_id: Text, post_id: Text, fact_id: Text) -> Bool {
+  fact = db.facts.row(fact_id) else return false
+  board = noticeboard(db, marshal_id, post_id)
+  db.postings.row(marshal_id) == post_id
+    and not board.fact_changes.has(fact_id)
+    and if applies(fact, post_id) {
+      any version in 1..=fact.current.version { answered_right(db, marshal_id, fact_id, version) }
+    } else {
+      board.known_gone.has(fact_id)
+    }
+}
+
 // How many notices a marshal has to confirm at the post where they stand.
 pub spec fn notice_count(db: State, marshal_id: Text) -> Int {
   post_id = db.postings.row(marshal_id) else return 0
@@ -45,7 +64,7 @@ pub spec fn notice_count(db: State, marshal_id: Text) -> Int {
 pub spec fn is_briefed(db: State, marshal_id: Text) -> Bool {
   post_id = db.postings.row(marshal_id) else return false
   has_facts = any id: Text { db.facts.row(id) is some(fact) and applies(fact, post_id) }
-  has_facts and notice_count(db, marshal_id) == 0 and every id: Text {
+  has_facts and not has_notice(db, marshal_id, post_id) and every id: Text {
     if db.facts.row(id) is some(fact) and applies(fact, post_id) {
       answered_right(db, marshal_id, id, fact.current.version)
     }

@@ -41,6 +41,12 @@ view Consequences(effect: Impact) {
       " will have to answer it: {shorten(effect.asked)}."
     </p>
   }
+  if not effect.notified.is_empty() {
+    <p>
+      <b>{effect.notified.size.with_noun("marshal", "marshals")}</b>
+      " will have to confirm the change: {shorten(effect.notified)}."
+    </p>
+  }
   if not @waiting.is_empty() {
     <p class="warning">
       <b>{@waiting.size.with_noun("post", "posts")}</b>
