@@ -1,9 +1,11 @@
+import calls { Seen }
 import server/access_test { Customer }
 import server/scenarios { TestClient, anonymous }
 import server/two_worlds
 import ./account { joined, signed_in }
 import ./facts { add_fact, change_fact, withdraw }
 import ./main { play }
+import ./notices { notices_of }
 import ./people { id_of, invited }
 import ./postings { move_marshal }
 import ./posts { add_post, change_post }
@@ -20,7 +22,7 @@ test "each route keeps users apart" with scenarios {
   ])
 }
 
-// The next two tests play a scene twice, changing only a secret, and fail if any route then sends
+// The next three tests play a scene twice, changing only a secret, and fail if any route then sends
 // an outsider something different.
 test "only a chief can tell what a marshal's email address is" with scenarios {
   set_time_limit(5m)
@@ -52,6 +54,28 @@ test "a marshal can't tell whether, or how, another at their post has answered" 
     // The proof takes the plan to be the same in both, but a later id could count hidden writes.
     _ = add_fact(walk.chief, "Dogs")
     pass_all(bo)
+    try_reminding([bo, anonymous()])
+  })
+}
+
+test "a marshal can't tell whether another at their post has confirmed a notice" with scenarios {
+  set_time_limit(5m)
+  two_worlds.run(play, worlds => {
+    (walk, (bo, bo_id)) = (small_walk(), invited("bo"))
+    move_marshal(walk.chief, bo_id, walk.bridge)
+    for marshal in [walk.ann, bo] { pass_all(marshal) }
+    withdraw(walk.chief, walk.water)
+    confirming = Server.notices.confirm(Seen.of(notices_of(walk.ann)[0]))
+    _ = worlds.secretly(
+      owner: walk.ann,
+      outsiders: [bo, anonymous()],
+      () => walk.ann.post_call(confirming),
+    )
+
+    // This gives Ann a notice in one world, and takes one away in the other.
+    withdraw(walk.chief, walk.water, is_withdrawn: false)
+    change_post(walk.chief, walk.bridge, post => { post.landmark = "South end" })
+    bo.send(Server.notices.confirm(Seen.of(notices_of(bo)[0])))
     try_reminding([bo, anonymous()])
   })
 }

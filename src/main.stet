@@ -19,8 +19,8 @@ import ./reminders
 import ./routes
 import ./state { database }
 
-// An answer can only be read for the marshal who gave it, for a chief, by the rules, or to decide
-// on a reminder. Outside state.stet, it also takes a Reader to learn whether one exists.
+// An answer or a notice can only be read for its own marshal, for a chief, by the rules, or to
+// decide on a reminder. Outside state.stet, it also takes a Reader to learn whether one exists.
 claim never uses private_rows.read_as except [
   access.oneself,
   access.overseen_by,

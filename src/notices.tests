@@ -1,12 +1,14 @@
+import calls { Edit }
+import tasks
 import test_tabs { css }
 import server/scenarios { TestClient, becomes_true, kill, start, wait }
 import ./account { signed_in }
 import ./briefing { is_briefed, pass_all }
 import ./facts { add_fact, change_fact, reword, withdraw }
 import ./main { play }
-import ./people { invited }
+import ./people { id_of, invited }
 import ./postings { move_marshal }
-import ./posts { add_post, change_post }
+import ./posts { PostDetails, add_post, change_post }
 import ./readiness
 import ./reminders
 
@@ -202,6 +204,48 @@ test "nobody else can confirm a marshal's notice" {
     bo.send(confirming)
     expect notices_of(bo).is_empty() and score(bo) == (0, 2)
     expect notices_of(walk.ann).size == 1 and not walk.is_bridge_ready()
+  })
+}
+
+test "a confirmation that races a change never leaves the new landmark unannounced" {
+  play(() => {
+    walk = briefed_walk()
+    walk.set_landmark("South bank")
+    confirming = Server.notices.confirm(Seen.of(notices_of(walk.ann)[0]))
+    south = PostDetails { name: "Bridge", landmark: "South bank" }
+    moving = Server.posts.update(walk.bridge, Edit.of(south, PostDetails {
+      ..south,
+      landmark: "East bank",
+    }))
+
+    statuses = simulate(only: [], () => {
+      tasks.map_index(3, i => {
+        if i == 2 {
+          walk.chief.post_call(moving).status()
+        } else {
+          walk.ann.post_call(confirming).status()
+        }
+      })
+    })
+
+    confirmations = statuses[..2].count(status => status == 200)
+    from = if confirmations == 1 { "South bank" } else { "North bank" }
+    expect confirmations <= 1 and statuses[2] == 200
+    expect changes_for(walk.ann) == [:place(bridge_on(from), bridge_on("East bank"))]
+  })
+}
+
+test "a notice doesn't stop an invitation from being withdrawn, or a post from being removed" {
+  play(() => {
+    walk = briefed_walk()
+    walk.chief.send(Server.people.invite("cy", "cy@example.com", :marshal))
+    cy_id = id_of(walk.chief, "cy")
+    move_marshal(walk.chief, cy_id, walk.bridge)
+    walk.set_landmark("South bank")
+    walk.chief.send(Server.people.withdraw(cy_id))
+    move_marshal(walk.chief, walk.ann_id, walk.finish)
+    walk.chief.send(Server.posts.remove(Seen.of(walk.chief.send(Server.posts.list())[0])))
+    expect notices_of(walk.ann).is_empty()
   })
 }
 

@@ -85,6 +85,7 @@ export mutation withdraw(chief: Staff, edit db: State, edit tx: Tx, id: Text) {
   members.withdraw_invitation(edit tx, id, members.as_staff(chief), database)
   db.names.remove(id)
   db.reminded_at.remove(id)
+  db.remove_noticeboards_of(id)
   db.postings.remove(id)
 }
 

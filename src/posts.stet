@@ -70,6 +70,7 @@ export mutation remove(chief: Staff, edit db: State, seen: Seen<Post>) {
   }
 
   db.posts.remove(id)
+  db.remove_noticeboards_at(id)
   for (fact_id, fact) in access.all_facts(db, chief) {
     if fact.scope is :chosen(post_ids) and post_ids.has(id) {
       others = post_ids.filter(post_id => post_id != id)

@@ -72,16 +72,8 @@ pub State is saved_state.Stored {
 
   // These are tested after every change, and proved for every mutation too.
   fn rules(before: State, after: State, edit tx: saved_state.Tx) {
-    State {
-      names,
-      posts,
-      facts,
-      past_editions,
-      postings,
-      answers,
-      reminded_at: _,
-      noticeboards: _,
-    } = after
+    State { names, posts, facts, past_editions, postings, answers, reminded_at: _, noticeboards } =
+      after
 
     is_chief = tx.role >= Role.chief.rank()
 
@@ -151,6 +143,20 @@ pub State is saved_state.Stored {
 
     kept_passes = tx.keeps_rule("a right answer is never taken away", passes_stay)
     proved require kept_passes
+
+    // A noticeboard can also go with its post, or with its owner's invitation.
+    notices_stay = noticeboards.all_changes(
+      before.noticeboards,
+      ((post_id, marshal_id), _, row) => {
+        if row is some(stored) and stored.owner != marshal_id { return false }
+        if marshal_id == tx.user_id { return true }
+        if row is none and not (posts.has(post_id) and names.has(marshal_id)) { return true }
+        is_chief and confirms_nothing(before, after, private_rows.read_as(marshal_id), post_id)
+      },
+    )
+
+    kept_notices = tx.keeps_rule("nobody confirms a notice for someone else", notices_stay)
+    proved require kept_notices
   }
 
   fn invariants(before: State, after: State, edit checks: saved_state.Checks) {
@@ -165,6 +171,20 @@ pub State is saved_state.Stored {
     proved require kept_versions
     proved require if before.is_valid() and checks.have_passed() { after.is_valid() }
   }
+}
+
+// Each of a marshal's notices at a post stays, unless what it's about is undone.
+fn confirms_nothing(before: State, after: State, reader: Reader, post_id: Str) -> Bool {
+  (was, now) = (before.noticeboard(reader, post_id), after.noticeboard(reader, post_id))
+  keeps_place = was.earlier_place is none
+    or was.earlier_place == now.earlier_place
+    or was.earlier_place == after.posts.get(post_id)?.place()
+  keeps_facts = was.fact_changes.all((id, change) => {
+    now.fact_changes.get(id) == change
+      or before.facts.get(id)?.applies_to(post_id) != after.facts.get(id)?.applies_to(post_id)
+  })
+
+  keeps_place and keeps_facts and was.known_gone == now.known_gone
 }
 
 // No version is answered before it's written. That's why a new one is open for everyone.
@@ -230,6 +250,14 @@ pub fn State.save_noticeboard(edit self, marshal_id: Str, post_id: Str, board: N
 
 pub fn State.noticeboard_owners(self, _chief: Staff, post_id: Str) -> List<Text> {
   @noticeboards.all().under(post_id).keys().map(key => key.1)
+}
+
+pub fn State.remove_noticeboards_at(edit self, post_id: Str) {
+  _ = @noticeboards.remove_range(:under(post_id))
+}
+
+pub fn State.remove_noticeboards_of(edit self, marshal_id: Str) {
+  for post_id in @posts.all().keys() { @noticeboards.remove((post_id, marshal_id)) }
 }
 
 // Only a claim can call these.

@@ -11,7 +11,15 @@ fn sample_state() -> State {
   sample.past_editions.insert(("water", 1), fact_on("Juice").current)
   sample.facts.insert("medals", Fact { ..fact_on("Medals"), scope: :chosen(["finish"]) })
   sample.answers.insert(("bo", "water", 2), answer_by("bo"))
+  sample.names.insert("bo", "Bo")
+  sample.save_noticeboard("bo", "finish", waiting_notices())
   sample
+}
+
+fn waiting_notices() -> Noticeboard {
+  var board = Noticeboard { earlier_place: Place { name: "End", landmark: "" } }
+  board.fact_changes["water"] = :gone(2)
+  board
 }
 
 fn answer_by(owner: Str, choice: Str = "Right", is_right: Bool = true) -> Private<Answer> {
@@ -103,6 +111,50 @@ test "a right answer is never taken away" {
   (rule, slip) = ("a right answer is never taken away", answer_by("bo", "Wrong", false))
   expect broken_rule("bo", db => db.answers.remove(("bo", "water", 2))) == rule
   expect broken_rule("bo", db => db.answers.put(("bo", "water", 2), slip)) == rule
+}
+
+fn edit_notices(edit db: State, make_edit: fn(edit Noticeboard)) {
+  var board = waiting_notices()
+  make_edit(edit board)
+  db.save_noticeboard("bo", "finish", board)
+}
+
+test "nobody confirms a notice for someone else" {
+  (rule, who) = ("nobody confirms a notice for someone else", each("bo", "ann", "chief"))
+  expected: Text? = if who == "bo" { none } else { rule }
+  expect broken_rule(who, db => db.noticeboards.remove(("finish", "bo"))) == expected
+  expect broken_rule(who, db => edit_notices(edit db, it => { it.earlier_place = none }))
+    == expected
+  expect broken_rule(who, db => edit_notices(edit db, it => it.fact_changes.clear())) == expected
+  expect broken_rule(who, db => edit_notices(edit db, it => { it.known_gone.add("water") }))
+    == expected
+  misfiled = Private("ann", waiting_notices())
+  expect broken_rule(who, db => db.noticeboards.put(("finish", "bo"), misfiled)) == rule
+}
+
+test "only a chief gives someone a notice, or undoes what one is about" {
+  giving =
+    broken_rule("ann", db => edit_notices(edit db, it => { it.fact_changes["dogs"] = :back }))
+  expect giving == "nobody confirms a notice for someone else"
+  undoing = broken_rule("chief", db => {
+    db.posts.put("finish", Post { name: "End", landmark: "", position: 1 })
+    db.facts.put("water", Fact { ..fact_on("Water", 2), scope: :every_post })
+    db.noticeboards.remove(("finish", "bo"))
+  })
+
+  expect undoing is none
+}
+
+test "noticeboards are removed by post or by owner, and no others go" {
+  var db = sample_state()
+  for (id, post_id) in [("ann", "finish"), ("ann", "bridge"), ("bo", "bridge")] {
+    db.save_noticeboard(id, post_id, waiting_notices())
+  }
+
+  db.remove_noticeboards_at("finish")
+  expect db.noticeboards.all().keys() == [("bridge", "ann"), ("bridge", "bo")]
+  db.remove_noticeboards_of("ann")
+  expect db.noticeboards.all().keys() == [("bridge", "bo")]
 }
 
 // The rules above refuse any such change first, so this calls the invariant's own test. A start
