@@ -23,10 +23,19 @@ pub fn marshals_at(db: State, _chief: Staff, post_id: Str) -> List<Text> {
   db.postings.all_with_key(it => it.post, post_id).keys()
 }
 
-// The ids of those who stand at a post, and of those who have left a noticeboard there.
-pub fn concerned_with(db: State, chief: Staff, post_id: Str) -> List<Text> {
-  away = db.noticeboard_owners(chief, post_id).filter(id => db.postings.get(id) != post_id)
-  marshals_at(db, chief, post_id) + away
+// Each post's id with that of each marshal who stands there, or has left a noticeboard there.
+pub fn stations(db: State, chief: Staff) -> List<(Text, Text)> {
+  claim every post_id: Text {
+    every marshal_id: Text {
+      if db.postings.row(marshal_id) == post_id
+          or db.all_noticeboards().row((post_id, marshal_id)) is not none {
+        result.has((post_id, marshal_id))
+      }
+    }
+  }
+
+  held = db.postings.all().to_list().map(((marshal_id, post_id)) => (post_id, marshal_id))
+  held + db.noticeboard_keys(chief).filter(((post_id, id)) => db.postings.get(id) != post_id)
 }
 
 // Every fact with its id, oldest first.

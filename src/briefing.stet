@@ -143,14 +143,15 @@ export mutation answer(
 
 // ## What the claims above hold a briefing to
 
-// It has the marshal's own post, and each fact for that post once, oldest first.
+// It has the marshal's own post, their notices, and each fact for that post once, oldest first.
 pub spec fn is_briefing_for(db: State, marshal_id: Text, shown: Briefing) -> Bool {
-  Briefing { post, items, notices: _, progress: tally } = shown
+  Briefing { post, items, notices: to_confirm, progress: tally } = shown
   post == own_post(db, marshal_id)
     and items.size == requirements.needed_facts(db, marshal_id).size
     and (every i, (id, fact) in requirements.needed_facts(db, marshal_id) {
       items[i].id == id and is_item_for(db, marshal_id, fact.current, items[i])
     })
+    and notices.are_notices_for(db, marshal_id, to_confirm)
     and progress.is_tally_for(db, marshal_id, tally)
 }
 

@@ -90,6 +90,12 @@ export mutation revise(
     }
   }
 
+  claim if succeeds and (old db).facts.row(id) is some(was) and db.facts.row(id) is some(now) {
+    notices.is_announced(old db, db, id, was, now)
+  }
+
+  claim if succeeds { nobody_is_left_behind(old db, db, id) }
+
   // The words that are replaced go into the history.
   claim if (old db).facts.row(id) is some(was) {
     db.past_editions.differs_only_at(old db.past_editions, (id, was.current.version))
@@ -101,6 +107,7 @@ export mutation revise(
   var fact = saved
   details = change.over(shown(id, fact).details)
   check_details(db, details)
+  spec requested = details
   fact.scope = details.scope
   if not details.wording.reads_like(fact.current.wording) {
     db.past_editions.put((id, fact.current.version), fact.current)
@@ -115,6 +122,7 @@ export mutation revise(
 
   notices.announce_fact(edit db, chief, id, saved, fact)
   db.facts.put(id, fact)
+  proof forecast.comes_true(old db, db, id, requested, saved, fact)
   shown(id, fact).details
 }
 
@@ -130,6 +138,15 @@ export mutation set_withdrawn(chief: Staff, edit db: State, seen: Seen<Fact>, is
     (old db).facts.row(seen.value.id) is some(was)
       and db.facts.row(seen.value.id) == plan.Fact { ..was, is_withdrawn }
   }
+
+  claim if succeeds
+      and (old db).facts.row(seen.value.id) is some(was)
+      and db.facts.row(seen.value.id) is some(now) {
+    notices.is_announced(old db, db, seen.value.id, was, now)
+  }
+
+  claim if succeeds { nobody_is_left_behind(old db, db, seen.value.id) }
+  claim identical(db.all_answers(), old db.all_answers())
 
   id = seen.value.id
   saved = access.fact(db, chief, id)
@@ -175,4 +192,19 @@ spec fn is_revision(was: plan.Fact, wanted: FactDetails, now: plan.Fact) -> Bool
     } else {
       now.current.wording == wanted.wording and now.current.version == was.current.version + 1
     }
+}
+
+// Nobody who was briefed on a fact is still briefed once it has left their post.
+spec fn nobody_is_left_behind(before: State, after: State, id: Text) -> Bool {
+  every marshal_id: Text {
+    if requirements.is_briefed(before, marshal_id)
+        and before.postings.row(marshal_id) is some(post_id)
+        and before.facts.row(id) is some(was)
+        and after.facts.row(id) is some(now)
+        and was.current.version >= 1
+        and requirements.applies(was, post_id)
+        and not requirements.applies(now, post_id) {
+      not requirements.is_briefed(after, marshal_id)
+    }
+  }
 }

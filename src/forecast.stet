@@ -1,7 +1,8 @@
 // Which posts would be ready if a fact were saved. facts.stet proves that this is what saving does,
 // and impact.stet that it's what the editor's preview says.
 import ./facts { FactDetails }
-import ./plan { Scope }
+import ./notices
+import ./plan { Fact, Scope }
 import ./requirements { answered_right, applies }
 import ./state { State }
 
@@ -66,5 +67,47 @@ pub spec fn comes_or_goes(db: State, proposal: Proposal, post_id: Text) -> Bool 
 pub spec fn has_other_facts(db: State, proposal: Proposal, post_id: Text) -> Bool {
   any id: Text {
     id != proposal.id and db.facts.row(id) is some(other) and applies(other, post_id)
+  }
+}
+
+// If a revision does just this, the forecast is right.
+pub proof fn comes_true(
+  before: State,
+  after: State,
+  id: Text,
+  details: FactDetails,
+  was: Fact,
+  now: Fact,
+) {
+  require before.facts.row(id) == was and after.facts.row(id) == now
+  require after.facts.differs_only_at(before.facts, id)
+  require identical(after.all_answers(), before.all_answers())
+    and identical(after.postings, before.postings)
+  require now.scope == details.scope and now.is_withdrawn == was.is_withdrawn
+  require now.current.version
+    == was.current.version + if details.wording.reads_like(was.current.wording) { 0 } else { 1 }
+  require notices.is_announced(before, after, id, was, now)
+  claim if before.is_valid() {
+    every post_id: Text {
+      requirements.is_ready(after, post_id) == ready_after_saving(before, id, details, post_id)
+    }
+  }
+
+  keeps_version = details.wording.reads_like(was.current.wording)
+  proposal = Proposal { id, scope: details.scope, keeps_version }
+  prove every post_id: Text {
+    every marshal_id: Text {
+      requirements.has_notice(after, marshal_id, post_id)
+        == would_have_notice(before, proposal, post_id, marshal_id)
+    }
+  }
+
+  prove every post_id: Text {
+    every marshal_id: Text {
+      if before.is_valid() and before.postings.row(marshal_id) == post_id {
+        requirements.is_briefed(after, marshal_id)
+          == would_be_briefed(before, proposal, post_id, marshal_id)
+      }
+    }
   }
 }

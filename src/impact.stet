@@ -144,6 +144,13 @@ fn coming_or_going(db: State, proposal: Proposal, post_id: Str) -> (Text, Fact)?
 // Whether a marshal would have no question open, and no notice. That needn't be one who is briefed
 // now, since the save may take away their last question, or undo their last notice.
 fn would_owe_nothing(db: State, proposal: Proposal, post_id: Str, marshal: access.Marshal) -> Bool {
+  claim if db.postings.row(marshal.id()) == post_id
+      and (proposal.id is none or db.facts.row(proposal.id else "")?.is_withdrawn != true)
+      and (requirements.covers(proposal.scope, post_id)
+        or forecast.has_other_facts(db, proposal, post_id)) {
+    result == forecast.would_be_briefed(db, proposal, post_id, marshal.id())
+  }
+
   board = access.noticeboard(db, marshal, post_id)
   undone_id = coming_or_going(db, proposal, post_id).map(((id, _)) => id)
   if board.earlier_place is not none

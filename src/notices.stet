@@ -5,7 +5,8 @@ import server/backend { Staff, User }
 import ./access { Marshal }
 import ./plan { Edition, Fact, Place }
 import ./progress
-import ./state { FactChange, State }
+import ./requirements { applies, noticeboard }
+import ./state { FactChange, Noticeboard, State }
 
 // One version of a fact, without its question.
 pub data Quote { version: Int, heading: Text, text: Text }
@@ -13,20 +14,22 @@ pub data Quote { version: Int, heading: Text, text: Text }
 // A fact that has gone is quoted as the marshal last passed it, and one that's back as it is now.
 pub type Change = place(from: Place, to: Place) | gone(Quote) | back(Quote)
 
-// `id` is that of the post or the fact that it's about.
-pub data Notice { key id: Text, post_id: Text, change: Change }
+// `fact_id` is none if it's about the post itself.
+pub data Notice { key fact_id: Text?, post_id: Text, change: Change }
 
 // What a marshal has to confirm at the post where they stand.
 pub fn of(db: State, marshal: Marshal) -> List<Notice> {
+  claim are_notices_for(db, marshal.id(), result)
+
   post_id = db.postings.get(marshal.id()) else return []
   board = access.noticeboard(db, marshal, post_id)
   of_facts = board.fact_changes.map((id, change) => {
-    Notice { id, post_id, change: quoted(db, id, change) }
+    Notice { fact_id: id, post_id, change: quoted(db, id, change) }
   })
 
   from = board.earlier_place else return of_facts
   post = db.posts.get(post_id) else panic("nobody stands at a post that doesn't exist")
-  [Notice { id: post_id, post_id, change: :place(from, post.place()) }] + of_facts
+  [Notice { fact_id: none, post_id, change: :place(from, post.place()) }] + of_facts
 }
 
 fn quoted(db: State, fact_id: Str, change: FactChange) -> Change {
@@ -41,21 +44,36 @@ fn quote(edition: Edition) -> Quote {
 }
 
 export mutation confirm(user: User, edit db: State, seen: Seen<Notice>) {
+  // It counts just when the screen shows a notice as it is now, and clears that one and no other.
+  claim succeeds == is_notice_for(old db, user.id, seen.value)
+  claim db.all_noticeboards()
+    .differs_only_at(old db.all_noticeboards(), (seen.value.post_id, user.id))
+  claim if succeeds {
+    is_confirmed(
+      noticeboard(old db, user.id, seen.value.post_id),
+      seen.value,
+      noticeboard(db, user.id, seen.value.post_id),
+    )
+  }
+
+  // Confirming passes no question, and takes no pass away.
+  claim identical(db.all_answers(), old db.all_answers())
+
   marshal = access.oneself(user)
-  notice = of(db, marshal).first_where(it => it.id == seen.value.id)
+  notice = of(db, marshal).first_where(it => it.fact_id == seen.value.fact_id)
     else fail calls.not_found("That notice isn't part of your briefing now.")
   seen.check_unchanged(notice, "This has just changed, so that doesn't count. Read it again.")
 
   var board = access.noticeboard(db, marshal, notice.post_id)
-  if notice.change is :place(..) {
-    board.earlier_place = none
-  } else {
-    board.fact_changes.retain((id, _) => id != notice.id)
+  if notice.fact_id is some(fact_id) {
+    board.remove_change(fact_id)
     if notice.change is :gone(_) {
-      board.known_gone.add(notice.id)
+      board.known_gone.add(fact_id)
     } else {
-      _ = board.known_gone.swap_remove(notice.id)
+      _ = board.known_gone.swap_remove(fact_id)
     }
+  } else {
+    board.earlier_place = none
   }
 
   db.save_noticeboard(user.id, notice.post_id, board)
@@ -64,34 +82,70 @@ export mutation confirm(user: User, edit db: State, seen: Seen<Notice>) {
 // ## Making notices
 
 // Call this when a post's name or landmark is saved.
-pub fn announce_place(edit db: State, chief: Staff, post_id: Str, from: Place, to: Place) {
-  if from == to { return }
-  for marshal_id in access.concerned_with(db, chief, post_id) {
-    var board = access.noticeboard(db, access.overseen_by(chief, marshal_id), post_id)
-    if board.earlier_place == to {
-      board.earlier_place = none
-    } else if board.earlier_place is none and db.postings.get(marshal_id) == post_id {
+pub fn announce_place(edit db: State, chief: Staff, id: Str, from: Place, to: Place) {
+  claim every post_id: Text {
+    every marshal_id: Text {
+      if post_id == id {
+        is_told_of_place(old db, db, marshal_id, post_id, from, to)
+      } else {
+        is_left_alone(old db, db, marshal_id, post_id)
+      }
+    }
+  }
+
+  before = copy db
+  stations = access.stations(db, chief)
+  for done, (post_id, marshal_id) in stations {
+    invariant every at: Text {
+      every who: Text {
+        if at == id and stations[..done].has((at, who)) {
+          is_told_of_place(before, db, who, at, from, to)
+        } else {
+          is_left_alone(before, db, who, at)
+        }
+      }
+    }
+
+    if post_id != id { continue }
+    var board = access.noticeboard(before, access.overseen_by(chief, marshal_id), post_id)
+    if board.earlier_place is none and before.postings.get(marshal_id) == post_id {
       board.earlier_place = from
     }
 
+    if board.earlier_place == to { board.earlier_place = none }
     db.save_noticeboard(marshal_id, post_id, board)
   }
 }
 
-// Call this when a fact is saved, with the fact as it was and as it will be.
-pub fn announce_fact(edit db: State, chief: Staff, fact_id: Str, was: Fact, now: Fact) {
-  for post_id in db.posts.all().keys() {
-    if was.applies_to(post_id) == now.applies_to(post_id) { continue }
-    for marshal_id in access.concerned_with(db, chief, post_id) {
-      marshal = access.overseen_by(chief, marshal_id)
-      var board = access.noticeboard(db, marshal, post_id)
-      match change_to_confirm(db, marshal, post_id, fact_id, was) {
-        some(change) => board.fact_changes[fact_id] = change
-        none => board.fact_changes.retain((id, _) => id != fact_id)
-      }
+// Call this just before a fact that `was` saved is replaced with `now`.
+pub fn announce_fact(edit db: State, chief: Staff, id: Str, was: Fact, now: Fact) {
+  proved require db.facts.row(id) == was
+  claim is_announced(old db, db, id, was, now)
 
-      db.save_noticeboard(marshal_id, post_id, board)
+  if was.is_withdrawn == now.is_withdrawn and was.scope == now.scope { return }
+  before = copy db
+  stations = access.stations(db, chief)
+  for done, (post_id, marshal_id) in stations {
+    invariant every at: Text {
+      every who: Text {
+        if applies(was, at) != applies(now, at) and stations[..done].has((at, who)) {
+          is_told_of_fact(before, db, who, at, id)
+        } else {
+          is_left_alone(before, db, who, at)
+        }
+      }
     }
+
+    if was.applies_to(post_id) == now.applies_to(post_id) { continue }
+    marshal = access.overseen_by(chief, marshal_id)
+    var board = access.noticeboard(before, marshal, post_id)
+    match change_to_confirm(before, marshal, post_id, id, was) {
+      some(change) => board.fact_changes[id] = change
+      none => board.remove_change(id)
+    }
+
+    db.save_noticeboard(marshal_id, post_id, board)
+    prove is_told_of_fact(before, db, marshal_id, post_id, id)
   }
 }
 
@@ -103,6 +157,11 @@ pub fn change_to_confirm(
   fact_id: Str,
   was: Fact,
 ) -> FactChange? {
+  claim if db.facts.row(fact_id) == was {
+    (result is not none) == requirements.is_owed_notice(db, marshal.id(), post_id, fact_id)
+      and if result is some(change) { is_next_change(db, marshal.id(), post_id, fact_id, change) }
+  }
+
   board = access.noticeboard(db, marshal, post_id)
   is_undone = board.fact_changes.has(fact_id)
   if is_undone or db.postings.get(marshal.id()) != post_id { return none }
@@ -111,4 +170,130 @@ pub fn change_to_confirm(
   }
 
   if board.known_gone.has(fact_id) { :back } else { none }
+}
+
+// ## What the claims above hold a marshal's notices to
+
+// It has each of their notices once, beginning with any about the post.
+pub spec fn are_notices_for(db: State, marshal_id: Text, shown: [Notice]) -> Bool {
+  post_id = db.postings.row(marshal_id) else return shown.is_empty()
+  board = noticeboard(db, marshal_id, post_id)
+  first = if board.earlier_place is none { 0 } else { 1 }
+  shown.size == first + board.fact_changes.size
+    and (if first == 1 { shown[0].fact_id is none })
+    and (every i, id in board.fact_changes.keys() { shown[first + i].fact_id == id })
+    and every notice in shown { is_notice_for(db, marshal_id, notice) }
+}
+
+// It's waiting at the marshal's own post, and has the place or the words that it should.
+pub spec fn is_notice_for(db: State, marshal_id: Text, shown: Notice) -> Bool {
+  Notice { fact_id, post_id, change } = shown
+  board = noticeboard(db, marshal_id, post_id)
+  db.postings.row(marshal_id) == post_id and match (fact_id, change) {
+    (none, :place(from, to)) => board.earlier_place == from and db.posts.row(post_id)?.place() == to
+    (some(id), :gone(words)) => board.fact_changes.get(id) is some(:gone(version))
+      and requirements.edition(db, id, version) is some(passed)
+      and is_quote_of(passed, words)
+    (some(id), :back(words)) => board.fact_changes.get(id) is some(:back)
+      and db.facts.row(id) is some(fact)
+      and is_quote_of(fact.current, words)
+    else => false
+  }
+}
+
+spec fn is_quote_of(edition: Edition, shown: Quote) -> Bool {
+  shown.version == edition.version
+    and shown.heading == edition.wording.heading
+    and shown.text == edition.wording.text
+}
+
+spec fn is_confirmed(was: Noticeboard, notice: Notice, now: Noticeboard) -> Bool {
+  now.earlier_place == (if notice.fact_id is none { none } else { was.earlier_place })
+    and every id: Text {
+      if id == notice.fact_id {
+        not now.fact_changes.has(id) and now.known_gone.has(id) == (notice.change is :gone(_))
+      } else {
+        now.fact_changes.get(id) == was.fact_changes.get(id)
+          and now.known_gone.has(id) == was.known_gone.has(id)
+      }
+    }
+}
+
+// Each post that the fact has left or come to has been told, and no other noticeboard has changed.
+pub spec fn is_announced(before: State, after: State, fact_id: Text, was: Fact, now: Fact) -> Bool {
+  every post_id: Text {
+    every marshal_id: Text {
+      if applies(was, post_id) != applies(now, post_id) {
+        is_told_of_fact(before, after, marshal_id, post_id, fact_id)
+      } else {
+        is_left_alone(before, after, marshal_id, post_id)
+      }
+    }
+  }
+}
+
+spec fn is_told_of_fact(
+  before: State,
+  after: State,
+  marshal_id: Text,
+  post_id: Text,
+  fact_id: Text,
+) -> Bool {
+  (was, now) = (noticeboard(before, marshal_id, post_id), noticeboard(after, marshal_id, post_id))
+  now.fact_changes.has(fact_id) == requirements.is_owed_notice(before, marshal_id, post_id, fact_id)
+    and (if now.fact_changes.get(fact_id) is some(change) {
+      is_next_change(before, marshal_id, post_id, fact_id, change)
+    })
+    and (every id: Text {
+      id == fact_id or now.fact_changes.get(id) == was.fact_changes.get(id)
+    })
+    and now.earlier_place == was.earlier_place
+    and identical(now.known_gone, was.known_gone)
+    and is_own(after, marshal_id, post_id)
+}
+
+// A fact that's for the post now will have gone, as the marshal last passed it. Any other is back.
+spec fn is_next_change(
+  db: State,
+  marshal_id: Text,
+  post_id: Text,
+  id: Text,
+  change: FactChange,
+) -> Bool {
+  fact = db.facts.row(id) else return false
+  :gone(version) = change else return not applies(fact, post_id)
+  applies(fact, post_id)
+    and requirements.answered_right(db, marshal_id, id, version)
+    and every later in version + 1..=fact.current.version {
+      not requirements.answered_right(db, marshal_id, id, later)
+    }
+}
+
+// The marshal has a notice just if the post isn't as they last knew it. Someone who is away, and
+// has no notice waiting, will take it as they find it.
+pub spec fn is_told_of_place(
+  before: State,
+  after: State,
+  marshal_id: Text,
+  post_id: Text,
+  from: Place,
+  to: Place,
+) -> Bool {
+  (was, now) = (noticeboard(before, marshal_id, post_id), noticeboard(after, marshal_id, post_id))
+  known = was.earlier_place else if before.postings.row(marshal_id) == post_id { from } else { to }
+  now.earlier_place == (if known == to { none } else { some(known) })
+    and (every id: Text { now.fact_changes.get(id) == was.fact_changes.get(id) })
+    and identical(now.known_gone, was.known_gone)
+    and is_own(after, marshal_id, post_id)
+}
+
+pub spec fn is_left_alone(before: State, after: State, marshal_id: Text, post_id: Text) -> Bool {
+  key = (post_id, marshal_id)
+  identical(after.all_noticeboards().row(key), before.all_noticeboards().row(key))
+}
+
+spec fn is_own(after: State, marshal_id: Text, post_id: Text) -> Bool {
+  if after.all_noticeboards().row((post_id, marshal_id)) is some(stored) {
+    stored.owner == marshal_id
+  }
 }

@@ -17,6 +17,9 @@ export mutation move(chief: Staff, edit db: State, edit tx: Tx, seen: Seen<Posti
   claim db.postings.differs_only_at(old db.postings, seen.value.marshal_id)
   claim identical(db.all_answers(), old db.all_answers()) and identical(db.facts, old db.facts)
 
+  // It makes no notice, and loses none.
+  claim identical(db.all_noticeboards(), old db.all_noticeboards())
+
   // The marshal ends up where the chief put them.
   claim if succeeds { db.postings.row(seen.value.marshal_id) == to }
 

@@ -34,6 +34,23 @@ export mutation update(
   id: Text,
   change: Edit<PostDetails>,
 ) -> PostDetails {
+  // Nobody goes on being briefed at a place that they haven't heard of.
+  claim if succeeds and (old db).posts.row(id)?.place() != db.posts.row(id)?.place() {
+    every marshal_id: Text {
+      if db.postings.row(marshal_id) == id and requirements.is_briefed(old db, marshal_id) {
+        not requirements.is_briefed(db, marshal_id)
+      }
+    }
+  }
+
+  claim if succeeds and (old db).posts.row(id) is some(was) and db.posts.row(id) is some(now) {
+    every marshal_id: Text {
+      notices.is_told_of_place(old db, db, marshal_id, id, was.place(), now.place())
+    }
+  }
+
+  claim identical(db.all_answers(), old db.all_answers())
+
   saved = access.post(db, chief, id)
   details = change.over(shown(id, saved).details)
   check_name_is_free(access.route(db, chief), id, details.name)

@@ -2,10 +2,11 @@
 // of the exports that a marshal can call on two states, which differ only in what's hidden from
 // them, and claims that they can't tell which it was. Add one for each new export that takes
 // `User`.
-import calls { Edit }
+import calls { Edit, Seen }
 import server/backend { Tx, User }
 import ./account
 import ./briefing { Briefing, Item }
+import ./notices { Notice }
 import ./plan { Edition }
 import ./progress { Progress }
 import ./requirements
@@ -51,6 +52,20 @@ pub fn answering_hides_others(
   proof_only(identical(in_a, in_b) and look_alike(user.id, a, b))
 }
 
+pub fn confirming_hides_others(
+  user: User,
+  edit a: State,
+  edit b: State,
+  seen: Seen<Notice>,
+) -> ProofOnly<Bool> fails nothing {
+  proved require look_alike(user.id, a, b)
+  claim result
+
+  in_a = outcome(() => notices.confirm(user, edit a, seen))
+  in_b = outcome(() => notices.confirm(user, edit b, seen))
+  proof_only(identical(in_a, in_b) and look_alike(user.id, a, b))
+}
+
 pub fn renaming_hides_others(
   user: User,
   edit a: State,
@@ -78,6 +93,19 @@ pub fn answering_leaves_no_trace(
   claim result
 
   _ = outcome(() => briefing.answer(other, edit db, edit tx, id, version, choice))
+  proof_only(other.id == viewer_id or look_alike(viewer_id, old db, db))
+}
+
+// Nor does confirming.
+pub fn confirming_leaves_no_trace(
+  viewer_id: Text,
+  other: User,
+  edit db: State,
+  seen: Seen<Notice>,
+) -> ProofOnly<Bool> fails nothing {
+  claim result
+
+  _ = outcome(() => notices.confirm(other, edit db, seen))
   proof_only(other.id == viewer_id or look_alike(viewer_id, old db, db))
 }
 

@@ -40,6 +40,16 @@ pub fn has_passed(db: State, marshal: Marshal, fact_id: Str, fact: Fact) -> Bool
 
 // The latest version of a fact that the marshal has passed.
 pub fn last_passed(db: State, marshal: Marshal, fact_id: Str, current_version: Int) -> Int? {
+  claim if result is some(last) {
+    1 <= last <= current_version and requirements.answered_right(db, marshal.id(), fact_id, last)
+  }
+
+  claim every later in 1..=current_version {
+    if later > (result else 0) {
+      not requirements.answered_right(db, marshal.id(), fact_id, later)
+    }
+  }
+
   for version in reverse 1..=current_version {
     if access.answer(db, marshal, fact_id, version)?.is_right == true { return version }
   }

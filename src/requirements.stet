@@ -2,7 +2,7 @@
 // runs, and it calls none of the code that it judges.
 import unicode
 import server/private_rows
-import ./plan { Fact, Scope, Wording }
+import ./plan { Edition, Fact, Scope, Wording }
 import ./state { Answer, Noticeboard, State }
 
 pub spec fn applies(fact: Fact, post_id: Text) -> Bool {
@@ -17,6 +17,11 @@ pub spec fn covers(scope: Scope, post_id: Text) -> Bool {
 pub spec fn needed_facts(db: State, marshal_id: Text) -> [(Text, Fact)] {
   post_id = db.postings.row(marshal_id) else return []
   db.facts.entries().filter(((_, fact)) => applies(fact, post_id))
+}
+
+pub spec fn edition(db: State, fact_id: Text, version: Int) -> Edition? {
+  current = db.facts.row(fact_id)?.current
+  if current?.version == version { current } else { db.past_editions.row((fact_id, version)) }
 }
 
 pub spec fn saved_answer(db: State, marshal_id: Text, fact_id: Text, version: Int) -> Answer? {

@@ -28,6 +28,15 @@ pub fn Noticeboard.count(self) -> Int {
   @fact_changes.size + if @earlier_place is none { 0 } else { 1 }
 }
 
+// The others keep their order, so that they don't move about on the screen.
+pub fn Noticeboard.remove_change(edit self, fact_id: Str) {
+  claim every id: Text {
+    @fact_changes.get(id) == if id == fact_id { none } else { (old @fact_changes).get(id) }
+  }
+
+  @fact_changes.retain((id, _) => id != fact_id)
+}
+
 pub data PostingIndexes { post: store.Index<Text> }
 
 pub PostingIndexes is store.Indexes<Text, Text> {
@@ -48,7 +57,7 @@ pub type State {
   answers: store.Table<(Text, Text, Int), Private<Answer>> = store.Table(),
   pub reminded_at: store.Table<Text, Moment> = store.Table(),  // by marshal
 
-  // By post and marshal, and private as the answers are. An empty one has no row.
+  // By post and marshal, and private as the answers are.
   noticeboards: store.Table<(Text, Text), Private<Noticeboard>> = store.Table(),
 }
 
@@ -241,15 +250,11 @@ pub fn State.noticeboard(self, reader: Reader, post_id: Str) -> Noticeboard {
 }
 
 pub fn State.save_noticeboard(edit self, marshal_id: Str, post_id: Str, board: Noticeboard) {
-  if board == Noticeboard {} {
-    @noticeboards.remove((post_id, marshal_id))
-  } else {
-    @noticeboards.put((post_id, marshal_id), Private(marshal_id, board))
-  }
+  @noticeboards.put((post_id, marshal_id), Private(marshal_id, board))
 }
 
-pub fn State.noticeboard_owners(self, _chief: Staff, post_id: Str) -> List<Text> {
-  @noticeboards.all().under(post_id).keys().map(key => key.1)
+pub fn State.noticeboard_keys(self, _chief: Staff) -> List<(Text, Text)> {
+  @noticeboards.all().keys()
 }
 
 pub fn State.remove_noticeboards_at(edit self, post_id: Str) {
