@@ -25,4 +25,4 @@
 
 .crew { display: grid; gap: 0.5rem; margin-top: 0.6rem; padding: 0.65rem 0.85rem; border-radius: var(--radius); background: var(--muted) }
 .crew :global(.tally) { width: 35% }
-.crew .grow { display: grid; justify-items: start; gap: 0.15rem }
+.crew :global(.badge) { justify-self: start; margin-block-start: -0.5rem; margin-inline-start: 2.85rem }

@@ -33,12 +33,10 @@ view Stop(number: Int, post: PostStatus) {
         for marshal in post.marshals.sorted_by(marshal => marshal.name) {
           <div class="person">
             <Avatar name={marshal.name}/>
-            <div class="grow">
-              <a class="name" href="/people/{marshal.id}">{marshal.name}</a>
-              <NoticesBadge progress={marshal.progress}/>
-            </div>
+            <a class="name grow" href="/people/{marshal.id}">{marshal.name}</a>
             if post.readiness is not :no_facts { <ProgressBar progress={marshal.progress}/> }
           </div>
+          <NoticesBadge progress={marshal.progress}/>
         }
         if post.readiness is :no_marshal { <a href="/people">"Find someone for this post"</a> }
         if post.readiness is :no_facts { <a href="/facts/new">"Write a fact for this post"</a> }
