@@ -47,3 +47,78 @@ test "a removed chief's invitees keep their links, names and posts, but are mars
     }
   })
 }
+
+// ## Everyone's role, through drawn changes to their accounts
+
+// Bo starts out as a chief who has a password. He does the inviting for as long as he can.
+type Who = bo | eve | fay
+type Step = invite(Who, Role) | accept(Who) | set_role(Who, Role) | set_disabled(Who, Bool)
+type Steps = List<Step> where it.size <= 16
+
+data Account {
+  role: Role,
+  has_password: Bool = false,
+  is_disabled: Bool = false,
+  code: Text? = none,
+}
+
+// Returns the names of those whose waiting invitation this makes a marshal's.
+fn play_step(chief: TestClient, edit accounts: Map<Text, Account>, step: Step) -> List<Text> {
+  var removes_a_chief = false
+  match step {
+    :invite(who, role) => {
+      if accounts.get(who.name) is some(it) and (it.has_password or it.is_disabled) { return [] }
+      is_bo_in_charge = accounts.get("bo") is some(bo) and bo.role is :chief and not bo.is_disabled
+      code = invite(if is_bo_in_charge { signed_in("bo") } else { chief }, who.name, role)
+      accounts[who.name] = Account { role, code }
+    }
+    :accept(who) => {
+      edit invitee = accounts.get(who.name) else return []
+      accept(invitee.code.take() else return [])
+      invitee.has_password = true
+    }
+    :set_role(who, role) => {
+      edit person = accounts.get(who.name) else return []
+      _ = chief.send(Server.people.set_role(id_of(chief, who.name), role))
+      removes_a_chief = person.has_password and person.role is :chief and role is :marshal
+      person.role = role
+    }
+    :set_disabled(who, is_disabled) => {
+      edit person = accounts.get(who.name) else return []
+      _ = chief.send(Server.people.set_disabled(id_of(chief, who.name), is_disabled))
+      removes_a_chief =
+        person.has_password and person.role is :chief and is_disabled and not person.is_disabled
+      person.is_disabled = is_disabled
+      if is_disabled { person.code = none }
+    }
+  }
+
+  var demoted = List<Text>()
+  for name, edit person in accounts {
+    if removes_a_chief and person.role is :chief and not person.has_password {
+      person.role = :marshal
+      demoted.push(name)
+    }
+  }
+
+  demoted
+}
+
+test "invited chiefs become marshals just when a chief who has a password is removed" (
+  eve_role: Role,
+  steps: Steps,
+) {
+  set_time_limit(5m)
+  play(() => {
+    (chief, _) = (signed_in("chief"), invited("bo", :chief))
+    var accounts = Map<Text, Account>()
+    accounts["bo"] = Account { role: :chief, has_password: true }
+    opening: List<Step> = [:invite(:eve, eve_role), :invite(:fay, :chief)]
+    for step in opening + steps {
+      _ = play_step(chief, edit accounts, step)
+      for person in chief.send(Server.people.list()) {
+        expect person.role == (accounts.get(person.name)?.role else :chief)
+      }
+    }
+  })
+}
