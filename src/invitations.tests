@@ -1,5 +1,7 @@
 // What becomes of an invitation while it waits.
-import server/scenarios { TestClient, anonymous, checkpoint }
+import tasks
+import test_tabs { css }
+import server/scenarios { TestClient, anonymous, checkpoint, wait }
 import ./account { email_of, mailed_code, signed_in }
 import ./main { play }
 import ./people { id_of, invited }
@@ -48,6 +50,60 @@ test "a removed chief's invitees keep their links, names and posts, but are mars
   })
 }
 
+test "the chief is told who is now invited as a marshal, and can promote them again"
+    with test_tabs {
+  labels: List<Text> = each(["Disable account", "Disable"], ["Make a marshal"])
+  has_gus = each(false, true)
+  play(() => {
+    (chief, (bo, _), _) = (signed_in("chief"), invited("bo", :chief), invited("ann"))
+    (code, _) = (invite(bo, "eve", :chief), invite(bo, "fay", :marshal))
+    if has_gus { _ = invite(chief, "gus", :chief) }
+    office = chief.open_tab("/people")
+    for label in ["Account of ann@example.com", "Disable account", "Disable"] {
+      office.click(label)
+    }
+
+    expect not office.has_text(css("body"), "now invited")
+    office.click("Account of bo@example.com")
+    for label in labels { office.click(label) }
+    wait(1m)
+    expect office.has_text(
+      css("body"),
+      if has_gus {
+        "eve, gus are now invited as marshals"
+      } else {
+        "eve is now invited as a marshal"
+      },
+    )
+
+    for label in ["Account of eve@example.com", "Make a chief", "Make chief"] {
+      office.click(label)
+    }
+
+    accept(code)
+    expect signed_in("eve").send(Server.account.me()).role is :chief
+  })
+}
+
+test "a chief who invites and promotes as they're being removed leaves no chief waiting" {
+  is_disabled = each(true, false)
+  play(() => {
+    (chief, (bo, bo_id)) = (signed_in("chief"), invited("bo", :chief))
+    _ = invite(bo, "fay", :marshal)
+    fay_id = id_of(chief, "fay")
+    _ = simulate(only: [], () => {
+      tasks.map_index(3, i => match i {
+        0 => bo.post_call(Server.people.invite("eve", "eve@example.com", :chief)).status()
+        1 => bo.post_call(Server.people.set_role(fay_id, :chief)).status()
+        _ if is_disabled => chief.post_call(Server.people.set_disabled(bo_id, true)).status()
+        else => chief.post_call(Server.people.set_role(bo_id, :marshal)).status()
+      })
+    })
+
+    expect not chief.send(Server.people.list()).any(it => it.is_invited and it.role is :chief)
+  })
+}
+
 // ## Everyone's role, through drawn changes to their accounts
 
 // Bo starts out as a chief who has a password. He does the inviting for as long as he can.
@@ -62,30 +118,29 @@ data Account {
   code: Text? = none,
 }
 
-// Returns the names of those whose waiting invitation this makes a marshal's.
-fn play_step(chief: TestClient, edit accounts: Map<Text, Account>, step: Step) -> List<Text> {
-  var removes_a_chief = false
+fn play_step(chief: TestClient, edit accounts: Map<Text, Account>, step: Step) {
+  var removes_a_chief = false, reported = List<Text>()
   match step {
     :invite(who, role) => {
-      if accounts.get(who.name) is some(it) and (it.has_password or it.is_disabled) { return [] }
+      if accounts.get(who.name) is some(it) and (it.has_password or it.is_disabled) { return }
       is_bo_in_charge = accounts.get("bo") is some(bo) and bo.role is :chief and not bo.is_disabled
       code = invite(if is_bo_in_charge { signed_in("bo") } else { chief }, who.name, role)
       accounts[who.name] = Account { role, code }
     }
     :accept(who) => {
-      edit invitee = accounts.get(who.name) else return []
-      accept(invitee.code.take() else return [])
+      edit invitee = accounts.get(who.name) else return
+      accept(invitee.code.take() else return)
       invitee.has_password = true
     }
     :set_role(who, role) => {
-      edit person = accounts.get(who.name) else return []
-      _ = chief.send(Server.people.set_role(id_of(chief, who.name), role))
+      edit person = accounts.get(who.name) else return
+      reported = chief.send(Server.people.set_role(id_of(chief, who.name), role))
       removes_a_chief = person.has_password and person.role is :chief and role is :marshal
       person.role = role
     }
     :set_disabled(who, is_disabled) => {
-      edit person = accounts.get(who.name) else return []
-      _ = chief.send(Server.people.set_disabled(id_of(chief, who.name), is_disabled))
+      edit person = accounts.get(who.name) else return
+      reported = chief.send(Server.people.set_disabled(id_of(chief, who.name), is_disabled))
       removes_a_chief =
         person.has_password and person.role is :chief and is_disabled and not person.is_disabled
       person.is_disabled = is_disabled
@@ -101,7 +156,7 @@ fn play_step(chief: TestClient, edit accounts: Map<Text, Account>, step: Step) -
     }
   }
 
-  demoted
+  expect reported == demoted
 }
 
 test "invited chiefs become marshals just when a chief who has a password is removed" (
@@ -115,7 +170,7 @@ test "invited chiefs become marshals just when a chief who has a password is rem
     accounts["bo"] = Account { role: :chief, has_password: true }
     opening: List<Step> = [:invite(:eve, eve_role), :invite(:fay, :chief)]
     for step in opening + steps {
-      _ = play_step(chief, edit accounts, step)
+      play_step(chief, edit accounts, step)
       for person in chief.send(Server.people.list()) {
         expect person.role == (accounts.get(person.name)?.role else :chief)
       }

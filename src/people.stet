@@ -89,26 +89,57 @@ export mutation withdraw(chief: Staff, edit db: State, edit tx: Tx, id: Text) {
   db.postings.remove(id)
 }
 
-export mutation set_role(chief: Staff, edit _db: State, edit tx: Tx, id: Text, role: Role) {
+// Returns the names of any invited chiefs who become marshals as a result.
+export mutation set_role(
+  chief: Staff,
+  edit db: State,
+  edit tx: Tx,
+  id: Text,
+  role: Role,
+) -> List<Text> {
+  removes_a_chief =
+    role is :marshal and tx.members.get(id) is some(member) and is_accepted_chief(member)
   members.set_role(edit tx, id, role.rank(), members.as_staff(chief), database)
+  if removes_a_chief { demote_invited_chiefs(chief, db, edit tx) } else { [] }
 }
 
 // For someone who has left. They're signed out and can't sign in. They lose their post, so that
-// it doesn't look covered, but their answers stay.
+// it doesn't look covered, but their answers stay. This returns what `set_role` does.
 export mutation set_disabled(
   chief: Staff,
   edit db: State,
   edit tx: Tx,
   id: Text,
   is_disabled: Bool,
-) {
+) -> List<Text> {
   claim if succeeds and is_disabled { db.postings.row(id) is none }
   claim db.postings.differs_only_at(old db.postings, id)
 
+  removes_a_chief = is_disabled
+    and tx.members.get(id) is some(member)
+    and is_accepted_chief(member)
+    and not member.disabled
   if is_disabled {
     members.disable(edit tx, id, members.as_staff(chief), database)
     db.postings.remove(id)
   } else {
     members.enable(edit tx, id, members.as_staff(chief), database)
   }
+
+  if removes_a_chief { demote_invited_chiefs(chief, db, edit tx) } else { [] }
+}
+
+fn is_accepted_chief(member: members.Member) -> Bool {
+  roles.with_rank(member.role) is :chief and not member.invited
+}
+
+// A chief who is removed could have promoted any invitee, and not just their own, so none is
+// spared.
+fn demote_invited_chiefs(chief: Staff, db: State, edit tx: Tx) -> List<Text> {
+  waiting = tx.members.list().items.filter(it => it.invited and roles.with_rank(it.role) is :chief)
+  for member in waiting {
+    members.set_role(edit tx, member.id, Role.marshal.rank(), members.as_staff(chief), database)
+  }
+
+  waiting.map(member => account.name_of(db, member.id))
 }

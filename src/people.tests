@@ -45,7 +45,7 @@ test "a chief invites someone as a chief, demotes them, and disables them"
 test "a chief enables a disabled marshal, and makes them a chief" with scenarios, test_tabs {
   play(() => {
     (chief, (_, ann_id)) = (signed_in("chief"), invited("ann"))
-    chief.send(Server.people.set_disabled(ann_id, true))
+    _ = chief.send(Server.people.set_disabled(ann_id, true))
     office = chief.open_tab("/people")
     expect office.texts(css("td .badge")) == ["Disabled", "Chief"]
     for label in ["Account of ann@example.com", "Enable account"] { office.click(label) }
@@ -95,7 +95,7 @@ test "a marshal can't invite, promote or disable anyone" with scenarios {
 test "a chief can disable another, even the first, but not themselves" with scenarios {
   play(() => {
     ((ann, ann_id), first) = (invited("ann", :chief), signed_in("chief"))
-    ann.send(Server.people.set_disabled(id_of(ann, "chief"), true))
+    _ = ann.send(Server.people.set_disabled(id_of(ann, "chief"), true))
     expect first.send(Server.people.list()) fails e and e.kind is :signed_out
     expect ann.send(Server.people.set_disabled(ann_id, true)) fails e and e.kind is :forbidden
   })

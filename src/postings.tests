@@ -85,7 +85,7 @@ test "someone who is disabled, or whose invitation is withdrawn, leaves their po
     chief.send(Server.people.invite("bo", "bo@example.com", :marshal))
     (bridge, bo_id) = (add_post(chief, "Bridge"), id_of(chief, "bo"))
     for id in [ann_id, bo_id] { move_marshal(chief, id, bridge) }
-    chief.send(Server.people.set_disabled(ann_id, true))
+    _ = chief.send(Server.people.set_disabled(ann_id, true))
     chief.send(Server.people.withdraw(bo_id))
     expect move_marshal(chief, ann_id, bridge) fails e and e.message.contains("disabled")
     chief.send(Server.posts.remove(Seen.of(chief.send(Server.posts.list())[0])))

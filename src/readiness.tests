@@ -30,7 +30,7 @@ test "a post stops being ready when its only briefed marshal stops being one" {
     _ = add_fact(chief, "Dogs")
     expect readiness_of_posts(chief) == [:no_marshal, :not_briefed]
     pass_all(ann)
-    chief.send(Server.people.set_disabled(ann_id, true))
+    _ = chief.send(Server.people.set_disabled(ann_id, true))
     expect readiness_of_posts(chief) == [:no_marshal, :no_marshal]
   })
 }
@@ -84,7 +84,7 @@ test "the board counts a post with no facts as neither ready nor empty" with tes
 test "someone who is disabled isn't listed as waiting for a post" with test_tabs {
   play(() => {
     (chief, (_, bo_id), _) = (small_walk().chief, invited("bo"), invited("cy"))
-    chief.send(Server.people.set_disabled(bo_id, true))
+    _ = chief.send(Server.people.set_disabled(bo_id, true))
     expect chief.open_tab("/").texts(css(".waiting .name")) == ["cy"]
   })
 }

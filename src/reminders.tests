@@ -82,7 +82,7 @@ test "a reminder waits for the mail relay, and is dropped if its marshal is disa
     set_peer("smtp", :down)
     expect chief.send(Server.reminders.send()) == 1
     wait(5s)
-    chief.send(Server.people.set_disabled(ann_id, is_disabled))
+    _ = chief.send(Server.people.set_disabled(ann_id, is_disabled))
     since = checkpoint()
     set_peer("smtp", :ok)
     wait(10m)

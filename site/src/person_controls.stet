@@ -37,11 +37,27 @@ pub view PostPicker(name: Str, posting: Posting, route: [Post]) {
   </Menu>
 }
 
+// This stays until it's dismissed, since the chief may want to promote them again.
+fn report_demoted(names: [Text]) {
+  if names.is_empty() { return }
+  outcome = if names.size == 1 {
+    "is now invited as a marshal"
+  } else {
+    "are now invited as marshals"
+  }
+
+  toasts.show(
+    "{names.join(", ")} {outcome}, since a chief has been removed. You can make them a chief again.",
+    kind: :warning,
+    duration: 0s,
+  )
+}
+
 pub view AccountActions(person: Person) {
   fn make_chief() {
     detail = "A chief sees everyone's results, and can demote or disable any other, including you."
     if await dialog.confirm("Make {person.name} a chief?", detail, accept: "Make chief") {
-      await Server.people.set_role(person.id, :chief)
+      _ = await Server.people.set_role(person.id, :chief)
     }
   }
 
@@ -53,21 +69,21 @@ pub view AccountActions(person: Person) {
       accept: "Disable",
       is_destructive: true,
     ) {
-      await Server.people.set_disabled(person.id, true)
+      report_demoted(await Server.people.set_disabled(person.id, true))
     }
   }
 
   <Menu class="ghost icon" aria-label="Account of {person.email}">
     view label() { <Icon name={icons.ellipsis}/> }
     if person.role is :chief {
-      <MenuItem on.click={await Server.people.set_role(person.id, :marshal)}>
+      <MenuItem on.click={report_demoted(await Server.people.set_role(person.id, :marshal))}>
         "Make a marshal"
       </MenuItem>
     } else {
       <MenuItem on.click={await make_chief()}>"Make a chief"</MenuItem>
     }
     if person.is_disabled {
-      <MenuItem on.click={await Server.people.set_disabled(person.id, false)}>
+      <MenuItem on.click={_ = await Server.people.set_disabled(person.id, false)}>
         "Enable account"
       </MenuItem>
     } else {
