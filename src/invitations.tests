@@ -1,12 +1,15 @@
 // What becomes of an invitation while it waits.
 import tasks
 import test_tabs { css }
-import server/scenarios { TestClient, anonymous, checkpoint, wait }
+import server/scenarios { Checkpoint, TestClient, anonymous, checkpoint, wait }
 import ./account { email_of, mailed_code, signed_in }
+import ./briefing { still_open }
+import ./facts { add_fact }
 import ./main { play }
 import ./people { id_of, invited }
 import ./postings { move_marshal }
 import ./posts { add_post }
+import ./reminders
 import ./reset
 import ./roles { Role }
 
@@ -101,6 +104,33 @@ test "a chief who invites and promotes as they're being removed leaves no chief 
     })
 
     expect not chief.send(Server.people.list()).any(it => it.is_invited and it.role is :chief)
+  })
+}
+
+// The codes in the links that have been mailed to Cy, oldest first.
+fn codes_for_cy(since: Checkpoint) -> List<Text> {
+  since.outgoing_calls("MAIL cy@example.com")
+    .filter_map(mail => { Text((try mail.body.cut_text("/reset#").1).lines()[0]) })
+}
+
+test "a reminder brings someone whose invitation has expired a link that works" {
+  play(() => {
+    chief = signed_in("chief")
+    (expired, _) = (invite(chief, "cy", :marshal), add_fact(chief, "Water"))
+    move_marshal(chief, id_of(chief, "cy"), add_post(chief, "Bridge"))
+    wait(24h * 8)
+    (office, since) = (signed_in("chief"), checkpoint())
+    expect office.send(Server.reminders.send()) == 1
+    wait(5m)
+    codes = codes_for_cy(since)
+    expect office.send(Server.reminders.send()) fails e and e.message.contains("last 15 minutes")
+    wait(1m)
+    expect codes.size == 1 and codes_for_cy(since) == codes
+    expect accept(expired) fails _
+    accept(codes[0])
+    cy = signed_in("cy")
+    expect cy.send(Server.account.me()) == account.Me { name: "cy", role: :marshal, has_post: true }
+    expect still_open(cy) == ["Water"]
   })
 }
 
