@@ -1,7 +1,7 @@
 // What becomes of an invitation while it waits.
 import tasks
 import test_tabs { css }
-import server/scenarios { Checkpoint, TestClient, anonymous, checkpoint, wait }
+import server/scenarios { Checkpoint, TestClient, anonymous, checkpoint, set_peer, wait }
 import ./account { email_of, mailed_code, signed_in }
 import ./briefing { still_open }
 import ./facts { add_fact }
@@ -131,6 +131,52 @@ test "a reminder brings someone whose invitation has expired a link that works" 
     cy = signed_in("cy")
     expect cy.send(Server.account.me()) == account.Me { name: "cy", role: :marshal, has_post: true }
     expect still_open(cy) == ["Water"]
+  })
+}
+
+// ## An invitee's links, through drawn reminders, moves and outages
+
+// No few of these add up to within an hour of a week.
+table Pause   | time: Duration {
+  short       | 5m
+  days        | 100h
+  over_a_week | 192h
+}
+
+data Round { has_post: Bool, is_relay_up: Bool, is_pressed: Bool, pause: Pause }
+type Rounds = List<Round> where it.size <= 4
+
+test "each reminder brings an invitee a link for a week, and nothing else ends one" (
+  role: Role,
+  rounds: Rounds,
+) {
+  set_time_limit(5m)
+  play(() => {
+    (first_chief, since) = (signed_in("chief"), checkpoint())
+    _ = (invite(first_chief, "cy", role), add_fact(first_chief, "Water"))
+    (cy_id, bridge) = (id_of(first_chief, "cy"), add_post(first_chief, "Bridge"))
+    for round in rounds {
+      chief = signed_in("chief")
+      move_marshal(chief, cy_id, if round.has_post { bridge } else { none })
+      set_peer("smtp", if round.is_relay_up { :ok } else { :down }, optional: true)
+      if round.is_pressed { _ = chief.post_call(Server.reminders.send()) }
+      wait(1m)
+      wait(round.pause.time, jumps: 20)
+    }
+
+    set_peer("smtp", :ok, optional: true)
+    wait(20m, jumps: 20)
+    (mails, codes) = (since.outgoing_calls("MAIL cy@example.com"), codes_for_cy(since))
+    expect codes.size == 1 + mails.count(mail => mail.body.contains("/briefing"))
+    for replaced in codes[..codes.size - 1] { expect accept(replaced) fails _ }
+    newest = codes[codes.size - 1]
+    if Duration.from_ms(checkpoint().since - mails[mails.size - 1].at) > 24h * 7 {
+      expect accept(newest) fails _
+    } else {
+      accept(newest)
+      me = signed_in("cy").send(Server.account.me())
+      expect me == account.Me { name: "cy", role, has_post: rounds.last()?.has_post == true }
+    }
   })
 }
 
