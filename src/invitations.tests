@@ -134,9 +134,41 @@ test "a reminder brings someone whose invitation has expired a link that works" 
   })
 }
 
+test "a reminder that's dropped before it goes leaves an invitee's link alone" {
+  play(() => {
+    (chief, since) = (signed_in("chief"), checkpoint())
+    (code, _) = (invite(chief, "cy", :marshal), add_fact(chief, "Water"))
+    move_marshal(chief, id_of(chief, "cy"), add_post(chief, "Bridge"))
+    set_peer("smtp", :down)
+    expect chief.send(Server.reminders.send()) == 1
+    wait(5s)
+    move_marshal(chief, id_of(chief, "cy"), none)
+    set_peer("smtp", :ok)
+    wait(10m)
+    expect codes_for_cy(since) == [code]
+    accept(code)
+  })
+}
+
+test "a reminder's link is good for a week, and no longer" {
+  is_in_time = each(true, false)
+  play(() => {
+    (chief, since) = (signed_in("chief"), checkpoint())
+    (first, _) = (invite(chief, "cy", :marshal), add_fact(chief, "Water"))
+    move_marshal(chief, id_of(chief, "cy"), add_post(chief, "Bridge"))
+    wait(48h, jumps: 20)
+    expect signed_in("chief").send(Server.reminders.send()) == 1
+    wait(1m)
+    expect accept(first) fails _
+    wait(if is_in_time { 167h } else { 169h }, jumps: 20)
+    reply = anonymous().post_call(Server.reset.set_password(codes_for_cy(since)[1], "a-password"))
+    expect (reply.status() == 200) == is_in_time
+  })
+}
+
 // ## An invitee's links, through drawn reminders, moves and outages
 
-// No few of these add up to within an hour of a week.
+// No four of these add up to within an hour of a week.
 table Pause   | time: Duration {
   short       | 5m
   days        | 100h

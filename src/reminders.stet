@@ -6,6 +6,7 @@ import smtp
 import server/backend { After, Staff, Tx }
 import server/jobs
 import server/mail
+import server/password_reset
 import ./access
 import ./account_mail
 import ./mail_settings { Mailer }
@@ -60,9 +61,14 @@ pub fn deliver() {
   ReminderMails {}.run(database, :one_peer, job => send_mail(mailer, site_url, job.value), record)
 }
 
-// An email can be held up, so the quiet time starts again when it goes.
+// An email can be held up, so the quiet time starts again when it goes. An invitee's link is only
+// replaced then too, so a reminder that's dropped leaves it alone.
 fn record(edit db: State, edit tx: Tx, marshal_id: Text, was_sent: Bool) {
-  if was_sent and db.reminded_at.has(marshal_id) { db.reminded_at.put(marshal_id, tx.now) }
+  if not was_sent { return }
+  if db.reminded_at.has(marshal_id) { db.reminded_at.put(marshal_id, tx.now) }
+  if tx.members.get(marshal_id)?.invited == true {
+    password_reset.queue_code(edit tx, marshal_id, database)
+  }
 }
 
 // Returns false if the reminder is no longer needed. If this fails, it's called again later.
@@ -74,7 +80,7 @@ fn send_mail(mailer: Mailer, site_url: Href, marshal_id: Str) -> Bool {
     else fail jobs.give_up(error.other("a marshal's address isn't valid"))
   link: Href = "{site_url}/briefing"
   first_step = if member.invited {
-    "First choose a password, by the link in your invitation.\n"
+    "First choose a password, by the link in the new invitation that follows this email. It replaces your earlier one.\n"
   } else {
     ""
   }

@@ -69,8 +69,9 @@ test "a second reminder goes just to a newcomer, who is told to choose a passwor
     expect chief.send(Server.reminders.send()) == 1
     wait(20s)
     expect since.outgoing_calls("MAIL ann@example.com").is_empty()
-    expect last_as_reply(since.outgoing_calls("MAIL bo@example.com"))
-      .contains("First choose a password")
+    [reminder, invitation] =
+      since.outgoing_calls("MAIL bo@example.com") else panic("not two emails")
+    expect reminder.contains("First choose a password") and invitation.contains("/reset#")
     expect chief.send(Server.reminders.last_sent()) is some(at) and at >= first_sent + 5m
   })
 }
