@@ -1,6 +1,6 @@
 // A half-written fact, when its chief leaves the editor and comes back.
 import test_tabs { BrowserTab, css }
-import server/scenarios
+import server/scenarios { wait }
 import ./briefing { small_walk }
 import ./facts { FactDetails }
 import ./main { play }
@@ -37,5 +37,93 @@ test "a new fact comes back whole after Back, and is gone once it's added" {
     tab.click("Write a fact")
     expect fields[..5].all(label => tab.value(label) == "") and not tab.is_visible("Wrong answer 2")
     expect tab.is_checked("Every post") and not tab.has_text(css("body"), "Toilets")
+  })
+}
+
+// ## Drawn edits, and ways of leaving
+
+type Way = back | link | reload
+type Field = Int where 0 <= it < 8
+
+type Step =
+  | type_in(Field)
+  | add_wrong_answer
+  | remove_wrong_answer
+  | every_post
+  | add_post(is_finish: Bool)
+  | leave(Way)
+
+type Steps = List<Step> where it.size <= 8
+
+fn labels_in(tab: BrowserTab) -> List<Text> {
+  wrong = [1, 2, 3, 4].map(n => "Wrong answer {n}").filter(label => tab.is_visible(label))
+  fields[..4] + wrong
+}
+
+// All that the editor shows of the fact.
+data Shown { texts: List<Text>, is_for_every_post: Bool, posts: List<Text> }
+
+fn shown_in(tab: BrowserTab) -> Shown {
+  Shown {
+    texts: labels_in(tab).map(label => tab.value(label)),
+    is_for_every_post: tab.is_checked("Every post"),
+    posts: ["Bridge", "Finish"]
+      .filter(name => tab.is_visible("Remove {name}"))
+      .map(name => Text(name)),
+  }
+}
+
+// `opener` is the link to the editor, on the screen that the tab began at.
+fn play_step(tab: BrowserTab, opener: Str, step: Step, number: Int) {
+  labels = labels_in(tab)
+  match step {
+    :type_in(field) => tab.type(labels[field % labels.size], "Words {number}")
+    :add_wrong_answer => if labels.size < 8 { tab.click("Add a wrong answer") }
+    :remove_wrong_answer => if labels.size > 5 { tab.click("Remove wrong answer 1") }
+    :every_post => tab.click("Every post")
+    :add_post(is_finish) => {
+      name = if is_finish { "Finish" } else { "Bridge" }
+      tab.click("Only some posts")
+      if not tab.is_visible("Remove {name}") { choose_post(tab, name) }
+    }
+    :leave(way) => {
+      before = shown_in(tab)
+      match way {
+        :back => {
+          tab.back()
+          tab.click(opener)
+        }
+        :link => {
+          tab.click("Posts")
+          tab.back()
+        }
+        :reload => tab.reload()
+      }
+
+      expect shown_in(tab) == before
+    }
+  }
+
+  wait(1s)
+}
+
+test "the editor keeps all that's in it until Cancel, however it's left" (steps: Steps) {
+  set_time_limit(5m)
+  is_new = each(true, false)
+  play(() => {
+    walk = small_walk()
+    (path, opener) = if is_new {
+      ("/facts", "Write a fact")
+    } else {
+      ("/facts/{walk.traffic}", "Revise")
+    }
+
+    tab = walk.chief.open_tab(path)
+    tab.click(opener)
+    untouched = shown_in(tab)
+    ending: List<Step> = [:leave(:back)]
+    for number, step in steps + ending { play_step(tab, opener, step, number) }
+    for label in ["Cancel", opener] { tab.click(label) }
+    expect shown_in(tab) == untouched and not tab.has_text(css("body"), "Words")
   })
 }
