@@ -2,7 +2,7 @@
 import test_tabs { BrowserTab, css }
 import server/scenarios { wait }
 import ./briefing { small_walk }
-import ./facts { FactDetails }
+import ./facts { change_fact, reword }
 import ./main { play }
 import ./results
 
@@ -29,7 +29,7 @@ test "a new fact comes back whole after Back, and is gone once it's added" {
     tab.click("Write a fact")
     expect tab.value("Heading") == "Toilets"
     expect fields.map(label => tab.value(label)) == typed
-    expect tab.is_checked("Only some posts") and tab.is_visible("Remove Finish")
+    expect tab.is_checked("Only some posts") and tab.is_visible("Remove: Finish")
 
     tab.click("Add fact")
     added = copy walk.chief.send(Server.results.summaries())[3].fact.details
@@ -37,6 +37,46 @@ test "a new fact comes back whole after Back, and is gone once it's added" {
     tab.click("Write a fact")
     expect fields[..5].all(label => tab.value(label) == "") and not tab.is_visible("Wrong answer 2")
     expect tab.is_checked("Every post") and not tab.has_text(css("body"), "Toilets")
+  })
+}
+
+test "a revision comes back to its own fact's editor, and is gone once it's saved" {
+  play(() => {
+    walk = small_walk()
+    tab = walk.chief.open_tab("/facts/{walk.traffic}")
+    for label in ["Revise", "Add a wrong answer"] { tab.click(label) }
+    tab.type("Wrong answer 2", "Worse")
+    choose_post(tab, "Finish")
+    tab.click("Remove: Bridge")
+    tab.back()
+    for label in ["All facts", "Water", "Revise"] { tab.click(label) }
+    expect tab.is_checked("Every post") and not tab.is_visible("Wrong answer 2")
+    for label in ["Facts", "Traffic", "Revise", "Save"] { tab.click(label) }
+    saved = walk.chief.send(Server.facts.one(walk.traffic)).details
+    expect saved.wording.wrong_answers == ["Wrong", "Worse"]
+      and saved.scope == :chosen([walk.finish])
+
+    change_fact(walk.chief, walk.traffic, fact => { fact.wording.wrong_answers = ["Barn"] })
+    wait(15s)
+    tab.click("Revise")
+    expect shown_in(tab).texts[4..] == ["Barn"] and not tab.has_text(css("body"), "Worse")
+  })
+}
+
+test "a revision that comes back doesn't silently undo another chief's" {
+  play(() => {
+    walk = small_walk()
+    tab = walk.chief.open_tab("/facts/{walk.water}")
+    tab.click("Revise")
+    tab.type("Fact", "At the hall.")
+    tab.back()
+    reword(walk.chief, walk.water, "At the pub.")
+    wait(15s)
+    tab.click("Revise")
+    expect tab.value("Fact") == "At the hall."
+    tab.click("Save")
+    expect tab.is_visible("Keep mine")
+    expect walk.chief.send(Server.facts.one(walk.water)).details.wording.text == "At the pub."
   })
 }
 
@@ -68,7 +108,7 @@ fn shown_in(tab: BrowserTab) -> Shown {
     texts: labels_in(tab).map(label => tab.value(label)),
     is_for_every_post: tab.is_checked("Every post"),
     posts: ["Bridge", "Finish"]
-      .filter(name => tab.is_visible("Remove {name}"))
+      .filter(name => tab.is_visible("Remove: {name}"))
       .map(name => Text(name)),
   }
 }
@@ -84,7 +124,7 @@ fn play_step(tab: BrowserTab, opener: Str, step: Step, number: Int) {
     :add_post(is_finish) => {
       name = if is_finish { "Finish" } else { "Bridge" }
       tab.click("Only some posts")
-      if not tab.is_visible("Remove {name}") { choose_post(tab, name) }
+      if not tab.is_visible("Remove: {name}") { choose_post(tab, name) }
     }
     :leave(way) => {
       before = shown_in(tab)
@@ -107,9 +147,11 @@ fn play_step(tab: BrowserTab, opener: Str, step: Step, number: Int) {
   wait(1s)
 }
 
-test "the editor keeps all that's in it until Cancel, however it's left" (steps: Steps) {
+test "the editor keeps all that's in it until Cancel, however it's left" (
+  is_new: Bool,
+  steps: Steps,
+) {
   set_time_limit(5m)
-  is_new = each(true, false)
   play(() => {
     walk = small_walk()
     (path, opener) = if is_new {

@@ -1,4 +1,5 @@
 // The screens where a chief writes a fact, and revises one.
+import drafts
 import editing { Draft }
 import router
 import widgets/toasts
@@ -32,8 +33,17 @@ view NewFactScreen() at "/facts/new" in Shell {
     <aside>
       <ScopeFields scope={edit @draft.scope} route={@route}/>
       if @draft.value() is some(details) { <ImpactNote id={none} details={details}/> }
+      <drafts.Autosave name="new fact"/>
       <button class="primary">"Add fact"</button>
-      <button type="button" on.click={router.push("/facts")}>"Cancel"</button>
+      <button
+        type="button"
+        on.click={
+          form.reset()
+          router.push("/facts")
+        }
+      >
+        "Cancel"
+      </button>
     </aside>
   </form>
 }
@@ -58,8 +68,17 @@ view ReviseFactScreen(id: Text) at "/facts/{id}/edit" in Shell {
     <aside>
       <ScopeFields scope={edit @draft.scope} route={@route}/>
       if @draft.value() is some(details) { <ImpactNote id={id} details={details}/> }
+      <drafts.Autosave name="revision"/>
       <button class="primary">"Save"</button>
-      <button type="button" on.click={router.push("/facts/{id}")}>"Cancel"</button>
+      <button
+        type="button"
+        on.click={
+          form.reset()
+          router.push("/facts/{id}")
+        }
+      >
+        "Cancel"
+      </button>
     </aside>
   </form>
 }

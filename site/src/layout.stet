@@ -1,5 +1,6 @@
 // The frames around the screens, and the small parts that they share.
 import avatar { Avatar }
+import drafts
 import icons { Icon }
 import router
 import widgets/dialog
@@ -49,7 +50,7 @@ pub view Shell(children: view()) in Layout {
       if @me.role is :chief { <ChiefNav has_post={@me.has_post}/> }
       <AccountMenu name={@me.name}/>
     </header>
-    <main class="flow">children()</main>
+    <main class="flow"><drafts.UnsavedDrafts/>children()</main>
   </div>
   <dialog.ConfirmDialog/>
   <toasts.ToastList/>
