@@ -88,7 +88,8 @@ fn on_post(db: State, chief: Staff, proposal: Proposal, post_id: Str, post: Post
 
   loses_last_fact = not will_apply and not has_other_facts(db, proposal, post_id)
   still_briefed = status.marshals.first_where(it => {
-    not loses_last_fact
+    status.readiness is :ready
+      and not loses_last_fact
       and would_owe_nothing(db, proposal, post_id, access.overseen_by(chief, it.id))
   })
 
