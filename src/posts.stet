@@ -49,6 +49,12 @@ export mutation update(
     }
   }
 
+  claim every post_id: Text {
+    every marshal_id: Text {
+      post_id == id or notices.is_left_alone(old db, db, marshal_id, post_id)
+    }
+  }
+
   claim identical(db.all_answers(), old db.all_answers())
 
   saved = access.post(db, chief, id)
