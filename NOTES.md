@@ -1,37 +1,23 @@
 # Notes
 
 ## Open questions
-The brief doesn't settle these. Each says what the app does today. The first four can do harm.
+Each says what the app does today.
 
-- **Does renaming a post, or changing its landmark, reopen anything?** No, so a post that has moved
-  across the river stays ready, though its marshal may go to the old place. The alternative is to
-  have marshals confirm where their post is.
-- **Is a marshal told when a fact is withdrawn, or taken off their post?** No. It leaves their
-  briefing and they stay briefed, so they may still send walkers to a water stop that has closed.
-  Revising the fact does ask them again. The alternative is to have them confirm a withdrawal.
-- **Do a chief's invitations end when that chief is demoted or disabled?** No, so someone whom they
-  invited as a chief can still accept, and disable the others. Such people show as "Chief" and
-  "Invited" in the list of marshals. The alternative is to withdraw those invitations too.
-- **May anyone join?** Yes, and under any name, though they see no facts until they're given a post.
-  Strangers can fill a chief's lists, and can be disabled but not removed. The alternative is to set
-  `anyone_may_join` to false in share/joining.stet.
-- **Is a marshal briefed if their post has no facts?** No. Otherwise a post that the chief had
-  forgotten would show as ready.
-- **Does mending a typo reopen a question?** Yes. The app can't tell a typo from "left" becoming
-  "right", so any change to a fact's heading, text, question or answers makes a new version. So does
-  closing up a doubled space, or going back to earlier words. The alternative is to let a chief mark
-  a change as minor, and to let a pass of the same words count again.
-- **Can a marshal hold two posts?** No, only one at a time. A post can have any number of marshals.
-- **How many walks are there?** One for each server.
+- **What of a chief who was removed by an earlier release?** Nothing records who invited whom, so
+  anyone whom they invited as a chief is still one, and a reminder renews that link. Look once for
+  people who show as both "Chief" and "Invited" in the list of marshals.
 
 ## Rules that always hold
 Who may see and do what:
 - A visitor can only join, sign in or reset a password.
 - A marshal sees their own post, its facts and their own results, and answers their own questions.
   Until they're given a post, they see no facts.
-- A marshal never sees anyone else's results, and isn't told which answer is right before they give it.
+- A marshal never sees anyone else's results or notices, or whether they've confirmed one, and isn't
+  told which answer is right before they give it.
 - A chief sees everything. Only a chief changes the posts, the facts, or who stands where.
-- Nobody, not even a chief, can answer for someone else.
+- Nobody, not even a chief, can answer or confirm for someone else.
+- A removed chief's waiting invitations never make a chief by themselves. When a chief who has a
+  password is demoted or disabled, every chief who hasn't accepted becomes a marshal.
 
 Being briefed:
 - A marshal is briefed only after correctly answering the current version of every fact for their post.
@@ -41,23 +27,53 @@ Being briefed:
   before it's written, so a new one is open for everyone. The words that it replaces are kept for good.
 - A right answer is never taken away. So revising a fact or moving a marshal reopens only what is new
   to that person.
+- Nobody is briefed while they have a notice to confirm at their post.
+- A confirmation from a screen that's behind on that post or fact doesn't count.
+- Confirming never passes a question, and no notice takes a pass away.
 - A post is ready only while someone who stands there is briefed.
 
 ## Other rules
+The owner has decided these:
+- Anyone may join, under any name, and is disabled and not removed.
+- Any change to a fact's words makes a new version, even mending a typo, closing up a doubled space
+  or undoing a revision.
+- A post with no facts is never ready, and nobody there is briefed.
+- A marshal has one post at a time, and a server has one walk.
+
+Notices:
+- Spaces around a post's name or landmark make no notice, and nor does reordering the posts.
+- A screen is behind if the notice that it shows isn't the one that's waiting now. So it isn't if a
+  change has been made and undone since.
+- A change that's made while a marshal is away can undo a notice that's waiting for them. One about
+  the post runs from the place that they last knew to the place as it is now.
+- A notice that a fact has gone keeps the words that they had last passed when it went. One that it's
+  back has its current words. That one comes only if the last thing that they confirmed about that
+  fact, at that post, was that it had gone.
+- Editing a post and withdrawing a fact warn that marshals will be asked to confirm.
+
+The rest:
 - No two posts' names read alike, and nor do two answers to a question. Case, the size of a gap and
   invisible characters don't set them apart.
 - Answers are offered in alphabetical order, so their order gives nothing away.
 - Spaces around a fact's words, the order of its wrong answers and its posts make no new version.
 - A fact for "every post" also applies to posts that are added later.
-- The editor's preview names every ready post that a save would leave not ready. It lists apart
-  those that would have no facts, since no answer would mend that. It's hidden until the server has
-  answered for what's in the form, and saving doesn't wait for it.
+- The editor's preview names who would get a question or a notice, and every ready post that a save
+  would leave not ready. It lists apart those that would have no facts, since no answer would mend
+  that. It's hidden until the server has answered for what's in the form, and saving doesn't wait
+  for it.
+- A half-written fact or revision stays on that device, for that chief, until they save or cancel it.
+  That includes a reload and a sign-out.
 - Facts are withdrawn, and never deleted. Restoring one keeps the answers that it had.
 - Two people can have the same name, so a screen that gives someone a post shows their address too.
 - A post can't be removed while anyone stands there. Removing it takes it off its facts.
 - Someone who is disabled, or whose invitation is withdrawn, loses their post.
-- A change sends no email by itself. A chief's reminder goes to those who still have questions open
-  when it leaves, and to nobody twice within 15 minutes, unless a crash or a lost reply repeats it.
+- An invited chief who becomes a marshal keeps their link, name and post, and the acting chief is told
+  their name. Demoting a disabled chief does that too, but disabling one a second time doesn't.
+- A change sends no email by itself. A chief's reminder goes to those who still have a question or a
+  notice when it leaves, and to nobody twice within 15 minutes, unless a crash or a lost reply
+  repeats it.
+- Once a reminder has gone to someone who hasn't accepted, a second email brings them a fresh link,
+  which is good for a week and replaces the old one. Their name, role and post stay.
 - Wrong tries are unlimited. A chief sees how many each marshal has had at a fact's current version.
 - A wrong answer to a question that's been passed on another screen is pointed out, and costs nothing.
 - A chief may hold a post, and then takes the check like anyone else.
