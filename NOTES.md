@@ -1,11 +1,7 @@
 # Notes
 
 ## Open questions
-Each says what the app does today.
-
-- **What of a chief who was removed by an earlier release?** Nothing records who invited whom, so
-  anyone whom they invited as a chief is still one, and a reminder renews that link. Look once for
-  people who show as both "Chief" and "Invited" in the list of marshals.
+There are none.
 
 ## Rules that always hold
 Who may see and do what:
@@ -13,7 +9,8 @@ Who may see and do what:
 - A marshal sees their own post, its facts and their own results, and answers their own questions.
   Until they're given a post, they see no facts.
 - A marshal never sees anyone else's results or notices, or whether they've confirmed one, and isn't
-  told which answer is right before they give it.
+  told which answer is right before they give it. They see nothing of who is spare, or of how many
+  are briefed.
 - A chief sees everything. Only a chief changes the posts, the facts, or who stands where.
 - Nobody, not even a chief, can answer or confirm for someone else.
 - A removed chief's waiting invitations never make a chief by themselves. When a chief who has a
@@ -30,7 +27,12 @@ Being briefed:
 - Nobody is briefed while they have a notice to confirm at their post.
 - A confirmation from a screen that's behind on that post or fact doesn't count.
 - Confirming never passes a question, and no notice takes a pass away.
-- A post is ready only while someone who stands there is briefed.
+
+Staffing:
+- A post is ready only while at least its number of different people there are briefed.
+- Apart from their first post, nobody is briefed after a move until they've confirmed where they now
+  stand, and no move takes a pass away.
+- No move takes someone who isn't spare unless the chief was warned about that post.
 
 ## Other rules
 The owner has decided these:
@@ -40,12 +42,31 @@ The owner has decided these:
 - A post with no facts is never ready, and nobody there is briefed.
 - A marshal has one post at a time, and a server has one walk.
 
+Staffing:
+- A post needs a whole number of people from 1 to 20, which is 1 unless it's set.
+- For a post that isn't ready, the board gives the first reason that applies: no marshal, no facts,
+  how many more people it needs, or how many more must be briefed.
+- Someone is spare if they have no post, or if their leaving would keep enough people there and, when
+  they're briefed, enough briefed people too. Invitees count as people.
+- A post's cover list has everyone who isn't disabled or already there, chiefs included. Spare people
+  come first. Within each group, those who have accepted come before invitees, then fewest questions,
+  then name ignoring case, then address. Choosing someone moves them, and goes back to the board.
+- The warning goes by who is spare when the chief presses, whatever the screen showed. It comes for
+  "No post" too, but not for disabling someone or withdrawing an invitation.
+- Choosing the post that someone already has changes nothing, and brings no warning.
+
 Notices:
-- Spaces around a post's name or landmark make no notice, and nor does reordering the posts.
+- Spaces around a post's name or landmark make no notice, and nor does reordering the posts or
+  changing how many a post needs.
+- Each move to a post but someone's first makes a notice, with its name and landmark as they are now.
+  That includes a move back, one by way of "No post" or of being disabled, and a chief's own.
+- Someone has one move notice at most, for where they stand now. It replaces any notice about that
+  post's name or landmark, and takes in any such change until it's confirmed.
+- In data from before move notices, just those who have a post or have answered a question, rightly
+  or wrongly, have had their first post.
 - A screen is behind if the notice that it shows isn't the one that's waiting now. So it isn't if a
   change has been made and undone since.
-- A change that's made while a marshal is away can undo a notice that's waiting for them. One about
-  the post runs from the place that they last knew to the place as it is now.
+- A change that's made while a marshal is away can undo a notice about a fact that's waiting for them.
 - A notice that a fact has gone keeps the words that they had last passed when it went. One that it's
   back has its current words. That one comes only if the last thing that they confirmed about that
   fact, at that post, was that it had gone.
@@ -71,7 +92,7 @@ The rest:
   their name. Demoting a disabled chief does that too, but disabling one a second time doesn't.
 - A change sends no email by itself. A chief's reminder goes to those who still have a question or a
   notice when it leaves, and to nobody twice within 15 minutes, unless a crash or a lost reply
-  repeats it.
+  repeats it. It says so if they have a move to confirm.
 - Once a reminder has gone to someone who hasn't accepted, a second email brings them a fresh link,
   which is good for a week and replaces the old one. Their name, role and post stay.
 - Wrong tries are unlimited. A chief sees how many each marshal has had at a fact's current version.
