@@ -3,8 +3,7 @@ import calls
 import server/backend { Tx, User }
 import ./access { Marshal }
 import ./notices { Notice }
-import ./plan { Fact }
-import ./posts { PostDetails }
+import ./plan { Fact, Place }
 import ./progress { Progress }
 import ./requirements
 import ./state { Answer, State }
@@ -24,12 +23,7 @@ pub data Item {
   wrong_tries: Int,
 }
 
-pub data Briefing {
-  post: PostDetails?,
-  items: List<Item>,
-  notices: List<Notice>,
-  progress: Progress,
-}
+pub data Briefing { post: Place?, items: List<Item>, notices: List<Notice>, progress: Progress }
 
 export query mine(user: User, db: State) -> Briefing {
   claim succeeds and result.progress.is_briefed == requirements.is_briefed(db, user.id)
@@ -48,9 +42,8 @@ export query mine(user: User, db: State) -> Briefing {
 pub fn of(db: State, marshal: Marshal) -> Briefing {
   claim is_briefing_for(db, marshal.id(), result)
 
-  post = access.post_of(db, marshal)
   Briefing {
-    post: post.map(saved => PostDetails { name: saved.name, landmark: saved.landmark }),
+    post: access.post_of(db, marshal)?.place(),
     items: access.facts_for(db, marshal).map(((id, fact)) => item(db, marshal, id, fact)),
     notices: notices.of(db, marshal),
     progress: progress.of(db, marshal),
@@ -155,9 +148,8 @@ pub spec fn is_briefing_for(db: State, marshal_id: Text, shown: Briefing) -> Boo
     and progress.is_tally_for(db, marshal_id, tally)
 }
 
-spec fn own_post(db: State, marshal_id: Text) -> PostDetails? {
-  post = try db.posts.row(try db.postings.row(marshal_id))
-  PostDetails { name: post.name, landmark: post.landmark }
+spec fn own_post(db: State, marshal_id: Text) -> Place? {
+  db.posts.row(try db.postings.row(marshal_id))?.place()
 }
 
 // The version and all of the words are from one edition.

@@ -7,7 +7,7 @@ import ./main { play }
 import ./notices { confirm_all }
 import ./people { id_of, invited }
 import ./postings { move_marshal }
-import ./posts { add_post }
+import ./posts { PostDetails, add_post }
 import ./results
 
 with scenarios
@@ -128,7 +128,8 @@ test "a marshal sees their post's new name and landmark, and has no question to 
       PostDetails { name: "Ford", landmark: "South bank" },
     )
     _ = chief.send(Server.posts.update(bridge, calls.Edit.of(seen, ford)))
-    expect ann.send(Server.briefing.mine()).post == ford and still_open(ann).is_empty()
+    expect ann.send(Server.briefing.mine()).post == Place { name: "Ford", landmark: "South bank" }
+    expect still_open(ann).is_empty()
     expect not is_briefed(ann)
     confirm_all(ann)
     expect is_briefed(ann)

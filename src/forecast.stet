@@ -17,9 +17,9 @@ pub spec fn ready_after_saving(db: State, id: Text?, details: FactDetails, post_
 }
 
 pub spec fn would_be_ready(db: State, proposal: Proposal, post_id: Text) -> Bool {
-  any marshal_id: Text {
-    db.postings.row(marshal_id) == post_id and would_be_briefed(db, proposal, post_id, marshal_id)
-  }
+  post = db.posts.row(post_id) else return false
+  requirements.crew(db, post_id).count(id => would_be_briefed(db, proposal, post_id, id))
+    >= post.needed
 }
 
 pub spec fn would_be_briefed(
@@ -83,6 +83,7 @@ pub proof fn comes_true(
   require after.facts.differs_only_at(before.facts, id)
   require identical(after.all_answers(), before.all_answers())
     and identical(after.postings, before.postings)
+    and identical(after.posts, before.posts)
   require now.scope == details.scope and now.is_withdrawn == was.is_withdrawn
   require now.current.version
     == was.current.version + if details.wording.reads_like(was.current.wording) { 0 } else { 1 }

@@ -87,24 +87,33 @@ fn on_post(db: State, chief: Staff, proposal: Proposal, post_id: Str, post: Post
   })
 
   loses_last_fact = not will_apply and not has_other_facts(db, proposal, post_id)
-  still_briefed = status.marshals.first_where(it => {
-    status.readiness is :ready
-      and not loses_last_fact
-      and would_owe_nothing(db, proposal, post_id, access.overseen_by(chief, it.id))
-  })
-
-  // This marshal is the one who keeps the post ready.
-  prove if still_briefed is some(marshal) {
-    db.postings.row(marshal.id) == post_id
-      and forecast.would_be_briefed(db, proposal, post_id, marshal.id)
-  }
+  loses_readiness = status.readiness is :ready
+    and (loses_last_fact or not would_stay_ready(db, chief, proposal, post_id, post.needed))
 
   PostImpact {
     asked: asked.map(it => it.name),
     notified: notified.map(it => it.name),
-    loses_readiness: status.readiness is :ready and still_briefed is none,
+    loses_readiness,
     loses_last_fact,
   }
+}
+
+// For a post that would still have facts. This stops once it has found enough people, since each
+// takes a look at every fact.
+fn would_stay_ready(
+  db: State,
+  chief: Staff,
+  proposal: Proposal,
+  post_id: Str,
+  needed: Int,
+) -> Bool {
+  var briefed = 0
+  for id in access.marshals_at(db, chief, post_id) {
+    if would_owe_nothing(db, proposal, post_id, access.overseen_by(chief, id)) { briefed += 1 }
+    if briefed >= needed { return true }
+  }
+
+  false
 }
 
 fn has_other_facts(db: State, proposal: Proposal, post_id: Str) -> Bool {

@@ -2,13 +2,14 @@ import test_tabs { css }
 import server/scenarios { TestClient, becomes_true, wait }
 import ./account { signed_in }
 import ./briefing { SmallWalk, pass_all, small_walk, still_open }
+import ./crossing_walk { crossing_walk }
 import ./facts { add_fact, change_fact, withdraw }
 import ./main { play }
 import ./notices { briefed_walk, confirm_all, notices_of }
 import ./people { invited }
 import ./plan { Scope, Wording, wording_on }
 import ./postings { move_marshal }
-import ./posts { add_post, change_post }
+import ./posts { add_post, change_post, set_needed }
 import ./river_walk { RiverWalk, river_walk }
 
 with scenarios
@@ -59,6 +60,25 @@ test "a wider fact asks those who are new to it, a new one everybody, and a with
     expect chief.send(Server.impact.of_saving(none, wider)).asked.size == 5
     withdraw(chief, water)
     expect chief.send(Server.impact.of_saving(water, wider)).asked.is_empty()
+  })
+}
+
+test "the preview goes by how many a post needs" {
+  needs_two = each(false, true)
+  play(() => {
+    walk = crossing_walk()
+    move_marshal(walk.chief, walk.cy.id, walk.crossing)
+    pass_all(walk.cy.client)
+    move_marshal(walk.chief, walk.cy.id, walk.start)
+    confirm_all(walk.cy.client)
+    if needs_two { set_needed(walk.chief, walk.start, 2) }
+    wider = FactDetails {
+      wording: wording_on("Traffic"),
+      scope: :chosen([walk.start, walk.crossing]),
+    }
+
+    expect walk.chief.send(Server.impact.of_saving(walk.traffic, wider))
+      == Impact { asked: ["Di"], no_longer_ready: if needs_two { ["Start"] } else { [] } }
   })
 }
 
@@ -281,6 +301,7 @@ type Revisions = List<Revision> where it.size <= 5
 test "the preview says just what saving does, as a fact leaves a post and comes back" (
   first: Colleague,
   second: Colleague,
+  needs_both: Bool,
   revisions: Revisions,
 ) {
   set_time_limit(5m)
@@ -288,6 +309,7 @@ test "the preview says just what saving does, as a fact leaves a post and comes 
     SmallWalk { chief, ann, bridge, finish, water, traffic, .. } = small_walk()
     (bo, bo_id) = invited("bo")
     move_marshal(chief, bo_id, bridge)
+    if needs_both { set_needed(chief, bridge, 2) }
     crew = [(ann, first), (bo, second)]
     for (marshal, habits) in crew {
       expect marshal.send(Server.briefing.answer(traffic, 1, "Right"))

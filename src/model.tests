@@ -9,11 +9,13 @@ import ./main { play }
 import ./notices { Notice, notices_of }
 import ./people { invited }
 import ./postings { move_marshal }
-import ./posts { add_post, change_post }
-import ./readiness
+import ./posts { add_post, change_post, set_needed }
+import ./readiness { Readiness }
 
 // There are two marshals, two posts and two facts, and this picks one of any of them.
 type Which = Int where 0 <= it <= 1
+
+type Needed = Int where 1 <= it <= 3
 
 // `place` is what a marshal makes of what's typed.
 table Landmark | typed: Str     | place: Str {
@@ -31,6 +33,7 @@ type Step =
   | rescope(fact: Which, only_post: Which?)
   | withdraw(fact: Which, is_withdrawn: Bool)
   | set_landmark(post: Which, landmark: Landmark)
+  | set_needed(post: Which, needed: Needed)
   | move(marshal: Which, post: Which?)
   | restart
 
@@ -66,6 +69,7 @@ data Model {
   chief: TestClient,
   posts: List<Text>,
   landmarks: List<Landmark> = [:north, :north],
+  needed: List<Int> = [1, 1],
   facts: List<ModelFact>,
   marshals: List<ModelMarshal>,
 }
@@ -186,6 +190,10 @@ fn Model.apply(edit self, step: Step, number: Int) {
       @replace_fact(which, ModelFact { ..@facts[which], is_withdrawn })
     }
     :set_landmark(post, landmark) => @set_landmark(post, landmark)
+    :set_needed(post, needed) => {
+      set_needed(@chief, @posts[post], needed)
+      @needed[post] = needed
+    }
     :move(who, post) => {
       move_marshal(@chief, @marshals[who].id, post.map(which => @posts[which]))
       @marshals[who].post = post
@@ -213,21 +221,40 @@ fn describe(notice: Notice) -> Text {
   }
 }
 
+fn Model.is_briefed(self, marshal: ModelMarshal) -> Bool {
+  post = marshal.post else return false
+  needed = [0, 1].filter(which => needs(marshal, @facts[which]))
+  not needed.is_empty()
+    and needed.all(which => marshal.knows[which])
+    and marshal.to_confirm[post].is_empty()
+}
+
+// How many stand at a post, and how many of them are briefed.
+fn Model.headcount(self, post: Which) -> (Int, Int) {
+  crew = @marshals.filter(marshal => marshal.post == post)
+  (crew.size, crew.count(marshal => @is_briefed(marshal)))
+}
+
+fn Model.readiness(self, post: Which) -> Readiness {
+  ((present, briefed), needed) = (@headcount(post), @needed[post])
+  if present == 0 { return :no_marshal }
+  if not @facts.any(fact => fact.is_for(post)) { return :no_facts }
+  if present < needed { return :needs_people(needed - present) }
+  if briefed < needed { :needs_briefed(needed - briefed) } else { :ready }
+}
+
 fn Model.compare(self) {
-  var ready = [false, false]
   for marshal in @marshals {
-    needed = [0, 1].filter(which => needs(marshal, @facts[which]))
-    open = needed.filter(which => not marshal.knows[which])
+    open = [0, 1].filter(which => needs(marshal, @facts[which]) and not marshal.knows[which])
     changes =
       marshal.post.map(post => marshal.to_confirm[post].map(it => @describe(post, it))) else []
     expect notices_of(marshal.client).map(describe) == changes
-    expected = open.is_empty() and not needed.is_empty() and changes.is_empty()
     expect still_open(marshal.client) == open.map(which => @facts[which].heading)
-    expect is_briefed(marshal.client) == expected
-    if expected and marshal.post is some(post) { ready[post] = true }
+    expect is_briefed(marshal.client) == @is_briefed(marshal)
   }
 
-  expect @chief.send(Server.readiness.board()).map(post => post.readiness is :ready) == ready
+  expect @chief.send(Server.readiness.board()).map(it => (it.readiness, it.briefed, it.needed))
+    == [0, 1].map(post => (@readiness(post), @headcount(post).1, @needed[post]))
 }
 
 test "every briefing and the board agree with a plain model" (steps: List<Step>) with scenarios {

@@ -325,7 +325,7 @@ test "each of a chief's screens says why a marshal who has passed everything isn
     withdraw(walk.chief, walk.water)
     tab = walk.chief.open_tab("/readiness")
     expect tab.texts(css(".route .badge"))
-      == ["Nobody briefed", "2 notices to confirm", "No marshal"]
+      == ["1 more must be briefed", "2 notices to confirm", "No marshal"]
     expect tab.texts(css(".crew .tally")) == ["1 of 1"]
     expect tab.is_visible("1 marshal has a notice to confirm.")
     expect not tab.has_text(css("main"), "questions open")

@@ -7,8 +7,11 @@ pub type PostName = Text
 
 pub type Landmark = Text where it.char_count() <= 160, "Keep the landmark to 160 characters."
 
-// Walkers reach the posts in the order of their positions.
-pub data Post { name: PostName, landmark: Landmark, position: Int }
+pub type Headcount = Int where 1 <= it <= 20, "Enter a whole number from 1 to 20."
+
+// Walkers reach the posts in the order of their positions. A post is ready once `needed` people
+// there are briefed.
+pub data Post { name: PostName, landmark: Landmark, position: Int, needed: Headcount = 1 }
 
 // Where a marshal is told to go. A stray space doesn't make it another place.
 pub data Place { name: Text, landmark: Text }

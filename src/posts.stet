@@ -4,15 +4,16 @@ import server/backend { Staff, Tx }
 import ./access
 import ./look_alikes
 import ./notices
-import ./plan { Landmark, PostName }
+import ./plan { Headcount, Landmark, PostName }
 import ./requirements
 import ./state { State }
 
-pub data PostDetails { name: PostName, landmark: Landmark = "" }
+pub data PostDetails { name: PostName, landmark: Landmark = "", needed: Headcount = 1 }
 pub data Post { key id: Text, details: PostDetails }
 
 fn shown(id: Str, saved: plan.Post) -> Post {
-  Post { id, details: PostDetails { name: saved.name, landmark: saved.landmark } }
+  plan.Post { name, landmark, needed, .. } = saved
+  Post { id, details: PostDetails { name, landmark, needed } }
 }
 
 export query list(chief: Staff, db: State) -> List<Post> {
@@ -24,7 +25,8 @@ export mutation add(chief: Staff, edit db: State, edit tx: Tx, details: PostDeta
   (id, route) = (tx.new_id(), access.route(db, chief))
   check_name_is_free(route, id, details.name)
   position = if route.last() is some((_, last)) { last.position + 1 } else { 0 }
-  db.posts.insert(id, plan.Post { name: details.name, landmark: details.landmark, position })
+  PostDetails { name, landmark, needed } = details
+  db.posts.insert(id, plan.Post { name, landmark, position, needed })
   id
 }
 
@@ -60,7 +62,8 @@ export mutation update(
   saved = access.post(db, chief, id)
   details = change.over(shown(id, saved).details)
   check_name_is_free(access.route(db, chief), id, details.name)
-  updated = plan.Post { ..saved, name: details.name, landmark: details.landmark }
+  PostDetails { name, landmark, needed } = details
+  updated = plan.Post { ..saved, name, landmark, needed }
   notices.announce_place(edit db, chief, id, saved.place(), updated.place())
   db.posts.put(id, updated)
   details

@@ -17,6 +17,52 @@ pub fn change_post(chief: TestClient, id: Str, make_edit: fn(edit PostDetails)) 
   _ = chief.send(Server.posts.update(id, Edit.of(seen, changed)))
 }
 
+pub fn set_needed(chief: TestClient, id: Str, needed: Headcount) {
+  change_post(chief, id, post => { post.needed = needed })
+}
+
+fn numbers(chief: TestClient) -> List<Int> {
+  chief.send(Server.posts.list()).map(post => Int(post.details.needed))
+}
+
+test "a post needs 1 unless the chief gives it a whole number up to 20" with test_tabs {
+  refused = each("0", "21", "1.5")
+  play(() => {
+    chief = signed_in("chief")
+    tab = chief.open_tab("/posts")
+    tab.type("Name", "Start")
+    tab.click("Add post")
+    tab.type("Name", "Crossing")
+    tab.type("Marshals needed", refused)
+    tab.click("Add post")
+    expect tab.has_text(css("form"), "whole number") and numbers(chief) == [1]
+    tab.type("Marshals needed", "2")
+    tab.click("Add post")
+    expect tab.value("Marshals needed") == "1"
+
+    tab.click("Edit Start")
+    tab.type("Marshals it needs", refused)
+    tab.click("Save")
+    expect tab.has_text(css("dialog"), "whole number") and numbers(chief) == [1, 2]
+    tab.type("Marshals it needs", "20")
+    tab.click("Save")
+    expect tab.texts(css(".post-list .badge")) == ["Needs 20", "Needs 2"]
+  })
+}
+
+test "the server refuses a number that the form wouldn't send" {
+  (number, status) = each(("0", 400), ("21", 400), ("1.5", 400), ("20", 200))
+  play(() => {
+    chief = signed_in("chief")
+    id = add_post(chief, "Start")
+    was = `{"name":"Start","landmark":"","needed":1}`
+    now = was.replace("1", number)
+    body = "\{\"id\":\"{id}\",\"change\":\{\"was\":{was},\"now\":{now}}}"
+    expect chief.post("/_calls/posts/update", body).status() == status
+    expect numbers(chief) == [if status == 200 { 20 } else { 1 }]
+  })
+}
+
 test "a chief adds posts to the end of the route, each with its own name" with test_tabs {
   play(() => {
     tab = signed_in("chief").open_tab("/posts")
@@ -107,6 +153,8 @@ test "only a chief lists or changes the posts" {
     expect ann.send(Server.posts.list()) fails e and e.kind is :forbidden
     expect add_post(ann, "Bridge") fails e and e.kind is :forbidden
     expect ann.send(Server.posts.update(id, renaming)) fails e and e.kind is :forbidden
+    raising = Edit.of(post.details, PostDetails { ..post.details, needed: 2 })
+    expect ann.send(Server.posts.update(id, raising)) fails e and e.kind is :forbidden
     expect ann.send(Server.posts.reorder(id, none)) fails e and e.kind is :forbidden
     expect ann.send(Server.posts.remove(Seen.of(post))) fails e and e.kind is :forbidden
     expect add_post(anonymous(), "Bridge") fails e and e.kind is :signed_out

@@ -1,4 +1,4 @@
-// Which posts have someone fully briefed.
+// Which posts have enough people fully briefed.
 import server/backend { Staff }
 import ./access
 import ./account
@@ -7,8 +7,8 @@ import ./progress { Progress }
 import ./requirements
 import ./state { State }
 
-// A post is ready, or else this is why it isn't.
-pub type Readiness = ready | not_briefed | no_facts | no_marshal
+// A post is ready, or else this is the first reason why it isn't. A number says how many more.
+pub type Readiness = ready | no_marshal | no_facts | needs_people(Int) | needs_briefed(Int)
 
 pub data MarshalStatus { key id: Text, name: Text, progress: Progress }
 
@@ -17,6 +17,8 @@ pub data PostStatus {
   name: Text,
   landmark: Text,
   marshals: List<MarshalStatus>,
+  briefed: Int,
+  needed: Int,
   readiness: Readiness,
 }
 
@@ -47,7 +49,10 @@ pub fn of_post(db: State, chief: Staff, id: Str, post: Post) -> PostStatus {
       and marshal.progress.is_briefed == requirements.is_briefed(db, marshal.id)
   }
 
-  PostStatus { id, name: post.name, landmark: post.landmark, readiness: judge(marshals), marshals }
+  Post { name, landmark, needed, .. } = post
+  briefed = marshals.count(marshal => marshal.progress.is_briefed)
+  readiness = judge(marshals, briefed, needed)
+  PostStatus { id, name, landmark, marshals, briefed, needed, readiness }
 }
 
 fn of_marshal(db: State, chief: Staff, id: Str) -> MarshalStatus {
@@ -61,10 +66,12 @@ fn of_marshal(db: State, chief: Staff, id: Str) -> MarshalStatus {
   }
 }
 
-fn judge(marshals: [MarshalStatus]) -> Readiness {
-  if marshals.any(marshal => marshal.progress.is_briefed) { return :ready }
+fn judge(marshals: [MarshalStatus], briefed: Int, needed: Int) -> Readiness {
+  if briefed >= needed { return :ready }
   first = marshals.first() else return :no_marshal
-  if first.progress.total == 0 { :no_facts } else { :not_briefed }
+  if first.progress.total == 0 { return :no_facts }
+  if marshals.size < needed { return :needs_people(needed - marshals.size) }
+  :needs_briefed(needed - briefed)
 }
 
 // Has just those who stand at the post, each with their own name and tally.

@@ -3,10 +3,12 @@ import test_tabs { css }
 import server/scenarios { TestClient, becomes_true }
 import ./account { joined, signed_in }
 import ./briefing { SmallWalk, pass_all, small_walk }
+import ./crossing_walk { crossing_walk }
 import ./facts { add_fact, reword, withdraw }
 import ./main { play }
 import ./people { invited }
 import ./postings { move_marshal }
+import ./posts { set_needed }
 import ./river_walk { river_walk }
 
 with scenarios
@@ -18,20 +20,58 @@ fn readiness_of_posts(chief: TestClient) -> List<Readiness> {
 test "a post stops being ready when its only briefed marshal stops being one" {
   play(() => {
     SmallWalk { chief, ann, ann_id, finish, traffic, .. } = small_walk()
-    expect readiness_of_posts(chief) == [:not_briefed, :no_marshal]
+    expect readiness_of_posts(chief) == [:needs_briefed(1), :no_marshal]
     pass_all(ann)
     expect readiness_of_posts(chief) == [:ready, :no_marshal]
     reword(chief, traffic, "The road is open.")
-    expect readiness_of_posts(chief) == [:not_briefed, :no_marshal]
+    expect readiness_of_posts(chief) == [:needs_briefed(1), :no_marshal]
     pass_all(ann)
     move_marshal(chief, ann_id, finish)
-    expect readiness_of_posts(chief) == [:no_marshal, :not_briefed]
+    expect readiness_of_posts(chief) == [:no_marshal, :needs_briefed(1)]
     pass_all(ann)
     _ = add_fact(chief, "Dogs")
-    expect readiness_of_posts(chief) == [:no_marshal, :not_briefed]
+    expect readiness_of_posts(chief) == [:no_marshal, :needs_briefed(1)]
     pass_all(ann)
     _ = chief.send(Server.people.set_disabled(ann_id, true))
     expect readiness_of_posts(chief) == [:no_marshal, :no_marshal]
+  })
+}
+
+test "a post is ready just when it has as many briefed as it needs, and a new number is no notice" {
+  play(() => {
+    walk = crossing_walk()
+    expect readiness_of_posts(walk.chief) == [:ready, :ready, :ready]
+    set_needed(walk.chief, walk.start, 3)
+    expect walk.status_of(walk.start).readiness == :needs_people(1)
+    set_needed(walk.chief, walk.start, 2)
+    expect walk.status_of(walk.start).readiness == :ready
+    expect walk.chief.send(Server.people.list()).all(person => person.progress.notices == 0)
+  })
+}
+
+test "the board counts who is briefed, and gives the first reason that applies" with test_tabs {
+  play(() => {
+    walk = crossing_walk()
+    walk.disable(walk.bo)
+    set_needed(walk.chief, walk.start, 4)
+    for id in [walk.flo.id, walk.gus_id] { move_marshal(walk.chief, id, walk.finish) }
+    set_needed(walk.chief, walk.finish, 2)
+    tab = walk.chief.open_tab("/readiness")
+    expect tab.texts(css(".headcount"))
+      == ["2 briefed of 4 needed", "1 briefed of 2 needed", "1 briefed of 2 needed"]
+    expect tab.texts(css(".route .badge"))
+      == ["Needs 2 more people", "Needs 1 more person", "1 more must be briefed"]
+    expect tab.is_visible("0 of 3 posts ready")
+  })
+}
+
+test "having no marshal comes before having no facts, and that before needing more people" {
+  play(() => {
+    SmallWalk { chief, bridge, finish, water, traffic, medals, .. } = small_walk()
+    for id in [bridge, finish] { set_needed(chief, id, 3) }
+    expect readiness_of_posts(chief) == [:needs_people(2), :no_marshal]
+    for id in [water, traffic, medals] { withdraw(chief, id) }
+    expect readiness_of_posts(chief) == [:no_facts, :no_marshal]
   })
 }
 
@@ -53,7 +93,7 @@ test "the board shows each post's readiness, and follows the marshals' answers" 
     expect tab.texts(css(".route h2"))
       == ["Start line", "Mill Lane crossing", "Iffley Lock", "Cow field gate", "Finish"]
     expect tab.texts(css(".route .badge"))
-      == ["Ready", "Nobody briefed", "Nobody briefed", "No marshal", "Ready"]
+      == ["Ready", "1 more must be briefed", "1 more must be briefed", "No marshal", "Ready"]
     expect tab.texts(css(".route > .is-ready h2")) == ["Start line", "Finish"]
     expect tab.texts(css(".marker")) == ["", "2", "3", "4", ""]
     expect tab.count(css(".strip .is-ready")) == 2

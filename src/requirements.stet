@@ -76,10 +76,17 @@ pub spec fn is_briefed(db: State, marshal_id: Text) -> Bool {
   }
 }
 
+// The ids of those who stand at a post, each once.
+pub spec fn crew(db: State, post_id: Text) -> [Text] {
+  db.postings.entries().filter(((_, at)) => at == post_id).map(((marshal_id, _)) => marshal_id)
+}
+
+pub spec fn briefed_count(db: State, post_id: Text) -> Int {
+  crew(db, post_id).count(marshal_id => is_briefed(db, marshal_id))
+}
+
 pub spec fn is_ready(db: State, post_id: Text) -> Bool {
-  any marshal_id: Text {
-    db.postings.row(marshal_id) == post_id and is_briefed(db, marshal_id)
-  }
+  db.posts.row(post_id) is some(post) and briefed_count(db, post_id) >= post.needed
 }
 
 // Nobody has passed the fact's current version, and nobody at a post that it applies to is briefed.

@@ -1,7 +1,7 @@
 // A marshal's own post, how far they've got, and their facts to look up on the day.
 import icons { Icon }
 import ../../src/briefing { Briefing, Item }
-import ../../src/posts { PostDetails }
+import ../../src/plan { Place }
 import ./layout { Empty, Shell }
 import ./notice_cards { NoticeToConfirm }
 import ./standing { ProgressBar, StatusBadge }
@@ -31,7 +31,7 @@ view BriefingScreen() at "/briefing" in Shell {
 }
 
 // The post's name, on a panel that looks like a marshal's hi-vis vest.
-view Tabard(post: PostDetails) {
+view Tabard(post: Place) {
   <div class="tabard hi-vis">
     <p class="eyebrow">"Your post"</p>
     <h1>{post.name}</h1>

@@ -60,6 +60,7 @@ view PostRow(post: Post) {
     <b class="post-name">{@name}</b>
     <small class="note">{post.details.landmark}</small>
   </div>
+  <span class="badge">"Needs {post.details.needed}"</span>
   <button class="ghost icon" aria-label="Edit {@name}" on.click={@is_editing = true}>
     <Icon name={icons.pencil}/>
   </button>
@@ -92,6 +93,7 @@ view PostEditor(post: Post, on.close) {
       <h2>"Edit post"</h2>
       <Field label="Post's name" value={edit @draft.name} required/>
       <Field label="Landmark" value={edit @draft.landmark}/>
+      <Field label="Marshals it needs" value={edit @draft.needed} inputmode="numeric" required/>
       <p class="note">
         "Marshals at this post will be asked to confirm a new name or landmark, and aren't briefed until they do."
       </p>
@@ -119,6 +121,7 @@ view NewPostForm() {
       placeholder="By the red phone box"
       autocomplete="off"
     />
+    <Field label="Marshals needed" name="needed" value="1" inputmode="numeric" autocomplete="off"/>
     <button class="primary">"Add post"</button>
   </form>
 }

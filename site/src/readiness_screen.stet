@@ -1,4 +1,4 @@
-// A chief's first screen, which says which posts have someone fully briefed.
+// A chief's first screen, which says which posts have enough people fully briefed.
 import avatar { Avatar }
 import icons { Icon }
 import widgets/relative_time { RelativeTime }
@@ -25,7 +25,7 @@ view ReadinessScreen() at "/readiness" in Shell {
     <div class="summary stack dark">
       <hgroup>
         <h1>"{@ready} of {@board.size.with_noun("post", "posts")} ready"</h1>
-        <p>"A post is ready when someone who stands there is fully briefed."</p>
+        <p>"A post is ready when it has as many fully briefed marshals as it needs."</p>
       </hgroup>
       <RouteStrip board={@board}/>
       <Totals board={@board}/>
@@ -111,7 +111,7 @@ view Waiting(everyone: [Person], route: [Post]) {
 view GettingStarted() {
   <hgroup>
     <h1>"Let's plan your walk"</h1>
-    <p>"This screen will show which posts have someone fully briefed."</p>
+    <p>"This screen will show which posts have enough people fully briefed."</p>
   </hgroup>
   <div class="columns">
     <div class="card stack">

@@ -1,6 +1,6 @@
 .is-ready { --tone: var(--success-mark) }
-.is-not_briefed { --tone: #f0a81c }
-.is-no_facts, .is-no_marshal { --tone: var(--destructive) }
+.is-waiting { --tone: #f0a81c }
+.is-lacking { --tone: var(--destructive) }
 
 .strip { display: flex; gap: 3px; overflow: hidden; border-radius: 1rem }
 .strip span { flex: 1; height: 0.75rem; background: var(--tone) }
@@ -24,5 +24,6 @@
 .marker :global(svg) { width: 1.2rem; height: 1.2rem; stroke-width: 3 }
 
 .crew { display: grid; gap: 0.5rem; margin-top: 0.6rem; padding: 0.65rem 0.85rem; border-radius: var(--radius); background: var(--muted) }
+.headcount { color: var(--muted-foreground); font-size: 0.875rem }
 .crew :global(.tally) { width: 35% }
 .crew :global(.badge) { justify-self: start; margin-block-start: -0.5rem; margin-inline-start: 2.85rem }

@@ -4,11 +4,17 @@ import icons { Icon }
 import ../../src/readiness { PostStatus, Readiness }
 import ./standing { NoticesBadge, ProgressBar }
 
+table tone(readiness: Readiness) -> Literal {
+  :ready            => "ready"
+  :needs_briefed(_) => "waiting"
+  else              => "lacking"
+}
+
 // The whole route at a glance. The map says the same in words.
 pub view RouteStrip(board: [PostStatus]) {
   <div class="strip" aria-hidden="true">
     for post in board {
-      <span class="is-{post.readiness.name}" title={post.name}></span>
+      <span class="is-{tone(post.readiness)}" title={post.name}></span>
     }
   </div>
 }
@@ -20,7 +26,7 @@ pub view RouteMap(board: [PostStatus]) {
 }
 
 view Stop(number: Int, post: PostStatus) {
-  <li class="is-{post.readiness.name}">
+  <li class="is-{tone(post.readiness)}">
     <span class="marker">
       if post.readiness is :ready { <Icon name={icons.check}/> } else { {number} }
     </span>
@@ -30,6 +36,7 @@ view Stop(number: Int, post: PostStatus) {
         <ReadinessBadge readiness={post.readiness}/>
       </div>
       <div class="crew">
+        <span class="headcount">"{post.briefed} briefed of {post.needed} needed"</span>
         for marshal in post.marshals.sorted_by(marshal => marshal.name) {
           <div class="person">
             <Avatar name={marshal.name}/>
@@ -48,7 +55,10 @@ view Stop(number: Int, post: PostStatus) {
 view ReadinessBadge(readiness: Readiness) {
   match readiness {
     :ready => <span class="badge success">"Ready"</span>
-    :not_briefed => <span class="badge warning">"Nobody briefed"</span>
+    :needs_briefed(more) => <span class="badge warning">"{more} more must be briefed"</span>
+    :needs_people(more) => <span class="badge danger">
+      "Needs {more.with_noun("more person", "more people")}"
+    </span>
     :no_facts => <span class="badge danger">"No facts"</span>
     :no_marshal => <span class="badge danger">"No marshal"</span>
   }
