@@ -94,6 +94,12 @@ pub fn answer(db: State, marshal: Marshal, fact_id: Str, version: Int) -> Answer
   db.answer(marshal.reader, fact_id, version)
 }
 
+pub fn has_had_post(db: State, marshal: Marshal) -> Bool {
+  claim result == requirements.has_had_post(db, marshal.id())
+
+  db.has_had_post(marshal.reader)
+}
+
 pub fn noticeboard(db: State, marshal: Marshal, post_id: Str) -> Noticeboard {
   db.noticeboard(marshal.reader, post_id)
 }

@@ -113,6 +113,9 @@ export mutation answer(
 
   claim db.all_answers().differs_only_at(old db.all_answers(), (user.id, id, version))
 
+  // Answering confirms no notice.
+  claim identical(db.all_noticeboards(), old db.all_noticeboards())
+
   marshal = access.oneself(user)
   current = access.fact_for(db, marshal, id).current
   if version != current.version {

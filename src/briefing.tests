@@ -98,6 +98,8 @@ test "a move opens only what's new, and moving back opens only what has changed 
     move_marshal(chief, ann_id, finish)
     expect still_open(ann) == ["Medals"] and not is_briefed(ann)
     move_marshal(chief, ann_id, bridge)
+    expect still_open(ann).is_empty() and not is_briefed(ann)
+    confirm_all(ann)
     expect is_briefed(ann)
     move_marshal(chief, ann_id, none)
     expect not is_briefed(ann)

@@ -47,7 +47,7 @@ pub spec fn would_be_briefed(
 
 spec fn would_have_notice(db: State, proposal: Proposal, post_id: Text, marshal_id: Text) -> Bool {
   board = requirements.noticeboard(db, marshal_id, post_id)
-  board.earlier_place is not none or any id: Text {
+  requirements.has_post_notice(board) or any id: Text {
     if id == proposal.id and comes_or_goes(db, proposal, post_id) {
       requirements.is_owed_notice(db, marshal_id, post_id, id)
     } else {

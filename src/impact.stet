@@ -163,7 +163,8 @@ fn would_owe_nothing(db: State, proposal: Proposal, post_id: Str, marshal: acces
 
   board = access.noticeboard(db, marshal, post_id)
   undone_id = coming_or_going(db, proposal, post_id).map(((id, _)) => id)
-  if board.earlier_place is not none
+  if board.has_moved_here
+      or board.earlier_place is not none
       or board.fact_changes.any((id, _) => id != undone_id)
       or would_notify(db, proposal, post_id, marshal) {
     return false

@@ -231,6 +231,7 @@ fn mixed_walk() -> MixedWalk {
     }
 
     move_marshal(chief, id, post_id)
+    confirm_all(marshal)
     (name, marshal)
   })
 

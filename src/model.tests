@@ -12,8 +12,11 @@ import ./postings { move_marshal }
 import ./posts { add_post, change_post, set_needed }
 import ./readiness { Readiness }
 
-// There are two marshals, two posts and two facts, and this picks one of any of them.
+// There are two posts and two facts, and this picks one of either.
 type Which = Int where 0 <= it <= 1
+
+// Two marshals begin at the first post, and the third has never had one.
+type Who = Int where 0 <= it <= 2
 
 type Needed = Int where 1 <= it <= 3
 
@@ -26,15 +29,15 @@ table Landmark | typed: Str     | place: Str {
 }
 
 type Step =
-  | answer(marshal: Which, fact: Which, is_right: Bool)
-  | answer_all(marshal: Which)
-  | confirm(marshal: Which, is_last: Bool)
+  | answer(marshal: Who, fact: Which, is_right: Bool)
+  | answer_all(marshal: Who)
+  | confirm(marshal: Who, is_last: Bool)
   | reword(fact: Which)
   | rescope(fact: Which, only_post: Which?)
   | withdraw(fact: Which, is_withdrawn: Bool)
   | set_landmark(post: Which, landmark: Landmark)
   | set_needed(post: Which, needed: Needed)
-  | move(marshal: Which, post: Which?)
+  | move(marshal: Who, post: Which?)
   | restart
 
 data ModelFact {
@@ -46,7 +49,7 @@ data ModelFact {
 }
 
 // What a marshal has to confirm at a post.
-type Change = moved(from: Text) | gone(fact: Which, text: Text) | back(fact: Which)
+type Change = arrived | moved(from: Text) | gone(fact: Which, text: Text) | back(fact: Which)
 
 fn Change.is_about(self, which: Which) -> Bool {
   self is :gone(fact, _) | :back(fact) and fact == which
@@ -57,6 +60,7 @@ data ModelMarshal {
   client: TestClient,
   id: Text,
   post: Which?,
+  has_had_post: Bool,
   knows: List<Bool> = [false, false],
   shown: List<Int> = [1, 1],
   stale: List<Bool> = [false, false],
@@ -77,10 +81,11 @@ data Model {
 fn Model.new() -> Model {
   chief = signed_in("chief")
   post_ids = ["Start", "Finish"].map(name => add_post(chief, name, Landmark.north.typed))
-  marshals = ["ann", "bo"].map(name => {
+  marshals = ["ann", "bo", "cy"].map(name => {
     (client, id) = invited(name)
-    move_marshal(chief, id, post_ids[0])
-    ModelMarshal { client, id, post: 0 }
+    post: Which? = if name == "cy" { none } else { 0 }
+    move_marshal(chief, id, post.map(which => post_ids[which]))
+    ModelMarshal { client, id, post, has_had_post: post is not none }
   })
 
   written = ["Water", "Dogs"].map(heading => ModelFact {
@@ -100,7 +105,7 @@ fn needs(marshal: ModelMarshal, fact: ModelFact) -> Bool {
   marshal.post is some(post) and fact.is_for(post)
 }
 
-fn Model.answer(edit self, who: Which, which: Which, is_right: Bool) {
+fn Model.answer(edit self, who: Who, which: Which, is_right: Bool) {
   edit marshal = @marshals[who]
   choice = if is_right { "Right" } else { "Wrong" }
   reply =
@@ -114,7 +119,7 @@ fn Model.answer(edit self, who: Which, which: Which, is_right: Bool) {
 }
 
 // The marshal refreshes their screen, and gets everything right.
-fn Model.answer_all(edit self, who: Which) {
+fn Model.answer_all(edit self, who: Who) {
   for which in 0..=1 {
     @marshals[who].shown[which] = @chief.send(Server.facts.one(@facts[which].id)).version
     @marshals[who].stale[which] = false
@@ -123,7 +128,7 @@ fn Model.answer_all(edit self, who: Which) {
 }
 
 // The marshal confirms their first notice or their last, if they have any.
-fn Model.confirm(edit self, who: Which, is_last: Bool) {
+fn Model.confirm(edit self, who: Who, is_last: Bool) {
   edit marshal = @marshals[who]
   post = marshal.post else return
   if marshal.to_confirm[post].is_empty() { return }
@@ -157,12 +162,30 @@ fn Model.set_landmark(edit self, post: Which, landmark: Landmark) {
   from = replace(edit @landmarks[post], landmark).place
   for edit marshal in @marshals {
     edit changes = marshal.to_confirm[post]
-    if marshal.post == post and not changes.any(change => change is :moved(_)) {
+    if marshal.post == post and not changes.any(change => change is :arrived | :moved(_)) {
       changes.insert(0, :moved(from))
     }
 
     changes.retain(change => change != :moved(landmark.place))
   }
+}
+
+fn Model.move(edit self, who: Who, to: Which?) {
+  move_marshal(@chief, @marshals[who].id, to.map(which => @posts[which]))
+  edit marshal = @marshals[who]
+  if marshal.post == to { return }
+  if marshal.post is some(from) {
+    marshal.to_confirm[from].retain(change => change != :arrived)
+  }
+
+  marshal.post = to
+  post = to else return
+  if marshal.has_had_post {
+    marshal.to_confirm[post].retain(change => change is not :moved(_))
+    marshal.to_confirm[post].insert(0, :arrived)
+  }
+
+  marshal.has_had_post = true
 }
 
 fn Model.apply(edit self, step: Step, number: Int) {
@@ -194,10 +217,7 @@ fn Model.apply(edit self, step: Step, number: Int) {
       set_needed(@chief, @posts[post], needed)
       @needed[post] = needed
     }
-    :move(who, post) => {
-      move_marshal(@chief, @marshals[who].id, post.map(which => @posts[which]))
-      @marshals[who].post = post
-    }
+    :move(who, post) => @move(who, post)
     :restart => {
       kill()
       start([])
@@ -207,6 +227,7 @@ fn Model.apply(edit self, step: Step, number: Int) {
 
 fn Model.describe(self, post: Which, change: Change) -> Text {
   match change {
+    :arrived => "Now at {@landmarks[post].place}"
     :moved(from) => "{from} to {@landmarks[post].place}"
     :gone(which, text) => "{@facts[which].heading} has gone: {text}"
     :back(which) => "{@facts[which].heading} is back: {@facts[which].text}"
@@ -215,6 +236,7 @@ fn Model.describe(self, post: Which, change: Change) -> Text {
 
 fn describe(notice: Notice) -> Text {
   match notice.change {
+    :moved(to) => "Now at {to.landmark}"
     :place(from, to) => "{from.landmark} to {to.landmark}"
     :gone(quote) => "{quote.heading} has gone: {quote.text}"
     :back(quote) => "{quote.heading} is back: {quote.text}"

@@ -1,5 +1,5 @@
-// Tells marshals of the changes at their post that no question would bring up, and has them confirm
-// each one.
+// Tells marshals of a move, and of the changes at their post that no question would bring up, and
+// has them confirm each one.
 import calls { Seen }
 import server/backend { Staff, User }
 import ./access { Marshal }
@@ -12,7 +12,7 @@ import ./state { FactChange, Noticeboard, State }
 pub data Quote { version: Int, heading: Text, text: Text }
 
 // A fact that has gone is quoted as the marshal last passed it, and one that's back as it is now.
-pub type Change = place(from: Place, to: Place) | gone(Quote) | back(Quote)
+pub type Change = moved(to: Place) | place(from: Place, to: Place) | gone(Quote) | back(Quote)
 
 // `fact_id` is none if it's about the post itself.
 pub data Notice { key fact_id: Text?, post_id: Text, change: Change }
@@ -27,9 +27,14 @@ pub fn of(db: State, marshal: Marshal) -> List<Notice> {
     Notice { fact_id: id, post_id, change: quoted(db, id, change) }
   })
 
-  from = board.earlier_place else return of_facts
   post = db.posts.get(post_id) else panic("nobody stands at a post that doesn't exist")
-  [Notice { fact_id: none, post_id, change: :place(from, post.place()) }] + of_facts
+  change: Change = if board.has_moved_here {
+    :moved(post.place())
+  } else {
+    :place(board.earlier_place else return of_facts, post.place())
+  }
+
+  [Notice { fact_id: none, post_id, change }] + of_facts
 }
 
 fn quoted(db: State, fact_id: Str, change: FactChange) -> Change {
@@ -73,6 +78,7 @@ export mutation confirm(user: User, edit db: State, seen: Seen<Notice>) {
       _ = board.known_gone.swap_remove(fact_id)
     }
   } else {
+    board.has_moved_here = false
     board.earlier_place = none
   }
 
@@ -80,6 +86,17 @@ export mutation confirm(user: User, edit db: State, seen: Seen<Notice>) {
 }
 
 // ## Making notices
+
+// What a marshal would have to confirm at a post, if they were moved there from elsewhere.
+pub fn on_arrival(db: State, marshal: Marshal, post_id: Str) -> Noticeboard {
+  var board = access.noticeboard(db, marshal, post_id)
+  if access.has_had_post(db, marshal) {
+    board.has_moved_here = true
+    board.earlier_place = none
+  }
+
+  board
+}
 
 // Call this when a post's name or landmark is saved.
 pub fn announce_place(edit db: State, chief: Staff, id: Str, from: Place, to: Place) {
@@ -108,7 +125,9 @@ pub fn announce_place(edit db: State, chief: Staff, id: Str, from: Place, to: Pl
 
     if post_id != id { continue }
     var board = access.noticeboard(before, access.overseen_by(chief, marshal_id), post_id)
-    if board.earlier_place is none and before.postings.get(marshal_id) == post_id {
+    if not board.has_moved_here
+        and board.earlier_place is none
+        and before.postings.get(marshal_id) == post_id {
       board.earlier_place = from
     }
 
@@ -178,7 +197,7 @@ pub fn change_to_confirm(
 pub spec fn are_notices_for(db: State, marshal_id: Text, shown: [Notice]) -> Bool {
   post_id = db.postings.row(marshal_id) else return shown.is_empty()
   board = noticeboard(db, marshal_id, post_id)
-  first = if board.earlier_place is none { 0 } else { 1 }
+  first = if requirements.has_post_notice(board) { 1 } else { 0 }
   shown.size == first + board.fact_changes.size
     and (if first == 1 { shown[0].fact_id is none })
     and (every i, id in board.fact_changes.keys() { shown[first + i].fact_id == id })
@@ -190,7 +209,10 @@ pub spec fn is_notice_for(db: State, marshal_id: Text, shown: Notice) -> Bool {
   Notice { fact_id, post_id, change } = shown
   board = noticeboard(db, marshal_id, post_id)
   db.postings.row(marshal_id) == post_id and match (fact_id, change) {
-    (none, :place(from, to)) => board.earlier_place == from and db.posts.row(post_id)?.place() == to
+    (none, :moved(to)) => board.has_moved_here and db.posts.row(post_id)?.place() == to
+    (none, :place(from, to)) => not board.has_moved_here
+      and board.earlier_place == from
+      and db.posts.row(post_id)?.place() == to
     (some(id), :gone(words)) => board.fact_changes.get(id) is some(:gone(version))
       and requirements.edition(db, id, version) is some(passed)
       and is_quote_of(passed, words)
@@ -209,6 +231,7 @@ spec fn is_quote_of(edition: Edition, shown: Quote) -> Bool {
 
 spec fn is_confirmed(was: Noticeboard, notice: Notice, now: Noticeboard) -> Bool {
   now.earlier_place == (if notice.fact_id is none { none } else { was.earlier_place })
+    and now.has_moved_here == (was.has_moved_here and notice.fact_id is not none)
     and every id: Text {
       if id == notice.fact_id {
         not now.fact_changes.has(id) and now.known_gone.has(id) == (notice.change is :gone(_))
@@ -248,6 +271,7 @@ spec fn is_told_of_fact(
       id == fact_id or now.fact_changes.get(id) == was.fact_changes.get(id)
     })
     and now.earlier_place == was.earlier_place
+    and now.has_moved_here == was.has_moved_here
     and identical(now.known_gone, was.known_gone)
     and is_own(after, marshal_id, post_id)
 }
@@ -270,7 +294,7 @@ spec fn is_next_change(
 }
 
 // The marshal has a notice just if the post isn't as they last knew it. Someone who is away, and
-// has no notice waiting, will take it as they find it.
+// has no notice waiting, will take it as they find it. A move's notice takes in the change.
 pub spec fn is_told_of_place(
   before: State,
   after: State,
@@ -280,11 +304,26 @@ pub spec fn is_told_of_place(
   to: Place,
 ) -> Bool {
   (was, now) = (noticeboard(before, marshal_id, post_id), noticeboard(after, marshal_id, post_id))
-  known = was.earlier_place else if before.postings.row(marshal_id) == post_id { from } else { to }
+  is_settled = before.postings.row(marshal_id) == post_id and not was.has_moved_here
+  known = was.earlier_place else if is_settled { from } else { to }
   now.earlier_place == (if known == to { none } else { some(known) })
+    and now.has_moved_here == was.has_moved_here
     and (every id: Text { now.fact_changes.get(id) == was.fact_changes.get(id) })
     and identical(now.known_gone, was.known_gone)
     and is_own(after, marshal_id, post_id)
+}
+
+// Unless it's their first post, the marshal has a notice of the move, in place of any about the
+// post's name or landmark. Their notices about facts are as they left them.
+pub spec fn is_told_of_move(before: State, after: State, marshal_id: Text, post_id: Text) -> Bool {
+  (was, now) = (noticeboard(before, marshal_id, post_id), noticeboard(after, marshal_id, post_id))
+  identical(now.fact_changes, was.fact_changes)
+    and identical(now.known_gone, was.known_gone)
+    and if requirements.has_had_post(before, marshal_id) {
+      now.has_moved_here and now.earlier_place is none
+    } else {
+      now.has_moved_here == was.has_moved_here and now.earlier_place == was.earlier_place
+    }
 }
 
 pub spec fn is_left_alone(before: State, after: State, marshal_id: Text, post_id: Text) -> Bool {

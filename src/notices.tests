@@ -49,17 +49,19 @@ pub fn notices_of(marshal: TestClient) -> List<Notice> {
   marshal.send(Server.briefing.mine()).notices
 }
 
-fn changes_for(marshal: TestClient) -> List<Change> { notices_of(marshal).map(it => it.change) }
+pub fn changes_for(marshal: TestClient) -> List<Change> { notices_of(marshal).map(it => it.change) }
 
 pub fn confirm_all(marshal: TestClient) {
   for notice in notices_of(marshal) { marshal.send(Server.notices.confirm(Seen.of(notice))) }
 }
 
 // The number of facts that the marshal has passed, and how many there are.
-fn score(marshal: TestClient) -> (Int, Int) {
+pub fn score(marshal: TestClient) -> (Int, Int) {
   tally = marshal.send(Server.briefing.mine()).progress
   (tally.passed, tally.total)
 }
+
+pub fn moved_to(name: Str, landmark: Str = "") -> Change { :moved(Place { name, landmark }) }
 
 fn bridge_on(landmark: Str) -> Place { Place { name: "Bridge", landmark } }
 
@@ -153,16 +155,19 @@ test "a notice waits at its post while its marshal is elsewhere, and through a r
   play(() => {
     walk = briefed_walk()
     withdraw(walk.chief, walk.first_aid)
-    waiting = notices_of(walk.ann)
+    waiting = changes_for(walk.ann)
     move_marshal(walk.chief, walk.ann_id, walk.finish)
-    expect notices_of(walk.ann).is_empty() and not is_briefed(walk.ann)
+    expect changes_for(walk.ann) == [moved_to("Finish")]
+    confirm_all(walk.ann)
+    expect not is_briefed(walk.ann)
     pass_all(walk.ann)
     expect is_briefed(walk.ann)
     move_marshal(walk.chief, walk.ann_id, walk.bridge)
-    expect waiting.size == 1 and notices_of(walk.ann) == waiting
+    expected = [moved_to("Bridge", "North bank")] + waiting
+    expect waiting.size == 1 and changes_for(walk.ann) == expected
     kill()
     start([])
-    expect notices_of(walk.ann) == waiting and not walk.is_bridge_ready()
+    expect changes_for(walk.ann) == expected and not walk.is_bridge_ready()
   })
 }
 
@@ -176,7 +181,7 @@ test "a change that's made while a marshal is away makes no notice, but can undo
     withdraw(walk.chief, walk.first_aid, is_withdrawn: false)
     for id in [walk.first_aid, walk.water] { withdraw(walk.chief, id) }
     move_marshal(walk.chief, walk.ann_id, walk.bridge)
-    expect notices_of(walk.ann).is_empty()
+    expect changes_for(walk.ann) == [moved_to("Bridge", "East bank")]
   })
 }
 
@@ -188,7 +193,7 @@ test "a confirmation from one post doesn't count for the same fact at another" {
     move_marshal(chief, ann_id, finish)
     withdraw(chief, water)
     expect ann.send(stale) fails e and e.code == "changed_elsewhere"
-    expect changes_for(ann) == [:gone(water_at_the_hall())]
+    expect changes_for(ann) == [moved_to("Finish"), :gone(water_at_the_hall())]
   })
 }
 
@@ -245,7 +250,7 @@ test "a notice doesn't stop an invitation from being withdrawn, or a post from b
     walk.chief.send(Server.people.withdraw(cy_id))
     move_marshal(walk.chief, walk.ann_id, walk.finish)
     walk.chief.send(Server.posts.remove(Seen.of(walk.chief.send(Server.posts.list())[0])))
-    expect notices_of(walk.ann).is_empty()
+    expect changes_for(walk.ann) == [moved_to("Finish")]
   })
 }
 

@@ -86,7 +86,7 @@ export mutation withdraw(chief: Staff, edit db: State, edit tx: Tx, id: Text) {
   db.names.remove(id)
   db.reminded_at.remove(id)
   db.remove_noticeboards_of(id)
-  db.postings.remove(id)
+  db.remove_postings_of(id)
 }
 
 // Returns the names of any invited chiefs who become marshals as a result.
@@ -121,7 +121,7 @@ export mutation set_disabled(
     and not member.disabled
   if is_disabled {
     members.disable(edit tx, id, members.as_staff(chief), database)
-    db.postings.remove(id)
+    db.stand_down(id)
   } else {
     members.enable(edit tx, id, members.as_staff(chief), database)
   }

@@ -2,6 +2,8 @@
 import calls { Seen }
 import server/backend { Staff, Tx }
 import ./access
+import ./notices
+import ./requirements
 import ./state { State }
 
 // `post_id` is none for someone who has no post.
@@ -17,8 +19,28 @@ export mutation move(chief: Staff, edit db: State, edit tx: Tx, seen: Seen<Posti
   claim db.postings.differs_only_at(old db.postings, seen.value.marshal_id)
   claim identical(db.all_answers(), old db.all_answers()) and identical(db.facts, old db.facts)
 
-  // It makes no notice, and loses none.
-  claim identical(db.all_noticeboards(), old db.all_noticeboards())
+  // Arriving at a post makes a notice there, unless it's their first. No other notice changes.
+  claim every post_id: Text {
+    every marshal_id: Text {
+      if succeeds
+          and marshal_id == seen.value.marshal_id
+          and to == post_id
+          and to != seen.value.post_id {
+        notices.is_told_of_move(old db, db, marshal_id, post_id)
+      } else {
+        notices.is_left_alone(old db, db, marshal_id, post_id)
+      }
+    }
+  }
+
+  // Nobody is briefed at a new post that they haven't heard of.
+  claim if succeeds
+      and to != seen.value.post_id
+      and requirements.has_had_post(old db, seen.value.marshal_id) {
+    not requirements.is_briefed(db, seen.value.marshal_id)
+  }
+
+  claim if to == seen.value.post_id { identical(db, old db) }
 
   // The marshal ends up where the chief put them.
   claim if succeeds { db.postings.row(seen.value.marshal_id) == to }
@@ -38,11 +60,16 @@ export mutation move(chief: Staff, edit db: State, edit tx: Tx, seen: Seen<Posti
     "Someone has just moved this marshal. Check their post, and try again.",
   )
 
-  post_id = to else return db.postings.remove(marshal_id)
-  _ = access.post(db, chief, post_id)
-  if member.disabled {
-    fail calls.invalid("That account is disabled, so it can't be given a post.")
+  if to is some(post_id) {
+    _ = access.post(db, chief, post_id)
+    if member.disabled {
+      fail calls.invalid("That account is disabled, so it can't be given a post.")
+    }
   }
 
+  if to == seen.value.post_id { return }
+  post_id = to else return db.stand_down(marshal_id)
+  board = notices.on_arrival(db, access.overseen_by(chief, marshal_id), post_id)
+  db.save_noticeboard(marshal_id, post_id, board)
   db.postings.put(marshal_id, post_id)
 }

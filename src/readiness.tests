@@ -6,6 +6,7 @@ import ./briefing { SmallWalk, pass_all, small_walk }
 import ./crossing_walk { crossing_walk }
 import ./facts { add_fact, reword, withdraw }
 import ./main { play }
+import ./notices { confirm_all }
 import ./people { invited }
 import ./postings { move_marshal }
 import ./posts { set_needed }
@@ -29,6 +30,8 @@ test "a post stops being ready when its only briefed marshal stops being one" {
     move_marshal(chief, ann_id, finish)
     expect readiness_of_posts(chief) == [:no_marshal, :needs_briefed(1)]
     pass_all(ann)
+    confirm_all(ann)
+    expect readiness_of_posts(chief) == [:no_marshal, :ready]
     _ = add_fact(chief, "Dogs")
     expect readiness_of_posts(chief) == [:no_marshal, :needs_briefed(1)]
     pass_all(ann)

@@ -10,6 +10,7 @@ import server/password_reset
 import ./access
 import ./account_mail
 import ./mail_settings { Mailer }
+import ./notices
 import ./progress { Progress }
 import ./state { database, State }
 
@@ -73,7 +74,8 @@ fn record(edit db: State, edit tx: Tx, marshal_id: Text, was_sent: Bool) {
 
 // Returns false if the reminder is no longer needed. If this fails, it's called again later.
 fn send_mail(mailer: Mailer, site_url: Href, marshal_id: Str) -> Bool {
-  tally = progress.of(database.state(), access.recipient(marshal_id))
+  (db, marshal) = (database.state(), access.recipient(marshal_id))
+  tally = progress.of(db, marshal)
   if not is_behind(tally) { return false }
   member = database.members().get(marshal_id) else return false
   address = smtp.Address.parse_international(member.name)
@@ -85,6 +87,8 @@ fn send_mail(mailer: Mailer, site_url: Href, marshal_id: Str) -> Bool {
     ""
   }
 
+  is_moved = notices.of(db, marshal).any(notice => notice.change is :moved(_))
+  news = if is_moved { "You've been moved, so check where you now stand.\n\n" } else { "" }
   (waiting, request) = if tally.notices == 0 {
     ("questions", "read the facts for your post, and answer those that are new to you")
   } else if tally.passed == tally.total {
@@ -100,7 +104,7 @@ fn send_mail(mailer: Mailer, site_url: Href, marshal_id: Str) -> Bool {
     sender: smtp.Mailbox { name: "", address: mailer.sender },
     to: [smtp.Mailbox { name: "", address }],
     subject: "Your marshal's briefing has {waiting} waiting",
-    text: "Please {request}:\n\n{link}\n\n{first_step}",
+    text: "{news}Please {request}:\n\n{link}\n\n{first_step}",
   }
 
   with mail.Transport = mailer.relay { jobs.require_sent(mail.try_send("", message)) }

@@ -41,6 +41,7 @@ test "a reminder asks for a confirmation, answers or both, as the marshal owes" 
     wait(20s)
     email = last_as_reply(since.outgoing_calls("MAIL ann@example.com"))
     expect email.contains("confirm") == is_moved and email.contains("answer") == is_reworded
+    expect not email.contains("You've been moved")
   })
 }
 

@@ -38,9 +38,21 @@ pub spec fn noticeboard(db: State, marshal_id: Text, post_id: Text) -> Noticeboa
   stored.read(private_rows.read_as(marshal_id)) else Noticeboard {}
 }
 
+// They have a post, have lost one, or have answered a question.
+pub spec fn has_had_post(db: State, marshal_id: Text) -> Bool {
+  db.postings.row(marshal_id) is not none
+    or db.all_stood_down().row(marshal_id) is not none
+    or db.all_answers().count_in(:under(marshal_id)) > 0
+}
+
+// A notice of a move, or else of a new name or landmark.
+pub spec fn has_post_notice(board: Noticeboard) -> Bool {
+  board.has_moved_here or board.earlier_place is not none
+}
+
 pub spec fn has_notice(db: State, marshal_id: Text, post_id: Text) -> Bool {
   board = noticeboard(db, marshal_id, post_id)
-  board.earlier_place is not none or any id: Text { board.fact_changes.has(id) }
+  has_post_notice(board) or any id: Text { board.fact_changes.has(id) }
 }
 
 // Whether a marshal has a notice about a fact after it next leaves this post, or comes to it. They
@@ -61,7 +73,7 @@ pub spec fn is_owed_notice(db: State, marshal_id: Text, post_id: Text, fact_id: 
 pub spec fn notice_count(db: State, marshal_id: Text) -> Int {
   post_id = db.postings.row(marshal_id) else return 0
   board = noticeboard(db, marshal_id, post_id)
-  board.fact_changes.size + if board.earlier_place is none { 0 } else { 1 }
+  board.fact_changes.size + if has_post_notice(board) { 1 } else { 0 }
 }
 
 // The marshal's post has facts, they've correctly answered the current version of each, and they

@@ -22,10 +22,13 @@ pub data Noticeboard {
   fact_changes: Map<Text, FactChange> = Map(),  // by fact
   // the facts of which the last thing they confirmed was their going
   known_gone: Set<Text> = Set(),
+  // They have yet to confirm their move here. That takes the place of `earlier_place`. It can stay
+  // when they leave, since coming back is another move.
+  has_moved_here: Bool = false,
 }
 
 pub fn Noticeboard.count(self) -> Int {
-  @fact_changes.size + if @earlier_place is none { 0 } else { 1 }
+  @fact_changes.size + if @has_moved_here or @earlier_place is not none { 1 } else { 0 }
 }
 
 // The others keep their order, so that they don't move about on the screen.
@@ -51,6 +54,9 @@ pub type State {
 
   // The id of each marshal's post, by their user id.
   pub postings: store.Table<Text, Text, store.InMemory, PostingIndexes> = store.Table(),
+
+  // Those who have ever been left with no post, after having one. See `has_had_post`.
+  stood_down: store.Table<Text, ()> = store.Table(),
 
   // By marshal, fact and version. An answer isn't tied to a post, so it survives a move.
   // This isn't pub, since even a key or a count would say who has answered.
@@ -81,8 +87,17 @@ pub State is saved_state.Stored {
 
   // These are tested after every change, and proved for every mutation too.
   fn rules(before: State, after: State, edit tx: saved_state.Tx) {
-    State { names, posts, facts, past_editions, postings, answers, reminded_at: _, noticeboards } =
-      after
+    State {
+      names,
+      posts,
+      facts,
+      past_editions,
+      postings,
+      stood_down,
+      answers,
+      reminded_at: _,
+      noticeboards,
+    } = after
 
     is_chief = tx.role >= Role.chief.rank()
 
@@ -94,6 +109,7 @@ pub State is saved_state.Stored {
       and facts.all_changes(before.facts, (_, _, _) => false)
       and past_editions.all_changes(before.past_editions, (_, _, _) => false)
       and postings.all_changes(before.postings, (_, _, _) => false)
+      and stood_down.all_changes(before.stood_down, (_, _, _) => false)
     kept_plan = tx.keeps_rule("only a chief changes the plan", is_chief or is_same_plan)
     proved require kept_plan
 
@@ -166,6 +182,27 @@ pub State is saved_state.Stored {
 
     kept_notices = tx.keeps_rule("nobody confirms a notice for someone else", notices_stay)
     proved require kept_notices
+
+    moves_are_told = postings.all_changes(before.postings, (marshal_id, _, row) => {
+      post_id = row else return true
+      reader = private_rows.read_as(marshal_id)
+      not before.has_had_post(reader) or after.noticeboard(reader, post_id).has_moved_here
+    })
+
+    kept_moves = tx.keeps_rule("each move after the first post has to be confirmed", moves_are_told)
+    proved require kept_moves
+
+    // Only a withdrawn invitation takes someone's name away.
+    is_remembered = postings.all_changes(before.postings, (id, _, row) => {
+      row is not none or stood_down.has(id) or not names.has(id)
+    })
+      and stood_down.all_changes(
+        before.stood_down,
+        (id, _, row) => row is not none or not names.has(id),
+      )
+
+    kept_firsts = tx.keeps_rule("nobody has a first post twice", is_remembered)
+    proved require kept_firsts
   }
 
   fn invariants(before: State, after: State, edit checks: saved_state.Checks) {
@@ -182,10 +219,15 @@ pub State is saved_state.Stored {
   }
 }
 
-// Each of a marshal's notices at a post stays, unless what it's about is undone.
+// Each of a marshal's notices at a post stays, unless what it's about is undone, or a move replaces
+// it.
 fn confirms_nothing(before: State, after: State, reader: Reader, post_id: Str) -> Bool {
   (was, now) = (before.noticeboard(reader, post_id), after.noticeboard(reader, post_id))
+  arrives =
+    before.postings.get(reader.owner) != post_id and after.postings.get(reader.owner) == post_id
+  keeps_move = now.has_moved_here or not was.has_moved_here
   keeps_place = was.earlier_place is none
+    or (arrives and now.has_moved_here)
     or was.earlier_place == now.earlier_place
     or was.earlier_place == after.posts.get(post_id)?.place()
   keeps_facts = was.fact_changes.all((id, change) => {
@@ -193,7 +235,7 @@ fn confirms_nothing(before: State, after: State, reader: Reader, post_id: Str) -
       or before.facts.get(id)?.applies_to(post_id) != after.facts.get(id)?.applies_to(post_id)
   })
 
-  keeps_place and keeps_facts and was.known_gone == now.known_gone
+  keeps_move and keeps_place and keeps_facts and was.known_gone == now.known_gone
 }
 
 // No version is answered before it's written. That's why a new one is open for everyone.
@@ -244,6 +286,25 @@ pub fn State.save_answer(edit self, marshal_id: Str, fact_id: Str, version: Int,
   @answers.put((marshal_id, fact_id, version), Private(marshal_id, given))
 }
 
+// Earlier releases didn't record who was stood down, so an answer, which takes a post, counts too.
+pub fn State.has_had_post(self, reader: Reader) -> Bool {
+  id = reader.owner
+  @postings.has(id) or @stood_down.has(id) or @answers.count_under(id) > 0
+}
+
+// Takes away someone's post, if they have one.
+pub fn State.stand_down(edit self, marshal_id: Str) {
+  if not @postings.has(marshal_id) { return }
+  @postings.remove(marshal_id)
+  @stood_down.put(marshal_id, ())
+}
+
+// For someone who is being removed.
+pub fn State.remove_postings_of(edit self, marshal_id: Str) {
+  @postings.remove(marshal_id)
+  @stood_down.remove(marshal_id)
+}
+
 pub fn State.noticeboard(self, reader: Reader, post_id: Str) -> Noticeboard {
   stored = @noticeboards.get((post_id, reader.owner)) else return Noticeboard {}
   stored.read(reader) else Noticeboard {}
@@ -272,11 +333,25 @@ pub spec fn State.all_noticeboards(self) -> store.Table<(Text, Text), Private<No
   @noticeboards
 }
 
+pub spec fn State.all_stood_down(self) -> store.Table<Text, ()> { @stood_down }
+
 // The two differ only in what's hidden from this marshal: other people's answers and notices,
-// including which ones exist, and who has been reminded, since that says who was behind.
+// including which ones exist, who has been stood down, and who has been reminded, since that says
+// who was behind.
 pub spec fn look_alike(viewer_id: Text, a: State, b: State) -> Bool {
   // A new table won't compile until it's listed here.
-  State { names, posts, facts, past_editions, postings, answers, reminded_at: _, noticeboards } = a
+  State {
+    names,
+    posts,
+    facts,
+    past_editions,
+    postings,
+    stood_down: _,
+    answers,
+    reminded_at: _,
+    noticeboards,
+  } = a
+
   identical(names, b.names)
     and identical(posts, b.posts)
     and identical(facts, b.facts)

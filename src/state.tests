@@ -13,6 +13,9 @@ fn sample_state() -> State {
   sample.answers.insert(("bo", "water", 2), answer_by("bo"))
   sample.names.insert("bo", "Bo")
   sample.save_noticeboard("bo", "finish", waiting_notices())
+  sample.save_noticeboard("ann", "bridge", Noticeboard { has_moved_here: true })
+  sample.names.insert("di", "Di")
+  sample.stood_down.insert("di", ())
   sample
 }
 
@@ -53,6 +56,7 @@ test "only a chief changes the plan" {
   expect broken_rule("chief", db => db.posts.remove("finish")) is none
   expect broken_rule("ann", db => db.posts.remove("finish")) == rule
   expect broken_rule("ann", db => db.postings.put("ann", "finish")) == rule
+  expect broken_rule("ann", db => db.stood_down.put("bo", ())) == rule
   expect broken_rule("ann", db => db.facts.put("dogs", fact_on("Dogs"))) == rule
   expect broken_rule("ann", db => db.past_editions.put(("water", 1), fact_on("Tea").current))
     == rule
@@ -82,7 +86,7 @@ test "words that are replaced are kept for good" {
 
 test "nobody stands at a post that doesn't exist" {
   rule = "nobody stands at a post that doesn't exist"
-  expect broken_rule("chief", db => db.postings.put("ann", "nowhere")) == rule
+  expect broken_rule("chief", db => db.postings.put("cy", "nowhere")) == rule
   expect broken_rule("chief", db => db.posts.remove("bridge")) == rule
 }
 
@@ -143,6 +147,45 @@ test "only a chief gives someone a notice, or undoes what one is about" {
   })
 
   expect undoing is none
+}
+
+fn move_to_finish(edit db: State, marshal_id: Str, board: Noticeboard) {
+  db.save_noticeboard(marshal_id, "finish", board)
+  db.postings.put(marshal_id, "finish")
+}
+
+test "each move after the first post has to be confirmed" {
+  expect broken_rule("chief", db => db.postings.put("cy", "finish")) is none
+  who = each("ann", "di")
+  expect broken_rule("chief", db => db.postings.put(who, "finish"))
+    == "each move after the first post has to be confirmed"
+  moved = Noticeboard { has_moved_here: true }
+  expect broken_rule("chief", db => move_to_finish(edit db, who, moved)) is none
+}
+
+test "a move's notice replaces only one about the post, and only its marshal clears it" {
+  rule = "nobody confirms a notice for someone else"
+  replaced = Noticeboard { ..waiting_notices(), has_moved_here: true, earlier_place: none }
+  expect broken_rule("chief", db => move_to_finish(edit db, "bo", replaced)) is none
+  expect broken_rule("chief", db => db.save_noticeboard("bo", "finish", replaced)) == rule
+  moved = Noticeboard { has_moved_here: true }
+  expect broken_rule("chief", db => move_to_finish(edit db, "bo", moved)) == rule
+  who = each("ann", "bo", "chief")
+  expect broken_rule(who, db => db.save_noticeboard("ann", "bridge", Noticeboard {}))
+    == if who == "ann" { none } else { some(rule) }
+}
+
+test "nobody has a first post twice" {
+  rule = "nobody has a first post twice"
+  expect broken_rule("chief", db => db.stand_down("bo")) is none
+  expect broken_rule("chief", db => db.postings.remove("bo")) == rule
+  expect broken_rule("chief", db => db.stood_down.remove("di")) == rule
+  withdrawing = broken_rule("chief", db => {
+    db.names.remove("di")
+    db.remove_postings_of("di")
+  })
+
+  expect withdrawing is none
 }
 
 test "noticeboards are removed by post or by owner, and no others go" {

@@ -21,6 +21,7 @@ pub view NoticeCard(notice: Notice, children: view()) {
   <div class="card stack notice">
     <h2><Icon name={icons.megaphone}/>{title(notice)}</h2>
     match notice.change {
+      :moved(to) => <dl><dt>"Now"</dt><dd><b>{describe(to)}</b></dd></dl>
       :place(from, to) => <dl>
         <dt>"Was"</dt><dd class="muted">{describe(from)}</dd>
         <dt>"Now"</dt><dd><b>{describe(to)}</b></dd>
@@ -33,6 +34,7 @@ pub view NoticeCard(notice: Notice, children: view()) {
 
 fn title(notice: Notice) -> Text {
   match notice.change {
+    :moved(to) => "Moved to {to.name}"
     :place(..) => "The post's name or landmark has changed"
     :gone(quote) => "No longer applies: {quote.heading}"
     :back(quote) => "Applies again: {quote.heading}"

@@ -43,7 +43,7 @@ view PeopleScreen() at "/people" in Shell {
   <header>
     <hgroup>
       <h1>"Marshals"</h1>
-      <p>"Move anyone at any time. They only answer what's new to them."</p>
+      <p>"Move anyone at any time. They confirm the move, and only answer what's new to them."</p>
     </hgroup>
     <button class="primary" on.click={@is_inviting = true}>
       <Icon name={icons.user_plus}/>"Invite someone"
