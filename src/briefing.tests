@@ -181,7 +181,7 @@ test "an answer that races a revision and a move is kept just if the marshal was
       tasks.map_index(3, i => match i {
         0 => ann.post_call(Server.briefing.answer(traffic, 1, "Right")).status()
         1 => chief.post_call(Server.facts.revise(traffic, calls.Edit.of(seen, revised))).status()
-        else => chief.post_call(Server.postings.move(posting, finish)).status()
+        else => chief.post_call(Server.postings.move(posting, finish, bridge)).status()
       })
     })
 

@@ -8,7 +8,7 @@ import ./facts { add_fact, change_fact, reword, withdraw }
 import ./main { play }
 import ./notices { Notice, notices_of }
 import ./people { invited }
-import ./postings { move_marshal }
+import ./postings { move_marshal, try_move }
 import ./posts { add_post, change_post, set_needed }
 import ./readiness { Readiness }
 
@@ -170,8 +170,24 @@ fn Model.set_landmark(edit self, post: Which, landmark: Landmark) {
   }
 }
 
+// This takes the marshal away, and counts who is left.
+fn Model.is_spare(self, who: Who) -> Bool {
+  post = @marshals[who].post else return true
+  left = @marshals.filter(other => other.post == post and other.id != @marshals[who].id)
+  left.size >= @needed[post]
+    and (not @is_briefed(@marshals[who]) or left.count(it => @is_briefed(it)) >= @needed[post])
+}
+
+// If the chief is warned, nothing has changed yet, and they go ahead.
 fn Model.move(edit self, who: Who, to: Which?) {
-  move_marshal(@chief, @marshals[who].id, to.map(which => @posts[which]))
+  (id, post_id) = (@marshals[who].id, to.map(which => @posts[which]))
+  is_warned = try_move(@chief, id, post_id) is not none
+  expect is_warned == (@marshals[who].post != to and not @is_spare(who))
+  if is_warned {
+    @compare()
+    move_marshal(@chief, id, post_id)
+  }
+
   edit marshal = @marshals[who]
   if marshal.post == to { return }
   if marshal.post is some(from) {

@@ -3,6 +3,7 @@ import calls { Seen }
 import server/backend { Staff, Tx }
 import ./access
 import ./notices
+import ./readiness
 import ./requirements
 import ./state { State }
 
@@ -13,19 +14,34 @@ pub fn of(db: State, marshal_id: Str) -> Posting {
   Posting { marshal_id, post_id: db.postings.get(marshal_id) }
 }
 
-// Gives a marshal a post, or takes theirs away. Their answers go with them.
-export mutation move(chief: Staff, edit db: State, edit tx: Tx, seen: Seen<Posting>, to: Text?) {
+// The post that a move would leave short.
+pub data Warning { post_id: Text, post_name: Text }
+
+// Gives a marshal a post, or takes theirs away. Their answers go with them. If they aren't spare,
+// this only returns a warning, unless `warned_about` is the post that they'd leave.
+export mutation move(
+  chief: Staff,
+  edit db: State,
+  edit tx: Tx,
+  seen: Seen<Posting>,
+  to: Text?,
+  warned_about: Text?,
+) -> Warning? {
+  spec who = seen.value.marshal_id
+  spec from = (old db).postings.row(who)
+
   // A move costs nobody an answer, and disturbs nobody else.
-  claim db.postings.differs_only_at(old db.postings, seen.value.marshal_id)
+  claim db.postings.differs_only_at(old db.postings, who)
   claim identical(db.all_answers(), old db.all_answers()) and identical(db.facts, old db.facts)
+
+  // The marshal ends up where the chief put them, or else nothing changes.
+  claim if succeeds and result is none { db.postings.row(who) == to }
+  claim if fails or result is not none or to == from { identical(db, old db) }
 
   // Arriving at a post makes a notice there, unless it's their first. No other notice changes.
   claim every post_id: Text {
     every marshal_id: Text {
-      if succeeds
-          and marshal_id == seen.value.marshal_id
-          and to == post_id
-          and to != seen.value.post_id {
+      if marshal_id == who and db.postings.row(who) == post_id and from != post_id {
         notices.is_told_of_move(old db, db, marshal_id, post_id)
       } else {
         notices.is_left_alone(old db, db, marshal_id, post_id)
@@ -34,21 +50,30 @@ export mutation move(chief: Staff, edit db: State, edit tx: Tx, seen: Seen<Posti
   }
 
   // Nobody is briefed at a new post that they haven't heard of.
-  claim if succeeds
-      and to != seen.value.post_id
-      and requirements.has_had_post(old db, seen.value.marshal_id) {
-    not requirements.is_briefed(db, seen.value.marshal_id)
+  claim if db.postings.row(who) != from and requirements.has_had_post(old db, who) {
+    not requirements.is_briefed(db, who)
   }
 
-  claim if to == seen.value.post_id { identical(db, old db) }
+  // The chief is warned just when it's owed, and about the right post.
+  claim if succeeds {
+    (result is not none)
+        == (to != from and warned_about != from and not requirements.is_spare(old db, who))
+      and if result is some(warning) {
+        warning.post_id == from and warning.post_name == db.posts.row(warning.post_id)?.name
+      }
+  }
 
-  // The marshal ends up where the chief put them.
-  claim if succeeds { db.postings.row(seen.value.marshal_id) == to }
+  // No post stops being ready unless the chief was warned about it.
+  claim every post_id: Text {
+    if requirements.is_ready(old db, post_id) and warned_about != post_id {
+      requirements.is_ready(db, post_id)
+    }
+  }
 
   // A move is refused just when the chief's screen is behind, or the person or the post won't do.
   claim succeeds
-    == ((old tx).members.get(seen.value.marshal_id) is some(person)
-      and seen.value.post_id == (old db).postings.row(seen.value.marshal_id)
+    == ((old tx).members.get(who) is some(person)
+      and seen.value.post_id == from
       and if to is some(chosen) {
         (old db).posts.row(chosen) is not none and not person.disabled
       })
@@ -67,9 +92,31 @@ export mutation move(chief: Staff, edit db: State, edit tx: Tx, seen: Seen<Posti
     }
   }
 
-  if to == seen.value.post_id { return }
-  post_id = to else return db.stand_down(marshal_id)
-  board = notices.on_arrival(db, access.overseen_by(chief, marshal_id), post_id)
-  db.save_noticeboard(marshal_id, post_id, board)
-  db.postings.put(marshal_id, post_id)
+  if to == seen.value.post_id { return none }
+  if warned_about != seen.value.post_id and warning_for(db, chief, marshal_id) is some(warning) {
+    return warning
+  }
+
+  if to is some(post_id) {
+    board = notices.on_arrival(db, access.overseen_by(chief, marshal_id), post_id)
+    db.save_noticeboard(marshal_id, post_id, board)
+    db.postings.put(marshal_id, post_id)
+  } else {
+    db.stand_down(marshal_id)
+  }
+
+  none
+}
+
+fn warning_for(db: State, chief: Staff, marshal_id: Str) -> Warning? {
+  claim (result is none) == requirements.is_spare(db, marshal_id)
+  claim if result is some(warning) {
+    warning.post_id == db.postings.row(marshal_id)
+      and warning.post_name == db.posts.row(warning.post_id)?.name
+  }
+
+  post_id = try db.postings.get(marshal_id)
+  post = db.posts.get(post_id) else panic("nobody stands at a post that doesn't exist")
+  if readiness.of_post(db, chief, post_id, post).can_spare(marshal_id) { return none }
+  Warning { post_id, post_name: post.name }
 }

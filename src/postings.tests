@@ -1,20 +1,37 @@
-import test_tabs { css }
-import server/scenarios { TestClient }
+import tasks
+import test_tabs { BrowserTab, css }
+import server/scenarios { TestClient, wait }
 import ./account { signed_in }
 import ./briefing { SmallWalk, small_walk }
+import ./crossing_walk { CrossingWalk, crossing_walk }
 import ./main { play }
+import ./notices { changes_for, moved_to, notices_of }
 import ./people { id_of, invited }
-import ./posts { add_post }
+import ./posts { add_post, set_needed }
+import ./results
 
 with scenarios
 
-fn posting_of(chief: TestClient, marshal_id: Str) -> Posting {
+pub fn posting_of(chief: TestClient, marshal_id: Str) -> Posting {
   everyone = chief.send(Server.people.list())
   (everyone.first_where(person => person.id == marshal_id) else panic("not listed")).posting
 }
 
+// The chief goes ahead whether or not they're spare.
 pub fn move_marshal(chief: TestClient, marshal_id: Str, to: Text?) {
-  chief.send(Server.postings.move(Seen.of(posting_of(chief, marshal_id)), to))
+  posting = posting_of(chief, marshal_id)
+  warning = chief.send(Server.postings.move(Seen.of(posting), to, posting.post_id))
+  expect warning is none
+}
+
+// Moves them if that needs no warning, and otherwise returns the name of the post that it's about.
+pub fn try_move(chief: TestClient, marshal_id: Str, to: Text?) -> Text? {
+  chief.send(Server.postings.move(Seen.of(posting_of(chief, marshal_id)), to, none))?.post_name
+}
+
+pub fn choose_post(tab: BrowserTab, name: Str, post: Str) {
+  tab.click("Post for {name}")
+  tab.click(css("[role=menuitemradio]", text: post))
 }
 
 test "a chief gives a marshal a post, moves them, and takes them off it" with test_tabs {
@@ -23,8 +40,8 @@ test "a chief gives a marshal a post, moves them, and takes them off it" with te
     (start, bridge) = (add_post(chief, "Start"), add_post(chief, "Bridge"))
     tab = chief.open_tab("/people")
     for (label, expected) in [("Bridge", some(bridge)), ("Start", some(start)), ("No post", none)] {
-      tab.click("Post for ann")
-      tab.click(css("[role=menuitemradio]", text: label))
+      choose_post(tab, "ann", label)
+      if label != "Bridge" { tab.click("Move anyway") }
       expect posting_of(chief, ann_id).post_id == expected
       expect tab.texts("Post for ann") == [label]
       tab.click("Post for ann")
@@ -59,7 +76,7 @@ test "a move from a screen that's behind doesn't undo a newer one" {
     (chief, (_, ann_id)) = (signed_in("chief"), invited("ann"))
     seen = posting_of(chief, ann_id)
     move_marshal(chief, ann_id, add_post(chief, "Bridge"))
-    expect chief.send(Server.postings.move(Seen.of(seen), add_post(chief, "Start"))) fails e
+    expect chief.send(Server.postings.move(Seen.of(seen), add_post(chief, "Start"), none)) fails e
       and e.message.starts_with("Someone has just moved this marshal.")
   })
 }
@@ -95,7 +112,81 @@ test "someone who is disabled, or whose invitation is withdrawn, leaves their po
 test "a marshal can't choose their own post" {
   play(() => {
     (chief, (ann, ann_id)) = (signed_in("chief"), invited("ann"))
-    moving = Server.postings.move(Seen.of(posting_of(chief, ann_id)), add_post(chief, "Start"))
+    moving =
+      Server.postings.move(Seen.of(posting_of(chief, ann_id)), add_post(chief, "Start"), none)
     expect ann.send(moving) fails e and e.kind is :forbidden
+  })
+}
+
+// ## The warning
+
+test "a chief is warned about the post that a move would leave short, and can cancel"
+    with test_tabs {
+  (is_own_screen, to) = (each(false, true), each("Start", "No post"))
+  play(() => {
+    CrossingWalk { chief, ed, start, finish, .. } = crossing_walk()
+    tab = chief.open_tab(if is_own_screen { "/people/{ed.id}" } else { "/people" })
+    choose_post(tab, "Ed", "Finish")
+    expect tab.count(css("dialog")) == 0
+    choose_post(tab, "Ed", to)
+    expect tab.has_text(css("dialog"), "That would leave Finish short.")
+    expect not tab.is_visible("Dismiss")
+    tab.click("Cancel")
+    expect posting_of(chief, ed.id).post_id == finish and notices_of(ed.client).is_empty()
+
+    choose_post(tab, "Ed", to)
+    tab.click("Move anyway")
+    expect posting_of(chief, ed.id).post_id == if to == "Start" { some(start) } else { none }
+    choose_post(tab, "Ed", "Finish")
+    expect tab.count(css("dialog")) == 0 and changes_for(ed.client) == [moved_to("Finish")]
+  })
+}
+
+test "a post can spare those who aren't briefed, until it would have too few people" {
+  play(() => {
+    CrossingWalk { chief, ed, flo, gus_id, start, finish, .. } = crossing_walk()
+    for id in [flo.id, gus_id] { expect try_move(chief, id, finish) is none }
+    set_needed(chief, finish, 2)
+    expect chief.send(Server.people.list()).all(person => person.progress.notices == 0)
+    expect try_move(chief, ed.id, start) == "Finish"
+    expect try_move(chief, gus_id, start) is none
+    expect chief.send(Server.results.of_marshal(gus_id)).briefing.progress.notices == 1
+    expect try_move(chief, flo.id, start) == "Finish"
+  })
+}
+
+test "a warning about one post doesn't do for another" {
+  play(() => {
+    CrossingWalk { chief, ed, start, crossing, .. } = crossing_walk()
+    seen = Seen.of(posting_of(chief, ed.id))
+    expect chief.send(Server.postings.move(seen, start, each(start, crossing)))?.post_name
+      == "Finish"
+    expect posting_of(chief, ed.id) == seen.value
+  })
+}
+
+test "going ahead moves nobody who has been moved while the warning was open" with test_tabs {
+  play(() => {
+    CrossingWalk { chief, ann, finish, .. } = crossing_walk()
+    tab = chief.open_tab("/people")
+    choose_post(tab, "Ann", "Start")
+    move_marshal(chief, ann.id, finish)
+    wait(15s)
+    tab.click("Move anyway")
+    expect tab.has_text(css("body"), "That wasn't saved, because this has changed")
+    expect posting_of(chief, ann.id).post_id == finish
+  })
+}
+
+test "of two moves at once that would empty a post, one is made and one is warned" {
+  play(() => {
+    walk = crossing_walk()
+    moves = [walk.cy, walk.di].map(it => {
+      Server.postings.move(Seen.of(posting_of(walk.chief, it.id)), walk.finish, none)
+    })
+
+    warnings = simulate(only: [], () => tasks.map_index(2, i => walk.chief.send(moves[i])))
+    expect warnings.filter_map(warning => warning?.post_name) == ["Start"]
+    expect walk.status_of(walk.start).readiness == :ready
   })
 }

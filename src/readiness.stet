@@ -1,4 +1,4 @@
-// Which posts have enough people fully briefed.
+// Which posts have enough people fully briefed, and whom they can spare.
 import server/backend { Staff }
 import ./access
 import ./account
@@ -20,6 +20,12 @@ pub data PostStatus {
   briefed: Int,
   needed: Int,
   readiness: Readiness,
+}
+
+// Whether the post can do without someone who stands there.
+pub fn PostStatus.can_spare(self, marshal_id: Str) -> Bool {
+  is_briefed = @marshals.any(it => it.id == marshal_id and it.progress.is_briefed)
+  @marshals.size > @needed and (not is_briefed or @briefed > @needed)
 }
 
 export query board(chief: Staff, db: State) -> List<PostStatus> {

@@ -101,6 +101,15 @@ pub spec fn is_ready(db: State, post_id: Text) -> Bool {
   db.posts.row(post_id) is some(post) and briefed_count(db, post_id) >= post.needed
 }
 
+// They have no post, or their leaving would keep enough people there and, when they're briefed,
+// enough briefed people too.
+pub spec fn is_spare(db: State, marshal_id: Text) -> Bool {
+  post_id = db.postings.row(marshal_id) else return true
+  post = db.posts.row(post_id) else return false
+  crew(db, post_id).size - 1 >= post.needed
+    and if is_briefed(db, marshal_id) { briefed_count(db, post_id) - 1 >= post.needed }
+}
+
 // Nobody has passed the fact's current version, and nobody at a post that it applies to is briefed.
 pub spec fn is_open_for_everyone(db: State, fact_id: Text) -> Bool {
   fact = db.facts.row(fact_id) else return false

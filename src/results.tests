@@ -71,6 +71,7 @@ test "a chief sees each marshal's progress, and what a move leaves open" with te
     expect tab.is_visible("1 of 3") and tab.is_visible("1 wrong try")
     tab.click("Post for Tom")
     tab.click(css("[role=menuitemradio]", text: "Finish"))
+    tab.click("Move anyway")
     expect tab.texts(css(".notice h2, .notice dd"))
       == ["Moved to Finish", "Finish · Rugby club car park"]
     expect tab.texts(css(".list a")) == ["In an emergency", "When you can leave"]

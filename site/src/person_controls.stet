@@ -1,5 +1,5 @@
 // What a chief can do to a person: invite them, move them, and change their account.
-import calls
+import calls { Seen }
 import icons { Icon }
 import widgets/dialog
 import widgets/menus { Menu, MenuItem, RadioItem }
@@ -13,6 +13,15 @@ pub fn post_name(posting: Posting, route: [Post]) -> Text {
   route.first_where(post => post.id == posting.post_id)?.details.name else "No post"
 }
 
+// Returns false if the chief cancels. The server says when to warn, since a screen may be behind on
+// who is spare.
+pub fn move_or_warn(name: Text, seen: Seen<Posting>, to: Text?) -> Bool {
+  warning = (await Server.postings.move(seen, to, none)) else return true
+  detail = "That would leave {warning.post_name} short."
+  if not await dialog.confirm("Move {name}?", detail, accept: "Move anyway") { return false }
+  (await Server.postings.move(seen, to, warning.post_id)) is none
+}
+
 pub view PostPicker(name: Str, posting: Posting, route: [Post]) {
   live decision = calls.deciding_on(posting)
 
@@ -23,14 +32,14 @@ pub view PostPicker(name: Str, posting: Posting, route: [Post]) {
     for post in route {
       <RadioItem
         checked={posting.post_id == post.id}
-        on.click={await Server.postings.move(@decision.seen, post.id)}
+        on.click={_ = await move_or_warn(name, @decision.seen, post.id)}
       >
         {post.details.name}
       </RadioItem>
     }
     <RadioItem
       checked={posting.post_id is none}
-      on.click={await Server.postings.move(@decision.seen, none)}
+      on.click={_ = await move_or_warn(name, @decision.seen, none)}
     >
       "No post"
     </RadioItem>
