@@ -124,8 +124,9 @@ fn set_up_users(name: Str) -> Customer {
     people: [marshal],
     staff: [copy chief],
     staff_only: [
-      "/_calls/facts/*", "/_calls/impact/*", "/_calls/people/*", "/_calls/postings/*",
-      "/_calls/posts/*", "/_calls/readiness/*", "/_calls/reminders/*", "/_calls/results/*",
+      "/_calls/cover/*", "/_calls/facts/*", "/_calls/impact/*", "/_calls/people/*",
+      "/_calls/postings/*", "/_calls/posts/*", "/_calls/readiness/*", "/_calls/reminders/*",
+      "/_calls/results/*",
     ],
     refused: [(signed_out, "/_calls/account/me")],
     leavers: [(leaver, chief.new_call(Server.people.set_disabled(leaver_id, true)))],

@@ -1,9 +1,11 @@
-// Plays generated changes of plan and answers against the server, and compares every briefing and
-// the board with a plain model. The model has no versions, but crosses out passes at a revision.
+// Plays generated changes of plan and answers against the server, and compares every briefing, the
+// board, the cover lists and the warnings with a plain model. The model has no versions, but
+// crosses out passes at a revision.
 import calls { Seen }
 import server/scenarios { TestClient, kill, start }
 import ./account { signed_in }
 import ./briefing { is_briefed, still_open }
+import ./cover
 import ./facts { add_fact, change_fact, reword, withdraw }
 import ./main { play }
 import ./notices { Notice, notices_of }
@@ -281,7 +283,23 @@ fn Model.readiness(self, post: Which) -> Readiness {
   if briefed < needed { :needs_briefed(needed - briefed) } else { :ready }
 }
 
+// Each marshal's row in a post's cover list: whether they're spare, their questions and notices.
+fn Model.compare_cover(self, post: Which) {
+  listed = @chief.send(Server.cover.for_post(@posts[post])).candidates
+  for who in 0..=2 {
+    marshal = @marshals[who]
+    row = listed.first_where(it => it.id == marshal.id)
+    expect (row is none) == (marshal.post == post)
+    shown = row else continue
+    questions = [0, 1].count(which => @facts[which].is_for(post) and not marshal.knows[which])
+    of_facts = marshal.to_confirm[post].count(change => change is :gone(..) | :back(_))
+    expect (shown.is_spare, shown.questions, shown.notices)
+      == (@is_spare(who), questions, of_facts + Int(marshal.has_had_post))
+  }
+}
+
 fn Model.compare(self) {
+  for post in 0..=1 { @compare_cover(post) }
   for marshal in @marshals {
     open = [0, 1].filter(which => needs(marshal, @facts[which]) and not marshal.knows[which])
     changes =

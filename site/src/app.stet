@@ -4,6 +4,7 @@ import site
 import ./account_screen
 import ./briefing_screen
 import ./check_screen
+import ./cover_screen
 import ./fact_forms
 import ./fact_screen
 import ./facts_screen

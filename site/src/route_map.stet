@@ -36,7 +36,16 @@ view Stop(number: Int, post: PostStatus) {
         <ReadinessBadge readiness={post.readiness}/>
       </div>
       <div class="crew">
-        <span class="headcount">"{post.briefed} briefed of {post.needed} needed"</span>
+        <div class="staffing">
+          <Headcount post={post}/>
+          <a
+            class="button small"
+            href="/readiness/{post.id}"
+            aria-label="Find cover for {post.name}"
+          >
+            "Find cover"
+          </a>
+        </div>
         for marshal in post.marshals.sorted_by(marshal => marshal.name) {
           <div class="person">
             <Avatar name={marshal.name}/>
@@ -45,14 +54,17 @@ view Stop(number: Int, post: PostStatus) {
           </div>
           <NoticesBadge progress={marshal.progress}/>
         }
-        if post.readiness is :no_marshal { <a href="/people">"Find someone for this post"</a> }
         if post.readiness is :no_facts { <a href="/facts/new">"Write a fact for this post"</a> }
       </div>
     </div>
   </li>
 }
 
-view ReadinessBadge(readiness: Readiness) {
+pub view Headcount(post: PostStatus) {
+  <span class="headcount">"{post.briefed} briefed of {post.needed} needed"</span>
+}
+
+pub view ReadinessBadge(readiness: Readiness) {
   match readiness {
     :ready => <span class="badge success">"Ready"</span>
     :needs_briefed(more) => <span class="badge warning">"{more} more must be briefed"</span>

@@ -1,0 +1,154 @@
+import test_tabs { BrowserTab, css }
+import server/scenarios { TestClient, becomes_true, wait }
+import ./account { email_of, signed_in }
+import ./briefing { is_briefed, pass_all }
+import ./crossing_walk { CrossingWalk, crossing_walk }
+import ./facts { withdraw }
+import ./main { play }
+import ./notices { changes_for, confirm_all, moved_to, notices_of, score }
+import ./people { id_of }
+import ./postings { move_marshal, posting_of }
+import ./posts { add_post }
+
+with scenarios
+
+fn candidates_for(chief: TestClient, post_id: Str) -> List<Candidate> {
+  chief.send(Server.cover.for_post(post_id)).candidates
+}
+
+fn spare_names(chief: TestClient, post_id: Str) -> List<Text> {
+  candidates_for(chief, post_id).filter(it => it.is_spare).map(it => it.name)
+}
+
+fn choose(tab: BrowserTab, name: Str) { tab.click("Move here: {name}, {email_of(name)}") }
+
+test "a chief finds cover for a drop-out, and the post is ready once he has caught up"
+    with test_tabs {
+  play(() => {
+    walk = crossing_walk()
+    walk.disable(walk.bo)
+    tab = walk.chief.open_tab("/readiness")
+    tab.click("Find cover for Crossing")
+    expect tab.is_visible("1 briefed of 2 needed") and tab.is_visible("Needs 1 more person")
+    expect tab.texts(css("td .name")) == ["Cy", "Di", "Flo", "Zoe", "Gus", "Ed"]
+    expect tab.texts(css("td small"))
+      == ["cy", "di", "flo", "chief", "gus", "ed"].map(it => email_of(it))
+    expect tab.texts(css("td .badge"))
+      == ["Spare", "Spare", "Spare", "Spare", "Spare", "Invited", "Not spare"]
+    expect tab.texts(css("td:nth-child(2)"))
+      == ["Start", "Start", "No post", "No post", "No post", "Finish"]
+    expect tab.texts(css("td:nth-child(3)")) == ["1", "1", "2", "2", "2", "1"]
+    expect tab.texts(css("td:nth-child(4)")) == ["1", "1", "0", "0", "0", "1"]
+
+    choose(tab, "Cy")
+    expect tab.address() == "/readiness" and tab.is_visible("Cy is now at Crossing.")
+    expect walk.status_of(walk.start).readiness == :ready
+    expect spare_names(walk.chief, walk.crossing) == ["Flo", "Zoe", "Gus"]
+    cy = walk.cy.client
+    expect score(cy) == (1, 2) and changes_for(cy) == [moved_to("Crossing", "Phone box")]
+    pass_all(cy)
+    expect walk.status_of(walk.crossing).readiness == :needs_briefed(1)
+    confirm_all(cy)
+    expect walk.status_of(walk.crossing).readiness == :ready
+  })
+}
+
+test "cover from someone who has never had a post needs only their answers" with test_tabs {
+  play(() => {
+    walk = crossing_walk()
+    walk.disable(walk.bo)
+    choose(walk.chief.open_tab("/readiness/{walk.crossing}"), "Flo")
+    expect notices_of(walk.flo.client).is_empty() and score(walk.flo.client) == (0, 2)
+    pass_all(walk.flo.client)
+    expect walk.status_of(walk.crossing).readiness == :ready
+  })
+}
+
+test "a screen that's behind on who is spare still brings the warning" with test_tabs {
+  play(() => {
+    CrossingWalk { chief, cy, di, start, crossing, finish, .. } = crossing_walk()
+    one = chief.open_tab("/readiness/{finish}")
+    other = chief.open_tab("/readiness/{crossing}", browser: "phone")
+    other.set_network(:late_request(2s))
+    expect other.texts(css("td .badge"))[..2] == ["Spare", "Spare"]
+    choose(other, "Di")
+    choose(one, "Cy")
+    other.set_network(:ok)
+    expect becomes_true(15s, () => other.is_visible("That would leave Start short."))
+    expect [cy, di].map(it => posting_of(chief, it.id).post_id) == [some(finish), some(start)]
+    other.click("Move anyway")
+    expect posting_of(chief, di.id).post_id == crossing and other.address() == "/readiness"
+  })
+}
+
+test "a chief who cancels the warning stays on the list" with test_tabs {
+  play(() => {
+    CrossingWalk { chief, ed, start, finish, .. } = crossing_walk()
+    tab = chief.open_tab("/readiness/{start}")
+    choose(tab, "Ed")
+    tab.click("Cancel")
+    expect tab.is_visible("Cover for Start") and posting_of(chief, ed.id).post_id == finish
+  })
+}
+
+test "a move goes ahead even if its row has dropped to the next page" with test_tabs {
+  play(() => {
+    CrossingWalk { chief, cy, di, crossing, finish, .. } = crossing_walk()
+    for i in 0..25 {
+      chief.send(Server.people.invite("x{i}", "x{i}@example.com", :marshal))
+    }
+
+    tab = chief.open_tab("/readiness/{crossing}")
+    tab.set_network(:late_request(2s))
+    choose(tab, "Di")
+    move_marshal(chief, cy.id, finish)
+    tab.set_network(:ok)
+    wait(15s)
+    expect not tab.is_visible("di@example.com")
+    tab.click("Move anyway")
+    expect posting_of(chief, di.id).post_id == crossing and tab.address() == "/readiness"
+  })
+}
+
+test "the list counts the notices that wait at the post, and one for the move" {
+  play(() => {
+    CrossingWalk { chief, ann, crossing, traffic, .. } = crossing_walk()
+    withdraw(chief, traffic)
+    move_marshal(chief, ann.id, none)
+    first = copy candidates_for(chief, crossing)[0]
+    expect (first.name, first.questions, first.notices) == ("Ann", 0, 2)
+  })
+}
+
+test "people who tie are listed by name ignoring case, and then by address" {
+  play(() => {
+    chief = signed_in("chief")
+    for (name, login) in [("éva", "e2"), ("Zed", "a"), ("Éva", "e1"), ("al", "z"), ("Al", "y")] {
+      chief.send(Server.people.invite(name, email_of(login), :marshal))
+    }
+
+    expect candidates_for(chief, add_post(chief, "Start")).map(it => it.email)
+      == ["chief", "y", "z", "a", "e1", "e2"].map(it => email_of(it))
+  })
+}
+
+test "the list says if there's nobody else, or if the post has gone" with test_tabs {
+  play(() => {
+    chief = signed_in("chief")
+    start = add_post(chief, "Start")
+    move_marshal(chief, id_of(chief, "chief"), start)
+    expect chief.open_tab("/readiness/{start}").is_visible("There's nobody else to move here.")
+    expect chief.open_tab("/readiness/gone").is_visible("That post has been removed.")
+  })
+}
+
+test "a marshal is refused the list, and her briefing says nothing of the others at her post" {
+  play(() => {
+    walk = crossing_walk()
+    ann = walk.ann.client
+    expect ann.send(Server.cover.for_post(walk.crossing)) fails e and e.kind is :forbidden
+    before = ann.send(Server.briefing.mine())
+    for to in [none, some(walk.crossing)] { move_marshal(walk.chief, walk.bo.id, to) }
+    expect not is_briefed(walk.bo.client) and ann.send(Server.briefing.mine()) == before
+  })
+}
