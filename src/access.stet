@@ -20,7 +20,16 @@ pub fn post(db: State, _chief: Staff, id: Str) -> Post {
 
 // The ids of those who stand at a post.
 pub fn marshals_at(db: State, _chief: Staff, post_id: Str) -> List<Text> {
-  db.postings.all_with_key(it => it.post, post_id).keys()
+  claim result == requirements.crew(db, post_id)
+
+  ids = db.postings.all_with_key(it => it.post, post_id).keys()
+  spec crew = requirements.crew(db, post_id)
+  prove every id: Text { ids.has(id) == crew.has(id) }
+  prove ids.all_distinct(id => id)
+  prove crew.strictly_sorted((a, b) => a < b)
+  prove ids.strictly_sorted((a, b) => a < b)
+  proof same_members_sorted(ids, crew, (a, b) => a < b)
+  ids
 }
 
 // Each post's id with that of each marshal who stands there, or has left a noticeboard there.

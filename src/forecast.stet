@@ -70,6 +70,24 @@ pub spec fn has_other_facts(db: State, proposal: Proposal, post_id: Text) -> Boo
   }
 }
 
+// A forecast that's right about each marshal at a post is right about the post.
+pub proof fn follows_from_marshals(before: State, after: State, proposal: Proposal, post_id: Text) {
+  require identical(after.postings, before.postings) and identical(after.posts, before.posts)
+  require every id: Text {
+    if before.postings.row(id) == post_id {
+      requirements.is_briefed(after, id) == would_be_briefed(before, proposal, post_id, id)
+    }
+  }
+
+  claim requirements.is_ready(after, post_id) == would_be_ready(before, proposal, post_id)
+
+  count_same(
+    requirements.crew(before, post_id),
+    id => requirements.is_briefed(after, id),
+    id => would_be_briefed(before, proposal, post_id, id),
+  )
+}
+
 // If a revision does just this, the forecast is right.
 pub proof fn comes_true(
   before: State,

@@ -70,6 +70,7 @@ data PostImpact {
 }
 
 fn on_post(db: State, chief: Staff, proposal: Proposal, post_id: Str, post: Post) -> PostImpact {
+  proved require db.posts.row(post_id) == post
   claim result.loses_readiness == is_lost(db, proposal, post_id)
 
   saved = if proposal.id is some(id) { db.facts.get(id) } else { none }
@@ -107,8 +108,18 @@ fn would_stay_ready(
   post_id: Str,
   needed: Int,
 ) -> Bool {
+  proved require db.posts.row(post_id)?.needed == needed
+  proved require proposal.id is none or db.facts.row(proposal.id else "")?.is_withdrawn != true
+  proved require requirements.covers(proposal.scope, post_id)
+    or forecast.has_other_facts(db, proposal, post_id)
+  claim result == forecast.would_be_ready(db, proposal, post_id)
+
+  crew = access.marshals_at(db, chief, post_id)
   var briefed = 0
-  for id in access.marshals_at(db, chief, post_id) {
+  for done, id in crew {
+    invariant briefed < needed
+      and briefed == crew[..done].count(it => forecast.would_be_briefed(db, proposal, post_id, it))
+
     if would_owe_nothing(db, proposal, post_id, access.overseen_by(chief, id)) { briefed += 1 }
     if briefed >= needed { return true }
   }

@@ -12,6 +12,7 @@ import ./account { UserName }
 import ./account_mail
 import ./postings { Posting }
 import ./progress { Progress }
+import ./requirements
 import ./roles { Role }
 import ./state { database, State }
 
@@ -114,6 +115,9 @@ export mutation set_disabled(
 ) -> List<Text> {
   claim if succeeds and is_disabled { db.postings.row(id) is none }
   claim db.postings.differs_only_at(old db.postings, id)
+  claim every marshal_id: Text {
+    requirements.has_had_post(db, marshal_id) == requirements.has_had_post(old db, marshal_id)
+  }
 
   removes_a_chief = is_disabled
     and tx.members.get(id) is some(member)

@@ -4,7 +4,7 @@ import server/backend { Staff, Tx }
 import ./access
 import ./notices
 import ./readiness
-import ./requirements
+import ./requirements { briefed_count, is_briefed, is_ready }
 import ./state { State }
 
 // `post_id` is none for someone who has no post.
@@ -32,6 +32,7 @@ export mutation move(
 
   // A move costs nobody an answer, and disturbs nobody else.
   claim db.postings.differs_only_at(old db.postings, who)
+  claim db.all_stood_down().differs_only_at(old db.all_stood_down(), who)
   claim identical(db.all_answers(), old db.all_answers()) and identical(db.facts, old db.facts)
 
   // The marshal ends up where the chief put them, or else nothing changes.
@@ -51,7 +52,7 @@ export mutation move(
 
   // Nobody is briefed at a new post that they haven't heard of.
   claim if db.postings.row(who) != from and requirements.has_had_post(old db, who) {
-    not requirements.is_briefed(db, who)
+    not is_briefed(db, who)
   }
 
   // The chief is warned just when it's owed, and about the right post.
@@ -65,9 +66,7 @@ export mutation move(
 
   // No post stops being ready unless the chief was warned about it.
   claim every post_id: Text {
-    if requirements.is_ready(old db, post_id) and warned_about != post_id {
-      requirements.is_ready(db, post_id)
-    }
+    if is_ready(old db, post_id) and warned_about != post_id { is_ready(db, post_id) }
   }
 
   // A move is refused just when the chief's screen is behind, or the person or the post won't do.
@@ -105,6 +104,16 @@ export mutation move(
     db.stand_down(marshal_id)
   }
 
+  prove every other: Text {
+    other == who or is_briefed(db, other) == is_briefed(old db, other)
+  }
+
+  prove every post_id: Text {
+    if is_ready(old db, post_id) and warned_about != post_id { is_ready(db, post_id) }
+  } by {
+    loses_just_the_mover(old db, db, who, post_id)
+  }
+
   none
 }
 
@@ -119,4 +128,27 @@ fn warning_for(db: State, chief: Staff, marshal_id: Str) -> Warning? {
   post = db.posts.get(post_id) else panic("nobody stands at a post that doesn't exist")
   if readiness.of_post(db, chief, post_id, post).can_spare(marshal_id) { return none }
   Warning { post_id, post_name: post.name }
+}
+
+// If only one marshal's post and briefing change, no post loses any briefed person but them.
+proof fn loses_just_the_mover(before: State, after: State, who: Text, post_id: Text) {
+  require every id: Text {
+    id == who
+      or (after.postings.row(id) == before.postings.row(id)
+        and is_briefed(after, id) == is_briefed(before, id))
+  }
+
+  spec was_counted = before.postings.row(who) == post_id and is_briefed(before, who)
+  claim briefed_count(after, post_id) >= briefed_count(before, post_id) - Int(was_counted)
+
+  was = requirements.crew(before, post_id).filter(id => is_briefed(before, id))
+  now = requirements.crew(after, post_id).filter(id => is_briefed(after, id))
+  prove was.all_distinct(id => id)
+  prove every id in was {
+    before.postings.row(id) == post_id and is_briefed(before, id)
+  }
+
+  prove every id in was { id == who or requirements.crew(after, post_id).has(id) }
+  prove every id in was { id == who or now.has(id) }
+  if was_counted { pigeonhole(was, id => id, now + [who]) } else { pigeonhole(was, id => id, now) }
 }

@@ -59,6 +59,13 @@ export mutation update(
 
   claim identical(db.all_answers(), old db.all_answers())
 
+  // The number that the chief gave is saved.
+  claim if succeeds
+      and (old db).posts.row(id) is some(was)
+      and change.over(shown(id, was).details) returns wanted {
+    db.posts.row(id)?.needed == wanted.needed
+  }
+
   saved = access.post(db, chief, id)
   details = change.over(shown(id, saved).details)
   check_name_is_free(access.route(db, chief), id, details.name)

@@ -41,13 +41,16 @@ export query board(chief: Staff, db: State) -> List<PostStatus> {
   }
 
   claim succeeds and every post in result { is_crew_of(db, post.id, post.marshals) }
+  claim succeeds and every post in result { is_counted_right(db, post) }
 
   access.route(db, chief).map(((id, post)) => of_post(db, chief, id, post))
 }
 
 pub fn of_post(db: State, chief: Staff, id: Str, post: Post) -> PostStatus {
+  proved require db.posts.row(id) == post
   claim result.id == id and (result.readiness is :ready) == requirements.is_ready(db, id)
   claim result.name == post.name and is_crew_of(db, id, result.marshals)
+  claim is_counted_right(db, result)
 
   marshals = access.marshals_at(db, chief, id).map(marshal_id => of_marshal(db, chief, marshal_id))
   prove every marshal in marshals {
@@ -91,5 +94,22 @@ spec fn is_crew_of(db: State, post_id: Text, crew: [MarshalStatus]) -> Bool {
       if db.postings.row(id) == post_id {
         any marshal in crew { marshal.id == id }
       }
+    }
+}
+
+// The counts are true, and so is any number that the reason gives.
+pub spec fn is_counted_right(db: State, shown: PostStatus) -> Bool {
+  (present, briefed) =
+    (requirements.crew(db, shown.id).size, requirements.briefed_count(db, shown.id))
+  shown.needed == db.posts.row(shown.id)?.needed
+    and shown.marshals.size == present
+    and shown.briefed == briefed
+    and match shown.readiness {
+      :ready => briefed >= shown.needed
+      :no_marshal => present == 0
+      :no_facts => present > 0
+      :needs_people(more) => present > 0 and more > 0 and present + more == shown.needed
+      :needs_briefed(more) =>
+        present >= shown.needed and more > 0 and briefed + more == shown.needed
     }
 }

@@ -90,6 +90,9 @@ pub spec fn is_briefed(db: State, marshal_id: Text) -> Bool {
 
 // The ids of those who stand at a post, each once.
 pub spec fn crew(db: State, post_id: Text) -> [Text] {
+  claim result.all_distinct(id => id)
+  claim every id: Text { result.has(id) == (db.postings.row(id) == post_id) }
+
   db.postings.entries().filter(((_, at)) => at == post_id).map(((marshal_id, _)) => marshal_id)
 }
 
