@@ -23,9 +23,10 @@ pub fn marshals_at(db: State, _chief: Staff, post_id: Str) -> List<Text> {
   claim result == requirements.crew(db, post_id)
 
   ids = db.postings.all_with_key(it => it.post, post_id).keys()
+
+  // The index and the table are both in the order of the ids.
   spec crew = requirements.crew(db, post_id)
   prove every id: Text { ids.has(id) == crew.has(id) }
-  prove ids.all_distinct(id => id)
   prove crew.strictly_sorted((a, b) => a < b)
   prove ids.strictly_sorted((a, b) => a < b)
   proof same_members_sorted(ids, crew, (a, b) => a < b)

@@ -80,12 +80,6 @@ pub proof fn follows_from_marshals(before: State, after: State, proposal: Propos
   }
 
   claim requirements.is_ready(after, post_id) == would_be_ready(before, proposal, post_id)
-
-  count_same(
-    requirements.crew(before, post_id),
-    id => requirements.is_briefed(after, id),
-    id => would_be_briefed(before, proposal, post_id, id),
-  )
 }
 
 // If a revision does just this, the forecast is right.

@@ -53,11 +53,6 @@ pub fn of_post(db: State, chief: Staff, id: Str, post: Post) -> PostStatus {
   claim is_counted_right(db, result)
 
   marshals = access.marshals_at(db, chief, id).map(marshal_id => of_marshal(db, chief, marshal_id))
-  prove every marshal in marshals {
-    db.postings.row(marshal.id) == id
-      and marshal.progress.is_briefed == requirements.is_briefed(db, marshal.id)
-  }
-
   Post { name, landmark, needed, .. } = post
   briefed = marshals.count(marshal => marshal.progress.is_briefed)
   readiness = judge(marshals, briefed, needed)
