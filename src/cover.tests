@@ -8,7 +8,7 @@ import ./main { play }
 import ./notices { changes_for, confirm_all, moved_to, notices_of, score }
 import ./people { id_of }
 import ./postings { move_marshal, posting_of }
-import ./posts { add_post }
+import ./posts { add_post, set_needed }
 
 with scenarios
 
@@ -117,6 +117,17 @@ test "the list counts the notices that wait at the post, and one for the move" {
     move_marshal(chief, ann.id, none)
     first = copy candidates_for(chief, crossing)[0]
     expect (first.name, first.questions, first.notices) == ("Ann", 0, 2)
+  })
+}
+
+test "a post that's waiting on a briefing can spare only those who aren't briefed" {
+  play(() => {
+    CrossingWalk { chief, flo, gus_id, start, finish, .. } = crossing_walk()
+    for id in [flo.id, gus_id] { move_marshal(chief, id, finish) }
+    set_needed(chief, finish, 2)
+    expect spare_names(chief, start) == ["Flo", "Zoe", "Gus"]
+    move_marshal(chief, gus_id, start)
+    expect spare_names(chief, start) == ["Zoe"]
   })
 }
 

@@ -1,5 +1,6 @@
 // A marshal confirms each move after their first post.
 import calls { Seen }
+import tasks
 import test_tabs { css }
 import server/scenarios { becomes_true, checkpoint, kill, last_as_reply, start, wait }
 import ./briefing { is_briefed, pass_all }
@@ -8,7 +9,7 @@ import ./facts { withdraw }
 import ./main { play }
 import ./notices { Change, Quote, changes_for, confirm_all, moved_to, notices_of, score }
 import ./people { id_of }
-import ./postings { move_marshal }
+import ./postings { move_marshal, posting_of, try_move }
 import ./posts { change_post }
 import ./reminders
 import ./results
@@ -44,6 +45,7 @@ test "a move's notice replaces one about the landmark, and takes in the next" {
     withdraw(chief, traffic)
     change_post(chief, crossing, post => { post.landmark = "Post box" })
     expect notices_of(ann.client).size == 2
+    expect try_move(chief, ann.id, none) == "Crossing"
     move_marshal(chief, ann.id, none)
     expect notices_of(ann.client).is_empty()
     move_marshal(chief, ann.id, crossing)
@@ -86,6 +88,27 @@ test "someone who lost their first post before answering anything has still had 
     move_marshal(chief, flo.id, first_post)
     expect chief.send(Server.results.of_marshal(flo.id)).briefing.notices.map(it => it.change)
       == [moved_to("Start")]
+  })
+}
+
+test "a confirmation that races another move never confirms the new post" {
+  play(() => {
+    CrossingWalk { chief, ed, start: second_post, finish, .. } = crossing_walk()
+    move_marshal(chief, ed.id, second_post)
+    confirming = Server.notices.confirm(Seen.of(notices_of(ed.client)[0]))
+    moving = Server.postings.move(Seen.of(posting_of(chief, ed.id)), finish, none)
+    statuses = simulate(only: [], () => {
+      tasks.map_index(2, i => {
+        if i == 0 {
+          ed.client.post_call(confirming).status()
+        } else {
+          chief.post_call(moving).status()
+        }
+      })
+    })
+
+    expect statuses[0] is 200 | 400 and statuses[1] == 200
+    expect changes_for(ed.client) == [moved_to("Finish")] and not is_briefed(ed.client)
   })
 }
 
