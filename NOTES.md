@@ -63,7 +63,7 @@ Notices:
 - Someone has one move notice at most, for where they stand now. It replaces any notice about that
   post's name or landmark, and takes in any such change until it's confirmed.
 - In data from before move notices, just those who have a post or have answered a question, rightly
-  or wrongly, have had their first post.
+  or wrongly, have had their first post. A first post still shows any older notice that waits there.
 - A screen is behind if the notice that it shows isn't the one that's waiting now. So it isn't if a
   change has been made and undone since.
 - A change that's made while a marshal is away can undo a notice about a fact that's waiting for them.
