@@ -1,7 +1,11 @@
 # Notes
 
 ## Open questions
-There are none.
+- **Should a pocket card give the answer to a question that its marshal hasn't passed?** The ticket
+  puts the right answer under every fact, but a marshal isn't told which answer is right before they
+  give it. Otherwise anyone could become briefed by copying from their card. That rule is kept, so
+  such a fact has its words and its question, and a line that sends them to their briefing for the
+  rest. Every card in the ticket's cases is complete.
 
 ## Rules that always hold
 Who may see and do what:
@@ -27,6 +31,10 @@ Being briefed:
 - Nobody is briefed while they have a notice to confirm at their post.
 - A confirmation from a screen that's behind on that post or fact doesn't count.
 - Confirming never passes a question, and no notice takes a pass away.
+
+The pocket card:
+- A card has just the facts for that marshal's own post, in their current words.
+- Opening or printing a card passes no question and confirms no notice.
 
 Staffing:
 - A post is ready only while at least its number of different people there are briefed.
@@ -72,7 +80,16 @@ Notices:
   fact, at that post, was that it had gone.
 - Editing a post and withdrawing a fact warn that marshals will be asked to confirm.
 
+The pocket card:
+- It gives a fact's right answer only once that marshal has passed the current version, even if a
+  revision left the answer alone, and even if they're a chief. It never has a wrong answer.
+- "As of" is the minute in which the server last read the card, in the device's time zone. So it moves
+  on while the card is open, and stops while there's no signal.
+- It says at the top if there's a notice to confirm, on paper too, but not what the notice is.
+- It prints in black on white, with no menus, links or buttons, and with nothing cut off.
+
 The rest:
+- On a phone, a message shows above the navigation, and never over it.
 - No two posts' names read alike, and nor do two answers to a question. Case, the size of a gap and
   invisible characters don't set them apart.
 - Answers are offered in alphabetical order, so their order gives nothing away.
