@@ -11,6 +11,7 @@ import ./postings { move_marshal }
 import ./posts { add_post, change_post }
 import ./reminders
 import ./briefing { pass_all, small_walk }
+import ./card
 
 // This finds each export by itself. It fails if a marshal can see or change what's another's, or
 // use what's only for chiefs.
@@ -84,12 +85,14 @@ test "nothing that a marshal reads says which answer is right" with scenarios {
   play(() => {
     walk = small_walk()
     before = copy walk.ann.send(Server.briefing.mine()).items[0]
+    on_card = walk.ann.send(Server.card.mine()).entries
     change_fact(walk.chief, walk.water, fact => {
       fact.wording.right_answer = "Wrong"
       fact.wording.wrong_answers = ["Right"]
     })
 
     expect walk.ann.send(Server.briefing.mine()).items[0] == briefing.Item { ..before, version: 2 }
+    expect walk.ann.send(Server.card.mine()).entries == on_card
   })
 }
 

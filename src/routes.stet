@@ -4,6 +4,7 @@ import server/http
 import ./account
 import ./account_mail
 import ./briefing
+import ./card
 import ./cover
 import ./facts
 import ./impact
@@ -27,6 +28,7 @@ pub fn config() -> http.Config {
 pub fn add(edit router: backend.Router) {
   account.add_routes(edit router)
   briefing.add_routes(edit router)
+  card.add_routes(edit router)
   cover.add_routes(edit router)
   facts.add_routes(edit router)
   impact.add_routes(edit router)
