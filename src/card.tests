@@ -1,6 +1,7 @@
 import calls { Edit }
-import server/scenarios { TestClient, anonymous, wait }
-import ./account { signed_in }
+import test_tabs { BrowserTab, css, open_blank_tab }
+import server/scenarios { TestClient, anonymous, becomes_true, wait }
+import ./account { sign_in_by_form, signed_in }
 import ./briefing { is_briefed, still_open }
 import ./crossing_walk { Volunteer }
 import ./facts { FactDetails, add_fact, change_fact, reword, withdraw }
@@ -8,7 +9,7 @@ import ./main { play }
 import ./notices { notices_of }
 import ./people { id_of, invited }
 import ./plan { Scope, Wording }
-import ./postings { move_marshal }
+import ./postings { move_marshal, try_move }
 import ./posts { add_post }
 
 with scenarios
@@ -135,5 +136,148 @@ test "someone with no post gets no facts, and a visitor gets no card" {
     }
 
     expect anonymous().send(Server.card.mine()) fails e and e.kind is :signed_out
+  })
+}
+
+// ## Through the page
+
+const notice_line = "You have a notice to confirm on your briefing."
+const as_of_line = "As of Mar 1, 2027, 9:00 AM. Check your briefing before you set off."
+
+const emergency_lines: List<Text> = [
+  "Emergency",
+  "Ring for an ambulance before anyone else.",
+  "Whom do you ring first?",
+  "999",
+]
+
+fn lines(tab: BrowserTab) -> List<Text> { tab.texts(css("main h1, main h2, main p")) }
+
+test "a marshal opens their card from their briefing, and it has just their own post's facts"
+    with test_tabs {
+  play(() => {
+    CardWalk { ann, cy, .. } = card_walk()
+    tab = ann.client.open_tab("/briefing")
+    tab.click("Pocket card")
+    expect lines(tab)
+      == ["Ann", "Crossing", "Phone box", as_of_line] + emergency_lines + [
+        "Traffic",
+        "Hold walkers until the lights change.",
+        "When do walkers cross?",
+        "On the green man",
+      ]
+
+    tab.click("Your briefing")
+    expect tab.is_visible("You're fully briefed")
+    expect lines(cy.client.open_tab("/card")) == ["Cy", "Start", as_of_line] + emergency_lines
+  })
+}
+
+test "a card has a revision's words at once, and its answer once that's passed" with test_tabs {
+  play(() => {
+    CardWalk { chief, ann, traffic, .. } = card_walk()
+    change_fact(chief, traffic, fact => {
+      fact.wording.text = "The lights are out."
+      fact.wording.right_answer = "When you wave them on"
+    })
+
+    tab = ann.client.open_tab("/card")
+    revised: List<Text> = ["Traffic", "The lights are out.", "When do walkers cross?"]
+    expect lines(tab)[8..]
+      == revised + ["Pass this question on your briefing, and its answer will appear here."]
+    for hidden in ["wave them on", "green man", "In any gap", "The chief\"", "Medals"] {
+      expect not tab.received_text().contains(hidden)
+    }
+
+    expect still_open(ann.client) == ["Traffic"]
+    pass_all(chief, ann.client)
+    tab.reload()
+    expect lines(tab)[8..] == revised + ["When you wave them on"]
+  })
+}
+
+test "an open card follows a withdrawal, and mentions the notice until it's confirmed"
+    with test_tabs {
+  play(() => {
+    CardWalk { chief, ann, traffic, .. } = card_walk()
+    tab = ann.client.open_tab("/card")
+    withdraw(chief, traffic)
+    expect becomes_true(5s, () => not tab.is_visible("Traffic"))
+    rest: List<Text> = ["Ann", "Crossing", "Phone box", as_of_line] + emergency_lines
+    expect lines(tab) == [notice_line] + rest
+    tab.reload()
+    expect lines(tab) == [notice_line] + rest
+    expect notices_of(ann.client).size == 1 and not is_briefed(ann.client)
+    tab.click("Your briefing")
+    tab.click("Confirm: No longer applies: Traffic")
+    tab.click("Pocket card")
+    expect lines(tab) == rest
+  })
+}
+
+test "the card of someone who is moved is for their new post, and mentions the notice"
+    with test_tabs {
+  play(() => {
+    CardWalk { chief, ed, start, .. } = card_walk()
+    tab = ed.client.open_tab("/card")
+    expect tab.is_visible("Medals") and try_move(chief, ed.id, start) == "Finish"
+    move_marshal(chief, ed.id, start)
+    expect becomes_true(5s, () => tab.is_visible("Start"))
+    expect lines(tab) == [notice_line, "Ed", "Start", as_of_line] + emergency_lines
+  })
+}
+
+test "a card says if there's no post, or nothing to read at it" with test_tabs {
+  play(() => {
+    CardWalk { chief, flo, cy, emergency, .. } = card_walk()
+    tab = flo.client.open_tab("/briefing")
+    expect not tab.is_visible("Pocket card")
+    tab.visit("/card")
+    expect tab.texts(css("h1, h2")) == ["You have no post yet"]
+    withdraw(chief, emergency)
+    other = cy.client.open_tab("/briefing")
+    other.click("Pocket card")
+    expect lines(other) == [notice_line, "Cy", "Start", as_of_line, "There's nothing to read yet."]
+  })
+}
+
+test "a visitor is asked to sign in, and then has their card in their own time zone"
+    with test_tabs {
+  play(() => {
+    _ = card_walk()
+    tab = open_blank_tab()
+    tab.set_time_zone("America/Los_Angeles")
+    tab.visit("/card")
+    expect tab.is_visible("Sign in") and not tab.is_visible("Emergency")
+    sign_in_by_form(tab, "Cy", "a-password")
+    expect tab.is_visible("Emergency") and tab.has_text(css(".as-of"), "Mar 1, 2027, 1:00 AM")
+  })
+}
+
+test "a chief who holds a post has a card like anyone else's" with test_tabs {
+  play(() => {
+    CardWalk { chief, start, .. } = card_walk()
+    move_marshal(chief, id_of(chief, "chief"), start)
+    pass_all(chief, chief)
+    tab = chief.open_tab("/briefing")
+    tab.click("Pocket card")
+    expect lines(tab) == ["Zoe", "Start", as_of_line] + emergency_lines
+  })
+}
+
+test "a card's time moves on only while the server can vouch for it" with test_tabs {
+  play(() => {
+    CardWalk { chief, ann, traffic, .. } = card_walk()
+    tab = ann.client.open_tab("/card")
+    wait(2m + 10s)
+    expect tab.has_text(css(".as-of"), "9:02 AM")
+    tab.set_network(:offline)
+    wait(1m)
+    withdraw(chief, traffic)
+    wait(2m)
+    expect tab.has_text(css(".as-of"), "9:02 AM") and tab.is_visible("Traffic")
+    tab.set_network(:ok)
+    expect becomes_true(40s, () => tab.has_text(css(".as-of"), "9:05 AM"))
+    expect not tab.is_visible("Traffic")
   })
 }

@@ -3,6 +3,7 @@ import calls { CallError }
 import site
 import ./account_screen
 import ./briefing_screen
+import ./card_screen
 import ./check_screen
 import ./cover_screen
 import ./fact_forms

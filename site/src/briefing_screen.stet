@@ -15,6 +15,7 @@ view BriefingScreen() at "/briefing" in Shell {
       <Tabard post={post}/>
       for notice in @mine.notices { <NoticeToConfirm notice={notice}/> }
       <NextStep mine={@mine}/>
+      <a class="button large" href="/card"><Icon name={icons.printer}/>"Pocket card"</a>
       if not @mine.items.is_empty() {
         <h2>"What you need to know"</h2>
         <ul class="facts">
