@@ -57,6 +57,11 @@ form.with-aside, .reading form { max-width: none }
 .row-link { font-weight: 600 }
 td > div, .post-list .grow { padding-block: 0.3rem }
 
+/* A pocket card prints on white, even from a device that's in dark mode. */
+@media print {
+  :root:has(.pocket-card), body:has(.pocket-card) { color-scheme: light; background: #fff }
+}
+
 /* Signing in */
 .frontage { display: grid; min-height: 100dvh; grid-template-rows: auto 1fr }
 .frontage > aside { display: grid; gap: 1rem; align-content: center; padding: clamp(1.5rem, 6vw, 5rem) }

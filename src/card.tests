@@ -10,7 +10,7 @@ import ./notices { notices_of }
 import ./people { id_of, invited }
 import ./plan { Scope, Wording }
 import ./postings { move_marshal, try_move }
-import ./posts { add_post }
+import ./posts { add_post, change_post }
 
 with scenarios
 
@@ -184,11 +184,12 @@ test "a card has a revision's words at once, and its answer once that's passed" 
     tab = ann.client.open_tab("/card")
     revised: List<Text> = ["Traffic", "The lights are out.", "When do walkers cross?"]
     expect lines(tab)[8..]
-      == revised + ["Pass this question on your briefing, and its answer will appear here."]
+      == revised + ["Pass this question on your briefing to have its answer on your card."]
     for hidden in ["wave them on", "green man", "In any gap", "The chief\"", "Medals"] {
       expect not tab.received_text().contains(hidden)
     }
 
+    for is_printing in [true, false] { tab.set_printing(is_printing) }
     expect still_open(ann.client) == ["Traffic"]
     pass_all(chief, ann.client)
     tab.reload()
@@ -207,6 +208,7 @@ test "an open card follows a withdrawal, and mentions the notice until it's conf
     expect lines(tab) == [notice_line] + rest
     tab.reload()
     expect lines(tab) == [notice_line] + rest
+    for is_printing in [true, false] { tab.set_printing(is_printing) }
     expect notices_of(ann.client).size == 1 and not is_briefed(ann.client)
     tab.click("Your briefing")
     tab.click("Confirm: No longer applies: Traffic")
@@ -279,5 +281,39 @@ test "a card's time moves on only while the server can vouch for it" with test_t
     tab.set_network(:ok)
     expect becomes_true(40s, () => tab.has_text(css(".as-of"), "9:05 AM"))
     expect not tab.is_visible("Traffic")
+  })
+}
+
+test "a long card is whole, fits a phone, and prints with nothing to press" with test_tabs {
+  set_time_limit(120s)
+  play(() => {
+    CardWalk { chief, ann, crossing, .. } = card_walk()
+    var expected: List<Text> = []
+    for i in 10..22 {
+      // Every other fact has nowhere for a line to break.
+      text = "{i}" + if i % 2 == 0 { "W".repeat(998) } else { " walk".repeat(199) + "..." }
+      (question, right_answer) = ("Q".repeat(200), "A".repeat(120))
+      wording = Wording { heading: "Fact {i}", text, question, right_answer, wrong_answers: ["No"] }
+      _ = write(chief, :chosen([crossing]), wording)
+      expected += ["Fact {i}", text, question, right_answer]
+    }
+
+    pass_all(chief, ann.client)
+    change_post(chief, crossing, post => { post.landmark = "L".repeat(160) })
+    tab = ann.client.open_tab("/card")
+    tab.resize(320, 640)
+    on_screen = lines(tab)
+    expect on_screen[0] == notice_line and on_screen[13..] == expected
+    expect tab.texts(css("h2"))[..2] == ["Emergency", "Traffic"]
+    expect not tab.overflows_horizontally(css("html, main, article"))
+
+    // This brings up Stet's own message, which has a button.
+    tab.set_network(:offline)
+    expect becomes_true(5m, () => tab.is_visible("Dismiss"))
+    tab.set_printing(true)
+    expect lines(tab) == on_screen and tab.texts(css("a, button, nav")).is_empty()
+    expect not tab.overflows_horizontally(css("html, main, article"))
+    (page, last) = (tab.bounding_box(css("html")), tab.bounding_box(css("article:last-child")))
+    expect last.y + last.height <= page.y + page.height
   })
 }

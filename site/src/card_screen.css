@@ -7,3 +7,10 @@ header > *, article > *, .reminder > * { margin: 0 }
 article { padding-top: 1rem; border-top: 1px solid }
 article > * + * { margin-top: 0.4rem }
 .reminder { padding-inline-start: 0.75rem; border-inline-start: 3px solid }
+
+/* style.css makes the paper white. */
+@media print {
+  .pocket-card { max-width: none; padding: 0; color: #000; font-size: 11pt }
+  .pocket-card :global(.back) { display: none }
+  article { break-inside: avoid }
+}

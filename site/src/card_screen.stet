@@ -42,7 +42,7 @@ view CardEntry(entry: Entry) {
       if entry.answer is some(answer) {
         <p><b>{answer}</b></p>
       } else {
-        <p><i>"Pass this question on your briefing, and its answer will appear here."</i></p>
+        <p><i>"Pass this question on your briefing to have its answer on your card."</i></p>
       }
     </div>
   </article>
