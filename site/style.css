@@ -57,6 +57,13 @@ form.with-aside, .reading form { max-width: none }
 .row-link { font-weight: 600 }
 td > div, .post-list .grow { padding-block: 0.3rem }
 
+/* At this width the look puts a chief's navigation along the bottom, so messages go above it. */
+@media (max-width: 48rem) {
+  body:has(header nav) { --above-nav: calc(4.5rem + env(safe-area-inset-bottom)) }
+  body:has(header nav) .toasts { --toasts-inset: auto 1rem var(--above-nav) auto }
+  body:has(header nav) #notices { bottom: var(--above-nav) }
+}
+
 /* A pocket card prints on white, even from a device that's in dark mode. */
 @media print {
   :root:has(.pocket-card), body:has(.pocket-card) { color-scheme: light; background: #fff }

@@ -163,3 +163,29 @@ test "a marshal is refused the list, and her briefing says nothing of the others
     expect not is_briefed(walk.bo.client) and ann.send(Server.briefing.mine()) == before
   })
 }
+
+test "on a phone, no message covers the navigation" with test_tabs {
+  set_time_limit(120s)
+  width = each(320, 768)  // 768 is the widest window that has it at the bottom.
+  play(() => {
+    CrossingWalk { chief, crossing, finish, .. } = crossing_walk()
+    move_marshal(chief, id_of(chief, "chief"), finish)
+    tab = chief.open_tab("/readiness/{crossing}")
+    tab.resize(width, 640)
+    choose(tab, "Cy")
+    for link in ["Facts", "Posts", "Marshals", "My post", "Readiness"] {
+      expect tab.is_visible("Cy is now at Crossing.") and is_above_nav(tab, css(".toasts"))
+      tab.click(link)
+      expect tab.texts(css("header nav [aria-current]")) == [link]
+    }
+
+    tab.set_network(:offline)
+    expect becomes_true(5m, () => tab.is_visible("Dismiss") and not tab.is_visible(css(".toast")))
+    expect is_above_nav(tab, css("#notices"))
+  })
+}
+
+fn is_above_nav(tab: BrowserTab, target: Str) -> Bool {
+  message = tab.bounding_box(target)
+  message.y >= 0.0 and message.y + message.height <= tab.bounding_box(css("header nav")).y
+}
