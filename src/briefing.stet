@@ -151,7 +151,7 @@ pub spec fn is_briefing_for(db: State, marshal_id: Text, shown: Briefing) -> Boo
     and progress.is_tally_for(db, marshal_id, tally)
 }
 
-spec fn own_post(db: State, marshal_id: Text) -> Place? {
+pub spec fn own_post(db: State, marshal_id: Text) -> Place? {
   db.posts.row(try db.postings.row(marshal_id))?.place()
 }
 

@@ -1,6 +1,6 @@
 // Scenes run the real main on a simulated network, disk and clock.
 import server/scenarios
-import ./card { card_walk }  // so that stet eval has it
+import ./card { card_walk }               // so that stet eval has it
 import ./crossing_walk { crossing_walk }  // and this
 import ./river_walk { river_walk }        // and this
 

@@ -3,9 +3,10 @@
 // them, and claims that they can't tell which it was. Add one for each new export that takes
 // `User`.
 import calls { Edit, Seen }
-import server/backend { Tx, User }
+import server/backend { Now, Tx, User }
 import ./account
 import ./briefing { Briefing, Item }
+import ./card
 import ./notices { Notice }
 import ./plan { Edition }
 import ./progress { Progress }
@@ -22,6 +23,16 @@ pub fn briefing_hides_others(user: User, a: State, b: State) -> ProofOnly<Bool> 
     proof same_briefing(user.id, a, b, from_a, from_b)
   }
 
+  proof_only(identical(in_a, in_b))
+}
+
+pub fn card_hides_others(user: User, a: State, b: State, now: Now) -> ProofOnly<Bool>
+    fails nothing {
+  proved require look_alike(user.id, a, b)
+  claim result
+
+  in_a = outcome(() => card.mine(user, a, now))
+  in_b = outcome(() => card.mine(user, b, now))
   proof_only(identical(in_a, in_b))
 }
 
