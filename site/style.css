@@ -59,9 +59,9 @@ td > div, .post-list .grow { padding-block: 0.3rem }
 
 /* At this width the look puts a chief's navigation along the bottom, so messages go above it. */
 @media (max-width: 48rem) {
-  body:has(header nav) { --above-nav: calc(4.5rem + env(safe-area-inset-bottom)) }
-  body:has(header nav) .toasts { --toasts-inset: auto 1rem var(--above-nav) auto }
-  body:has(header nav) #notices { bottom: var(--above-nav) }
+  body:has(header nav) { --nav-height: calc(3.5rem + env(safe-area-inset-bottom)) }
+  .toasts { --toasts-inset: auto 1rem calc(1rem + var(--nav-height, 0px)) auto }
+  #notices { bottom: calc(1rem + var(--nav-height, 0px)) }
 }
 
 /* A pocket card prints on white, even from a device that's in dark mode. */
