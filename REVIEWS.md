@@ -58,3 +58,64 @@ Each was seen, and each follows the rules as they're written.
 In a scratch copy, all 138 claims were still proved with two slips made: every post's landmark was
 left out of what marshals are shown, and every marshal ranked as a chief. README.md now says that
 those two things are only tested.
+
+## 2027-01-08, a second look, at 31b741c
+
+This looked where the review above didn't. The code is the same, so its bug isn't fixed. The walk is
+the same too, with other words in its facts.
+
+### What was tried
+The built server by its calls, the page in Chromium, and scenes for long waits and random presses.
+- **Accounts:** joining with an address that's invited or taken, 14 odd invitations, an invitee who is
+  disabled or asks for a reset, 60 people joining from one address, and a restart with ADMIN_EMAIL set
+  to a demoted chief, a marshal, an invitee and a newcomer.
+- **Doing it twice:** double clicks and taps on the main buttons, a held Enter, and a change of answer
+  while the first is on its way.
+- **Open screens:** ten tabs, two people on one browser, a session that ends mid-question, a chief who
+  is demoted and promoted, and a route that's reordered while a post is being edited.
+- **Lost replies** to adding a fact, revising one, a move and a confirmation. Nothing was saved twice,
+  and a retried confirmation didn't count for a later move.
+- **Text:** 18 odd names, 10 kinds of space around answers, 10 more revisions and how they're marked,
+  and filtering people by posts with odd names.
+- **Saved data:** a journal that's cut short, altered, emptied or missing, and a second server on one
+  folder, were each refused. A folder that's reached through a link opened whole.
+- **Size:** 400 marshals who had each passed 100 facts, 400 reminders to invitees, and a fact with 501
+  versions. The slowest query took 121 ms, and the slowest screen, that fact's history, 3 seconds.
+- **Not tried:** the Dockerfile, backups and the verifying of a release, whose tools aren't installed
+  here. `stet release` itself passed.
+
+### Bugs
+**1. A double click on "Remove wrong answer" removes two answers.** It's minor, since the chief can
+see it before saving, but what they typed is lost.
+- **Input:** revise a fact whose wrong answers are "In any gap", "When a car flashes", "At a run" and
+  "Behind a bus". Double-click the cross beside the first.
+- **Right answer:** only "In any gap" goes. A double click on a post's chip in the same form, or on a
+  notice's "Confirm", acts on just the one.
+- **What it did:** "When a car flashes" went too, with no message. Neither Ctrl+Z nor a reload brought
+  it back, and "Save" made version 2 with just "At a run" and "Behind a bus".
+- Seen in Chromium, with a mouse and by touch, with 100 to 250 ms between the presses. It happens in
+  "Write a fact" too, where the answer has no saved copy to go back to.
+
+**2. A post's long name makes a marshal's screen wider than a chief's phone.** It's only cosmetic.
+- **Input:** give Flo the post "Post 59 by the old mill lane crossing near the long brook", which is 57
+  of the 60 characters allowed. As the chief, open her screen on a phone that's 390 pixels wide.
+- **Right answer:** it fits, as the board and the list of marshals do with that name.
+- **What it did:** the post's button ran off the edge, and the page grew to 408 pixels. That pushed the
+  navigation's labels, and half of its icons, below the bottom of the screen.
+
+### For the owner to decide
+Each was seen, and no written rule forbids it.
+1. **A fact can be added for no post by mistake, while its post stays "Ready".** Choose "Only some
+   posts", type "Crossing" in the box without picking it from the list, and press "Add fact". The page
+   says "The fact has been added", but nobody is asked about it. The only signs are "Nobody gets an
+   extra question" in the preview, and "No posts yet" in the table of facts.
+2. **Someone who is moved to "No post" isn't told, and can't be reminded.** Di was briefed at Start.
+   She got no notice or email, and her briefing says "You don't have a post yet". If she goes by her
+   printed card, she'll still turn up at Start.
+3. **A fact that was read but not passed goes with no notice.** Diversion is added for Crossing, and is
+   on Ann's card at once. She answers wrongly, and the chief withdraws it. She's briefed again, and
+   nothing tells her that what she read, or printed, no longer applies.
+4. **Disabling an invitee ends their link, and enabling them doesn't bring it back.** It then says
+   "This link has been used or has expired."
+5. **"Alphabetical order" puts accented letters last,** so "Église" is offered after "Zoo". That gives
+   no answer away.
