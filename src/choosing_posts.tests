@@ -1,0 +1,111 @@
+// The box where a chief picks a fact's posts.
+import test_tabs { BrowserTab, css }
+import server/scenarios
+import ./briefing { still_open }
+import ./card { CardWalk, card_walk }
+import ./facts { FactDetails }
+import ./main { play }
+import ./readiness
+import ./results
+
+with scenarios, test_tabs
+
+const pick_or_clear = "Pick a post from the list, or clear this box."
+const no_post_question = "Save this fact for no post?"
+
+const diversion: List<(Text, Text)> = [
+  ("Heading", "Diversion"),
+  ("Fact", "Go by the lane."),
+  ("Question", "Which way?"),
+  ("Right answer", "The lane"),
+  ("Wrong answer 1", "The road"),
+]
+
+fn write_diversion(walk: CardWalk) -> BrowserTab {
+  tab = walk.chief.open_tab("/facts/new")
+  for (label, text) in diversion { tab.type(label, text) }
+  tab.click("Only some posts")
+  tab
+}
+
+fn still_has_diversion(tab: BrowserTab) -> Bool {
+  diversion.all(((label, text)) => tab.value(label) == text) and tab.is_checked("Only some posts")
+}
+
+fn pick(tab: BrowserTab, name: Str) {
+  tab.click("Choose posts")
+  tab.click(css("[role=option]", text: name))
+}
+
+fn saved_facts(walk: CardWalk) -> List<FactDetails> {
+  walk.chief.send(Server.results.summaries()).map(it => it.fact.details)
+}
+
+test "a fact isn't added while a post is typed but not picked" {
+  play(() => {
+    walk = card_walk()
+    tab = write_diversion(walk)
+    tab.type("Choose posts", "Crossing")
+    tab.press("escape")
+    tab.click("Add fact")
+    expect saved_facts(walk).size == 3
+    expect tab.texts(css("aside .card .field-error")) == [pick_or_clear]
+    expect still_has_diversion(tab) and tab.value("Choose posts") == "Crossing"
+
+    pick(tab, "Crossing")
+    expect not tab.is_visible(pick_or_clear)
+    tab.click("Add fact")
+    expect still_open(walk.ann.client) == ["Diversion"]
+    expect walk.chief.send(Server.readiness.board())[1].readiness == :needs_briefed(1)
+  })
+}
+
+test "a fact isn't revised while a post is typed but not picked" {
+  play(() => {
+    walk = card_walk()
+    (before, tab) = (saved_facts(walk), walk.chief.open_tab("/facts/{walk.traffic}/edit"))
+    tab.type("Fact", "Cross at the island.")
+    tab.type("Choose posts", "Finish")
+    tab.press("escape")
+    tab.click("Save")
+    expect tab.is_visible(pick_or_clear) and saved_facts(walk) == before
+    expect tab.value("Fact") == "Cross at the island." and tab.value("Choose posts") == "Finish"
+  })
+}
+
+test "what was typed in the box doesn't stop a fact for every post" {
+  play(() => {
+    walk = card_walk()
+    tab = write_diversion(walk)
+    tab.type("Choose posts", "Crossing")
+    for label in ["Every post", "Add fact"] { tab.click(label) }
+    expect saved_facts(walk)[3].scope == :every_post
+  })
+}
+
+test "a chief is asked before a fact is added for no post" {
+  play(() => {
+    walk = card_walk()
+    tab = write_diversion(walk)
+    tab.click("Add fact")
+    expect saved_facts(walk).size == 3 and tab.is_visible(no_post_question)
+    tab.click("Go back")
+    expect saved_facts(walk).size == 3 and still_has_diversion(tab)
+    for label in ["Add fact", "Save for no post"] { tab.click(label) }
+    expect tab.texts(css("tbody tr:last-child td"))[..2]
+      == ["Diversion Go by the lane.", "No posts yet"]
+  })
+}
+
+test "a chief is asked before a fact is taken off its last post" {
+  play(() => {
+    walk = card_walk()
+    (before, tab) = (saved_facts(walk), walk.chief.open_tab("/facts/{walk.traffic}/edit"))
+    for label in ["Remove: Crossing", "Save"] { tab.click(label) }
+    expect saved_facts(walk) == before and tab.is_visible(no_post_question)
+    tab.click("Go back")
+    expect saved_facts(walk) == before and not tab.is_visible("Remove: Crossing")
+    for label in ["Save", "Save for no post"] { tab.click(label) }
+    expect tab.is_visible("Version 1 · No posts yet")
+  })
+}
