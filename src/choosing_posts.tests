@@ -1,10 +1,12 @@
 // The box where a chief picks a fact's posts.
 import test_tabs { BrowserTab, css }
-import server/scenarios
+import unicode
+import server/scenarios { wait }
 import ./briefing { still_open }
 import ./card { CardWalk, card_walk }
 import ./facts { FactDetails }
 import ./main { play }
+import ./posts
 import ./readiness
 import ./results
 
@@ -107,5 +109,98 @@ test "a chief is asked before a fact is taken off its last post" {
     expect saved_facts(walk) == before and not tab.is_visible("Remove: Crossing")
     for label in ["Save", "Save for no post"] { tab.click(label) }
     expect tab.is_visible("Version 1 · No posts yet")
+  })
+}
+
+// ## Whatever has been done to the box
+
+table Typed | text: Str {
+  nothing   | ""
+  spaces    | " \u{a0} "
+  whole     | "Finish"
+  part      | " cr"
+  no_match  | "Nowhere"
+}
+
+type Step =
+  | type_in(Typed)
+  | paste(Typed)
+  | pick_first
+  | backspace
+  | every_post
+  | some_posts
+  | reload
+  | save
+
+type Steps = List<Step> where it.size <= 8
+
+// Presses the form's button, and holds what happens to what the form showed. Returns whether the
+// fact was saved.
+fn save_as_shown(walk: CardWalk, tab: BrowserTab, is_new: Bool) -> Bool {
+  has_box = tab.is_checked("Only some posts")
+  in_box = if has_box { tab.value("Choose posts") } else { "" }
+  picked = walk.chief.send(Server.posts.list())
+    .filter(post => tab.is_visible("Remove: {post.details.name}"))
+    .map(post => post.id)
+  before = saved_facts(walk)
+  tab.focus("Heading")
+  tab.click(if is_new { "Add fact" } else { "Save" })
+
+  is_unpicked = not unicode.trim(in_box).is_empty()
+  expect tab.is_visible(pick_or_clear) == is_unpicked
+  expect tab.is_visible(no_post_question) == (has_box and picked.is_empty() and not is_unpicked)
+  if is_unpicked {
+    expect saved_facts(walk) == before and tab.value("Choose posts") == in_box
+    return false
+  }
+
+  if tab.is_visible(no_post_question) {
+    expect saved_facts(walk) == before
+    tab.click("Save for no post")
+  }
+
+  saved = copy saved_facts(walk)[if is_new { 3 } else { 1 }]
+  expect saved.wording.heading == "Diversion"
+  expect match saved.scope {
+    :every_post => not has_box
+    :chosen(ids) => has_box and ids.sorted() == picked.sorted()
+  }
+
+  true
+}
+
+test "a fact is saved for just the posts that its form shows, or not at all" (
+  is_new: Bool,
+  steps: Steps,
+) {
+  set_time_limit(5m)
+  play(() => {
+    walk = card_walk()
+    tab = if is_new {
+      write_diversion(walk)
+    } else {
+      walk.chief.open_tab("/facts/{walk.traffic}/edit")
+    }
+
+    tab.type("Heading", "Diversion")
+    ending: List<Step> = [:save]
+    for step in steps + ending {
+      has_box = tab.is_checked("Only some posts")
+      match step {
+        :type_in(typed) => if has_box { tab.type("Choose posts", typed.text) }
+        :paste(typed) => if has_box { tab.paste("Choose posts", typed.text) }
+        :pick_first => if has_box {
+          tab.click("Choose posts")
+          if tab.is_visible(css("[role=option]")) { tab.click(css("[role=option]:first-of-type")) }
+        }
+        :backspace => if has_box { tab.press_in("Choose posts", "backspace") }
+        :every_post => tab.click("Every post")
+        :some_posts => tab.click("Only some posts")
+        :reload => tab.reload()
+        :save => if save_as_shown(walk, tab, is_new) { return }
+      }
+
+      wait(1s)
+    }
   })
 }
