@@ -1,11 +1,7 @@
 # Notes
 
 ## Open questions
-- **Should a pocket card give the answer to a question that its marshal hasn't passed?** The ticket
-  puts the right answer under every fact, but a marshal isn't told which answer is right before they
-  give it. Otherwise anyone could become briefed by copying from their card. That rule is kept, so
-  such a fact has its words and its question, and a line that sends them to their briefing for the
-  rest. Every card in the ticket's cases is complete.
+There are none.
 
 ## Rules that always hold
 Who may see and do what:
@@ -32,6 +28,9 @@ Being briefed:
 - A confirmation from a screen that's behind on that post or fact doesn't count.
 - Confirming never passes a question, and no notice takes a pass away.
 
+Saving a fact:
+- A fact is never saved without a post that the chief has typed and left in the box.
+
 The pocket card:
 - A card has just the facts for that marshal's own post, in their current words.
 - Opening or printing a card passes no question and confirms no notice.
@@ -49,6 +48,7 @@ The owner has decided these:
   or undoing a revision.
 - A post with no facts is never ready, and nobody there is briefed.
 - A marshal has one post at a time, and a server has one walk.
+- A card gives a fact's right answer only once its marshal has passed the current version.
 
 Staffing:
 - A post needs a whole number of people from 1 to 20, which is 1 unless it's set.
@@ -81,8 +81,8 @@ Notices:
 - Editing a post and withdrawing a fact warn that marshals will be asked to confirm.
 
 The pocket card:
-- It gives a fact's right answer only once that marshal has passed the current version, even if a
-  revision left the answer alone, and even if they're a chief. It never has a wrong answer.
+- It withholds an answer even if a revision left that answer alone, and even from a chief. It never
+  has a wrong answer.
 - "As of" is the minute in which the server last read the card, in the device's time zone. So it moves
   on while the card is open, and stops while there's no signal.
 - It says at the top if there's a notice to confirm, on paper too, but not what the notice is.
@@ -95,6 +95,9 @@ The rest:
 - Answers are offered in alphabetical order, so their order gives nothing away.
 - Spaces around a fact's words, the order of its wrong answers and its posts make no new version.
 - A fact for "every post" also applies to posts that are added later.
+- Under "Only some posts", any text but spaces that's left unpicked in the box stops a save, with a
+  message beside it. With an empty box and no post picked, each save asks first, even if the fact
+  was already for no post. Choosing "Every post" drops what was typed there.
 - The editor's preview names who would get a question or a notice, and every ready post that a save
   would leave not ready. It lists apart those that would have no facts, since no answer would mend
   that. It's hidden until the server has answered for what's in the form, and saving doesn't wait

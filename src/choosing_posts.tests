@@ -75,6 +75,22 @@ test "a fact isn't revised while a post is typed but not picked" {
   })
 }
 
+test "text that comes back to the box stops a save only until it's cleared" {
+  play(() => {
+    walk = card_walk()
+    tab = walk.chief.open_tab("/facts/{walk.traffic}/edit")
+    tab.type("Choose posts", "Finish")
+    tab.click("Posts")
+    tab.back()
+    tab.click("Save")
+    expect tab.is_visible(pick_or_clear) and tab.value("Choose posts") == "Finish"
+    tab.type("Choose posts", "")
+    tab.press("escape")
+    tab.click("Save")
+    expect tab.is_visible("Version 1 · Crossing")
+  })
+}
+
 test "what was typed in the box doesn't stop a fact for every post" {
   play(() => {
     walk = card_walk()
@@ -130,6 +146,7 @@ type Step =
   | every_post
   | some_posts
   | reload
+  | leave_and_return
   | save
 
 type Steps = List<Step> where it.size <= 8
@@ -197,6 +214,10 @@ test "a fact is saved for just the posts that its form shows, or not at all" (
         :every_post => tab.click("Every post")
         :some_posts => tab.click("Only some posts")
         :reload => tab.reload()
+        :leave_and_return => {
+          tab.click("Posts")
+          tab.back()
+        }
         :save => if save_as_shown(walk, tab, is_new) { return }
       }
 

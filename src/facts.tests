@@ -170,6 +170,7 @@ test "a chief removes one wrong answer, and takes a fact off every post" with te
     change_fact(chief, id, fact => { fact.wording.wrong_answers = ["Barn", "Hall", "Pub"] })
     tab = chief.open_tab("/facts/{id}/edit")
     for label in ["Remove wrong answer 2", "Only some posts", "Save"] { tab.click(label) }
+    tab.click("Save for no post")
     expect tab.is_visible("Version 3 · No posts yet")
     expect chief.send(Server.facts.one(id)).details.wording.wrong_answers == ["Barn", "Pub"]
   })

@@ -68,6 +68,16 @@ view WrongAnswerFields(edit wording: Draft<Wording>) {
 }
 
 pub view ScopeFields(edit scope: Draft<Scope>, route: [Post]) {
+  <div class="card stack">
+    <h2>"Who needs it"</h2>
+    <label><input type="radio" value="every_post" checked={edit @scope}/>"Every post"</label>
+    <label><input type="radio" value="chosen" checked={edit @scope}/>"Only some posts"</label>
+    if @scope.chosen.is_on() { <PostsField scope={edit @scope} route={route}/> }
+  </div>
+}
+
+// This is a view of its own so that `search` goes when the box does, and is always what it shows.
+view PostsField(edit scope: Draft<Scope>, route: [Post]) {
   var search = ""
   live options = route.map(post => Option { value: post.id, label: post.details.name })
   live chosen_ids = @scope.chosen.filter_map(id => id.value())
@@ -78,19 +88,16 @@ pub view ScopeFields(edit scope: Draft<Scope>, route: [Post]) {
       else Option { value: id, label: "A removed post" }
   })
 
-  <div class="card stack">
-    <h2>"Who needs it"</h2>
-    <label><input type="radio" value="every_post" checked={edit @scope}/>"Every post"</label>
-    <label><input type="radio" value="chosen" checked={edit @scope}/>"Only some posts"</label>
-    if @scope.chosen.is_on() {
-      <MultiSelect
-        aria-label="Choose posts"
-        placeholder="Choose posts"
-        chosen={@chosen}
-        options={@options.filter(option => text_search.contains(option.label, @search))}
-        on.search={@search = value}
-        on.change={@scope.set(:chosen(value.map(option => option.value)))}
-      />
-    }
-  </div>
+  // MultiSelect gives a form only what's picked, so the hidden field gives it what's typed.
+  <fieldset name="unpicked">
+    <MultiSelect
+      aria-label="Choose posts"
+      placeholder="Choose posts"
+      chosen={@chosen}
+      options={@options.filter(option => text_search.contains(option.label, @search))}
+      on.search={@search = value}
+      on.change={@scope.set(:chosen(value.map(option => option.value)))}
+    />
+    <input type="hidden" name="unpicked" value={@search}/>
+  </fieldset>
 }

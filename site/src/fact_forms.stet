@@ -2,6 +2,8 @@
 import drafts
 import editing { Draft }
 import router
+import unicode
+import widgets/dialog
 import widgets/toasts
 import ../../src/facts { FactDetails }
 import ./fact_fields { ScopeFields, WordingFields }
@@ -23,6 +25,7 @@ view NewFactScreen() at "/facts/new" in Shell {
     edits={edit @draft}
     key={1}
     on.submit={
+      if not await confirm_posts(form) { return }
       _ = await Server.facts.add(form)
       form.reset()
       toasts.show("The fact has been added.", kind: :success)
@@ -60,6 +63,7 @@ view ReviseFactScreen(id: Text) at "/facts/{id}/edit" in Shell {
     edits={edit @draft}
     key={id}
     on.submit={
+      if not await confirm_posts(form) { return }
       await Server.facts.revise(id, form)
       router.push("/facts/{id}")
     }
@@ -81,4 +85,19 @@ view ReviseFactScreen(id: Text) at "/facts/{id}/edit" in Shell {
       </button>
     </aside>
   </form>
+}
+
+// What's left typed in the box of posts. The form isn't sent unless it fits this type.
+type Unpicked = Text
+  where unicode.trim(it).is_empty(), "Pick a post from the list, or clear this box."
+
+// A fact may be for no post, but that's easy to do by mistake. Returns false if the chief declines.
+fn confirm_posts(details: FactDetails, unpicked: Unpicked?) -> Bool {
+  if details.scope != :chosen([]) { return true }
+  await dialog.confirm(
+    "Save this fact for no post?",
+    "You haven't picked any, so it won't be on anyone's briefing.",
+    accept: "Save for no post",
+    decline: "Go back",
+  )
 }
