@@ -1,0 +1,74 @@
+// A fact that a marshal has confirmed as gone, and that's on their briefing again.
+import calls { Seen }
+import server/scenarios { kill, start }
+import ./briefing { is_briefed }
+import ./card { CardWalk, card_walk }
+import ./cover
+import ./facts { withdraw }
+import ./main { play }
+import ./notices { Quote, changes_for, confirm_all, moved_to, notices_of, score }
+import ./postings { move_marshal }
+import ./readiness
+import ./reminders
+
+with scenarios
+
+fn emergency_words() -> Quote {
+  Quote { version: 1, heading: "Emergency", text: "Ring for an ambulance before anyone else." }
+}
+
+fn traffic_words() -> Quote {
+  Quote { version: 1, heading: "Traffic", text: "Hold walkers until the lights change." }
+}
+
+// Ann confirms at Crossing that the fact has gone, and then confirms a move to Start.
+fn withdraw_and_move_ann(walk: CardWalk, fact_id: Str) {
+  withdraw(walk.chief, fact_id)
+  confirm_all(walk.ann.client)
+  move_marshal(walk.chief, walk.ann.id, walk.start)
+  confirm_all(walk.ann.client)
+}
+
+fn is_crossing_ready(walk: CardWalk) -> Bool {
+  walk.chief.send(Server.readiness.board())[1].readiness is :ready
+}
+
+test "a fact that was confirmed as gone at one post applies again when it comes to another" {
+  play(() => {
+    walk = card_walk()
+    CardWalk { chief, ann, cy, ed, emergency, .. } = walk
+    withdraw_and_move_ann(walk, emergency)
+    withdraw(chief, emergency, is_withdrawn: false)
+    expect changes_for(ann.client) == [:back(emergency_words())]
+    expect score(ann.client) == (1, 1) and not is_briefed(ann.client)
+    expect is_briefed(cy.client) and is_briefed(ed.client)
+    expect chief.send(Server.reminders.send()) == 1
+    confirm_all(ann.client)
+    expect is_briefed(ann.client)
+  })
+}
+
+test "a fact that came back while a marshal was away applies again when they return" {
+  play(() => {
+    walk = card_walk()
+    CardWalk { chief, ann, crossing, traffic, .. } = walk
+    withdraw_and_move_ann(walk, traffic)
+    withdraw(chief, traffic, is_withdrawn: false)
+    expect is_briefed(ann.client)
+    row = chief.send(Server.cover.for_post(crossing)).candidates.first_where(it => it.id == ann.id)
+    expect row?.questions == 0 and row?.notices == 2
+
+    move_marshal(chief, ann.id, crossing)
+    expected = [moved_to("Crossing", "Phone box"), :back(traffic_words())]
+    expect changes_for(ann.client) == expected
+    kill()
+    start([])
+    expect changes_for(ann.client) == expected
+    for notice in notices_of(ann.client) {
+      expect not is_crossing_ready(walk)
+      ann.client.send(Server.notices.confirm(Seen.of(notice)))
+    }
+
+    expect is_crossing_ready(walk)
+  })
+}
