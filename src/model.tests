@@ -68,7 +68,16 @@ data ModelMarshal {
   stale: List<Bool> = [false, false],
   last_passed: List<Text?> = [none, none],
   to_confirm: List<List<Change>> = [[], []],  // by post
-  confirmed: List<List<Change>> = [[], []],
+  confirmed: List<(Which, Change)> = [],      // each with its post, oldest first
+}
+
+// What they last confirmed about a fact, at any post or at just one, was that it had gone.
+fn ModelMarshal.thinks_gone(self, which: Which, only_at: Which? = none) -> Bool {
+  last = @confirmed.last_where(((post, change)) => {
+    change.is_about(which) and (only_at is none or only_at == post)
+  })
+
+  last is some((_, :gone(..)))
 }
 
 data Model {
@@ -129,28 +138,45 @@ fn Model.answer_all(edit self, who: Who) {
   }
 }
 
+// A marshal's notices at a post, with one for each fact there that they think has gone.
+fn Model.waiting(self, marshal: ModelMarshal, post: Which) -> List<Change> {
+  var changes = marshal.to_confirm[post]
+  for which in 0..=1 {
+    if @facts[which].is_for(post) and marshal.thinks_gone(which) and not changes.has(:back(which)) {
+      changes.push(:back(which))
+    }
+  }
+
+  changes
+}
+
 // The marshal confirms their first notice or their last, if they have any.
 fn Model.confirm(edit self, who: Who, is_last: Bool) {
+  post = @marshals[who].post else return
+  changes = @waiting(@marshals[who], post)
+  if changes.is_empty() { return }
+  at = if is_last { changes.size - 1 } else { 0 }
   edit marshal = @marshals[who]
-  post = marshal.post else return
-  if marshal.to_confirm[post].is_empty() { return }
-  at = if is_last { marshal.to_confirm[post].size - 1 } else { 0 }
   marshal.client.send(Server.notices.confirm(Seen.of(notices_of(marshal.client)[at])))
-  marshal.confirmed[post].push(marshal.to_confirm[post].remove(at))
+  marshal.to_confirm[post].retain(change => change != changes[at])
+  marshal.confirmed.push((post, changes[at]))
 }
 
 fn Model.replace_fact(edit self, which: Which, take fact: ModelFact) {
   for post in 0..=1 {
     if fact.is_for(post) == @facts[which].is_for(post) { continue }
-    for edit marshal in @marshals {
+    for who in 0..=2 {
+      is_undone = @waiting(@marshals[who], post).any(change => change.is_about(which))
+      is_missed_here = @marshals[who].thinks_gone(which, only_at: post)
+      edit marshal = @marshals[who]
       edit changes = marshal.to_confirm[post]
-      if changes.any(change => change.is_about(which)) {
+      if is_undone {
         changes.retain(change => not change.is_about(which))
       } else if marshal.post != post {
         continue
       } else if not fact.is_for(post) {
         if marshal.last_passed[which] is some(text) { changes.push(:gone(which, text)) }
-      } else if marshal.confirmed[post].last_where(it => it.is_about(which)) is some(:gone(..)) {
+      } else if is_missed_here {
         changes.push(:back(which))
       }
     }
@@ -266,7 +292,7 @@ fn Model.is_briefed(self, marshal: ModelMarshal) -> Bool {
   needed = [0, 1].filter(which => needs(marshal, @facts[which]))
   not needed.is_empty()
     and needed.all(which => marshal.knows[which])
-    and marshal.to_confirm[post].is_empty()
+    and @waiting(marshal, post).is_empty()
 }
 
 // How many stand at a post, and how many of them are briefed.
@@ -292,7 +318,7 @@ fn Model.compare_cover(self, post: Which) {
     expect (row is none) == (marshal.post == post)
     shown = row else continue
     questions = [0, 1].count(which => @facts[which].is_for(post) and not marshal.knows[which])
-    of_facts = marshal.to_confirm[post].count(change => change is :gone(..) | :back(_))
+    of_facts = @waiting(marshal, post).count(change => change is :gone(..) | :back(_))
     expect (shown.is_spare, shown.questions, shown.notices)
       == (@is_spare(who), questions, of_facts + Int(marshal.has_had_post))
   }
@@ -301,9 +327,14 @@ fn Model.compare_cover(self, post: Which) {
 fn Model.compare(self) {
   for post in 0..=1 { @compare_cover(post) }
   for marshal in @marshals {
+    // Whatever the rules for notices say, nobody is briefed on a fact that they think has gone.
+    if [0, 1].any(which => needs(marshal, @facts[which]) and marshal.thinks_gone(which)) {
+      expect not is_briefed(marshal.client)
+    }
+
     open = [0, 1].filter(which => needs(marshal, @facts[which]) and not marshal.knows[which])
     changes =
-      marshal.post.map(post => marshal.to_confirm[post].map(it => @describe(post, it))) else []
+      marshal.post.map(post => @waiting(marshal, post).map(it => @describe(post, it))) else []
     expect notices_of(marshal.client).map(describe) == changes
     expect still_open(marshal.client) == open.map(which => @facts[which].heading)
     expect is_briefed(marshal.client) == @is_briefed(marshal)
@@ -355,6 +386,19 @@ test "they agree through many changes to one post and one fact" (twists: Twists)
     var model = Model()
     model.answer_all(0)
     for number, twist in twists {
+      model.apply(model.step_for(twist), number)
+      model.compare()
+    }
+  })
+}
+
+// Most of the rules for a fact's return only come into play once its going has been confirmed.
+test "they agree about a fact that a marshal thinks has gone" (twists: Twists) with scenarios {
+  set_time_limit(5m)
+  play(() => {
+    var model = Model()
+    opening: List<Twist> = [:answer_all, :toggle_withdrawn, :confirm(false)]
+    for number, twist in opening + twists {
       model.apply(model.step_for(twist), number)
       model.compare()
     }
