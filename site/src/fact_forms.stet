@@ -63,6 +63,7 @@ view ReviseFactScreen(id: Text) at "/facts/{id}/edit" in Shell {
     edits={edit @draft}
     key={id}
     on.submit={
+      // allow(unchecked-edit): this only looks at the draft, and the next call saves it.
       if not await confirm_posts(form) { return }
       await Server.facts.revise(id, form)
       router.push("/facts/{id}")
@@ -92,6 +93,7 @@ type Unpicked = Text
   where unicode.trim(it).is_empty(), "Pick a post from the list, or clear this box."
 
 // A fact may be for no post, but that's easy to do by mistake. Returns false if the chief declines.
+// allow(unread): the form tests `unpicked` as it reads it.
 fn confirm_posts(details: FactDetails, unpicked: Unpicked?) -> Bool {
   if details.scope != :chosen([]) { return true }
   await dialog.confirm(
