@@ -25,6 +25,7 @@ Being briefed:
 - A right answer is never taken away. So revising a fact or moving a marshal reopens only what is new
   to that person.
 - Nobody is briefed while they have a notice to confirm at their post.
+- Nobody is briefed on a fact when the last thing that they confirmed about it was that it had gone.
 - A confirmation from a screen that's behind on that post or fact doesn't count.
 - Confirming never passes a question, and no notice takes a pass away.
 
@@ -76,8 +77,12 @@ Notices:
   change has been made and undone since.
 - A change that's made while a marshal is away can undo a notice about a fact that's waiting for them.
 - A notice that a fact has gone keeps the words that they had last passed when it went. One that it's
-  back has its current words. That one comes only if the last thing that they confirmed about that
-  fact, at that post, was that it had gone.
+  back has its current words.
+- A marshal has "Applies again" whenever a fact is on their briefing and the last notice that they
+  confirmed about it, at any post, even one that's been removed, said that it had gone.
+- They also get it when a fact returns to the post where they stand, if the last thing that they
+  confirmed about it there was that it had gone. That one waits at that post until it's confirmed
+  there or undone, even if they confirm at another that the fact is back.
 - Editing a post and withdrawing a fact warn that marshals will be asked to confirm.
 
 The pocket card:

@@ -5,7 +5,7 @@ import server/backend { Staff, User }
 import server/private_rows { Reader }
 import ./plan { Edition, Fact, Post }
 import ./requirements
-import ./state { Answer, Noticeboard, State }
+import ./state { Answer, Beliefs, Noticeboard, State }
 
 // ## The whole plan, for chiefs
 
@@ -113,3 +113,5 @@ pub fn has_had_post(db: State, marshal: Marshal) -> Bool {
 pub fn noticeboard(db: State, marshal: Marshal, post_id: Str) -> Noticeboard {
   db.noticeboard(marshal.reader, post_id)
 }
+
+pub fn beliefs(db: State, marshal: Marshal) -> Beliefs { db.beliefs_of(marshal.reader) }

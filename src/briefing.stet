@@ -36,6 +36,13 @@ export query mine(user: User, db: State) -> Briefing {
         and result.notices.is_empty()
         and result.items.all(it => it.status is :passed(_)))
 
+  // Nobody is briefed on a fact that they think has gone. They're told that it's back.
+  claim succeeds and every shown in result.items {
+    if requirements.thinks_gone(db, user.id, shown.id) {
+      not result.progress.is_briefed and any notice in result.notices { notice.fact_id == shown.id }
+    }
+  }
+
   of(db, access.oneself(user))
 }
 
@@ -115,6 +122,7 @@ export mutation answer(
 
   // Answering confirms no notice.
   claim identical(db.all_noticeboards(), old db.all_noticeboards())
+    and identical(db.all_beliefs(), old db.all_beliefs())
 
   marshal = access.oneself(user)
   current = access.fact_for(db, marshal, id).current

@@ -4,10 +4,12 @@ import server/scenarios { kill, start }
 import ./briefing { is_briefed }
 import ./card { CardWalk, card_walk }
 import ./cover
-import ./facts { withdraw }
+import ./facts { FactDetails, change_fact, withdraw }
+import ./impact { Impact }
 import ./main { play }
 import ./notices { Quote, changes_for, confirm_all, moved_to, notices_of, score }
 import ./postings { move_marshal }
+import ./posts
 import ./readiness
 import ./reminders
 
@@ -70,5 +72,45 @@ test "a fact that came back while a marshal was away applies again when they ret
     }
 
     expect is_crossing_ready(walk)
+  })
+}
+
+test "the editor's preview counts the notice for a fact that was confirmed as gone elsewhere" {
+  play(() => {
+    walk = card_walk()
+    CardWalk { chief, ann, traffic, .. } = walk
+    change_fact(chief, traffic, fact => { fact.scope = :chosen([]) })
+    confirm_all(ann.client)
+    move_marshal(chief, ann.id, walk.start)
+    confirm_all(ann.client)
+    wider = FactDetails { ..chief.send(Server.facts.one(traffic)).details, scope: :every_post }
+    expect chief.send(Server.impact.of_saving(traffic, wider)) == Impact {
+      asked: ["Cy", "Di", "Ed"],
+      notified: ["Ann"],
+      no_longer_ready: ["Start", "Finish"],
+    }
+  })
+}
+
+test "what a marshal confirmed at a post outlasts that post" {
+  play(() => {
+    walk = card_walk()
+    withdraw_and_move_ann(walk, walk.emergency)
+    walk.chief.send(Server.posts.remove(Seen.of(walk.chief.send(Server.posts.list())[1])))
+    withdraw(walk.chief, walk.emergency, is_withdrawn: false)
+    expect changes_for(walk.ann.client) == [:back(emergency_words())]
+  })
+}
+
+test "a marshal who has confirmed that a fact is back isn't told again at the post that it left" {
+  play(() => {
+    walk = card_walk()
+    withdraw_and_move_ann(walk, walk.emergency)
+    withdraw(walk.chief, walk.emergency, is_withdrawn: false)
+    confirm_all(walk.ann.client)
+    kill()
+    start([])
+    move_marshal(walk.chief, walk.ann.id, walk.crossing)
+    expect changes_for(walk.ann.client) == [moved_to("Crossing", "Phone box")]
   })
 }

@@ -61,6 +61,6 @@ fn candidate(
     is_spare: own_post?.can_spare(member.id) else true,
     is_invited: member.invited,
     questions: facts.count(((id, fact)) => not progress.has_passed(db, marshal, id, fact)),
-    notices: notices.on_arrival(db, marshal, post_id).count(),
+    notices: progress.notice_count(db, marshal, post_id, notices.on_arrival(db, marshal, post_id)),
   }
 }

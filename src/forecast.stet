@@ -50,8 +50,10 @@ spec fn would_have_notice(db: State, proposal: Proposal, post_id: Text, marshal_
   requirements.has_post_notice(board) or any id: Text {
     if id == proposal.id and comes_or_goes(db, proposal, post_id) {
       requirements.is_owed_notice(db, marshal_id, post_id, id)
+        or (requirements.covers(proposal.scope, post_id)
+          and requirements.thinks_gone(db, marshal_id, id))
     } else {
-      board.fact_changes.has(id)
+      requirements.has_fact_notice(db, marshal_id, post_id, id)
     }
   }
 }
@@ -94,6 +96,7 @@ pub proof fn comes_true(
   require before.facts.row(id) == was and after.facts.row(id) == now
   require after.facts.differs_only_at(before.facts, id)
   require identical(after.all_answers(), before.all_answers())
+    and identical(after.all_beliefs(), before.all_beliefs())
     and identical(after.postings, before.postings)
     and identical(after.posts, before.posts)
   require now.scope == details.scope and now.is_withdrawn == was.is_withdrawn

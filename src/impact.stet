@@ -149,6 +149,7 @@ fn would_open(db: State, proposal: Proposal, marshal: access.Marshal) -> Bool {
 fn would_notify(db: State, proposal: Proposal, post_id: Str, marshal: access.Marshal) -> Bool {
   (id, fact) = coming_or_going(db, proposal, post_id) else return false
   notices.change_to_confirm(db, marshal, post_id, id, fact) is not none
+    or (proposal.scope.covers(post_id) and access.beliefs(db, marshal).gone.has(id))
 }
 
 // The saved fact with its id, if the save would take it off this post or put it on.
@@ -177,6 +178,7 @@ fn would_owe_nothing(db: State, proposal: Proposal, post_id: Str, marshal: acces
   if board.has_moved_here
       or board.earlier_place is not none
       or board.fact_changes.any((id, _) => id != undone_id)
+      or progress.unexpected_facts(db, marshal, post_id, board).any(id => id != undone_id)
       or would_notify(db, proposal, post_id, marshal) {
     return false
   }

@@ -23,8 +23,12 @@ pub fn of(db: State, marshal: Marshal) -> List<Notice> {
 
   post_id = db.postings.get(marshal.id()) else return []
   board = access.noticeboard(db, marshal, post_id)
-  of_facts = board.fact_changes.map((id, change) => {
+  saved = board.fact_changes.map((id, change) => {
     Notice { fact_id: id, post_id, change: quoted(db, id, change) }
+  })
+
+  of_facts = saved + progress.unexpected_facts(db, marshal, post_id, board).map(id => {
+    Notice { fact_id: id, post_id, change: quoted(db, id, :back) }
   })
 
   post = db.posts.get(post_id) else panic("nobody stands at a post that doesn't exist")
@@ -61,6 +65,10 @@ export mutation confirm(user: User, edit db: State, seen: Seen<Notice>) {
     )
   }
 
+  // What they're taken to think of a fact follows what they confirm about it, and nothing else.
+  claim db.all_beliefs().differs_only_at(old db.all_beliefs(), user.id)
+  claim if succeeds { is_remembered(old db, db, user.id, seen.value) }
+
   // Confirming passes no question, and takes no pass away.
   claim identical(db.all_answers(), old db.all_answers())
 
@@ -71,12 +79,17 @@ export mutation confirm(user: User, edit db: State, seen: Seen<Notice>) {
 
   var board = access.noticeboard(db, marshal, notice.post_id)
   if notice.fact_id is some(fact_id) {
+    var beliefs = access.beliefs(db, marshal)
     board.remove_change(fact_id)
     if notice.change is :gone(_) {
       board.known_gone.add(fact_id)
+      beliefs.gone.add(fact_id)
     } else {
       _ = board.known_gone.swap_remove(fact_id)
+      beliefs.gone.retain(id => id != fact_id)  // The other notices keep their order.
     }
+
+    db.save_beliefs(user.id, beliefs)
   } else {
     board.has_moved_here = false
     board.earlier_place = none
@@ -87,7 +100,7 @@ export mutation confirm(user: User, edit db: State, seen: Seen<Notice>) {
 
 // ## Making notices
 
-// What a marshal would have to confirm at a post, if they were moved there from elsewhere.
+// A marshal's noticeboard at a post, if they were moved there from elsewhere.
 pub fn on_arrival(db: State, marshal: Marshal, post_id: Str) -> Noticeboard {
   var board = access.noticeboard(db, marshal, post_id)
   if access.has_had_post(db, marshal) {
@@ -168,7 +181,7 @@ pub fn announce_fact(edit db: State, chief: Staff, id: Str, was: Fact, now: Fact
   }
 }
 
-// What a marshal will have to confirm about a fact, once it has left this post or come to it.
+// What a marshal's noticeboard will say of a fact, once it has left this post or come to it.
 pub fn change_to_confirm(
   db: State,
   marshal: Marshal,
@@ -183,6 +196,7 @@ pub fn change_to_confirm(
 
   board = access.noticeboard(db, marshal, post_id)
   is_undone = board.fact_changes.has(fact_id)
+    or (was.applies_to(post_id) and access.beliefs(db, marshal).gone.has(fact_id))
   if is_undone or db.postings.get(marshal.id()) != post_id { return none }
   if was.applies_to(post_id) {
     return :gone(try progress.last_passed(db, marshal, fact_id, was.current.version))
@@ -198,9 +212,10 @@ pub spec fn are_notices_for(db: State, marshal_id: Text, shown: [Notice]) -> Boo
   post_id = db.postings.row(marshal_id) else return shown.is_empty()
   board = noticeboard(db, marshal_id, post_id)
   first = if requirements.has_post_notice(board) { 1 } else { 0 }
-  shown.size == first + board.fact_changes.size
+  fact_ids = board.fact_changes.keys() + requirements.unexpected_facts(db, marshal_id, post_id)
+  shown.size == first + fact_ids.size
     and (if first == 1 { shown[0].fact_id is none })
-    and (every i, id in board.fact_changes.keys() { shown[first + i].fact_id == id })
+    and (every i, id in fact_ids { shown[first + i].fact_id == id })
     and every notice in shown { is_notice_for(db, marshal_id, notice) }
 }
 
@@ -216,7 +231,8 @@ pub spec fn is_notice_for(db: State, marshal_id: Text, shown: Notice) -> Bool {
     (some(id), :gone(words)) => board.fact_changes.get(id) is some(:gone(version))
       and requirements.edition(db, id, version) is some(passed)
       and is_quote_of(passed, words)
-    (some(id), :back(words)) => board.fact_changes.get(id) is some(:back)
+    (some(id), :back(words)) => requirements.has_fact_notice(db, marshal_id, post_id, id)
+      and board.fact_changes.get(id) is not some(:gone(_))
       and db.facts.row(id) is some(fact)
       and is_quote_of(fact.current, words)
     else => false
@@ -240,6 +256,17 @@ spec fn is_confirmed(was: Noticeboard, notice: Notice, now: Noticeboard) -> Bool
           and now.known_gone.has(id) == was.known_gone.has(id)
       }
     }
+}
+
+spec fn is_remembered(before: State, after: State, marshal_id: Text, notice: Notice) -> Bool {
+  every id: Text {
+    requirements.thinks_gone(after, marshal_id, id)
+      == if id == notice.fact_id {
+        notice.change is :gone(_)
+      } else {
+        requirements.thinks_gone(before, marshal_id, id)
+      }
+  }
 }
 
 // Each post that the fact has left or come to has been told, and no other noticeboard has changed.

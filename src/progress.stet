@@ -3,7 +3,7 @@
 import ./access { Marshal }
 import ./plan { Fact }
 import ./requirements
-import ./state { State }
+import ./state { Noticeboard, State }
 
 // How many of the facts for a marshal's post they've passed, and how many notices they have to
 // confirm there.
@@ -14,8 +14,10 @@ pub fn of(db: State, marshal: Marshal) -> Progress {
   claim is_tally_for(db, marshal.id(), result)
 
   facts = access.facts_for(db, marshal)
-  notices =
-    db.postings.get(marshal.id()).map(id => access.noticeboard(db, marshal, id).count()) else 0
+  notices = match db.postings.get(marshal.id()) {
+    some(id) => notice_count(db, marshal, id, access.noticeboard(db, marshal, id))
+    none => 0
+  }
 
   // The first of these shows the prover that the post has a fact.
   prove if facts.first() is some((id, _)) and db.postings.row(marshal.id()) is some(post_id) {
@@ -30,6 +32,28 @@ pub fn of(db: State, marshal: Marshal) -> Progress {
       and notices == 0
       and facts.all(((id, fact)) => has_passed(db, marshal, id, fact)),
   }
+}
+
+// How many notices a marshal has at a post, if `board` is their noticeboard there.
+pub fn notice_count(db: State, marshal: Marshal, post_id: Str, board: Noticeboard) -> Int {
+  board.count() + unexpected_facts(db, marshal, post_id, board).size
+}
+
+// The facts for a post that the marshal thinks have gone, apart from those on `board`. Each has a
+// notice that it applies again, which isn't saved, so it doesn't matter how they came to meet it.
+pub fn unexpected_facts(
+  db: State,
+  marshal: Marshal,
+  post_id: Str,
+  board: Noticeboard,
+) -> List<Text> {
+  claim if identical(board, requirements.noticeboard(db, marshal.id(), post_id)) {
+    result == requirements.unexpected_facts(db, marshal.id(), post_id)
+  }
+
+  access.beliefs(db, marshal).gone.keys().filter(id => {
+    db.facts.get(id)?.applies_to(post_id) == true and not board.fact_changes.has(id)
+  })
 }
 
 pub fn has_passed(db: State, marshal: Marshal, fact_id: Str, fact: Fact) -> Bool {

@@ -3,7 +3,7 @@
 import unicode
 import server/private_rows
 import ./plan { Edition, Fact, Scope, Wording }
-import ./state { Answer, Noticeboard, State }
+import ./state { Answer, Beliefs, Noticeboard, State }
 
 pub spec fn applies(fact: Fact, post_id: Text) -> Bool {
   not fact.is_withdrawn and covers(fact.scope, post_id)
@@ -38,6 +38,31 @@ pub spec fn noticeboard(db: State, marshal_id: Text, post_id: Text) -> Noticeboa
   stored.read(private_rows.read_as(marshal_id)) else Noticeboard {}
 }
 
+pub spec fn beliefs(db: State, marshal_id: Text) -> Beliefs {
+  stored = db.all_beliefs().row(marshal_id) else return Beliefs {}
+  stored.read(private_rows.read_as(marshal_id)) else Beliefs {}
+}
+
+// The last notice that they confirmed about this fact, at any post, said that it had gone.
+pub spec fn thinks_gone(db: State, marshal_id: Text, fact_id: Text) -> Bool {
+  beliefs(db, marshal_id).gone.has(fact_id)
+}
+
+// They think that the fact has gone, but it applies to this post.
+pub spec fn is_mistaken(db: State, marshal_id: Text, post_id: Text, fact_id: Text) -> Bool {
+  thinks_gone(db, marshal_id, fact_id)
+    and db.facts.row(fact_id) is some(fact)
+    and applies(fact, post_id)
+}
+
+// The facts that they're mistaken about at a post, and that their noticeboard there doesn't have.
+pub spec fn unexpected_facts(db: State, marshal_id: Text, post_id: Text) -> [Text] {
+  beliefs(db, marshal_id).gone.keys().filter(id => {
+    is_mistaken(db, marshal_id, post_id, id)
+      and not noticeboard(db, marshal_id, post_id).fact_changes.has(id)
+  })
+}
+
 // They have a post, have lost one, or have answered a question.
 pub spec fn has_had_post(db: State, marshal_id: Text) -> Bool {
   db.postings.row(marshal_id) is not none
@@ -50,22 +75,26 @@ pub spec fn has_post_notice(board: Noticeboard) -> Bool {
   board.has_moved_here or board.earlier_place is not none
 }
 
-pub spec fn has_notice(db: State, marshal_id: Text, post_id: Text) -> Bool {
-  board = noticeboard(db, marshal_id, post_id)
-  has_post_notice(board) or any id: Text { board.fact_changes.has(id) }
+pub spec fn has_fact_notice(db: State, marshal_id: Text, post_id: Text, fact_id: Text) -> Bool {
+  noticeboard(db, marshal_id, post_id).fact_changes.has(fact_id)
+    or is_mistaken(db, marshal_id, post_id, fact_id)
 }
 
-// Whether a marshal has a notice about a fact after it next leaves this post, or comes to it. They
+pub spec fn has_notice(db: State, marshal_id: Text, post_id: Text) -> Bool {
+  has_post_notice(noticeboard(db, marshal_id, post_id))
+    or any id: Text { has_fact_notice(db, marshal_id, post_id, id) }
+}
+
+// Whether a marshal's noticeboard has a fact after it next leaves this post, or comes to it. They
 // have to stand there, and a change that undoes one that they haven't confirmed leaves none.
 pub spec fn is_owed_notice(db: State, marshal_id: Text, post_id: Text, fact_id: Text) -> Bool {
   fact = db.facts.row(fact_id) else return false
-  board = noticeboard(db, marshal_id, post_id)
   db.postings.row(marshal_id) == post_id
-    and not board.fact_changes.has(fact_id)
+    and not has_fact_notice(db, marshal_id, post_id, fact_id)
     and if applies(fact, post_id) {
       any version in 1..=fact.current.version { answered_right(db, marshal_id, fact_id, version) }
     } else {
-      board.known_gone.has(fact_id)
+      noticeboard(db, marshal_id, post_id).known_gone.has(fact_id)
     }
 }
 
@@ -73,7 +102,9 @@ pub spec fn is_owed_notice(db: State, marshal_id: Text, post_id: Text, fact_id: 
 pub spec fn notice_count(db: State, marshal_id: Text) -> Int {
   post_id = db.postings.row(marshal_id) else return 0
   board = noticeboard(db, marshal_id, post_id)
-  board.fact_changes.size + if has_post_notice(board) { 1 } else { 0 }
+  board.fact_changes.size
+    + unexpected_facts(db, marshal_id, post_id).size
+    + if has_post_notice(board) { 1 } else { 0 }
 }
 
 // The marshal's post has facts, they've correctly answered the current version of each, and they

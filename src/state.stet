@@ -20,7 +20,7 @@ pub type FactChange = gone(last_passed_version: Int) | back
 pub data Noticeboard {
   earlier_place: Place? = none,  // the post as they last knew it, if it has changed since
   fact_changes: Map<Text, FactChange> = Map(),  // by fact
-  // the facts of which the last thing they confirmed was their going
+  // the facts of which the last thing they confirmed here was their going
   known_gone: Set<Text> = Set(),
   // They have yet to confirm their move here. That takes the place of `earlier_place`. It can stay
   // when they leave, since coming back is another move.
@@ -38,6 +38,11 @@ pub fn Noticeboard.remove_change(edit self, fact_id: Str) {
   }
 
   @fact_changes.retain((id, _) => id != fact_id)
+}
+
+// What one marshal has confirmed about facts, wherever they stood.
+pub data Beliefs {
+  gone: Set<Text> = Set(),  // the facts of which the last thing they confirmed was their going
 }
 
 pub data PostingIndexes { post: store.Index<Text> }
@@ -65,6 +70,7 @@ pub type State {
 
   // By post and marshal, and private as the answers are.
   noticeboards: store.Table<(Text, Text), Private<Noticeboard>> = store.Table(),
+  beliefs: store.Table<Text, Private<Beliefs>> = store.Table(),  // by marshal, and private too
 }
 
 pub State is store.Tables
@@ -97,6 +103,7 @@ pub State is saved_state.Stored {
       answers,
       reminded_at: _,
       noticeboards,
+      beliefs,
     } = after
 
     is_chief = tx.role >= Role.chief.rank()
@@ -180,7 +187,12 @@ pub State is saved_state.Stored {
       },
     )
 
-    kept_notices = tx.keeps_rule("nobody confirms a notice for someone else", notices_stay)
+    beliefs_stay = beliefs.all_changes(before.beliefs, (marshal_id, _, row) => {
+      row?.owner == marshal_id and marshal_id == tx.user_id
+    })
+
+    kept_notices =
+      tx.keeps_rule("nobody confirms a notice for someone else", notices_stay and beliefs_stay)
     proved require kept_notices
 
     moves_are_told = postings.all_changes(before.postings, (marshal_id, _, row) => {
@@ -326,12 +338,23 @@ pub fn State.remove_noticeboards_of(edit self, marshal_id: Str) {
   for post_id in @posts.all().keys() { @noticeboards.remove((post_id, marshal_id)) }
 }
 
+pub fn State.beliefs_of(self, reader: Reader) -> Beliefs {
+  stored = @beliefs.get(reader.owner) else return Beliefs {}
+  stored.read(reader) else Beliefs {}
+}
+
+pub fn State.save_beliefs(edit self, marshal_id: Str, held: Beliefs) {
+  @beliefs.put(marshal_id, Private(marshal_id, held))
+}
+
 // Only a claim can call these.
 pub spec fn State.all_answers(self) -> store.Table<(Text, Text, Int), Private<Answer>> { @answers }
 
 pub spec fn State.all_noticeboards(self) -> store.Table<(Text, Text), Private<Noticeboard>> {
   @noticeboards
 }
+
+pub spec fn State.all_beliefs(self) -> store.Table<Text, Private<Beliefs>> { @beliefs }
 
 pub spec fn State.all_stood_down(self) -> store.Table<Text, ()> { @stood_down }
 
@@ -350,6 +373,7 @@ pub spec fn look_alike(viewer_id: Text, a: State, b: State) -> Bool {
     answers,
     reminded_at: _,
     noticeboards,
+    beliefs,
   } = a
 
   identical(names, b.names)
@@ -357,6 +381,7 @@ pub spec fn look_alike(viewer_id: Text, a: State, b: State) -> Bool {
     and identical(facts, b.facts)
     and identical(past_editions, b.past_editions)
     and identical(postings, b.postings)
+    and identical(beliefs.row(viewer_id), b.beliefs.row(viewer_id))
     and (every id: Text {
       identical(noticeboards.row((id, viewer_id)), b.noticeboards.row((id, viewer_id)))
     })

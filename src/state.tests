@@ -13,6 +13,7 @@ fn sample_state() -> State {
   sample.answers.insert(("bo", "water", 2), answer_by("bo"))
   sample.names.insert("bo", "Bo")
   sample.save_noticeboard("bo", "finish", waiting_notices())
+  sample.save_beliefs("bo", Beliefs { gone: Set.of([Text("medals")]) })
   sample.save_noticeboard("ann", "bridge", Noticeboard { has_moved_here: true })
   sample.names.insert("di", "Di")
   sample.stood_down.insert("di", ())
@@ -134,6 +135,14 @@ test "nobody confirms a notice for someone else" {
     == expected
   misfiled = Private("ann", waiting_notices())
   expect broken_rule(who, db => db.noticeboards.put(("finish", "bo"), misfiled)) == rule
+}
+
+test "nobody else changes what a marshal thinks has gone" {
+  (rule, who) = ("nobody confirms a notice for someone else", each("bo", "ann", "chief"))
+  expect broken_rule(who, db => db.save_beliefs("bo", Beliefs {}))
+    == if who == "bo" { none } else { some(rule) }
+  expect broken_rule(who, db => db.beliefs.remove("bo")) == rule
+  expect broken_rule(who, db => db.beliefs.put("bo", Private("ann", Beliefs {}))) == rule
 }
 
 test "only a chief gives someone a notice, or undoes what one is about" {
