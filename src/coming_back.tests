@@ -4,7 +4,7 @@ import server/scenarios { kill, start }
 import ./briefing { is_briefed }
 import ./card { CardWalk, card_walk }
 import ./cover
-import ./facts { FactDetails, change_fact, withdraw }
+import ./facts { FactDetails, change_fact, reword, withdraw }
 import ./impact { Impact }
 import ./main { play }
 import ./notices { Quote, changes_for, confirm_all, moved_to, notices_of, score }
@@ -112,5 +112,28 @@ test "a marshal who has confirmed that a fact is back isn't told again at the po
     start([])
     move_marshal(walk.chief, walk.ann.id, walk.crossing)
     expect changes_for(walk.ann.client) == [moved_to("Crossing", "Phone box")]
+  })
+}
+
+test "a fact that goes again makes a notice just if it was passed while it was back" {
+  passes = each(true, false)
+  play(() => {
+    CardWalk { chief, ann, traffic, .. } = card_walk()
+    withdraw(chief, traffic)
+    confirm_all(ann.client)
+    reword(chief, traffic, "Cross at the island.")
+    withdraw(chief, traffic, is_withdrawn: false)
+    if passes {
+      expect ann.client.send(Server.briefing.answer(traffic, 2, "On the green man"))
+    }
+
+    withdraw(chief, traffic)
+    if passes {
+      island = Quote { version: 2, heading: "Traffic", text: "Cross at the island." }
+      expect changes_for(ann.client) == [:gone(island)] and not is_briefed(ann.client)
+      confirm_all(ann.client)
+    }
+
+    expect notices_of(ann.client).is_empty() and is_briefed(ann.client)
   })
 }
