@@ -7,6 +7,7 @@ import ./account { signed_in }
 import ./briefing { is_briefed, still_open }
 import ./cover
 import ./facts { add_fact, change_fact, reword, withdraw }
+import ./impact
 import ./main { play }
 import ./notices { Notice, notices_of }
 import ./people { invited }
@@ -19,6 +20,8 @@ type Which = Int where 0 <= it <= 1
 
 // Two marshals begin at the first post, and the third has never had one.
 type Who = Int where 0 <= it <= 2
+
+const names: List<Text> = ["ann", "bo", "cy"]
 
 type Needed = Int where 1 <= it <= 3
 
@@ -67,6 +70,8 @@ data ModelMarshal {
   shown: List<Int> = [1, 1],
   stale: List<Bool> = [false, false],
   last_passed: List<Text?> = [none, none],
+  // They've passed words that were new to them since they last confirmed that the fact had gone.
+  has_learned_since: List<Bool> = [false, false],
   to_confirm: List<List<Change>> = [[], []],  // by post
   confirmed: List<(Which, Change)> = [],      // each with its post, oldest first
 }
@@ -92,7 +97,7 @@ data Model {
 fn Model.new() -> Model {
   chief = signed_in("chief")
   post_ids = ["Start", "Finish"].map(name => add_post(chief, name, Landmark.north.typed))
-  marshals = ["ann", "bo", "cy"].map(name => {
+  marshals = names.map(name => {
     (client, id) = invited(name)
     post: Which? = if name == "cy" { none } else { 0 }
     move_marshal(chief, id, post.map(which => post_ids[which]))
@@ -124,6 +129,7 @@ fn Model.answer(edit self, who: Who, which: Which, is_right: Bool) {
   counts = needs(marshal, @facts[which]) and not marshal.stale[which]
   expect if counts { reply.status() == 200 } else { 400 <= reply.status() < 500 }
   if counts and is_right {
+    if not marshal.knows[which] { marshal.has_learned_since[which] = true }
     marshal.knows[which] = true
     marshal.last_passed[which] = @facts[which].text
   }
@@ -160,29 +166,59 @@ fn Model.confirm(edit self, who: Who, is_last: Bool) {
   marshal.client.send(Server.notices.confirm(Seen.of(notices_of(marshal.client)[at])))
   marshal.to_confirm[post].retain(change => change != changes[at])
   marshal.confirmed.push((post, changes[at]))
+  if changes[at] is :gone(which, _) { marshal.has_learned_since[which] = false }
 }
 
-fn Model.replace_fact(edit self, which: Which, take fact: ModelFact) {
+// Returns the names of those who get a notice.
+fn Model.replace_fact(edit self, which: Which, take fact: ModelFact) -> ignorable List<Text> {
+  before = copy self
+  @facts[which] = fact
   for post in 0..=1 {
-    if fact.is_for(post) == @facts[which].is_for(post) { continue }
-    for who in 0..=2 {
-      is_undone = @waiting(@marshals[who], post).any(change => change.is_about(which))
-      is_missed_here = @marshals[who].thinks_gone(which, only_at: post)
-      edit marshal = @marshals[who]
-      edit changes = marshal.to_confirm[post]
-      if is_undone {
-        changes.retain(change => not change.is_about(which))
-      } else if marshal.post != post {
-        continue
-      } else if not fact.is_for(post) {
-        if marshal.last_passed[which] is some(text) { changes.push(:gone(which, text)) }
-      } else if is_missed_here {
-        changes.push(:back(which))
+    is_coming = @facts[which].is_for(post)
+    if is_coming == before.facts[which].is_for(post) { continue }
+    for who, marshal in before.marshals {
+      is_undone = before.waiting(marshal, post).any(change => change.is_about(which))
+      next: Change? = if marshal.post != post {
+        none
+      } else if is_coming {
+        if not is_undone and marshal.thinks_gone(which, only_at: post) {
+          :back(which)
+        } else {
+          none
+        }
+      } else if not is_undone or marshal.has_learned_since[which] {
+        marshal.last_passed[which].map(text => Change.gone(which, text))
+      } else {
+        none
       }
+
+      // A notice that replaces another takes its place in the list.
+      edit changes = @marshals[who].to_confirm[post]
+      at = changes.find_where(change => change.is_about(which)) else changes.size
+      changes.retain(change => not change.is_about(which))
+      if next is some(change) { changes.insert(at, change) }
     }
   }
 
-  @facts[which] = fact
+  var notified: List<Text> = []
+  for who, marshal in @marshals {
+    post = marshal.post else continue
+    had = before.waiting(before.marshals[who], post)
+    if @waiting(marshal, post).any(change => not had.has(change)) { notified.push(names[who]) }
+  }
+
+  notified
+}
+
+// The editor's preview has to name those who then get a notice.
+fn Model.rescope(edit self, which: Which, only_post: Which?) {
+  id = @facts[which].id
+  var details = @chief.send(Server.facts.one(id)).details
+  details.scope = if only_post is some(post) { :chosen([@posts[post]]) } else { :every_post }
+  preview = @chief.send(Server.impact.of_saving(id, details))
+  change_fact(@chief, id, fact => { fact.scope = details.scope })
+  notified = @replace_fact(which, ModelFact { ..@facts[which], only_post })
+  expect preview.notified == notified
 }
 
 fn Model.set_landmark(edit self, post: Which, landmark: Landmark) {
@@ -245,13 +281,7 @@ fn Model.apply(edit self, step: Step, number: Int) {
         marshal.stale[which] = true
       }
     }
-    :rescope(which, only_post) => {
-      change_fact(@chief, @facts[which].id, fact => {
-        fact.scope = if only_post is some(post) { :chosen([@posts[post]]) } else { :every_post }
-      })
-
-      @replace_fact(which, ModelFact { ..@facts[which], only_post })
-    }
+    :rescope(which, only_post) => @rescope(which, only_post)
     :withdraw(which, is_withdrawn) => {
       withdraw(@chief, @facts[which].id, is_withdrawn)
       @replace_fact(which, ModelFact { ..@facts[which], is_withdrawn })
@@ -392,12 +422,15 @@ test "they agree through many changes to one post and one fact" (twists: Twists)
   })
 }
 
-// Most of the rules for a fact's return only come into play once its going has been confirmed.
+// Most of the rules for a fact's return only come into play once its going has been confirmed, and
+// some only if it comes back with new words.
 test "they agree about a fact that a marshal thinks has gone" (twists: Twists) with scenarios {
   set_time_limit(5m)
   play(() => {
     var model = Model()
-    opening: List<Twist> = [:answer_all, :toggle_withdrawn, :confirm(false)]
+    opening: List<Twist> = [
+      :answer_all, :toggle_withdrawn, :confirm(false), :reword, :toggle_withdrawn,
+    ]
     for number, twist in opening + twists {
       model.apply(model.step_for(twist), number)
       model.compare()
