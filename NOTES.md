@@ -83,6 +83,8 @@ Notices:
 - They also get it when a fact returns to the post where they stand, if the last thing that they
   confirmed about it there was that it had gone. That one waits at that post until it's confirmed
   there or undone, even if they confirm at another that the fact is back.
+- If a fact leaves a marshal's post while "Applies again" waits, they get "No longer applies" just
+  if they've passed it since they last confirmed, at any post, that it had gone.
 - Editing a post and withdrawing a fact warn that marshals will be asked to confirm.
 
 The pocket card:

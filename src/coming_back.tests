@@ -137,3 +137,22 @@ test "a fact that goes again makes a notice just if it was passed while it was b
     expect notices_of(ann.client).is_empty() and is_briefed(ann.client)
   })
 }
+
+test "a pass from before the confirmation makes no notice, even if the notice quoted an older one" {
+  play(() => {
+    CardWalk { chief, ann, start, crossing, traffic, .. } = card_walk()
+    change_fact(chief, traffic, fact => {
+      fact.wording.text = "Cross at the island."
+      fact.scope = :chosen([start])
+    })
+
+    move_marshal(chief, ann.id, start)
+    expect ann.client.send(Server.briefing.answer(traffic, 2, "On the green man"))
+    move_marshal(chief, ann.id, crossing)
+    expect changes_for(ann.client)[1..] == [:gone(traffic_words())]
+    confirm_all(ann.client)
+    change_fact(chief, traffic, fact => { fact.scope = :every_post })
+    withdraw(chief, traffic)
+    expect is_briefed(ann.client)
+  })
+}

@@ -214,10 +214,12 @@ spec fn is_revision(was: plan.Fact, wanted: FactDetails, now: plan.Fact) -> Bool
     }
 }
 
-// Nobody who was briefed on a fact is still briefed once it has left their post.
+// Once a fact has left their post, nobody is briefed who was briefed on it, or who has passed it
+// since they last confirmed that it had gone.
 spec fn nobody_is_left_behind(before: State, after: State, id: Text) -> Bool {
   every marshal_id: Text {
-    if requirements.is_briefed(before, marshal_id)
+    if (requirements.is_briefed(before, marshal_id)
+          or requirements.has_passed_since(before, marshal_id, id))
         and before.postings.row(marshal_id) is some(post_id)
         and before.facts.row(id) is some(was)
         and after.facts.row(id) is some(now)

@@ -84,6 +84,10 @@ export mutation confirm(user: User, edit db: State, seen: Seen<Notice>) {
     if notice.change is :gone(_) {
       board.known_gone.add(fact_id)
       beliefs.gone.add(fact_id)
+
+      // That may be later than the one that's quoted, if they've passed it at another post.
+      version = db.facts.get(fact_id)?.current.version else panic("a fact is never removed")
+      beliefs.passed_by_then[fact_id] = progress.last_passed(db, marshal, fact_id, version) else 0
     } else {
       _ = board.known_gone.swap_remove(fact_id)
       beliefs.gone.retain(id => id != fact_id)  // The other notices keep their order.
@@ -194,15 +198,18 @@ pub fn change_to_confirm(
       and if result is some(change) { is_next_change(db, marshal.id(), post_id, fact_id, change) }
   }
 
+  if db.postings.get(marshal.id()) != post_id { return none }
   board = access.noticeboard(db, marshal, post_id)
-  is_undone = board.fact_changes.has(fact_id)
-    or (was.applies_to(post_id) and access.beliefs(db, marshal).gone.has(fact_id))
-  if is_undone or db.postings.get(marshal.id()) != post_id { return none }
-  if was.applies_to(post_id) {
-    return :gone(try progress.last_passed(db, marshal, fact_id, was.current.version))
+  is_waiting = board.fact_changes.has(fact_id)
+  if not was.applies_to(post_id) {
+    return if board.known_gone.has(fact_id) and not is_waiting { :back } else { none }
   }
 
-  if board.known_gone.has(fact_id) { :back } else { none }
+  version = try progress.last_passed(db, marshal, fact_id, was.current.version)
+  beliefs = access.beliefs(db, marshal)
+  is_undone = (is_waiting or beliefs.gone.has(fact_id))
+    and version <= (beliefs.passed_by_then.get(fact_id) else 0)
+  if is_undone { none } else { :gone(version) }
 }
 
 // ## What the claims above hold a marshal's notices to
@@ -259,14 +266,27 @@ spec fn is_confirmed(was: Noticeboard, notice: Notice, now: Noticeboard) -> Bool
 }
 
 spec fn is_remembered(before: State, after: State, marshal_id: Text, notice: Notice) -> Bool {
+  (was, now) = (requirements.beliefs(before, marshal_id), requirements.beliefs(after, marshal_id))
   every id: Text {
-    requirements.thinks_gone(after, marshal_id, id)
-      == if id == notice.fact_id {
-        notice.change is :gone(_)
-      } else {
-        requirements.thinks_gone(before, marshal_id, id)
-      }
+    if id == notice.fact_id and notice.change is :gone(_) {
+      now.gone.has(id) and is_latest_pass(before, marshal_id, id, now.passed_by_then.get(id))
+    } else {
+      now.gone.has(id) == (was.gone.has(id) and id != notice.fact_id)
+        and now.passed_by_then.get(id) == was.passed_by_then.get(id)
+    }
   }
+}
+
+// It's 0 if they've passed no version.
+spec fn is_latest_pass(db: State, marshal_id: Text, id: Text, recorded: Int?) -> Bool {
+  version = recorded else return false
+  fact = db.facts.row(id) else return false
+  (version == 0
+      or (1 <= version <= fact.current.version
+        and requirements.answered_right(db, marshal_id, id, version)))
+    and every later in version + 1..=fact.current.version {
+      not requirements.answered_right(db, marshal_id, id, later)
+    }
 }
 
 // Each post that the fact has left or come to has been told, and no other noticeboard has changed.

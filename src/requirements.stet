@@ -85,16 +85,28 @@ pub spec fn has_notice(db: State, marshal_id: Text, post_id: Text) -> Bool {
     or any id: Text { has_fact_notice(db, marshal_id, post_id, id) }
 }
 
+// They've passed a version of the fact since they last confirmed that it had gone.
+pub spec fn has_passed_since(db: State, marshal_id: Text, fact_id: Text) -> Bool {
+  fact = db.facts.row(fact_id) else return false
+  any version in 1..=fact.current.version {
+    answered_right(db, marshal_id, fact_id, version)
+      and version > (beliefs(db, marshal_id).passed_by_then.get(fact_id) else 0)
+  }
+}
+
 // Whether a marshal's noticeboard has a fact after it next leaves this post, or comes to it. They
-// have to stand there, and a change that undoes one that they haven't confirmed leaves none.
+// have to stand there. A change that undoes one that they haven't confirmed leaves none, unless the
+// fact is leaving and they've passed it in between.
 pub spec fn is_owed_notice(db: State, marshal_id: Text, post_id: Text, fact_id: Text) -> Bool {
   fact = db.facts.row(fact_id) else return false
+  is_undoing = has_fact_notice(db, marshal_id, post_id, fact_id)
   db.postings.row(marshal_id) == post_id
-    and not has_fact_notice(db, marshal_id, post_id, fact_id)
-    and if applies(fact, post_id) {
-      any version in 1..=fact.current.version { answered_right(db, marshal_id, fact_id, version) }
+    and if not applies(fact, post_id) {
+      not is_undoing and noticeboard(db, marshal_id, post_id).known_gone.has(fact_id)
+    } else if is_undoing {
+      has_passed_since(db, marshal_id, fact_id)
     } else {
-      noticeboard(db, marshal_id, post_id).known_gone.has(fact_id)
+      any version in 1..=fact.current.version { answered_right(db, marshal_id, fact_id, version) }
     }
 }
 

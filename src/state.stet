@@ -42,7 +42,10 @@ pub fn Noticeboard.remove_change(edit self, fact_id: Str) {
 
 // What one marshal has confirmed about facts, wherever they stood.
 pub data Beliefs {
-  gone: Set<Text> = Set(),  // the facts of which the last thing they confirmed was their going
+  // the facts of which the last thing they confirmed was their going
+  gone: Set<Text> = Set(),
+  // By fact, the latest version that they had passed when they last confirmed its going.
+  passed_by_then: Map<Text, Int> = Map(),
 }
 
 pub data PostingIndexes { post: store.Index<Text> }
