@@ -85,6 +85,8 @@ Notices:
   there or undone, even if they confirm at another that the fact is back.
 - If a fact leaves a marshal's post while "Applies again" waits, they get "No longer applies" just
   if they've passed it since they last confirmed, at any post, that it had gone.
+- Older data has no order for confirmations. A fact's going counts as confirmed last if it was the last
+  at any one post, and as confirmed before every pass of that fact but their first.
 - Editing a post and withdrawing a fact warn that marshals will be asked to confirm.
 
 The pocket card:

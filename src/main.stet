@@ -11,6 +11,7 @@ import server/config
 import server/earlier_pages
 import server/http
 import server/private_rows
+import server/rules
 import server/saved_state
 import ./access
 import ./people
@@ -19,13 +20,15 @@ import ./reminders
 import ./routes
 import ./state { database }
 
-// An answer or a notice can only be read for its own marshal, for a chief, by the rules, or to
-// decide on a reminder. Outside state.stet, it also takes a Reader to learn whether one exists.
+// An answer or a notice can only be read for its own marshal, for a chief, by the rules, to decide
+// on a reminder, or to bring older data up to date. Outside state.stet, it also takes a Reader to
+// learn whether one exists.
 claim never uses private_rows.read_as except [
   access.oneself,
   access.overseen_by,
   access.recipient,
   state.State.rules,
+  state.State.infer_missing_beliefs,
 ]
 
 claim never uses access.recipient except [reminders.deliver]
@@ -40,6 +43,7 @@ fn main() {
     // After a deploy, a returning visitor then downloads only what has changed in the scripts.
     earlier_pages.remember(edit page, database.upload_folder().path)
     people.add_first_chief()
+    database.change(rules.no_caller(), (db, _) => db.infer_missing_beliefs())
 
     // Up to four cores serve requests. They share what's provided above, and each has its own
     // copy of anything that's created inside this call (stet doc SERVICE.cores).

@@ -145,6 +145,33 @@ test "nobody else changes what a marshal thinks has gone" {
   expect broken_rule(who, db => db.beliefs.put("bo", Private("ann", Beliefs {}))) == rule
 }
 
+test "a start may add what someone thinks has gone, but never change it" {
+  rule = "nobody confirms a notice for someone else"
+  expect broken_rule("", db => db.save_beliefs("ann", Beliefs {})) is none
+  expect broken_rule("", db => db.save_beliefs("bo", Beliefs {})) == rule
+  expect broken_rule(each("bo", "chief"), db => db.save_beliefs("ann", Beliefs {})) == rule
+}
+
+test "older data is taken to mean that a fact's going, at any post, was confirmed last" {
+  var db = sample_state()
+  for (post_id, fact_id) in [("bridge", "water"), ("finish", "medals")] {
+    for id in ["ann", "bo"] {
+      db.save_noticeboard(id, post_id, Noticeboard { known_gone: Set.of([Text(fact_id)]) })
+    }
+  }
+
+  db.answers.put(("ann", "water", 1), each(answer_by("ann"), answer_by("ann", "Wrong", false)))
+  db.answers.put(("ann", "water", 2), answer_by("ann"))
+  (ann, bo) = (private_rows.read_as("ann"), private_rows.read_as("bo"))
+  first_pass = if db.answer(ann, "water", 1)?.is_right == true { 1 } else { 2 }
+  db.infer_missing_beliefs()
+  expect db.beliefs_of(ann).gone.keys() == ["water", "medals"]
+  expect db.beliefs_of(ann).passed_by_then.get("water") == first_pass
+
+  // Bo has a row already, which knows better.
+  expect db.beliefs_of(bo) == sample_state().beliefs_of(bo)
+}
+
 test "only a chief gives someone a notice, or undoes what one is about" {
   giving =
     broken_rule("ann", db => edit_notices(edit db, it => { it.fact_changes["dogs"] = :back }))
