@@ -43,7 +43,18 @@ export query mine(user: User, db: State) -> Briefing {
     }
   }
 
-  of(db, access.oneself(user))
+  whole = of(db, access.oneself(user))
+  prove every shown in whole.items {
+    if requirements.thinks_gone(db, user.id, shown.id) {
+      any notice in whole.notices { notice.fact_id == shown.id }
+    }
+  } by {
+    if requirements.thinks_gone(db, user.id, shown.id) {
+      notices.none_is_left_out(db, user.id, whole.notices, shown.id)
+    }
+  }
+
+  whole
 }
 
 pub fn of(db: State, marshal: Marshal) -> Briefing {

@@ -2,6 +2,7 @@
 // has them confirm each one.
 import calls { Seen }
 import server/backend { Staff, User }
+import server/private_rows { Private }
 import ./access { Marshal }
 import ./plan { Edition, Fact, Place }
 import ./progress
@@ -65,9 +66,21 @@ export mutation confirm(user: User, edit db: State, seen: Seen<Notice>) {
     )
   }
 
+  // privacy.stet needs to know that nothing else went into the row.
+  claim if succeeds {
+    identical(
+      db.all_noticeboards().row((seen.value.post_id, user.id)),
+      some(Private(user.id, without(noticeboard(old db, user.id, seen.value.post_id), seen.value))),
+    )
+  }
+
   // What they're taken to think of a fact follows what they confirm about it, and nothing else.
   claim db.all_beliefs().differs_only_at(old db.all_beliefs(), user.id)
-  claim if succeeds { is_remembered(old db, db, user.id, seen.value) }
+  claim if succeeds and seen.value.fact_id is some(id) {
+    is_remembered(old db, db, user.id, id, is_gone: seen.value.change is :gone(_))
+  } else {
+    identical(db.all_beliefs(), old db.all_beliefs())
+  }
 
   // Confirming passes no question, and takes no pass away.
   claim identical(db.all_answers(), old db.all_answers())
@@ -77,29 +90,37 @@ export mutation confirm(user: User, edit db: State, seen: Seen<Notice>) {
     else fail calls.not_found("That notice isn't part of your briefing now.")
   seen.check_unchanged(notice, "This has just changed, so that doesn't count. Read it again.")
 
-  var board = access.noticeboard(db, marshal, notice.post_id)
+  if notice.fact_id is some(id) {
+    (is_gone, version) = (notice.change is :gone(_), latest_pass(db, marshal, id))
+    db.save_beliefs(user.id, access.beliefs(db, marshal).after_confirming(id, is_gone, version))
+  }
+
+  board = access.noticeboard(db, marshal, notice.post_id)
+  db.save_noticeboard(user.id, notice.post_id, without(board, notice))
+}
+
+fn without(take board: Noticeboard, notice: Notice) -> Noticeboard {
   if notice.fact_id is some(fact_id) {
-    var beliefs = access.beliefs(db, marshal)
     board.remove_change(fact_id)
     if notice.change is :gone(_) {
       board.known_gone.add(fact_id)
-      beliefs.gone.add(fact_id)
-
-      // That may be later than the one that's quoted, if they've passed it at another post.
-      version = db.facts.get(fact_id)?.current.version else panic("a fact is never removed")
-      beliefs.passed_by_then[fact_id] = progress.last_passed(db, marshal, fact_id, version) else 0
     } else {
       _ = board.known_gone.swap_remove(fact_id)
-      beliefs.gone.retain(id => id != fact_id)  // The other notices keep their order.
     }
-
-    db.save_beliefs(user.id, beliefs)
   } else {
     board.has_moved_here = false
     board.earlier_place = none
   }
 
-  db.save_noticeboard(user.id, notice.post_id, board)
+  board
+}
+
+// That may be later than the one that a notice quotes, if they've passed it at another post.
+fn latest_pass(db: State, marshal: Marshal, fact_id: Str) -> Int {
+  claim requirements.is_latest_pass(db, marshal.id(), fact_id, result)
+
+  fact = db.facts.get(fact_id) else panic("a fact is never removed")
+  progress.last_passed(db, marshal, fact_id, fact.current.version) else 0
 }
 
 // ## Making notices
@@ -226,6 +247,19 @@ pub spec fn are_notices_for(db: State, marshal_id: Text, shown: [Notice]) -> Boo
     and every notice in shown { is_notice_for(db, marshal_id, notice) }
 }
 
+// Each fact that they have a notice about is among those that are shown.
+pub proof fn none_is_left_out(db: State, marshal_id: Text, shown: [Notice], fact_id: Text) {
+  require are_notices_for(db, marshal_id, shown)
+  require db.postings.row(marshal_id) is some(post_id)
+    and requirements.has_fact_notice(db, marshal_id, post_id, fact_id)
+  claim any notice in shown { notice.fact_id == fact_id }
+
+  post_id = db.postings.row(marshal_id) else return
+  board = noticeboard(db, marshal_id, post_id)
+  fact_ids = board.fact_changes.keys() + requirements.unexpected_facts(db, marshal_id, post_id)
+  prove fact_ids.has(fact_id)
+}
+
 // It's waiting at the marshal's own post, and has the place or the words that it should.
 pub spec fn is_notice_for(db: State, marshal_id: Text, shown: Notice) -> Bool {
   Notice { fact_id, post_id, change } = shown
@@ -265,28 +299,22 @@ spec fn is_confirmed(was: Noticeboard, notice: Notice, now: Noticeboard) -> Bool
     }
 }
 
-spec fn is_remembered(before: State, after: State, marshal_id: Text, notice: Notice) -> Bool {
-  (was, now) = (requirements.beliefs(before, marshal_id), requirements.beliefs(after, marshal_id))
-  every id: Text {
-    if id == notice.fact_id and notice.change is :gone(_) {
-      now.gone.has(id) and is_latest_pass(before, marshal_id, id, now.passed_by_then.get(id))
-    } else {
-      now.gone.has(id) == (was.gone.has(id) and id != notice.fact_id)
-        and now.passed_by_then.get(id) == was.passed_by_then.get(id)
-    }
+// Their beliefs take in this confirmation, and what they had passed by then.
+pub spec fn is_remembered(
+  before: State,
+  after: State,
+  marshal_id: Text,
+  id: Text,
+  is_gone: Bool,
+) -> Bool {
+  was = requirements.beliefs(before, marshal_id)
+  any version: Int {
+    requirements.is_latest_pass(before, marshal_id, id, version)
+      and identical(
+        after.all_beliefs().row(marshal_id),
+        some(Private(marshal_id, was.after_confirming(id, is_gone, version))),
+      )
   }
-}
-
-// It's 0 if they've passed no version.
-spec fn is_latest_pass(db: State, marshal_id: Text, id: Text, recorded: Int?) -> Bool {
-  version = recorded else return false
-  fact = db.facts.row(id) else return false
-  (version == 0
-      or (1 <= version <= fact.current.version
-        and requirements.answered_right(db, marshal_id, id, version)))
-    and every later in version + 1..=fact.current.version {
-      not requirements.answered_right(db, marshal_id, id, later)
-    }
 }
 
 // Each post that the fact has left or come to has been told, and no other noticeboard has changed.

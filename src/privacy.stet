@@ -31,6 +31,7 @@ pub fn card_hides_others(user: User, a: State, b: State, now: Now) -> ProofOnly<
   proved require look_alike(user.id, a, b)
   claim result
 
+  proof same_unexpected_facts(user.id, a, b)
   in_a = outcome(() => card.mine(user, a, now))
   in_b = outcome(() => card.mine(user, b, now))
   proof_only(identical(in_a, in_b))
@@ -72,8 +73,17 @@ pub fn confirming_hides_others(
   proved require look_alike(user.id, a, b)
   claim result
 
+  proof same_unexpected_facts(user.id, a, b)
   in_a = outcome(() => notices.confirm(user, edit a, seen))
   in_b = outcome(() => notices.confirm(user, edit b, seen))
+  prove (in_a is :replied(_)) == (in_b is :replied(_))
+  prove identical(in_a, in_b)
+  if in_a is :replied(_) and seen.value.fact_id is some(id) {
+    proof same_beliefs(user.id, old a, a, old b, b, id, seen.value.change is :gone(_))
+  }
+
+  spec key = (seen.value.post_id, user.id)
+  prove identical(a.all_noticeboards().row(key), b.all_noticeboards().row(key))
   proof_only(identical(in_a, in_b) and look_alike(user.id, a, b))
 }
 
@@ -134,6 +144,7 @@ proof fn same_briefing(viewer_id: Text, a: State, b: State, from_a: Briefing, fr
   require briefing.is_briefing_for(b, viewer_id, from_b)
   claim from_a == from_b
 
+  same_unexpected_facts(viewer_id, a, b)
   same_tally(viewer_id, a, b, from_a.progress, from_b.progress)
   needed = requirements.needed_facts(a, viewer_id)
   prove every i in 0..needed.size { from_a.items[i] == from_b.items[i] } by {
@@ -160,4 +171,51 @@ proof fn same_tally(viewer_id: Text, a: State, b: State, from_a: Progress, from_
   require progress.is_tally_for(a, viewer_id, from_a)
   require progress.is_tally_for(b, viewer_id, from_b)
   claim from_a == from_b
+
+  same_unexpected_facts(viewer_id, a, b)
+  prove requirements.notice_count(a, viewer_id) == requirements.notice_count(b, viewer_id)
+  prove every id: Text {
+    every version: Int {
+      requirements.answered_right(a, viewer_id, id, version)
+        == requirements.answered_right(b, viewer_id, id, version)
+    }
+  }
+
+  prove every post_id: Text {
+    requirements.has_notice(a, viewer_id, post_id) == requirements.has_notice(b, viewer_id, post_id)
+  }
+
+  prove requirements.is_briefed(a, viewer_id) == requirements.is_briefed(b, viewer_id)
+  prove identical(requirements.needed_facts(a, viewer_id), requirements.needed_facts(b, viewer_id))
+}
+
+proof fn same_unexpected_facts(viewer_id: Text, a: State, b: State) {
+  require look_alike(viewer_id, a, b)
+  claim if a.postings.row(viewer_id) is some(post_id) {
+    requirements.unexpected_facts(a, viewer_id, post_id)
+      == requirements.unexpected_facts(b, viewer_id, post_id)
+  }
+
+  post_id = a.postings.row(viewer_id) else return
+  prove identical(requirements.beliefs(a, viewer_id), requirements.beliefs(b, viewer_id))
+  prove identical(
+    requirements.noticeboard(a, viewer_id, post_id),
+    requirements.noticeboard(b, viewer_id, post_id),
+  )
+}
+
+// The same confirmation leaves the same beliefs in both.
+proof fn same_beliefs(
+  viewer_id: Text,
+  a: State,
+  next_a: State,
+  b: State,
+  next_b: State,
+  id: Text,
+  is_gone: Bool,
+) {
+  require look_alike(viewer_id, a, b)
+  require notices.is_remembered(a, next_a, viewer_id, id, is_gone)
+  require notices.is_remembered(b, next_b, viewer_id, id, is_gone)
+  claim identical(next_a.all_beliefs().row(viewer_id), next_b.all_beliefs().row(viewer_id))
 }
