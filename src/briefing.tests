@@ -2,6 +2,7 @@ import tasks
 import test_tabs { BrowserTab, css }
 import server/scenarios { TestClient, anonymous, becomes_true, wait }
 import ./account { signed_in }
+import ./card { CardWalk, card_walk }
 import ./facts { add_fact, change_fact, reword, withdraw }
 import ./main { play }
 import ./notices { confirm_all }
@@ -383,6 +384,26 @@ test "the verdict is on the answer given here, whatever another screen does" wit
     expect tab.has_text(css("main"), "Not quite") == (here == "Wrong")
     expect tab.is_visible(if is_last_question { "Finish" } else { "Next fact" })
       == (here == "Right" or elsewhere == "Right")
+  })
+}
+
+test "a right answer whose replies are lost isn't called wrong because the one before it was"
+    with test_tabs {
+  play(() => {
+    CardWalk { chief, flo, crossing, traffic, .. } = card_walk()
+    move_marshal(chief, flo.id, crossing)
+    tab = flo.client.open_tab("/briefing/{traffic}")
+    answer_with(tab, "In any gap")
+    wait(1s)
+    tab.set_network(:lost_reply(1_000))
+    answer_with(tab, "On the green man")
+    for second in 0..105 {
+      if second == 45 { tab.set_network(:ok) }
+      expect not tab.has_text(css("main"), "Not quite")
+      wait(1s)
+    }
+
+    expect still_open(flo.client) == ["Emergency"] and tab.is_visible("Next fact")
   })
 }
 
