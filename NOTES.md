@@ -19,6 +19,7 @@ Who may see and do what:
 Being briefed:
 - A marshal is briefed only after correctly answering the current version of every fact for their post.
 - An answer sent from a screen that shows an older version doesn't count, whether it's right or wrong.
+- A marshal is never told that their right answer was wrong.
 - Only the right answer passes a question, and only for a fact at the marshal's own post.
 - A fact gets a new version when its words change, and at no other time. No version is answered
   before it's written, so a new one is open for everyone. The words that it replaces are kept for good.
@@ -126,4 +127,6 @@ The rest:
   which is good for a week and replaces the old one. Their name, role and post stay.
 - Wrong tries are unlimited. A chief sees how many each marshal has had at a fact's current version.
 - A wrong answer to a question that's been passed on another screen is pointed out, and costs nothing.
+- Until an answer's reply comes, the screen gives no verdict on it. If it learns meanwhile that the
+  question has been passed, it says just that.
 - A chief may hold a post, and then takes the check like anyone else.

@@ -407,6 +407,19 @@ test "a right answer whose replies are lost isn't called wrong because the one b
   })
 }
 
+test "a wrong answer whose replies are lost isn't called right because it's passed elsewhere"
+    with test_tabs {
+  play(() => {
+    SmallWalk { ann, water, .. } = small_walk()
+    tab = ann.open_tab("/briefing/{water}")
+    tab.set_network(:lost_reply(1_000))
+    answer_with(tab, "Wrong")
+    expect ann.send(Server.briefing.answer(water, 1, "Right"))
+    wait(45s)
+    expect tab.texts(css(".verdict h2, main .alert")) == ["You've passed this question"]
+  })
+}
+
 test "a wrong answer is counted once, whatever the network does" with test_tabs {
   play(() => {
     SmallWalk { ann, water, .. } = small_walk()

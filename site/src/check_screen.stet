@@ -28,31 +28,35 @@ view CheckScreen(id: Text) at "/briefing/{id}" in Shell {
 
 view Check(item: Item, mine: Briefing) {
   var first_version = item.version
-  var was_wrong = false  // the last answer given here, though another screen may have passed it
 
-  if item.status is :passed(_) {
-    <Passed item={item} mine={mine} was_wrong={@was_wrong}/>
-  } else {
-    if @first_version != item.version {
-      <p class="alert warning" role="alert">"The chief marshal has just changed this fact."</p>
-    }
-
-    // The key sends the marshal back to reading if a new version arrives mid-question.
-    <Attempt item={item} key={item.version} on.marked={@was_wrong = not value}/>
+  if item.status is not :passed(_) and @first_version != item.version {
+    <p class="alert warning" role="alert">"The chief marshal has just changed this fact."</p>
   }
+
+  // The key sends the marshal back to reading if a new version arrives mid-question, and keeps a
+  // verdict with the version that it's about.
+  <Attempt item={item} mine={mine} key={item.version}/>
 }
 
 type Step = reading | answering | rereading
 
-view Attempt(item: Item, on.marked: Bool) {
-  var step = Step.reading
+// Of the last answer given here, though another screen may have passed the question. It's unknown
+// from when that's sent until its reply comes, which may be never.
+type Verdict = unknown | right | wrong
 
-  if @step is :answering {
+view Attempt(item: Item, mine: Briefing) {
+  var step = Step.reading
+  var verdict: Verdict? = none
+
+  if item.status is :passed(_) {
+    <Passed item={item} mine={mine} verdict={@verdict}/>
+  } else if @step is :answering {
     <form
       on.submit={
+        @verdict = :unknown
         is_right = await Server.briefing.answer(item.id, item.version, form)
+        @verdict = if is_right { :right } else { :wrong }
         if not is_right { @step = :rereading }
-        await on.marked(is_right)
       }
     >
       <fieldset name="choice">
@@ -94,10 +98,10 @@ view WhatChanged(earlier: Str, current: Str) {
   </div>
 }
 
-view Passed(item: Item, mine: Briefing, was_wrong: Bool) {
+view Passed(item: Item, mine: Briefing, verdict: Verdict?) {
   live next = mine.items.first_where(other => other.status is not :passed(_))
 
-  if was_wrong {
+  if verdict is some(:wrong) {
     <p class="alert danger" role="alert">
       "Not quite, so read it once more. You've passed it on another screen, and that still counts."
     </p>
@@ -105,7 +109,9 @@ view Passed(item: Item, mine: Briefing, was_wrong: Bool) {
     <div class="verdict" role="status">
       <Icon name={icons.badge_check}/>
       <h2>
-        if mine.progress.is_briefed {
+        if verdict is some(:unknown) {
+          "You've passed this question"
+        } else if mine.progress.is_briefed {
           "That's right, and you're fully briefed!"
         } else {
           "That's right"
