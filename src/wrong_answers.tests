@@ -1,0 +1,46 @@
+// Removing wrong answers in the fact editor.
+import test_tabs { BrowserTab }
+import server/scenarios { wait }
+import ./briefing { small_walk }
+import ./main { play }
+
+with scenarios, test_tabs
+
+const four: List<Text> = ["In any gap", "When a car flashes", "At a run", "Behind a bus"]
+
+fn editor_with_four(is_new: Bool) -> BrowserTab {
+  walk = small_walk()
+  tab = walk.chief.open_tab(if is_new { "/facts/new" } else { "/facts/{walk.traffic}/edit" })
+  for i, text in four {
+    if i > 0 { tab.click("Add a wrong answer") }
+    tab.type("Wrong answer {i + 1}", text)
+  }
+
+  wait(2s)
+  tab
+}
+
+fn wrong_answers(tab: BrowserTab) -> List<Text> {
+  labels = [1, 2, 3, 4].map(n => "Wrong answer {n}")
+  labels.filter(label => tab.is_visible(label)).map(label => tab.value(label))
+}
+
+fn press_cross(tab: BrowserTab, number: Int, by_touch: Bool) {
+  cross = "Remove wrong answer {number}"
+  if by_touch { tab.tap(cross) } else { tab.click(cross) }
+}
+
+test "a double click or tap on a cross removes one wrong answer, and a later press another" {
+  set_time_limit(120s)
+  (is_new, by_touch, gap) = (each(false, true), each(false, true), each(100ms, 250ms))
+  play(() => {
+    tab = editor_with_four(is_new)
+    press_cross(tab, 1, by_touch)
+    wait(gap)
+    press_cross(tab, 1, by_touch)
+    expect wrong_answers(tab) == four[1..]
+    wait(2s)
+    press_cross(tab, 1, by_touch)
+    expect wrong_answers(tab) == four[2..]
+  })
+}
