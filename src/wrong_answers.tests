@@ -44,3 +44,34 @@ test "a double click or tap on a cross removes one wrong answer, and a later pre
     expect wrong_answers(tab) == four[2..]
   })
 }
+
+type Row = Int where 1 <= it <= 4
+type Gap = Int where 0 <= it <= 4  // in tenths of a second
+
+// The second press of a double one comes at the same place, after `again_after`.
+data Press { row: Row, by_touch: Bool, again_after: Gap? }
+
+type Presses = List<Press> where it.size <= 3
+
+test "each press, single or double, removes just the answer that it was aimed at" (
+  is_new: Bool,
+  presses: Presses,
+) {
+  set_time_limit(120s)
+  play(() => {
+    tab = editor_with_four(is_new)
+    var left = four
+    for press in presses {
+      row = min(press.row, left.size)
+      press_cross(tab, row, press.by_touch)
+      _ = left.remove(row - 1)
+      if press.again_after is some(tenths) and tab.is_visible("Remove wrong answer {row}") {
+        wait(100ms * tenths)
+        press_cross(tab, row, press.by_touch)
+      }
+
+      expect wrong_answers(tab) == left
+      wait(1s)
+    }
+  })
+}
