@@ -112,6 +112,7 @@ The rest:
   would leave not ready. It lists apart those that would have no facts, since no answer would mend
   that. It's hidden until the server has answered for what's in the form, and saving doesn't wait
   for it.
+- For half a second after a wrong answer is removed, no cross removes another.
 - A half-written fact or revision stays on that device, for that chief, until they save or cancel it.
   That includes a reload and a sign-out.
 - Facts are withdrawn, and never deleted. Restoring one keeps the answers that it had.

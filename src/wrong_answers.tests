@@ -30,14 +30,20 @@ fn press_cross(tab: BrowserTab, number: Int, by_touch: Bool) {
   if by_touch { tab.tap(cross) } else { tab.click(cross) }
 }
 
+// A step can take time in a scene, so the gap is counted from the start of the first press.
+fn press_twice(tab: BrowserTab, number: Int, by_touch: Bool, gap: Duration) {
+  second_at = Clock.now() + gap
+  press_cross(tab, number, by_touch)
+  if Clock.now() < second_at { wait(second_at - Clock.now()) }
+  if tab.is_visible("Remove wrong answer {number}") { press_cross(tab, number, by_touch) }
+}
+
 test "a double click or tap on a cross removes one wrong answer, and a later press another" {
   set_time_limit(120s)
   (is_new, by_touch, gap) = (each(false, true), each(false, true), each(100ms, 250ms))
   play(() => {
     tab = editor_with_four(is_new)
-    press_cross(tab, 1, by_touch)
-    wait(gap)
-    press_cross(tab, 1, by_touch)
+    press_twice(tab, 1, by_touch, gap)
     expect wrong_answers(tab) == four[1..]
     wait(2s)
     press_cross(tab, 1, by_touch)
@@ -63,13 +69,12 @@ test "each press, single or double, removes just the answer that it was aimed at
     var left = four
     for press in presses {
       row = min(press.row, left.size)
-      press_cross(tab, row, press.by_touch)
-      _ = left.remove(row - 1)
-      if press.again_after is some(tenths) and tab.is_visible("Remove wrong answer {row}") {
-        wait(100ms * tenths)
-        press_cross(tab, row, press.by_touch)
+      match press.again_after {
+        some(tenths) => press_twice(tab, row, press.by_touch, 100ms * tenths)
+        none => press_cross(tab, row, press.by_touch)
       }
 
+      _ = left.remove(row - 1)
       expect wrong_answers(tab) == left
       wait(1s)
     }

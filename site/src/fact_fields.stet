@@ -43,6 +43,14 @@ pub view WordingFields(edit wording: Draft<Wording>) {
 view WrongAnswerFields(edit wording: Draft<Wording>) {
   live count = @wording.wrong_answers.size
 
+  // The next row's cross moves under the pointer, so this sits out the rest of a double click.
+  action remove(i: Int) {
+    skip if running
+
+    _ = @wording.wrong_answers.remove(i)
+    await sleep(500ms)
+  }
+
   for i, _ in @wording.wrong_answers key i {
     <div class="wrong-answer">
       <Field label="Wrong answer {i + 1}" value={edit @wording.wrong_answers[i]} required/>
@@ -51,7 +59,7 @@ view WrongAnswerFields(edit wording: Draft<Wording>) {
           type="button"
           class="ghost icon"
           aria-label="Remove wrong answer {i + 1}"
-          on.click={_ = @wording.wrong_answers.remove(i)}
+          on.click={remove(i)}
         >
           <Icon name={icons.x}/>
         </button>
