@@ -1,11 +1,14 @@
 // The longest names that are allowed, on a phone.
+import calls { Edit }
 import test_tabs { BrowserTab, css }
-import server/scenarios
-import ./card { card_walk }
+import server/scenarios { wait }
+import ./card { CardWalk, card_walk }
+import ./facts { change_fact }
 import ./main { play }
 import ./postings { move_marshal }
-import ./posts { add_post }
+import ./posts { add_post, change_post }
 import ./results
+import ./account
 
 with scenarios, test_tabs
 
@@ -36,5 +39,58 @@ test "a marshal's screen fits a chief's phone, whatever their post is called" {
     expect not tab.overflows_horizontally(css("html, [role=menu]"))
     for label in ["Start", "Move anyway"] { tab.click(label) }
     expect walk.chief.send(Server.results.of_marshal(walk.flo.id)).posting.post_id == walk.start
+  })
+}
+
+// Repeats `letters` to the most characters that a field allows.
+fn filled(letters: Str, most: Int) -> Text { letters.repeat(most / letters.char_count()) }
+
+fn expect_fits(tab: BrowserTab) {
+  expect not tab.overflows_horizontally(css("html, main, dialog, [role=menu], [role=listbox]"))
+  if tab.is_visible(css("header nav")) { expect is_on_screen(tab, css("header nav a")) }
+}
+
+test "every screen fits a phone, with each name as long as it may be" {
+  set_time_limit(5m)
+  letters = each("W", "Old mill, ", "橋")
+  play(() => {
+    CardWalk { chief, ann, crossing, traffic, .. } = card_walk()
+    (post_name, heading, name) = (filled(letters, 60), filled(letters, 60), filled(letters, 100))
+    _ = ann.client.send(Server.account.rename(Edit.of("Ann", name)))
+    change_post(chief, crossing, post => {
+      post.name = post_name
+      post.landmark = filled(letters, 160)
+    })
+
+    change_fact(chief, traffic, fact => { fact.wording.heading = heading })
+    tab = chief.open_tab("/")
+    tab.resize(phone_width, phone_height)
+    paths: List<Text> = [
+      "/readiness", "/readiness/{crossing}", "/posts", "/people", "/people/{ann.id}", "/facts",
+      "/facts/{traffic}", "/facts/{traffic}/edit",
+    ]
+    for path in paths {
+      tab.visit(path)
+      wait(1s)
+      expect_fits(tab)
+    }
+
+    tab.click(css("[aria-label^='Remove: ']"))
+    tab.click("Choose posts")
+    expect_fits(tab)
+    expect is_on_screen(tab, css("[role=option]"))
+
+    tab.visit("/people")
+    tab.click("Post for Cy")
+    expect_fits(tab)
+    expect is_on_screen(tab, css("[role=menuitemradio]"))
+
+    own = ann.client.open_tab("/briefing", browser: "phone")
+    own.resize(phone_width, phone_height)
+    own_paths: List<Text> = ["/briefing", "/briefing/{traffic}", "/card", "/account"]
+    for path in own_paths {
+      own.visit(path)
+      expect_fits(own)
+    }
   })
 }
