@@ -7,7 +7,11 @@
 :root { --hi-vis: #e4f53d; --navy: #14233f; --radius: 0.65rem; --font-size: 0.9375rem }
 
 h1 { font-weight: 750; letter-spacing: -0.02em }
-main { overflow-wrap: anywhere }
+main, dialog, .toasts { overflow-wrap: anywhere }
+
+/* A list of posts wraps a name that's too long for it. */
+[role=menuitemradio], [role=option] { height: auto; white-space: normal }
+[role=menuitemradio] { padding-block: 3px }
 
 .hi-vis { background: var(--hi-vis); color: var(--navy) }
 .brand { display: flex; align-items: center; gap: 0.6rem; font-weight: 750 }

@@ -37,7 +37,9 @@ test "a marshal's screen fits a chief's phone, whatever their post is called" {
     tab.click("Post for Flo")
     expect is_on_screen(tab, css("[role=menuitemradio]"))
     expect not tab.overflows_horizontally(css("html, [role=menu]"))
-    for label in ["Start", "Move anyway"] { tab.click(label) }
+    tab.click("Start")
+    expect tab.is_visible("Move anyway") and not tab.overflows_horizontally(css("html, dialog"))
+    tab.click("Move anyway")
     expect walk.chief.send(Server.results.of_marshal(walk.flo.id)).posting.post_id == walk.start
   })
 }
@@ -84,6 +86,10 @@ test "every screen fits a phone, with each name as long as it may be" {
     tab.click("Post for Cy")
     expect_fits(tab)
     expect is_on_screen(tab, css("[role=menuitemradio]"))
+
+    tab.visit("/readiness/{crossing}")
+    tab.click("Move here: Cy, cy@example.com")
+    expect is_on_screen(tab, css(".toast")) and not tab.overflows_horizontally(css(".toast"))
 
     own = ann.client.open_tab("/briefing", browser: "phone")
     own.resize(phone_width, phone_height)

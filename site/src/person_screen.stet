@@ -17,7 +17,7 @@ view PersonScreen(id: Text) at "/people/{id}" in Shell {
   <title>{@report.name}</title>
   <div class="reading stack">
     <BackLink href="/people">"All marshals"</BackLink>
-    <div class="row">
+    <div class="row heading">
       <hgroup class="grow"><h1>{@report.name}</h1><p>{@email}</p></hgroup>
       <PostPicker name={@report.name} posting={@report.posting} route={@route}/>
     </div>
