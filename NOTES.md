@@ -80,7 +80,8 @@ Notices:
 - A notice that a fact has gone keeps the words that they had last passed when it went. One that it's
   back has its current words.
 - A marshal has "Applies again" whenever a fact is on their briefing and the last notice that they
-  confirmed about it, at any post, even one that's been removed, said that it had gone.
+  confirmed about it, at any post, even one that's been removed, said that it had gone. These come
+  after their other notices, in the order in which they confirmed each fact's going.
 - They also get it when a fact returns to the post where they stand, if the last thing that they
   confirmed about it there was that it had gone. That one waits at that post until it's confirmed
   there or undone, even if they confirm at another that the fact is back.

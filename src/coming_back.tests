@@ -92,6 +92,18 @@ test "the editor's preview counts the notice for a fact that was confirmed as go
   })
 }
 
+test "facts that apply again after a move come in the order that their going was confirmed" {
+  play(() => {
+    walk = card_walk()
+    CardWalk { chief, ann, emergency, traffic, .. } = walk
+    withdraw(chief, traffic)
+    withdraw_and_move_ann(walk, emergency)
+    for id in [emergency, traffic] { withdraw(chief, id, is_withdrawn: false) }
+    move_marshal(chief, ann.id, walk.crossing)
+    expect changes_for(ann.client)[1..] == [:back(traffic_words()), :back(emergency_words())]
+  })
+}
+
 test "what a marshal confirmed at a post outlasts that post" {
   play(() => {
     walk = card_walk()

@@ -144,16 +144,20 @@ fn Model.answer_all(edit self, who: Who) {
   }
 }
 
-// A marshal's notices at a post, with one for each fact there that they think has gone.
+// A marshal's notices at a post, and then one for each fact there that they think has gone, in the
+// order in which they came to think so.
 fn Model.waiting(self, marshal: ModelMarshal, post: Which) -> List<Change> {
-  var changes = marshal.to_confirm[post]
-  for which in 0..=1 {
-    if @facts[which].is_for(post) and marshal.thinks_gone(which) and not changes.has(:back(which)) {
-      changes.push(:back(which))
-    }
+  var missed: List<Which> = []
+  for (_, change) in marshal.confirmed {
+    if change is :gone(which, _) and not missed.has(which) { missed.push(which) }
+    if change is :back(which) { missed.retain(other => other != which) }
   }
 
+  changes = marshal.to_confirm[post]
   changes
+    + missed
+      .filter(which => @facts[which].is_for(post) and not changes.has(:back(which)))
+      .map(which => Change.back(which))
 }
 
 // The marshal confirms their first notice or their last, if they have any.
