@@ -92,6 +92,16 @@ test "an answer to any version but the current one doesn't count" {
   })
 }
 
+test "an answer that isn't one of the choices is refused, and is no wrong try" {
+  play(() => {
+    CardWalk { chief, ann, traffic, .. } = card_walk()
+    reword(chief, traffic, "The lights are slow.")
+    expect ann.client.send(Server.briefing.answer(traffic, 2, "Maybe")) fails e
+      and e.message == "Choose one of the answers."
+    expect ann.client.send(Server.briefing.mine()).items[1].wrong_tries == 0
+  })
+}
+
 test "a move opens only what's new, and moving back opens only what has changed since" {
   play(() => {
     SmallWalk { chief, ann, ann_id, bridge, finish, traffic, .. } = small_walk()
@@ -442,6 +452,13 @@ test "a marshal is told when there's nothing for them to answer, and why" with t
     expect tab.is_visible("Nothing to read yet") and not tab.is_visible("You're fully briefed")
     move_marshal(chief, ann_id, none)
     expect becomes_true(15s, () => tab.is_visible("You don't have a post yet"))
+  })
+}
+
+test "an address that names no fact is treated as another post's would be" with test_tabs {
+  play(() => {
+    tab = card_walk().ann.client.open_tab("/briefing/nonsense")
+    expect tab.is_visible("This fact isn't part of your briefing now")
   })
 }
 

@@ -18,10 +18,13 @@ pub data CardWalk {
   chief: TestClient,
   start: Text,
   crossing: Text,
+  finish: Text,
   emergency: Text,
   traffic: Text,
+  medals: Text,
   ann: Volunteer,
   cy: Volunteer,
+  di: Volunteer,
   ed: Volunteer,
   flo: Volunteer,
 }
@@ -50,16 +53,18 @@ pub fn card_walk() -> CardWalk {
     wrong_answers: ["In any gap"],
   })
 
-  _ = add_fact(chief, "Medals", :chosen([finish]))
-  _ = volunteer(chief, "Di", start)
+  medals = add_fact(chief, "Medals", :chosen([finish]))
   CardWalk {
     chief,
     start,
     crossing,
+    finish,
     emergency,
     traffic,
+    medals,
     ann: volunteer(chief, "Ann", crossing),
     cy: volunteer(chief, "Cy", start),
+    di: volunteer(chief, "Di", start),
     ed: volunteer(chief, "Ed", finish),
     flo: volunteer(chief, "Flo", none),
   }

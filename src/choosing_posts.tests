@@ -1,12 +1,13 @@
 // The box where a chief picks a fact's posts.
+import calls { Seen }
 import test_tabs { BrowserTab, css }
 import unicode
-import server/scenarios { wait }
+import server/scenarios { becomes_true, wait }
 import ./briefing { still_open }
 import ./card { CardWalk, card_walk }
 import ./facts { FactDetails }
 import ./main { play }
-import ./posts
+import ./posts { add_post }
 import ./readiness
 import ./results
 
@@ -125,6 +126,21 @@ test "a chief is asked before a fact is taken off its last post" {
     expect saved_facts(walk) == before and not tab.is_visible("Remove: Crossing")
     for label in ["Save", "Save for no post"] { tab.click(label) }
     expect tab.is_visible("Version 1 · No posts yet")
+  })
+}
+
+test "a fact isn't added for a post that has been removed since it was picked" {
+  play(() => {
+    walk = card_walk()
+    _ = add_post(walk.chief, "Bridge")
+    tab = write_diversion(walk)
+    pick(tab, "Bridge")
+    walk.chief.send(Server.posts.remove(Seen.of(walk.chief.send(Server.posts.list())[3])))
+    expect becomes_true(15s, () => tab.is_visible("Remove: A removed post"))
+    expect not tab.is_visible("Remove: Bridge")
+    tab.click("Add fact")
+    expect tab.is_visible("One of those posts has been removed. Choose the posts again.")
+    expect saved_facts(walk).size == 3 and still_has_diversion(tab)
   })
 }
 

@@ -7,9 +7,10 @@ import ./cover
 import ./facts { FactDetails, change_fact, reword, withdraw }
 import ./impact { Impact }
 import ./main { play }
-import ./notices { Quote, changes_for, confirm_all, moved_to, notices_of, score }
+import ./notices { Change, Quote, changes_for, confirm_all, moved_to, notices_of, score }
 import ./postings { move_marshal }
-import ./posts
+import ./posts { change_post }
+import ./plan { Place }
 import ./readiness
 import ./reminders
 
@@ -166,5 +167,69 @@ test "a pass from before the confirmation makes no notice, even if the notice qu
     change_fact(chief, traffic, fact => { fact.scope = :every_post })
     withdraw(chief, traffic)
     expect is_briefed(ann.client)
+  })
+}
+
+// Ann confirms that Emergency has gone, and is moved to Start before she confirms that it's back.
+// She confirms that at Start, but it's still waiting at Crossing.
+fn leave_a_second_notice_at_crossing(walk: CardWalk) {
+  CardWalk { chief, ann, emergency, .. } = walk
+  withdraw(chief, emergency)
+  confirm_all(ann.client)
+  withdraw(chief, emergency, is_withdrawn: false)
+  move_marshal(chief, ann.id, walk.start)
+  expect changes_for(ann.client) == [moved_to("Start"), :back(emergency_words())]
+  confirm_all(ann.client)
+  expect is_briefed(ann.client)
+}
+
+test "a notice that a fact is back waits at its post, even once that's confirmed at another" {
+  play(() => {
+    walk = card_walk()
+    CardWalk { chief, ann, crossing, .. } = walk
+    leave_a_second_notice_at_crossing(walk)
+    row = chief.send(Server.cover.for_post(crossing)).candidates.first_where(it => it.id == ann.id)
+    expect row?.questions == 0 and row?.notices == 2
+
+    move_marshal(chief, ann.id, crossing)
+    expect changes_for(ann.client) == [moved_to("Crossing", "Phone box"), :back(emergency_words())]
+    for notice in notices_of(ann.client) {
+      expect not is_briefed(ann.client)
+      ann.client.send(Server.notices.confirm(Seen.of(notice)))
+    }
+
+    expect is_briefed(ann.client)
+  })
+}
+
+// README.md gives this as a limit.
+test "a fact that goes again while that second notice waits leaves no notice" {
+  play(() => {
+    walk = card_walk()
+    leave_a_second_notice_at_crossing(walk)
+    move_marshal(walk.chief, walk.ann.id, walk.crossing)
+    withdraw(walk.chief, walk.emergency)
+    expect score(walk.ann.client) == (1, 1)
+    expect changes_for(walk.ann.client) == [moved_to("Crossing", "Phone box")]
+  })
+}
+
+test "a notice that replaces another about the same fact takes its place in the list" {
+  play(() => {
+    CardWalk { chief, ann, crossing, emergency, traffic, .. } = card_walk()
+    withdraw(chief, emergency)
+    confirm_all(ann.client)
+    reword(chief, emergency, "Ring 112.")
+    withdraw(chief, emergency, is_withdrawn: false)
+    withdraw(chief, traffic)
+    change_post(chief, crossing, post => { post.landmark = "" })
+    was = Place { name: "Crossing", landmark: "Phone box" }
+    place: Change = :place(was, Place { ..was, landmark: "" })
+    reworded = Quote { version: 2, heading: "Emergency", text: "Ring 112." }
+    expect changes_for(ann.client) == [place, :back(reworded), :gone(traffic_words())]
+
+    expect ann.client.send(Server.briefing.answer(emergency, 2, "999"))
+    withdraw(chief, emergency)
+    expect changes_for(ann.client) == [place, :gone(reworded), :gone(traffic_words())]
   })
 }

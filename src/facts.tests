@@ -87,6 +87,32 @@ test "two answers that differ only by a doubled space are refused" {
   })
 }
 
+// No Wording can break a limit, so this writes the call's JSON itself.
+test "the server takes each part of a fact up to its limit in characters, and no more" {
+  (field, most, refusal) = each(
+    ("heading", 60, "Enter a heading of up to 60 characters."),
+    ("text", 1_000, "Write the fact in up to 1,000 characters."),
+    ("question", 200, "Ask a question of up to 200 characters."),
+    ("right_answer", 120, "Enter an answer of up to 120 characters."),
+  )
+  play(() => {
+    chief = signed_in("chief")
+    wording = `{"heading":"x","text":"x","question":"x","right_answer":"x","wrong_answers":["y"]}`
+    for size in [most, most + 1] {
+      filled = wording.replace("\"{field}\":\"x", "\"{field}\":\"{"é".repeat(size)}")
+      body = `{"details":{"scope":"every_post","wording":WORDING}}`.replace("WORDING", filled)
+      reply = chief.post("/_calls/facts/add", body)
+      expect if size == most {
+        reply.status() == 200
+      } else {
+        reply.status() == 400 and reply.contains(refusal)
+      }
+    }
+
+    expect chief.send(Server.results.summaries()).size == 1
+  })
+}
+
 test "a post that's removed is taken off its facts" {
   play(() => {
     chief = signed_in("chief")

@@ -2,6 +2,7 @@ import tasks
 import test_tabs
 import server/scenarios { Checkpoint, TestClient, checkpoint, last_as_reply, set_peer, wait }
 import ./briefing { SmallWalk, pass_all, small_walk, still_open }
+import ./card { CardWalk, card_walk }
 import ./facts { reword }
 import ./main { play }
 import ./notices { briefed_walk, confirm_all, notices_of }
@@ -42,6 +43,30 @@ test "a reminder asks for a confirmation, answers or both, as the marshal owes" 
     email = last_as_reply(since.outgoing_calls("MAIL ann@example.com"))
     expect email.contains("confirm") == is_moved and email.contains("answer") == is_reworded
     expect not email.contains("You've been moved")
+  })
+}
+
+test "a reminder's subject says whether questions, a change or both are waiting" {
+  play(() => {
+    CardWalk { chief, di, start, finish, traffic, medals, .. } = card_walk()
+    for id in [traffic, medals] { reword(chief, id, "New words.") }
+    for id in [start, finish] {
+      change_post(chief, id, post => { post.landmark = "The gate" })
+    }
+
+    confirm_all(di.client)
+    since = checkpoint()
+    expect chief.send(Server.reminders.send()) == 3
+    wait(20s)
+    subjects: List<(Text, Text)> = [
+      ("ann", "Your marshal's briefing has questions waiting"),
+      ("cy", "Your marshal's briefing has a change waiting"),
+      ("ed", "Your marshal's briefing has a change and questions waiting"),
+    ]
+    for (name, subject) in subjects {
+      expect last_as_reply(since.outgoing_calls("MAIL {name}@example.com")).header("subject")
+        == subject
+    }
   })
 }
 

@@ -1,6 +1,7 @@
 import test_tabs { css }
 import server/scenarios { wait }
 import ./briefing { SmallWalk, small_walk, still_open }
+import ./card { card_walk }
 import ./facts { change_fact, reword }
 import ./main { play }
 import ./people { invited }
@@ -111,6 +112,20 @@ test "wrong tries add up until a revision, which is put down to the chief who ma
     expect chief.send(Server.results.summaries()).map(it => it.wrong_tries) == [0, 0, 0]
     expect chief.send(Server.results.of_fact(water)).history.map(it => it.author)
       == ["Chief marshal", "bo"]
+  })
+}
+
+test "a chief is told if an address names no fact or marshal, and is shown the way back"
+    with test_tabs {
+  (path, message) = each(
+    ("/facts/nonsense", "There's no such fact."),
+    ("/people/nonsense", "There's no such marshal."),
+  )
+  play(() => {
+    tab = card_walk().chief.open_tab(path)
+    expect tab.texts(css("h1")) == [message]
+    tab.click("Go to the first screen")
+    expect tab.address() == "/readiness"
   })
 }
 
