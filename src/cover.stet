@@ -10,6 +10,7 @@ import ./postings { Posting }
 import ./progress
 import ./readiness { PostStatus }
 import ./state { database, State }
+import ./waiting
 
 pub data Candidate {
   key id: Text,
@@ -52,6 +53,7 @@ fn candidate(
 ) -> Candidate {
   (marshal, posting) = (access.overseen_by(chief, member.id), postings.of(db, member.id))
   own_post = board.first_where(post => post.id == posting.post_id)
+  on_arrival = notices.on_arrival(db, marshal, post_id)
   Candidate {
     id: member.id,
     name: account.name_of(db, member.id),
@@ -61,6 +63,6 @@ fn candidate(
     is_spare: own_post?.can_spare(member.id) else true,
     is_invited: member.invited,
     questions: facts.count(((id, fact)) => not progress.has_passed(db, marshal, id, fact)),
-    notices: progress.notice_count(db, marshal, post_id, notices.on_arrival(db, marshal, post_id)),
+    notices: waiting.given_board(db, marshal, post_id, on_arrival).count(),
   }
 }

@@ -9,6 +9,7 @@ import ./progress
 import ./readiness
 import ./requirements
 import ./state { State }
+import ./waiting { Waiting }
 
 pub data Impact {
   asked: List<Text> = [],               // the names of those who would get one more question
@@ -148,8 +149,8 @@ fn would_open(db: State, proposal: Proposal, marshal: access.Marshal) -> Bool {
 
 fn would_notify(db: State, proposal: Proposal, post_id: Str, marshal: access.Marshal) -> Bool {
   (id, fact) = coming_or_going(db, proposal, post_id) else return false
-  notices.change_to_confirm(db, marshal, post_id, id, fact) is not none
-    or (proposal.scope.covers(post_id) and access.beliefs(db, marshal).gone.has(id))
+  saved = notices.change_to_confirm(db, marshal, post_id, id, fact)
+  waiting.has_fact_notice(db, marshal, id, saved, applies: proposal.scope.covers(post_id))
 }
 
 // The saved fact with its id, if the save would take it off this post or put it on.
@@ -173,12 +174,10 @@ fn would_owe_nothing(db: State, proposal: Proposal, post_id: Str, marshal: acces
     result == forecast.would_be_briefed(db, proposal, post_id, marshal.id())
   }
 
-  board = access.noticeboard(db, marshal, post_id)
+  Waiting { about_post, about_facts } = waiting.at(db, marshal, post_id)
   undone_id = coming_or_going(db, proposal, post_id).map(((id, _)) => id)
-  if board.has_moved_here
-      or board.earlier_place is not none
-      or board.fact_changes.any((id, _) => id != undone_id)
-      or progress.unexpected_facts(db, marshal, post_id, board).any(id => id != undone_id)
+  if about_post is not none
+      or about_facts.any(((id, _)) => id != undone_id)
       or would_notify(db, proposal, post_id, marshal) {
     return false
   }

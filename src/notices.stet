@@ -8,6 +8,7 @@ import ./plan { Edition, Fact, Place }
 import ./progress
 import ./requirements { applies, noticeboard }
 import ./state { FactChange, Noticeboard, State }
+import ./waiting { Waiting }
 
 // One version of a fact, without its question.
 pub data Quote { version: Int, heading: Text, text: Text }
@@ -23,20 +24,16 @@ pub fn of(db: State, marshal: Marshal) -> List<Notice> {
   claim are_notices_for(db, marshal.id(), result)
 
   post_id = db.postings.get(marshal.id()) else return []
-  board = access.noticeboard(db, marshal, post_id)
-  saved = board.fact_changes.map((id, change) => {
+  Waiting { about_post, about_facts } = waiting.at(db, marshal, post_id)
+  of_facts = about_facts.map(((id, change)) => {
     Notice { fact_id: id, post_id, change: quoted(db, id, change) }
   })
 
-  of_facts = saved + progress.unexpected_facts(db, marshal, post_id, board).map(id => {
-    Notice { fact_id: id, post_id, change: quoted(db, id, :back) }
-  })
-
   post = db.posts.get(post_id) else panic("nobody stands at a post that doesn't exist")
-  change: Change = if board.has_moved_here {
-    :moved(post.place())
-  } else {
-    :place(board.earlier_place else return of_facts, post.place())
+  change: Change = match about_post {
+    none => return of_facts
+    some(:moved) => :moved(post.place())
+    some(:place(from)) => :place(from, post.place())
   }
 
   [Notice { fact_id: none, post_id, change }] + of_facts
@@ -103,9 +100,9 @@ fn without(take board: Noticeboard, notice: Notice) -> Noticeboard {
   if notice.fact_id is some(fact_id) {
     board.remove_change(fact_id)
     if notice.change is :gone(_) {
-      board.known_gone.add(fact_id)
+      board.confirmed_gone_here.add(fact_id)
     } else {
-      _ = board.known_gone.swap_remove(fact_id)
+      _ = board.confirmed_gone_here.swap_remove(fact_id)
     }
   } else {
     board.has_moved_here = false
@@ -221,16 +218,21 @@ pub fn change_to_confirm(
 
   if db.postings.get(marshal.id()) != post_id { return none }
   board = access.noticeboard(db, marshal, post_id)
-  is_waiting = board.fact_changes.has(fact_id)
-  if not was.applies_to(post_id) {
-    return if board.known_gone.has(fact_id) and not is_waiting { :back } else { none }
+  is_leaving = was.applies_to(post_id)
+  is_undoing =
+    waiting.has_fact_notice(db, marshal, fact_id, board.fact_changes.get(fact_id), is_leaving)
+  if not is_leaving {
+    return if board.confirmed_gone_here.has(fact_id) and not is_undoing { :back } else { none }
   }
 
+  // A fact that goes again before they've confirmed its return is only news if they've passed it
+  // since they confirmed its going.
   version = try progress.last_passed(db, marshal, fact_id, was.current.version)
-  beliefs = access.beliefs(db, marshal)
-  is_undone = (is_waiting or beliefs.gone.has(fact_id))
-    and version <= (beliefs.passed_by_then.get(fact_id) else 0)
-  if is_undone { none } else { :gone(version) }
+  if is_undoing and version <= (access.beliefs(db, marshal).passed_by_then.get(fact_id) else 0) {
+    return none
+  }
+
+  :gone(version)
 }
 
 // ## What the claims above hold a marshal's notices to
@@ -240,7 +242,7 @@ pub spec fn are_notices_for(db: State, marshal_id: Text, shown: [Notice]) -> Boo
   post_id = db.postings.row(marshal_id) else return shown.is_empty()
   board = noticeboard(db, marshal_id, post_id)
   first = if requirements.has_post_notice(board) { 1 } else { 0 }
-  fact_ids = board.fact_changes.keys() + requirements.unexpected_facts(db, marshal_id, post_id)
+  fact_ids = board.fact_changes.keys() + requirements.unsaved_notices(db, marshal_id, post_id)
   shown.size == first + fact_ids.size
     and (if first == 1 { shown[0].fact_id is none })
     and (every i, id in fact_ids { shown[first + i].fact_id == id })
@@ -256,7 +258,7 @@ pub proof fn none_is_left_out(db: State, marshal_id: Text, shown: [Notice], fact
 
   post_id = db.postings.row(marshal_id) else return
   board = noticeboard(db, marshal_id, post_id)
-  fact_ids = board.fact_changes.keys() + requirements.unexpected_facts(db, marshal_id, post_id)
+  fact_ids = board.fact_changes.keys() + requirements.unsaved_notices(db, marshal_id, post_id)
   prove fact_ids.has(fact_id)
 }
 
@@ -291,10 +293,11 @@ spec fn is_confirmed(was: Noticeboard, notice: Notice, now: Noticeboard) -> Bool
     and now.has_moved_here == (was.has_moved_here and notice.fact_id is not none)
     and every id: Text {
       if id == notice.fact_id {
-        not now.fact_changes.has(id) and now.known_gone.has(id) == (notice.change is :gone(_))
+        not now.fact_changes.has(id)
+          and now.confirmed_gone_here.has(id) == (notice.change is :gone(_))
       } else {
         now.fact_changes.get(id) == was.fact_changes.get(id)
-          and now.known_gone.has(id) == was.known_gone.has(id)
+          and now.confirmed_gone_here.has(id) == was.confirmed_gone_here.has(id)
       }
     }
 }
@@ -347,7 +350,7 @@ spec fn is_told_of_fact(
     })
     and now.earlier_place == was.earlier_place
     and now.has_moved_here == was.has_moved_here
-    and identical(now.known_gone, was.known_gone)
+    and identical(now.confirmed_gone_here, was.confirmed_gone_here)
     and is_own(after, marshal_id, post_id)
 }
 
@@ -384,7 +387,7 @@ pub spec fn is_told_of_place(
   now.earlier_place == (if known == to { none } else { some(known) })
     and now.has_moved_here == was.has_moved_here
     and (every id: Text { now.fact_changes.get(id) == was.fact_changes.get(id) })
-    and identical(now.known_gone, was.known_gone)
+    and identical(now.confirmed_gone_here, was.confirmed_gone_here)
     and is_own(after, marshal_id, post_id)
 }
 
@@ -393,7 +396,7 @@ pub spec fn is_told_of_place(
 pub spec fn is_told_of_move(before: State, after: State, marshal_id: Text, post_id: Text) -> Bool {
   (was, now) = (noticeboard(before, marshal_id, post_id), noticeboard(after, marshal_id, post_id))
   identical(now.fact_changes, was.fact_changes)
-    and identical(now.known_gone, was.known_gone)
+    and identical(now.confirmed_gone_here, was.confirmed_gone_here)
     and if requirements.has_had_post(before, marshal_id) {
       now.has_moved_here and now.earlier_place is none
     } else {

@@ -31,7 +31,7 @@ pub fn card_hides_others(user: User, a: State, b: State, now: Now) -> ProofOnly<
   proved require look_alike(user.id, a, b)
   claim result
 
-  proof same_unexpected_facts(user.id, a, b)
+  proof same_unsaved_notices(user.id, a, b)
   in_a = outcome(() => card.mine(user, a, now))
   in_b = outcome(() => card.mine(user, b, now))
   proof_only(identical(in_a, in_b))
@@ -73,7 +73,7 @@ pub fn confirming_hides_others(
   proved require look_alike(user.id, a, b)
   claim result
 
-  proof same_unexpected_facts(user.id, a, b)
+  proof same_unsaved_notices(user.id, a, b)
   in_a = outcome(() => notices.confirm(user, edit a, seen))
   in_b = outcome(() => notices.confirm(user, edit b, seen))
   prove (in_a is :replied(_)) == (in_b is :replied(_))
@@ -144,7 +144,7 @@ proof fn same_briefing(viewer_id: Text, a: State, b: State, from_a: Briefing, fr
   require briefing.is_briefing_for(b, viewer_id, from_b)
   claim from_a == from_b
 
-  same_unexpected_facts(viewer_id, a, b)
+  same_unsaved_notices(viewer_id, a, b)
   same_tally(viewer_id, a, b, from_a.progress, from_b.progress)
   needed = requirements.needed_facts(a, viewer_id)
   prove every i in 0..needed.size { from_a.items[i] == from_b.items[i] } by {
@@ -172,7 +172,7 @@ proof fn same_tally(viewer_id: Text, a: State, b: State, from_a: Progress, from_
   require progress.is_tally_for(b, viewer_id, from_b)
   claim from_a == from_b
 
-  same_unexpected_facts(viewer_id, a, b)
+  same_unsaved_notices(viewer_id, a, b)
   prove requirements.notice_count(a, viewer_id) == requirements.notice_count(b, viewer_id)
   prove every id: Text {
     every version: Int {
@@ -189,11 +189,11 @@ proof fn same_tally(viewer_id: Text, a: State, b: State, from_a: Progress, from_
   prove identical(requirements.needed_facts(a, viewer_id), requirements.needed_facts(b, viewer_id))
 }
 
-proof fn same_unexpected_facts(viewer_id: Text, a: State, b: State) {
+proof fn same_unsaved_notices(viewer_id: Text, a: State, b: State) {
   require look_alike(viewer_id, a, b)
   claim if a.postings.row(viewer_id) is some(post_id) {
-    requirements.unexpected_facts(a, viewer_id, post_id)
-      == requirements.unexpected_facts(b, viewer_id, post_id)
+    requirements.unsaved_notices(a, viewer_id, post_id)
+      == requirements.unsaved_notices(b, viewer_id, post_id)
   }
 
   post_id = a.postings.row(viewer_id) else return

@@ -3,7 +3,8 @@
 import ./access { Marshal }
 import ./plan { Fact }
 import ./requirements
-import ./state { Noticeboard, State }
+import ./state { State }
+import ./waiting
 
 // How many of the facts for a marshal's post they've passed, and how many notices they have to
 // confirm there.
@@ -15,7 +16,7 @@ pub fn of(db: State, marshal: Marshal) -> Progress {
 
   facts = access.facts_for(db, marshal)
   notices = match db.postings.get(marshal.id()) {
-    some(id) => notice_count(db, marshal, id, access.noticeboard(db, marshal, id))
+    some(id) => waiting.at(db, marshal, id).count()
     none => 0
   }
 
@@ -32,28 +33,6 @@ pub fn of(db: State, marshal: Marshal) -> Progress {
       and notices == 0
       and facts.all(((id, fact)) => has_passed(db, marshal, id, fact)),
   }
-}
-
-// How many notices a marshal has at a post, if `board` is their noticeboard there.
-pub fn notice_count(db: State, marshal: Marshal, post_id: Str, board: Noticeboard) -> Int {
-  board.count() + unexpected_facts(db, marshal, post_id, board).size
-}
-
-// The facts for a post that the marshal thinks have gone, apart from those on `board`. Each has a
-// notice that it applies again, which isn't saved, so it doesn't matter how they came to meet it.
-pub fn unexpected_facts(
-  db: State,
-  marshal: Marshal,
-  post_id: Str,
-  board: Noticeboard,
-) -> List<Text> {
-  claim if identical(board, requirements.noticeboard(db, marshal.id(), post_id)) {
-    result == requirements.unexpected_facts(db, marshal.id(), post_id)
-  }
-
-  access.beliefs(db, marshal).gone.keys().filter(id => {
-    db.facts.get(id)?.applies_to(post_id) == true and not board.fact_changes.has(id)
-  })
 }
 
 pub fn has_passed(db: State, marshal: Marshal, fact_id: Str, fact: Fact) -> Bool {

@@ -54,22 +54,24 @@ pub spec fn beliefs(db: State, marshal_id: Text) -> Beliefs {
   stored.read(private_rows.read_as(marshal_id)) else Beliefs {}
 }
 
-// The last notice that they confirmed about this fact, at any post, said that it had gone.
+// The last notice that they confirmed about this fact, at any post, said that it had gone. They may
+// well be right.
 pub spec fn thinks_gone(db: State, marshal_id: Text, fact_id: Text) -> Bool {
   beliefs(db, marshal_id).gone.has(fact_id)
 }
 
-// They think that the fact has gone, but it applies to this post.
-pub spec fn is_mistaken(db: State, marshal_id: Text, post_id: Text, fact_id: Text) -> Bool {
+// They think that the fact has gone, but it applies to this post, so they have a notice about it.
+pub spec fn wrongly_thinks_gone(db: State, marshal_id: Text, post_id: Text, fact_id: Text) -> Bool {
   thinks_gone(db, marshal_id, fact_id)
     and db.facts.row(fact_id) is some(fact)
     and applies(fact, post_id)
 }
 
-// The facts that they're mistaken about at a post, and that their noticeboard there doesn't have.
-pub spec fn unexpected_facts(db: State, marshal_id: Text, post_id: Text) -> [Text] {
+// The facts that they wrongly think have gone from a post, apart from those that have a saved
+// notice there.
+pub spec fn unsaved_notices(db: State, marshal_id: Text, post_id: Text) -> [Text] {
   beliefs(db, marshal_id).gone.keys().filter(id => {
-    is_mistaken(db, marshal_id, post_id, id)
+    wrongly_thinks_gone(db, marshal_id, post_id, id)
       and not noticeboard(db, marshal_id, post_id).fact_changes.has(id)
   })
 }
@@ -88,7 +90,7 @@ pub spec fn has_post_notice(board: Noticeboard) -> Bool {
 
 pub spec fn has_fact_notice(db: State, marshal_id: Text, post_id: Text, fact_id: Text) -> Bool {
   noticeboard(db, marshal_id, post_id).fact_changes.has(fact_id)
-    or is_mistaken(db, marshal_id, post_id, fact_id)
+    or wrongly_thinks_gone(db, marshal_id, post_id, fact_id)
 }
 
 pub spec fn has_notice(db: State, marshal_id: Text, post_id: Text) -> Bool {
@@ -113,7 +115,7 @@ pub spec fn is_owed_notice(db: State, marshal_id: Text, post_id: Text, fact_id: 
   is_undoing = has_fact_notice(db, marshal_id, post_id, fact_id)
   db.postings.row(marshal_id) == post_id
     and if not applies(fact, post_id) {
-      not is_undoing and noticeboard(db, marshal_id, post_id).known_gone.has(fact_id)
+      not is_undoing and noticeboard(db, marshal_id, post_id).confirmed_gone_here.has(fact_id)
     } else if is_undoing {
       has_passed_since(db, marshal_id, fact_id)
     } else {
@@ -126,7 +128,7 @@ pub spec fn notice_count(db: State, marshal_id: Text) -> Int {
   post_id = db.postings.row(marshal_id) else return 0
   board = noticeboard(db, marshal_id, post_id)
   board.fact_changes.size
-    + unexpected_facts(db, marshal_id, post_id).size
+    + unsaved_notices(db, marshal_id, post_id).size
     + if has_post_notice(board) { 1 } else { 0 }
 }
 

@@ -16,20 +16,19 @@ pub data Answer { choice: Text, is_right: Bool, wrong_tries: Int, at: Moment }
 // A fact has left a post, or has come back to it.
 pub type FactChange = gone(last_passed_version: Int) | back
 
-// What one marshal has yet to confirm at one post.
+// The notices that are saved for one marshal at one post. waiting.stet adds those that aren't.
 pub data Noticeboard {
   earlier_place: Place? = none,  // the post as they last knew it, if it has changed since
   fact_changes: Map<Text, FactChange> = Map(),  // by fact
-  // the facts of which the last thing they confirmed here was their going
-  known_gone: Set<Text> = Set(),
+  // The facts of which the last thing they confirmed here was their going. Unlike `Beliefs.gone`,
+  // this ignores what they've confirmed at other posts.
+  confirmed_gone_here: Set<Text> = Set(),
   // They have yet to confirm their move here. That takes the place of `earlier_place`. It can stay
   // when they leave, since coming back is another move.
   has_moved_here: Bool = false,
 }
 
-pub fn Noticeboard.count(self) -> Int {
-  @fact_changes.size + if @has_moved_here or @earlier_place is not none { 1 } else { 0 }
-}
+pub Noticeboard is store.Row { confirmed_gone_here as "known_gone" }
 
 // The others keep their order, so that they don't move about on the screen.
 pub fn Noticeboard.remove_change(edit self, fact_id: Str) {
@@ -42,7 +41,7 @@ pub fn Noticeboard.remove_change(edit self, fact_id: Str) {
 
 // What one marshal has confirmed about facts, wherever they stood.
 pub data Beliefs {
-  // the facts of which the last thing they confirmed was their going
+  // The facts that they think have gone, since that's the last thing they confirmed about each.
   gone: Set<Text> = Set(),
   // By fact, the latest version that they had passed when they last confirmed its going.
   passed_by_then: Map<Text, Int> = Map(),
@@ -271,7 +270,7 @@ fn confirms_nothing(before: State, after: State, reader: Reader, post_id: Str) -
       or before.facts.get(id)?.applies_to(post_id) != after.facts.get(id)?.applies_to(post_id)
   })
 
-  keeps_move and keeps_place and keeps_facts and was.known_gone == now.known_gone
+  keeps_move and keeps_place and keeps_facts and was.confirmed_gone_here == now.confirmed_gone_here
 }
 
 // No version is answered before it's written. That's why a new one is open for everyone.
@@ -379,7 +378,7 @@ pub fn State.infer_missing_beliefs(edit self) {
   for (post_id, marshal_id) in @noticeboards.all().keys() {
     if @beliefs.has(marshal_id) { continue }
     reader = private_rows.read_as(marshal_id)
-    for fact_id in @noticeboard(reader, post_id).known_gone {
+    for fact_id in @noticeboard(reader, post_id).confirmed_gone_here {
       edit held = inferred.get_or_insert(marshal_id, Beliefs {})
       held.gone.add(fact_id)
       if @first_passed(reader, fact_id) is some(version) { held.passed_by_then[fact_id] = version }

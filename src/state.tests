@@ -131,8 +131,10 @@ test "nobody confirms a notice for someone else" {
   expect broken_rule(who, db => edit_notices(edit db, it => { it.earlier_place = none }))
     == expected
   expect broken_rule(who, db => edit_notices(edit db, it => it.fact_changes.clear())) == expected
-  expect broken_rule(who, db => edit_notices(edit db, it => { it.known_gone.add("water") }))
-    == expected
+  expect broken_rule(who, db => edit_notices(edit db, it => {
+    it.confirmed_gone_here.add("water")
+  })) == expected
+
   misfiled = Private("ann", waiting_notices())
   expect broken_rule(who, db => db.noticeboards.put(("finish", "bo"), misfiled)) == rule
 }
@@ -156,7 +158,7 @@ test "older data is taken to mean that a fact's going, at any post, was confirme
   var db = sample_state()
   for (post_id, fact_id) in [("bridge", "water"), ("finish", "medals")] {
     for id in ["ann", "bo"] {
-      db.save_noticeboard(id, post_id, Noticeboard { known_gone: Set.of([Text(fact_id)]) })
+      db.save_noticeboard(id, post_id, Noticeboard { confirmed_gone_here: Set.of([Text(fact_id)]) })
     }
   }
 
