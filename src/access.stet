@@ -5,7 +5,8 @@ import server/backend { Staff, User }
 import server/private_rows { Reader }
 import ./plan { Edition, Fact, Post }
 import ./requirements
-import ./state { Answer, Beliefs, Noticeboard, State }
+import ./saved_notices { Beliefs, Noticeboard }
+import ./state { Answer, State }
 
 // ## The whole plan, for chiefs
 

@@ -21,8 +21,8 @@ import ./routes
 import ./state { database }
 
 // An answer or a notice can only be read for its own marshal, for a chief, by the rules, to decide
-// on a reminder, or to bring older data up to date. Outside state.stet, it also takes a Reader to
-// learn whether one exists.
+// on a reminder, or to bring older data up to date. Outside the state module, it also takes a
+// Reader to learn whether one exists.
 claim never uses private_rows.read_as except [
   access.oneself,
   access.overseen_by,

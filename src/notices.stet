@@ -7,7 +7,8 @@ import ./access { Marshal }
 import ./plan { Edition, Fact, Place }
 import ./progress
 import ./requirements { applies, noticeboard }
-import ./state { FactChange, Noticeboard, State }
+import ./saved_notices { FactChange, Noticeboard }
+import ./state { State }
 import ./waiting { Waiting }
 
 // One version of a fact, without its question.

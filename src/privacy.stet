@@ -11,10 +11,10 @@ import ./notices { Notice }
 import ./plan { Edition }
 import ./progress { Progress }
 import ./requirements
-import ./state { State, UserName, look_alike }
+import ./state { State, UserName, same_to_viewer }
 
 pub fn briefing_hides_others(user: User, a: State, b: State) -> ProofOnly<Bool> fails nothing {
-  proved require look_alike(user.id, a, b)
+  proved require same_to_viewer(user.id, a, b)
   claim result
 
   in_a = outcome(() => briefing.mine(user, a))
@@ -28,7 +28,7 @@ pub fn briefing_hides_others(user: User, a: State, b: State) -> ProofOnly<Bool> 
 
 pub fn card_hides_others(user: User, a: State, b: State, now: Now) -> ProofOnly<Bool>
     fails nothing {
-  proved require look_alike(user.id, a, b)
+  proved require same_to_viewer(user.id, a, b)
   claim result
 
   proof same_unsaved_notices(user.id, a, b)
@@ -38,7 +38,7 @@ pub fn card_hides_others(user: User, a: State, b: State, now: Now) -> ProofOnly<
 }
 
 pub fn account_hides_others(user: User, a: State, b: State) -> ProofOnly<Bool> fails nothing {
-  proved require look_alike(user.id, a, b)
+  proved require same_to_viewer(user.id, a, b)
   claim result
 
   in_a = outcome(() => account.me(user, a))
@@ -56,12 +56,12 @@ pub fn answering_hides_others(
   version: Int,
   choice: Text,
 ) -> ProofOnly<Bool> fails nothing {
-  proved require look_alike(user.id, a, b)
+  proved require same_to_viewer(user.id, a, b)
   claim result
 
   in_a = outcome(() => briefing.answer(user, edit a, edit tx, id, version, choice))
   in_b = outcome(() => briefing.answer(user, edit b, edit tx, id, version, choice))
-  proof_only(identical(in_a, in_b) and look_alike(user.id, a, b))
+  proof_only(identical(in_a, in_b) and same_to_viewer(user.id, a, b))
 }
 
 pub fn confirming_hides_others(
@@ -70,7 +70,7 @@ pub fn confirming_hides_others(
   edit b: State,
   seen: Seen<Notice>,
 ) -> ProofOnly<Bool> fails nothing {
-  proved require look_alike(user.id, a, b)
+  proved require same_to_viewer(user.id, a, b)
   claim result
 
   proof same_unsaved_notices(user.id, a, b)
@@ -84,7 +84,7 @@ pub fn confirming_hides_others(
 
   spec key = (seen.value.post_id, user.id)
   prove identical(a.all_noticeboards().row(key), b.all_noticeboards().row(key))
-  proof_only(identical(in_a, in_b) and look_alike(user.id, a, b))
+  proof_only(identical(in_a, in_b) and same_to_viewer(user.id, a, b))
 }
 
 pub fn renaming_hides_others(
@@ -93,12 +93,12 @@ pub fn renaming_hides_others(
   edit b: State,
   change: Edit<UserName>,
 ) -> ProofOnly<Bool> fails nothing {
-  proved require look_alike(user.id, a, b)
+  proved require same_to_viewer(user.id, a, b)
   claim result
 
   in_a = outcome(() => account.rename(user, edit a, change))
   in_b = outcome(() => account.rename(user, edit b, change))
-  proof_only(identical(in_a, in_b) and look_alike(user.id, a, b))
+  proof_only(identical(in_a, in_b) and same_to_viewer(user.id, a, b))
 }
 
 // Answering copies nothing to a place that another marshal can see.
@@ -114,7 +114,7 @@ pub fn answering_leaves_no_trace(
   claim result
 
   _ = outcome(() => briefing.answer(other, edit db, edit tx, id, version, choice))
-  proof_only(other.id == viewer_id or look_alike(viewer_id, old db, db))
+  proof_only(other.id == viewer_id or same_to_viewer(viewer_id, old db, db))
 }
 
 // Nor does confirming.
@@ -127,7 +127,7 @@ pub fn confirming_leaves_no_trace(
   claim result
 
   _ = outcome(() => notices.confirm(other, edit db, seen))
-  proof_only(other.id == viewer_id or look_alike(viewer_id, old db, db))
+  proof_only(other.id == viewer_id or same_to_viewer(viewer_id, old db, db))
 }
 
 type Outcome<T, E> = replied(T) | refused(E)
@@ -139,7 +139,7 @@ fn outcome<T, E>(call: fn() -> T fails E) -> Outcome<T, E> {
 // ## A briefing's claims leave it no room to differ
 
 proof fn same_briefing(viewer_id: Text, a: State, b: State, from_a: Briefing, from_b: Briefing) {
-  require look_alike(viewer_id, a, b)
+  require same_to_viewer(viewer_id, a, b)
   require briefing.is_briefing_for(a, viewer_id, from_a)
   require briefing.is_briefing_for(b, viewer_id, from_b)
   claim from_a == from_b
@@ -160,14 +160,14 @@ proof fn same_item(
   from_a: Item,
   from_b: Item,
 ) {
-  require look_alike(viewer_id, a, b) and from_a.id == from_b.id
+  require same_to_viewer(viewer_id, a, b) and from_a.id == from_b.id
   require briefing.is_item_for(a, viewer_id, edition, from_a)
   require briefing.is_item_for(b, viewer_id, edition, from_b)
   claim from_a == from_b
 }
 
 proof fn same_tally(viewer_id: Text, a: State, b: State, from_a: Progress, from_b: Progress) {
-  require look_alike(viewer_id, a, b)
+  require same_to_viewer(viewer_id, a, b)
   require progress.is_tally_for(a, viewer_id, from_a)
   require progress.is_tally_for(b, viewer_id, from_b)
   claim from_a == from_b
@@ -190,7 +190,7 @@ proof fn same_tally(viewer_id: Text, a: State, b: State, from_a: Progress, from_
 }
 
 proof fn same_unsaved_notices(viewer_id: Text, a: State, b: State) {
-  require look_alike(viewer_id, a, b)
+  require same_to_viewer(viewer_id, a, b)
   claim if a.postings.row(viewer_id) is some(post_id) {
     requirements.unsaved_notices(a, viewer_id, post_id)
       == requirements.unsaved_notices(b, viewer_id, post_id)
@@ -214,7 +214,7 @@ proof fn same_beliefs(
   id: Text,
   is_gone: Bool,
 ) {
-  require look_alike(viewer_id, a, b)
+  require same_to_viewer(viewer_id, a, b)
   require notices.is_remembered(a, next_a, viewer_id, id, is_gone)
   require notices.is_remembered(b, next_b, viewer_id, id, is_gone)
   claim identical(next_a.all_beliefs().row(viewer_id), next_b.all_beliefs().row(viewer_id))

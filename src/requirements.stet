@@ -3,7 +3,8 @@
 import unicode
 import server/private_rows
 import ./plan { Edition, Fact, Scope, Wording }
-import ./state { Answer, Beliefs, Noticeboard, State }
+import ./saved_notices { Beliefs, Noticeboard }
+import ./state { Answer, State }
 
 pub spec fn applies(fact: Fact, post_id: Text) -> Bool {
   not fact.is_withdrawn and covers(fact.scope, post_id)

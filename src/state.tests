@@ -140,7 +140,7 @@ test "nobody confirms a notice for someone else" {
 }
 
 test "nobody else changes what a marshal thinks has gone" {
-  (rule, who) = ("nobody confirms a notice for someone else", each("bo", "ann", "chief"))
+  (rule, who) = ("nobody else changes what a marshal thinks has gone", each("bo", "ann", "chief"))
   expect broken_rule(who, db => db.save_beliefs("bo", Beliefs {}))
     == if who == "bo" { none } else { some(rule) }
   expect broken_rule(who, db => db.beliefs.remove("bo")) == rule
@@ -148,7 +148,7 @@ test "nobody else changes what a marshal thinks has gone" {
 }
 
 test "a start may add what someone thinks has gone, but never change it" {
-  rule = "nobody confirms a notice for someone else"
+  rule = "nobody else changes what a marshal thinks has gone"
   expect broken_rule("", db => db.save_beliefs("ann", Beliefs {})) is none
   expect broken_rule("", db => db.save_beliefs("bo", Beliefs {})) == rule
   expect broken_rule(each("bo", "chief"), db => db.save_beliefs("ann", Beliefs {})) == rule

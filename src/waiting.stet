@@ -11,7 +11,8 @@
 import ./access { Marshal }
 import ./plan { Place }
 import ./requirements
-import ./state { FactChange, Noticeboard, State }
+import ./saved_notices { FactChange, Noticeboard }
+import ./state { State }
 
 pub type PostChange = moved | place(from: Place)
 
