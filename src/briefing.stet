@@ -2,6 +2,7 @@
 import calls
 import server/backend { Tx, User }
 import ./access { Marshal }
+import ./notice_requirements { are_notices_for, none_is_left_out }
 import ./notices { Notice }
 import ./plan { Fact, Place }
 import ./progress { Progress }
@@ -50,7 +51,7 @@ export query mine(user: User, db: State) -> Briefing {
     }
   } by {
     if requirements.thinks_gone(db, user.id, shown.id) {
-      notices.none_is_left_out(db, user.id, whole.notices, shown.id)
+      none_is_left_out(db, user.id, whole.notices, shown.id)
     }
   }
 
@@ -166,7 +167,7 @@ pub spec fn is_briefing_for(db: State, marshal_id: Text, shown: Briefing) -> Boo
     and (every i, (id, fact) in requirements.needed_facts(db, marshal_id) {
       items[i].id == id and is_item_for(db, marshal_id, fact.current, items[i])
     })
-    and notices.are_notices_for(db, marshal_id, to_confirm)
+    and are_notices_for(db, marshal_id, to_confirm)
     and progress.is_tally_for(db, marshal_id, tally)
 }
 

@@ -4,7 +4,7 @@ import server/backend { Staff }
 import server/members { Member }
 import ./access
 import ./account
-import ./notices
+import ./announcing
 import ./plan { Fact }
 import ./postings { Posting }
 import ./progress
@@ -53,7 +53,7 @@ fn candidate(
 ) -> Candidate {
   (marshal, posting) = (access.overseen_by(chief, member.id), postings.of(db, member.id))
   own_post = board.first_where(post => post.id == posting.post_id)
-  on_arrival = notices.on_arrival(db, marshal, post_id)
+  on_arrival = announcing.on_arrival(db, marshal, post_id)
   Candidate {
     id: member.id,
     name: account.name_of(db, member.id),

@@ -2,9 +2,10 @@
 import calls { Edit, Seen }
 import server/backend { Staff, Tx }
 import ./access
+import ./announcing { announce_fact }
 import ./forecast { ready_after_saving }
 import ./look_alikes
-import ./notices
+import ./notice_requirements { is_announced }
 import ./plan { Edition, Scope, Wording }
 import ./requirements
 import ./state { State }
@@ -111,7 +112,7 @@ export mutation revise(
   }
 
   claim if succeeds and (old db).facts.row(id) is some(was) and db.facts.row(id) is some(now) {
-    notices.is_announced(old db, db, id, was, now)
+    is_announced(old db, db, id, was, now)
   }
 
   claim if succeeds { nobody_is_left_behind(old db, db, id) }
@@ -140,7 +141,7 @@ export mutation revise(
     }
   }
 
-  notices.announce_fact(edit db, chief, id, saved, fact)
+  announce_fact(edit db, chief, id, saved, fact)
   db.facts.put(id, fact)
   proof forecast.comes_true(old db, db, id, requested, saved, fact)
   shown(id, fact).details
@@ -162,7 +163,7 @@ export mutation set_withdrawn(chief: Staff, edit db: State, seen: Seen<Fact>, is
   claim if succeeds
       and (old db).facts.row(seen.value.id) is some(was)
       and db.facts.row(seen.value.id) is some(now) {
-    notices.is_announced(old db, db, seen.value.id, was, now)
+    is_announced(old db, db, seen.value.id, was, now)
   }
 
   claim if succeeds { nobody_is_left_behind(old db, db, seen.value.id) }
@@ -172,7 +173,7 @@ export mutation set_withdrawn(chief: Staff, edit db: State, seen: Seen<Fact>, is
   saved = access.fact(db, chief, id)
   seen.check_unchanged(shown(id, saved))
   fact = plan.Fact { ..saved, is_withdrawn }
-  notices.announce_fact(edit db, chief, id, saved, fact)
+  announce_fact(edit db, chief, id, saved, fact)
   db.facts.put(id, fact)
 }
 

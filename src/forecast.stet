@@ -1,7 +1,7 @@
 // Which posts would be ready if a fact were saved. facts.stet proves that this is what saving does,
 // and impact.stet that it's what the editor's preview says.
 import ./facts { FactDetails }
-import ./notices
+import ./notice_requirements { is_announced }
 import ./plan { Fact, Scope }
 import ./requirements { answered_right, applies }
 import ./state { State }
@@ -102,7 +102,7 @@ pub proof fn comes_true(
   require now.scope == details.scope and now.is_withdrawn == was.is_withdrawn
   require now.current.version
     == was.current.version + if details.wording.reads_like(was.current.wording) { 0 } else { 1 }
-  require notices.is_announced(before, after, id, was, now)
+  require is_announced(before, after, id, was, now)
   claim if before.is_valid() {
     every post_id: Text {
       requirements.is_ready(after, post_id) == ready_after_saving(before, id, details, post_id)

@@ -1,9 +1,9 @@
 // What saving a fact would reopen, so that a chief knows before they do it.
 import server/backend { Staff }
 import ./access
+import ./announcing
 import ./facts { FactDetails }
 import ./forecast { Proposal }
-import ./notices
 import ./plan { Fact, Post }
 import ./progress
 import ./readiness
@@ -149,7 +149,7 @@ fn would_open(db: State, proposal: Proposal, marshal: access.Marshal) -> Bool {
 
 fn would_notify(db: State, proposal: Proposal, post_id: Str, marshal: access.Marshal) -> Bool {
   (id, fact) = coming_or_going(db, proposal, post_id) else return false
-  saved = notices.change_to_confirm(db, marshal, post_id, id, fact)
+  saved = announcing.change_to_confirm(db, marshal, post_id, id, fact)
   waiting.has_fact_notice(db, marshal, id, saved, applies: proposal.scope.covers(post_id))
 }
 

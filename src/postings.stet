@@ -2,7 +2,8 @@
 import calls { Seen }
 import server/backend { Staff, Tx }
 import ./access
-import ./notices
+import ./announcing
+import ./notice_requirements { is_left_alone, is_told_of_move }
 import ./readiness
 import ./requirements { briefed_count, is_briefed, is_ready }
 import ./state { State }
@@ -43,9 +44,9 @@ export mutation move(
   claim every post_id: Text {
     every marshal_id: Text {
       if marshal_id == who and db.postings.row(who) == post_id and from != post_id {
-        notices.is_told_of_move(old db, db, marshal_id, post_id)
+        is_told_of_move(old db, db, marshal_id, post_id)
       } else {
-        notices.is_left_alone(old db, db, marshal_id, post_id)
+        is_left_alone(old db, db, marshal_id, post_id)
       }
     }
   }
@@ -97,7 +98,7 @@ export mutation move(
   }
 
   if to is some(post_id) {
-    board = notices.on_arrival(db, access.overseen_by(chief, marshal_id), post_id)
+    board = announcing.on_arrival(db, access.overseen_by(chief, marshal_id), post_id)
     db.save_noticeboard(marshal_id, post_id, board)
     db.postings.put(marshal_id, post_id)
   } else {

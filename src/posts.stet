@@ -2,8 +2,9 @@
 import calls { Edit, Seen }
 import server/backend { Staff, Tx }
 import ./access
+import ./announcing { announce_place }
 import ./look_alikes
-import ./notices
+import ./notice_requirements { is_left_alone, is_told_of_place }
 import ./plan { Headcount, Landmark, PostName }
 import ./requirements
 import ./state { State }
@@ -47,13 +48,13 @@ export mutation update(
 
   claim if succeeds and (old db).posts.row(id) is some(was) and db.posts.row(id) is some(now) {
     every marshal_id: Text {
-      notices.is_told_of_place(old db, db, marshal_id, id, was.place(), now.place())
+      is_told_of_place(old db, db, marshal_id, id, was.place(), now.place())
     }
   }
 
   claim every post_id: Text {
     every marshal_id: Text {
-      post_id == id or notices.is_left_alone(old db, db, marshal_id, post_id)
+      post_id == id or is_left_alone(old db, db, marshal_id, post_id)
     }
   }
 
@@ -71,7 +72,7 @@ export mutation update(
   check_name_is_free(access.route(db, chief), id, details.name)
   PostDetails { name, landmark, needed } = details
   updated = plan.Post { ..saved, name, landmark, needed }
-  notices.announce_place(edit db, chief, id, saved.place(), updated.place())
+  announce_place(edit db, chief, id, saved.place(), updated.place())
   db.posts.put(id, updated)
   details
 }

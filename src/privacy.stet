@@ -7,6 +7,7 @@ import server/backend { Now, Tx, User }
 import ./account
 import ./briefing { Briefing, Item }
 import ./card
+import ./notice_requirements { is_remembered }
 import ./notices { Notice }
 import ./plan { Edition }
 import ./progress { Progress }
@@ -215,7 +216,7 @@ proof fn same_beliefs(
   is_gone: Bool,
 ) {
   require same_to_viewer(viewer_id, a, b)
-  require notices.is_remembered(a, next_a, viewer_id, id, is_gone)
-  require notices.is_remembered(b, next_b, viewer_id, id, is_gone)
+  require is_remembered(a, next_a, viewer_id, id, is_gone)
+  require is_remembered(b, next_b, viewer_id, id, is_gone)
   claim identical(next_a.all_beliefs().row(viewer_id), next_b.all_beliefs().row(viewer_id))
 }
