@@ -85,8 +85,8 @@ pub spec fn is_remembered(
   is_gone: Bool,
 ) -> Bool {
   was = requirements.beliefs(before, marshal_id)
-  any version: Int {
-    requirements.is_latest_pass(before, marshal_id, id, version)
+  any version: Int? {
+    requirements.is_last_passed(before, marshal_id, id, version)
       and identical(
         after.all_beliefs().row(marshal_id),
         some(Private(marshal_id, was.after_confirming(id, is_gone, version))),

@@ -43,8 +43,12 @@ pub fn of(db: State, marshal: Marshal) -> List<Notice> {
 fn quoted(db: State, fact_id: Str, change: FactChange) -> Change {
   match change {
     :gone(version) => :gone(quote(db.edition(fact_id, version)))
-    :back => :back(quote(db.facts.get(fact_id)?.current else panic("a fact is never removed")))
+    :back => :back(quote(current_edition(db, fact_id)))
   }
+}
+
+fn current_edition(db: State, fact_id: Str) -> Edition {
+  db.facts.get(fact_id)?.current else panic("a fact is never removed")
 }
 
 fn quote(edition: Edition) -> Quote {
@@ -68,7 +72,12 @@ export mutation confirm(user: User, edit db: State, seen: Seen<Notice>) {
   claim if succeeds {
     identical(
       db.all_noticeboards().row((seen.value.post_id, user.id)),
-      some(Private(user.id, without(noticeboard(old db, user.id, seen.value.post_id), seen.value))),
+      some(
+        Private(
+          user.id,
+          after_confirming(noticeboard(old db, user.id, seen.value.post_id), seen.value),
+        )
+      ),
     )
   }
 
@@ -89,15 +98,18 @@ export mutation confirm(user: User, edit db: State, seen: Seen<Notice>) {
   seen.check_unchanged(notice, "This has just changed, so that doesn't count. Read it again.")
 
   if notice.fact_id is some(id) {
-    (is_gone, version) = (notice.change is :gone(_), latest_pass(db, marshal, id))
+    // This may be later than the version that the notice quotes, if they've passed it elsewhere.
+    version = progress.last_passed(db, marshal, id, current_edition(db, id).version)
+    is_gone = notice.change is :gone(_)
     db.save_beliefs(user.id, access.beliefs(db, marshal).after_confirming(id, is_gone, version))
   }
 
   board = access.noticeboard(db, marshal, notice.post_id)
-  db.save_noticeboard(user.id, notice.post_id, without(board, notice))
+  db.save_noticeboard(user.id, notice.post_id, after_confirming(board, notice))
 }
 
-fn without(take board: Noticeboard, notice: Notice) -> Noticeboard {
+// The notice goes, and if it's about a fact, the board records whether that had gone.
+fn after_confirming(take board: Noticeboard, notice: Notice) -> Noticeboard {
   if notice.fact_id is some(fact_id) {
     board.remove_change(fact_id)
     if notice.change is :gone(_) {
@@ -111,12 +123,4 @@ fn without(take board: Noticeboard, notice: Notice) -> Noticeboard {
   }
 
   board
-}
-
-// That may be later than the one that a notice quotes, if they've passed it at another post.
-fn latest_pass(db: State, marshal: Marshal, fact_id: Str) -> Int {
-  claim requirements.is_latest_pass(db, marshal.id(), fact_id, result)
-
-  fact = db.facts.get(fact_id) else panic("a fact is never removed")
-  progress.last_passed(db, marshal, fact_id, fact.current.version) else 0
 }

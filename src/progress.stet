@@ -41,7 +41,7 @@ pub fn has_passed(db: State, marshal: Marshal, fact_id: Str, fact: Fact) -> Bool
   access.answer(db, marshal, fact_id, fact.current.version)?.is_right == true
 }
 
-// The latest version of a fact that the marshal has passed.
+// The latest version of a fact that the marshal has passed, or none if they never have.
 pub fn last_passed(db: State, marshal: Marshal, fact_id: Str, current_version: Int) -> Int? {
   claim if result is some(last) {
     1 <= last <= current_version and requirements.answered_right(db, marshal.id(), fact_id, last)
@@ -51,6 +51,10 @@ pub fn last_passed(db: State, marshal: Marshal, fact_id: Str, current_version: I
     if later > (result else 0) {
       not requirements.answered_right(db, marshal.id(), fact_id, later)
     }
+  }
+
+  claim if db.facts.row(fact_id)?.current.version == current_version {
+    requirements.is_last_passed(db, marshal.id(), fact_id, result)
   }
 
   for version in reverse 1..=current_version {

@@ -34,15 +34,16 @@ pub spec fn answered_right(db: State, marshal_id: Text, fact_id: Text, version: 
   saved_answer(db, marshal_id, fact_id, version) is some(answer) and answer.is_right
 }
 
-// It's the latest version of the fact that they've passed, or 0 if there's none.
-pub spec fn is_latest_pass(db: State, marshal_id: Text, fact_id: Text, version: Int) -> Bool {
-  fact = db.facts.row(fact_id) else return false
-  (version == 0
-      or (1 <= version <= fact.current.version
-        and answered_right(db, marshal_id, fact_id, version)))
-    and every later in version + 1..=fact.current.version {
-      not answered_right(db, marshal_id, fact_id, later)
-    }
+// It's the latest version of the fact that they've passed, or none if they've passed none.
+pub spec fn is_last_passed(db: State, marshal_id: Text, fact_id: Text, version: Int?) -> Bool {
+  current = db.facts.row(fact_id)?.current.version else return false
+  last = version else return every any_version in 1..=current {
+    not answered_right(db, marshal_id, fact_id, any_version)
+  }
+
+  1 <= last <= current
+    and answered_right(db, marshal_id, fact_id, last)
+    and every later in last + 1..=current { not answered_right(db, marshal_id, fact_id, later) }
 }
 
 pub spec fn noticeboard(db: State, marshal_id: Text, post_id: Text) -> Noticeboard {

@@ -38,17 +38,17 @@ pub data Beliefs {
 }
 
 // The other facts keep their order, as their notices then do.
-pub fn Beliefs.after_confirming(self, fact_id: Str, is_gone: Bool, latest_pass: Int) -> Beliefs {
+pub fn Beliefs.after_confirming(self, fact_id: Str, is_gone: Bool, last_passed: Int?) -> Beliefs {
   claim every id: Text {
     result.gone.has(id) == (if id == fact_id { is_gone } else { @gone.has(id) })
       and result.passed_by_then.get(id)
-        == if id == fact_id and is_gone { some(latest_pass) } else { @passed_by_then.get(id) }
+        == if id == fact_id and is_gone and last_passed is not none { last_passed } else { @passed_by_then.get(id) }
   }
 
   var next = self
   if is_gone {
     next.gone.add(fact_id)
-    next.passed_by_then[fact_id] = latest_pass
+    if last_passed is some(version) { next.passed_by_then[fact_id] = version }
   } else {
     next.gone.retain(id => id != fact_id)
   }
