@@ -118,7 +118,9 @@ pub fn change_to_confirm(
   // A fact that goes again before they've confirmed its return is only news if they've passed it
   // since they confirmed its going.
   version = try progress.last_passed(db, marshal, fact_id, was.current.version)
-  if is_undoing and access.beliefs(db, marshal).passed_by_then.get(fact_id) is some(by_then) and version <= by_then {
+  if is_undoing
+      and access.beliefs(db, marshal).passed_by_then.get(fact_id) is some(by_then)
+      and version <= by_then {
     return none
   }
 

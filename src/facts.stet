@@ -43,26 +43,7 @@ export mutation add(chief: Staff, edit db: State, edit tx: Tx, details: FactDeta
   id = tx.new_id()
   first = Edition { version: 1, wording: details.wording, author_id: chief.id, written_at: tx.now }
   db.facts.insert(id, plan.Fact { current: first, scope: details.scope })
-  spec proposal = forecast.Proposal { id: none, scope: details.scope, keeps_version: false }
-  prove every post_id: Text {
-    every marshal_id: Text {
-      if (old db).is_valid() and db.postings.row(marshal_id) == post_id {
-        requirements.is_briefed(db, marshal_id)
-          == forecast.would_be_briefed(old db, proposal, post_id, marshal_id)
-      }
-    }
-  }
-
-  prove every post_id: Text {
-    if (old db).is_valid() {
-      requirements.is_ready(db, post_id) == forecast.would_be_ready(old db, proposal, post_id)
-    }
-  } by {
-    if (old db).is_valid() {
-      forecast.follows_from_marshals(old db, db, proposal, post_id)
-    }
-  }
-
+  proof forecast.comes_true_of_adding(old db, db, id, details)
   id
 }
 
@@ -143,7 +124,7 @@ export mutation revise(
 
   announce_fact(edit db, chief, id, saved, fact)
   db.facts.put(id, fact)
-  proof forecast.comes_true(old db, db, id, requested, saved, fact)
+  proof forecast.comes_true_of_revising(old db, db, id, requested, saved, fact)
   shown(id, fact).details
 }
 

@@ -28,8 +28,7 @@ pub spec fn would_be_briefed(
   post_id: Text,
   marshal_id: Text,
 ) -> Bool {
-  is_withdrawn = proposal.id is some(id) and db.facts.row(id)?.is_withdrawn == true
-  needs_it = requirements.covers(proposal.scope, post_id) and not is_withdrawn
+  needs_it = requirements.covers(proposal.scope, post_id) and not is_withdrawn(db, proposal)
   knows_it = proposal.keeps_version
     and proposal.id is some(id)
     and db.facts.row(id) is some(fact)
@@ -43,6 +42,11 @@ pub spec fn would_be_briefed(
   knows_others
     and not would_have_notice(db, proposal, post_id, marshal_id)
     and if needs_it { knows_it } else { has_other_facts(db, proposal, post_id) }
+}
+
+// Saving a withdrawn fact leaves it withdrawn, so it puts it on no post.
+pub spec fn is_withdrawn(db: State, proposal: Proposal) -> Bool {
+  proposal.id is some(id) and db.facts.row(id)?.is_withdrawn == true
 }
 
 spec fn would_have_notice(db: State, proposal: Proposal, post_id: Text, marshal_id: Text) -> Bool {
@@ -73,7 +77,7 @@ pub spec fn has_other_facts(db: State, proposal: Proposal, post_id: Text) -> Boo
 }
 
 // A forecast that's right about each marshal at a post is right about the post.
-pub proof fn follows_from_marshals(before: State, after: State, proposal: Proposal, post_id: Text) {
+proof fn follows_from_marshals(before: State, after: State, proposal: Proposal, post_id: Text) {
   require identical(after.postings, before.postings) and identical(after.posts, before.posts)
   require every id: Text {
     if before.postings.row(id) == post_id {
@@ -84,8 +88,43 @@ pub proof fn follows_from_marshals(before: State, after: State, proposal: Propos
   claim requirements.is_ready(after, post_id) == would_be_ready(before, proposal, post_id)
 }
 
+// If adding a fact does just this, the forecast is right.
+pub proof fn comes_true_of_adding(before: State, after: State, id: Text, details: FactDetails) {
+  require before.facts.row(id) is none and after.facts.differs_only_at(before.facts, id)
+  require after.facts.row(id) is some(added)
+    and added.scope == details.scope
+    and not added.is_withdrawn
+  require identical(after.all_answers(), before.all_answers())
+    and identical(after.all_noticeboards(), before.all_noticeboards())
+    and identical(after.all_beliefs(), before.all_beliefs())
+    and identical(after.postings, before.postings)
+    and identical(after.posts, before.posts)
+  claim if before.is_valid() {
+    every post_id: Text {
+      requirements.is_ready(after, post_id) == ready_after_saving(before, none, details, post_id)
+    }
+  }
+
+  if not before.is_valid() { return }
+  proposal = Proposal { id: none, scope: details.scope, keeps_version: false }
+  prove every post_id: Text {
+    every marshal_id: Text {
+      if before.postings.row(marshal_id) == post_id {
+        requirements.is_briefed(after, marshal_id)
+          == would_be_briefed(before, proposal, post_id, marshal_id)
+      }
+    }
+  }
+
+  prove every post_id: Text {
+    requirements.is_ready(after, post_id) == would_be_ready(before, proposal, post_id)
+  } by {
+    follows_from_marshals(before, after, proposal, post_id)
+  }
+}
+
 // If a revision does just this, the forecast is right.
-pub proof fn comes_true(
+pub proof fn comes_true_of_revising(
   before: State,
   after: State,
   id: Text,

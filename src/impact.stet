@@ -100,8 +100,8 @@ fn on_post(db: State, chief: Staff, proposal: Proposal, post_id: Str, post: Post
   }
 }
 
-// For a post that would still have facts. This stops once it has found enough people, since each
-// takes a look at every fact.
+// For a fact that isn't withdrawn, and a post that would still have facts, since `on_post` deals
+// with the rest. This stops once it has found enough people, since each takes a look at every fact.
 fn would_stay_ready(
   db: State,
   chief: Staff,
@@ -110,7 +110,7 @@ fn would_stay_ready(
   needed: Int,
 ) -> Bool {
   proved require db.posts.row(post_id)?.needed == needed
-  proved require proposal.id is none or db.facts.row(proposal.id else "")?.is_withdrawn != true
+  proved require not forecast.is_withdrawn(db, proposal)
   proved require requirements.covers(proposal.scope, post_id)
     or forecast.has_other_facts(db, proposal, post_id)
   claim result == forecast.would_be_ready(db, proposal, post_id)
@@ -168,7 +168,7 @@ fn coming_or_going(db: State, proposal: Proposal, post_id: Str) -> (Text, Fact)?
 // now, since the save may take away their last question, or undo their last notice.
 fn would_owe_nothing(db: State, proposal: Proposal, post_id: Str, marshal: access.Marshal) -> Bool {
   claim if db.postings.row(marshal.id()) == post_id
-      and (proposal.id is none or db.facts.row(proposal.id else "")?.is_withdrawn != true)
+      and not forecast.is_withdrawn(db, proposal)
       and (requirements.covers(proposal.scope, post_id)
         or forecast.has_other_facts(db, proposal, post_id)) {
     result == forecast.would_be_briefed(db, proposal, post_id, marshal.id())

@@ -11,8 +11,10 @@ import ./waiting
 pub data Progress { passed: Int, total: Int, notices: Int, is_briefed: Bool }
 
 pub fn of(db: State, marshal: Marshal) -> Progress {
-  claim result.is_briefed == requirements.is_briefed(db, marshal.id())
   claim is_tally_for(db, marshal.id(), result)
+
+  // That says this too, but it's opaque, so a caller's proof would have to search for it.
+  claim result.is_briefed == requirements.is_briefed(db, marshal.id())
 
   facts = access.facts_for(db, marshal)
   notices = match db.postings.get(marshal.id()) {

@@ -60,8 +60,10 @@ pub fn of_post(db: State, chief: Staff, id: Str, post: Post) -> PostStatus {
 }
 
 fn of_marshal(db: State, chief: Staff, id: Str) -> MarshalStatus {
-  claim result.id == id and result.progress.is_briefed == requirements.is_briefed(db, id)
   claim progress.is_tally_for(db, id, result.progress)
+
+  // That covers being briefed too, but it's opaque. Without this, `of_post` takes a long search.
+  claim result.id == id and result.progress.is_briefed == requirements.is_briefed(db, id)
 
   MarshalStatus {
     id,

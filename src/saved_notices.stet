@@ -42,7 +42,11 @@ pub fn Beliefs.after_confirming(self, fact_id: Str, is_gone: Bool, last_passed: 
   claim every id: Text {
     result.gone.has(id) == (if id == fact_id { is_gone } else { @gone.has(id) })
       and result.passed_by_then.get(id)
-        == if id == fact_id and is_gone and last_passed is not none { last_passed } else { @passed_by_then.get(id) }
+        == if id == fact_id and is_gone and last_passed is not none {
+          last_passed
+        } else {
+          @passed_by_then.get(id)
+        }
   }
 
   var next = self

@@ -24,6 +24,13 @@ pub fn Waiting.count(self) -> Int {
 }
 
 pub fn at(db: State, marshal: Marshal, post_id: Str) -> Waiting {
+  claim (result.about_post is not none)
+    == requirements.has_post_notice(requirements.noticeboard(db, marshal.id(), post_id))
+  claim every id: Text {
+    result.about_facts.any(((fact_id, _)) => fact_id == id)
+      == requirements.has_fact_notice(db, marshal.id(), post_id, id)
+  }
+
   given_board(db, marshal, post_id, access.noticeboard(db, marshal, post_id))
 }
 

@@ -1,5 +1,5 @@
 // The rules that every change has to follow. They're tested after each change, and proved for
-// every mutation too.
+// every mutation too. A rule's function is `inline` where a proof can't follow it otherwise.
 part of state
 
 pub State is saved_state.Stored {
@@ -179,7 +179,6 @@ pub spec fn State.is_valid(self) -> Bool {
 
 pub proof fn new_state_is_valid() { claim State {}.is_valid() }
 
-// This is inline so that the proof of `is_valid` can follow it.
 inline fn answered_versions_exist(before: State, after: State) -> Bool {
   after.answers.all_changes(
     before.answers,
@@ -198,7 +197,7 @@ fn State.has_version(self, fact_id: Str, version: Int) -> Bool {
 // ## Notices
 
 // A noticeboard can also go with its post, or with its owner's invitation.
-fn notices_stay(before: State, after: State, user_id: Str, is_chief: Bool) -> Bool {
+inline fn notices_stay(before: State, after: State, user_id: Str, is_chief: Bool) -> Bool {
   after.noticeboards.all_changes(before.noticeboards, ((post_id, marshal_id), _, row) => {
     if row is some(stored) and stored.owner != marshal_id { return false }
     if marshal_id == user_id { return true }
@@ -238,7 +237,7 @@ fn only_own_beliefs(before: State, after: State, user_id: Str) -> Bool {
 
 // ## Who stands where
 
-fn posts_exist(before: State, after: State) -> Bool {
+inline fn posts_exist(before: State, after: State) -> Bool {
   State { posts, postings, .. } = after
   postings.all_new_values(before.postings, id => id, id => posts.has(id))
     and posts.all_changes(before.posts, (id, _, _) => posts.has(id) or not after.has_marshals(id))
