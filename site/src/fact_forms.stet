@@ -1,15 +1,16 @@
-// The screens where a chief writes a fact, and revises one.
+// The screens where a chief writes a fact, and revises one. Each has its own <form>, since Stet
+// wants a form's draft and its Autosave in the same view. One form for both would need a draft of
+// an optional, and the half-written facts on chiefs' devices are stored by their draft's type.
 import drafts
 import editing { Draft }
 import router
-import unicode
-import widgets/dialog
 import widgets/toasts
 import ../../src/facts { FactDetails }
-import ./fact_fields { ScopeFields, WordingFields }
+import ../../src/posts { Post }
 import ./impact_note { ImpactNote }
 import ./layout { Shell }
-import ../../src/posts
+import ./scope_fields { ScopeFields, are_posts_as_meant }
+import ./wording_fields { WordingFields }
 
 view NewFactScreen() at "/facts/new" in Shell {
   live route = await Server.posts.list()
@@ -25,7 +26,7 @@ view NewFactScreen() at "/facts/new" in Shell {
     edits={edit @draft}
     key={1}
     on.submit={
-      if not await confirm_posts(form) { return }
+      if not await are_posts_as_meant(form) { return }
       _ = await Server.facts.add(form)
       form.reset()
       toasts.show("The fact has been added.", kind: :success)
@@ -34,19 +35,9 @@ view NewFactScreen() at "/facts/new" in Shell {
   >
     <WordingFields wording={edit @draft.wording}/>
     <aside>
-      <ScopeFields scope={edit @draft.scope} route={@route}/>
-      if @draft.value() is some(details) { <ImpactNote id={none} details={details}/> }
+      <PostsAndPreview id={none} draft={edit @draft} route={@route}/>
       <drafts.Autosave name="new fact"/>
-      <button class="primary">"Add fact"</button>
-      <button
-        type="button"
-        on.click={
-          form.reset()
-          router.push("/facts")
-        }
-      >
-        "Cancel"
-      </button>
+      <SaveOrCancel label="Add fact" back_to="/facts"/>
     </aside>
   </form>
 }
@@ -64,42 +55,35 @@ view ReviseFactScreen(id: Text) at "/facts/{id}/edit" in Shell {
     key={id}
     on.submit={
       // allow(unchecked-edit): this only looks at the draft, and the next call saves it.
-      if not await confirm_posts(form) { return }
+      if not await are_posts_as_meant(form) { return }
       await Server.facts.revise(id, form)
       router.push("/facts/{id}")
     }
   >
     <WordingFields wording={edit @draft.wording}/>
     <aside>
-      <ScopeFields scope={edit @draft.scope} route={@route}/>
-      if @draft.value() is some(details) { <ImpactNote id={id} details={details}/> }
+      <PostsAndPreview id={id} draft={edit @draft} route={@route}/>
       <drafts.Autosave name="revision"/>
-      <button class="primary">"Save"</button>
-      <button
-        type="button"
-        on.click={
-          form.reset()
-          router.push("/facts/{id}")
-        }
-      >
-        "Cancel"
-      </button>
+      <SaveOrCancel label="Save" back_to="/facts/{id}"/>
     </aside>
   </form>
 }
 
-// What's left typed in the box of posts. The form isn't sent unless it fits this type.
-type Unpicked = Text
-  where unicode.trim(it).is_empty(), "Pick a post from the list, or clear this box."
+// `id` is none for a new fact.
+view PostsAndPreview(id: Text?, edit draft: Draft<FactDetails>, route: [Post]) {
+  <ScopeFields scope={edit @draft.scope} route={route}/>
+  if @draft.value() is some(details) { <ImpactNote id={id} details={details}/> }
+}
 
-// A fact may be for no post, but that's easy to do by mistake. Returns false if the chief declines.
-// allow(unread): the form tests `unpicked` as it reads it.
-fn confirm_posts(details: FactDetails, unpicked: Unpicked?) -> Bool {
-  if details.scope != :chosen([]) { return true }
-  await dialog.confirm(
-    "Save this fact for no post?",
-    "You haven't picked any, so it won't be on anyone's briefing.",
-    accept: "Save for no post",
-    decline: "Go back",
-  )
+view SaveOrCancel(label: Str, back_to: Href) {
+  <button class="primary">{label}</button>
+  <button
+    type="button"
+    on.click={
+      form.reset()
+      router.push(back_to)
+    }
+  >
+    "Cancel"
+  </button>
 }

@@ -1,10 +1,7 @@
-// The fields of a fact's form.
+// The fields for a fact's words and its question.
 import editing { Draft }
 import icons { Icon }
-import text_search
-import widgets/combobox { MultiSelect, Option }
-import ../../src/plan { Scope, Wording }
-import ../../src/posts { Post }
+import ../../src/plan { Wording }
 import ./layout { Field }
 
 pub view WordingFields(edit wording: Draft<Wording>) {
@@ -73,39 +70,4 @@ view WrongAnswerFields(edit wording: Draft<Wording>) {
       </button>
     </div>
   }
-}
-
-pub view ScopeFields(edit scope: Draft<Scope>, route: [Post]) {
-  <div class="card stack">
-    <h2>"Who needs it"</h2>
-    <label><input type="radio" value="every_post" checked={edit @scope}/>"Every post"</label>
-    <label><input type="radio" value="chosen" checked={edit @scope}/>"Only some posts"</label>
-    if @scope.chosen.is_on() { <PostsField scope={edit @scope} route={route}/> }
-  </div>
-}
-
-// This is a view of its own so that `search` goes when the box does, and is always what it shows.
-view PostsField(edit scope: Draft<Scope>, route: [Post]) {
-  var search = ""
-  live options = route.map(post => Option { value: post.id, label: post.details.name })
-  live chosen_ids = @scope.chosen.filter_map(id => id.value())
-
-  // A post that another chief has just removed still gets a chip, so that it can be taken off.
-  live chosen = @chosen_ids.map(id => {
-    @options.first_where(option => option.value == id)
-      else Option { value: id, label: "A removed post" }
-  })
-
-  // MultiSelect gives a form only what's picked, so the hidden field gives it what's typed.
-  <fieldset name="unpicked">
-    <MultiSelect
-      aria-label="Choose posts"
-      placeholder="Choose posts"
-      chosen={@chosen}
-      options={@options.filter(option => text_search.contains(option.label, @search))}
-      on.search={@search = value}
-      on.change={@scope.set(:chosen(value.map(option => option.value)))}
-    />
-    <input type="hidden" name="unpicked" value={@search}/>
-  </fieldset>
 }
