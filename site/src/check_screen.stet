@@ -40,20 +40,20 @@ view Check(item: Item, mine: Briefing) {
 
 type Step = reading | answering | rereading
 
-// Of the last answer given here, though another screen may have passed the question. It's unknown
-// from when that's sent until its reply comes, which may be never.
-type Verdict = unknown | right | wrong
+// Of the last answer given here, though another screen may have passed the question. Its reply may
+// never come.
+type Verdict = unanswered | awaiting_reply | right | wrong
 
 view Attempt(item: Item, mine: Briefing) {
   var step = Step.reading
-  var verdict: Verdict? = none
+  var verdict = Verdict.unanswered
 
   if item.status is :passed(_) {
     <Passed item={item} mine={mine} verdict={@verdict}/>
   } else if @step is :answering {
     <form
       on.submit={
-        @verdict = :unknown
+        @verdict = :awaiting_reply
         is_right = await Server.briefing.answer(item.id, item.version, form)
         @verdict = if is_right { :right } else { :wrong }
         if not is_right { @step = :rereading }
@@ -98,10 +98,10 @@ view WhatChanged(earlier: Str, current: Str) {
   </div>
 }
 
-view Passed(item: Item, mine: Briefing, verdict: Verdict?) {
+view Passed(item: Item, mine: Briefing, verdict: Verdict) {
   live next = mine.items.first_where(other => other.status is not :passed(_))
 
-  if verdict is some(:wrong) {
+  if verdict is :wrong {
     <p class="alert danger" role="alert">
       "Not quite, so read it once more. You've passed it on another screen, and that still counts."
     </p>
@@ -109,7 +109,7 @@ view Passed(item: Item, mine: Briefing, verdict: Verdict?) {
     <div class="verdict" role="status">
       <Icon name={icons.badge_check}/>
       <h2>
-        if verdict is some(:unknown) {
+        if verdict is :awaiting_reply {
           "You've passed this question"
         } else if mine.progress.is_briefed {
           "That's right, and you're fully briefed!"

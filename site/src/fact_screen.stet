@@ -10,8 +10,8 @@ import ../../src/facts { Fact }
 import ../../src/plan { Wording }
 import ../../src/posts
 import ../../src/results { MarshalResult, Version }
-import ./facts_screen { describe_scope }
 import ./layout { BackLink, Shell }
+import ./scope_text { describe_scope }
 import ./standing { StatusBadge, WrongTries }
 
 view FactScreen(id: Text) at "/facts/{id}" in Shell {

@@ -2,10 +2,10 @@
 import fields
 import icons { Icon }
 import extra/data_table { DataTable }
-import ../../src/plan { Scope }
 import ../../src/posts { Post }
 import ../../src/results { FactSummary }
 import ./layout { Empty, Shell }
+import ./scope_text { describe_scope }
 
 data FactRow {
   id: Text,
@@ -36,12 +36,6 @@ fn row_for(summary: FactSummary, route: [Post]) -> FactRow {
     version: fact.version,
     is_withdrawn: fact.is_withdrawn,
   }
-}
-
-pub fn describe_scope(scope: Scope, route: [Post]) -> Text {
-  :chosen(post_ids) = scope else return "Every post"
-  names = route.filter(post => post_ids.has(post.id)).map(post => post.details.name)
-  if names.is_empty() { "No posts yet" } else { names.join(", ") }
 }
 
 view FactsScreen() at "/facts" in Shell {
