@@ -96,7 +96,7 @@ export mutation revise(
     is_announced(old db, db, id, was, now)
   }
 
-  claim if succeeds { nobody_is_left_behind(old db, db, id) }
+  claim if succeeds { nobody_misses_its_going(old db, db, id) }
 
   // The words that are replaced go into the history.
   claim if (old db).facts.row(id) is some(was) {
@@ -147,7 +147,7 @@ export mutation set_withdrawn(chief: Staff, edit db: State, seen: Seen<Fact>, is
     is_announced(old db, db, seen.value.id, was, now)
   }
 
-  claim if succeeds { nobody_is_left_behind(old db, db, seen.value.id) }
+  claim if succeeds { nobody_misses_its_going(old db, db, seen.value.id) }
   claim identical(db.all_answers(), old db.all_answers())
 
   id = seen.value.id
@@ -198,7 +198,7 @@ spec fn is_revision(was: plan.Fact, wanted: FactDetails, now: plan.Fact) -> Bool
 
 // Once a fact has left their post, nobody is briefed who was briefed on it, or who has passed it
 // since they last confirmed that it had gone.
-spec fn nobody_is_left_behind(before: State, after: State, id: Text) -> Bool {
+spec fn nobody_misses_its_going(before: State, after: State, id: Text) -> Bool {
   every marshal_id: Text {
     if (requirements.is_briefed(before, marshal_id)
           or requirements.has_passed_since(before, marshal_id, id))

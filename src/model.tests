@@ -54,7 +54,7 @@ data ModelFact {
 }
 
 // What a marshal has to confirm at a post.
-type Change = arrived | moved(from: Text) | gone(fact: Which, text: Text) | back(fact: Which)
+type Change = moved | place(from: Text) | gone(fact: Which, text: Text) | back(fact: Which)
 
 fn Change.is_about(self, which: Which) -> Bool {
   self is :gone(fact, _) | :back(fact) and fact == which
@@ -230,11 +230,11 @@ fn Model.set_landmark(edit self, post: Which, landmark: Landmark) {
   from = replace(edit @landmarks[post], landmark).place
   for edit marshal in @marshals {
     edit changes = marshal.to_confirm[post]
-    if marshal.post == post and not changes.any(change => change is :arrived | :moved(_)) {
-      changes.insert(0, :moved(from))
+    if marshal.post == post and not changes.any(change => change is :moved | :place(_)) {
+      changes.insert(0, :place(from))
     }
 
-    changes.retain(change => change != :moved(landmark.place))
+    changes.retain(change => change != :place(landmark.place))
   }
 }
 
@@ -258,15 +258,13 @@ fn Model.move(edit self, who: Who, to: Which?) {
 
   edit marshal = @marshals[who]
   if marshal.post == to { return }
-  if marshal.post is some(from) {
-    marshal.to_confirm[from].retain(change => change != :arrived)
-  }
+  if marshal.post is some(from) { marshal.to_confirm[from].retain(change => change != :moved) }
 
   marshal.post = to
   post = to else return
   if marshal.has_had_post {
-    marshal.to_confirm[post].retain(change => change is not :moved(_))
-    marshal.to_confirm[post].insert(0, :arrived)
+    marshal.to_confirm[post].retain(change => change is not :place(_))
+    marshal.to_confirm[post].insert(0, :moved)
   }
 
   marshal.has_had_post = true
@@ -305,8 +303,8 @@ fn Model.apply(edit self, step: Step, number: Int) {
 
 fn Model.describe(self, post: Which, change: Change) -> Text {
   match change {
-    :arrived => "Now at {@landmarks[post].place}"
-    :moved(from) => "{from} to {@landmarks[post].place}"
+    :moved => "Now at {@landmarks[post].place}"
+    :place(from) => "{from} to {@landmarks[post].place}"
     :gone(which, text) => "{@facts[which].heading} has gone: {text}"
     :back(which) => "{@facts[which].heading} is back: {@facts[which].text}"
   }

@@ -67,7 +67,7 @@ fn bridge_on(landmark: Str) -> Place { Place { name: "Bridge", landmark } }
 
 fn water_at_the_hall() -> Quote { Quote { version: 2, heading: "Water", text: "At the hall." } }
 
-test "a post isn't ready while its marshal hasn't heard that it has moved" {
+test "a post isn't ready while its marshal hasn't heard of its new landmark" {
   play(() => {
     walk = briefed_walk()
     walk.set_landmark("South bank")
@@ -218,7 +218,7 @@ test "a confirmation that races a change never leaves the new landmark unannounc
     walk.set_landmark("South bank")
     confirming = Server.notices.confirm(Seen.of(notices_of(walk.ann)[0]))
     south = PostDetails { name: "Bridge", landmark: "South bank" }
-    moving = Server.posts.update(walk.bridge, Edit.of(south, PostDetails {
+    editing = Server.posts.update(walk.bridge, Edit.of(south, PostDetails {
       ..south,
       landmark: "East bank",
     }))
@@ -226,7 +226,7 @@ test "a confirmation that races a change never leaves the new landmark unannounc
     statuses = simulate(only: [], () => {
       tasks.map_index(3, i => {
         if i == 2 {
-          walk.chief.post_call(moving).status()
+          walk.chief.post_call(editing).status()
         } else {
           walk.ann.post_call(confirming).status()
         }

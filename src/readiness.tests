@@ -60,7 +60,7 @@ test "the board counts who is briefed, and gives the first reason that applies" 
     for id in [walk.flo.id, walk.gus_id] { move_marshal(walk.chief, id, walk.finish) }
     set_needed(walk.chief, walk.finish, 2)
     tab = walk.chief.open_tab("/readiness")
-    expect tab.texts(css(".headcount"))
+    expect tab.texts(css(".briefed-count"))
       == ["2 briefed of 4 needed", "1 briefed of 2 needed", "1 briefed of 2 needed"]
     expect tab.texts(css(".route .badge"))
       == ["Needs 2 more people", "Needs 1 more person", "1 more must be briefed"]

@@ -32,11 +32,13 @@ data Reminder {}
 
 Reminder is backend.Change {
   fn save(self, chief: Staff, edit db: State, edit tx: Tx) -> Int {
-    behind = db.postings.all()
+    with_work = db.postings.all()
       .keys()
-      .filter(id => is_behind(progress.of(db, access.overseen_by(chief, id))))
-    if behind.is_empty() { fail calls.invalid("Nobody has any questions to answer.") }
-    due = behind.filter(id => not (db.reminded_at.get(id) is some(at) and tx.now < at + quiet_time))
+      .filter(id => has_work(progress.of(db, access.overseen_by(chief, id))))
+    if with_work.is_empty() { fail calls.invalid("Nobody has any questions to answer.") }
+    due = with_work.filter(
+      id => not (db.reminded_at.get(id) is some(at) and tx.now < at + quiet_time)
+    )
     if due.is_empty() {
       fail calls.invalid("They've all been reminded in the last 15 minutes.")
     }
@@ -52,7 +54,7 @@ Reminder is backend.Change {
   }
 }
 
-fn is_behind(tally: Progress) -> Bool { tally.passed < tally.total or tally.notices > 0 }
+fn has_work(tally: Progress) -> Bool { tally.passed < tally.total or tally.notices > 0 }
 
 export query last_sent(_: Staff, db: State) -> Moment? { db.reminded_at.all().values().max() }
 
@@ -76,7 +78,7 @@ fn record(edit db: State, edit tx: Tx, marshal_id: Text, was_sent: Bool) {
 fn send_mail(mailer: Mailer, site_url: Href, marshal_id: Str) -> Bool {
   (db, marshal) = (database.state(), access.recipient(marshal_id))
   tally = progress.of(db, marshal)
-  if not is_behind(tally) { return false }
+  if not has_work(tally) { return false }
   member = database.members().get(marshal_id) else return false
   address = smtp.Address.parse_international(member.name)
     else fail jobs.give_up(error.other("a marshal's address isn't valid"))

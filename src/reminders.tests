@@ -33,15 +33,15 @@ test "a reminder goes to just those who have questions open" with test_tabs {
 }
 
 test "a reminder asks for a confirmation, answers or both, as the marshal owes" {
-  (is_moved, is_reworded) = each((true, false), (false, true), (true, true))
+  (has_new_landmark, is_reworded) = each((true, false), (false, true), (true, true))
   play(() => {
     (walk, since) = (briefed_walk(), checkpoint())
-    if is_moved { walk.set_landmark("South bank") }
+    if has_new_landmark { walk.set_landmark("South bank") }
     if is_reworded { reword(walk.chief, walk.water, "At the hut.") }
     expect walk.chief.send(Server.reminders.send()) == 1
     wait(20s)
     email = last_as_reply(since.outgoing_calls("MAIL ann@example.com"))
-    expect email.contains("confirm") == is_moved and email.contains("answer") == is_reworded
+    expect email.contains("confirm") == has_new_landmark and email.contains("answer") == is_reworded
     expect not email.contains("You've been moved")
   })
 }
@@ -147,7 +147,7 @@ test "the quiet time runs from when a held-up reminder goes" {
   })
 }
 
-test "only a chief sends reminders, and only if someone is behind" {
+test "only a chief sends reminders, and only if someone has work to do" {
   play(() => {
     SmallWalk { chief, ann, .. } = small_walk()
     expect ann.send(Server.reminders.send()) fails e and e.kind is :forbidden
@@ -159,7 +159,7 @@ test "only a chief sends reminders, and only if someone is behind" {
 
 // ## What reaches one marshal's inbox, whatever the relay does
 
-type Event = nothing | finish | revise | move_bridge | confirm | stand_down | stand_at_bridge
+type Event = nothing | finish | revise | change_landmark | confirm | stand_down | stand_at_bridge
 type Minutes = Int where 1 <= it <= 30
 
 data Round { is_relay_up: Bool, event: Event, is_pressed: Bool, pause: Minutes }
@@ -170,25 +170,27 @@ data Inbox {
   marshal: TestClient,
   since: Checkpoint,
   seen: Int = 0,
-  is_behind: Bool = true,
+  has_work: Bool = true,
   is_owed: Bool = false,
 }
 
 fn Inbox.watch(edit self, time: Duration) {
-  was_behind = @is_behind
-  @is_behind = not still_open(@marshal).is_empty() or not notices_of(@marshal).is_empty()
+  had_work = @has_work
+  @has_work = not still_open(@marshal).is_empty() or not notices_of(@marshal).is_empty()
   wait(time)
   mails = @since.outgoing_calls("MAIL ann@example.com")
   for i in @seen..mails.size {
-    expect was_behind or @is_behind
+    expect had_work or @has_work
     expect i == 0 or Duration.from_ms(mails[i].at - mails[i - 1].at) >= 15m
   }
 
-  if mails.size > @seen or not @is_behind { @is_owed = false }
+  if mails.size > @seen or not @has_work { @is_owed = false }
   @seen = mails.size
 }
 
-test "a reminder comes while a marshal is behind, and never twice in 15 minutes" (rounds: Rounds) {
+test "a reminder comes while a marshal has work to do, and never twice in 15 minutes" (
+  rounds: Rounds,
+) {
   set_time_limit(5m)
   play(() => {
     SmallWalk { chief, ann, ann_id, bridge, water, .. } = small_walk()
@@ -199,7 +201,7 @@ test "a reminder comes while a marshal is behind, and never twice in 15 minutes"
         :nothing => {}
         :finish => pass_all(ann)
         :revise => reword(chief, water, "Plan {number}")
-        :move_bridge => change_post(chief, bridge, post => { post.landmark = "Bank {number}" })
+        :change_landmark => change_post(chief, bridge, post => { post.landmark = "Bank {number}" })
         :confirm => confirm_all(ann)
         :stand_down => move_marshal(chief, ann_id, none)
         :stand_at_bridge => move_marshal(chief, ann_id, bridge)

@@ -8,7 +8,7 @@ import ../../src/cover { Candidate }
 import ../../src/readiness { PostStatus }
 import ./layout { BackLink, Shell }
 import ./person_controls { move_or_warn }
-import ./route_map { Headcount, ReadinessBadge }
+import ./route_map { BriefedCount, ReadinessBadge }
 
 data CandidateRow { id: Text, name: Text, email: Text, post: Text, questions: Int, notices: Int }
 
@@ -43,7 +43,7 @@ view CoverScreen(id: Text) at "/readiness/{id}" in Shell {
   </hgroup>
   <div class="row">
     <ReadinessBadge readiness={@found.post.readiness}/>
-    <Headcount post={@found.post}/>
+    <BriefedCount post={@found.post}/>
   </div>
   <data_table.Search table={@table}/>
   <data_table.Table table={@table} label="Cover" empty="There's nobody else to move here.">

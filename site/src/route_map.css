@@ -25,6 +25,6 @@
 
 .crew { display: grid; gap: 0.5rem; margin-top: 0.6rem; padding: 0.65rem 0.85rem; border-radius: var(--radius); background: var(--muted) }
 .staffing { display: flex; align-items: center; justify-content: space-between; gap: 0.5rem }
-.headcount { color: var(--muted-foreground); font-size: 0.875rem }
+.briefed-count { color: var(--muted-foreground); font-size: 0.875rem }
 .crew :global(.tally) { width: 35% }
 .crew :global(.badge) { justify-self: start; margin-block-start: -0.5rem; margin-inline-start: 2.85rem }

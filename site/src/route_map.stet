@@ -37,7 +37,7 @@ view Stop(number: Int, post: PostStatus) {
       </div>
       <div class="crew">
         <div class="staffing">
-          <Headcount post={post}/>
+          <BriefedCount post={post}/>
           <a
             class="button small"
             href="/readiness/{post.id}"
@@ -60,8 +60,8 @@ view Stop(number: Int, post: PostStatus) {
   </li>
 }
 
-pub view Headcount(post: PostStatus) {
-  <span class="headcount">"{post.briefed} briefed of {post.needed} needed"</span>
+pub view BriefedCount(post: PostStatus) {
+  <span class="briefed-count">"{post.briefed} briefed of {post.needed} needed"</span>
 }
 
 pub view ReadinessBadge(readiness: Readiness) {
