@@ -2,16 +2,17 @@ import calls { Seen }
 import server/access_test { Customer }
 import server/scenarios { TestClient, anonymous }
 import server/two_worlds
-import ./account { joined, signed_in }
-import ./facts { add_fact, change_fact, withdraw }
-import ./main { play }
-import ./notices { notices_of }
-import ./people { id_of, invited }
-import ./postings { move_marshal }
-import ./posts { add_post, change_post }
-import ./reminders
-import ./briefing { pass_all, small_walk }
+import ./briefing { small_walk }
 import ./card
+import ./helpers {
+  add_fact, add_post, change_fact, change_post, id_of, invited, joined, move_marshal, notices_of,
+  pass_all, signed_in, withdraw,
+}
+import ./main { play }
+import ./notices
+import ./people
+import ./posts
+import ./reminders
 
 // This finds each export by itself. It fails if a marshal can see or change what's another's, or
 // use what's only for chiefs.

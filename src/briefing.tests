@@ -1,14 +1,15 @@
 import tasks
 import test_tabs { BrowserTab, css }
 import server/scenarios { TestClient, anonymous, becomes_true, wait }
-import ./account { signed_in }
 import ./card { CardWalk, card_walk }
-import ./facts { add_fact, change_fact, reword, withdraw }
+import ./facts
+import ./helpers {
+  add_fact, add_post, change_fact, confirm_all, id_of, invited, is_briefed, move_marshal, pass_all,
+  reword, signed_in, still_open, withdraw,
+}
 import ./main { play }
-import ./notices { confirm_all }
-import ./people { id_of, invited }
-import ./postings { move_marshal }
-import ./posts { PostDetails, add_post }
+import ./postings
+import ./posts { PostDetails }
 import ./results
 
 with scenarios
@@ -34,21 +35,6 @@ pub fn small_walk() -> SmallWalk {
   traffic = add_fact(chief, "Traffic", :chosen([bridge]))
   medals = add_fact(chief, "Medals", :chosen([finish]))
   SmallWalk { chief, ann, ann_id, bridge, finish, water, traffic, medals }
-}
-
-pub fn pass_all(marshal: TestClient) {
-  for fact in marshal.send(Server.briefing.mine()).items {
-    expect marshal.send(Server.briefing.answer(fact.id, fact.version, "Right"))
-  }
-}
-
-pub fn is_briefed(marshal: TestClient) -> Bool {
-  marshal.send(Server.briefing.mine()).progress.is_briefed
-}
-
-pub fn still_open(marshal: TestClient) -> List<Text> {
-  items = marshal.send(Server.briefing.mine()).items
-  items.filter(fact => fact.status is not :passed(_)).map(fact => fact.heading)
 }
 
 test "a marshal is briefed once they've got every question for their post right" {

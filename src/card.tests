@@ -1,16 +1,14 @@
 import calls { Edit }
 import test_tabs { BrowserTab, css, open_blank_tab }
 import server/scenarios { TestClient, anonymous, becomes_true, wait }
-import ./account { sign_in_by_form, signed_in }
-import ./briefing { is_briefed, still_open }
 import ./crossing_walk { Volunteer }
-import ./facts { FactDetails, add_fact, change_fact, reword, withdraw }
+import ./facts { FactDetails }
+import ./helpers {
+  add_fact, add_post, change_fact, change_post, id_of, invited, is_briefed, move_marshal,
+  notices_of, reword, sign_in_by_form, signed_in, still_open, try_move, withdraw,
+}
 import ./main { play }
-import ./notices { notices_of }
-import ./people { id_of, invited }
 import ./plan { Scope, Wording }
-import ./postings { move_marshal, try_move }
-import ./posts { add_post, change_post }
 
 with scenarios
 

@@ -3,11 +3,11 @@ import calls { Seen }
 import test_tabs { BrowserTab, css }
 import unicode
 import server/scenarios { becomes_true, wait }
-import ./briefing { still_open }
 import ./card { CardWalk, card_walk }
 import ./facts { FactDetails }
+import ./helpers { add_post, still_open }
 import ./main { play }
-import ./posts { add_post }
+import ./posts
 import ./readiness
 import ./results
 

@@ -1,16 +1,19 @@
 // A fact that a marshal has confirmed as gone, and that's on their briefing again.
 import calls { Seen }
 import server/scenarios { kill, start }
-import ./briefing { is_briefed }
+import ./briefing
 import ./card { CardWalk, card_walk }
 import ./cover
-import ./facts { FactDetails, change_fact, reword, withdraw }
+import ./facts { FactDetails }
+import ./helpers {
+  change_fact, change_post, changes_for, confirm_all, is_briefed, move_marshal, moved_to,
+  notices_of, reword, score, withdraw,
+}
 import ./impact { Impact }
 import ./main { play }
-import ./notices { Change, Quote, changes_for, confirm_all, moved_to, notices_of, score }
-import ./postings { move_marshal }
-import ./posts { change_post }
+import ./notices { Change, Quote }
 import ./plan { Place }
+import ./posts
 import ./readiness
 import ./reminders
 

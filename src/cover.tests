@@ -1,14 +1,13 @@
 import test_tabs { BrowserTab, css }
 import server/scenarios { TestClient, becomes_true, wait }
-import ./account { email_of, signed_in }
-import ./briefing { is_briefed, pass_all }
+import ./briefing
 import ./crossing_walk { CrossingWalk, crossing_walk }
-import ./facts { withdraw }
+import ./helpers {
+  add_post, changes_for, confirm_all, email_of, id_of, is_briefed, move_marshal, moved_to,
+  notices_of, pass_all, posting_of, score, set_needed, signed_in, withdraw,
+}
 import ./main { play }
-import ./notices { changes_for, confirm_all, moved_to, notices_of, score }
-import ./people { id_of }
-import ./postings { move_marshal, posting_of }
-import ./posts { add_post, set_needed }
+import ./people
 
 with scenarios
 

@@ -1,12 +1,11 @@
 // A walk that has just enough people at its crossing, for tests and screenshots.
 import calls { Edit }
 import server/scenarios { TestClient }
-import ./account { signed_in }
-import ./briefing { pass_all }
-import ./facts { add_fact }
-import ./people { id_of, invited }
-import ./postings { move_marshal }
-import ./posts { add_post, set_needed }
+import ./account
+import ./helpers {
+  add_fact, add_post, id_of, invited, move_marshal, pass_all, set_needed, signed_in,
+}
+import ./people
 import ./readiness { PostStatus }
 
 pub data Volunteer { client: TestClient, id: Text }

@@ -2,7 +2,8 @@
 import test_tabs { BrowserTab, css }
 import server/scenarios { wait }
 import ./briefing { small_walk }
-import ./facts { change_fact, reword }
+import ./facts
+import ./helpers { add_post, change_fact, reword }
 import ./main { play }
 import ./results
 

@@ -1,34 +1,13 @@
 import test_tabs { css }
 import server/scenarios { TestClient }
-import ./account { joined, signed_in }
+import ./helpers {
+  add_fact, add_post, change_fact, joined, reword, signed_in, withdraw, wording_on,
+}
 import ./main { play }
-import ./plan { FactText, wording_on }
-import ./posts { add_post }
+import ./posts
 import ./results
 
 with scenarios
-
-// Adds a fact whose right answer is "Right", and whose wrong one is "Wrong".
-pub fn add_fact(chief: TestClient, heading: Str, scope: Scope = :every_post) -> Text {
-  chief.send(Server.facts.add(FactDetails { wording: wording_on(heading), scope }))
-}
-
-// Returns the fact's version afterward.
-pub fn change_fact(chief: TestClient, id: Str, make_edit: fn(edit FactDetails)) -> ignorable Int {
-  seen = chief.send(Server.facts.one(id)).details
-  var changed = copy seen
-  make_edit(edit changed)
-  _ = chief.send(Server.facts.revise(id, Edit.of(seen, changed)))
-  chief.send(Server.facts.one(id)).version
-}
-
-pub fn reword(chief: TestClient, id: Str, text: FactText) {
-  change_fact(chief, id, fact => { fact.wording.text = text })
-}
-
-pub fn withdraw(chief: TestClient, id: Str, is_withdrawn: Bool = true) {
-  chief.send(Server.facts.set_withdrawn(Seen.of(chief.send(Server.facts.one(id))), is_withdrawn))
-}
 
 test "a change to any of a fact's words makes a new version" {
   play(() => {

@@ -1,15 +1,14 @@
 import test_tabs { css }
 import server/scenarios { TestClient, becomes_true, wait }
-import ./account { signed_in }
-import ./briefing { SmallWalk, pass_all, small_walk, still_open }
+import ./briefing { SmallWalk, small_walk }
 import ./crossing_walk { crossing_walk }
-import ./facts { add_fact, change_fact, withdraw }
+import ./helpers {
+  add_fact, add_post, change_fact, change_post, confirm_all, invited, move_marshal, notices_of,
+  pass_all, set_needed, signed_in, still_open, withdraw, wording_on,
+}
 import ./main { play }
-import ./notices { briefed_walk, confirm_all, notices_of }
-import ./people { invited }
-import ./plan { Scope, Wording, wording_on }
-import ./postings { move_marshal }
-import ./posts { add_post, change_post, set_needed }
+import ./notices { briefed_walk }
+import ./plan { Scope, Wording }
 import ./river_walk { RiverWalk, river_walk }
 
 with scenarios

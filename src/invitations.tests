@@ -2,13 +2,12 @@
 import tasks
 import test_tabs { css }
 import server/scenarios { Checkpoint, TestClient, anonymous, checkpoint, set_peer, wait }
-import ./account { email_of, mailed_code, signed_in }
-import ./briefing { still_open }
-import ./facts { add_fact }
+import ./account
+import ./helpers {
+  add_fact, add_post, email_of, id_of, invited, mailed_code, move_marshal, signed_in, still_open,
+}
 import ./main { play }
-import ./people { id_of, invited }
-import ./postings { move_marshal }
-import ./posts { add_post }
+import ./people
 import ./reminders
 import ./reset
 import ./roles { Role }

@@ -2,13 +2,11 @@
 import calls { Edit }
 import test_tabs { BrowserTab, css }
 import server/scenarios { wait }
-import ./card { CardWalk, card_walk }
-import ./facts { change_fact }
-import ./main { play }
-import ./postings { move_marshal }
-import ./posts { add_post, change_post }
-import ./results
 import ./account
+import ./card { CardWalk, card_walk }
+import ./helpers { add_post, change_fact, change_post, move_marshal }
+import ./main { play }
+import ./results
 
 with scenarios, test_tabs
 

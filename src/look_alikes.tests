@@ -2,11 +2,11 @@
 // posts, have to clash just when they're the same phrase.
 import calls { Edit }
 import server/scenarios
-import ./account { signed_in }
 import ./facts { FactDetails }
+import ./helpers { add_post, signed_in, wording_on }
 import ./main { play }
-import ./plan { Wording, wording_on }
-import ./posts { PostDetails, add_post }
+import ./plan { Wording }
+import ./posts { PostDetails }
 
 with scenarios
 

@@ -3,16 +3,16 @@
 // crosses out passes at a revision.
 import calls { Seen }
 import server/scenarios { TestClient, kill, start }
-import ./account { signed_in }
-import ./briefing { is_briefed, still_open }
+import ./briefing
 import ./cover
-import ./facts { add_fact, change_fact, reword, withdraw }
+import ./facts
+import ./helpers {
+  add_fact, add_post, change_fact, change_post, invited, is_briefed, move_marshal, notices_of,
+  reword, set_needed, signed_in, still_open, try_move, withdraw,
+}
 import ./impact
 import ./main { play }
-import ./notices { Notice, notices_of }
-import ./people { invited }
-import ./postings { move_marshal, try_move }
-import ./posts { add_post, change_post, set_needed }
+import ./notices { Notice }
 import ./readiness { Readiness }
 
 // There are two posts and two facts, and this picks one of either.

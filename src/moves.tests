@@ -3,14 +3,15 @@ import calls { Seen }
 import tasks
 import test_tabs { css }
 import server/scenarios { becomes_true, checkpoint, kill, last_as_reply, start, wait }
-import ./briefing { is_briefed, pass_all }
 import ./crossing_walk { CrossingWalk, crossing_walk }
-import ./facts { withdraw }
+import ./helpers {
+  change_post, changes_for, confirm_all, id_of, is_briefed, move_marshal, moved_to, notices_of,
+  pass_all, posting_of, score, try_move, withdraw,
+}
 import ./main { play }
-import ./notices { Change, Quote, changes_for, confirm_all, moved_to, notices_of, score }
-import ./people { id_of }
-import ./postings { move_marshal, posting_of, try_move }
-import ./posts { change_post }
+import ./notices { Change, Quote }
+import ./people
+import ./postings
 import ./reminders
 import ./results
 

@@ -2,13 +2,14 @@ import calls { Edit }
 import tasks
 import test_tabs { css }
 import server/scenarios { TestClient, becomes_true, kill, start, wait }
-import ./account { signed_in }
-import ./briefing { is_briefed, pass_all }
-import ./facts { add_fact, change_fact, reword, withdraw }
+import ./briefing
+import ./helpers {
+  add_fact, add_post, change_fact, change_post, changes_for, confirm_all, id_of, invited,
+  is_briefed, move_marshal, moved_to, notices_of, pass_all, reword, score, signed_in, withdraw,
+}
 import ./main { play }
-import ./people { id_of, invited }
-import ./postings { move_marshal }
-import ./posts { PostDetails, add_post, change_post }
+import ./people
+import ./posts { PostDetails }
 import ./readiness
 import ./reminders
 
@@ -44,24 +45,6 @@ pub fn BriefedWalk.set_landmark(self, landmark: Str) {
 fn BriefedWalk.is_bridge_ready(self) -> Bool {
   @chief.send(Server.readiness.board()).any(post => post.id == @bridge and post.readiness is :ready)
 }
-
-pub fn notices_of(marshal: TestClient) -> List<Notice> {
-  marshal.send(Server.briefing.mine()).notices
-}
-
-pub fn changes_for(marshal: TestClient) -> List<Change> { notices_of(marshal).map(it => it.change) }
-
-pub fn confirm_all(marshal: TestClient) {
-  for notice in notices_of(marshal) { marshal.send(Server.notices.confirm(Seen.of(notice))) }
-}
-
-// The number of facts that the marshal has passed, and how many there are.
-pub fn score(marshal: TestClient) -> (Int, Int) {
-  tally = marshal.send(Server.briefing.mine()).progress
-  (tally.passed, tally.total)
-}
-
-pub fn moved_to(name: Str, landmark: Str = "") -> Change { :moved(Place { name, landmark }) }
 
 fn bridge_on(landmark: Str) -> Place { Place { name: "Bridge", landmark } }
 

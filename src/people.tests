@@ -1,23 +1,9 @@
 import test_tabs { css, open_tab }
 import server/scenarios { TestClient, anonymous, checkpoint }
-import ./account { email_of, mailed_code, signed_in }
+import ./helpers { id_of, invited, mailed_code, signed_in }
 import ./main { play }
 import ./people
 import ./reset
-import ./roles { Role }
-
-// Returns someone whom the chief has invited, and their account's id.
-pub fn invited(name: Str, role: Role = :marshal) -> (TestClient, Text) {
-  (chief, since) = (signed_in("chief"), checkpoint())
-  chief.send(Server.people.invite(name, email_of(name), role))
-  anonymous().send(Server.reset.set_password(mailed_code(name, since), "a-password"))
-  (signed_in(name), id_of(chief, name))
-}
-
-pub fn id_of(chief: TestClient, name: Str) -> Text {
-  everyone = chief.send(Server.people.list())
-  copy (everyone.first_where(it => it.email == email_of(name)) else panic("not listed")).id
-}
 
 test "a chief invites someone as a chief, demotes them, and disables them"
     with scenarios, test_tabs {

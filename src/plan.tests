@@ -1,12 +1,4 @@
-pub fn wording_on(heading: Str) -> Wording {
-  Wording {
-    heading,
-    text: "All about {heading}.",
-    question: "What about {heading}?",
-    right_answer: "Right",
-    wrong_answers: ["Wrong"],
-  }
-}
+import ./helpers { wording_on }
 
 test "the order of the choices doesn't say which is right" {
   var wrong_answers: List<Choice> = ["church", "Barn", "Pub"]

@@ -1,38 +1,18 @@
 import tasks
 import test_tabs { BrowserTab, css }
 import server/scenarios { TestClient, wait }
-import ./account { signed_in }
 import ./briefing { SmallWalk, small_walk }
 import ./crossing_walk { CrossingWalk, crossing_walk }
+import ./helpers {
+  add_post, changes_for, choose_post, id_of, invited, move_marshal, moved_to, notices_of,
+  posting_of, set_needed, signed_in, try_move,
+}
 import ./main { play }
-import ./notices { changes_for, moved_to, notices_of }
-import ./people { id_of, invited }
-import ./posts { add_post, set_needed }
+import ./people
+import ./posts
 import ./results
 
 with scenarios
-
-pub fn posting_of(chief: TestClient, marshal_id: Str) -> Posting {
-  everyone = chief.send(Server.people.list())
-  (everyone.first_where(person => person.id == marshal_id) else panic("not listed")).posting
-}
-
-// The chief goes ahead whether or not they're spare.
-pub fn move_marshal(chief: TestClient, marshal_id: Str, to: Text?) {
-  posting = posting_of(chief, marshal_id)
-  warning = chief.send(Server.postings.move(Seen.of(posting), to, posting.post_id))
-  expect warning is none
-}
-
-// Moves them if that needs no warning, and otherwise returns the name of the post that it's about.
-pub fn try_move(chief: TestClient, marshal_id: Str, to: Text?) -> Text? {
-  chief.send(Server.postings.move(Seen.of(posting_of(chief, marshal_id)), to, none))?.post_name
-}
-
-pub fn choose_post(tab: BrowserTab, name: Str, post: Str) {
-  tab.click("Post for {name}")
-  tab.click(css("[role=menuitemradio]", text: post))
-}
 
 test "a chief gives a marshal a post, moves them, and takes them off it" with test_tabs {
   play(() => {

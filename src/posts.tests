@@ -1,25 +1,9 @@
 import test_tabs { css }
 import server/scenarios { TestClient, anonymous, wait }
-import ./account { joined, signed_in }
+import ./helpers { add_post, joined, signed_in }
 import ./main { play }
 
 with scenarios
-
-pub fn add_post(chief: TestClient, name: Str, landmark: Str = "") -> Text {
-  chief.send(Server.posts.add(PostDetails { name, landmark }))
-}
-
-pub fn change_post(chief: TestClient, id: Str, make_edit: fn(edit PostDetails)) {
-  route = chief.send(Server.posts.list())
-  seen = (route.first_where(post => post.id == id) else panic("not listed")).details
-  var changed = copy seen
-  make_edit(edit changed)
-  _ = chief.send(Server.posts.update(id, Edit.of(seen, changed)))
-}
-
-pub fn set_needed(chief: TestClient, id: Str, needed: Headcount) {
-  change_post(chief, id, post => { post.needed = needed })
-}
 
 fn numbers(chief: TestClient) -> List<Int> {
   chief.send(Server.posts.list()).map(post => Int(post.details.needed))

@@ -1,15 +1,14 @@
 import calls
 import test_tabs { css }
 import server/scenarios { TestClient, becomes_true }
-import ./account { joined, signed_in }
-import ./briefing { SmallWalk, pass_all, small_walk }
+import ./briefing { SmallWalk, small_walk }
 import ./crossing_walk { crossing_walk }
-import ./facts { add_fact, reword, withdraw }
+import ./helpers {
+  add_fact, confirm_all, invited, joined, move_marshal, pass_all, reword, set_needed, signed_in,
+  withdraw,
+}
 import ./main { play }
-import ./notices { confirm_all }
-import ./people { invited }
-import ./postings { move_marshal }
-import ./posts { set_needed }
+import ./people
 import ./river_walk { river_walk }
 
 with scenarios

@@ -1,14 +1,14 @@
 import tasks
 import test_tabs
 import server/scenarios { Checkpoint, TestClient, checkpoint, last_as_reply, set_peer, wait }
-import ./briefing { SmallWalk, pass_all, small_walk, still_open }
+import ./briefing { SmallWalk, small_walk }
 import ./card { CardWalk, card_walk }
-import ./facts { reword }
+import ./helpers {
+  change_post, confirm_all, id_of, move_marshal, notices_of, pass_all, reword, still_open,
+}
 import ./main { play }
-import ./notices { briefed_walk, confirm_all, notices_of }
-import ./people { id_of }
-import ./postings { move_marshal }
-import ./posts { change_post }
+import ./notices { briefed_walk }
+import ./people
 import ./river_walk { river_walk }
 
 with scenarios

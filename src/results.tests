@@ -1,10 +1,9 @@
 import test_tabs { css }
 import server/scenarios { wait }
-import ./briefing { SmallWalk, small_walk, still_open }
+import ./briefing { SmallWalk, small_walk }
 import ./card { card_walk }
-import ./facts { change_fact, reword }
+import ./helpers { change_fact, invited, reword, still_open }
 import ./main { play }
-import ./people { invited }
 import ./river_walk { river_walk }
 
 with scenarios

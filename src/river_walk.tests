@@ -1,12 +1,9 @@
 // A walk with a post in every condition, for tests and screenshots.
 import server/scenarios { TestClient }
-import ./account { signed_in }
 import ./briefing
-import ./facts { FactDetails, change_fact }
-import ./people { invited }
+import ./facts { FactDetails }
+import ./helpers { add_post, change_fact, invited, move_marshal, signed_in }
 import ./plan { Choice, Scope, Wording }
-import ./postings { move_marshal }
-import ./posts { add_post }
 
 pub data RiverWalk {
   chief: TestClient,

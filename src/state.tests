@@ -1,6 +1,6 @@
 // These tests break each rule on purpose. The mutations never do, so nothing else would notice if
 // one were weakened.
-import ./plan { wording_on }
+import ./helpers { wording_on }
 
 fn sample_state() -> State {
   var sample = State {}

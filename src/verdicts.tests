@@ -2,7 +2,7 @@
 import test_tabs { BrowserTab, css }
 import server/scenarios { wait }
 import ./briefing { small_walk }
-import ./facts { reword }
+import ./helpers { reword }
 import ./main { play }
 
 with scenarios, test_tabs

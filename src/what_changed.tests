@@ -2,10 +2,9 @@
 // changed is compared with what the chief did.
 import test_tabs { BrowserTab, css }
 import server/scenarios { wait }
-import ./briefing { SmallWalk, pass_all, small_walk }
-import ./facts { change_fact, withdraw }
+import ./briefing { SmallWalk, small_walk }
+import ./helpers { change_fact, move_marshal, pass_all, withdraw }
 import ./main { play }
-import ./postings { move_marshal }
 
 // The first is what the marshal passed.
 table FactText     | text: Str            | has_new_words: Bool {
