@@ -2,7 +2,7 @@ import calls { Seen }
 import server/access_test { Customer }
 import server/scenarios { TestClient, anonymous }
 import server/two_worlds
-import ./briefing { small_walk }
+import ./briefing
 import ./card
 import ./helpers {
   add_fact, add_post, change_fact, change_post, id_of, invited, joined, move_marshal, notices_of,
@@ -13,6 +13,7 @@ import ./notices
 import ./people
 import ./posts
 import ./reminders
+import ./walks { small_walk }
 
 // This finds each export by itself. It fails if a marshal can see or change what's another's, or
 // use what's only for chiefs.
@@ -55,7 +56,7 @@ test "a marshal can't tell whether, or how, another at their post has answered" 
 
     // The proof takes the plan to be the same in both, but a later id could count hidden writes.
     _ = add_fact(walk.chief, "Dogs")
-    pass_all(bo)
+    pass_all(walk.chief, bo)
     try_reminding([bo, anonymous()])
   })
 }
@@ -65,7 +66,7 @@ test "a marshal can't tell whether another at their post has confirmed a notice"
   two_worlds.run(play, worlds => {
     (walk, (bo, bo_id)) = (small_walk(), invited("bo"))
     move_marshal(walk.chief, bo_id, walk.bridge)
-    for marshal in [walk.ann, bo] { pass_all(marshal) }
+    for marshal in [walk.ann, bo] { pass_all(walk.chief, marshal) }
     withdraw(walk.chief, walk.water)
     confirming = Server.notices.confirm(Seen.of(notices_of(walk.ann)[0]))
     _ = worlds.secretly(

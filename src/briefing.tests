@@ -1,41 +1,18 @@
 import tasks
 import test_tabs { BrowserTab, css }
 import server/scenarios { TestClient, anonymous, becomes_true, wait }
-import ./card { CardWalk, card_walk }
 import ./facts
 import ./helpers {
-  add_fact, add_post, change_fact, confirm_all, id_of, invited, is_briefed, move_marshal, pass_all,
-  reword, signed_in, still_open, withdraw,
+  add_fact, change_fact, confirm_all, id_of, invited, is_briefed, move_marshal, pass_all, reword,
+  still_open, withdraw,
 }
 import ./main { play }
 import ./postings
 import ./posts { PostDetails }
 import ./results
+import ./walks { CrossingWalk, SmallWalk, crossing_walk, small_walk }
 
 with scenarios
-
-// Water applies to every post, Traffic to the bridge, and Medals to the finish. Ann is at the
-// bridge.
-pub data SmallWalk {
-  chief: TestClient,
-  ann: TestClient,
-  ann_id: Text,
-  bridge: Text,
-  finish: Text,
-  water: Text,
-  traffic: Text,
-  medals: Text,
-}
-
-pub fn small_walk() -> SmallWalk {
-  (chief, (ann, ann_id)) = (signed_in("chief"), invited("ann"))
-  (bridge, finish) = (add_post(chief, "Bridge", "North end"), add_post(chief, "Finish"))
-  move_marshal(chief, ann_id, bridge)
-  water = add_fact(chief, "Water")
-  traffic = add_fact(chief, "Traffic", :chosen([bridge]))
-  medals = add_fact(chief, "Medals", :chosen([finish]))
-  SmallWalk { chief, ann, ann_id, bridge, finish, water, traffic, medals }
-}
 
 test "a marshal is briefed once they've got every question for their post right" {
   play(() => {
@@ -55,7 +32,7 @@ test "a marshal is briefed once they've got every question for their post right"
 test "a revision reopens only that fact, and is compared with the last version that was passed" {
   play(() => {
     SmallWalk { chief, ann, water, medals, .. } = small_walk()
-    pass_all(ann)
+    pass_all(chief, ann)
     reword(chief, medals, "They're gold.")
     expect is_briefed(ann)
     reword(chief, water, "At the hall.")
@@ -80,7 +57,7 @@ test "an answer to any version but the current one doesn't count" {
 
 test "an answer that isn't one of the choices is refused, and is no wrong try" {
   play(() => {
-    CardWalk { chief, ann, traffic, .. } = card_walk()
+    CrossingWalk { chief, ann, traffic, .. } = crossing_walk()
     reword(chief, traffic, "The lights are slow.")
     expect ann.client.send(Server.briefing.answer(traffic, 2, "Maybe")) fails e
       and e.message == "Choose one of the answers."
@@ -91,7 +68,7 @@ test "an answer that isn't one of the choices is refused, and is no wrong try" {
 test "a move opens only what's new, and moving back opens only what has changed since" {
   play(() => {
     SmallWalk { chief, ann, ann_id, bridge, finish, traffic, .. } = small_walk()
-    pass_all(ann)
+    pass_all(chief, ann)
     move_marshal(chief, ann_id, finish)
     expect still_open(ann) == ["Medals"] and not is_briefed(ann)
     move_marshal(chief, ann_id, bridge)
@@ -109,7 +86,7 @@ test "a move opens only what's new, and moving back opens only what has changed 
 test "a fact opens when it's extended to a post, but not when it's restored" {
   play(() => {
     SmallWalk { chief, ann, water, medals, .. } = small_walk()
-    pass_all(ann)
+    pass_all(chief, ann)
     change_fact(chief, medals, fact => { fact.scope = :every_post })
     expect still_open(ann) == ["Medals"]
     for id in [medals, water] { withdraw(chief, id) }
@@ -121,7 +98,7 @@ test "a fact opens when it's extended to a post, but not when it's restored" {
 test "a marshal sees their post's new name and landmark, and has no question to retake" {
   play(() => {
     SmallWalk { chief, ann, bridge, .. } = small_walk()
-    pass_all(ann)
+    pass_all(chief, ann)
     (seen, ford) = (
       chief.send(Server.posts.list())[0].details,
       PostDetails { name: "Ford", landmark: "South bank" },
@@ -235,7 +212,7 @@ test "a marshal reads each fact, and answers until they get it right" with test_
 test "a briefed marshal sees a revision arrive, with the words that changed" with test_tabs {
   play(() => {
     SmallWalk { chief, ann, traffic, .. } = small_walk()
-    pass_all(ann)
+    pass_all(chief, ann)
     tab = ann.open_tab("/briefing")
     reword(chief, traffic, "Nothing about Traffic.")
     expect becomes_true(15s, () => tab.is_visible("1 question to go"))
@@ -251,7 +228,7 @@ test "each of a marshal's screens shows the current words of the fact that it's 
     with test_tabs {
   play(() => {
     SmallWalk { chief, ann, traffic, .. } = small_walk()
-    pass_all(ann)
+    pass_all(chief, ann)
     reword(chief, traffic, "All about Tractor.")  // as long as the old text
     tab = ann.open_tab("/briefing")
     expect tab.texts(css(".fact-text")) == ["All about Water.", "All about Tractor."]
@@ -290,7 +267,7 @@ test "a marshal isn't called briefed, or sent away, while a changed fact is open
 test "a new question isn't shown as no change because of a stray line break" with test_tabs {
   play(() => {
     SmallWalk { chief, ann, water, .. } = small_walk()
-    pass_all(ann)
+    pass_all(chief, ann)
     change_fact(chief, water, fact => {
       fact.wording.text = "All about Water.\n"
       fact.wording.question = "Is it free?"
@@ -303,7 +280,7 @@ test "a new question isn't shown as no change because of a stray line break" wit
 test "a revision that's undone isn't said to have changed the question" with test_tabs {
   play(() => {
     SmallWalk { chief, ann, water, .. } = small_walk()
-    pass_all(ann)
+    pass_all(chief, ann)
     reword(chief, water, "At the pub.")
     reword(chief, water, "All about Water.")
     expect ann.open_tab("/briefing/{water}").texts(css(".changes p"))
@@ -386,7 +363,7 @@ test "the verdict is on the answer given here, whatever another screen does" wit
 test "a right answer whose replies are lost isn't called wrong because the one before it was"
     with test_tabs {
   play(() => {
-    CardWalk { chief, flo, crossing, traffic, .. } = card_walk()
+    CrossingWalk { chief, flo, crossing, traffic, .. } = crossing_walk()
     move_marshal(chief, flo.id, crossing)
     tab = flo.client.open_tab("/briefing/{traffic}")
     answer_with(tab, "In any gap")
@@ -443,7 +420,7 @@ test "a marshal is told when there's nothing for them to answer, and why" with t
 
 test "an address that names no fact is treated as another post's would be" with test_tabs {
   play(() => {
-    tab = card_walk().ann.client.open_tab("/briefing/nonsense")
+    tab = crossing_walk().ann.client.open_tab("/briefing/nonsense")
     expect tab.is_visible("This fact isn't part of your briefing now")
   })
 }

@@ -1,91 +1,15 @@
 import calls { Edit }
 import test_tabs { BrowserTab, css, open_blank_tab }
 import server/scenarios { TestClient, anonymous, becomes_true, wait }
-import ./crossing_walk { Volunteer }
-import ./facts { FactDetails }
 import ./helpers {
-  add_fact, add_post, change_fact, change_post, id_of, invited, is_briefed, move_marshal,
-  notices_of, reword, sign_in_by_form, signed_in, still_open, try_move, withdraw,
+  change_fact, change_post, id_of, is_briefed, move_marshal, notices_of, pass_all, reword,
+  sign_in_by_form, still_open, try_move, withdraw, write_fact,
 }
 import ./main { play }
-import ./plan { Scope, Wording }
+import ./plan { Wording }
+import ./walks { CrossingWalk, crossing_walk }
 
 with scenarios
-
-pub data CardWalk {
-  chief: TestClient,
-  start: Text,
-  crossing: Text,
-  finish: Text,
-  emergency: Text,
-  traffic: Text,
-  medals: Text,
-  ann: Volunteer,
-  cy: Volunteer,
-  di: Volunteer,
-  ed: Volunteer,
-  flo: Volunteer,
-}
-
-// Emergency is for every post, Traffic for Crossing, and Medals for Finish. Ann is briefed at
-// Crossing, Cy and Di at Start, and Ed at Finish. Flo has no post, and nor has the chief, Zoe.
-pub fn card_walk() -> CardWalk {
-  chief = signed_in("chief")
-  _ = chief.send(Server.account.rename(Edit.of("Chief marshal", "Zoe")))
-  start = add_post(chief, "Start")
-  crossing = add_post(chief, "Crossing", "Phone box")
-  finish = add_post(chief, "Finish")
-  emergency = write(chief, :every_post, Wording {
-    heading: "Emergency",
-    text: "Ring for an ambulance before anyone else.",
-    question: "Whom do you ring first?",
-    right_answer: "999",
-    wrong_answers: ["The chief"],
-  })
-
-  traffic = write(chief, :chosen([crossing]), Wording {
-    heading: "Traffic",
-    text: "Hold walkers until the lights change.",
-    question: "When do walkers cross?",
-    right_answer: "On the green man",
-    wrong_answers: ["In any gap"],
-  })
-
-  medals = add_fact(chief, "Medals", :chosen([finish]))
-  CardWalk {
-    chief,
-    start,
-    crossing,
-    finish,
-    emergency,
-    traffic,
-    medals,
-    ann: volunteer(chief, "Ann", crossing),
-    cy: volunteer(chief, "Cy", start),
-    di: volunteer(chief, "Di", start),
-    ed: volunteer(chief, "Ed", finish),
-    flo: volunteer(chief, "Flo", none),
-  }
-}
-
-fn write(chief: TestClient, scope: Scope, wording: Wording) -> Text {
-  chief.send(Server.facts.add(FactDetails { wording, scope }))
-}
-
-fn volunteer(chief: TestClient, name: Str, post_id: Text?) -> Volunteer {
-  (client, id) = invited(name)
-  move_marshal(chief, id, post_id)
-  pass_all(chief, client)
-  Volunteer { client, id }
-}
-
-// The right answers differ from fact to fact here, so this gets them from the chief.
-fn pass_all(chief: TestClient, marshal: TestClient) {
-  for item in marshal.send(Server.briefing.mine()).items {
-    right = chief.send(Server.facts.one(item.id)).details.wording.right_answer
-    expect marshal.send(Server.briefing.answer(item.id, item.version, right))
-  }
-}
 
 fn answers_for(marshal: TestClient) -> List<Text?> {
   marshal.send(Server.card.mine()).entries.map(it => it.answer)
@@ -94,7 +18,7 @@ fn answers_for(marshal: TestClient) -> List<Text?> {
 test "a card gives an answer only once its own marshal has given it, even if they're a chief" {
   is_chief = each(false, true)
   play(() => {
-    CardWalk { chief, flo, crossing, traffic, .. } = card_walk()
+    CrossingWalk { chief, flo, crossing, traffic, .. } = crossing_walk()
     marshal = if is_chief { chief } else { flo.client }
     move_marshal(chief, if is_chief { id_of(chief, "chief") } else { flo.id }, crossing)
     expect answers_for(marshal) == [none, none]
@@ -107,7 +31,7 @@ test "a card gives an answer only once its own marshal has given it, even if the
 
 test "a revision takes the answer off the card until it's passed, even if it's the same answer" {
   play(() => {
-    CardWalk { chief, ann, traffic, .. } = card_walk()
+    CrossingWalk { chief, ann, traffic, .. } = crossing_walk()
     reword(chief, traffic, "The lights are slow.")
     expect ann.client.send(Server.card.mine()).entries[1].text == "The lights are slow."
     expect answers_for(ann.client) == [some("999"), none]
@@ -118,7 +42,7 @@ test "a revision takes the answer off the card until it's passed, even if it's t
 
 test "a card's time is the minute in which it was read" {
   play(() => {
-    ann = card_walk().ann.client
+    ann = crossing_walk().ann.client
     wait(2h + 5m)
     first = ann.send(Server.card.mine())
     expect "{first.as_of}" == "2027-03-01T11:05:00.000Z"
@@ -131,7 +55,7 @@ test "a card's time is the minute in which it was read" {
 
 test "someone with no post gets no facts, and a visitor gets no card" {
   play(() => {
-    CardWalk { chief, flo, ann, .. } = card_walk()
+    CrossingWalk { chief, flo, ann, .. } = crossing_walk()
     move_marshal(chief, ann.id, none)
     for client in [chief, flo.client, ann.client] {
       card = client.send(Server.card.mine())
@@ -159,7 +83,7 @@ fn lines(tab: BrowserTab) -> List<Text> { tab.texts(css("main h1, main h2, main 
 test "a marshal opens their card from their briefing, and it has just their own post's facts"
     with test_tabs {
   play(() => {
-    CardWalk { ann, cy, .. } = card_walk()
+    CrossingWalk { ann, cy, .. } = crossing_walk()
     tab = ann.client.open_tab("/briefing")
     tab.click("Pocket card")
     expect lines(tab)
@@ -178,7 +102,7 @@ test "a marshal opens their card from their briefing, and it has just their own 
 
 test "a card has a revision's words at once, and its answer once that's passed" with test_tabs {
   play(() => {
-    CardWalk { chief, ann, traffic, .. } = card_walk()
+    CrossingWalk { chief, ann, traffic, .. } = crossing_walk()
     change_fact(chief, traffic, fact => {
       fact.wording.text = "The lights are out."
       fact.wording.right_answer = "When you wave them on"
@@ -203,7 +127,7 @@ test "a card has a revision's words at once, and its answer once that's passed" 
 test "an open card follows a withdrawal, and mentions the notice until it's confirmed"
     with test_tabs {
   play(() => {
-    CardWalk { chief, ann, traffic, .. } = card_walk()
+    CrossingWalk { chief, ann, traffic, .. } = crossing_walk()
     tab = ann.client.open_tab("/card")
     withdraw(chief, traffic)
     expect becomes_true(5s, () => not tab.is_visible("Traffic"))
@@ -223,7 +147,7 @@ test "an open card follows a withdrawal, and mentions the notice until it's conf
 test "the card of someone who is moved is for their new post, and mentions the notice"
     with test_tabs {
   play(() => {
-    CardWalk { chief, ed, start, .. } = card_walk()
+    CrossingWalk { chief, ed, start, .. } = crossing_walk()
     tab = ed.client.open_tab("/card")
     expect tab.is_visible("Medals") and try_move(chief, ed.id, start) == "Finish"
     move_marshal(chief, ed.id, start)
@@ -234,7 +158,7 @@ test "the card of someone who is moved is for their new post, and mentions the n
 
 test "a card says if there's no post, or nothing to read at it" with test_tabs {
   play(() => {
-    CardWalk { chief, flo, cy, emergency, .. } = card_walk()
+    CrossingWalk { chief, flo, cy, emergency, .. } = crossing_walk()
     tab = flo.client.open_tab("/briefing")
     expect not tab.is_visible("Pocket card")
     tab.visit("/card")
@@ -249,7 +173,7 @@ test "a card says if there's no post, or nothing to read at it" with test_tabs {
 test "a visitor is asked to sign in, and then has their card in their own time zone"
     with test_tabs {
   play(() => {
-    _ = card_walk()
+    _ = crossing_walk()
     tab = open_blank_tab()
     tab.set_time_zone("America/Los_Angeles")
     tab.visit("/card")
@@ -261,7 +185,7 @@ test "a visitor is asked to sign in, and then has their card in their own time z
 
 test "a chief who holds a post has a card like anyone else's" with test_tabs {
   play(() => {
-    CardWalk { chief, start, .. } = card_walk()
+    CrossingWalk { chief, start, .. } = crossing_walk()
     move_marshal(chief, id_of(chief, "chief"), start)
     pass_all(chief, chief)
     tab = chief.open_tab("/briefing")
@@ -272,7 +196,7 @@ test "a chief who holds a post has a card like anyone else's" with test_tabs {
 
 test "a card's time moves on only while the server can vouch for it" with test_tabs {
   play(() => {
-    CardWalk { chief, ann, traffic, .. } = card_walk()
+    CrossingWalk { chief, ann, traffic, .. } = crossing_walk()
     tab = ann.client.open_tab("/card")
     wait(2m + 10s)
     expect tab.has_text(css(".as-of"), "9:02 AM")
@@ -290,14 +214,14 @@ test "a card's time moves on only while the server can vouch for it" with test_t
 test "a long card is whole, fits a phone, and prints with nothing to press" with test_tabs {
   set_time_limit(120s)
   play(() => {
-    CardWalk { chief, ann, crossing, .. } = card_walk()
+    CrossingWalk { chief, ann, crossing, .. } = crossing_walk()
     var expected: List<Text> = []
     for i in 10..22 {
       // Every other fact has nowhere for a line to break.
       text = "{i}" + if i % 2 == 0 { "W".repeat(998) } else { " walk".repeat(199) + "..." }
       (question, right_answer) = ("Q".repeat(200), "A".repeat(120))
       wording = Wording { heading: "Fact {i}", text, question, right_answer, wrong_answers: ["No"] }
-      _ = write(chief, :chosen([crossing]), wording)
+      _ = write_fact(chief, :chosen([crossing]), wording)
       expected += ["Fact {i}", text, question, right_answer]
     }
 

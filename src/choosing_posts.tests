@@ -3,13 +3,12 @@ import calls { Seen }
 import test_tabs { BrowserTab, css }
 import unicode
 import server/scenarios { becomes_true, wait }
-import ./card { CardWalk, card_walk }
 import ./facts { FactDetails }
-import ./helpers { add_post, still_open }
+import ./helpers { add_post, readiness_of, still_open }
 import ./main { play }
 import ./posts
-import ./readiness
 import ./results
+import ./walks { CrossingWalk, crossing_walk }
 
 with scenarios, test_tabs
 
@@ -24,7 +23,7 @@ const diversion: List<(Text, Text)> = [
   ("Wrong answer 1", "The road"),
 ]
 
-fn write_diversion(walk: CardWalk) -> BrowserTab {
+fn write_diversion(walk: CrossingWalk) -> BrowserTab {
   tab = walk.chief.open_tab("/facts/new")
   for (label, text) in diversion { tab.type(label, text) }
   tab.click("Only some posts")
@@ -40,13 +39,13 @@ fn pick(tab: BrowserTab, name: Str) {
   tab.click(css("[role=option]", text: name))
 }
 
-fn saved_facts(walk: CardWalk) -> List<FactDetails> {
+fn saved_facts(walk: CrossingWalk) -> List<FactDetails> {
   walk.chief.send(Server.results.summaries()).map(it => it.fact.details)
 }
 
 test "a fact isn't added while a post is typed but not picked" {
   play(() => {
-    walk = card_walk()
+    walk = crossing_walk()
     tab = write_diversion(walk)
     tab.type("Choose posts", "Crossing")
     tab.press("escape")
@@ -59,13 +58,13 @@ test "a fact isn't added while a post is typed but not picked" {
     expect not tab.is_visible(pick_or_clear)
     tab.click("Add fact")
     expect still_open(walk.ann.client) == ["Diversion"]
-    expect walk.chief.send(Server.readiness.board())[1].readiness == :needs_briefed(1)
+    expect readiness_of(walk.chief, walk.crossing) == :needs_briefed(1)
   })
 }
 
 test "a fact isn't revised while a post is typed but not picked" {
   play(() => {
-    walk = card_walk()
+    walk = crossing_walk()
     (before, tab) = (saved_facts(walk), walk.chief.open_tab("/facts/{walk.traffic}/edit"))
     tab.type("Fact", "Cross at the island.")
     tab.type("Choose posts", "Finish")
@@ -78,7 +77,7 @@ test "a fact isn't revised while a post is typed but not picked" {
 
 test "text that comes back to the box stops a save only until it's cleared" {
   play(() => {
-    walk = card_walk()
+    walk = crossing_walk()
     tab = walk.chief.open_tab("/facts/{walk.traffic}/edit")
     tab.type("Choose posts", "Finish")
     tab.click("Posts")
@@ -94,7 +93,7 @@ test "text that comes back to the box stops a save only until it's cleared" {
 
 test "what was typed in the box doesn't stop a fact for every post" {
   play(() => {
-    walk = card_walk()
+    walk = crossing_walk()
     tab = write_diversion(walk)
     tab.type("Choose posts", "Crossing")
     for label in ["Every post", "Add fact"] { tab.click(label) }
@@ -104,7 +103,7 @@ test "what was typed in the box doesn't stop a fact for every post" {
 
 test "a chief is asked before a fact is added for no post" {
   play(() => {
-    walk = card_walk()
+    walk = crossing_walk()
     tab = write_diversion(walk)
     tab.click("Add fact")
     expect saved_facts(walk).size == 3 and tab.is_visible(no_post_question)
@@ -118,7 +117,7 @@ test "a chief is asked before a fact is added for no post" {
 
 test "a chief is asked before a fact is taken off its last post" {
   play(() => {
-    walk = card_walk()
+    walk = crossing_walk()
     (before, tab) = (saved_facts(walk), walk.chief.open_tab("/facts/{walk.traffic}/edit"))
     for label in ["Remove: Crossing", "Save"] { tab.click(label) }
     expect saved_facts(walk) == before and tab.is_visible(no_post_question)
@@ -131,7 +130,7 @@ test "a chief is asked before a fact is taken off its last post" {
 
 test "a fact isn't added for a post that has been removed since it was picked" {
   play(() => {
-    walk = card_walk()
+    walk = crossing_walk()
     _ = add_post(walk.chief, "Bridge")
     tab = write_diversion(walk)
     pick(tab, "Bridge")
@@ -169,7 +168,7 @@ type Steps = List<Step> where it.size <= 8
 
 // Presses the form's button, and holds what happens to what the form showed. Returns whether the
 // fact was saved.
-fn save_as_shown(walk: CardWalk, tab: BrowserTab, is_new: Bool) -> Bool {
+fn save_as_shown(walk: CrossingWalk, tab: BrowserTab, is_new: Bool) -> Bool {
   has_box = tab.is_checked("Only some posts")
   in_box = if has_box { tab.value("Choose posts") } else { "" }
   picked = walk.chief.send(Server.posts.list())
@@ -208,7 +207,7 @@ test "a fact is saved for just the posts that its form shows, or not at all" (
 ) {
   set_time_limit(5m)
   play(() => {
-    walk = card_walk()
+    walk = crossing_walk()
     tab = if is_new {
       write_diversion(walk)
     } else {

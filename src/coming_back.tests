@@ -2,20 +2,19 @@
 import calls { Seen }
 import server/scenarios { kill, start }
 import ./briefing
-import ./card { CardWalk, card_walk }
 import ./cover
 import ./facts { FactDetails }
 import ./helpers {
   change_fact, change_post, changes_for, confirm_all, is_briefed, move_marshal, moved_to,
-  notices_of, reword, score, withdraw,
+  notices_of, readiness_of, reword, score, withdraw,
 }
 import ./impact { Impact }
 import ./main { play }
 import ./notices { Change, Quote }
 import ./plan { Place }
 import ./posts
-import ./readiness
 import ./reminders
+import ./walks { CrossingWalk, crossing_walk }
 
 with scenarios
 
@@ -28,21 +27,17 @@ fn traffic_words() -> Quote {
 }
 
 // Ann confirms at Crossing that the fact has gone, and then confirms a move to Start.
-fn withdraw_and_move_ann(walk: CardWalk, fact_id: Str) {
+fn withdraw_and_move_ann(walk: CrossingWalk, fact_id: Str) {
   withdraw(walk.chief, fact_id)
   confirm_all(walk.ann.client)
   move_marshal(walk.chief, walk.ann.id, walk.start)
   confirm_all(walk.ann.client)
 }
 
-fn is_crossing_ready(walk: CardWalk) -> Bool {
-  walk.chief.send(Server.readiness.board())[1].readiness is :ready
-}
-
 test "a fact that was confirmed as gone at one post applies again when it comes to another" {
   play(() => {
-    walk = card_walk()
-    CardWalk { chief, ann, cy, ed, emergency, .. } = walk
+    walk = crossing_walk()
+    CrossingWalk { chief, ann, cy, ed, emergency, .. } = walk
     withdraw_and_move_ann(walk, emergency)
     withdraw(chief, emergency, is_withdrawn: false)
     expect changes_for(ann.client) == [:back(emergency_words())]
@@ -56,8 +51,8 @@ test "a fact that was confirmed as gone at one post applies again when it comes 
 
 test "a fact that came back while a marshal was away applies again when they return" {
   play(() => {
-    walk = card_walk()
-    CardWalk { chief, ann, crossing, traffic, .. } = walk
+    walk = crossing_walk()
+    CrossingWalk { chief, ann, crossing, traffic, .. } = walk
     withdraw_and_move_ann(walk, traffic)
     withdraw(chief, traffic, is_withdrawn: false)
     expect is_briefed(ann.client)
@@ -71,18 +66,18 @@ test "a fact that came back while a marshal was away applies again when they ret
     start([])
     expect changes_for(ann.client) == expected
     for notice in notices_of(ann.client) {
-      expect not is_crossing_ready(walk)
+      expect readiness_of(walk.chief, walk.crossing) != :ready
       ann.client.send(Server.notices.confirm(Seen.of(notice)))
     }
 
-    expect is_crossing_ready(walk)
+    expect readiness_of(walk.chief, walk.crossing) == :ready
   })
 }
 
 test "the editor's preview counts the notice for a fact that was confirmed as gone elsewhere" {
   play(() => {
-    walk = card_walk()
-    CardWalk { chief, ann, traffic, .. } = walk
+    walk = crossing_walk()
+    CrossingWalk { chief, ann, traffic, .. } = walk
     change_fact(chief, traffic, fact => { fact.scope = :chosen([]) })
     confirm_all(ann.client)
     move_marshal(chief, ann.id, walk.start)
@@ -98,8 +93,8 @@ test "the editor's preview counts the notice for a fact that was confirmed as go
 
 test "facts that apply again after a move come in the order that their going was confirmed" {
   play(() => {
-    walk = card_walk()
-    CardWalk { chief, ann, emergency, traffic, .. } = walk
+    walk = crossing_walk()
+    CrossingWalk { chief, ann, emergency, traffic, .. } = walk
     withdraw(chief, traffic)
     withdraw_and_move_ann(walk, emergency)
     for id in [emergency, traffic] { withdraw(chief, id, is_withdrawn: false) }
@@ -110,7 +105,7 @@ test "facts that apply again after a move come in the order that their going was
 
 test "what a marshal confirmed at a post outlasts that post" {
   play(() => {
-    walk = card_walk()
+    walk = crossing_walk()
     withdraw_and_move_ann(walk, walk.emergency)
     walk.chief.send(Server.posts.remove(Seen.of(walk.chief.send(Server.posts.list())[1])))
     withdraw(walk.chief, walk.emergency, is_withdrawn: false)
@@ -120,7 +115,7 @@ test "what a marshal confirmed at a post outlasts that post" {
 
 test "a marshal who has confirmed that a fact is back isn't told again at the post that it left" {
   play(() => {
-    walk = card_walk()
+    walk = crossing_walk()
     withdraw_and_move_ann(walk, walk.emergency)
     withdraw(walk.chief, walk.emergency, is_withdrawn: false)
     confirm_all(walk.ann.client)
@@ -134,7 +129,7 @@ test "a marshal who has confirmed that a fact is back isn't told again at the po
 test "a fact that goes again makes a notice just if it was passed while it was back" {
   passes = each(true, false)
   play(() => {
-    CardWalk { chief, ann, traffic, .. } = card_walk()
+    CrossingWalk { chief, ann, traffic, .. } = crossing_walk()
     withdraw(chief, traffic)
     confirm_all(ann.client)
     reword(chief, traffic, "Cross at the island.")
@@ -156,7 +151,7 @@ test "a fact that goes again makes a notice just if it was passed while it was b
 
 test "a pass from before the confirmation makes no notice, even if the notice quoted an older one" {
   play(() => {
-    CardWalk { chief, ann, start, crossing, traffic, .. } = card_walk()
+    CrossingWalk { chief, ann, start, crossing, traffic, .. } = crossing_walk()
     change_fact(chief, traffic, fact => {
       fact.wording.text = "Cross at the island."
       fact.scope = :chosen([start])
@@ -175,8 +170,8 @@ test "a pass from before the confirmation makes no notice, even if the notice qu
 
 // Ann confirms that Emergency has gone, and is moved to Start before she confirms that it's back.
 // She confirms that at Start, but it's still waiting at Crossing.
-fn leave_a_second_notice_at_crossing(walk: CardWalk) {
-  CardWalk { chief, ann, emergency, .. } = walk
+fn leave_a_second_notice_at_crossing(walk: CrossingWalk) {
+  CrossingWalk { chief, ann, emergency, .. } = walk
   withdraw(chief, emergency)
   confirm_all(ann.client)
   withdraw(chief, emergency, is_withdrawn: false)
@@ -188,8 +183,8 @@ fn leave_a_second_notice_at_crossing(walk: CardWalk) {
 
 test "a notice that a fact is back waits at its post, even once that's confirmed at another" {
   play(() => {
-    walk = card_walk()
-    CardWalk { chief, ann, crossing, .. } = walk
+    walk = crossing_walk()
+    CrossingWalk { chief, ann, crossing, .. } = walk
     leave_a_second_notice_at_crossing(walk)
     row = chief.send(Server.cover.for_post(crossing)).candidates.first_where(it => it.id == ann.id)
     expect row?.questions == 0 and row?.notices == 2
@@ -208,7 +203,7 @@ test "a notice that a fact is back waits at its post, even once that's confirmed
 // README.md gives this as a limit.
 test "a fact that goes again while that second notice waits leaves no notice" {
   play(() => {
-    walk = card_walk()
+    walk = crossing_walk()
     leave_a_second_notice_at_crossing(walk)
     move_marshal(walk.chief, walk.ann.id, walk.crossing)
     withdraw(walk.chief, walk.emergency)
@@ -219,7 +214,7 @@ test "a fact that goes again while that second notice waits leaves no notice" {
 
 test "a notice that replaces another about the same fact takes its place in the list" {
   play(() => {
-    CardWalk { chief, ann, crossing, emergency, traffic, .. } = card_walk()
+    CrossingWalk { chief, ann, crossing, emergency, traffic, .. } = crossing_walk()
     withdraw(chief, emergency)
     confirm_all(ann.client)
     reword(chief, emergency, "Ring 112.")

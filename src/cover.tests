@@ -1,13 +1,13 @@
 import test_tabs { BrowserTab, css }
 import server/scenarios { TestClient, becomes_true, wait }
 import ./briefing
-import ./crossing_walk { CrossingWalk, crossing_walk }
 import ./helpers {
-  add_post, changes_for, confirm_all, email_of, id_of, is_briefed, move_marshal, moved_to,
-  notices_of, pass_all, posting_of, score, set_needed, signed_in, withdraw,
+  add_post, changes_for, confirm_all, disable, email_of, id_of, is_briefed, move_marshal, moved_to,
+  notices_of, pass_all, posting_of, readiness_of, score, set_needed, signed_in, withdraw,
 }
 import ./main { play }
 import ./people
+import ./walks { CrossingWalk, busy_crossing_walk }
 
 with scenarios
 
@@ -24,8 +24,8 @@ fn choose(tab: BrowserTab, name: Str) { tab.click("Move here: {name}, {email_of(
 test "a chief finds cover for a drop-out, and the post is ready once he has caught up"
     with test_tabs {
   play(() => {
-    walk = crossing_walk()
-    walk.disable(walk.bo)
+    walk = busy_crossing_walk()
+    disable(walk.chief, "Bo")
     tab = walk.chief.open_tab("/readiness")
     tab.click("Find cover for Crossing")
     expect tab.is_visible("1 briefed of 2 needed") and tab.is_visible("Needs 1 more person")
@@ -41,31 +41,31 @@ test "a chief finds cover for a drop-out, and the post is ready once he has caug
 
     choose(tab, "Cy")
     expect tab.address() == "/readiness" and tab.is_visible("Cy is now at Crossing.")
-    expect walk.status_of(walk.start).readiness == :ready
+    expect readiness_of(walk.chief, walk.start) == :ready
     expect spare_names(walk.chief, walk.crossing) == ["Flo", "Zoe", "Gus"]
     cy = walk.cy.client
     expect score(cy) == (1, 2) and changes_for(cy) == [moved_to("Crossing", "Phone box")]
-    pass_all(cy)
-    expect walk.status_of(walk.crossing).readiness == :needs_briefed(1)
+    pass_all(walk.chief, cy)
+    expect readiness_of(walk.chief, walk.crossing) == :needs_briefed(1)
     confirm_all(cy)
-    expect walk.status_of(walk.crossing).readiness == :ready
+    expect readiness_of(walk.chief, walk.crossing) == :ready
   })
 }
 
 test "cover from someone who has never had a post needs only their answers" with test_tabs {
   play(() => {
-    walk = crossing_walk()
-    walk.disable(walk.bo)
+    walk = busy_crossing_walk()
+    disable(walk.chief, "Bo")
     choose(walk.chief.open_tab("/readiness/{walk.crossing}"), "Flo")
     expect notices_of(walk.flo.client).is_empty() and score(walk.flo.client) == (0, 2)
-    pass_all(walk.flo.client)
-    expect walk.status_of(walk.crossing).readiness == :ready
+    pass_all(walk.chief, walk.flo.client)
+    expect readiness_of(walk.chief, walk.crossing) == :ready
   })
 }
 
 test "a screen that's behind on who is spare still brings the warning" with test_tabs {
   play(() => {
-    CrossingWalk { chief, cy, di, start, crossing, finish, .. } = crossing_walk()
+    CrossingWalk { chief, cy, di, start, crossing, finish, .. } = busy_crossing_walk()
     one = chief.open_tab("/readiness/{finish}")
     other = chief.open_tab("/readiness/{crossing}", browser: "phone")
     other.set_network(:late_request(2s))
@@ -82,7 +82,7 @@ test "a screen that's behind on who is spare still brings the warning" with test
 
 test "a chief who cancels the warning stays on the list" with test_tabs {
   play(() => {
-    CrossingWalk { chief, ed, start, finish, .. } = crossing_walk()
+    CrossingWalk { chief, ed, start, finish, .. } = busy_crossing_walk()
     tab = chief.open_tab("/readiness/{start}")
     choose(tab, "Ed")
     tab.click("Cancel")
@@ -92,7 +92,7 @@ test "a chief who cancels the warning stays on the list" with test_tabs {
 
 test "a move goes ahead even if its row has dropped to the next page" with test_tabs {
   play(() => {
-    CrossingWalk { chief, cy, di, crossing, finish, .. } = crossing_walk()
+    CrossingWalk { chief, cy, di, crossing, finish, .. } = busy_crossing_walk()
     for i in 0..25 {
       chief.send(Server.people.invite("x{i}", "x{i}@example.com", :marshal))
     }
@@ -111,7 +111,7 @@ test "a move goes ahead even if its row has dropped to the next page" with test_
 
 test "the list counts the notices that wait at the post, and one for the move" {
   play(() => {
-    CrossingWalk { chief, ann, crossing, traffic, .. } = crossing_walk()
+    CrossingWalk { chief, ann, crossing, traffic, .. } = busy_crossing_walk()
     withdraw(chief, traffic)
     move_marshal(chief, ann.id, none)
     first = copy candidates_for(chief, crossing)[0]
@@ -121,7 +121,8 @@ test "the list counts the notices that wait at the post, and one for the move" {
 
 test "a post that's waiting on a briefing can spare only those who aren't briefed" {
   play(() => {
-    CrossingWalk { chief, flo, gus_id, start, finish, .. } = crossing_walk()
+    CrossingWalk { chief, flo, start, finish, .. } = busy_crossing_walk()
+    gus_id = id_of(chief, "Gus")
     for id in [flo.id, gus_id] { move_marshal(chief, id, finish) }
     set_needed(chief, finish, 2)
     expect spare_names(chief, start) == ["Flo", "Zoe", "Gus"]
@@ -154,12 +155,12 @@ test "the list says if there's nobody else, or if the post has gone" with test_t
 
 test "a marshal is refused the list, and her briefing says nothing of the others at her post" {
   play(() => {
-    walk = crossing_walk()
+    walk = busy_crossing_walk()
     ann = walk.ann.client
     expect ann.send(Server.cover.for_post(walk.crossing)) fails e and e.kind is :forbidden
     before = ann.send(Server.briefing.mine())
-    for to in [none, some(walk.crossing)] { move_marshal(walk.chief, walk.bo.id, to) }
-    expect not is_briefed(walk.bo.client) and ann.send(Server.briefing.mine()) == before
+    for to in [none, some(walk.crossing)] { move_marshal(walk.chief, id_of(walk.chief, "Bo"), to) }
+    expect not is_briefed(signed_in("Bo")) and ann.send(Server.briefing.mine()) == before
   })
 }
 
@@ -167,7 +168,7 @@ test "on a phone, no message covers the navigation" with test_tabs {
   set_time_limit(120s)
   width = each(320, 768)  // 768 is the widest window that has it at the bottom.
   play(() => {
-    CrossingWalk { chief, crossing, finish, .. } = crossing_walk()
+    CrossingWalk { chief, crossing, finish, .. } = busy_crossing_walk()
     move_marshal(chief, id_of(chief, "chief"), finish)
     tab = chief.open_tab("/readiness/{crossing}")
     tab.resize(width, 640)

@@ -1,11 +1,11 @@
 // A half-written fact, when its chief leaves the editor and comes back.
 import test_tabs { BrowserTab, css }
 import server/scenarios { wait }
-import ./briefing { small_walk }
 import ./facts
 import ./helpers { add_post, change_fact, reword }
 import ./main { play }
 import ./results
+import ./walks { small_walk }
 
 with scenarios, test_tabs
 

@@ -8,13 +8,14 @@ import server/scenarios {
   Checkpoint, Reply, TestClient, anonymous, as_user, becomes_true, checkpoint, last_as_reply,
 }
 import ./account
-import ./briefing
+import ./briefing { Item }
 import ./facts { FactDetails }
 import ./notices { Change, Notice }
 import ./people
 import ./plan { FactText, Headcount, Place, Scope, Wording }
 import ./postings { Posting }
 import ./posts { PostDetails }
+import ./readiness { Readiness }
 import ./reset
 import ./roles { Role }
 
@@ -51,6 +52,10 @@ pub fn id_of(chief: TestClient, name: Str) -> Text {
   copy (everyone.first_where(it => it.email == email_of(name)) else panic("not listed")).id
 }
 
+pub fn disable(chief: TestClient, name: Str) {
+  _ = chief.send(Server.people.set_disabled(id_of(chief, name), true))
+}
+
 // Returns the code in the newest mail to them, which starts with that or with a link that ends in
 // it.
 pub fn mailed_code(name: Str, since: Checkpoint) -> Text {
@@ -76,6 +81,11 @@ pub fn change_post(chief: TestClient, id: Str, make_edit: fn(edit PostDetails)) 
 
 pub fn set_needed(chief: TestClient, id: Str, needed: Headcount) {
   change_post(chief, id, post => { post.needed = needed })
+}
+
+pub fn readiness_of(chief: TestClient, post_id: Str) -> Readiness {
+  chief.send(Server.readiness.board()).first_where(post => post.id == post_id)?.readiness
+    else panic("not on the board")
 }
 
 pub fn posting_of(chief: TestClient, marshal_id: Str) -> Posting {
@@ -107,9 +117,13 @@ pub fn wording_on(heading: Str) -> Wording {
   }
 }
 
+pub fn write_fact(chief: TestClient, scope: Scope, wording: Wording) -> Text {
+  chief.send(Server.facts.add(FactDetails { wording, scope }))
+}
+
 // Adds a fact whose right answer is "Right", and whose wrong one is "Wrong".
 pub fn add_fact(chief: TestClient, heading: Str, scope: Scope = :every_post) -> Text {
-  chief.send(Server.facts.add(FactDetails { wording: wording_on(heading), scope }))
+  write_fact(chief, scope, wording_on(heading))
 }
 
 // Returns the fact's version afterward.
@@ -131,10 +145,14 @@ pub fn withdraw(chief: TestClient, id: Str, is_withdrawn: Bool = true) {
 
 // ## A marshal's briefing
 
-pub fn pass_all(marshal: TestClient) {
-  for fact in marshal.send(Server.briefing.mine()).items {
-    expect marshal.send(Server.briefing.answer(fact.id, fact.version, "Right"))
-  }
+// The chief is asked which answer is right.
+pub fn pass(chief: TestClient, marshal: TestClient, item: Item) {
+  right = chief.send(Server.facts.one(item.id)).details.wording.right_answer
+  expect marshal.send(Server.briefing.answer(item.id, item.version, right))
+}
+
+pub fn pass_all(chief: TestClient, marshal: TestClient) {
+  for item in marshal.send(Server.briefing.mine()).items { pass(chief, marshal, item) }
 }
 
 pub fn is_briefed(marshal: TestClient) -> Bool {

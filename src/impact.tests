@@ -1,7 +1,6 @@
 import test_tabs { css }
 import server/scenarios { TestClient, becomes_true, wait }
-import ./briefing { SmallWalk, small_walk }
-import ./crossing_walk { crossing_walk }
+import ./briefing
 import ./helpers {
   add_fact, add_post, change_fact, change_post, confirm_all, invited, move_marshal, notices_of,
   pass_all, set_needed, signed_in, still_open, withdraw, wording_on,
@@ -9,7 +8,7 @@ import ./helpers {
 import ./main { play }
 import ./notices { briefed_walk }
 import ./plan { Scope, Wording }
-import ./river_walk { RiverWalk, river_walk }
+import ./walks { RiverWalk, SmallWalk, busy_crossing_walk, river_walk, small_walk }
 
 with scenarios
 
@@ -37,7 +36,7 @@ test "the editor says whom a revision would ask again, and which posts it would 
 test "a new fact is for every post at first, and its form says whom that would ask" with test_tabs {
   play(() => {
     walk = small_walk()
-    pass_all(walk.ann)
+    pass_all(walk.chief, walk.ann)
     tab = walk.chief.open_tab("/facts/new")
     for label in ["Heading", "Fact", "Question", "Right answer", "Wrong answer 1"] {
       tab.type(label, "My {label}")
@@ -65,14 +64,14 @@ test "a wider fact asks those who are new to it, a new one everybody, and a with
 test "the preview goes by how many a post needs" {
   needs_two = each(false, true)
   play(() => {
-    walk = crossing_walk()
+    walk = busy_crossing_walk()
     move_marshal(walk.chief, walk.cy.id, walk.crossing)
-    pass_all(walk.cy.client)
+    pass_all(walk.chief, walk.cy.client)
     move_marshal(walk.chief, walk.cy.id, walk.start)
     confirm_all(walk.cy.client)
     if needs_two { set_needed(walk.chief, walk.start, 2) }
     wider = FactDetails {
-      wording: wording_on("Traffic"),
+      ..walk.chief.send(Server.facts.one(walk.traffic)).details,
       scope: :chosen([walk.start, walk.crossing]),
     }
 
@@ -100,7 +99,7 @@ test "the editor warns of a ready post that would be left with no facts" with te
   play(() => {
     SmallWalk { chief, ann, water, traffic, .. } = small_walk()
     withdraw(chief, water)
-    pass_all(ann)
+    pass_all(chief, ann)
     tab = chief.open_tab("/readiness")
     expect tab.texts(css(".route .badge")) == ["Ready", "No marshal"]
     tab.visit("/facts/{traffic}/edit")
@@ -140,7 +139,7 @@ test "the editor names who would have to confirm that a fact has left their post
 test "the editor doesn't call a revision harmless while it can't ask the server" with test_tabs {
   play(() => {
     walk = small_walk()
-    pass_all(walk.ann)
+    pass_all(walk.chief, walk.ann)
     tab = walk.chief.open_tab("/facts/{walk.water}/edit")
     wait(1s)
     tab.set_network(:offline)
@@ -164,7 +163,7 @@ test "whenever the preview shows, it's about what's in the form" (glances: Glanc
   set_time_limit(5m)
   play(() => {
     walk = small_walk()
-    pass_all(walk.ann)
+    pass_all(walk.chief, walk.ann)
     tab = walk.chief.open_tab("/facts/{walk.water}/edit")
     var is_costly = false
     for glance in glances {
@@ -313,7 +312,7 @@ test "the preview says just what saving does, as a fact leaves a post and comes 
     crew = [(ann, first), (bo, second)]
     for (marshal, habits) in crew {
       expect marshal.send(Server.briefing.answer(traffic, 1, "Right"))
-      if habits.has_passed_water { pass_all(marshal) }
+      if habits.has_passed_water { pass_all(chief, marshal) }
     }
 
     walk = MixedWalk {

@@ -3,10 +3,10 @@ import calls { Edit }
 import test_tabs { BrowserTab, css }
 import server/scenarios { wait }
 import ./account
-import ./card { CardWalk, card_walk }
 import ./helpers { add_post, change_fact, change_post, move_marshal }
 import ./main { play }
 import ./results
+import ./walks { CrossingWalk, crossing_walk }
 
 with scenarios, test_tabs
 
@@ -26,7 +26,7 @@ test "a marshal's screen fits a chief's phone, whatever their post is called" {
   set_time_limit(120s)
   name = each(Text("Post 59 by the old mill lane crossing near the long brook"), "W".repeat(60))
   play(() => {
-    walk = card_walk()
+    walk = crossing_walk()
     move_marshal(walk.chief, walk.flo.id, add_post(walk.chief, name))
     tab = walk.chief.open_tab("/people/{walk.flo.id}")
     tab.resize(phone_width, phone_height)
@@ -54,7 +54,7 @@ test "every screen fits a phone, with each name as long as it may be" {
   set_time_limit(5m)
   letters = each("W", "Old mill, ", "橋")
   play(() => {
-    CardWalk { chief, ann, crossing, traffic, .. } = card_walk()
+    CrossingWalk { chief, ann, crossing, traffic, .. } = crossing_walk()
     (post_name, heading, name) = (filled(letters, 60), filled(letters, 60), filled(letters, 100))
     _ = ann.client.send(Server.account.rename(Edit.of("Ann", name)))
     change_post(chief, crossing, post => {

@@ -1,8 +1,6 @@
 // Scenes run the real main on a simulated network, disk and clock.
 import server/scenarios
-import ./card { card_walk }               // so that stet eval has it
-import ./crossing_walk { crossing_walk }  // and this
-import ./river_walk { river_walk }        // and this
+import ./walks { busy_crossing_walk, crossing_walk, river_walk, small_walk }  // for stet eval
 
 // Starts the server and runs a scene.
 pub fn play(scene: fn()) {

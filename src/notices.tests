@@ -5,12 +5,12 @@ import server/scenarios { TestClient, becomes_true, kill, start, wait }
 import ./briefing
 import ./helpers {
   add_fact, add_post, change_fact, change_post, changes_for, confirm_all, id_of, invited,
-  is_briefed, move_marshal, moved_to, notices_of, pass_all, reword, score, signed_in, withdraw,
+  is_briefed, move_marshal, moved_to, notices_of, pass_all, readiness_of, reword, score, signed_in,
+  withdraw,
 }
 import ./main { play }
 import ./people
 import ./posts { PostDetails }
-import ./readiness
 import ./reminders
 
 with scenarios
@@ -34,16 +34,12 @@ pub fn briefed_walk() -> BriefedWalk {
   _ = add_fact(chief, "Medals", :chosen([finish]))
   reword(chief, water, "At the hall.")
   move_marshal(chief, ann_id, bridge)
-  pass_all(ann)
+  pass_all(chief, ann)
   BriefedWalk { chief, ann, ann_id, bridge, finish, water, first_aid }
 }
 
 pub fn BriefedWalk.set_landmark(self, landmark: Str) {
   change_post(@chief, @bridge, post => { post.landmark = landmark })
-}
-
-fn BriefedWalk.is_bridge_ready(self) -> Bool {
-  @chief.send(Server.readiness.board()).any(post => post.id == @bridge and post.readiness is :ready)
 }
 
 fn bridge_on(landmark: Str) -> Place { Place { name: "Bridge", landmark } }
@@ -54,7 +50,7 @@ test "a post isn't ready while its marshal hasn't heard of its new landmark" {
   play(() => {
     walk = briefed_walk()
     walk.set_landmark("South bank")
-    expect not is_briefed(walk.ann) and not walk.is_bridge_ready()
+    expect not is_briefed(walk.ann) and readiness_of(walk.chief, walk.bridge) != :ready
     expect walk.chief.send(Server.reminders.send()) == 1
   })
 }
@@ -69,7 +65,7 @@ test "a post isn't ready while its marshal hasn't heard that a fact has gone" {
       change_fact(walk.chief, walk.water, fact => { fact.scope = :chosen([walk.finish]) })
     }
 
-    expect not is_briefed(walk.ann) and not walk.is_bridge_ready()
+    expect not is_briefed(walk.ann) and readiness_of(walk.chief, walk.bridge) != :ready
     expect walk.chief.send(Server.reminders.send()) == 1
   })
 }
@@ -83,9 +79,9 @@ test "two changes of landmark make one notice, which a screen that's behind can'
     expect changes_for(walk.ann) == [:place(bridge_on("North bank"), bridge_on("East bank"))]
     expect score(walk.ann) == (2, 2) and walk.chief.send(Server.reminders.send()) == 1
     expect walk.ann.send(Server.notices.confirm(stale)) fails e and e.code == "changed_elsewhere"
-    expect not walk.is_bridge_ready()
+    expect readiness_of(walk.chief, walk.bridge) != :ready
     confirm_all(walk.ann)
-    expect walk.is_bridge_ready()
+    expect readiness_of(walk.chief, walk.bridge) == :ready
   })
 }
 
@@ -93,10 +89,10 @@ test "a change that's undone, a new order and a stray space leave no notice" {
   play(() => {
     walk = briefed_walk()
     for landmark in ["South bank", "North bank"] { walk.set_landmark(landmark) }
-    expect notices_of(walk.ann).is_empty() and walk.is_bridge_ready()
+    expect notices_of(walk.ann).is_empty() and readiness_of(walk.chief, walk.bridge) == :ready
     walk.chief.send(Server.posts.reorder(walk.bridge, none))
     change_post(walk.chief, walk.bridge, post => { post.name = "Bridge " })
-    expect notices_of(walk.ann).is_empty() and walk.is_bridge_ready()
+    expect notices_of(walk.ann).is_empty() and readiness_of(walk.chief, walk.bridge) == :ready
   })
 }
 
@@ -143,14 +139,14 @@ test "a notice waits at its post while its marshal is elsewhere, and through a r
     expect changes_for(walk.ann) == [moved_to("Finish")]
     confirm_all(walk.ann)
     expect not is_briefed(walk.ann)
-    pass_all(walk.ann)
+    pass_all(walk.chief, walk.ann)
     expect is_briefed(walk.ann)
     move_marshal(walk.chief, walk.ann_id, walk.bridge)
     expected = [moved_to("Bridge", "North bank")] + waiting
     expect waiting.size == 1 and changes_for(walk.ann) == expected
     kill()
     start([])
-    expect changes_for(walk.ann) == expected and not walk.is_bridge_ready()
+    expect changes_for(walk.ann) == expected and readiness_of(walk.chief, walk.bridge) != :ready
   })
 }
 
@@ -191,7 +187,7 @@ test "nobody else can confirm a marshal's notice" {
     // Bo has the same notice, so this confirms his own, and passes none of his questions.
     bo.send(confirming)
     expect notices_of(bo).is_empty() and score(bo) == (0, 2)
-    expect notices_of(walk.ann).size == 1 and not walk.is_bridge_ready()
+    expect notices_of(walk.ann).size == 1 and readiness_of(walk.chief, walk.bridge) != :ready
   })
 }
 
@@ -277,9 +273,9 @@ test "a confirmation that another change overtakes doesn't count, and the marsha
     expect becomes_true(15s, () => tab.has_text(css("body"), "that doesn't count"))
     tab.set_network(:ok)
     expect becomes_true(15s, () => tab.is_visible("Bridge · East bank"))
-    expect not walk.is_bridge_ready()
+    expect readiness_of(walk.chief, walk.bridge) != :ready
     tab.click(confirm_place)
-    expect walk.is_bridge_ready()
+    expect readiness_of(walk.chief, walk.bridge) == :ready
   })
 }
 

@@ -1,16 +1,15 @@
 import tasks
 import test_tabs { BrowserTab, css }
 import server/scenarios { TestClient, wait }
-import ./briefing { SmallWalk, small_walk }
-import ./crossing_walk { CrossingWalk, crossing_walk }
 import ./helpers {
   add_post, changes_for, choose_post, id_of, invited, move_marshal, moved_to, notices_of,
-  posting_of, set_needed, signed_in, try_move,
+  posting_of, readiness_of, set_needed, signed_in, try_move,
 }
 import ./main { play }
 import ./people
 import ./posts
 import ./results
+import ./walks { CrossingWalk, SmallWalk, busy_crossing_walk, small_walk }
 
 with scenarios
 
@@ -104,7 +103,7 @@ test "a chief is warned about the post that a move would leave short, and can ca
     with test_tabs {
   (is_own_screen, to) = (each(false, true), each("Start", "No post"))
   play(() => {
-    CrossingWalk { chief, ed, start, finish, .. } = crossing_walk()
+    CrossingWalk { chief, ed, start, finish, .. } = busy_crossing_walk()
     tab = chief.open_tab(if is_own_screen { "/people/{ed.id}" } else { "/people" })
     choose_post(tab, "Ed", "Finish")
     expect tab.count(css("dialog")) == 0
@@ -124,7 +123,8 @@ test "a chief is warned about the post that a move would leave short, and can ca
 
 test "a post can spare those who aren't briefed, until it would have too few people" {
   play(() => {
-    CrossingWalk { chief, ed, flo, gus_id, start, finish, .. } = crossing_walk()
+    CrossingWalk { chief, ed, flo, start, finish, .. } = busy_crossing_walk()
+    gus_id = id_of(chief, "Gus")
     for id in [flo.id, gus_id] { expect try_move(chief, id, finish) is none }
     set_needed(chief, finish, 2)
     expect chief.send(Server.people.list()).all(person => person.progress.notices == 0)
@@ -137,7 +137,7 @@ test "a post can spare those who aren't briefed, until it would have too few peo
 
 test "a warning about one post doesn't do for another" {
   play(() => {
-    CrossingWalk { chief, ed, start, crossing, .. } = crossing_walk()
+    CrossingWalk { chief, ed, start, crossing, .. } = busy_crossing_walk()
     seen = Seen.of(posting_of(chief, ed.id))
     expect chief.send(Server.postings.move(seen, start, each(start, crossing)))?.post_name
       == "Finish"
@@ -147,7 +147,7 @@ test "a warning about one post doesn't do for another" {
 
 test "going ahead moves nobody who has been moved while the warning was open" with test_tabs {
   play(() => {
-    CrossingWalk { chief, ann, finish, .. } = crossing_walk()
+    CrossingWalk { chief, ann, finish, .. } = busy_crossing_walk()
     tab = chief.open_tab("/people")
     choose_post(tab, "Ann", "Start")
     move_marshal(chief, ann.id, finish)
@@ -160,13 +160,13 @@ test "going ahead moves nobody who has been moved while the warning was open" wi
 
 test "of two moves at once that would empty a post, one is made and one is warned" {
   play(() => {
-    walk = crossing_walk()
+    walk = busy_crossing_walk()
     moves = [walk.cy, walk.di].map(it => {
       Server.postings.move(Seen.of(posting_of(walk.chief, it.id)), walk.finish, none)
     })
 
     warnings = simulate(only: [], () => tasks.map_index(2, i => walk.chief.send(moves[i])))
     expect warnings.filter_map(warning => warning?.post_name) == ["Start"]
-    expect walk.status_of(walk.start).readiness == :ready
+    expect readiness_of(walk.chief, walk.start) == :ready
   })
 }

@@ -1,15 +1,14 @@
 import calls
 import test_tabs { css }
 import server/scenarios { TestClient, becomes_true }
-import ./briefing { SmallWalk, small_walk }
-import ./crossing_walk { crossing_walk }
+import ./briefing
 import ./helpers {
-  add_fact, confirm_all, invited, joined, move_marshal, pass_all, reword, set_needed, signed_in,
-  withdraw,
+  add_fact, confirm_all, disable, id_of, invited, joined, move_marshal, pass_all, readiness_of,
+  reword, set_needed, signed_in, withdraw,
 }
 import ./main { play }
 import ./people
-import ./river_walk { river_walk }
+import ./walks { SmallWalk, busy_crossing_walk, river_walk, small_walk }
 
 with scenarios
 
@@ -21,19 +20,19 @@ test "a post stops being ready when its only briefed marshal stops being one" {
   play(() => {
     SmallWalk { chief, ann, ann_id, finish, traffic, .. } = small_walk()
     expect readiness_of_posts(chief) == [:needs_briefed(1), :no_marshal]
-    pass_all(ann)
+    pass_all(chief, ann)
     expect readiness_of_posts(chief) == [:ready, :no_marshal]
     reword(chief, traffic, "The road is open.")
     expect readiness_of_posts(chief) == [:needs_briefed(1), :no_marshal]
-    pass_all(ann)
+    pass_all(chief, ann)
     move_marshal(chief, ann_id, finish)
     expect readiness_of_posts(chief) == [:no_marshal, :needs_briefed(1)]
-    pass_all(ann)
+    pass_all(chief, ann)
     confirm_all(ann)
     expect readiness_of_posts(chief) == [:no_marshal, :ready]
     _ = add_fact(chief, "Dogs")
     expect readiness_of_posts(chief) == [:no_marshal, :needs_briefed(1)]
-    pass_all(ann)
+    pass_all(chief, ann)
     _ = chief.send(Server.people.set_disabled(ann_id, true))
     expect readiness_of_posts(chief) == [:no_marshal, :no_marshal]
   })
@@ -41,22 +40,22 @@ test "a post stops being ready when its only briefed marshal stops being one" {
 
 test "a post is ready just when it has as many briefed as it needs, and a new number is no notice" {
   play(() => {
-    walk = crossing_walk()
+    walk = busy_crossing_walk()
     expect readiness_of_posts(walk.chief) == [:ready, :ready, :ready]
     set_needed(walk.chief, walk.start, 3)
-    expect walk.status_of(walk.start).readiness == :needs_people(1)
+    expect readiness_of(walk.chief, walk.start) == :needs_people(1)
     set_needed(walk.chief, walk.start, 2)
-    expect walk.status_of(walk.start).readiness == :ready
+    expect readiness_of(walk.chief, walk.start) == :ready
     expect walk.chief.send(Server.people.list()).all(person => person.progress.notices == 0)
   })
 }
 
 test "the board counts who is briefed, and gives the first reason that applies" with test_tabs {
   play(() => {
-    walk = crossing_walk()
-    walk.disable(walk.bo)
+    walk = busy_crossing_walk()
+    disable(walk.chief, "Bo")
     set_needed(walk.chief, walk.start, 4)
-    for id in [walk.flo.id, walk.gus_id] { move_marshal(walk.chief, id, walk.finish) }
+    for id in [walk.flo.id, id_of(walk.chief, "Gus")] { move_marshal(walk.chief, id, walk.finish) }
     set_needed(walk.chief, walk.finish, 2)
     tab = walk.chief.open_tab("/readiness")
     expect tab.texts(css(".briefed-count"))
@@ -80,7 +79,7 @@ test "having no marshal comes before having no facts, and that before needing mo
 test "a post with no facts isn't ready" {
   play(() => {
     SmallWalk { chief, ann, water, traffic, .. } = small_walk()
-    pass_all(ann)
+    pass_all(chief, ann)
     for id in [water, traffic] { withdraw(chief, id) }
     expect readiness_of_posts(chief) == [:no_facts, :no_marshal]
   })

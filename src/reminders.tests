@@ -1,15 +1,13 @@
 import tasks
 import test_tabs
 import server/scenarios { Checkpoint, TestClient, checkpoint, last_as_reply, set_peer, wait }
-import ./briefing { SmallWalk, small_walk }
-import ./card { CardWalk, card_walk }
 import ./helpers {
   change_post, confirm_all, id_of, move_marshal, notices_of, pass_all, reword, still_open,
 }
 import ./main { play }
 import ./notices { briefed_walk }
 import ./people
-import ./river_walk { river_walk }
+import ./walks { CrossingWalk, SmallWalk, crossing_walk, river_walk, small_walk }
 
 with scenarios
 
@@ -48,7 +46,7 @@ test "a reminder asks for a confirmation, answers or both, as the marshal owes" 
 
 test "a reminder's subject says whether questions, a change or both are waiting" {
   play(() => {
-    CardWalk { chief, di, start, finish, traffic, medals, .. } = card_walk()
+    CrossingWalk { chief, di, start, finish, traffic, medals, .. } = crossing_walk()
     for id in [traffic, medals] { reword(chief, id, "New words.") }
     for id in [start, finish] {
       change_post(chief, id, post => { post.landmark = "The gate" })
@@ -127,7 +125,7 @@ test "reminders that wait out a long outage make one email, or none if the marsh
       wait(16m)
     }
 
-    if has_finished { pass_all(ann) }
+    if has_finished { pass_all(chief, ann) }
     since = checkpoint()
     set_peer("smtp", :ok)
     wait(15m)
@@ -151,7 +149,7 @@ test "only a chief sends reminders, and only if someone has work to do" {
   play(() => {
     SmallWalk { chief, ann, .. } = small_walk()
     expect ann.send(Server.reminders.send()) fails e and e.kind is :forbidden
-    pass_all(ann)
+    pass_all(chief, ann)
     expect chief.send(Server.reminders.send()) fails e
       and e.message == "Nobody has any questions to answer."
   })
@@ -199,7 +197,7 @@ test "a reminder comes while a marshal has work to do, and never twice in 15 min
       set_peer("smtp", if round.is_relay_up { :ok } else { :down }, optional: true)
       match round.event {
         :nothing => {}
-        :finish => pass_all(ann)
+        :finish => pass_all(chief, ann)
         :revise => reword(chief, water, "Plan {number}")
         :change_landmark => change_post(chief, bridge, post => { post.landmark = "Bank {number}" })
         :confirm => confirm_all(ann)

@@ -1,10 +1,8 @@
 import test_tabs { css }
 import server/scenarios { wait }
-import ./briefing { SmallWalk, small_walk }
-import ./card { card_walk }
 import ./helpers { change_fact, invited, reword, still_open }
 import ./main { play }
-import ./river_walk { river_walk }
+import ./walks { SmallWalk, crossing_walk, river_walk, small_walk }
 
 with scenarios
 
@@ -121,7 +119,7 @@ test "a chief is told if an address names no fact or marshal, and is shown the w
     ("/people/nonsense", "There's no such marshal."),
   )
   play(() => {
-    tab = card_walk().chief.open_tab(path)
+    tab = crossing_walk().chief.open_tab(path)
     expect tab.texts(css("h1")) == [message]
     tab.click("Go to the first screen")
     expect tab.address() == "/readiness"

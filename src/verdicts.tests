@@ -1,9 +1,10 @@
 // What a marshal is told of their answer, through drawn answers on a bad network.
 import test_tabs { BrowserTab, css }
 import server/scenarios { wait }
-import ./briefing { small_walk }
+import ./briefing
 import ./helpers { reword }
 import ./main { play }
+import ./walks { small_walk }
 
 with scenarios, test_tabs
 

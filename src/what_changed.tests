@@ -2,9 +2,9 @@
 // changed is compared with what the chief did.
 import test_tabs { BrowserTab, css }
 import server/scenarios { wait }
-import ./briefing { SmallWalk, small_walk }
 import ./helpers { change_fact, move_marshal, pass_all, withdraw }
 import ./main { play }
+import ./walks { SmallWalk, small_walk }
 
 // The first is what the marshal passed.
 table FactText     | text: Str            | has_new_words: Bool {
@@ -64,7 +64,7 @@ test "a marshal is told just what has changed" (earlier: Steps, later: Steps)
   set_time_limit(5m)
   play(() => {
     var story = Story { walk: small_walk() }
-    pass_all(story.walk.ann)
+    pass_all(story.walk.chief, story.walk.ann)
     for step in earlier { story.apply(step) }
     tab = story.walk.ann.open_tab("/briefing/{story.walk.water}")
     var first_version = story.shown_version()

@@ -1,8 +1,8 @@
 // Removing wrong answers in the fact editor.
 import test_tabs { BrowserTab }
 import server/scenarios { wait }
-import ./briefing { small_walk }
 import ./main { play }
+import ./walks { small_walk }
 
 with scenarios, test_tabs
 
