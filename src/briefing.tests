@@ -192,7 +192,7 @@ fn answer_with(tab: BrowserTab, choice: Str) {
 test "a marshal reads each fact, and answers until they get it right" with test_tabs {
   play(() => {
     tab = small_walk().ann.open_tab("/")
-    expect tab.texts(css("h1")) == ["Bridge"] and tab.is_visible("North end")
+    expect tab.texts(css("h1")) == ["Bridge"] and tab.is_visible("North bank")
     expect tab.texts(css(".facts h3")) == ["Water", "Traffic"]
       and tab.is_visible("2 questions to go")
     tab.click("Start the check")

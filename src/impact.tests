@@ -6,9 +6,8 @@ import ./helpers {
   pass_all, set_needed, signed_in, still_open, withdraw, wording_on,
 }
 import ./main { play }
-import ./notices { briefed_walk }
 import ./plan { Scope, Wording }
-import ./walks { RiverWalk, SmallWalk, busy_crossing_walk, river_walk, small_walk }
+import ./walks { RiverWalk, SmallWalk, briefed_walk, busy_crossing_walk, river_walk, small_walk }
 
 with scenarios
 

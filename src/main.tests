@@ -1,6 +1,7 @@
 // Scenes run the real main on a simulated network, disk and clock.
 import server/scenarios
-import ./walks { busy_crossing_walk, crossing_walk, river_walk, small_walk }  // for stet eval
+
+// These are for stet eval.
 
 // Starts the server and runs a scene.
 pub fn play(scene: fn()) {

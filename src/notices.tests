@@ -4,43 +4,16 @@ import test_tabs { css }
 import server/scenarios { TestClient, becomes_true, kill, start, wait }
 import ./briefing
 import ./helpers {
-  add_fact, add_post, change_fact, change_post, changes_for, confirm_all, id_of, invited,
-  is_briefed, move_marshal, moved_to, notices_of, pass_all, readiness_of, reword, score, signed_in,
-  withdraw,
+  change_fact, change_post, changes_for, confirm_all, id_of, invited, is_briefed, move_marshal,
+  moved_to, notices_of, pass_all, readiness_of, reword, score, withdraw,
 }
 import ./main { play }
 import ./people
 import ./posts { PostDetails }
 import ./reminders
+import ./walks { SmallWalk, briefed_walk }
 
 with scenarios
-
-// Ann is alone at the bridge, and is briefed on its two facts. The finish has Medals.
-pub data BriefedWalk {
-  chief: TestClient,
-  ann: TestClient,
-  ann_id: Text,
-  bridge: Text,
-  finish: Text,
-  water: Text,
-  first_aid: Text,
-}
-
-pub fn briefed_walk() -> BriefedWalk {
-  (chief, (ann, ann_id)) = (signed_in("chief"), invited("ann"))
-  (bridge, finish) = (add_post(chief, "Bridge", "North bank"), add_post(chief, "Finish"))
-  water = add_fact(chief, "Water", :chosen([bridge]))
-  first_aid = add_fact(chief, "First aid", :chosen([bridge]))
-  _ = add_fact(chief, "Medals", :chosen([finish]))
-  reword(chief, water, "At the hall.")
-  move_marshal(chief, ann_id, bridge)
-  pass_all(chief, ann)
-  BriefedWalk { chief, ann, ann_id, bridge, finish, water, first_aid }
-}
-
-pub fn BriefedWalk.set_landmark(self, landmark: Str) {
-  change_post(@chief, @bridge, post => { post.landmark = landmark })
-}
 
 fn bridge_on(landmark: Str) -> Place { Place { name: "Bridge", landmark } }
 
@@ -98,7 +71,7 @@ test "a change that's undone, a new order and a stray space leave no notice" {
 
 test "a marshal confirms that a fact has gone, and then that it's back" {
   play(() => {
-    BriefedWalk { chief, ann, water, .. } = briefed_walk()
+    SmallWalk { chief, ann, water, .. } = briefed_walk()
     withdraw(chief, water)
     expect changes_for(ann) == [:gone(water_at_the_hall())]
     expect score(ann) == (1, 1) and not is_briefed(ann)
@@ -133,7 +106,7 @@ test "a fact that's rewritten as it goes is quoted as it was passed, to those wh
 test "a notice waits at its post while its marshal is elsewhere, and through a restart" {
   play(() => {
     walk = briefed_walk()
-    withdraw(walk.chief, walk.first_aid)
+    withdraw(walk.chief, walk.traffic)
     waiting = changes_for(walk.ann)
     move_marshal(walk.chief, walk.ann_id, walk.finish)
     expect changes_for(walk.ann) == [moved_to("Finish")]
@@ -154,11 +127,11 @@ test "a change that's made while a marshal is away makes no notice, but can undo
   play(() => {
     walk = briefed_walk()
     walk.set_landmark("South bank")
-    withdraw(walk.chief, walk.first_aid)
+    withdraw(walk.chief, walk.traffic)
     move_marshal(walk.chief, walk.ann_id, none)
     for landmark in ["North bank", "East bank"] { walk.set_landmark(landmark) }
-    withdraw(walk.chief, walk.first_aid, is_withdrawn: false)
-    for id in [walk.first_aid, walk.water] { withdraw(walk.chief, id) }
+    withdraw(walk.chief, walk.traffic, is_withdrawn: false)
+    for id in [walk.traffic, walk.water] { withdraw(walk.chief, id) }
     move_marshal(walk.chief, walk.ann_id, walk.bridge)
     expect changes_for(walk.ann) == [moved_to("Bridge", "East bank")]
   })
@@ -166,7 +139,7 @@ test "a change that's made while a marshal is away makes no notice, but can undo
 
 test "a confirmation from one post doesn't count for the same fact at another" {
   play(() => {
-    BriefedWalk { chief, ann, ann_id, finish, water, .. } = briefed_walk()
+    SmallWalk { chief, ann, ann_id, finish, water, .. } = briefed_walk()
     change_fact(chief, water, fact => { fact.scope = :chosen([finish]) })
     stale = Server.notices.confirm(Seen.of(notices_of(ann)[0]))
     move_marshal(chief, ann_id, finish)
@@ -281,18 +254,18 @@ test "a confirmation that another change overtakes doesn't count, and the marsha
 
 test "a marshal reads that each fact has gone, even the last, and that one is back" with test_tabs {
   play(() => {
-    BriefedWalk { chief, ann, water, first_aid, .. } = briefed_walk()
+    SmallWalk { chief, ann, water, traffic, .. } = briefed_walk()
     reword(chief, water, "At the hut.")
-    for id in [water, first_aid] { withdraw(chief, id) }
+    for id in [water, traffic] { withdraw(chief, id) }
     tab = ann.open_tab("/briefing")
     expect tab.texts(css(".notice h2, .notice p")) == [
       "No longer applies: Water",
       "At the hall.",
-      "No longer applies: First aid",
-      "All about First aid.",
+      "No longer applies: Traffic",
+      "All about Traffic.",
     ]
     tab.click("Confirm: No longer applies: Water")
-    withdraw(chief, first_aid, is_withdrawn: false)
+    withdraw(chief, traffic, is_withdrawn: false)
     withdraw(chief, water, is_withdrawn: false)
     wait(15s)
     expect tab.texts(css(".notice h2, .notice p")) == ["Applies again: Water", "At the hut."]
@@ -317,7 +290,7 @@ test "each of a chief's screens says why a marshal who has passed everything isn
     expect tab.is_visible("A reminder is on its way to 1 marshal.")
 
     // With its last fact gone, the post has two reasons not to be ready.
-    withdraw(walk.chief, walk.first_aid)
+    withdraw(walk.chief, walk.traffic)
     wait(15s)
     expect tab.texts(css(".route .badge")) == ["No facts", "3 notices to confirm", "No marshal"]
     tab.click("Marshals")
@@ -328,7 +301,7 @@ test "each of a chief's screens says why a marshal who has passed everything isn
     expect tab.texts(css(".notice h2")) == [
       "The post's name or landmark has changed",
       "No longer applies: Water",
-      "No longer applies: First aid",
+      "No longer applies: Traffic",
     ]
     expect tab.count(css(".notice button")) == 0
   })

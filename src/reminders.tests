@@ -5,9 +5,8 @@ import ./helpers {
   change_post, confirm_all, id_of, move_marshal, notices_of, pass_all, reword, still_open,
 }
 import ./main { play }
-import ./notices { briefed_walk }
 import ./people
-import ./walks { CrossingWalk, SmallWalk, crossing_walk, river_walk, small_walk }
+import ./walks { CrossingWalk, SmallWalk, briefed_walk, crossing_walk, river_walk, small_walk }
 
 with scenarios
 

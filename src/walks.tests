@@ -4,7 +4,8 @@ import server/scenarios { TestClient }
 import ./account
 import ./briefing
 import ./helpers {
-  add_fact, add_post, change_fact, invited, move_marshal, pass, set_needed, signed_in, write_fact,
+  add_fact, add_post, change_fact, change_post, invited, move_marshal, pass, pass_all, set_needed,
+  signed_in, write_fact,
 }
 import ./people
 import ./plan { Wording }
@@ -38,12 +39,28 @@ pub data SmallWalk {
 
 pub fn small_walk() -> SmallWalk {
   (chief, (ann, ann_id)) = (signed_in("chief"), invited("ann"))
-  (bridge, finish) = (add_post(chief, "Bridge", "North end"), add_post(chief, "Finish"))
+  (bridge, finish) = (add_post(chief, "Bridge", "North bank"), add_post(chief, "Finish"))
   move_marshal(chief, ann_id, bridge)
   water = add_fact(chief, "Water")
   traffic = add_fact(chief, "Traffic", :chosen([bridge]))
   medals = add_fact(chief, "Medals", :chosen([finish]))
   SmallWalk { chief, ann, ann_id, bridge, finish, water, traffic, medals }
+}
+
+// The same, but Water has been revised and is only for the bridge, and Ann is briefed.
+pub fn briefed_walk() -> SmallWalk {
+  walk = small_walk()
+  change_fact(walk.chief, walk.water, fact => {
+    fact.wording.text = "At the hall."
+    fact.scope = :chosen([walk.bridge])
+  })
+
+  pass_all(walk.chief, walk.ann)
+  walk
+}
+
+pub fn SmallWalk.set_landmark(self, landmark: Str) {
+  change_post(@chief, @bridge, post => { post.landmark = landmark })
 }
 
 // ## Three posts that are ready
