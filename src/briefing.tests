@@ -179,13 +179,13 @@ test "an answer is saved once, even if the server crashes or its disk fails" {
 
 // ## Through the page
 
-fn choose(tab: BrowserTab, choice: Str) {
+fn choose_answer(tab: BrowserTab, choice: Str) {
   tab.click("I've read it, ask me")
   tab.click(choice)
 }
 
 fn answer_with(tab: BrowserTab, choice: Str) {
-  choose(tab, choice)
+  choose_answer(tab, choice)
   tab.click("Check my answer")
 }
 
@@ -196,7 +196,7 @@ test "a marshal reads each fact, and answers until they get it right" with test_
     expect tab.texts(css(".facts h3")) == ["Water", "Traffic"]
       and tab.is_visible("2 questions to go")
     tab.click("Start the check")
-    choose(tab, "Wrong")
+    choose_answer(tab, "Wrong")
     expect tab.is_visible("What about Water?") and not tab.is_visible("All about Water.")
     tab.click("Check my answer")
     expect tab.has_text(css("main"), "Not quite.") and tab.is_visible("All about Water.")
@@ -303,7 +303,7 @@ test "a revision that arrives mid-question has to be read first" with test_tabs 
   play(() => {
     SmallWalk { chief, ann, water, .. } = small_walk()
     tab = ann.open_tab("/briefing/{water}")
-    choose(tab, "Right")
+    choose_answer(tab, "Right")
     reword(chief, water, "At the pub.")
     expect becomes_true(15s, () => tab.is_visible("The chief marshal has just changed this fact."))
     expect tab.is_visible("At the pub.") and not tab.is_visible("Check my answer")

@@ -4,7 +4,7 @@ import test_tabs { BrowserTab, css }
 import unicode
 import server/scenarios { becomes_true, wait }
 import ./facts { FactDetails }
-import ./helpers { add_post, readiness_of, still_open }
+import ./helpers { add_post, pick_post, readiness_of, still_open }
 import ./main { play }
 import ./posts
 import ./results
@@ -34,11 +34,6 @@ fn still_has_diversion(tab: BrowserTab) -> Bool {
   diversion.all(((label, text)) => tab.value(label) == text) and tab.is_checked("Only some posts")
 }
 
-fn pick(tab: BrowserTab, name: Str) {
-  tab.click("Choose posts")
-  tab.click(css("[role=option]", text: name))
-}
-
 fn saved_facts(walk: CrossingWalk) -> List<FactDetails> {
   walk.chief.send(Server.results.summaries()).map(it => it.fact.details)
 }
@@ -54,7 +49,9 @@ test "a fact isn't added while a post is typed but not picked" {
     expect tab.texts(css("aside .card .field-error")) == [pick_or_clear]
     expect still_has_diversion(tab) and tab.value("Choose posts") == "Crossing"
 
-    pick(tab, "Crossing")
+    // The chief picks from what they had typed, without typing it again.
+    tab.click("Choose posts")
+    tab.click(css("[role=option]", text: "Crossing"))
     expect not tab.is_visible(pick_or_clear)
     tab.click("Add fact")
     expect still_open(walk.ann.client) == ["Diversion"]
@@ -133,7 +130,7 @@ test "a fact isn't added for a post that has been removed since it was picked" {
     walk = crossing_walk()
     _ = add_post(walk.chief, "Bridge")
     tab = write_diversion(walk)
-    pick(tab, "Bridge")
+    pick_post(tab, "Bridge")
     walk.chief.send(Server.posts.remove(Seen.of(walk.chief.send(Server.posts.list())[3])))
     expect becomes_true(15s, () => tab.is_visible("Remove: A removed post"))
     expect not tab.is_visible("Remove: Bridge")

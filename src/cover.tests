@@ -19,7 +19,7 @@ fn spare_names(chief: TestClient, post_id: Str) -> List<Text> {
   candidates_for(chief, post_id).filter(it => it.is_spare).map(it => it.name)
 }
 
-fn choose(tab: BrowserTab, name: Str) { tab.click("Move here: {name}, {email_of(name)}") }
+fn move_here(tab: BrowserTab, name: Str) { tab.click("Move here: {name}, {email_of(name)}") }
 
 test "a chief finds cover for a drop-out, and the post is ready once he has caught up"
     with test_tabs {
@@ -39,7 +39,7 @@ test "a chief finds cover for a drop-out, and the post is ready once he has caug
     expect tab.texts(css("td:nth-child(3)")) == ["1", "1", "2", "2", "2", "1"]
     expect tab.texts(css("td:nth-child(4)")) == ["1", "1", "0", "0", "0", "1"]
 
-    choose(tab, "Cy")
+    move_here(tab, "Cy")
     expect tab.address() == "/readiness" and tab.is_visible("Cy is now at Crossing.")
     expect readiness_of(walk.chief, walk.start) == :ready
     expect spare_names(walk.chief, walk.crossing) == ["Flo", "Zoe", "Gus"]
@@ -56,7 +56,7 @@ test "cover from someone who has never had a post needs only their answers" with
   play(() => {
     walk = busy_crossing_walk()
     disable(walk.chief, "Bo")
-    choose(walk.chief.open_tab("/readiness/{walk.crossing}"), "Flo")
+    move_here(walk.chief.open_tab("/readiness/{walk.crossing}"), "Flo")
     expect notices_of(walk.flo.client).is_empty() and score(walk.flo.client) == (0, 2)
     pass_all(walk.chief, walk.flo.client)
     expect readiness_of(walk.chief, walk.crossing) == :ready
@@ -70,8 +70,8 @@ test "a screen that's behind on who is spare still brings the warning" with test
     other = chief.open_tab("/readiness/{crossing}", browser: "phone")
     other.set_network(:late_request(2s))
     expect other.texts(css("td .badge"))[..2] == ["Spare", "Spare"]
-    choose(other, "Di")
-    choose(one, "Cy")
+    move_here(other, "Di")
+    move_here(one, "Cy")
     other.set_network(:ok)
     expect becomes_true(15s, () => other.is_visible("That would leave Start short."))
     expect [cy, di].map(it => posting_of(chief, it.id).post_id) == [some(finish), some(start)]
@@ -84,7 +84,7 @@ test "a chief who cancels the warning stays on the list" with test_tabs {
   play(() => {
     CrossingWalk { chief, ed, start, finish, .. } = busy_crossing_walk()
     tab = chief.open_tab("/readiness/{start}")
-    choose(tab, "Ed")
+    move_here(tab, "Ed")
     tab.click("Cancel")
     expect tab.is_visible("Cover for Start") and posting_of(chief, ed.id).post_id == finish
   })
@@ -99,7 +99,7 @@ test "a move goes ahead even if its row has dropped to the next page" with test_
 
     tab = chief.open_tab("/readiness/{crossing}")
     tab.set_network(:late_request(2s))
-    choose(tab, "Di")
+    move_here(tab, "Di")
     move_marshal(chief, cy.id, finish)
     tab.set_network(:ok)
     wait(15s)
@@ -172,7 +172,7 @@ test "on a phone, no message covers the navigation" with test_tabs {
     move_marshal(chief, id_of(chief, "chief"), finish)
     tab = chief.open_tab("/readiness/{crossing}")
     tab.resize(width, 640)
-    choose(tab, "Cy")
+    move_here(tab, "Cy")
     for link in ["Facts", "Posts", "Marshals", "My post", "Readiness"] {
       expect tab.is_visible("Cy is now at Crossing.") and is_above_nav(tab, css(".toasts"))
       tab.click(link)

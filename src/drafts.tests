@@ -2,17 +2,12 @@
 import test_tabs { BrowserTab, css }
 import server/scenarios { wait }
 import ./facts
-import ./helpers { add_post, change_fact, reword }
+import ./helpers { add_post, change_fact, pick_post, reword }
 import ./main { play }
 import ./results
 import ./walks { small_walk }
 
 with scenarios, test_tabs
-
-fn choose_post(tab: BrowserTab, name: Str) {
-  tab.type("Choose posts", name)
-  tab.click(css("[role=option]", text: name))
-}
 
 const fields: List<Text> = [
   "Heading", "Fact", "Question", "Right answer", "Wrong answer 1", "Wrong answer 2",
@@ -25,7 +20,7 @@ test "a new fact comes back whole after Back, and is gone once it's added" {
     typed: List<Text> = ["Toilets", "Behind the club.", "Where?", "Club", "Barn", "Pub"]
     for label in ["Write a fact", "Add a wrong answer", "Only some posts"] { tab.click(label) }
     for i, label in fields { tab.type(label, typed[i]) }
-    choose_post(tab, "Finish")
+    pick_post(tab, "Finish")
     tab.back()
     tab.click("Write a fact")
     expect tab.value("Heading") == "Toilets"
@@ -47,7 +42,7 @@ test "a revision comes back to its own fact's editor, and is gone once it's save
     tab = walk.chief.open_tab("/facts/{walk.traffic}")
     for label in ["Revise", "Add a wrong answer"] { tab.click(label) }
     tab.type("Wrong answer 2", "Worse")
-    choose_post(tab, "Finish")
+    pick_post(tab, "Finish")
     tab.click("Remove: Bridge")
     tab.back()
     for label in ["All facts", "Water", "Revise"] { tab.click(label) }
@@ -125,7 +120,7 @@ fn play_step(tab: BrowserTab, opener: Str, step: Step, number: Int) {
     :add_post(is_finish) => {
       name = if is_finish { "Finish" } else { "Bridge" }
       tab.click("Only some posts")
-      if not tab.is_visible("Remove: {name}") { choose_post(tab, name) }
+      if not tab.is_visible("Remove: {name}") { pick_post(tab, name) }
     }
     :leave(way) => {
       before = shown_in(tab)

@@ -1,7 +1,7 @@
 import test_tabs { css }
 import server/scenarios { TestClient }
 import ./helpers {
-  add_fact, add_post, change_fact, joined, reword, signed_in, withdraw, wording_on,
+  add_fact, add_post, change_fact, joined, pick_post, reword, signed_in, withdraw, wording_on,
 }
 import ./main { play }
 import ./posts
@@ -154,10 +154,7 @@ test "a chief writes a fact for two posts, and is told of a mistake on the way" 
     tab.click("Add a wrong answer")
     tab.type("Wrong answer 2", "Pub")
     tab.click("Only some posts")
-    for name in ["Finish", "Start"] {
-      tab.type("Choose posts", name)
-      tab.click(css("[role=option]", text: name))
-    }
+    for name in ["Finish", "Start"] { pick_post(tab, name) }
 
     tab.click("Add fact")
     expect tab.is_visible("Two of the answers are the same. Make each one different.")

@@ -190,7 +190,14 @@ pub fn sign_in_by_form(tab: BrowserTab, name: Str, password: Str) {
   tab.click("Sign in")
 }
 
-pub fn choose_post(tab: BrowserTab, name: Str, post: Str) {
+// Moves a marshal by the menu beside their name.
+pub fn move_by_menu(tab: BrowserTab, name: Str, post: Str) {
   tab.click("Post for {name}")
   tab.click(css("[role=menuitemradio]", text: post))
+}
+
+// Adds a post to those that the fact in the editor applies to.
+pub fn pick_post(tab: BrowserTab, name: Str) {
+  tab.type("Choose posts", name)
+  tab.click(css("[role=option]", text: name))
 }

@@ -3,7 +3,7 @@ import server/scenarios { TestClient, becomes_true, wait }
 import ./briefing
 import ./helpers {
   add_fact, add_post, change_fact, change_post, confirm_all, invited, move_marshal, notices_of,
-  pass_all, set_needed, signed_in, still_open, withdraw, wording_on,
+  pass_all, pick_post, set_needed, signed_in, still_open, withdraw, wording_on,
 }
 import ./main { play }
 import ./plan { Scope, Wording }
@@ -103,8 +103,7 @@ test "the editor warns of a ready post that would be left with no facts" with te
     expect tab.texts(css(".route .badge")) == ["Ready", "No marshal"]
     tab.visit("/facts/{traffic}/edit")
     tab.press_in("Choose posts", "backspace")
-    tab.type("Choose posts", "Finish")
-    tab.click(css("[role=option]", text: "Finish"))
+    pick_post(tab, "Finish")
     wait(1s)
     expect tab.texts(css(".impact p")) == [
       "Nobody gets an extra question.",
@@ -124,8 +123,7 @@ test "the editor names who would have to confirm that a fact has left their post
     tab = walk.chief.open_tab("/facts/{walk.water}/edit")
     tab.type("Fact", "At the hut.")
     tab.press_in("Choose posts", "backspace")
-    tab.type("Choose posts", "Finish")
-    tab.click(css("[role=option]", text: "Finish"))
+    pick_post(tab, "Finish")
     wait(1s)
     expect tab.texts(css(".impact p")) == [
       "Nobody gets an extra question.",

@@ -2,7 +2,7 @@ import tasks
 import test_tabs { BrowserTab, css }
 import server/scenarios { TestClient, wait }
 import ./helpers {
-  add_post, changes_for, choose_post, id_of, invited, move_marshal, moved_to, notices_of,
+  add_post, changes_for, id_of, invited, move_by_menu, move_marshal, moved_to, notices_of,
   posting_of, readiness_of, set_needed, signed_in, try_move,
 }
 import ./main { play }
@@ -19,7 +19,7 @@ test "a chief gives a marshal a post, moves them, and takes them off it" with te
     (start, bridge) = (add_post(chief, "Start"), add_post(chief, "Bridge"))
     tab = chief.open_tab("/people")
     for (label, expected) in [("Bridge", some(bridge)), ("Start", some(start)), ("No post", none)] {
-      choose_post(tab, "ann", label)
+      move_by_menu(tab, "ann", label)
       if label != "Bridge" { tab.click("Move anyway") }
       expect posting_of(chief, ann_id).post_id == expected
       expect tab.texts("Post for ann") == [label]
@@ -105,18 +105,18 @@ test "a chief is warned about the post that a move would leave short, and can ca
   play(() => {
     CrossingWalk { chief, ed, start, finish, .. } = busy_crossing_walk()
     tab = chief.open_tab(if is_own_screen { "/people/{ed.id}" } else { "/people" })
-    choose_post(tab, "Ed", "Finish")
+    move_by_menu(tab, "Ed", "Finish")
     expect tab.count(css("dialog")) == 0
-    choose_post(tab, "Ed", to)
+    move_by_menu(tab, "Ed", to)
     expect tab.has_text(css("dialog"), "That would leave Finish short.")
     expect not tab.is_visible("Dismiss")
     tab.click("Cancel")
     expect posting_of(chief, ed.id).post_id == finish and notices_of(ed.client).is_empty()
 
-    choose_post(tab, "Ed", to)
+    move_by_menu(tab, "Ed", to)
     tab.click("Move anyway")
     expect posting_of(chief, ed.id).post_id == if to == "Start" { some(start) } else { none }
-    choose_post(tab, "Ed", "Finish")
+    move_by_menu(tab, "Ed", "Finish")
     expect tab.count(css("dialog")) == 0 and changes_for(ed.client) == [moved_to("Finish")]
   })
 }
@@ -149,7 +149,7 @@ test "going ahead moves nobody who has been moved while the warning was open" wi
   play(() => {
     CrossingWalk { chief, ann, finish, .. } = busy_crossing_walk()
     tab = chief.open_tab("/people")
-    choose_post(tab, "Ann", "Start")
+    move_by_menu(tab, "Ann", "Start")
     move_marshal(chief, ann.id, finish)
     wait(15s)
     tab.click("Move anyway")

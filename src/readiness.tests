@@ -3,8 +3,8 @@ import test_tabs { css }
 import server/scenarios { TestClient, becomes_true }
 import ./briefing
 import ./helpers {
-  add_fact, confirm_all, disable, id_of, invited, joined, move_marshal, pass_all, readiness_of,
-  reword, set_needed, signed_in, withdraw,
+  add_fact, confirm_all, disable, id_of, invited, joined, move_by_menu, move_marshal, pass_all,
+  readiness_of, reword, set_needed, signed_in, withdraw,
 }
 import ./main { play }
 import ./people
@@ -104,8 +104,7 @@ test "the board shows each post's readiness, and follows the marshals' answers" 
 
     expect walk.priya.send(Server.briefing.answer(walk.water, 2, "The scout hut"))
     expect becomes_true(15s, () => tab.is_visible("3 of 5 posts ready"))
-    tab.click("Post for Hana")
-    tab.click(css("[role=menuitemradio]", text: "Cow field gate"))
+    move_by_menu(tab, "Hana", "Cow field gate")
     expect tab.texts(css(".stats dd")) == ["3 of 6", "6", "0"]
   })
 }

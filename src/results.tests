@@ -1,6 +1,6 @@
 import test_tabs { css }
 import server/scenarios { wait }
-import ./helpers { change_fact, invited, reword, still_open }
+import ./helpers { change_fact, invited, move_by_menu, reword, still_open }
 import ./main { play }
 import ./walks { SmallWalk, crossing_walk, river_walk, small_walk }
 
@@ -67,8 +67,7 @@ test "a chief sees each marshal's progress, and what a move leaves open" with te
     expect tab.attribute(css("progress"), "value") == "1"
     expect tab.attribute(css("progress"), "max") == "3"
     expect tab.is_visible("1 of 3") and tab.is_visible("1 wrong try")
-    tab.click("Post for Tom")
-    tab.click(css("[role=menuitemradio]", text: "Finish"))
+    move_by_menu(tab, "Tom", "Finish")
     tab.click("Move anyway")
     expect tab.texts(css(".notice h2, .notice dd"))
       == ["Moved to Finish", "Finish · Rugby club car park"]
