@@ -1,10 +1,10 @@
 import tasks
-import test_tabs { BrowserTab, css }
+import test_tabs { css }
 import server/scenarios { TestClient, anonymous, becomes_true, wait }
 import ./facts
 import ./helpers {
-  add_fact, change_fact, confirm_all, id_of, invited, is_briefed, move_marshal, pass_all, reword,
-  still_open, withdraw,
+  add_fact, answer_with, change_fact, choose_answer, confirm_all, id_of, invited, is_briefed,
+  move_marshal, pass_all, reword, still_open, withdraw,
 }
 import ./main { play }
 import ./postings
@@ -178,16 +178,6 @@ test "an answer is saved once, even if the server crashes or its disk fails" {
 }
 
 // ## Through the page
-
-fn choose_answer(tab: BrowserTab, choice: Str) {
-  tab.click("I've read it, ask me")
-  tab.click(choice)
-}
-
-fn answer_with(tab: BrowserTab, choice: Str) {
-  choose_answer(tab, choice)
-  tab.click("Check my answer")
-}
 
 test "a marshal reads each fact, and answers until they get it right" with test_tabs {
   play(() => {

@@ -190,6 +190,27 @@ pub fn sign_in_by_form(tab: BrowserTab, name: Str, password: Str) {
   tab.click("Sign in")
 }
 
+pub fn join_by_form(tab: BrowserTab, name: Str) {
+  tab.click("Create an account")
+  tab.type("Email", email_of(name))
+  tab.type("Name", name)
+  tab.type("Password", "a-password")
+  since = checkpoint()
+  tab.click("Join")
+  tab.type("Code", mailed_code(name, since))
+  tab.click("Join")
+}
+
+pub fn choose_answer(tab: BrowserTab, choice: Str) {
+  tab.click("I've read it, ask me")
+  tab.click(choice)
+}
+
+pub fn answer_with(tab: BrowserTab, choice: Str) {
+  choose_answer(tab, choice)
+  tab.click("Check my answer")
+}
+
 // Moves a marshal by the menu beside their name.
 pub fn move_by_menu(tab: BrowserTab, name: Str, post: Str) {
   tab.click("Post for {name}")
