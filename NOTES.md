@@ -1,7 +1,9 @@
 # Notes
 
 ## Open questions
-There are none.
+- Should a fact be saved while the editor's preview is still loading? These notes used to say that
+  saving doesn't wait for it. In fact a press at that moment, as on a slow network, can save nothing,
+  and say "This form hasn't finished loading. Please try again." What was typed stays.
 
 ## Rules that always hold
 A screen is *behind* if what it's about to change or confirm is no longer as it showed it.
@@ -72,7 +74,7 @@ Writing facts:
   was already for no post. Choosing "Every post" drops what was typed there.
 - The editor's preview names who would get a question or a notice, and every ready post that a save
   would leave not ready, with those that would have no facts listed apart. It's hidden until the
-  server has answered for what's in the form, and saving doesn't wait for it.
+  server has answered for what's in the form.
 - For half a second after a wrong answer is removed, no cross removes another.
 - A half-written fact or revision stays on that device, for that chief, until they save or cancel it.
   That includes a reload and a sign-out.
