@@ -18,6 +18,7 @@ pub data Noticeboard {
   has_moved_here: Bool = false,
 }
 
+// Data on disk has this field under its earlier name.
 pub Noticeboard is store.Row { confirmed_gone_here as "known_gone" }
 
 // The others keep their order, so that they don't move about on the screen.
